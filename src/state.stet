@@ -1,0 +1,26 @@
+// The stored data, and the rules that it follows. Everyone who is signed in may read all of it.
+import server/saved_state { Tx }
+import server/store
+import ./definition { Definition }
+
+pub data Revision { definition: Definition, author_id: Text, saved_at: Moment }
+
+pub type State {
+  // By the matrix's id and the revision's number, which counts from 1.
+  pub revisions: store.Table<(Text, Int), Revision> = store.Table(),
+}
+
+pub State is store.Tables
+
+pub const database = saved_state.Database<State>.new()
+
+pub State is saved_state.Stored {
+  keeps_members = true
+
+  fn rules(before: State, after: State, edit tx: Tx) {
+    State { revisions } = after  // A new table won't compile until it's listed here.
+
+    revisions_fixed = revisions.all_old_rows(before.revisions, _ => false)
+    tx.guard_rule("a revision is never edited or removed", revisions_fixed)
+  }
+}

@@ -1,26 +1,27 @@
-// Signing up, logging in and leaving.
+// Logging in, and the admin's routes for accounts. Nobody can sign themselves up.
+import json { Json }
 import server/account
-import server/http { Anyone, NoLimit, Request, Response, SignedIn }
+import server/http { Anyone, Created, NoLimit, Reply, Request, Response, SignedIn, Staff }
 import server/members
 import server/verbs { Verbs }
+import ./access { Role }
 import ./state { database }
 
 pub fn add_routes(edit router: http.Router<Text>) {
   router.write("POST /logout", log_out)
+  router.read("GET /members", list)
+  router.write("PUT /members/:id/role", set_role)
+  router.write("DELETE /members/:id", remove)
 
   // These hash a password, so they get a longer time limit.
   router.with(members.slow, group => {
-    group.write("POST /join", join)
     group.write("POST /login", log_in)
-    group.write("DELETE /me", leave)
+    group.write("POST /members", add)
+    group.write("PUT /me/password", change_password)
   })
 }
 
-// server/members limits these two itself.
-fn join(_: Anyone<NoLimit>, request: Request) -> Response {
-  members.sign_up_by_name(request, database)
-}
-
+// server/members limits the attempts itself.
 fn log_in(_: Anyone<NoLimit>, request: Request) -> Response {
   members.log_in_by_name(request, database)
 }
@@ -29,8 +30,56 @@ fn log_out(caller: SignedIn<Text>, request: Request) -> Response {
   members.log_out(request, caller, database)
 }
 
-// Ten minutes after logging in, a member has to send their password to do this.
-fn leave(caller: SignedIn<Text>, request: Request) -> Response {
-  password = account.password_if_sent(request)
-  members.delete_account(request, caller, password, database, password_grace: 600s)
+data PasswordChange is Json { old_password: account.Password, new_password: account.Password }
+
+fn change_password(caller: SignedIn<Text>, request: Request, change: PasswordChange) -> Response {
+  members.new_password(
+    request,
+    caller,
+    change.old_password,
+    change.new_password,
+    database,
+    (_, member) => member.to_response(),
+  )
+}
+
+data MemberView is Json { id: Text, name: Text, role: Role }
+data MemberList is Json { members: List<MemberView> }
+
+fn list(_: Staff<Text>) -> MemberList {
+  everyone = database.members().list().items
+  MemberList {
+    members: everyone.map(member => MemberView {
+      id: member.id,
+      name: member.name,
+      role: Role.of_rank(member.role),
+    }),
+  }
+}
+
+data NewMember is Json { name: Text, password: Text, role: Role }
+
+fn add(admin: Staff<Text>, request: Request, new: NewMember) -> Response {
+  password = members.hash_password(new.password, database)
+  database.write(request, admin, (_, tx) => {
+    member = members.add_account(edit tx, new.name, password, database).to_member()
+    members.set_role(edit tx, member.id, new.role.rank, members.as_staff(admin), database)
+    Created(MemberView { id: member.id, name: member.name, role: new.role }).respond()
+  })
+}
+
+data NewRole is Json { role: Role }
+
+fn set_role(admin: Staff<Text>, request: Request, id: Str, new: NewRole) -> Response {
+  database.write(request, admin, (_, tx) => {
+    members.set_role(edit tx, id, new.role.rank, members.as_staff(admin), database)
+    http.empty(204)
+  })
+}
+
+fn remove(admin: Staff<Text>, request: Request, id: Str) -> Response {
+  database.write(request, admin, (_, tx) => {
+    members.remove_account(edit tx, id, members.as_staff(admin), database)
+    http.empty(204)
+  })
 }

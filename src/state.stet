@@ -1,9 +1,10 @@
 // The stored data, and the rules that it follows. Everyone who is signed in may read all of it.
 import server/saved_state { Tx }
 import server/store
+import ./access { Author, Role }
 import ./definition { Definition }
 
-pub data Revision { definition: Definition, author_id: Text, saved_at: Moment }
+pub data Revision { definition: Definition, author: Author, saved_at: Moment }
 
 pub type State {
   // By the matrix's id and the revision's number, which counts from 1.
@@ -22,5 +23,8 @@ pub State is saved_state.Stored {
 
     revisions_fixed = revisions.all_old_rows(before.revisions, _ => false)
     tx.guard_rule("a revision is never edited or removed", revisions_fixed)
+
+    by_lead = revisions.all_changes(before.revisions, (_, _, _) => tx.role >= Role.lead.rank)
+    tx.guard_rule("only a lead changes a matrix", by_lead)
   }
 }

@@ -6,13 +6,22 @@ import unix
 import web
 
 data Login is Json { name: Text, password: Text }
-data Joined is Json { token: Text }
+data Session is Json { token: Text }
 data Saved is Json { revision: Int }
 
 // Starts the server, and waits until it says that it's ready.
 fn start() -> exec.Child {
   program = settings.program("PROGRAM") else panic("PROGRAM isn't set")
-  options = exec.Start { output: :pipe, error: :inherit, overrides: exec.any_environment() }
+  options = exec.Start {
+    output: :pipe,
+    error: :inherit,
+    settings: [
+      exec.EnvVar { name: "ADMIN_NAME", value: "ada" },
+      exec.EnvVar { name: "ADMIN_PASSWORD", value: "a long password" },
+    ],
+    overrides: exec.any_environment(),
+  }
+
   :started(server) = exec.start(program, options) else panic("the server didn't start")
   if Exec.stream(server, :output)?.next() is none { panic("the server didn't start") }
   server
@@ -21,8 +30,8 @@ fn start() -> exec.Child {
 fn main() {
   url = settings.url("URL") else panic("URL isn't set")
   var api = web.Client { site: web.site(url) }, server = start()
-  login = Login { name: "ann", password: "a long password" }
-  token = api.post_json<Joined>("/join", json.encode(login)).token
+  login = Login { name: "ada", password: "a long password" }
+  token = api.post_json<Session>("/login", json.encode(login)).token
   api.auth = web.bearer_from_secret(copy token, url)
   matrix = `{"name":"Atlas","base_hours":1,"factors":{"capacity":{"4TB":0},"firmware":{"1.0":0}}}`
   if api.post_json<Saved>("/matrices", matrix).revision != 1 { panic("the matrix wasn't saved") }

@@ -1,0 +1,29 @@
+// Who may do what. One server is one company's, so every member may read everything.
+import json { Json }
+import server/saved_state { Tx }
+import server/verbs
+
+// Each role may do all that the ones before it may. Its rank is what the library stores.
+pub table Role | rank: Int {
+  engineer     | 0
+  lead         | 1
+  admin        | 2
+}
+
+pub Role is Json
+
+pub fn Role.of_rank(rank: Int) -> Role {
+  Role.all.first_where(role => role.rank == rank) else panic("a stored rank is always a role's")
+}
+
+// A caller who is a quality lead or an admin.
+pub type Lead = verbs.HasRole<Text, 1>
+
+// Who saved something. The name is kept, so that the record outlasts their account.
+pub data Author { id: Text, name: Text }
+pub Author is Json
+
+pub fn author_of(tx: Tx) -> Author {
+  member = tx.members.get(tx.user_id) else panic("a signed-in change is made for a member")
+  Author { id: tx.user_id, name: member.name }
+}

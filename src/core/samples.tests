@@ -1,0 +1,28 @@
+// Matrices for the core's tests.
+import random
+import ./matrix { Condition, Configuration, Hours, Matrix, Pair, Pattern, Setting }
+
+// A matrix with this many values for each factor, in which every pair is required. A test takes an
+// hour, and each value adds its position in hours.
+pub fn matrix_of(sizes: [Size], forbidden: List<Pattern> = []) -> Matrix {
+  Matrix {
+    value_hours: sizes.map(size => List.filled_by(size, value => Hours.units(100 * value))),
+    base_hours: 1,
+    forbidden,
+    groups: [positions(sizes.size)],
+  }
+}
+
+pub fn pair_of(first: (Size, Size), second: (Size, Size)) -> Pair {
+  Pair {
+    first: Setting { factor: first.0, value: first.1 },
+    second: Setting { factor: second.0, value: second.1 },
+  }
+}
+
+// A pattern that names one value for each of these factors.
+pub fn pattern_of(settings: [(Size, Size)]) -> Pattern {
+  Pattern { conditions: settings.map(((factor, value)) => Condition { factor, values: [value] }) }
+}
+
+fn positions(count: Size) -> List<Size> { List.filled_by(count, at => Size(at)) }

@@ -1,0 +1,47 @@
+import ./samples { matrix_of, pair_of, pattern_of }
+
+// Looks for the first two factors' first values, and prefers low values for the others.
+fn find_first(matrix: Matrix, take patience: Patience = Patience {}) -> Outcome {
+  find(matrix, pair_of((0, 0), (1, 0)), edit patience, (_, setting) => (setting.value, 0, 0))
+}
+
+// The third factor's first value leaves the fourth factor with none.
+fn trap() -> Matrix {
+  matrix_of([2, 2, 2, 2], [pattern_of([(2, 0), (3, 0)]), pattern_of([(0, 0), (3, 1)])])
+}
+
+test "each factor gets its best allowed value" {
+  expect find_first(matrix_of([2, 2, 3])) == :found([0, 0, 0])
+  expect find_first(matrix_of([2, 2, 3], [pattern_of([(0, 0), (1, 0), (2, 0)])]))
+    == :found([0, 0, 1])
+}
+
+test "the search backs out of a dead end" { expect find_first(trap()) == :found([0, 0, 1, 0]) }
+
+test "a forbidden pair is told from one that can't be completed" {
+  expect find_first(matrix_of([2, 2, 2], [pattern_of([(0, 0), (1, 0)])])) == :blocked(:forbidden)
+
+  pincers = [pattern_of([(0, 0), (2, 0)]), pattern_of([(1, 0), (2, 1)])]
+  expect find_first(matrix_of([2, 2, 2], pincers)) == :blocked(:impossible)
+}
+
+test "many unrelated factors don't hide that a pair is impossible" {
+  sizes = List.filled(18, Size(10)) + [2, 2]
+  chain = [
+    pattern_of([(0, 0), (18, 0)]),
+    pattern_of([(18, 1), (19, 0)]),
+    pattern_of([(19, 1), (1, 0)]),
+  ]
+  expect find_first(matrix_of(sizes, chain)) == :blocked(:impossible)
+}
+
+test "a search that runs out of patience doesn't call the pair impossible" {
+  expect find_first(trap(), Patience { per_pair: 0 }) == :blocked(:search_limit)
+
+  var patience = Patience { left: 1 }
+  for expected in [Outcome.found([0, 0, 1, 0]), :blocked(:search_limit)] {
+    expect find(trap(), pair_of((0, 0), (1, 0)), edit patience, (_, _) => (0, 0, 0)) == expected
+  }
+
+  expect find_first(matrix_of([2, 2, 2]), patience) == :found([0, 0, 0])
+}

@@ -58,10 +58,12 @@ pub spec fn Matrix.allows(self, configuration: [Size]) -> Bool {
 }
 
 pub spec fn escapes(configuration: [Size], pattern: Pattern) -> Bool {
-  any condition in pattern.conditions {
-    condition.factor >= configuration.size
-      or not condition.values.has(configuration[condition.factor])
-  }
+  any condition in pattern.conditions { misses(configuration, condition) }
+}
+
+pub spec fn misses(configuration: [Size], condition: Condition) -> Bool {
+  condition.factor >= configuration.size
+    or not condition.values.has(configuration[condition.factor])
 }
 
 pub spec fn Matrix.has(self, setting: Setting) -> Bool {

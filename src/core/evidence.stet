@@ -1,0 +1,78 @@
+// Decides which earlier results still count after a change.
+import ./matrix { Condition, Configuration, Matrix, Pattern, escapes, misses }
+
+// A lead's rule, which invalidates the results that match `when`. If the change names the values
+// that it affects for a factor in `narrowed_by`, the rule spares that factor's other values.
+pub data Rule { when: Pattern = Pattern {}, narrowed_by: List<Size> = [] }
+
+// An engineer's change, with the rules for its kind.
+pub data Change { rules: List<Rule>, affects: List<Condition> = [] }
+
+fn Change.invalidates(self, configuration: [Size]) -> Bool {
+  claim result == not @spares(configuration)
+
+  @rules.any(rule => {
+    rule.when.matches(configuration)
+      and @affects.all(
+        affected => not rule.narrowed_by.has(affected.factor) or affected.holds(configuration)
+      )
+  })
+}
+
+pub spec fn Change.spares(self, configuration: [Size]) -> Bool {
+  every rule in @rules {
+    escapes(configuration, rule.when) or any affected in @affects {
+      rule.narrowed_by.has(affected.factor) and misses(configuration, affected)
+    }
+  }
+}
+
+// An earlier test. It has no configuration if what it ran on isn't one of this matrix's.
+pub data Result { configuration: Configuration?, passed: Bool }
+
+pub type Verdict =
+  | valid
+  | failed
+  | not_in_matrix
+  | forbidden
+  | invalidated(change: Size)  // The first change that invalidates it.
+  | contradicted               // Another result failed on the same configuration.
+
+pub fn judge(matrix: Matrix, changes: [Change], results: [Result], earlier: Result) -> Verdict {
+  claim (result is :valid) == counts(matrix, changes, results, earlier)
+
+  if not earlier.passed { return :failed }
+  configuration = earlier.configuration else return :not_in_matrix
+  if matrix.forbids(configuration) { return :forbidden }
+  if changes.find_where(change => change.invalidates(configuration)) is some(change) {
+    return :invalidated(change)
+  }
+
+  if results.any(other => not other.passed and other.configuration == earlier.configuration) {
+    return :contradicted
+  }
+
+  :valid
+}
+
+// Whether an earlier result counts as coverage.
+pub spec fn counts(matrix: Matrix, changes: [Change], results: [Result], earlier: Result) -> Bool {
+  earlier.passed
+    and earlier.configuration is some(configuration)
+    and (every change in changes { change.spares(configuration) })
+    and (every pattern in matrix.forbidden { escapes(configuration, pattern) })
+    and every other in results {
+      if other.configuration == earlier.configuration { other.passed }
+    }
+}
+
+// Whatever an engineer says that a change affects, it can't save a result from a rule that the lead
+// didn't let them narrow.
+pub proof fn a_firm_rule_cannot_be_dodged(
+  change: Change,
+  rule: Rule,
+  configuration: Configuration,
+) {
+  require change.rules.has(rule), rule.narrowed_by.is_empty(), rule.when.matches(configuration)
+  claim not change.spares(configuration)
+}

@@ -1,0 +1,42 @@
+import ./samples { matrix_of, pattern_of }
+
+fn pass(take configuration: Configuration) -> Result { Result { configuration, passed: true } }
+
+fn failure(take configuration: Configuration) -> Result { Result { configuration, passed: false } }
+
+fn verdicts(changes: [Change], results: [Result]) -> List<Verdict> {
+  matrix = matrix_of([3, 3], [pattern_of([(0, 2), (1, 2)])])
+  results.map(result => judge(matrix, changes, results, result))
+}
+
+test "a result that failed, is forbidden or is outside the matrix doesn't count" {
+  results = [
+    pass([0, 0]),
+    failure([0, 1]),
+    pass([2, 2]),
+    Result { configuration: none, passed: true },
+  ]
+  expect verdicts([], results) == [:valid, :failed, :forbidden, :not_in_matrix]
+}
+
+test "a pass doesn't count beside a failure of the same configuration, in either order" {
+  expect verdicts([], [pass([0, 0]), failure([0, 0]), pass([0, 0])])
+    == [:contradicted, :failed, :contradicted]
+}
+
+test "any rule of any change invalidates a result" {
+  rules: List<Rule> = [Rule { when: pattern_of([(0, 1)]) }, Rule { when: pattern_of([(1, 1)]) }]
+  changes = [Change { rules: [] }, Change { rules }]
+  expect verdicts(changes, [pass([0, 0]), pass([1, 0]), pass([0, 1])])
+    == [:valid, :invalidated(1), :invalidated(1)]
+}
+
+test "a change narrows a rule only by the factors that the rule allows" {
+  rules: List<Rule> = [Rule { narrowed_by: [0] }]
+  results = [pass([0, 0]), pass([1, 0])]
+  (first, second) = (Condition { factor: 0, values: [1] }, Condition { factor: 1, values: [1] })
+  expect verdicts([Change { rules, affects: [first] }], results) == [:valid, :invalidated(0)]
+  expect verdicts([Change { rules, affects: [second] }], results)
+    == [:invalidated(0), :invalidated(0)]
+  expect verdicts([Change { rules }], results) == [:invalidated(0), :invalidated(0)]
+}

@@ -1,0 +1,104 @@
+// The required pairs that nothing covers yet.
+import ./matrix { Pair, Setting }
+import ./search { Draft }
+
+pub type Backlog {
+  pairs: Set<Pair>,
+  partners: Map<(Setting, Size), Int>,  // How many of the pairs a setting has with each factor.
+}
+  claim every pair in @pairs { pair.first.factor < pair.second.factor }
+
+pub fn Backlog.new(pairs: [Pair]) -> Backlog {
+  proved require every pair in pairs { pair.first.factor < pair.second.factor }
+  claim every pair: Pair { result.has(pair) == pairs.has(pair) }
+
+  var partners = Map<(Setting, Size), Int>()
+  tally(edit partners, pairs, 1)
+  Backlog { pairs: Set.of(pairs), partners }
+}
+
+pub fn Backlog.has(self, pair: Pair) -> Bool { @pairs.has(pair) }
+
+// Removes the pairs that this configuration has, and returns them.
+pub fn Backlog.cover(edit self, configuration: [Size]) -> List<Pair> {
+  claim every pair: Pair {
+    result.has(pair) == ((old self).has(pair) and pair.is_in(configuration))
+  }
+
+  claim every pair: Pair {
+    @has(pair) == ((old self).has(pair) and not pair.is_in(configuration))
+  }
+
+  covered = pairs_in(configuration).filter(pair => @pairs.has(pair))
+  for at, pair in covered {
+    invariant every other: Pair {
+      @pairs.has(other) == ((old @pairs).has(other) and not covered[..at].has(other))
+    }
+
+    @pairs.swap_remove(pair)
+  }
+
+  tally(edit @partners, covered, -1)
+  covered
+}
+
+// What a setting would do for a draft: the pairs that it covers with the values that are chosen,
+// and those that it may yet cover with the factors that are free.
+pub data Gain { now: Int = 0, later: Int = 0 }
+
+pub fn Backlog.gain(self, draft: Draft, setting: Setting) -> Gain {
+  var gain = Gain {}
+  for factor, chosen in draft {
+    match chosen {
+      some(value) => if @has(in_order(setting, Setting { factor, value })) { gain.now += 1 }
+      none => if @partners.get((setting, factor)) is some(count) { gain.later += count }
+    }
+  }
+
+  gain
+}
+
+fn in_order(one: Setting, other: Setting) -> Pair {
+  if one.factor < other.factor {
+    Pair { first: one, second: other }
+  } else {
+    Pair { first: other, second: one }
+  }
+}
+
+fn tally(edit partners: Map<(Setting, Size), Int>, pairs: [Pair], step: Int) {
+  for pair in pairs {
+    partners.get_or_insert((pair.first, pair.second.factor), 0) += step
+    partners.get_or_insert((pair.second, pair.first.factor), 0) += step
+  }
+}
+
+fn pairs_in(configuration: [Size]) -> List<Pair> {
+  claim every pair: Pair { result.has(pair) == is_ordered_in(pair, configuration) }
+
+  var pairs = List<Pair>()
+  for i in 0..configuration.size {
+    invariant every pair: Pair {
+      pairs.has(pair) == (is_ordered_in(pair, configuration) and pair.first.factor < i)
+    }
+
+    for j in i + 1..configuration.size {
+      invariant every pair: Pair {
+        pairs.has(pair)
+          == (is_ordered_in(pair, configuration)
+            and (pair.first.factor, pair.second.factor) < (i, j))
+      }
+
+      pairs.push(Pair {
+        first: Setting { factor: i, value: configuration[i] },
+        second: Setting { factor: j, value: configuration[j] },
+      })
+    }
+  }
+
+  pairs
+}
+
+spec fn is_ordered_in(pair: Pair, configuration: [Size]) -> Bool {
+  pair.first.factor < pair.second.factor and pair.is_in(configuration)
+}

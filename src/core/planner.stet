@@ -1,0 +1,250 @@
+// Credits the earlier results that still count, and then greedily adds tests for what's left.
+import ./backlog { Backlog }
+import ./evidence { Change, Result, Verdict }
+import ./matrix { Configuration, Hours, Matrix, Pair, Setting }
+import ./search { Draft, Obstacle, Patience, Rank }
+
+// What became of an earlier result, and the pairs that it was the first to cover.
+pub data Credit { verdict: Verdict, pairs: List<Pair> }
+
+// A test to run. It's the first to cover each of its pairs, which is what justifies it.
+pub data Test { configuration: Configuration, hours: Hours, pairs: List<Pair> }
+
+pub data Gap { pair: Pair, obstacle: Obstacle }
+
+pub data Plan {
+  credits: List<Credit>,  // One for each earlier result, in their order.
+  tests: List<Test>,
+  unresolved: List<Gap>,
+}
+
+pub fn Plan.hours(self) -> Hours { @tests.sum(planned => planned.hours) }
+
+pub fn plan(
+  matrix: Matrix,
+  changes: [Change],
+  results: [Result],
+  patience: Patience = Patience {},
+) -> Plan {
+  // No required pair goes missing.
+  claim every pair: Pair {
+    if matrix.requires(pair) {
+      is_credited(result.credits, pair)
+        or is_planned(result.tests, pair)
+        or any gap in result.unresolved { gap.pair == pair }
+    }
+  }
+
+  // A pair is credited only to a result that counts, and that has it.
+  claim result.credits.size == results.size
+  claim every at, credit in result.credits {
+    every pair in credit.pairs {
+      evidence.counts(matrix, changes, results, results[at]) and ran(results[at], pair)
+    }
+  }
+
+  // No test is forbidden, and each is justified.
+  claim every planned in result.tests { is_sound(matrix, planned) }
+  claim repeats_nothing(result.tests)
+  claim every pair: Pair {
+    if is_planned(result.tests, pair) {
+      matrix.requires(pair) and not has_passed(matrix, changes, results, pair)
+    }
+  }
+
+  // Nobody is told that a pair can't be tested when it can.
+  claim every gap in result.unresolved {
+    gap.obstacle is :search_limit or search.is_untestable(matrix, gap.pair)
+  }
+
+  // An unresolved pair is one that's required, and that nothing covers.
+  claim every gap in result.unresolved {
+    matrix.requires(gap.pair)
+      and not has_passed(matrix, changes, results, gap.pair)
+      and is_in_no_test(result.tests, gap.pair)
+  }
+
+  // The largest factors need the most tests, and the others' pairs can then ride along in those.
+  required = matrix.required_pairs().sorted_by(pair => {
+    -matrix.value_count(pair.first.factor) * matrix.value_count(pair.second.factor)
+  })
+
+  var backlog = Backlog(required)
+  credits = credit_results(matrix, changes, results, edit backlog)
+  (tests, blocked) = add_tests(matrix, required, edit backlog, patience)
+
+  // A pair that the search gave up on may have turned up in a later test.
+  Plan { credits, tests, unresolved: blocked.filter(gap => backlog.has(gap.pair)) }
+}
+
+fn credit_results(
+  matrix: Matrix,
+  changes: [Change],
+  results: [Result],
+  edit backlog: Backlog,
+) -> List<Credit> {
+  claim result.size == results.size
+  claim every at, credit in result {
+    every pair in credit.pairs {
+      evidence.counts(matrix, changes, results, results[at]) and ran(results[at], pair)
+    }
+  }
+
+  claim every pair: Pair {
+    if (old backlog).has(pair) { backlog.has(pair) or is_credited(result, pair) }
+  }
+
+  claim every pair: Pair {
+    if backlog.has(pair) {
+      (old backlog).has(pair) and not has_passed(matrix, changes, results, pair)
+    }
+  }
+
+  var credits = List<Credit>()
+  for done, earlier in results {
+    invariant credits.size == done
+    invariant every at, credit in credits {
+      every pair in credit.pairs {
+        evidence.counts(matrix, changes, results, results[at]) and ran(results[at], pair)
+      }
+    }
+
+    invariant every pair: Pair {
+      if (old backlog).has(pair) { backlog.has(pair) or is_credited(credits, pair) }
+    }
+
+    invariant every pair: Pair {
+      if backlog.has(pair) { (old backlog).has(pair) }
+    }
+
+    invariant every pair: Pair {
+      if backlog.has(pair) {
+        every other in results[..done] {
+          not (evidence.counts(matrix, changes, results, other) and ran(other, pair))
+        }
+      }
+    }
+
+    verdict = evidence.judge(matrix, changes, results, earlier)
+    pairs: List<Pair> = if verdict is :valid and earlier.configuration is some(configuration) {
+      backlog.cover(configuration)
+    } else {
+      []
+    }
+
+    credits.push(Credit { verdict, pairs })
+  }
+
+  credits
+}
+
+// Builds a test around each required pair that's still in the backlog when its turn comes.
+fn add_tests(
+  matrix: Matrix,
+  required: [Pair],
+  edit backlog: Backlog,
+  allowance: Patience,
+) -> (List<Test>, List<Gap>) {
+  proved require every pair in required { matrix.requires(pair) }
+  claim every planned in result.0 { is_sound(matrix, planned) }
+  claim repeats_nothing(result.0)
+  claim every pair: Pair {
+    if backlog.has(pair) { is_in_no_test(result.0, pair) }
+  }
+
+  claim every pair: Pair {
+    (old backlog).has(pair) == (backlog.has(pair) or is_planned(result.0, pair))
+  }
+
+  claim every pair in required {
+    if backlog.has(pair) {
+      any gap in result.1 { gap.pair == pair }
+    }
+  }
+
+  claim every gap in result.1 {
+    gap.obstacle is :search_limit or search.is_untestable(matrix, gap.pair)
+  }
+
+  var tests = List<Test>(), blocked = List<Gap>(), patience = allowance
+  for done, seed in required {
+    invariant every planned in tests { is_sound(matrix, planned) }
+    invariant repeats_nothing(tests)
+    invariant every pair: Pair {
+      if backlog.has(pair) { is_in_no_test(tests, pair) }
+    }
+
+    invariant every pair: Pair {
+      (old backlog).has(pair) == (backlog.has(pair) or is_planned(tests, pair))
+    }
+
+    invariant every pair in required[..done] {
+      if backlog.has(pair) {
+        any gap in blocked { gap.pair == pair }
+      }
+    }
+
+    invariant every gap in blocked {
+      gap.obstacle is :search_limit or search.is_untestable(matrix, gap.pair)
+    }
+
+    if not backlog.has(seed) { continue }
+    match search.find(
+      matrix,
+      seed,
+      edit patience,
+      (draft, setting) => rank(matrix, backlog, draft, setting),
+    ) {
+      :found(configuration) => {
+        pairs = backlog.cover(configuration)
+        tests.push(Test { configuration, hours: matrix.hours(configuration), pairs })
+      }
+      :blocked(obstacle) => blocked.push(Gap { pair: seed, obstacle })
+    }
+  }
+
+  (tests, blocked)
+}
+
+// The greedy choice: the most new pairs, then the best prospects, and then the fewest hours.
+fn rank(matrix: Matrix, backlog: Backlog, draft: Draft, setting: Setting) -> Rank {
+  gain = backlog.gain(draft, setting)
+  (-gain.now, -gain.later, matrix.value_hours[setting.factor][setting.value].units)
+}
+
+pub spec fn is_credited(credits: [Credit], pair: Pair) -> Bool {
+  any credit in credits { credit.pairs.has(pair) }
+}
+
+pub spec fn is_planned(tests: [Test], pair: Pair) -> Bool {
+  any planned in tests { planned.pairs.has(pair) }
+}
+
+pub spec fn is_in_no_test(tests: [Test], pair: Pair) -> Bool {
+  every planned in tests { not pair.is_in(planned.configuration) }
+}
+
+pub spec fn ran(earlier: Result, pair: Pair) -> Bool {
+  earlier.configuration is some(configuration) and pair.is_in(configuration)
+}
+
+pub spec fn has_passed(matrix: Matrix, changes: [Change], results: [Result], pair: Pair) -> Bool {
+  any earlier in results {
+    evidence.counts(matrix, changes, results, earlier) and ran(earlier, pair)
+  }
+}
+
+pub spec fn is_sound(matrix: Matrix, planned: Test) -> Bool {
+  matrix.allows(planned.configuration)
+    and planned.pairs.size > 0
+    and every pair in planned.pairs { pair.is_in(planned.configuration) }
+}
+
+// No test is justified by a pair that an earlier test has.
+pub spec fn repeats_nothing(tests: [Test]) -> Bool {
+  every later in 0..tests.size {
+    every earlier in 0..later {
+      every pair in tests[later].pairs { not pair.is_in(tests[earlier].configuration) }
+    }
+  }
+}

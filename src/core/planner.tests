@@ -1,0 +1,45 @@
+import ./evidence { Rule }
+import ./samples { matrix_of, pair_of, pattern_of }
+
+fn test_count(sizes: [Size]) -> Int { plan(matrix_of(sizes), [], []).tests.size }
+
+// These would notice a greedy choice that got worse. The fewest possible are 4, 9, 20, 48, 100 and
+// 15, which a greedy plan doesn't always reach.
+test test_count {
+  [2, 2, 2]         => 4
+  [3, 3, 3, 3]      => 12
+  [4, 3, 5, 3, 4]   => 21
+  [6, 4, 8, 3, 5]   => 48
+  [2, 2, 2, 10, 10] => 100
+  [3; 13]           => 19
+}
+
+test "only what the valid results leave is planned" {
+  results = [
+    Result { configuration: [0, 0], passed: true },
+    Result { configuration: [0, 1], passed: false },
+    Result { configuration: [1, 0], passed: true },
+    Result { configuration: [1, 1], passed: true },
+  ]
+
+  changes = [Change { rules: [Rule { when: pattern_of([(0, 1), (1, 1)]) }] }]
+  made = plan(matrix_of([2, 2]), changes, results)
+  expect made.credits.map(credit => credit.pairs.size) == [1, 0, 1, 0]
+  expect made.tests == [
+    Test { configuration: [0, 1], hours: 2, pairs: [pair_of((0, 0), (1, 1))] },
+    Test { configuration: [1, 1], hours: 3, pairs: [pair_of((0, 1), (1, 1))] },
+  ]
+  expect made.hours() == 5
+}
+
+test "a factor with nothing to cover gets its quickest value" {
+  var matrix = Matrix { ..matrix_of([2, 2, 3]), groups: [[0, 1]] }
+  matrix.value_hours[2] = [9, 1, 5]
+  expect plan(matrix, [], []).tests.map(planned => planned.configuration[2]) == [1, 1, 1, 1]
+}
+
+test "if nothing is allowed, every pair is unresolved" {
+  made = plan(matrix_of([1, 1, 1], [pattern_of([(2, 0)])]), [], [])
+  expect made.tests.is_empty() and made.hours() == 0
+  expect made.unresolved.map(gap => gap.obstacle) == [:impossible, :forbidden, :forbidden]
+}

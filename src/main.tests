@@ -7,7 +7,8 @@ with scenarios
 fn with_server(scene: fn()) { scenarios.run(main, settings: admin_settings, scene) }
 
 const tiny =
-  `{"name":"Tiny","factors":{"capacity":{"4TB":1.50},"firmware":{"1.0":0.00}},"base_hours":2.00}`
+  `{"name":"Tiny","factors":{"capacity":{"4TB":1.50},"firmware":{"1.0":0.00}},"base_hours":2.00,`
+    + `"forbidden":[],"change_kinds":{"label":[]}}`
 
 test "a matrix is saved as it was sent" {
   with_server(() => {
@@ -17,7 +18,7 @@ test "a matrix is saved as it was sent" {
   })
 }
 
-test "a matrix with a repeated name, an empty factor or bad hours is refused" {
+test "a matrix with a repeated or unknown name, an empty factor or bad hours is refused" {
   with_server(() => {
     lena = new_member("lena", "lead")
     for (good, bad) in [
@@ -25,6 +26,7 @@ test "a matrix with a repeated name, an empty factor or bad hours is refused" {
       (`"4TB":1.50`, `"4TB":1,"4TB":2`),
       (`"4TB":1.50`, ""),
       ("1.50", "-1"),
+      (`"forbidden":[]`, `"forbidden":[{"capacity":["8TB"]}]`),
       ("1.50", "1.505"),
     ] {
       expect lena.post("/matrices", tiny.replace(good, bad)).status() == 400

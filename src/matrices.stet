@@ -22,6 +22,7 @@ fn view(id: Str, number: Int, revision: Revision) -> RevisionView {
 }
 
 fn create(lead: Lead, request: Request, definition: Definition) -> Response {
+  definition.validate()
   database.write(request, lead.caller, (state, tx) => {
     id = tx.new_id()
     revision = Revision { definition, author: access.author_of(tx), saved_at: tx.now }

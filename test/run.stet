@@ -33,7 +33,8 @@ fn main() {
   login = Login { name: "ada", password: "a long password" }
   token = api.post_json<Session>("/login", json.encode(login)).token
   api.auth = web.bearer_from_secret(copy token, url)
-  matrix = `{"name":"Atlas","base_hours":1,"factors":{"capacity":{"4TB":0},"firmware":{"1.0":0}}}`
+  matrix: Text = `{"name":"Atlas","base_hours":1,"change_kinds":{"label":[]},`
+    + `"factors":{"capacity":{"4TB":0},"firmware":{"1.0":0}}}`
   if api.post_json<Saved>("/matrices", matrix).revision != 1 { panic("the matrix wasn't saved") }
 
   // On Windows, :term is a kill.

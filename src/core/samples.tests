@@ -1,5 +1,4 @@
 // Matrices for the core's tests.
-import random
 import ./matrix { Condition, Configuration, Hours, Matrix, Pair, Pattern, Setting }
 
 // A matrix with this many values for each factor, in which every pair is required. A test takes an

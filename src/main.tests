@@ -1,5 +1,7 @@
 // These tests run the real server on a simulated network, disk and clock.
-import server/scenarios { TestClient, anonymous, as_user }
+import tasks
+import server/scenarios { TestClient, anonymous, as_user, kill, start }
+import ./atlas { atlas }
 import ./people { add_member, admin_settings, log_in, new_member }
 
 with scenarios
@@ -60,5 +62,47 @@ test "a new password ends the old one and its sessions" {
     expect eli.post("/logout", "").status() == 401
     expect anonymous().post("/login", "name=eli&password=eli+password", :form).status() == 401
     expect anonymous().post("/login", "name=eli&password=only+eli+knows", :form).status() == 200
+  })
+}
+
+test "a revision is added beside the old ones, and the list shows the latest" {
+  with_server(() => {
+    (lena, eli) = (new_member("lena", "lead"), new_member("eli", "engineer"))
+    path = "/matrices/{lena.post("/matrices", tiny).text_at("id")}"
+    expect lena.post("/matrices", tiny).status() == 201
+    expect eli.put("{path}/revisions/2", atlas).status() == 403
+    expect lena.put("{path}/revisions/2", atlas.replace(`["sata"]`, `["ide"]`)).status() == 400
+    for number in [1, 3] {
+      expect lena.put("{path}/revisions/{number}", atlas).status() == 409
+    }
+
+    expect lena.put("/matrices/unknown/revisions/1", atlas).status() == 404
+    expect lena.put("{path}/revisions/2", atlas).status() == 201
+
+    kill()
+    start([])
+    expect eli.get(path).text_at("definition.name") == "Atlas"
+    expect eli.get("{path}/revisions/1").text_at("definition.name") == "Tiny"
+    expect eli.get("{path}/revisions/3").status() == 404
+
+    first = eli.get("/matrices?limit=1")
+    expect first.text_at("items.0.name") == "Atlas" and first.int_at("items.0.revision") == 2
+    rest = eli.get("/matrices?from={first.text_at("next")}")
+    expect rest.int_at("items.size") == 1 and rest.text_at("items.0.name") == "Tiny"
+  })
+}
+
+test "when leads revise a matrix at once, only one succeeds" {
+  with_server(() => {
+    lena = new_member("lena", "lead")
+    path = "/matrices/{lena.post("/matrices", tiny).text_at("id")}"
+    statuses = simulate(only: [], () => tasks.map_index(3, i => {
+      lena.put("{path}/revisions/2", tiny.replace("Tiny", "edit {i}")).status()
+    }))
+
+    expect statuses.sorted() == [201, 409, 409]
+    for i, status in statuses {
+      expect (lena.get(path).text_at("definition.name") == "edit {i}") == (status == 201)
+    }
   })
 }

@@ -1,4 +1,5 @@
 // The stored data, and the rules that it follows. Everyone who is signed in may read all of it.
+import error
 import server/saved_state { Tx }
 import server/store
 import ./access { Author, Role }
@@ -14,6 +15,17 @@ pub type State {
 pub State is store.Tables
 
 pub const database = saved_state.Database<State>.new()
+
+// The number of a matrix's latest revision. Fails with 404 if there's no such matrix.
+pub fn State.latest_revision(self, matrix_id: Str) -> Int {
+  count = @revisions.count_under(matrix_id)
+  if count == 0 { fail error.not_found() }
+  count
+}
+
+pub fn State.revision(self, matrix_id: Str, number: Int) -> Revision {
+  error.found(@revisions.get((matrix_id, number)))
+}
 
 pub State is saved_state.Stored {
   keeps_members = true

@@ -4,7 +4,7 @@
 import error
 import json { Json }
 import ./core/evidence { Rule }
-import ./core/matrix { Condition, Hours, Matrix, Pattern }
+import ./core/matrix { Condition, Configuration, Hours, Matrix, Pair, Pattern, Setting }
 
 // This allows about 43,000 pairs.
 const max_values = 300
@@ -18,6 +18,9 @@ pub type StatedHours = Hours where 0 <= it <= 100_000
 // A factor's values, each with the bench hours that it adds to a test.
 pub type Values = Map<Name, StatedHours> where 1 <= it.size <= 64
 pub type Factors = Map<Name, Values> where 2 <= it.size <= 20
+
+// One value for each of some factors, as in a configuration or a pair.
+pub type Settings = Map<Name, Name>
 
 // Some values of some factors. A configuration matches if it has one of the values for each.
 pub type Selection = Map<Name, ValueNames>
@@ -105,6 +108,37 @@ pub fn Definition.conditions(self, selection: Selection, field: Str) -> List<Con
 
     Condition { factor, values }
   })
+}
+
+// Returns none unless the settings give each factor one of its values, and name no other factor.
+pub fn Definition.configuration(self, settings: Settings) -> Configuration? {
+  if settings.size != @factors.size { return none }
+
+  var configuration = List<Size>()
+  for factor in 0..@factors.size {
+    name = try settings.get(@factors.key_at(factor))
+    configuration.push(try @value(factor, name))
+  }
+
+  configuration
+}
+
+pub fn Definition.name_configuration(self, configuration: Configuration) -> Settings {
+  @names(List.filled_by(configuration.size, factor => Setting {
+    factor,
+    value: configuration[factor],
+  }))
+}
+
+pub fn Definition.name_pair(self, pair: Pair) -> Settings { @names([pair.first, pair.second]) }
+
+fn Definition.names(self, settings: [Setting]) -> Settings {
+  var names = Map<Name, Name>()
+  for setting in settings {
+    names[@factors.key_at(setting.factor)] = @factors.value_at(setting.factor).key_at(setting.value)
+  }
+
+  names
 }
 
 fn Definition.factor(self, name: Name, field: Str) -> Size {

@@ -1,0 +1,41 @@
+// What an engineer submits: the changes to a drive, and the tests that were run before them.
+import json { Json }
+import ./core/evidence { Change, Result }
+import ./definition { Definition, Name, Selection, Settings, invalid }
+
+pub type Title = Text where 1 <= it.size <= 500
+
+pub data NamedChange { kind: Name, affects: Selection = Map() }
+pub type NamedChanges = List<NamedChange> where 1 <= it.size <= 50
+
+// The outcome has no default, so that a test can't pass by an omission.
+pub type Outcome = passed | failed
+pub data NamedResult { id: Name, configuration: Settings, outcome: Outcome }
+pub type NamedResults = List<NamedResult> where it.size <= 10_000
+
+pub data Proposal { title: Title, changes: NamedChanges, results: NamedResults = [] }
+pub Proposal is Json
+
+pub fn Proposal.changes_in(self, definition: Definition) -> List<Change> {
+  var changes = List<Change>()
+  for at, change in @changes {
+    changes.push(Change {
+      rules: definition.rules(change.kind, "changes[{at}].kind"),
+      affects: definition.conditions(change.affects, "changes[{at}].affects"),
+    })
+  }
+
+  changes
+}
+
+pub fn Proposal.results_in(self, definition: Definition) -> List<Result> {
+  var ids = Set<Text>()
+  for at, result in @results {
+    if not ids.add(result.id) { fail invalid("results[{at}].id", "is another result's too") }
+  }
+
+  @results.map(result => Result {
+    configuration: definition.configuration(result.configuration),
+    passed: result.outcome is :passed,
+  })
+}

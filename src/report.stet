@@ -1,0 +1,94 @@
+// Makes the plan for a proposal, and puts it back into the matrix's names.
+import json { Json }
+import ./core/evidence { Verdict }
+import ./core/matrix { Hours }
+import ./core/planner { Credit, Plan }
+import ./core/search { Obstacle }
+import ./definition { Definition, Settings }
+import ./proposal { NamedChange, NamedResult, Proposal }
+
+pub data Summary {
+  tests: Int,
+  bench_hours: Hours,
+  required_pairs: Int,
+  covered_pairs: Int,
+  planned_pairs: Int,
+  unresolved_pairs: Int,
+}
+
+pub data PlannedTest { configuration: Settings, hours: Hours, pairs: List<Settings> }
+pub data UnresolvedPair { pair: Settings, reason: Obstacle }
+
+pub data JudgedResult {
+  id: Text,
+  configuration: Settings,
+  verdict: Text,
+  invalidated_by: Size?,  // A position in `changes`.
+  pairs: List<Settings>,
+}
+
+pub data Details {
+  tests: List<PlannedTest>,
+  unresolved: List<UnresolvedPair>,
+  changes: List<NamedChange>,
+  results: List<JudgedResult>,
+}
+
+pub Summary is Json
+pub Details is Json
+
+pub data Report { summary: Summary, details: Details }
+
+// Fails with 400 if the proposal doesn't fit the matrix.
+pub fn Report.new(definition: Definition, proposal: Proposal) -> Report {
+  matrix = definition.matrix()
+  plan = planner.plan(matrix, proposal.changes_in(definition), proposal.results_in(definition))
+  summary = Summary {
+    tests: plan.tests.size,
+    bench_hours: plan.hours(),
+    required_pairs: matrix.required_pairs().size,
+    covered_pairs: plan.credits.sum(credit => credit.pairs.size),
+    planned_pairs: plan.tests.sum(planned => planned.pairs.size),
+    unresolved_pairs: plan.unresolved.size,
+  }
+
+  Report { summary, details: details_of(definition, proposal, plan) }
+}
+
+fn details_of(definition: Definition, proposal: Proposal, plan: Plan) -> Details {
+  Details {
+    tests: plan.tests.map(planned => PlannedTest {
+      configuration: definition.name_configuration(planned.configuration),
+      hours: planned.hours,
+      pairs: planned.pairs.map(pair => definition.name_pair(pair)),
+    }),
+    unresolved: plan.unresolved.map(gap => UnresolvedPair {
+      pair: definition.name_pair(gap.pair),
+      reason: gap.obstacle,
+    }),
+    changes: proposal.changes,
+    results: List.filled_by(
+      plan.credits.size,
+      at => judged(definition, proposal.results[at], plan.credits[at]),
+    ),
+  }
+}
+
+fn judged(definition: Definition, result: NamedResult, credit: Credit) -> JudgedResult {
+  JudgedResult {
+    id: result.id,
+    configuration: result.configuration,
+    verdict: verdict_name(credit.verdict),
+    invalidated_by: if credit.verdict is :invalidated(change) { change } else { none },
+    pairs: credit.pairs.map(pair => definition.name_pair(pair)),
+  }
+}
+
+table verdict_name(verdict: Verdict) -> Str {
+  :valid          => "valid"
+  :failed         => "failed"
+  :not_in_matrix  => "not_in_matrix"
+  :forbidden      => "forbidden"
+  :invalidated(_) => "invalidated"
+  :contradicted   => "contradicted"
+}

@@ -1,0 +1,43 @@
+import error
+import ./atlas { atlas, cache_fix }
+
+fn report_for(proposal: Str) -> Report {
+  Report(json.decode<Definition>(atlas), json.decode<Proposal>(proposal))
+}
+
+test "each result gets its verdict, and only a valid one covers pairs" {
+  Report { summary, details } = report_for(cache_fix)
+  expect details.results.map(result => result.verdict).join(" ")
+    == "valid invalidated failed contradicted forbidden not_in_matrix"
+  expect details.results.map(result => result.pairs.size) == [6, 0, 0, 0, 0, 0]
+  expect details.results[1].invalidated_by == 1
+  expect json.encode(details)
+    .contains(`"unresolved":[{"pair":{"capacity":"16TB","adapter":"sata"},"reason":"forbidden"}]`)
+  expect summary
+    is Summary { required_pairs: 24, covered_pairs: 6, planned_pairs: 17, unresolved_pairs: 1, .. }
+}
+
+test "a result that lacks a factor, or has an extra one, isn't in the matrix" {
+  replacement = each("", `"workload": "write", "altitude": "high", `, `"load": "write", `)
+  report = report_for(cache_fix.replace(`"workload": "write", `, replacement))
+  expect report.details.results[0].verdict == "not_in_matrix" and report.summary.covered_pairs == 0
+}
+
+// Returns the field that's blamed once `good` is replaced by `bad`.
+fn blamed(good: Str, bad: Str) -> Text? {
+  proposal = json.decode_strict<Proposal>(cache_fix.replace(good, bad)) catch e { return e.path }
+  _ = Report(json.decode<Definition>(atlas), proposal) catch error.Error(e) {
+    return error.field_of(e)
+  }
+
+  none
+}
+
+test blamed {
+  "write_path", "write-path"   => "changes[1].kind"
+  `["2.0"]`, `["2.00"]`        => "changes[1].affects.firmware"
+  `["2.0"]`, "[]"              => "changes[1].affects.firmware"
+  `{"firmware": [`, `{"fw": [` => "changes[1].affects.fw"
+  `"id": "b"`, `"id": "a"`     => "results[1].id"
+  `"outcome": "failed", `, ""  => "results[2].outcome"
+}

@@ -27,3 +27,7 @@ pub fn author_of(tx: Tx) -> Author {
   member = tx.members.get(tx.user_id) else panic("a signed-in change is made for a member")
   Author { id: tx.user_id, name: member.name }
 }
+
+pub fn is_lead(tx: Tx) -> Bool { tx.role >= Role.lead.rank }
+
+pub fn may_delete(tx: Tx, author: Author) -> Bool { author.id == tx.user_id or is_lead(tx) }

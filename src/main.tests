@@ -1,7 +1,7 @@
 // These tests run the real server on a simulated network, disk and clock.
 import tasks
 import server/scenarios { TestClient, anonymous, as_user, kill, start }
-import ./atlas { atlas }
+import ./atlas { atlas, cache_fix }
 import ./people { add_member, admin_settings, log_in, new_member }
 
 with scenarios
@@ -103,6 +103,56 @@ test "when leads revise a matrix at once, only one succeeds" {
     expect statuses.sorted() == [201, 409, 409]
     for i, status in statuses {
       expect (lena.get(path).text_at("definition.name") == "edit {i}") == (status == 201)
+    }
+  })
+}
+
+// Has a lead save Atlas, and returns its path.
+fn add_atlas(lead: TestClient) -> Text { "/matrices/{lead.post("/matrices", atlas).text_at("id")}" }
+
+test "a plan outlasts a revision and a crash, and the next one follows the revision" {
+  with_server(() => {
+    (lena, eli) = (new_member("lena", "lead"), new_member("eli", "engineer"))
+    path = add_atlas(lena)
+    first = eli.post("{path}/plans", cache_fix)
+    expect first.status() == 201 and first.text_at("details.results.0.verdict") == "valid"
+    expect lena.put("{path}/revisions/2", atlas.replace(`["16TB"]`, `["4TB"]`)).status() == 201
+
+    kill()
+    start([])
+    expect lena.get("{path}/plans/{first.text_at("id")}").body == first.body
+    second = eli.post("{path}/plans", cache_fix)
+    expect second.int_at("revision") == 2
+    expect second.text_at("details.results.0.verdict") == "forbidden"
+
+    listed = eli.get("{path}/plans")
+    expect listed.int_at("items.size") == 2 and listed.text_at("items.0.id") == second.text_at("id")
+    expect eli.get("{add_atlas(lena)}/plans").int_at("items.size") == 0
+  })
+}
+
+test "a proposal that doesn't fit is refused, and nothing is saved" {
+  with_server(() => {
+    lena = new_member("lena", "lead")
+    path = add_atlas(lena)
+    refusal = lena.post("{path}/plans", cache_fix.replace("write_path", "paint"))
+    expect refusal.status() == 400 and refusal.text_at("field") == "changes[1].kind"
+    expect lena.post("/matrices/unknown/plans", cache_fix).status() == 404
+    expect lena.get("/matrices/unknown/plans").status() == 404
+    expect lena.get("{path}/plans").int_at("items.size") == 0
+  })
+}
+
+test "only its author or a lead deletes a plan" {
+  with_server(() => {
+    (lena, eli, eva) =
+      (new_member("lena", "lead"), new_member("eli", "engineer"), new_member("eva", "engineer"))
+    plans = "{add_atlas(lena)}/plans"
+    for deleter in [eli, lena] {
+      plan = "{plans}/{eli.post(plans, cache_fix).text_at("id")}"
+      expect eva.delete(plan).status() == 403
+      expect deleter.delete(plan).status() == 204
+      expect eva.get(plan).status() == 404
     }
   })
 }

@@ -2,14 +2,38 @@
 import error
 import server/saved_state { Tx }
 import server/store
-import ./access { Author, Role }
+import ./access { Author }
 import ./definition { Definition }
+import ./report { Summary }
+
+const max_plan_bytes_per_member = 256 << 20
 
 pub data Revision { definition: Definition, author: Author, saved_at: Moment }
+
+// The details are kept as they were sent, so a plan reads the same whatever is released later.
+pub data SavedPlan {
+  title: Text,
+  revision: Int,
+  author: Author,
+  saved_at: Moment,
+  summary: Summary,
+  details_json: Text,
+}
+
+pub data PlanIndexes { bytes_by_author: store.Index<Text> }
+
+pub PlanIndexes is store.Indexes<(Text, Text), SavedPlan> {
+  fn add_keys(edit self, _key: (Text, Text), plan: SavedPlan) {
+    // The rest of the row is counted as 1 KB.
+    @bytes_by_author.add_amount(plan.author.id, plan.details_json.size + 1_024)
+  }
+}
 
 pub type State {
   // By the matrix's id and the revision's number, which counts from 1.
   pub revisions: store.Table<(Text, Int), Revision> = store.Table(),
+  // By the matrix's id and the plan's.
+  pub plans: store.Table<(Text, Text), SavedPlan, store.InMemory, PlanIndexes> = store.Table(),
 }
 
 pub State is store.Tables
@@ -27,16 +51,39 @@ pub fn State.revision(self, matrix_id: Str, number: Int) -> Revision {
   error.found(@revisions.get((matrix_id, number)))
 }
 
+fn State.plan_bytes(self, member_id: Str) -> Size {
+  @plans.sum_by(it => it.bytes_by_author, member_id)
+}
+
 pub State is saved_state.Stored {
   keeps_members = true
 
   fn rules(before: State, after: State, edit tx: Tx) {
-    State { revisions } = after  // A new table won't compile until it's listed here.
+    State { revisions, plans } = after  // A new table won't compile until it's listed here.
 
     revisions_fixed = revisions.all_old_rows(before.revisions, _ => false)
     tx.guard_rule("a revision is never edited or removed", revisions_fixed)
 
-    by_lead = revisions.all_changes(before.revisions, (_, _, _) => tx.role >= Role.lead.rank)
+    by_lead = revisions.all_changes(before.revisions, (_, _, _) => access.is_lead(tx))
     tx.guard_rule("only a lead changes a matrix", by_lead)
+
+    plans_fixed = plans.all_changes(before.plans, (_, was, now) => was is none or now is none)
+    tx.guard_rule("a plan is never edited", plans_fixed)
+
+    by_author_or_lead = plans.all_old_rows(before.plans, plan => access.may_delete(tx, plan.author))
+    tx.guard_rule("only its author or a lead deletes a plan", by_author_or_lead)
+
+    up_to_date = plans.all_changes(before.plans, ((matrix_id, _), _, now) => {
+      if now is some(plan) { plan.revision == revisions.count_under(matrix_id) } else { true }
+    })
+
+    tx.guard_rule("a new plan is for its matrix's latest revision", up_to_date)
+
+    used = after.plan_bytes(tx.user_id)
+    tx.guard_rule(
+      "a member's plans fit their quota",
+      used <= max_plan_bytes_per_member or used <= before.plan_bytes(tx.user_id),
+      message: "Your plans take too much space, so delete some first.",
+    )
   }
 }

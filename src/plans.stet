@@ -1,0 +1,108 @@
+// The routes for retest plans.
+import error
+import format { Flat }
+import json { Json, RawJson }
+import server/http { Created, Reply, Request, Response, SignedIn }
+import server/verbs { Verbs }
+import ./access { Author }
+import ./paging
+import ./proposal { Proposal }
+import ./report { Report, Summary }
+import ./state { database, SavedPlan }
+
+pub fn add_routes(edit router: http.Router<Text>) {
+  router.read("GET /matrices/:id/plans", list)
+  router.read("GET /matrices/:id/plans/:plan_id", show)
+  router.write("DELETE /matrices/:id/plans/:plan_id", delete)
+  router.with(http.Options { max_body: 8 << 20, cpu: 2s, time_limit: 60s }, group => {
+    group.write("POST /matrices/:id/plans", create)
+  })
+}
+
+data Heading is Json {
+  id: Text,
+  title: Text,
+  revision: Int,
+  author: Author,
+  saved_at: Moment,
+  summary: Summary,
+}
+
+fn heading(id: Str, plan: SavedPlan) -> Heading {
+  SavedPlan { title, revision, author, saved_at, summary, .. } = plan
+  Heading { id, title, revision, author, saved_at, summary }
+}
+
+data PlanView is Json { heading: Flat<Heading>, details: RawJson }
+
+fn view(id: Str, plan: SavedPlan) -> PlanView {
+  details = RawJson.read_json(plan.details_json) else panic("a plan's details are saved as JSON")
+  PlanView { heading: Flat(heading(id, plan)), details }
+}
+
+// Planning can take seconds, so it's done before the change, which other writers would wait for.
+fn create(caller: SignedIn<Text>, request: Request, id: Str, proposal: Proposal) -> Response {
+  (revision, definition) = database.read(request, state => {
+    number = state.latest_revision(id)
+    (number, state.revision(id, number).definition)
+  })
+
+  (summary, details_json) = request.compute(() => {
+    report = Report(definition, proposal)
+    (report.summary, json.encode(report.details))
+  })
+
+  database.write(request, caller, (state, tx) => {
+    // A lead may just have forbidden something that's in the plan.
+    if state.latest_revision(id) != revision {
+      fail error.conflict("the matrix was revised meanwhile, so try again", code: "matrix_revised")
+    }
+
+    plan_id = tx.new_id()
+    plan = SavedPlan {
+      title: proposal.title,
+      revision,
+      author: access.author_of(tx),
+      saved_at: tx.now,
+      summary,
+      details_json,
+    }
+
+    state.plans.insert((id, plan_id), plan)
+    Created(view(plan_id, plan)).respond()
+  })
+}
+
+fn show(_: SignedIn<Text>, request: Request, id: Str, plan_id: Str) -> PlanView {
+  database.read(request, state => view(plan_id, error.found(state.plans.get((id, plan_id)))))
+}
+
+fn list(
+  _: SignedIn<Text>,
+  request: Request,
+  id: Str,
+  wanted: paging.Wanted,
+) -> paging.Page<Heading> {
+  database.read(request, state => {
+    _ = state.latest_revision(id)  // An unknown matrix gets 404, and not an empty list.
+    newest_first = state.plans.all().under(id).reversed()
+    page = newest_first.page(
+      wanted.from,
+      wanted.limit,
+      ((_, plan_id), plan) => some(heading(plan_id, plan)),
+    )
+    paging.Page { items: page.items, next: page.next }
+  })
+}
+
+fn delete(caller: SignedIn<Text>, request: Request, id: Str, plan_id: Str) -> Response {
+  database.write(request, caller, (state, tx) => {
+    plan = error.found(state.plans.get((id, plan_id)))
+    if not access.may_delete(tx, plan.author) {
+      fail error.forbidden("only its author or a lead may delete a plan")
+    }
+
+    state.plans.remove((id, plan_id))
+    http.empty(204)
+  })
+}

@@ -1,6 +1,8 @@
 // These tests run the real server on a simulated network, disk and clock.
 import tasks
-import server/scenarios { TestClient, anonymous, as_user, kill, start }
+import server/access_test { Customer }
+import server/request_search
+import server/scenarios { Reply, TestClient, anonymous, as_user, kill, start }
 import ./atlas { atlas, cache_fix }
 import ./people { add_member, admin_settings, log_in, new_member }
 
@@ -155,4 +157,71 @@ test "only its author or a lead deletes a plan" {
       expect eva.get(plan).status() == 404
     }
   })
+}
+
+test "a plan that races with a revision follows the one that it names, or is refused" {
+  with_server(() => {
+    lena = new_member("lena", "lead")
+    path = add_atlas(lena)
+    replies = simulate(only: [], () => tasks.map_index(3, i => {
+      if i < 2 { return lena.post("{path}/plans", cache_fix) }
+      lena.put("{path}/revisions/2", atlas.replace(`["16TB"]`, `["4TB"]`))
+    }))
+
+    expect replies[2].status() == 201
+    for reply in replies[..2] {
+      if reply.status() == 201 {
+        verdict = if reply.int_at("revision") == 1 { "valid" } else { "forbidden" }
+        expect reply.text_at("details.results.0.verdict") == verdict
+      } else {
+        expect reply.status() == 409 and reply.text_at("error") == "matrix_revised"
+      }
+    }
+  })
+}
+
+fn submit(client: TestClient, plans: Str, i: Int) -> Reply {
+  client.with_header("idempotency-key", "key-{i}").post(plans, cache_fix)
+}
+
+test "whatever fails, an acknowledged plan is kept and a retry doesn't save it twice" {
+  with_server(() => {
+    lena = new_member("lena", "lead")
+    plans = "{add_atlas(lena)}/plans"
+    replies = simulate(() => tasks.map_index(2, i => submit(lena, plans, i)))
+    for reply in replies {
+      if reply.end is :status(201) {
+        expect lena.get("{plans}/{reply.text_at("id")}").body == reply.body
+      }
+    }
+
+    for i in 0..2 { expect submit(lena, plans, i).status() == 201 }
+    expect lena.get(plans).int_at("items.size") == 2
+  })
+}
+
+// A lead and an engineer, who use each route once so that the next two tests can copy them.
+fn set_up_team(name: Str) -> Customer {
+  (ada, lead, engineer) =
+    (log_in("ada"), new_member(name, "lead"), new_member("{name}2", "engineer"))
+  path = "/matrices/{lead.post("/matrices", atlas.replace("Atlas", name)).text_at("id")}"
+  stricter = `"required": [["capacity", "adapter"]], "forbidden": [{"firmware": ["1.9"]}, `
+  expect lead.post("/matrices", atlas.replace(`"forbidden": [`, stricter)).status() == 201
+  expect lead.put("{path}/revisions/2", atlas.replace("Atlas", name)).status() == 201
+  expect engineer.post("{path}/plans", cache_fix.replace("Fix", name)).status() == 201
+  Customer {
+    people: [lead, engineer],
+    staff: [ada],
+    staff_only: ["/members/*"],
+    refused: [(engineer, "POST /matrices"), (engineer, "PUT /matrices/*")],
+  }
+}
+
+test "each route refuses strangers and lower roles" {
+  set_time_limit(5m)
+  access_test.run(with_server, set_up_team, [:shared("/matrices/*")])
+}
+
+test "no sequence of requests breaks a rule" (seed: request_search.Seed) {
+  request_search.run(with_server, seed, set_up_team)
 }

@@ -1,0 +1,64 @@
+// These tests break each rule in `State.rules` on purpose, which the routes never do.
+import json
+import ./access { Role }
+import ./atlas { atlas }
+
+const eli = Author { id: "eli", name: "Eli" }
+
+fn revision_of(definition: Str) -> Revision {
+  Revision {
+    definition: json.decode<Definition>(definition),
+    author: eli,
+    saved_at: Moment.epoch(),
+  }
+}
+
+fn plan_for(revision: Int, take details_json: Text = "null") -> SavedPlan {
+  summary = Summary {
+    tests: 0,
+    bench_hours: 0,
+    required_pairs: 0,
+    covered_pairs: 0,
+    planned_pairs: 0,
+    unresolved_pairs: 0,
+  }
+
+  SavedPlan { title: "Fix", revision, author: eli, saved_at: Moment.epoch(), summary, details_json }
+}
+
+// Whether the rules allow this edit to a State with two revisions of "m", and Eli's plan "p".
+fn is_allowed(user_id: Str, role: Role, make_edit: fn(edit State)) -> Bool {
+  var before = State {}
+  for number in 1..=2 { before.revisions.insert(("m", number), revision_of(atlas)) }
+  before.plans.insert(("m", "p"), plan_for(2))
+
+  var after = copy before, tx = saved_state.fake_tx(user_id, Moment.epoch(), role.rank)
+  make_edit(edit after)
+  saved_state.run_rules(before, after, edit tx)
+  tx.broken_rule is none
+}
+
+test "only a lead adds a revision, and nobody edits or removes one" {
+  renamed = revision_of(atlas.replace("Atlas", "Borealis"))
+  expect is_allowed("lena", :lead, state => state.revisions.put(("m", 3), renamed))
+  expect not is_allowed("eli", :engineer, state => state.revisions.put(("m", 3), renamed))
+  expect not is_allowed("ada", :admin, state => state.revisions.put(("m", 2), renamed))
+  expect not is_allowed("ada", :admin, state => state.revisions.remove(("m", 2)))
+}
+
+test "a plan is saved for the latest revision, and is never edited" {
+  expect is_allowed("eli", :engineer, state => state.plans.put(("m", "q"), plan_for(2)))
+  expect not is_allowed("eli", :engineer, state => state.plans.put(("m", "q"), plan_for(1)))
+  expect not is_allowed("eli", :admin, state => state.plans.put(("m", "p"), plan_for(2, "[]")))
+}
+
+test "another engineer can't delete a plan" {
+  expect is_allowed("eli", :engineer, state => state.plans.remove(("m", "p")))
+  expect not is_allowed("eva", :engineer, state => state.plans.remove(("m", "p")))
+}
+
+test "a member's plans have to fit their quota" {
+  expect not is_allowed("eli", :engineer, state => {
+    state.plans.put(("m", "q"), plan_for(2, " ".repeat(1 << 20).repeat(256)))
+  })
+}

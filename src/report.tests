@@ -1,5 +1,7 @@
 import error
+import random
 import ./atlas { atlas, cache_fix }
+import ./model
 
 fn report_for(proposal: Str) -> Report {
   Report(json.decode<Definition>(atlas), json.decode<Proposal>(proposal))
@@ -40,4 +42,52 @@ test blamed {
   `{"firmware": [`, `{"fw": [` => "changes[1].affects.fw"
   `"id": "b"`, `"id": "a"`     => "results[1].id"
   `"outcome": "failed", `, ""  => "results[2].outcome"
+}
+
+fn expect_pairs_accounted_for(definition: Definition, proposal: Proposal, report: Report) {
+  Report { summary, details } = report
+  allowed =
+    model.every_configuration(definition).filter(it => not model.is_forbidden(definition, it))
+  valid = proposal.results.filter(result => model.counts(definition, proposal, result))
+  expect details.results.filter(it => it.verdict == "valid").map(it => it.id)
+    == valid.map(it => it.id)
+
+  required = model.required_pairs(definition)
+  for pair in required {
+    if valid.first_where(it => model.has_pair(it.configuration, pair)) is some(first) {
+      expect details.results.any(result => result.id == first.id and result.pairs.has(pair))
+    } else if allowed.any(configuration => model.has_pair(configuration, pair)) {
+      expect details.tests.any(it => it.pairs.has(pair) and model.has_pair(it.configuration, pair))
+    } else {
+      expect details.unresolved.any(gap => gap.pair == pair and gap.reason is not :search_limit)
+    }
+  }
+
+  // Each was found above, so if the counts agree, none is listed twice and nothing else is listed.
+  expect summary.covered_pairs == details.results.sum(result => result.pairs.size)
+  expect summary.planned_pairs == details.tests.sum(planned => planned.pairs.size)
+  expect summary.unresolved_pairs == details.unresolved.size
+  expect summary.covered_pairs + summary.planned_pairs + summary.unresolved_pairs == required.size
+  expect summary.required_pairs == required.size
+
+  for planned in details.tests {
+    expect allowed.has(planned.configuration) and not planned.pairs.is_empty()
+  }
+}
+
+test "a report agrees with a model that lists every configuration" (seed: u64) {
+  var rng = random.new(seed)
+  definition = model.any_definition(edit rng)
+  proposal = model.any_proposal(edit rng, definition)
+  definition.validate()
+  report = Report(definition, proposal)
+  expect_pairs_accounted_for(definition, proposal, report)
+
+  tests = report.details.tests
+  for planned in tests {
+    expect planned.hours == model.hours(definition, planned.configuration)
+  }
+
+  expect report.summary.tests == tests.size
+    and report.summary.bench_hours == tests.sum(planned => planned.hours)
 }

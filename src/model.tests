@@ -1,0 +1,139 @@
+// A slow model of the spec, for matrices that are small enough to list every configuration. It
+// works on names, and calls nothing of the program's.
+import random { Rng }
+import ./core/matrix { Hours }
+import ./definition { Definition, Name, NamedRule, Selection, Settings }
+import ./proposal { NamedChange, NamedResult, Proposal }
+
+fn some_of(edit rng: Rng, names: [Name], least: Int, most: Int) -> List<Name> {
+  var shuffled = copy names
+  rng.shuffle(edit shuffled)
+  shuffled.truncate(least + rng.below(most - least + 1))
+  shuffled
+}
+
+fn any_selection(edit rng: Rng, definition: Definition, least: Int, most: Int) -> Selection {
+  var selection: Selection = Map()
+  for factor in some_of(edit rng, definition.factors.keys(), least, most) {
+    selection[factor] = some_of(edit rng, definition.factors[factor].keys(), 1, 2)
+  }
+
+  selection
+}
+
+// The factors share their values' names, in different orders, so that a mix-up would show.
+pub fn any_definition(edit rng: Rng) -> Definition {
+  names = some_of(edit rng, ["capacity", "firmware", "adapter", "heat", "workload"], 2, 5)
+  var factors = Map<Name, definition.Values>()
+  for name in names {
+    var values = Map<Name, definition.StatedHours>()
+    for value in some_of(edit rng, ["a", "b", "c", "d"], 1, 4) {
+      values[value] = Hours.units(rng.below(500))
+    }
+
+    factors[name] = values
+  }
+
+  var change_kinds = Map<Name, definition.NamedRules>()
+  change_kinds["label"] = []
+  var made = Definition { name: "any", factors, base_hours: 1.25, change_kinds }
+  made.forbidden = List.filled_by(rng.below(5), _ => any_selection(edit rng, made, 2, 3))
+  if rng.below(2) == 0 {
+    made.required = List.filled_by(1 + rng.below(3), _ => some_of(edit rng, names, 2, 3))
+  }
+
+  for kind in ["heads", "cache"] {
+    made.change_kinds[kind] = List.filled_by(1 + rng.below(2), _ => NamedRule {
+      when: any_selection(edit rng, made, 0, 2),
+      narrowed_by: some_of(edit rng, names, 0, 4),
+    })
+  }
+
+  made
+}
+
+pub fn any_proposal(edit rng: Rng, definition: Definition) -> Proposal {
+  changes = some_of(edit rng, definition.change_kinds.keys(), 1, 2)
+    .map(kind => NamedChange { kind, affects: any_selection(edit rng, definition, 0, 2) })
+
+  choices = every_configuration(definition)
+  results = List.filled_by(rng.below(12), at => {
+    var configuration = copy choices[rng.below(choices.size)]
+    if rng.below(10) == 0 { configuration["firmware"] = "retired" }
+    NamedResult {
+      id: "r{at}",
+      configuration,
+      outcome: if rng.below(4) == 0 { :failed } else { :passed },
+    }
+  })
+
+  Proposal { title: "any", changes, results }
+}
+
+pub fn every_configuration(definition: Definition) -> List<Settings> {
+  var configurations: List<Settings> = [Map()]
+  for factor, values in definition.factors {
+    configurations = configurations.flat_map(start => values.keys().map(value => {
+      var longer = copy start
+      longer[factor] = value
+      longer
+    }))
+  }
+
+  configurations
+}
+
+pub fn required_pairs(definition: Definition) -> List<Settings> {
+  var pairs = List<Settings>()
+  for one, ones in definition.factors {
+    for other, others in definition.factors {
+      if one >= other { continue }
+      if definition.required is some(groups)
+          and not groups.any(group => group.has(one) and group.has(other)) {
+        continue
+      }
+
+      for a, _ in ones {
+        for b, _ in others { pairs.push(Map.of_pairs([(one, a), (other, b)])) }
+      }
+    }
+  }
+
+  pairs
+}
+
+pub fn has_pair(configuration: Settings, pair: Settings) -> Bool {
+  pair.all((factor, value) => configuration[factor] == value)
+}
+
+fn is_selected(configuration: Settings, selection: Selection) -> Bool {
+  selection.all((factor, values) => values.has(configuration[factor]))
+}
+
+pub fn is_forbidden(definition: Definition, configuration: Settings) -> Bool {
+  definition.forbidden.any(combination => is_selected(configuration, combination))
+}
+
+pub fn counts(definition: Definition, proposal: Proposal, earlier: NamedResult) -> Bool {
+  ran = earlier.configuration
+  if not every_configuration(definition).has(ran) or is_forbidden(definition, ran) { return false }
+  if proposal.results.any(other => other.configuration == ran and other.outcome is :failed) {
+    return false
+  }
+
+  for change in proposal.changes {
+    for rule in definition.change_kinds[change.kind] {
+      var reach = copy change.affects
+      reach.retain((factor, _) => rule.narrowed_by.has(factor))
+      if is_selected(ran, rule.when) and is_selected(ran, reach) { return false }
+    }
+  }
+
+  true
+}
+
+pub fn hours(definition: Definition, configuration: Settings) -> Hours {
+  var total: Hours = definition.base_hours
+  for factor, value in configuration { total += definition.factors[factor][value] }
+  total
+}

@@ -1,13 +1,32 @@
-// Runs the built server on real sockets and files.
+// Runs the largest matrix and proposal through the built server, on real sockets and files.
 import exec
 import json { Json }
+import random { Rng }
 import settings
 import unix
 import web
 
+const factor_count = 20
+const value_count = 15
+
 data Login is Json { name: Text, password: Text }
 data Session is Json { token: Text }
-data Saved is Json { revision: Int }
+data Saved is Json { id: Text }
+data Result is Json { id: Text, configuration: Map<Text, Text>, outcome: Text }
+
+data Summary {
+  tests: Int,
+  required_pairs: Int,
+  covered_pairs: Int,
+  planned_pairs: Int,
+  unresolved_pairs: Int,
+}
+
+data Gap { reason: Text }
+data Details { unresolved: List<Gap> }
+data Plan is Json { id: Text, summary: Summary, details: Details }
+
+const admin = Login { name: "ada", password: "a long password" }
 
 // Starts the server, and waits until it says that it's ready.
 fn start() -> exec.Child {
@@ -27,15 +46,69 @@ fn start() -> exec.Child {
   server
 }
 
+// Its one kind of change invalidates every result but those with the first factor's first value.
+fn largest_matrix(edit rng: Rng) -> Text {
+  values = Map.of_pairs(List.filled_by(value_count, value => ("v{value}", 1)))
+  forbidden = List.filled_by(500, _ => {
+    one = rng.below(factor_count)
+    other = (one + 1 + rng.below(factor_count - 1)) % factor_count
+    var combination = Map<Text, List<Text>>()
+    for factor in [one, other] { combination["f{factor}"] = ["v{rng.below(value_count)}"] }
+    combination
+  })
+
+  when: Map<Text, List<Text>> =
+    Map.of_pairs([("f0", List.filled_by(value_count - 1, value => "v{value + 1}"))])
+  rules: List<Map<Text, Map<Text, List<Text>>>> = [Map.of_pairs([("when", when)])]
+  json.object()
+    .put("name", "Largest")
+    .put("base_hours", 1)
+    .put("factors", Map.of_pairs(List.filled_by(factor_count, factor => ("f{factor}", values))))
+    .put("forbidden", forbidden)
+    .object("change_kinds", json.object().put("heads", rules))
+    .finish()
+}
+
+fn largest_proposal(edit rng: Rng) -> Text {
+  results = List.filled_by(10_000, at => Result {
+    id: "r{at}",
+    configuration: Map.of_pairs(
+      List.filled_by(factor_count, factor => ("f{factor}", "v{rng.below(value_count)}"))
+    ),
+    outcome: if at % 2 == 0 { "passed" } else { "failed" },
+  })
+
+  changes: List<Map<Text, Text>> = [Map.of_pairs([("kind", "heads")])]
+  json.object().put("title", "New heads").put("changes", changes).put("results", results).finish()
+}
+
 fn main() {
   url = settings.url("URL") else panic("URL isn't set")
-  var api = web.Client { site: web.site(url) }, server = start()
-  login = Login { name: "ada", password: "a long password" }
-  token = api.post_json<Session>("/login", json.encode(login)).token
+  var api = web.Client { site: web.site(url) }, server = start(), rng = random.new(1)
+  token = api.post_json<Session>("/login", json.encode(admin)).token
   api.auth = web.bearer_from_secret(copy token, url)
-  matrix: Text = `{"name":"Atlas","base_hours":1,"change_kinds":{"label":[]},`
-    + `"factors":{"capacity":{"4TB":0},"firmware":{"1.0":0}}}`
-  if api.post_json<Saved>("/matrices", matrix).revision != 1 { panic("the matrix wasn't saved") }
+
+  matrix = api.post_json<Saved>("/matrices", largest_matrix(edit rng))
+  plan = api.post_json<Plan>("/matrices/{matrix.id}/plans", largest_proposal(edit rng))
+  Summary { tests, required_pairs, covered_pairs, planned_pairs, unresolved_pairs } = plan.summary
+  if required_pairs != 42_750 or covered_pairs + planned_pairs + unresolved_pairs != 42_750 {
+    panic("the pairs don't add up")
+  }
+
+  if covered_pairs == 0 { panic("no result counted") }
+
+  // This is what the greedy choice gives today, so more means that it got worse.
+  if tests > 509 { panic("{tests} tests isn't compact") }
+  if plan.details.unresolved.any(gap => gap.reason != "forbidden") {
+    panic("a pair that isn't forbidden was left out")
+  }
+
+  // The plan is really on the disk.
+  _ = exec.stop(server, :kill, 0s)
+  server = start()
+  if api.get_json<Plan>("/matrices/{matrix.id}/plans/{plan.id}") != plan {
+    panic("the plan is lost")
+  }
 
   // On Windows, :term is a kill.
   stopped = exec.stop(server, :term, 10s)

@@ -62,22 +62,27 @@ pub State is saved_state.Stored {
     State { revisions, plans } = after  // A new table won't compile until it's listed here.
 
     revisions_fixed = revisions.all_old_rows(before.revisions, _ => false)
-    tx.guard_rule("a revision is never edited or removed", revisions_fixed)
+    kept_revisions_fixed = tx.keeps_rule("a revision is never edited or removed", revisions_fixed)
+    proved require kept_revisions_fixed
 
     by_lead = revisions.all_changes(before.revisions, (_, _, _) => access.is_lead(tx))
     tx.guard_rule("only a lead changes a matrix", by_lead)
 
     plans_fixed = plans.all_changes(before.plans, (_, was, now) => was is none or now is none)
-    tx.guard_rule("a plan is never edited", plans_fixed)
+    kept_plans_fixed = tx.keeps_rule("a plan is never edited", plans_fixed)
+    proved require kept_plans_fixed
 
     by_author_or_lead = plans.all_old_rows(before.plans, plan => access.may_delete(tx, plan.author))
-    tx.guard_rule("only its author or a lead deletes a plan", by_author_or_lead)
+    kept_by_author_or_lead =
+      tx.keeps_rule("only its author or a lead deletes a plan", by_author_or_lead)
+    proved require kept_by_author_or_lead
 
     up_to_date = plans.all_changes(before.plans, ((matrix_id, _), _, now) => {
       if now is some(plan) { plan.revision == revisions.count_under(matrix_id) } else { true }
     })
 
-    tx.guard_rule("a new plan is for its matrix's latest revision", up_to_date)
+    kept_up_to_date = tx.keeps_rule("a new plan is for its matrix's latest revision", up_to_date)
+    proved require kept_up_to_date
 
     used = after.plan_bytes(tx.user_id)
     tx.guard_rule(

@@ -67,6 +67,8 @@ fn complete(
 
   claim if result is :blocked(:impossible) { is_hopeless(matrix, draft) }
   claim result is not :blocked(:forbidden)
+  claim terminates
+  decreases draft.count(value => value is none)
 
   if is_ruled_out(matrix, draft) { return :blocked(:impossible) }
   factor = next_factor(matrix, draft, effort.dead_ends)

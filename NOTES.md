@@ -10,6 +10,7 @@
   sees what a forbidden combination costs.
 - **How are bench hours estimated?** The spec doesn't say. A test takes the matrix's base hours plus
   the hours of each of its values, and tests don't share any setup.
+- **Who shares a server?** We assume one company, so every member may read every matrix and plan.
 
 ## Rules that must always hold
 1. No required pair goes missing. It's covered by a valid earlier result, included in a planned test
@@ -20,3 +21,20 @@
 5. Every planned test is justified by pairs that it really has and that nothing before it covered,
    and the bench hours add up.
 6. Only a quality lead changes a matrix, and a saved plan never changes afterward.
+
+## Other rules
+- Names are compared exactly, including case. An unknown one in a matrix or a change gets 400.
+- A result with an unknown value, or a missing or extra factor, isn't refused, since it may predate
+  a revision. It's `not_in_matrix`, and neither covers a pair nor contradicts a pass.
+- A result gets the first verdict that fits, in README.md's order. Results' ids have to differ.
+- A plan gets 409 `matrix_revised` if its matrix is revised while it's being made.
+- Matrices and their revisions are never deleted. A removed member's work stays, with their name.
+- An admin can't demote or remove an admin, including themselves.
+- The search allows 2,000 dead ends for a pair, and 200,000 for a plan. After that it only finds the
+  pairs that need no backing up. Making a plan may take up to 60 seconds.
+- A retry under an idempotency key gets 409 `already_done` if its plan was saved and is over 1 MiB.
+- A matrix may have 1 MiB: 2 to 20 factors, 64 values in one and 300 in all, 500 forbidden
+  combinations, 200 groups, and 1 to 100 kinds of change with 50 rules each. A name may have 64
+  bytes, and hours go from 0 to 100,000.
+- A proposal may have 8 MiB: a title of 500 bytes, 1 to 50 changes and 10,000 results.
+- A member's saved plans may take 256 MiB. Past that, a new one gets 409.

@@ -1,3 +1,109 @@
 # Drive Qualification Test Matrix
 
-An HTTP service that decides what must be retested after a storage drive changes.
+An HTTP service that decides what must be retested after a storage drive changes. Quality leads
+store a matrix of values, forbidden combinations and invalidation rules. An engineer submits a
+change and earlier results, and gets a compact set of tests, with bench hours and the pairs of
+values that justify each.
+
+## Run it
+
+    stet build
+    ADMIN_NAME=ada ADMIN_PASSWORD='a long password' tmp/main
+
+It listens on `HOST`:`PORT` (127.0.0.1:8080) and keeps its data in `DATA` (data/). In another shell:
+
+```sh
+field() { python3 -c "import json, sys; print(json.load(sys.stdin)['$1'])"; }
+api() { curl -s "127.0.0.1:8080$1" -H "Authorization: Bearer $token" --json "$2"; }
+
+token=$(curl -s 127.0.0.1:8080/login --json '{"name": "ada", "password": "a long password"}' | field token)
+
+matrix=$(api /matrices '{
+  "name": "Atlas",
+  "base_hours": 2,
+  "factors": {
+    "capacity": {"4TB": 1, "16TB": 4},
+    "firmware": {"1.9": 0, "2.0": 0},
+    "adapter": {"sata": 0, "sas": 0},
+    "temperature": {"25C": 0, "60C": 1.5},
+    "workload": {"read": 3, "write": 6}
+  },
+  "forbidden": [{"capacity": ["16TB"], "adapter": ["sata"]}],
+  "change_kinds": {
+    "label": [],
+    "write_path": [{"when": {"workload": ["write"]}, "narrowed_by": ["firmware"]}],
+    "new_heads": [{}]
+  }
+}' | field id)
+
+api /matrices/$matrix/plans '{
+  "title": "Fix the write cache",
+  "changes": [{"kind": "write_path", "affects": {"firmware": ["2.0"]}}],
+  "results": [
+    {"id": "run-1", "outcome": "passed", "configuration":
+      {"capacity": "4TB", "firmware": "1.9", "adapter": "sata", "temperature": "25C", "workload": "write"}},
+    {"id": "run-2", "outcome": "passed", "configuration":
+      {"capacity": "16TB", "firmware": "2.0", "adapter": "sas", "temperature": "60C", "workload": "write"}}
+  ]
+}'
+```
+
+Here run-1 still counts, run-2 is invalidated, and 16TB with sata is reported as unresolved.
+
+## A matrix
+- `factors` gives each value the hours that it adds to `base_hours`, to two decimal places.
+- A `forbidden` entry, like a rule's `when`, matches a configuration that has one of the listed
+  values for every factor that it names.
+- `required` is optional, and lists groups of factors, as in `[["capacity", "adapter"]]`. Only pairs
+  within a group are then required. Without it, every pair is.
+- `change_kinds` gives each kind its rules, and any one of them can invalidate a result. `[]`
+  invalidates nothing, and `[{}]` everything. If a change's `affects` names values for a factor in
+  the rule's `narrowed_by`, the rule spares the results with that factor's other values.
+
+## A plan
+Send each result with an `outcome` of `passed` or `failed`. The plan's `summary` has its
+`bench_hours` and its counts of tests and pairs, and its `details` list each required pair once:
+- `tests`: each `configuration` to run, its `hours`, and the `pairs` that it's the first to cover.
+- `results`: each earlier result's `pairs` and `verdict`. Only a `valid` one counts. The others are
+  `failed`, `not_in_matrix`, `forbidden`, `invalidated` (`invalidated_by` is a position in
+  `changes`), and `contradicted` by a failure of the same configuration.
+- `unresolved`: each remaining `pair` and its `reason`. It's itself `forbidden`, or `impossible` to
+  complete without a forbidden combination, or the search gave up at its `search_limit`.
+
+## Routes
+The roles are `engineer`, `lead` and `admin`, and each may do all that the ones before it may.
+
+| Route | Who | What |
+|-|-|-|
+| `POST /login` | anyone | Takes `name` and `password`, and returns a `token` |
+| `POST /logout`, `PUT /me/password` | engineer | The second takes `old_password` and `new_password` |
+| `GET /matrices`, `/matrices/:id`, `/matrices/:id/revisions/:number` | engineer | Lists or shows matrices |
+| `POST /matrices` | lead | Saves a matrix, as revision 1 |
+| `PUT /matrices/:id/revisions/:number` | lead | Adds the next revision. Another number gets 409 |
+| `POST /matrices/:id/plans` | engineer | Makes and saves a plan, for the latest revision |
+| `GET /matrices/:id/plans`, `/matrices/:id/plans/:plan_id` | engineer | Lists plans, newest first, or shows one |
+| `DELETE /matrices/:id/plans/:plan_id` | its author, or a lead | Deletes a plan |
+| `GET /members`, `POST /members` | admin | The second takes `name`, `password` and `role` |
+| `PUT /members/:id/role`, `DELETE /members/:id` | admin | The first takes `role` |
+| `GET /healthz` | anyone | Says that the server is up |
+
+Lists of matrices and plans take `?limit=` and `?from=`, which is the last page's `next`. Send an
+`idempotency-key` header to retry a write safely.
+
+## What's checked
+**Proved** of every plan that the planner in src/core returns:
+- Every required pair is credited to an earlier result, in a planned test or reported as unresolved.
+- Every planned test has a value for each factor, and no forbidden combination.
+- A pair is credited only to a result that has it, that passed and that no change invalidates.
+- A pair is called forbidden or impossible only if no allowed configuration has it.
+- Every test has at least one justifying pair. Each is required, is in that test, and isn't in a
+  valid result or an earlier test.
+
+It's also proved, trusting the store's library, that no route edits a saved plan or revision.
+
+**Checked on every write:** only a lead or an admin changes a matrix, and plans fit their quota.
+
+**Only tested:** turning names and JSON into the planner's input and back; the bench hours and the
+summary's counts; that the search doesn't give up on ordinary matrices; that plans are compact (a
+greedy plan isn't always the smallest); sign-in and roles; and races, crashes and retries. Whole
+reports are compared with a model that lists every configuration of small random matrices.

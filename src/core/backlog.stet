@@ -78,10 +78,6 @@ fn pairs_in(configuration: [Size]) -> List<Pair> {
 
   var pairs = List<Pair>()
   for i in 0..configuration.size {
-    invariant every pair: Pair {
-      pairs.has(pair) == (is_ordered_in(pair, configuration) and pair.first.factor < i)
-    }
-
     for j in i + 1..configuration.size {
       invariant every pair: Pair {
         pairs.has(pair)

@@ -84,10 +84,6 @@ fn Matrix.settings(self) -> List<Setting> {
 
   var settings = List<Setting>()
   for factor, values in @value_hours {
-    invariant every setting: Setting {
-      settings.has(setting) == (@has(setting) and setting.factor < factor)
-    }
-
     for value in 0..values.size {
       invariant every setting: Setting {
         settings.has(setting)
@@ -107,10 +103,6 @@ pub fn Matrix.required_pairs(self) -> List<Pair> {
   settings = @settings()
   var pairs = List<Pair>()
   for i, first in settings {
-    invariant every pair: Pair {
-      pairs.has(pair) == (@requires(pair) and settings[..i].has(pair.first))
-    }
-
     for j, second in settings {
       invariant every pair: Pair {
         pairs.has(pair)

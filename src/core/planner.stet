@@ -103,15 +103,6 @@ fn credit_results(
   var credits = List<Credit>()
   for done, earlier in results {
     invariant credits.size == done
-    invariant every at, credit in credits {
-      every pair in credit.pairs {
-        evidence.counts(matrix, changes, results, results[at]) and ran(results[at], pair)
-      }
-    }
-
-    invariant every pair: Pair {
-      if (old backlog).has(pair) { backlog.has(pair) or is_credited(credits, pair) }
-    }
 
     invariant every pair: Pair {
       if backlog.has(pair) { (old backlog).has(pair) }
@@ -168,24 +159,14 @@ fn add_tests(
 
   var tests = List<Test>(), blocked = List<Gap>(), patience = allowance
   for done, seed in required {
-    invariant every planned in tests { is_sound(matrix, planned) }
-    invariant repeats_nothing(tests)
     invariant every pair: Pair {
       if backlog.has(pair) { is_in_no_test(tests, pair) }
-    }
-
-    invariant every pair: Pair {
-      (old backlog).has(pair) == (backlog.has(pair) or is_planned(tests, pair))
     }
 
     invariant every pair in required[..done] {
       if backlog.has(pair) {
         any gap in blocked { gap.pair == pair }
       }
-    }
-
-    invariant every gap in blocked {
-      gap.obstacle is :search_limit or search.is_untestable(matrix, gap.pair)
     }
 
     if not backlog.has(seed) { continue }

@@ -85,6 +85,8 @@ fn complete(
 
     var next = copy draft
     next[factor] = value
+
+    // allow(deep-input): each level chooses one factor, and a matrix has at most 20.
     outcome = complete(matrix, next, edit effort, rank)
     if outcome is not :blocked(:impossible) { return outcome }
   }

@@ -53,13 +53,14 @@ pub fn any_definition(edit rng: Rng) -> Definition {
 }
 
 pub fn any_proposal(edit rng: Rng, definition: Definition) -> Proposal {
-  changes = some_of(edit rng, definition.change_kinds.keys(), 1, 2)
+  changes = some_of(edit rng, definition.change_kinds.keys(), 1, 3)
     .map(kind => NamedChange { kind, affects: any_selection(edit rng, definition, 0, 2) })
 
   choices = every_configuration(definition)
   results = List.filled_by(rng.below(12), at => {
     var configuration = copy choices[rng.below(choices.size)]
     if rng.below(10) == 0 { configuration["firmware"] = "retired" }
+    if rng.below(20) == 0 { configuration.swap_remove("heat") }
     NamedResult {
       id: "r{at}",
       configuration,
@@ -114,22 +115,33 @@ pub fn is_forbidden(definition: Definition, configuration: Settings) -> Bool {
   definition.forbidden.any(combination => is_selected(configuration, combination))
 }
 
-pub fn counts(definition: Definition, proposal: Proposal, earlier: NamedResult) -> Bool {
+fn invalidates(definition: Definition, change: NamedChange, ran: Settings) -> Bool {
+  definition.change_kinds[change.kind].any(rule => {
+    var reach = copy change.affects
+    reach.retain((factor, _) => rule.narrowed_by.has(factor))
+    is_selected(ran, rule.when) and is_selected(ran, reach)
+  })
+}
+
+// Returns the verdict, and the position of the change that's to blame, if one is.
+pub fn verdict(definition: Definition, proposal: Proposal, earlier: NamedResult) -> (Text, Int?) {
   ran = earlier.configuration
-  if not every_configuration(definition).has(ran) or is_forbidden(definition, ran) { return false }
+  if earlier.outcome is :failed { return ("failed", none) }
+  if not every_configuration(definition).has(ran) { return ("not_in_matrix", none) }
+  if is_forbidden(definition, ran) { return ("forbidden", none) }
+  for at, change in proposal.changes {
+    if invalidates(definition, change, ran) { return ("invalidated", at) }
+  }
+
   if proposal.results.any(other => other.configuration == ran and other.outcome is :failed) {
-    return false
+    return ("contradicted", none)
   }
 
-  for change in proposal.changes {
-    for rule in definition.change_kinds[change.kind] {
-      var reach = copy change.affects
-      reach.retain((factor, _) => rule.narrowed_by.has(factor))
-      if is_selected(ran, rule.when) and is_selected(ran, reach) { return false }
-    }
-  }
+  ("valid", none)
+}
 
-  true
+pub fn counts(definition: Definition, proposal: Proposal, earlier: NamedResult) -> Bool {
+  verdict(definition, proposal, earlier).0 == "valid"
 }
 
 pub fn hours(definition: Definition, configuration: Settings) -> Hours {

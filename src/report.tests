@@ -75,6 +75,17 @@ fn expect_pairs_accounted_for(definition: Definition, proposal: Proposal, report
   }
 }
 
+fn expect_verdicts(definition: Definition, proposal: Proposal, details: Details) {
+  expect details.changes == proposal.changes and details.results.size == proposal.results.size
+  for at, sent in proposal.results {
+    shown = details.results[at]
+    (verdict, invalidated_by) = model.verdict(definition, proposal, sent)
+    expect shown.id == sent.id and shown.configuration == sent.configuration
+    expect shown.verdict == verdict and shown.invalidated_by == invalidated_by
+    expect verdict == "valid" or shown.pairs.is_empty()
+  }
+}
+
 test "a report agrees with a model that lists every configuration" (seed: u64) {
   var rng = random.new(seed)
   definition = model.any_definition(edit rng)
@@ -82,6 +93,7 @@ test "a report agrees with a model that lists every configuration" (seed: u64) {
   definition.validate()
   report = Report(definition, proposal)
   expect_pairs_accounted_for(definition, proposal, report)
+  expect_verdicts(definition, proposal, report.details)
 
   tests = report.details.tests
   for planned in tests {

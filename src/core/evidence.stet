@@ -40,6 +40,7 @@ pub type Verdict =
 
 pub fn judge(matrix: Matrix, changes: [Change], results: [Result], earlier: Result) -> Verdict {
   claim (result is :valid) == counts(matrix, changes, results, earlier)
+  claim deserves(matrix, changes, results, earlier, result)
 
   if not earlier.passed { return :failed }
   configuration = earlier.configuration else return :not_in_matrix
@@ -64,6 +65,36 @@ pub spec fn counts(matrix: Matrix, changes: [Change], results: [Result], earlier
     and every other in results {
       if other.configuration == earlier.configuration { other.passed }
     }
+}
+
+// Whether this is the first verdict that fits the result.
+pub spec fn deserves(
+  matrix: Matrix,
+  changes: [Change],
+  results: [Result],
+  earlier: Result,
+  verdict: Verdict,
+) -> Bool {
+  if not earlier.passed { return verdict is :failed }
+  configuration = earlier.configuration else return verdict is :not_in_matrix
+  if any pattern in matrix.forbidden { not escapes(configuration, pattern) } {
+    return verdict is :forbidden
+  }
+
+  if any change in changes { not change.spares(configuration) } {
+    return verdict is :invalidated(first)
+      and first < changes.size
+      and not changes[first].spares(configuration)
+      and every at in 0..first { changes[at].spares(configuration) }
+  }
+
+  if any other in results {
+    other.configuration == earlier.configuration and not other.passed
+  } {
+    return verdict is :contradicted
+  }
+
+  verdict is :valid
 }
 
 // Whatever an engineer says that a change affects, it can't save a result from a rule that the lead

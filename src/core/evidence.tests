@@ -31,6 +31,13 @@ test "any rule of any change invalidates a result" {
     == [:valid, :invalidated(1), :invalidated(1)]
 }
 
+test "a result that several verdicts fit gets the first, and the first change is blamed" {
+  changes = [Change { rules: [] }, Change { rules: [Rule {}] }, Change { rules: [Rule {}] }]
+  outside = Result { configuration: none, passed: false }
+  expect verdicts(changes, [outside, failure([2, 2]), pass([2, 2]), failure([0, 0]), pass([0, 0])])
+    == [:failed, :failed, :forbidden, :failed, :invalidated(1)]
+}
+
 test "a change narrows a rule only by the factors that the rule allows" {
   rules: List<Rule> = [Rule { narrowed_by: [0] }]
   results = [pass([0, 0]), pass([1, 0])]

@@ -43,6 +43,20 @@ pub fn plan(
     }
   }
 
+  // Each result gets the verdict that it deserves, and only a valid one carries pairs.
+  claim every at, credit in result.credits {
+    evidence.deserves(matrix, changes, results, results[at], credit.verdict)
+      and (credit.verdict is :valid or credit.pairs.is_empty())
+  }
+
+  // A required pair goes to the first result that counts and has it, if there is one.
+  claim every at, credit in result.credits {
+    every pair: Pair {
+      credit.pairs.has(pair)
+        == (matrix.requires(pair) and is_first_to_pass(matrix, changes, results, at, pair))
+    }
+  }
+
   // No test is forbidden, and each is justified.
   claim every planned in result.tests { is_sound(matrix, planned) }
   claim repeats_nothing(result.tests)
@@ -90,6 +104,18 @@ fn credit_results(
     }
   }
 
+  claim every at, credit in result {
+    evidence.deserves(matrix, changes, results, results[at], credit.verdict)
+      and (credit.verdict is :valid or credit.pairs.is_empty())
+  }
+
+  claim every at, credit in result {
+    every pair: Pair {
+      credit.pairs.has(pair)
+        == ((old backlog).has(pair) and is_first_to_pass(matrix, changes, results, at, pair))
+    }
+  }
+
   claim every pair: Pair {
     if (old backlog).has(pair) { backlog.has(pair) or is_credited(result, pair) }
   }
@@ -105,15 +131,9 @@ fn credit_results(
     invariant credits.size == done
 
     invariant every pair: Pair {
-      if backlog.has(pair) { (old backlog).has(pair) }
-    }
-
-    invariant every pair: Pair {
-      if backlog.has(pair) {
-        every other in results[..done] {
-          not (evidence.counts(matrix, changes, results, other) and ran(other, pair))
-        }
-      }
+      backlog.has(pair)
+        == ((old backlog).has(pair)
+          and every at in 0..done { not covers(matrix, changes, results, at, pair) })
     }
 
     verdict = evidence.judge(matrix, changes, results, earlier)
@@ -213,6 +233,29 @@ pub spec fn has_passed(matrix: Matrix, changes: [Change], results: [Result], pai
   any earlier in results {
     evidence.counts(matrix, changes, results, earlier) and ran(earlier, pair)
   }
+}
+
+pub spec fn covers(
+  matrix: Matrix,
+  changes: [Change],
+  results: [Result],
+  at: Int,
+  pair: Pair,
+) -> Bool {
+  0 <= at < results.size
+    and evidence.counts(matrix, changes, results, results[at])
+    and ran(results[at], pair)
+}
+
+pub spec fn is_first_to_pass(
+  matrix: Matrix,
+  changes: [Change],
+  results: [Result],
+  at: Int,
+  pair: Pair,
+) -> Bool {
+  covers(matrix, changes, results, at, pair)
+    and every other in 0..at { not covers(matrix, changes, results, other, pair) }
 }
 
 pub spec fn is_sound(matrix: Matrix, planned: Test) -> Bool {

@@ -37,7 +37,10 @@ pub fn any_definition(edit rng: Rng) -> Definition {
   var change_kinds = Map<Name, definition.NamedRules>()
   change_kinds["label"] = []
   var made = Definition { name: "any", factors, base_hours: 1.25, change_kinds }
-  made.forbidden = List.filled_by(rng.below(5), _ => any_selection(edit rng, made, 2, 3))
+  made.forbidden = List.filled_by(rng.below(5), _ => {
+    any_selection(edit rng, made, if rng.below(6) == 0 { 1 } else { 2 }, 3)
+  })
+
   if rng.below(2) == 0 {
     made.required = List.filled_by(1 + rng.below(3), _ => some_of(edit rng, names, 2, 3))
   }
@@ -113,6 +116,13 @@ fn is_selected(configuration: Settings, selection: Selection) -> Bool {
 
 pub fn is_forbidden(definition: Definition, configuration: Settings) -> Bool {
   definition.forbidden.any(combination => is_selected(configuration, combination))
+}
+
+// Whether the pair is a forbidden combination whatever the other factors' values are.
+pub fn is_forbidden_alone(definition: Definition, pair: Settings) -> Bool {
+  definition.forbidden.any(combination => {
+    combination.all((factor, _) => pair.has(factor)) and is_selected(pair, combination)
+  })
 }
 
 fn invalidates(definition: Definition, change: NamedChange, ran: Settings) -> Bool {

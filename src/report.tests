@@ -59,7 +59,13 @@ fn expect_pairs_accounted_for(definition: Definition, proposal: Proposal, report
     } else if allowed.any(configuration => model.has_pair(configuration, pair)) {
       expect details.tests.any(it => it.pairs.has(pair) and model.has_pair(it.configuration, pair))
     } else {
-      expect details.unresolved.any(gap => gap.pair == pair and gap.reason is not :search_limit)
+      reason: Obstacle = if model.is_forbidden_alone(definition, pair) {
+        :forbidden
+      } else {
+        :impossible
+      }
+
+      expect details.unresolved.has(UnresolvedPair { pair, reason })
     }
   }
 

@@ -71,6 +71,11 @@ pub fn plan(
     gap.obstacle is :search_limit or search.is_untestable(matrix, gap.pair)
   }
 
+  // It's called forbidden exactly when it's a forbidden combination by itself.
+  claim every gap in result.unresolved {
+    (gap.obstacle is :forbidden) == search.is_forbidden(matrix, gap.pair)
+  }
+
   // An unresolved pair is one that's required, and that nothing covers.
   claim every gap in result.unresolved {
     matrix.requires(gap.pair)
@@ -175,6 +180,10 @@ fn add_tests(
 
   claim every gap in result.1 {
     gap.obstacle is :search_limit or search.is_untestable(matrix, gap.pair)
+  }
+
+  claim every gap in result.1 {
+    (gap.obstacle is :forbidden) == search.is_forbidden(matrix, gap.pair)
   }
 
   var tests = List<Test>(), blocked = List<Gap>(), patience = allowance

@@ -1,6 +1,6 @@
 // Finds an allowed configuration that has a given pair. It takes the best value for one factor at
 // a time, and backs up only when forbidden combinations leave a factor with no value.
-import ./matrix { Configuration, Matrix, Pair, Setting }
+import ./matrix { Condition, Configuration, Matrix, Pair, Setting }
 
 // The values that have been chosen so far, with none for each factor that's still free.
 pub type Draft = List<Size?>
@@ -32,6 +32,7 @@ pub fn find(
   }
 
   claim if result is :blocked(:forbidden | :impossible) { is_untestable(matrix, pair) }
+  claim (result is :blocked(:forbidden)) == is_forbidden(matrix, pair)
 
   var draft: Draft = List.filled(matrix.factor_count(), none)
   draft[pair.first.factor] = pair.first.value
@@ -49,6 +50,19 @@ pub spec fn is_untestable(matrix: Matrix, pair: Pair) -> Bool {
   every configuration: Configuration {
     if pair.is_in(configuration) { not matrix.allows(configuration) }
   }
+}
+
+// Whether the pair's two values make a forbidden combination by themselves.
+pub spec fn is_forbidden(matrix: Matrix, pair: Pair) -> Bool {
+  any pattern in matrix.forbidden {
+    every condition in pattern.conditions {
+      meets(pair.first, condition) or meets(pair.second, condition)
+    }
+  }
+}
+
+pub spec fn meets(setting: Setting, condition: Condition) -> Bool {
+  setting.factor == condition.factor and condition.values.has(setting.value)
 }
 
 // One search's dead ends: how many more it may meet, and how many it has met at each factor.

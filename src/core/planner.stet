@@ -76,6 +76,11 @@ pub fn plan(
     (gap.obstacle is :forbidden) == search.is_forbidden(matrix, gap.pair)
   }
 
+  // The search gives up on a pair only if the forbidden combinations can lead it to a dead end.
+  claim every gap in result.unresolved {
+    if gap.obstacle is :search_limit { search.has_dead_end(matrix, gap.pair) }
+  }
+
   // An unresolved pair is one that's required, and that nothing covers.
   claim every gap in result.unresolved {
     matrix.requires(gap.pair)
@@ -184,6 +189,10 @@ fn add_tests(
 
   claim every gap in result.1 {
     (gap.obstacle is :forbidden) == search.is_forbidden(matrix, gap.pair)
+  }
+
+  claim every gap in result.1 {
+    if gap.obstacle is :search_limit { search.has_dead_end(matrix, gap.pair) }
   }
 
   var tests = List<Test>(), blocked = List<Gap>(), patience = allowance

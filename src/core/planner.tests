@@ -38,6 +38,27 @@ test "a factor with nothing to cover gets its quickest value" {
   expect plan(matrix, [], []).tests.map(planned => planned.configuration[2]) == [1, 1, 1, 1]
 }
 
+test "with no patience at all, what needs no backing up is still planned" {
+  matrix = matrix_of([2, 2, 2], [pattern_of([(0, 1), (1, 1)])])
+  made = plan(matrix, [], [], Patience { left: 0 })
+  expect made == plan(matrix, [], [])
+  expect made.unresolved == [Gap { pair: pair_of((0, 1), (1, 1)), obstacle: :forbidden }]
+}
+
+test "a pair that the search gave up on isn't unresolved once a later test has it" {
+  // From the first pair, the third factor's quicker value leaves the fourth factor with none.
+  trap = [pattern_of([(2, 0), (3, 0)]), pattern_of([(0, 0), (3, 1)])]
+  (matrix, first) = (matrix_of([2, 2, 2, 2], trap), pair_of((0, 0), (1, 0)))
+  var backlog = Backlog(matrix.required_pairs())
+  (_, blocked) = add_tests(matrix, matrix.required_pairs(), edit backlog, Patience { left: 0 })
+  expect blocked[0] == Gap { pair: first, obstacle: :search_limit }
+
+  made = plan(matrix, [], [], Patience { left: 0 })
+  expect made.tests.any(planned => planned.pairs.has(first))
+  expect made.unresolved.filter(gap => gap.obstacle is :search_limit).map(gap => gap.pair)
+    == [pair_of((0, 0), (1, 1)), pair_of((0, 0), (2, 0))]
+}
+
 test "if nothing is allowed, every pair is unresolved" {
   made = plan(matrix_of([1, 1, 1], [pattern_of([(2, 0)])]), [], [])
   expect made.tests.is_empty() and made.hours() == 0

@@ -34,6 +34,12 @@ pub fn find(
   claim if result is :blocked(:forbidden | :impossible) { is_untestable(matrix, pair) }
   claim (result is :blocked(:forbidden)) == is_forbidden(matrix, pair)
 
+  // It gives up only if there's a dead end to meet, and it has used all of its allowance.
+  claim if result is :blocked(:search_limit) {
+    has_dead_end(matrix, pair)
+      and patience.left == max(old patience.left - old patience.per_pair, 0)
+  }
+
   var draft: Draft = List.filled(matrix.factor_count(), none)
   draft[pair.first.factor] = pair.first.value
   draft[pair.second.factor] = pair.second.value
@@ -65,6 +71,35 @@ pub spec fn meets(setting: Setting, condition: Condition) -> Bool {
   setting.factor == condition.factor and condition.values.has(setting.value)
 }
 
+// Whether some choice of values that starts from the pair leaves a factor with no value.
+pub spec fn has_dead_end(matrix: Matrix, pair: Pair) -> Bool {
+  any draft: Draft {
+    is_dead_end(matrix, draft) and has_chosen(draft, pair.first) and has_chosen(draft, pair.second)
+  }
+}
+
+// Whether some factor outside the pair has every one of its values in a forbidden combination.
+pub spec fn is_hemmed_in(matrix: Matrix, pair: Pair) -> Bool {
+  any factor in 0..matrix.value_hours.size {
+    factor != pair.first.factor
+      and factor != pair.second.factor
+      and every value in 0..matrix.value_hours[factor].size {
+        is_restricted(matrix, Setting { factor, value })
+      }
+  }
+}
+
+pub spec fn is_restricted(matrix: Matrix, setting: Setting) -> Bool {
+  any pattern in matrix.forbidden {
+    any condition in pattern.conditions { meets(setting, condition) }
+  }
+}
+
+// So the search never gives up if each factor has a value that no forbidden combination names.
+pub proof fn a_free_value_is_a_way_out(matrix: Matrix, pair: Pair) {
+  claim if has_dead_end(matrix, pair) { is_hemmed_in(matrix, pair) }
+}
+
 // One search's dead ends: how many more it may meet, and how many it has met at each factor.
 data Effort { left: Size, dead_ends: List<Int> }
 
@@ -81,6 +116,14 @@ fn complete(
 
   claim if result is :blocked(:impossible) { is_hopeless(matrix, draft) }
   claim result is not :blocked(:forbidden)
+  claim if result is :blocked(:impossible) {
+    has_forbidden(matrix, draft) or leads_to_dead_end(matrix, draft)
+  }
+
+  claim if result is :blocked(:search_limit) {
+    effort.left == 0 and leads_to_dead_end(matrix, draft)
+  }
+
   claim terminates
   decreases draft.count(value => value is none)
 
@@ -95,6 +138,10 @@ fn complete(
       if extends(configuration, draft) and matrix.allows(configuration) {
         not values[..at].has(configuration[factor])
       }
+    }
+
+    invariant leads_to_dead_end(matrix, draft) or every tried in values[..at] {
+      is_forbidden_with(matrix, draft, Setting { factor, value: tried })
     }
 
     var next = copy draft
@@ -142,6 +189,8 @@ fn ranked_values(count: Size, rank: fn(Size) -> Rank) -> List<Size> {
 
 // Whether the values that are chosen already make a forbidden combination.
 fn is_ruled_out(matrix: Matrix, draft: Draft) -> Bool {
+  claim result == has_forbidden(matrix, draft)
+
   matrix.forbidden.any(pattern => pattern.conditions.all(condition => {
     condition.factor < draft.size
       and draft[condition.factor] is some(value)
@@ -164,5 +213,46 @@ spec fn extends(configuration: [Size], draft: [Size?]) -> Bool {
 spec fn is_hopeless(matrix: Matrix, draft: [Size?]) -> Bool {
   every configuration: Configuration {
     if extends(configuration, draft) { not matrix.allows(configuration) }
+  }
+}
+
+spec fn has_chosen(draft: [Size?], setting: Setting) -> Bool {
+  setting.factor < draft.size and draft[setting.factor] == some(setting.value)
+}
+
+spec fn satisfies(draft: [Size?], condition: Condition) -> Bool {
+  condition.factor < draft.size
+    and draft[condition.factor] is some(value)
+    and condition.values.has(value)
+}
+
+spec fn has_forbidden(matrix: Matrix, draft: [Size?]) -> Bool {
+  any pattern in matrix.forbidden {
+    every condition in pattern.conditions { satisfies(draft, condition) }
+  }
+}
+
+spec fn is_forbidden_with(matrix: Matrix, draft: [Size?], setting: Setting) -> Bool {
+  any pattern in matrix.forbidden {
+    every condition in pattern.conditions {
+      satisfies(draft, condition) or meets(setting, condition)
+    }
+  }
+}
+
+// Nothing in the draft is forbidden, but each value of some free factor would make it so.
+spec fn is_dead_end(matrix: Matrix, draft: [Size?]) -> Bool {
+  fits(matrix, draft) and not has_forbidden(matrix, draft) and any factor in 0..draft.size {
+    draft[factor] is none and every value in 0..matrix.value_hours[factor].size {
+      is_forbidden_with(matrix, draft, Setting { factor, value })
+    }
+  }
+}
+
+spec fn leads_to_dead_end(matrix: Matrix, draft: [Size?]) -> Bool {
+  any later: Draft {
+    is_dead_end(matrix, later)
+      and later.size == draft.size
+      and every factor in 0..draft.size { draft[factor] is none or later[factor] == draft[factor] }
   }
 }

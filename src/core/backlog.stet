@@ -29,7 +29,10 @@ pub fn Backlog.cover(edit self, configuration: [Size]) -> List<Pair> {
     @has(pair) == ((old self).has(pair) and not pair.is_in(configuration))
   }
 
+  claim every pair: Pair { result.count_of(pair) == Int(result.has(pair)) }
+
   covered = pairs_in(configuration).filter(pair => @pairs.has(pair))
+  proof matrix.each_counts_once(covered)
   for at, pair in covered {
     invariant every other: Pair {
       @pairs.has(other) == ((old @pairs).has(other) and not covered[..at].has(other))
@@ -75,6 +78,7 @@ fn tally(edit partners: Map<(Setting, Size), Int>, pairs: [Pair], step: Int) {
 
 fn pairs_in(configuration: [Size]) -> List<Pair> {
   claim every pair: Pair { result.has(pair) == is_ordered_in(pair, configuration) }
+  claim result.all_distinct(pair => pair)
 
   var pairs = List<Pair>()
   for i in 0..configuration.size {

@@ -81,6 +81,7 @@ pub spec fn Matrix.requires(self, pair: Pair) -> Bool {
 
 fn Matrix.settings(self) -> List<Setting> {
   claim every setting: Setting { result.has(setting) == @has(setting) }
+  claim result.all_distinct(setting => setting)
 
   var settings = List<Setting>()
   for factor, values in @value_hours {
@@ -99,6 +100,7 @@ fn Matrix.settings(self) -> List<Setting> {
 
 pub fn Matrix.required_pairs(self) -> List<Pair> {
   claim every pair: Pair { result.has(pair) == @requires(pair) }
+  claim result.all_distinct(pair => pair)
 
   settings = @settings()
   var pairs = List<Pair>()
@@ -126,4 +128,9 @@ pub fn Matrix.hours(self, configuration: [Size]) -> Hours {
   var hours = @base_hours
   for factor, value in configuration { hours += @value_hours[factor][value] }
   hours
+}
+
+pub proof fn each_counts_once(pairs: [Pair]) {
+  require pairs.all_distinct(pair => pair)
+  claim every pair: Pair { pairs.count_of(pair) == Int(pairs.has(pair)) }
 }

@@ -1,7 +1,7 @@
 // Credits the earlier results that still count, and then greedily adds tests for what's left.
 import ./backlog { Backlog }
 import ./evidence { Change, Result, Verdict }
-import ./matrix { Configuration, Hours, Matrix, Pair, Setting }
+import ./matrix { Configuration, Hours, Matrix, Pair, Setting, each_counts_once }
 import ./search { Draft, Obstacle, Patience, Rank }
 
 // What became of an earlier result, and the pairs that it was the first to cover.
@@ -20,6 +20,13 @@ pub data Plan {
 
 pub fn Plan.hours(self) -> Hours { @tests.sum(planned => planned.hours) }
 
+// The pairs that a plan lists, wherever it lists them.
+pub spec fn Plan.listed(self) -> [Pair] {
+  @credits.flat_map(credit => credit.pairs)
+    + @tests.flat_map(planned => planned.pairs)
+    + @unresolved.map(gap => gap.pair)
+}
+
 pub fn plan(
   matrix: Matrix,
   changes: [Change],
@@ -34,6 +41,10 @@ pub fn plan(
         or any gap in result.unresolved { gap.pair == pair }
     }
   }
+
+  // Each required pair is listed once, and no other pair is listed.
+  claim every pair: Pair { result.listed().count_of(pair) == Int(matrix.requires(pair)) }
+  claim result.listed().size == matrix.required_pairs().size
 
   // A pair is credited only to a result that counts, and that has it.
   claim result.credits.size == results.size
@@ -98,7 +109,16 @@ pub fn plan(
   (tests, blocked) = add_tests(matrix, required, edit backlog, patience)
 
   // A pair that the search gave up on may have turned up in a later test.
-  Plan { credits, tests, unresolved: blocked.filter(gap => backlog.has(gap.pair)) }
+  unresolved = blocked.filter(gap => backlog.has(gap.pair))
+  proof each_counts_once(unresolved.map(gap => gap.pair))
+  prove every pair: Pair {
+    unresolved.map(gap => gap.pair).has(pair) == backlog.has(pair)
+  }
+
+  made = Plan { credits, tests, unresolved }
+  proof each_counts_once(required)
+  prove is_permutation(made.listed(), required)
+  made
 }
 
 fn credit_results(
@@ -136,6 +156,11 @@ fn credit_results(
     }
   }
 
+  claim every pair: Pair {
+    result.flat_map(credit => credit.pairs).count_of(pair)
+      == Int((old backlog).has(pair)) - Int(backlog.has(pair))
+  }
+
   var credits = List<Credit>()
   for done, earlier in results {
     invariant credits.size == done
@@ -167,6 +192,7 @@ fn add_tests(
   allowance: Patience,
 ) -> (List<Test>, List<Gap>) {
   proved require every pair in required { matrix.requires(pair) }
+  proved require required.all_distinct(pair => pair)
   claim every planned in result.0 { is_sound(matrix, planned) }
   claim repeats_nothing(result.0)
   claim every pair: Pair {
@@ -195,8 +221,26 @@ fn add_tests(
     if gap.obstacle is :search_limit { search.has_dead_end(matrix, gap.pair) }
   }
 
+  claim every pair: Pair {
+    result.0.flat_map(planned => planned.pairs).count_of(pair)
+      == Int((old backlog).has(pair)) - Int(backlog.has(pair))
+  }
+
+  claim result.1.all_distinct(gap => gap.pair)
+
   var tests = List<Test>(), blocked = List<Gap>(), patience = allowance
   for done, seed in required {
+    invariant every pair: Pair {
+      tests.flat_map(planned => planned.pairs).count_of(pair)
+        == Int((old backlog).has(pair)) - Int(backlog.has(pair))
+    }
+
+    invariant every gap in blocked {
+      any at in 0..done { required[at] == gap.pair }
+    }
+
+    invariant blocked.all_distinct(gap => gap.pair)
+
     invariant every pair: Pair {
       if backlog.has(pair) { is_in_no_test(tests, pair) }
     }

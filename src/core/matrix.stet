@@ -125,9 +125,24 @@ pub fn Matrix.required_pairs(self) -> List<Pair> {
 
 // The bench hours that one test of this configuration takes.
 pub fn Matrix.hours(self, configuration: [Size]) -> Hours {
+  proved require @allows(configuration)
+  claim result.units == @hundredths(configuration)
+
   var hours = @base_hours
   for factor, value in configuration { hours += @value_hours[factor][value] }
   hours
+}
+
+// The same in hundredths of an hour: the base, and what each of the values adds.
+pub spec fn Matrix.hundredths(self, configuration: [Size]) -> Int {
+  @base_hours.units + range_list(0, configuration.size).sum(factor => @added(factor, configuration))
+}
+
+pub spec fn Matrix.added(self, factor: Int, configuration: [Size]) -> Int {
+  values = @value_hours.get(factor) else return 0
+  value = configuration.get(factor) else return 0
+  hours = values.get(value) else return 0
+  hours.units
 }
 
 pub proof fn each_counts_once(pairs: [Pair]) {

@@ -77,6 +77,11 @@ pub fn plan(
     }
   }
 
+  // A test takes the base hours, and those of each of its values.
+  claim every planned in result.tests {
+    planned.hours.units == matrix.hundredths(planned.configuration)
+  }
+
   // Nobody is told that a pair can't be tested when it can.
   claim every gap in result.unresolved {
     gap.obstacle is :search_limit or search.is_untestable(matrix, gap.pair)
@@ -194,6 +199,10 @@ fn add_tests(
   proved require every pair in required { matrix.requires(pair) }
   proved require required.all_distinct(pair => pair)
   claim every planned in result.0 { is_sound(matrix, planned) }
+  claim every planned in result.0 {
+    planned.hours.units == matrix.hundredths(planned.configuration)
+  }
+
   claim repeats_nothing(result.0)
   claim every pair: Pair {
     if backlog.has(pair) { is_in_no_test(result.0, pair) }

@@ -5,6 +5,7 @@ import error
 import json { Json }
 import ./core/evidence { Rule }
 import ./core/matrix { Condition, Configuration, Hours, Matrix, Pair, Pattern, Setting }
+import ./spelling
 
 // This allows about 43,000 pairs.
 const max_values = 300
@@ -64,6 +65,8 @@ pub fn Definition.validate(self) {
 }
 
 pub fn Definition.matrix(self) -> Matrix {
+  claim if succeeds { spelling.is_matrix(self, result) }
+
   var forbidden = List<Pattern>(), groups = List<List<Size>>()
   for at, combination in @forbidden {
     forbidden.push(Pattern { conditions: @conditions(combination, "forbidden[{at}]") })
@@ -99,6 +102,8 @@ pub fn Definition.rules(self, kind: Name, field: Str) -> List<Rule> {
 }
 
 pub fn Definition.conditions(self, selection: Selection, field: Str) -> List<Condition> {
+  claim if succeeds { spelling.is_selection(self, selection, result) }
+
   selection.map((factor_name, value_names) => {
     path = "{field}.{factor_name}"
     factor = @factor(factor_name, path)
@@ -124,6 +129,10 @@ pub fn Definition.configuration(self, settings: Settings) -> Configuration? {
 }
 
 pub fn Definition.name_configuration(self, configuration: Configuration) -> Settings {
+  claim if configuration.size == @factors.size {
+    spelling.is_configuration(self, result, configuration)
+  }
+
   @names(List.filled_by(configuration.size, factor => Setting {
     factor,
     value: configuration[factor],
@@ -133,8 +142,23 @@ pub fn Definition.name_configuration(self, configuration: Configuration) -> Sett
 pub fn Definition.name_pair(self, pair: Pair) -> Settings { @names([pair.first, pair.second]) }
 
 fn Definition.names(self, settings: [Setting]) -> Settings {
+  claim if settings.all_distinct(setting => setting.factor) {
+    every setting in settings { spelling.sets(self, result, setting.factor, setting.value) }
+  }
+
+  claim every name, _ in result {
+    any setting in settings { spelling.is_factor(self, name, setting.factor) }
+  }
+
+  proof spelling.names_differ(@factors)
   var names = Map<Name, Name>()
-  for setting in settings {
+  for done, setting in settings {
+    invariant if settings.all_distinct(each => each.factor) {
+      every at in 0..done {
+        spelling.sets(self, names, settings[at].factor, settings[at].value)
+      }
+    }
+
     names[@factors.key_at(setting.factor)] = @factors.value_at(setting.factor).key_at(setting.value)
   }
 

@@ -6,6 +6,8 @@ import ./core/planner { Credit, Plan }
 import ./core/search { Obstacle }
 import ./definition { Definition, Settings }
 import ./proposal { NamedChange, NamedResult, Proposal }
+import ./spelling
+import ./terms
 
 pub data Summary {
   tests: Int,
@@ -41,6 +43,11 @@ pub data Report { summary: Summary, details: Details }
 
 // Fails with 400 if the proposal doesn't fit the matrix.
 pub fn Report.new(definition: Definition, proposal: Proposal) -> Report {
+  // Nobody is asked to run a forbidden combination.
+  claim if succeeds {
+    every planned in result.details.tests { terms.allows(definition, planned.configuration) }
+  }
+
   matrix = definition.matrix()
   plan = planner.plan(matrix, proposal.changes_in(definition), proposal.results_in(definition))
   summary = Summary {
@@ -52,7 +59,12 @@ pub fn Report.new(definition: Definition, proposal: Proposal) -> Report {
     unresolved_pairs: plan.unresolved.size,
   }
 
-  Report { summary, details: details_of(definition, proposal, plan) }
+  details = details_of(definition, proposal, plan)
+  prove every at, planned in details.tests { terms.allows(definition, planned.configuration) } by {
+    spelling.allowed_alike(definition, matrix, planned.configuration, plan.tests[at].configuration)
+  }
+
+  Report { summary, details }
 }
 
 fn details_of(definition: Definition, proposal: Proposal, plan: Plan) -> Details {

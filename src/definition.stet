@@ -6,6 +6,7 @@ import json { Json }
 import ./core/evidence { Rule }
 import ./core/matrix { Condition, Configuration, Hours, Matrix, Pair, Pattern, Setting }
 import ./spelling
+import ./terms
 
 // This allows about 43,000 pairs.
 const max_values = 300
@@ -73,9 +74,7 @@ pub fn Definition.matrix(self) -> Matrix {
   }
 
   if @required is some(required) {
-    for at, group in required {
-      groups.push(group.map(name => @factor(name, "required[{at}]")))
-    }
+    for at, group in required { groups.push(@positions(group, "required[{at}]")) }
   } else {
     groups.push(List.filled_by(@factors.size, factor => Size(factor)))
   }
@@ -86,6 +85,8 @@ pub fn Definition.matrix(self) -> Matrix {
 
 // Here and below, `field` is the part of the request to blame for an unknown name.
 pub fn Definition.rules(self, kind: Name, field: Str) -> List<Rule> {
+  claim if succeeds { spelling.is_kind(self, kind, result) }
+
   named_rules =
     @change_kinds.get(kind) else fail invalid(field, "isn't a kind of change in this matrix")
 
@@ -94,7 +95,7 @@ pub fn Definition.rules(self, kind: Name, field: Str) -> List<Rule> {
     path = "change_kinds.{kind}[{at}]"
     rules.push(Rule {
       when: Pattern { conditions: @conditions(rule.when, "{path}.when") },
-      narrowed_by: rule.narrowed_by.map(name => @factor(name, "{path}.narrowed_by")),
+      narrowed_by: @positions(rule.narrowed_by, "{path}.narrowed_by"),
     })
   }
 
@@ -117,6 +118,13 @@ pub fn Definition.conditions(self, selection: Selection, field: Str) -> List<Con
 
 // Returns none unless the settings give each factor one of its values, and name no other factor.
 pub fn Definition.configuration(self, settings: Settings) -> Configuration? {
+  claim if result is some(configuration) {
+    spelling.is_configuration(self, settings, configuration)
+  }
+
+  claim (result is not none) == terms.is_configuration(self, settings)
+
+  proof spelling.sizes_agree(self, settings)
   if settings.size != @factors.size { return none }
 
   var configuration = List<Size>()
@@ -163,6 +171,12 @@ fn Definition.names(self, settings: [Setting]) -> Settings {
   }
 
   names
+}
+
+fn Definition.positions(self, factor_names: [Name], field: Str) -> List<Size> {
+  claim if succeeds { spelling.are_factors(self, factor_names, result) }
+
+  factor_names.map(name => @factor(name, field))
 }
 
 fn Definition.factor(self, name: Name, field: Str) -> Size {

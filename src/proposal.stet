@@ -2,6 +2,7 @@
 import json { Json }
 import ./core/evidence { Change, Result }
 import ./definition { Definition, Name, Selection, Settings, invalid }
+import ./spelling
 
 pub type Title = Text where 1 <= it.size <= 500
 
@@ -17,6 +18,8 @@ pub data Proposal { title: Title, changes: NamedChanges, results: NamedResults =
 pub Proposal is Json
 
 pub fn Proposal.changes_in(self, definition: Definition) -> List<Change> {
+  claim if succeeds { spelling.are_changes(definition, self, result) }
+
   var changes = List<Change>()
   for at, change in @changes {
     changes.push(Change {
@@ -29,13 +32,15 @@ pub fn Proposal.changes_in(self, definition: Definition) -> List<Change> {
 }
 
 pub fn Proposal.results_in(self, definition: Definition) -> List<Result> {
+  claim if succeeds { spelling.are_results(definition, self, result) }
+
   var ids = Set<Text>()
-  for at, result in @results {
-    if not ids.add(result.id) { fail invalid("results[{at}].id", "is another result's too") }
+  for at, earlier in @results {
+    if not ids.add(earlier.id) { fail invalid("results[{at}].id", "is another result's too") }
   }
 
-  @results.map(result => Result {
-    configuration: definition.configuration(result.configuration),
-    passed: result.outcome is :passed,
+  @results.map(earlier => Result {
+    configuration: definition.configuration(earlier.configuration),
+    passed: earlier.outcome is :passed,
   })
 }

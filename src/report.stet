@@ -48,8 +48,20 @@ pub fn Report.new(definition: Definition, proposal: Proposal) -> Report {
     every planned in result.details.tests { terms.allows(definition, planned.configuration) }
   }
 
+  // Each result is shown as it was sent, with the first verdict that fits it.
+  claim if succeeds {
+    result.details.results.size == proposal.results.size
+      and every at, shown in result.details.results {
+        is_judged_rightly(definition, proposal, proposal.results[at], shown)
+      }
+  }
+
+  // The changes are shown as they were sent, so `invalidated_by` points at the right one.
+  claim if succeeds { identical(result.details.changes, proposal.changes) }
+
   matrix = definition.matrix()
-  plan = planner.plan(matrix, proposal.changes_in(definition), proposal.results_in(definition))
+  (changes, results) = (proposal.changes_in(definition), proposal.results_in(definition))
+  plan = planner.plan(matrix, changes, results)
   summary = Summary {
     tests: plan.tests.size,
     bench_hours: plan.hours(),
@@ -64,7 +76,38 @@ pub fn Report.new(definition: Definition, proposal: Proposal) -> Report {
     spelling.allowed_alike(definition, matrix, planned.configuration, plan.tests[at].configuration)
   }
 
+  prove every at, shown in details.results {
+    is_judged_rightly(definition, proposal, proposal.results[at], shown)
+  } by {
+    spelling.judged_alike(
+      definition,
+      proposal,
+      matrix,
+      changes,
+      results,
+      at,
+      plan.credits[at].verdict,
+    )
+  }
+
   Report { summary, details }
+}
+
+pub spec fn is_judged_rightly(
+  definition: Definition,
+  proposal: Proposal,
+  sent: NamedResult,
+  shown: JudgedResult,
+) -> Bool {
+  shown.id == sent.id
+    and identical(shown.configuration, sent.configuration)
+    and shown.verdict == terms.verdict(definition, proposal, sent)
+    and (shown.verdict == "valid" or shown.pairs.is_empty())
+    and match shown.invalidated_by {
+      some(first) => shown.verdict == "invalidated"
+        and terms.is_first_to_invalidate(definition, proposal.changes, first, sent.configuration)
+      none => shown.verdict != "invalidated"
+    }
 }
 
 fn details_of(definition: Definition, proposal: Proposal, plan: Plan) -> Details {

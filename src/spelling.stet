@@ -1,7 +1,9 @@
 // Says when names and the core's positions stand for the same thing, and proves that the terms for
 // each then agree. Nothing here runs.
-import ./core/matrix { Condition, Matrix, escapes, misses }
-import ./definition { Definition, Name, Selection, Settings }
+import ./core/evidence { Change, Result, Rule, Verdict }
+import ./core/matrix { Condition, Configuration, Matrix, escapes, misses }
+import ./definition { Definition, Name, NamedRule, Selection, Settings }
+import ./proposal { NamedChange, NamedResult, Proposal }
 import ./terms
 
 pub spec fn is_factor(definition: Definition, name: Name, factor: Int) -> Bool {
@@ -71,6 +73,44 @@ pub spec fn is_matrix(definition: Definition, matrix: Matrix) -> Bool {
   has_same_values(definition, matrix) and has_same_forbidden(definition, matrix)
 }
 
+pub spec fn are_factors(definition: Definition, names: [Name], factors: [Size]) -> Bool {
+  factors.size == names.size
+    and every at, factor in factors { is_factor(definition, names[at], factor) }
+}
+
+pub spec fn is_rule(definition: Definition, named: NamedRule, rule: Rule) -> Bool {
+  is_selection(definition, named.when, rule.when.conditions)
+    and are_factors(definition, named.narrowed_by, rule.narrowed_by)
+}
+
+pub spec fn is_kind(definition: Definition, kind: Name, rules: [Rule]) -> Bool {
+  definition.change_kinds.get(kind) is some(named)
+    and rules.size == named.size
+    and every at, rule in rules { is_rule(definition, named[at], rule) }
+}
+
+pub spec fn is_change(definition: Definition, named: NamedChange, change: Change) -> Bool {
+  is_kind(definition, named.kind, change.rules)
+    and is_selection(definition, named.affects, change.affects)
+}
+
+pub spec fn are_changes(definition: Definition, proposal: Proposal, changes: [Change]) -> Bool {
+  changes.size == proposal.changes.size
+    and every at, change in changes { is_change(definition, proposal.changes[at], change) }
+}
+
+pub spec fn is_result(definition: Definition, named: NamedResult, earlier: Result) -> Bool {
+  earlier.passed == (named.outcome is :passed) and match earlier.configuration {
+    some(configuration) => is_configuration(definition, named.configuration, configuration)
+    none => not terms.is_configuration(definition, named.configuration)
+  }
+}
+
+pub spec fn are_results(definition: Definition, proposal: Proposal, results: [Result]) -> Bool {
+  results.size == proposal.results.size
+    and every at, earlier in results { is_result(definition, proposal.results[at], earlier) }
+}
+
 proof fn selections_agree(
   definition: Definition,
   settings: Settings,
@@ -107,6 +147,147 @@ pub proof fn allowed_alike(
   }
 }
 
+proof fn rules_agree(
+  definition: Definition,
+  settings: Settings,
+  configuration: [Size],
+  named: NamedRule,
+  rule: Rule,
+  affects: Selection,
+  affected: [Condition],
+) {
+  require is_configuration(definition, settings, configuration)
+  require is_rule(definition, named, rule), is_selection(definition, affects, affected)
+  claim terms.reaches(named, affects, settings)
+    == (not escapes(configuration, rule.when) and every condition in affected {
+      not (rule.narrowed_by.has(condition.factor) and misses(configuration, condition))
+    })
+
+  names_differ(definition.factors)
+  selections_agree(definition, settings, configuration, named.when, rule.when.conditions)
+  prove every at, condition in affected {
+    rule.narrowed_by.has(condition.factor) == named.narrowed_by.has(affects.key_at(at))
+  }
+
+  prove every at, condition in affected {
+    (settings.get(affects.key_at(at)) is some(value) and affects.value_at(at).has(value))
+      == not misses(configuration, condition)
+  }
+}
+
+proof fn changes_agree(
+  definition: Definition,
+  settings: Settings,
+  configuration: [Size],
+  named: NamedChange,
+  change: Change,
+) {
+  require is_configuration(definition, settings, configuration),
+    is_change(definition, named, change)
+  claim terms.invalidates(definition, named, settings) == not change.spares(configuration)
+
+  rules = definition.change_kinds[named.kind]
+  prove every at, rule in change.rules {
+    terms.reaches(rules[at], named.affects, settings)
+      == (not escapes(configuration, rule.when) and every condition in change.affects {
+        not (rule.narrowed_by.has(condition.factor) and misses(configuration, condition))
+      })
+  } by {
+    rules_agree(definition, settings, configuration, rules[at], rule, named.affects, change.affects)
+  }
+}
+
+// Two results ran on the same positions exactly if they name the same values, in whatever order.
+proof fn repeats_agree(
+  definition: Definition,
+  settings: Settings,
+  configuration: Configuration,
+  named: NamedResult,
+  other: Result,
+) {
+  require is_configuration(definition, settings, configuration), is_result(definition, named, other)
+  claim (other.configuration == some(configuration)) == (named.configuration == settings)
+
+  names_differ(definition.factors)
+  prove every factor in 0..definition.factors.size {
+    every value in 0..definition.factors.value_at(factor).size {
+      definition.factors.value_at(factor)
+          .position(definition.factors.value_at(factor).key_at(value))
+        == some(value)
+    }
+  } by {
+    names_differ(definition.factors.value_at(factor))
+  }
+}
+
+pub spec fn is_verdict(name: Str, verdict: Verdict) -> Bool {
+  match verdict {
+    :valid => name == "valid"
+    :failed => name == "failed"
+    :not_in_matrix => name == "not_in_matrix"
+    :forbidden => name == "forbidden"
+    :invalidated(_) => name == "invalidated"
+    :contradicted => name == "contradicted"
+  }
+}
+
+pub proof fn judged_alike(
+  definition: Definition,
+  proposal: Proposal,
+  matrix: Matrix,
+  changes: [Change],
+  results: [Result],
+  at: Int,
+  verdict: Verdict,
+) {
+  require is_matrix(definition, matrix),
+    are_changes(definition, proposal, changes),
+    are_results(definition, proposal, results)
+  require 0 <= at < results.size, evidence.deserves(matrix, changes, results, results[at], verdict)
+  claim is_verdict(terms.verdict(definition, proposal, proposal.results[at]), verdict)
+  claim terms.counts(definition, proposal, proposal.results[at])
+    == evidence.counts(matrix, changes, results, results[at])
+  claim if verdict is :invalidated(first) {
+    terms.is_first_to_invalidate(
+      definition,
+      proposal.changes,
+      first,
+      proposal.results[at].configuration,
+    )
+  }
+
+  ran = proposal.results[at].configuration
+  if results[at].configuration is some(configuration) {
+    allowed_alike(definition, matrix, ran, configuration)
+    prove every i, change in changes {
+      terms.invalidates(definition, proposal.changes[i], ran) == not change.spares(configuration)
+    } by {
+      changes_agree(definition, ran, configuration, proposal.changes[i], change)
+    }
+
+    prove every i, other in results {
+      (other.configuration == some(configuration)) == (proposal.results[i].configuration == ran)
+    } by {
+      repeats_agree(definition, ran, configuration, proposal.results[i], other)
+    }
+  }
+}
+
 pub proof fn names_differ<V>(named: Map<Name, V>) {
   claim every at in 0..named.size { named.position(named.key_at(at)) == some(at) }
+}
+
+// Settings that name every factor name no other, exactly if there are as many of them as factors.
+pub proof fn sizes_agree(definition: Definition, settings: Settings) {
+  claim if every name, _ in definition.factors { settings.has(name) } {
+    (settings.size == definition.factors.size)
+      == every name, _ in settings { definition.factors.has(name) }
+  }
+
+  if every name, _ in definition.factors { settings.has(name) } {
+    pigeonhole(definition.factors.keys(), name => name, settings.keys())
+    if every name, _ in settings { definition.factors.has(name) } {
+      pigeonhole(settings.keys(), name => name, definition.factors.keys())
+    }
+  }
 }

@@ -1,6 +1,7 @@
 // The words that the rules are stated in, for the claims about a report. They speak only of the
 // names that people write and read, and call nothing of the program's.
-import ./definition { Definition, Selection, Settings }
+import ./definition { Definition, NamedRule, Selection, Settings }
+import ./proposal { NamedChange, NamedResult, Proposal }
 
 // Whether each of the settings is one of the matrix's values for that factor.
 pub spec fn offers(definition: Definition, settings: Settings) -> Bool {
@@ -23,4 +24,54 @@ pub spec fn forbids(definition: Definition, settings: Settings) -> Bool {
 
 pub spec fn allows(definition: Definition, settings: Settings) -> Bool {
   is_configuration(definition, settings) and not forbids(definition, settings)
+}
+
+// Whether one of the rules for this kind of change reaches the configuration.
+pub spec fn invalidates(definition: Definition, change: NamedChange, ran: Settings) -> Bool {
+  definition.change_kinds.get(change.kind) is some(rules)
+    and any rule in rules { reaches(rule, change.affects, ran) }
+}
+
+pub spec fn reaches(rule: NamedRule, affects: Selection, ran: Settings) -> Bool {
+  matches(ran, rule.when) and every factor, values in affects {
+    if rule.narrowed_by.has(factor) { ran.get(factor) is some(value) and values.has(value) }
+  }
+}
+
+pub spec fn has_failed(proposal: Proposal, ran: Settings) -> Bool {
+  any other in proposal.results { other.outcome is :failed and other.configuration == ran }
+}
+
+// Whether an earlier result counts as coverage.
+pub spec fn counts(definition: Definition, proposal: Proposal, earlier: NamedResult) -> Bool {
+  earlier.outcome is :passed
+    and allows(definition, earlier.configuration)
+    and (every change in proposal.changes {
+      not invalidates(definition, change, earlier.configuration)
+    })
+    and not has_failed(proposal, earlier.configuration)
+}
+
+// The first verdict that fits the result.
+pub spec fn verdict(definition: Definition, proposal: Proposal, earlier: NamedResult) -> Str {
+  ran = earlier.configuration
+  if earlier.outcome is :failed { return "failed" }
+  if not is_configuration(definition, ran) { return "not_in_matrix" }
+  if forbids(definition, ran) { return "forbidden" }
+  if any change in proposal.changes { invalidates(definition, change, ran) } {
+    return "invalidated"
+  }
+
+  if has_failed(proposal, ran) { "contradicted" } else { "valid" }
+}
+
+pub spec fn is_first_to_invalidate(
+  definition: Definition,
+  changes: [NamedChange],
+  first: Int,
+  ran: Settings,
+) -> Bool {
+  0 <= first < changes.size
+    and invalidates(definition, changes[first], ran)
+    and every at in 0..first { not invalidates(definition, changes[at], ran) }
 }

@@ -147,7 +147,11 @@ pub fn Definition.name_configuration(self, configuration: Configuration) -> Sett
   }))
 }
 
-pub fn Definition.name_pair(self, pair: Pair) -> Settings { @names([pair.first, pair.second]) }
+pub fn Definition.name_pair(self, pair: Pair) -> Settings {
+  claim if pair.first.factor < pair.second.factor { spelling.is_pair(self, result, pair) }
+
+  @names([pair.first, pair.second])
+}
 
 fn Definition.names(self, settings: [Setting]) -> Settings {
   claim if settings.all_distinct(setting => setting.factor) {

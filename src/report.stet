@@ -1,4 +1,6 @@
 // Makes the plan for a proposal, and puts it back into the matrix's names.
+part proofs/report
+
 import json { Json }
 import ./core/evidence { Verdict }
 import ./core/matrix { Hours }
@@ -6,8 +8,7 @@ import ./core/planner { Credit, Plan }
 import ./core/search { Obstacle }
 import ./definition { Definition, Settings }
 import ./proposal { NamedChange, NamedResult, Proposal }
-import ./spelling
-import ./terms
+import ./promises
 
 pub data Summary {
   tests: Int,
@@ -43,21 +44,20 @@ pub data Report { summary: Summary, details: Details }
 
 // Fails with 400 if the proposal doesn't fit the matrix.
 pub fn Report.new(definition: Definition, proposal: Proposal) -> Report {
-  // Nobody is asked to run a forbidden combination.
+  claim if succeeds { promises.nothing_forbidden(definition, result.details) }
   claim if succeeds {
-    every planned in result.details.tests { terms.allows(definition, planned.configuration) }
+    promises.verdicts_are_right(definition, proposal, result.details)
   }
 
-  // Each result is shown as it was sent, with the first verdict that fits it.
   claim if succeeds {
-    result.details.results.size == proposal.results.size
-      and every at, shown in result.details.results {
-        is_judged_rightly(definition, proposal, proposal.results[at], shown)
-      }
+    promises.credits_are_earned(definition, proposal, result.details)
   }
 
-  // The changes are shown as they were sent, so `invalidated_by` points at the right one.
-  claim if succeeds { identical(result.details.changes, proposal.changes) }
+  claim if succeeds {
+    promises.tests_are_justified(definition, proposal, result.details)
+  }
+
+  claim if succeeds { promises.gaps_are_real(definition, proposal, result.details) }
 
   matrix = definition.matrix()
   (changes, results) = (proposal.changes_in(definition), proposal.results_in(definition))
@@ -72,45 +72,13 @@ pub fn Report.new(definition: Definition, proposal: Proposal) -> Report {
   }
 
   details = details_of(definition, proposal, plan)
-  prove every at, planned in details.tests { terms.allows(definition, planned.configuration) } by {
-    spelling.allowed_alike(definition, matrix, planned.configuration, plan.tests[at].configuration)
-  }
-
-  prove every at, shown in details.results {
-    is_judged_rightly(definition, proposal, proposal.results[at], shown)
-  } by {
-    spelling.judged_alike(
-      definition,
-      proposal,
-      matrix,
-      changes,
-      results,
-      at,
-      plan.credits[at].verdict,
-    )
-  }
-
+  proof keeps_promises(Work { definition, proposal, matrix, changes, results, plan, details })
   Report { summary, details }
 }
 
-pub spec fn is_judged_rightly(
-  definition: Definition,
-  proposal: Proposal,
-  sent: NamedResult,
-  shown: JudgedResult,
-) -> Bool {
-  shown.id == sent.id
-    and identical(shown.configuration, sent.configuration)
-    and shown.verdict == terms.verdict(definition, proposal, sent)
-    and (shown.verdict == "valid" or shown.pairs.is_empty())
-    and match shown.invalidated_by {
-      some(first) => shown.verdict == "invalidated"
-        and terms.is_first_to_invalidate(definition, proposal.changes, first, sent.configuration)
-      none => shown.verdict != "invalidated"
-    }
-}
-
 fn details_of(definition: Definition, proposal: Proposal, plan: Plan) -> Details {
+  claim if is_nameable(definition, plan) { shows(definition, proposal, plan, result) }
+
   Details {
     tests: plan.tests.map(planned => PlannedTest {
       configuration: definition.name_configuration(planned.configuration),

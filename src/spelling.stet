@@ -1,7 +1,7 @@
 // Says when names and the core's positions stand for the same thing, and proves that the terms for
 // each then agree. Nothing here runs.
 import ./core/evidence { Change, Result, Rule, Verdict }
-import ./core/matrix { Condition, Configuration, Matrix, escapes, misses }
+import ./core/matrix { Condition, Configuration, Matrix, Pair, escapes, misses }
 import ./definition { Definition, Name, NamedRule, Selection, Settings }
 import ./proposal { NamedChange, NamedResult, Proposal }
 import ./terms
@@ -31,6 +31,20 @@ pub spec fn is_configuration(
   configuration.size == definition.factors.size
     and (every factor, value in configuration { sets(definition, settings, factor, value) })
     and every name, _ in settings { definition.factors.has(name) }
+}
+
+pub spec fn is_pair(definition: Definition, named: Settings, pair: Pair) -> Bool {
+  pair.first.factor < pair.second.factor
+    and sets(definition, named, pair.first.factor, pair.first.value)
+    and sets(definition, named, pair.second.factor, pair.second.value)
+    and every name, _ in named {
+      is_factor(definition, name, pair.first.factor)
+        or is_factor(definition, name, pair.second.factor)
+    }
+}
+
+pub spec fn are_pairs(definition: Definition, named: [Settings], pairs: [Pair]) -> Bool {
+  named.size == pairs.size and every at, pair in pairs { is_pair(definition, named[at], pair) }
 }
 
 pub spec fn is_condition(
@@ -290,4 +304,20 @@ pub proof fn sizes_agree(definition: Definition, settings: Settings) {
       pigeonhole(settings.keys(), name => name, definition.factors.keys())
     }
   }
+}
+
+pub proof fn included_alike(
+  definition: Definition,
+  settings: Settings,
+  configuration: [Size],
+  named: Settings,
+  pair: Pair,
+) {
+  require is_configuration(definition, settings, configuration), is_pair(definition, named, pair)
+  claim terms.includes(settings, named)
+    == (configuration[pair.first.factor] == pair.first.value
+      and configuration[pair.second.factor] == pair.second.value)
+
+  names_differ(definition.factors.value_at(pair.first.factor))
+  names_differ(definition.factors.value_at(pair.second.factor))
 }

@@ -26,6 +26,10 @@ pub spec fn allows(definition: Definition, settings: Settings) -> Bool {
   is_configuration(definition, settings) and not forbids(definition, settings)
 }
 
+pub spec fn includes(configuration: Settings, pair: Settings) -> Bool {
+  every factor, value in pair { configuration.get(factor) == some(value) }
+}
+
 // Whether one of the rules for this kind of change reaches the configuration.
 pub spec fn invalidates(definition: Definition, change: NamedChange, ran: Settings) -> Bool {
   definition.change_kinds.get(change.kind) is some(rules)
@@ -50,6 +54,18 @@ pub spec fn counts(definition: Definition, proposal: Proposal, earlier: NamedRes
       not invalidates(definition, change, earlier.configuration)
     })
     and not has_failed(proposal, earlier.configuration)
+}
+
+// Whether one of the first `count` results counts, and has the pair.
+pub spec fn is_covered(
+  definition: Definition,
+  proposal: Proposal,
+  count: Int,
+  pair: Settings,
+) -> Bool {
+  any at, earlier in proposal.results {
+    at < count and counts(definition, proposal, earlier) and includes(earlier.configuration, pair)
+  }
 }
 
 // The first verdict that fits the result.

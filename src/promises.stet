@@ -1,0 +1,91 @@
+// What a report promises its reader. `Report.new` is proved to keep each of these.
+import ./definition { Definition, Settings }
+import ./proposal { NamedResult, Proposal }
+import ./report { Details, JudgedResult }
+import ./terms
+
+// Each test gives every factor one of its values, and has no forbidden combination.
+pub spec fn nothing_forbidden(definition: Definition, details: Details) -> Bool {
+  every planned in details.tests { terms.allows(definition, planned.configuration) }
+}
+
+// The changes and results are shown as they were sent. Each result has the first verdict that fits
+// it, and only a valid one carries pairs.
+pub spec fn verdicts_are_right(
+  definition: Definition,
+  proposal: Proposal,
+  details: Details,
+) -> Bool {
+  identical(details.changes, proposal.changes)
+    and details.results.size == proposal.results.size
+    and every at, shown in details.results {
+      is_judged_rightly(definition, proposal, proposal.results[at], shown)
+    }
+}
+
+pub spec fn is_judged_rightly(
+  definition: Definition,
+  proposal: Proposal,
+  sent: NamedResult,
+  shown: JudgedResult,
+) -> Bool {
+  shown.id == sent.id
+    and identical(shown.configuration, sent.configuration)
+    and shown.verdict == terms.verdict(definition, proposal, sent)
+    and (shown.verdict == "valid" or shown.pairs.is_empty())
+    and match shown.invalidated_by {
+      some(first) => shown.verdict == "invalidated"
+        and terms.is_first_to_invalidate(definition, proposal.changes, first, sent.configuration)
+      none => shown.verdict != "invalidated"
+    }
+}
+
+// A pair is credited only to the first result that counts and has it.
+pub spec fn credits_are_earned(
+  definition: Definition,
+  proposal: Proposal,
+  details: Details,
+) -> Bool {
+  details.results.size == proposal.results.size and every at, shown in details.results {
+    every pair in shown.pairs {
+      terms.counts(definition, proposal, proposal.results[at])
+        and terms.includes(proposal.results[at].configuration, pair)
+        and not terms.is_covered(definition, proposal, at, pair)
+    }
+  }
+}
+
+// Each test lists at least one pair. It has each of them, and nothing before it does.
+pub spec fn tests_are_justified(
+  definition: Definition,
+  proposal: Proposal,
+  details: Details,
+) -> Bool {
+  every at, planned in details.tests {
+    planned.pairs.size > 0 and every pair in planned.pairs {
+      terms.includes(planned.configuration, pair)
+        and is_open(definition, proposal, details, at, pair)
+    }
+  }
+}
+
+// No valid result or planned test has a pair that's reported as unresolved.
+pub spec fn gaps_are_real(definition: Definition, proposal: Proposal, details: Details) -> Bool {
+  every gap in details.unresolved {
+    is_open(definition, proposal, details, details.tests.size, gap.pair)
+  }
+}
+
+// Whether the pair is in no valid result, and in none of the first `count` tests.
+pub spec fn is_open(
+  definition: Definition,
+  proposal: Proposal,
+  details: Details,
+  count: Int,
+  pair: Settings,
+) -> Bool {
+  not terms.is_covered(definition, proposal, proposal.results.size, pair)
+    and every at, planned in details.tests {
+      at >= count or not terms.includes(planned.configuration, pair)
+    }
+}

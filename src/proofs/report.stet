@@ -1,0 +1,163 @@
+// Carries what's proved of the planner's positions over to the names in a report.
+part of report
+
+import ../core/evidence { Change, Result }
+import ../core/matrix { Matrix, Pair }
+import ../spelling
+import ../terms
+
+spec fn are_ordered(pairs: [Pair]) -> Bool {
+  every pair in pairs { pair.first.factor < pair.second.factor }
+}
+
+spec fn is_nameable(definition: Definition, plan: Plan) -> Bool {
+  (every credit in plan.credits { are_ordered(credit.pairs) })
+    and (every planned in plan.tests {
+      planned.configuration.size == definition.factors.size and are_ordered(planned.pairs)
+    })
+    and every gap in plan.unresolved { gap.pair.first.factor < gap.pair.second.factor }
+}
+
+// Whether the details say in names just what the plan says in positions.
+spec fn shows(definition: Definition, proposal: Proposal, plan: Plan, details: Details) -> Bool {
+  identical(details.changes, proposal.changes)
+    and details.tests.size == plan.tests.size
+    and details.unresolved.size == plan.unresolved.size
+    and details.results.size == plan.credits.size
+    and (every at, shown in details.tests {
+      spelling.is_configuration(definition, shown.configuration, plan.tests[at].configuration)
+        and spelling.are_pairs(definition, shown.pairs, plan.tests[at].pairs)
+    })
+    and (every at, shown in details.unresolved {
+      spelling.is_pair(definition, shown.pair, plan.unresolved[at].pair)
+    })
+    and every at, shown in details.results {
+      at < proposal.results.size
+        and shows_credit(definition, proposal.results[at], plan.credits[at], shown)
+    }
+}
+
+spec fn shows_credit(
+  definition: Definition,
+  sent: NamedResult,
+  credit: Credit,
+  shown: JudgedResult,
+) -> Bool {
+  shown.id == sent.id
+    and identical(shown.configuration, sent.configuration)
+    and spelling.is_verdict(shown.verdict, credit.verdict)
+    and spelling.are_pairs(definition, shown.pairs, credit.pairs)
+    and if credit.verdict is :invalidated(first) {
+      shown.invalidated_by == some(first)
+    } else {
+      shown.invalidated_by is none
+    }
+}
+
+// All that `Report.new` was given, and has worked out.
+spec data Work {
+  definition: Definition,
+  proposal: Proposal,
+  matrix: Matrix,
+  changes: List<Change>,
+  results: List<Result>,
+  plan: Plan,
+  details: Details,
+}
+
+spec fn Work.is_done(self) -> Bool {
+  spelling.is_matrix(@definition, @matrix)
+    and spelling.are_changes(@definition, @proposal, @changes)
+    and spelling.are_results(@definition, @proposal, @results)
+    and planner.plan(@matrix, @changes, @results) returns _
+    and identical(planner.plan(@matrix, @changes, @results), @plan)
+    and shows(@definition, @proposal, @plan, @details)
+}
+
+proof fn keeps_promises(work: Work) {
+  require work.is_done()
+  claim promises.nothing_forbidden(work.definition, work.details)
+  claim promises.verdicts_are_right(work.definition, work.proposal, work.details)
+  claim promises.credits_are_earned(work.definition, work.proposal, work.details)
+  claim promises.tests_are_justified(work.definition, work.proposal, work.details)
+  claim promises.gaps_are_real(work.definition, work.proposal, work.details)
+
+  Work { definition, proposal, matrix, changes, results, plan, details } = work
+  prove every at, planned in details.tests { terms.allows(definition, planned.configuration) } by {
+    spelling.allowed_alike(definition, matrix, planned.configuration, plan.tests[at].configuration)
+  }
+
+  prove every at, shown in details.results {
+    promises.is_judged_rightly(definition, proposal, proposal.results[at], shown)
+  } by {
+    spelling.judged_alike(
+      definition,
+      proposal,
+      matrix,
+      changes,
+      results,
+      at,
+      plan.credits[at].verdict,
+    )
+  }
+
+  prove every at, shown in details.results {
+    every i, pair in shown.pairs {
+      terms.counts(definition, proposal, proposal.results[at])
+        and terms.includes(proposal.results[at].configuration, pair)
+        and not terms.is_covered(definition, proposal, at, pair)
+    }
+  } by {
+    found_alike(work, pair, plan.credits[at].pairs[i])
+  }
+
+  prove every at, planned in details.tests {
+    every i, pair in planned.pairs {
+      terms.includes(planned.configuration, pair)
+        and promises.is_open(definition, proposal, details, at, pair)
+    }
+  } by {
+    found_alike(work, pair, plan.tests[at].pairs[i])
+  }
+
+  prove every at, gap in details.unresolved {
+    promises.is_open(definition, proposal, details, details.tests.size, gap.pair)
+  } by {
+    found_alike(work, gap.pair, plan.unresolved[at].pair)
+  }
+}
+
+// The same results and tests have a pair, whether it's looked for by name or by position.
+proof fn found_alike(work: Work, named: Settings, pair: Pair) {
+  require work.is_done(), spelling.is_pair(work.definition, named, pair)
+  claim every at, earlier in work.proposal.results {
+    (terms.counts(work.definition, work.proposal, earlier)
+        and terms.includes(earlier.configuration, named))
+      == planner.covers(work.matrix, work.changes, work.results, at, pair)
+  } by {
+    spelling.judged_alike(
+      work.definition,
+      work.proposal,
+      work.matrix,
+      work.changes,
+      work.results,
+      at,
+      work.plan.credits[at].verdict,
+    )
+    if work.results[at].configuration is some(configuration) {
+      spelling.included_alike(work.definition, earlier.configuration, configuration, named, pair)
+    }
+  }
+
+  claim every at, planned in work.details.tests {
+    terms.includes(planned.configuration, named) == pair.is_in(work.plan.tests[at].configuration)
+  } by {
+    spelling.included_alike(
+      work.definition,
+      planned.configuration,
+      work.plan.tests[at].configuration,
+      named,
+      pair,
+    )
+  }
+}

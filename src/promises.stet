@@ -4,6 +4,22 @@ import ./proposal { NamedResult, Proposal }
 import ./report { Details, JudgedResult }
 import ./terms
 
+// Each required pair is listed once, under a result, under a test or as unresolved. No other is.
+pub spec fn each_pair_once(definition: Definition, details: Details) -> Bool {
+  (every pair: Settings {
+    listed(details).has(pair) == terms.requires(definition, pair)
+  })
+    and every later in 0..listed(details).size {
+      every earlier in 0..later { listed(details)[earlier] != listed(details)[later] }
+    }
+}
+
+pub spec fn listed(details: Details) -> [Settings] {
+  details.results.flat_map(shown => shown.pairs)
+    + details.tests.flat_map(planned => planned.pairs)
+    + details.unresolved.map(gap => gap.pair)
+}
+
 // Each test gives every factor one of its values, and has no forbidden combination.
 pub spec fn nothing_forbidden(definition: Definition, details: Details) -> Bool {
   every planned in details.tests { terms.allows(definition, planned.configuration) }

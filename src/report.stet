@@ -44,6 +44,7 @@ pub data Report { summary: Summary, details: Details }
 
 // Fails with 400 if the proposal doesn't fit the matrix.
 pub fn Report.new(definition: Definition, proposal: Proposal) -> Report {
+  claim if succeeds { promises.each_pair_once(definition, result.details) }
   claim if succeeds { promises.nothing_forbidden(definition, result.details) }
   claim if succeeds {
     promises.verdicts_are_right(definition, proposal, result.details)
@@ -72,7 +73,9 @@ pub fn Report.new(definition: Definition, proposal: Proposal) -> Report {
   }
 
   details = details_of(definition, proposal, plan)
-  proof keeps_promises(Work { definition, proposal, matrix, changes, results, plan, details })
+  spec work = Work { definition, proposal, matrix, changes, results, plan, details }
+  proof keeps_promises(work)
+  proof lists_each_pair_once(work)
   Report { summary, details }
 }
 

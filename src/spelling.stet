@@ -1,7 +1,7 @@
 // Says when names and the core's positions stand for the same thing, and proves that the terms for
 // each then agree. Nothing here runs.
 import ./core/evidence { Change, Result, Rule, Verdict }
-import ./core/matrix { Condition, Configuration, Matrix, Pair, escapes, misses }
+import ./core/matrix { Condition, Configuration, Matrix, Pair, Setting, escapes, misses }
 import ./definition { Definition, Name, NamedRule, Selection, Settings }
 import ./proposal { NamedChange, NamedResult, Proposal }
 import ./terms
@@ -83,8 +83,19 @@ pub spec fn has_same_forbidden(definition: Definition, matrix: Matrix) -> Bool {
   }
 }
 
+pub spec fn has_same_groups(definition: Definition, matrix: Matrix) -> Bool {
+  match definition.required {
+    some(groups) => matrix.groups.size == groups.size
+      and every at, group in matrix.groups { are_factors(definition, groups[at], group) }
+    none => matrix.groups.size == 1
+      and every factor in 0..definition.factors.size { matrix.groups[0].has(factor) }
+  }
+}
+
 pub spec fn is_matrix(definition: Definition, matrix: Matrix) -> Bool {
-  has_same_values(definition, matrix) and has_same_forbidden(definition, matrix)
+  has_same_values(definition, matrix)
+    and has_same_forbidden(definition, matrix)
+    and has_same_groups(definition, matrix)
 }
 
 pub spec fn are_factors(definition: Definition, names: [Name], factors: [Size]) -> Bool {
@@ -320,4 +331,54 @@ pub proof fn included_alike(
 
   names_differ(definition.factors.value_at(pair.first.factor))
   names_differ(definition.factors.value_at(pair.second.factor))
+}
+
+pub proof fn required_alike(definition: Definition, matrix: Matrix, named: Settings, pair: Pair) {
+  require is_matrix(definition, matrix), is_pair(definition, named, pair)
+  claim terms.requires(definition, named) == matrix.requires(pair)
+
+  names_differ(definition.factors)
+  both = [
+    definition.factors.key_at(pair.first.factor),
+    definition.factors.key_at(pair.second.factor),
+  ]
+  pigeonhole(named.keys(), name => name, both)
+  pigeonhole(both, name => name, named.keys())
+  prove named.size == 2
+  prove terms.offers(definition, named)
+}
+
+pub proof fn equal_alike(
+  definition: Definition,
+  named: Settings,
+  pair: Pair,
+  other_named: Settings,
+  other: Pair,
+) {
+  require is_pair(definition, named, pair), is_pair(definition, other_named, other)
+  claim (named == other_named) == (pair == other)
+
+  names_differ(definition.factors)
+  names_differ(definition.factors.value_at(pair.first.factor))
+  names_differ(definition.factors.value_at(pair.second.factor))
+}
+
+// The positions of the first or second of a required pair's settings.
+spec fn setting_at(definition: Definition, named: Settings, at: Int) -> Setting {
+  if not (0 <= at < named.size) { return Setting { factor: 0, value: 0 } }
+  factor = definition.factors.position(named.key_at(at)) else return Setting { factor: 0, value: 0 }
+  value = definition.factors.value_at(factor).position(named.value_at(at)) else 0
+  Setting { factor, value }
+}
+
+pub proof fn every_pair_has_positions(definition: Definition, named: Settings) {
+  require terms.requires(definition, named)
+  claim any pair: Pair { is_pair(definition, named, pair) }
+
+  names_differ(named)
+  (one, other) = (setting_at(definition, named, 0), setting_at(definition, named, 1))
+  prove sets(definition, named, one.factor, one.value)
+    and sets(definition, named, other.factor, other.value)
+  prove is_pair(definition, named, Pair { first: one, second: other })
+    or is_pair(definition, named, Pair { first: other, second: one })
 }

@@ -26,6 +26,15 @@ pub spec fn allows(definition: Definition, settings: Settings) -> Bool {
   is_configuration(definition, settings) and not forbids(definition, settings)
 }
 
+pub spec fn requires(definition: Definition, pair: Settings) -> Bool {
+  pair.size == 2 and offers(definition, pair) and match definition.required {
+    some(groups) => any group in groups {
+      every factor, _ in pair { group.has(factor) }
+    }
+    none => true
+  }
+}
+
 pub spec fn includes(configuration: Settings, pair: Settings) -> Bool {
   every factor, value in pair { configuration.get(factor) == some(value) }
 }

@@ -161,3 +161,94 @@ proof fn found_alike(work: Work, named: Settings, pair: Pair) {
     )
   }
 }
+
+proof fn lists_each_pair_once(work: Work) {
+  require work.is_done()
+  claim promises.each_pair_once(work.definition, work.details)
+
+  listed_alike(work)
+  (definition, named, pairs) = (work.definition, promises.listed(work.details), work.plan.listed())
+  prove every pair: Pair { pairs.has(pair) == work.matrix.requires(pair) }
+  prove pairs.all_distinct(pair => pair) by { once_is_distinct(pairs) }
+  prove every later in 0..named.size {
+    every earlier in 0..later { named[earlier] != named[later] }
+  } by {
+    spelling.equal_alike(definition, named[earlier], pairs[earlier], named[later], pairs[later])
+  }
+
+  prove every at, shown in named { terms.requires(definition, shown) } by {
+    spelling.required_alike(definition, work.matrix, shown, pairs[at])
+  }
+
+  prove every wanted: Settings {
+    if terms.requires(definition, wanted) { named.has(wanted) }
+  } by {
+    spelling.every_pair_has_positions(definition, wanted)
+    prove every pair: Pair {
+      if spelling.is_pair(definition, wanted, pair) { named.has(wanted) }
+    } by {
+      spelling.required_alike(definition, work.matrix, wanted, pair)
+      if pairs.find(pair) is some(at) {
+        spelling.equal_alike(definition, named[at], pairs[at], wanted, pair)
+      }
+    }
+  }
+
+  prove every wanted: Settings {
+    if named.has(wanted) { terms.requires(definition, wanted) }
+  } by {
+    if named.find(wanted) is some(at) { order_is_ignored(definition, named[at], wanted) }
+  }
+}
+
+proof fn order_is_ignored(definition: Definition, pair: Settings, other: Settings) {
+  require pair == other, terms.requires(definition, pair)
+  claim terms.requires(definition, other)
+}
+
+proof fn once_is_distinct(pairs: [Pair]) {
+  require every pair: Pair { pairs.count_of(pair) <= 1 }
+  claim pairs.all_distinct(pair => pair)
+}
+
+proof fn listed_alike(work: Work) {
+  require shows(work.definition, work.proposal, work.plan, work.details)
+  claim spelling.are_pairs(work.definition, promises.listed(work.details), work.plan.listed())
+
+  credits_alike(work.definition, work.details.results, work.plan.credits)
+  tests_alike(work.definition, work.details.tests, work.plan.tests)
+}
+
+proof fn credits_alike(definition: Definition, shown: [JudgedResult], credits: [Credit]) {
+  require shown.size == credits.size
+  require every at, credit in credits {
+    spelling.are_pairs(definition, shown[at].pairs, credit.pairs)
+  }
+
+  claim spelling.are_pairs(
+    definition,
+    shown.flat_map(each => each.pairs),
+    credits.flat_map(credit => credit.pairs),
+  )
+
+  if shown.size > 0 {
+    credits_alike(definition, shown[..shown.size - 1], credits[..shown.size - 1])
+  }
+}
+
+proof fn tests_alike(definition: Definition, shown: [PlannedTest], tests: [planner.Test]) {
+  require shown.size == tests.size
+  require every at, planned in tests {
+    spelling.are_pairs(definition, shown[at].pairs, planned.pairs)
+  }
+
+  claim spelling.are_pairs(
+    definition,
+    shown.flat_map(each => each.pairs),
+    tests.flat_map(planned => planned.pairs),
+  )
+
+  if shown.size > 0 {
+    tests_alike(definition, shown[..shown.size - 1], tests[..shown.size - 1])
+  }
+}

@@ -1,7 +1,7 @@
 // What a report promises its reader. `Report.new` is proved to keep each of these.
 import ./definition { Definition, Settings }
 import ./proposal { NamedResult, Proposal }
-import ./report { Details, JudgedResult }
+import ./report { Details, JudgedResult, UnresolvedPair }
 import ./terms
 
 // Each required pair is listed once, under a result, under a test or as unresolved. No other is.
@@ -89,6 +89,20 @@ pub spec fn tests_are_justified(
 pub spec fn gaps_are_real(definition: Definition, proposal: Proposal, details: Details) -> Bool {
   every gap in details.unresolved {
     is_open(definition, proposal, details, details.tests.size, gap.pair)
+  }
+}
+
+// A pair is called forbidden exactly if it's a forbidden combination by itself, and impossible only
+// if no allowed configuration has it. The search never gives up on it if each of the other factors
+// has a value that no forbidden combination names.
+pub spec fn reasons_are_right(definition: Definition, details: Details) -> Bool {
+  every gap in details.unresolved { is_explained(definition, gap) }
+}
+
+pub spec fn is_explained(definition: Definition, gap: UnresolvedPair) -> Bool {
+  (gap.reason is :forbidden) == terms.forbids(definition, gap.pair) and match gap.reason {
+    :forbidden | :impossible => terms.is_untestable(definition, gap.pair)
+    :search_limit => terms.is_hemmed_in(definition, gap.pair)
   }
 }
 

@@ -59,6 +59,7 @@ pub fn Report.new(definition: Definition, proposal: Proposal) -> Report {
   }
 
   claim if succeeds { promises.gaps_are_real(definition, proposal, result.details) }
+  claim if succeeds { promises.reasons_are_right(definition, result.details) }
 
   matrix = definition.matrix()
   (changes, results) = (proposal.changes_in(definition), proposal.results_in(definition))
@@ -76,6 +77,7 @@ pub fn Report.new(definition: Definition, proposal: Proposal) -> Report {
   spec work = Work { definition, proposal, matrix, changes, results, plan, details }
   proof keeps_promises(work)
   proof lists_each_pair_once(work)
+  proof explains_each_gap(work)
   Report { summary, details }
 }
 

@@ -2,6 +2,7 @@
 // each then agree. Nothing here runs.
 import ./core/evidence { Change, Result, Rule, Verdict }
 import ./core/matrix { Condition, Configuration, Matrix, Pair, Setting, escapes, misses }
+import ./core/search
 import ./definition { Definition, Name, NamedRule, Selection, Settings }
 import ./proposal { NamedChange, NamedResult, Proposal }
 import ./terms
@@ -381,4 +382,80 @@ pub proof fn every_pair_has_positions(definition: Definition, named: Settings) {
     and sets(definition, named, other.factor, other.value)
   prove is_pair(definition, named, Pair { first: one, second: other })
     or is_pair(definition, named, Pair { first: other, second: one })
+}
+
+pub proof fn forbidden_alike(definition: Definition, matrix: Matrix, named: Settings, pair: Pair) {
+  require is_matrix(definition, matrix), is_pair(definition, named, pair)
+  claim terms.forbids(definition, named) == search.is_forbidden(matrix, pair)
+
+  prove every at, pattern in matrix.forbidden {
+    terms.matches(named, definition.forbidden[at]) == every condition in pattern.conditions {
+      search.meets(pair.first, condition) or search.meets(pair.second, condition)
+    }
+  } by {
+    pair_matches_alike(definition, named, pair, definition.forbidden[at], pattern.conditions)
+  }
+}
+
+proof fn pair_matches_alike(
+  definition: Definition,
+  named: Settings,
+  pair: Pair,
+  selection: Selection,
+  conditions: [Condition],
+) {
+  require is_pair(definition, named, pair), is_selection(definition, selection, conditions)
+  claim terms.matches(named, selection) == every condition in conditions {
+    search.meets(pair.first, condition) or search.meets(pair.second, condition)
+  }
+
+  names_differ(definition.factors)
+  names_differ(definition.factors.value_at(pair.first.factor))
+  names_differ(definition.factors.value_at(pair.second.factor))
+  prove every at, condition in conditions {
+    (named.get(selection.key_at(at)) is some(value) and selection.value_at(at).has(value))
+      == (search.meets(pair.first, condition) or search.meets(pair.second, condition))
+  }
+}
+
+pub proof fn untestable_alike(definition: Definition, matrix: Matrix, named: Settings, pair: Pair) {
+  require is_matrix(definition, matrix), is_pair(definition, named, pair)
+  claim if search.is_untestable(matrix, pair) { terms.is_untestable(definition, named) }
+
+  if search.is_untestable(matrix, pair) {
+    prove every settings: Settings {
+      if terms.allows(definition, settings) { not terms.includes(settings, named) }
+    } by {
+      if definition.configuration(settings) is some(configuration) {
+        allowed_alike(definition, matrix, settings, configuration)
+        included_alike(definition, settings, configuration, named, pair)
+      }
+    }
+  }
+}
+
+pub proof fn hemmed_in_alike(definition: Definition, matrix: Matrix, named: Settings, pair: Pair) {
+  require is_matrix(definition, matrix), is_pair(definition, named, pair)
+  claim if search.is_hemmed_in(matrix, pair) { terms.is_hemmed_in(definition, named) }
+
+  names_differ(definition.factors)
+  prove every factor in 0..definition.factors.size {
+    every value in 0..definition.factors.value_at(factor).size {
+      if search.is_restricted(matrix, Setting { factor, value }) {
+        terms.is_restricted(
+          definition,
+          definition.factors.key_at(factor),
+          definition.factors.value_at(factor).key_at(value),
+        )
+      }
+    }
+  } by {
+    prove every at in 0..definition.forbidden.size {
+      every i in 0..definition.forbidden[at].size {
+        definition.forbidden[at].position(definition.forbidden[at].key_at(i)) == some(i)
+      }
+    } by {
+      names_differ(definition.forbidden[at])
+    }
+  }
 }

@@ -1,6 +1,6 @@
 // The words that the rules are stated in, for the claims about a report. They speak only of the
 // names that people write and read, and call nothing of the program's.
-import ./definition { Definition, NamedRule, Selection, Settings }
+import ./definition { Definition, Name, NamedRule, Selection, Settings }
 import ./proposal { NamedChange, NamedResult, Proposal }
 
 // Whether each of the settings is one of the matrix's values for that factor.
@@ -37,6 +37,25 @@ pub spec fn requires(definition: Definition, pair: Settings) -> Bool {
 
 pub spec fn includes(configuration: Settings, pair: Settings) -> Bool {
   every factor, value in pair { configuration.get(factor) == some(value) }
+}
+
+pub spec fn is_untestable(definition: Definition, pair: Settings) -> Bool {
+  every configuration: Settings {
+    if includes(configuration, pair) { not allows(definition, configuration) }
+  }
+}
+
+// Whether some factor outside the pair has every one of its values in a forbidden combination.
+pub spec fn is_hemmed_in(definition: Definition, pair: Settings) -> Bool {
+  any factor, values in definition.factors {
+    not pair.has(factor) and every value, _ in values { is_restricted(definition, factor, value) }
+  }
+}
+
+pub spec fn is_restricted(definition: Definition, factor: Name, value: Name) -> Bool {
+  any combination in definition.forbidden {
+    combination.get(factor) is some(values) and values.has(value)
+  }
 }
 
 // Whether one of the rules for this kind of change reaches the configuration.

@@ -3,6 +3,7 @@ part of report
 
 import ../core/evidence { Change, Result }
 import ../core/matrix { Matrix, Pair }
+import ../core/search
 import ../spelling
 import ../terms
 
@@ -30,6 +31,7 @@ spec fn shows(definition: Definition, proposal: Proposal, plan: Plan, details: D
     })
     and (every at, shown in details.unresolved {
       spelling.is_pair(definition, shown.pair, plan.unresolved[at].pair)
+        and shown.reason == plan.unresolved[at].obstacle
     })
     and every at, shown in details.results {
       at < proposal.results.size
@@ -250,5 +252,19 @@ proof fn tests_alike(definition: Definition, shown: [PlannedTest], tests: [plann
 
   if shown.size > 0 {
     tests_alike(definition, shown[..shown.size - 1], tests[..shown.size - 1])
+  }
+}
+
+proof fn explains_each_gap(work: Work) {
+  require work.is_done()
+  claim promises.reasons_are_right(work.definition, work.details)
+
+  Work { definition, matrix, plan, details, .. } = work
+  prove every at, gap in details.unresolved { promises.is_explained(definition, gap) } by {
+    pair = plan.unresolved[at].pair
+    search.a_free_value_is_a_way_out(matrix, pair)
+    spelling.forbidden_alike(definition, matrix, gap.pair, pair)
+    spelling.untestable_alike(definition, matrix, gap.pair, pair)
+    spelling.hemmed_in_alike(definition, matrix, gap.pair, pair)
   }
 }

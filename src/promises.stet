@@ -1,7 +1,7 @@
 // What a report promises its reader. `Report.new` is proved to keep each of these.
 import ./definition { Definition, Settings }
 import ./proposal { NamedResult, Proposal }
-import ./report { Details, JudgedResult, UnresolvedPair }
+import ./report { Details, JudgedResult, Report, UnresolvedPair }
 import ./terms
 
 // Each required pair is listed once, under a result, under a test or as unresolved. No other is.
@@ -104,6 +104,26 @@ pub spec fn is_explained(definition: Definition, gap: UnresolvedPair) -> Bool {
     :forbidden | :impossible => terms.is_untestable(definition, gap.pair)
     :search_limit => terms.is_hemmed_in(definition, gap.pair)
   }
+}
+
+// Each test takes the base hours and those of its values, and the total is the tests' sum.
+pub spec fn hours_add_up(definition: Definition, report: Report) -> Bool {
+  (every planned in report.details.tests {
+    planned.hours.units == terms.hundredths(definition, planned.configuration)
+  })
+    and report.summary.bench_hours.units == report.details.tests.sum(planned => planned.hours.units)
+}
+
+// The summary counts what the details list.
+pub spec fn counts_add_up(report: Report) -> Bool {
+  Report { summary, details } = report
+  summary.tests == details.tests.size
+    and summary.covered_pairs == details.results.sum(shown => shown.pairs.size)
+    and summary.planned_pairs == details.tests.sum(planned => planned.pairs.size)
+    and summary.unresolved_pairs == details.unresolved.size
+    and summary.required_pairs == listed(details).size
+    and summary.required_pairs
+      == summary.covered_pairs + summary.planned_pairs + summary.unresolved_pairs
 }
 
 // Whether the pair is in no valid result, and in none of the first `count` tests.

@@ -60,6 +60,8 @@ pub fn Report.new(definition: Definition, proposal: Proposal) -> Report {
 
   claim if succeeds { promises.gaps_are_real(definition, proposal, result.details) }
   claim if succeeds { promises.reasons_are_right(definition, result.details) }
+  claim if succeeds { promises.hours_add_up(definition, result) }
+  claim if succeeds { promises.counts_add_up(result) }
 
   matrix = definition.matrix()
   (changes, results) = (proposal.changes_in(definition), proposal.results_in(definition))
@@ -78,6 +80,8 @@ pub fn Report.new(definition: Definition, proposal: Proposal) -> Report {
   proof keeps_promises(work)
   proof lists_each_pair_once(work)
   proof explains_each_gap(work)
+  proof totals_alike(work)
+  proof parts_add_up(details)
   Report { summary, details }
 }
 

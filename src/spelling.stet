@@ -78,6 +78,16 @@ pub spec fn has_same_values(definition: Definition, matrix: Matrix) -> Bool {
     }
 }
 
+pub spec fn has_same_hours(definition: Definition, matrix: Matrix) -> Bool {
+  has_same_values(definition, matrix)
+    and matrix.base_hours.units == definition.base_hours.units
+    and every factor, values in matrix.value_hours {
+      every value, hours in values {
+        hours.units == definition.factors.value_at(factor).value_at(value).units
+      }
+    }
+}
+
 pub spec fn has_same_forbidden(definition: Definition, matrix: Matrix) -> Bool {
   matrix.forbidden.size == definition.forbidden.size and every at, pattern in matrix.forbidden {
     is_selection(definition, definition.forbidden[at], pattern.conditions)
@@ -94,7 +104,7 @@ pub spec fn has_same_groups(definition: Definition, matrix: Matrix) -> Bool {
 }
 
 pub spec fn is_matrix(definition: Definition, matrix: Matrix) -> Bool {
-  has_same_values(definition, matrix)
+  has_same_hours(definition, matrix)
     and has_same_forbidden(definition, matrix)
     and has_same_groups(definition, matrix)
 }
@@ -457,5 +467,27 @@ pub proof fn hemmed_in_alike(definition: Definition, matrix: Matrix, named: Sett
     } by {
       names_differ(definition.forbidden[at])
     }
+  }
+}
+
+pub proof fn timed_alike(
+  definition: Definition,
+  matrix: Matrix,
+  settings: Settings,
+  configuration: [Size],
+) {
+  require is_matrix(definition, matrix), is_configuration(definition, settings, configuration)
+  claim terms.hundredths(definition, settings) == matrix.hundredths(configuration)
+
+  factors = definition.factors.entry_list()
+  prove every at, factor in factors {
+    terms.added(factor.value, settings.get(factor.key)) == matrix.added(at, configuration)
+  } by {
+    names_differ(factor.value)
+  }
+
+  prove every count in 0..=factors.size {
+    factors[..count].sum(factor => terms.added(factor.value, settings.get(factor.key)))
+      == range_list(0, count).sum(factor => matrix.added(factor, configuration))
   }
 }

@@ -1,6 +1,6 @@
 // The words that the rules are stated in, for the claims about a report. They speak only of the
 // names that people write and read, and call nothing of the program's.
-import ./definition { Definition, Name, NamedRule, Selection, Settings }
+import ./definition { Definition, Name, NamedRule, Selection, Settings, Values }
 import ./proposal { NamedChange, NamedResult, Proposal }
 
 // Whether each of the settings is one of the matrix's values for that factor.
@@ -118,4 +118,14 @@ pub spec fn is_first_to_invalidate(
   0 <= first < changes.size
     and invalidates(definition, changes[first], ran)
     and every at in 0..first { not invalidates(definition, changes[at], ran) }
+}
+
+// A test's bench hours, in hundredths: the base, and what each of its values adds.
+pub spec fn hundredths(definition: Definition, configuration: Settings) -> Int {
+  definition.base_hours.units + definition.factors.entry_list()
+    .sum(factor => added(factor.value, configuration.get(factor.key)))
+}
+
+pub spec fn added(values: Values, chosen: Name?) -> Int {
+  if chosen is some(name) and values.get(name) is some(hours) { hours.units } else { 0 }
 }

@@ -27,6 +27,7 @@ spec fn shows(definition: Definition, proposal: Proposal, plan: Plan, details: D
     and details.results.size == plan.credits.size
     and (every at, shown in details.tests {
       spelling.is_configuration(definition, shown.configuration, plan.tests[at].configuration)
+        and shown.hours == plan.tests[at].hours
         and spelling.are_pairs(definition, shown.pairs, plan.tests[at].pairs)
     })
     and (every at, shown in details.unresolved {
@@ -267,4 +268,43 @@ proof fn explains_each_gap(work: Work) {
     spelling.untestable_alike(definition, matrix, gap.pair, pair)
     spelling.hemmed_in_alike(definition, matrix, gap.pair, pair)
   }
+}
+
+proof fn totals_alike(work: Work) {
+  require work.is_done()
+  claim every planned in work.details.tests {
+    planned.hours.units == terms.hundredths(work.definition, planned.configuration)
+  }
+
+  claim work.details.tests.sum(planned => planned.hours.units)
+    == work.plan.tests.sum(planned => planned.hours.units)
+  claim work.details.tests.sum(planned => planned.pairs.size)
+    == work.plan.tests.sum(planned => planned.pairs.size)
+  claim work.details.results.sum(shown => shown.pairs.size)
+    == work.plan.credits.sum(credit => credit.pairs.size)
+  claim promises.listed(work.details).size == work.plan.listed().size
+
+  Work { definition, matrix, plan, details, .. } = work
+  listed_alike(work)
+  prove every at, planned in details.tests {
+    planned.hours.units == terms.hundredths(definition, planned.configuration)
+  } by {
+    spelling.timed_alike(definition, matrix, planned.configuration, plan.tests[at].configuration)
+  }
+}
+
+proof fn parts_add_up(details: Details) {
+  claim promises.listed(details).size
+    == details.results.sum(shown => shown.pairs.size)
+      + details.tests.sum(planned => planned.pairs.size)
+      + details.unresolved.size
+
+  sizes_add_up(details.results, shown => shown.pairs)
+  sizes_add_up(details.tests, planned => planned.pairs)
+}
+
+proof fn sizes_add_up<T: Exact>(items: [T], pairs: fn(T) -> List<Settings>) {
+  claim items.flat_map(pairs).size == items.sum(item => pairs(item).size)
+
+  if items.size > 0 { sizes_add_up(items[..items.size - 1], pairs) }
 }

@@ -56,6 +56,8 @@ pub Definition is Json
 
 // Fails with 400, and the field that's at fault, unless plans can be made from it.
 pub fn Definition.validate(self) {
+  claim succeeds == terms.is_sound(self)
+
   value_count = @factors.values().sum(values => values.size)
   if value_count > max_values {
     fail invalid("factors", "may have {max_values} values in all")
@@ -66,6 +68,7 @@ pub fn Definition.validate(self) {
 }
 
 pub fn Definition.matrix(self) -> Matrix {
+  claim succeeds == terms.has_sound_lists(self)
   claim if succeeds { spelling.is_matrix(self, result) }
 
   var forbidden = List<Pattern>(), groups = List<List<Size>>()
@@ -85,6 +88,7 @@ pub fn Definition.matrix(self) -> Matrix {
 
 // Here and below, `field` is the part of the request to blame for an unknown name.
 pub fn Definition.rules(self, kind: Name, field: Str) -> List<Rule> {
+  claim succeeds == terms.has_sound_kind(self, kind)
   claim if succeeds { spelling.is_kind(self, kind, result) }
 
   named_rules =
@@ -103,6 +107,7 @@ pub fn Definition.rules(self, kind: Name, field: Str) -> List<Rule> {
 }
 
 pub fn Definition.conditions(self, selection: Selection, field: Str) -> List<Condition> {
+  claim succeeds == terms.has_values(self, selection)
   claim if succeeds { spelling.is_selection(self, selection, result) }
 
   selection.map((factor_name, value_names) => {
@@ -178,6 +183,7 @@ fn Definition.names(self, settings: [Setting]) -> Settings {
 }
 
 fn Definition.positions(self, factor_names: [Name], field: Str) -> List<Size> {
+  claim succeeds == terms.has_factors(self, factor_names)
   claim if succeeds { spelling.are_factors(self, factor_names, result) }
 
   factor_names.map(name => @factor(name, field))

@@ -3,6 +3,7 @@ import json { Json }
 import ./core/evidence { Change, Result }
 import ./definition { Definition, Name, Selection, Settings, invalid }
 import ./spelling
+import ./terms
 
 pub type Title = Text where 1 <= it.size <= 500
 
@@ -18,6 +19,10 @@ pub data Proposal { title: Title, changes: NamedChanges, results: NamedResults =
 pub Proposal is Json
 
 pub fn Proposal.changes_in(self, definition: Definition) -> List<Change> {
+  claim succeeds == every change in @changes {
+    terms.has_sound_kind(definition, change.kind) and terms.has_values(definition, change.affects)
+  }
+
   claim if succeeds { spelling.are_changes(definition, self, result) }
 
   var changes = List<Change>()
@@ -32,6 +37,7 @@ pub fn Proposal.changes_in(self, definition: Definition) -> List<Change> {
 }
 
 pub fn Proposal.results_in(self, definition: Definition) -> List<Result> {
+  claim succeeds == @results.all_distinct(earlier => earlier.id)
   claim if succeeds { spelling.are_results(definition, self, result) }
 
   var ids = Set<Text>()

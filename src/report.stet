@@ -8,6 +8,7 @@ import ./core/planner { Credit, Plan }
 import ./core/search { Obstacle }
 import ./definition { Definition, Settings }
 import ./proposal { NamedChange, NamedResult, Proposal }
+import ./terms
 import ./promises
 
 pub data Summary {
@@ -44,6 +45,7 @@ pub data Report { summary: Summary, details: Details }
 
 // Fails with 400 if the proposal doesn't fit the matrix.
 pub fn Report.new(definition: Definition, proposal: Proposal) -> Report {
+  claim if terms.is_sound(definition) { succeeds == terms.fits(definition, proposal) }
   claim if succeeds { promises.each_pair_once(definition, result.details) }
   claim if succeeds { promises.nothing_forbidden(definition, result.details) }
   claim if succeeds {

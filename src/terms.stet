@@ -129,3 +129,41 @@ pub spec fn hundredths(definition: Definition, configuration: Settings) -> Int {
 pub spec fn added(values: Values, chosen: Name?) -> Int {
   if chosen is some(name) and values.get(name) is some(hours) { hours.units } else { 0 }
 }
+
+pub spec fn has_factors(definition: Definition, names: [Name]) -> Bool {
+  every name in names { definition.factors.has(name) }
+}
+
+pub spec fn has_values(definition: Definition, selection: Selection) -> Bool {
+  every factor, names in selection {
+    definition.factors.get(factor) is some(values) and every name in names { values.has(name) }
+  }
+}
+
+// Whether the forbidden combinations and the required groups use only the matrix's names.
+pub spec fn has_sound_lists(definition: Definition) -> Bool {
+  (every combination in definition.forbidden { has_values(definition, combination) })
+    and if definition.required is some(groups) {
+      every group in groups { has_factors(definition, group) }
+    }
+}
+
+pub spec fn has_sound_kind(definition: Definition, kind: Name) -> Bool {
+  definition.change_kinds.get(kind) is some(rules) and every rule in rules {
+    has_values(definition, rule.when) and has_factors(definition, rule.narrowed_by)
+  }
+}
+
+// Whether the matrix is small enough, and has every name that it uses.
+pub spec fn is_sound(definition: Definition) -> Bool {
+  definition.factors.values().sum(values => values.size) <= 300
+    and has_sound_lists(definition)
+    and every kind, _ in definition.change_kinds { has_sound_kind(definition, kind) }
+}
+
+// Whether the matrix has every name that the changes use, and the results' ids all differ.
+pub spec fn fits(definition: Definition, proposal: Proposal) -> Bool {
+  (every change in proposal.changes {
+    definition.change_kinds.has(change.kind) and has_values(definition, change.affects)
+  }) and proposal.results.all_distinct(earlier => earlier.id)
+}

@@ -5,7 +5,6 @@ import ../core/evidence { Change, Result }
 import ../core/matrix { Matrix, Pair }
 import ../core/search
 import ../spelling
-import ../terms
 
 spec fn are_ordered(pairs: [Pair]) -> Bool {
   every pair in pairs { pair.first.factor < pair.second.factor }

@@ -109,6 +109,22 @@ test "when leads revise a matrix at once, only one succeeds" {
   })
 }
 
+test "a lead who is demoted while revising either saves the revision or is refused" {
+  with_server(() => {
+    (ada, lena_id) = (log_in("ada"), add_member("lena", "lead"))
+    lena = log_in("lena")
+    path = "/matrices/{lena.post("/matrices", tiny).text_at("id")}"
+    statuses = simulate(only: [], () => tasks.map_index(2, i => {
+      if i == 0 { return lena.put("{path}/revisions/2", atlas).status() }
+      ada.put("/members/{lena_id}/role", `{"role":"engineer"}`).status()
+    }))
+
+    latest = ada.get(path).int_at("revision")
+    expect statuses == [if latest == 2 { 201 } else { 403 }, 204]
+    expect lena.put("{path}/revisions/{latest + 1}", atlas).status() == 403
+  })
+}
+
 // Has a lead save Atlas, and returns its path.
 fn add_atlas(lead: TestClient) -> Text { "/matrices/{lead.post("/matrices", atlas).text_at("id")}" }
 

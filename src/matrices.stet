@@ -8,6 +8,7 @@ import ./access { Author, Lead }
 import ./definition { Definition }
 import ./paging
 import ./state { database, Revision, State }
+import ./terms
 
 pub fn add_routes(edit router: http.Router<Text>) {
   router.read("GET /matrices", list)
@@ -55,6 +56,10 @@ fn revise(lead: Lead, request: Request, id: Str, number: Int, definition: Defini
 }
 
 fn save(edit state: State, tx: Tx, id: Str, number: Int, definition: Definition) -> Response {
+  proved require terms.is_sound(definition)
+
+  // The route has tested the role too, but it's the one in the change that the rules go by.
+  if not access.is_lead(tx) { fail error.forbidden() }
   revision = Revision { definition, author: access.author_of(tx), saved_at: tx.now }
   state.revisions.insert((id, number), revision)
   Created(view(id, number, revision)).respond()

@@ -66,7 +66,8 @@ pub State is saved_state.Stored {
     proved require kept_revisions_fixed
 
     by_lead = revisions.all_changes(before.revisions, (_, _, _) => access.is_lead(tx))
-    tx.guard_rule("only a lead changes a matrix", by_lead)
+    kept_by_lead = tx.keeps_rule("only a lead changes a matrix", by_lead)
+    proved require kept_by_lead
 
     plans_fixed = plans.all_changes(before.plans, (_, was, now) => was is none or now is none)
     kept_plans_fixed = tx.keeps_rule("a plan is never edited", plans_fixed)

@@ -1,10 +1,15 @@
 // These tests run the real server on a simulated network, disk and clock.
+import json { Json }
+import random
 import tasks
 import server/access_test { Customer }
 import server/request_search
 import server/scenarios { Reply, TestClient, anonymous, as_user, kill, start }
+import ./agreement
 import ./atlas { atlas, cache_fix }
 import ./people { add_member, admin_settings, log_in, new_member }
+import ./model
+import ./report { Details, Report, Summary }
 
 with scenarios
 
@@ -146,6 +151,64 @@ test "a plan outlasts a revision and a crash, and the next one follows the revis
     listed = eli.get("{path}/plans")
     expect listed.int_at("items.size") == 2 and listed.text_at("items.0.id") == second.text_at("id")
     expect eli.get("{add_atlas(lena)}/plans").int_at("items.size") == 0
+  })
+}
+
+data ShownPlan is Json { id: Text, summary: Summary, details: Details }
+
+// The proofs stop at `Report.new`, so this covers the JSON and the store on either side of it.
+test "a plan that's sent and saved agrees with the model, for the latest revision" (seed: u64) {
+  with_server(() => {
+    var rng = random.new(seed)
+    (first, latest) = (model.any_definition(edit rng), model.any_definition(edit rng))
+    proposal = model.any_proposal(edit rng, latest)
+    ada = log_in("ada")
+    path = "/matrices/{ada.post("/matrices", json.encode(first)).text_at("id")}"
+    expect ada.put("{path}/revisions/2", json.encode(latest)).status() == 201
+    expect ada.post("/matrices", json.encode(first)).status() == 201
+
+    kill()
+    start([])
+    reply = ada.post("{path}/plans", json.encode(proposal))
+    ShownPlan { id, summary, details } = json.decode<ShownPlan>(reply.body)
+    agreement.expect_agrees(latest, proposal, Report { summary, details })
+    expect ada.get("{path}/plans/{id}").body == reply.body
+    expect ada.get("{path}/plans").json_at("items.0.summary") == reply.json_at("summary")
+  })
+}
+
+// The test above reads a reply with the types that wrote it, so it wouldn't notice a renamed field.
+test "a plan's JSON is as README.md describes it" {
+  with_server(() => {
+    ada = log_in("ada")
+    matrix = """
+      \{"name": "Small", "base_hours": 2,
+        "factors": \{"size": \{"4": 1.25, "8": 4}, "bus": \{"ata": 0.5, "sas": 0}},
+        "forbidden": [\{"size": ["8"], "bus": ["ata"]}],
+        "change_kinds": \{"cable": [\{"when": \{"bus": ["ata"]}}]}}
+      """
+
+    proposal = """
+      \{"title": "New cable", "changes": [\{"kind": "cable"}], "results": [
+        \{"id": "a", "outcome": "passed", "configuration": \{"bus": "sas", "size": "8"}},
+        \{"id": "b", "outcome": "passed", "configuration": \{"size": "4", "bus": "ata"}}]}
+      """
+
+    reply = ada.post("/matrices/{ada.post("/matrices", matrix).text_at("id")}/plans", proposal)
+    expect reply.body.ends_with(
+      `"summary":{"tests":2,"bench_hours":7.00,"required_pairs":4,"covered_pairs":1,`
+        + `"planned_pairs":2,"unresolved_pairs":1},"details":{"tests":[`
+        + `{"configuration":{"size":"4","bus":"ata"},"hours":3.75,`
+        + `"pairs":[{"size":"4","bus":"ata"}]},`
+        + `{"configuration":{"size":"4","bus":"sas"},"hours":3.25,`
+        + `"pairs":[{"size":"4","bus":"sas"}]}],`
+        + `"unresolved":[{"pair":{"size":"8","bus":"ata"},"reason":"forbidden"}],`
+        + `"changes":[{"kind":"cable","affects":{}}],"results":[`
+        + `{"id":"a","configuration":{"bus":"sas","size":"8"},"verdict":"valid",`
+        + `"pairs":[{"size":"8","bus":"sas"}]},`
+        + `{"id":"b","configuration":{"size":"4","bus":"ata"},"verdict":"invalidated",`
+        + `"invalidated_by":0,"pairs":[]}]}}`
+    )
   })
 }
 

@@ -1,5 +1,6 @@
 import error
 import random
+import ./agreement
 import ./atlas { atlas, cache_fix }
 import ./model
 
@@ -44,68 +45,24 @@ test blamed {
   `"outcome": "failed", `, ""  => "results[2].outcome"
 }
 
-fn expect_pairs_accounted_for(definition: Definition, proposal: Proposal, report: Report) {
-  Report { summary, details } = report
-  allowed =
-    model.every_configuration(definition).filter(it => not model.is_forbidden(definition, it))
-  valid = proposal.results.filter(result => model.counts(definition, proposal, result))
-  expect details.results.filter(it => it.verdict == "valid").map(it => it.id)
-    == valid.map(it => it.id)
-
-  required = model.required_pairs(definition)
-  for pair in required {
-    if valid.first_where(it => model.has_pair(it.configuration, pair)) is some(first) {
-      expect details.results.any(result => result.id == first.id and result.pairs.has(pair))
-    } else if allowed.any(configuration => model.has_pair(configuration, pair)) {
-      expect details.tests.any(it => it.pairs.has(pair) and model.has_pair(it.configuration, pair))
-    } else {
-      reason: Obstacle = if model.is_forbidden_alone(definition, pair) {
-        :forbidden
-      } else {
-        :impossible
-      }
-
-      expect details.unresolved.has(UnresolvedPair { pair, reason })
-    }
-  }
-
-  // Each was found above, so if the counts agree, none is listed twice and nothing else is listed.
-  expect summary.covered_pairs == details.results.sum(result => result.pairs.size)
-  expect summary.planned_pairs == details.tests.sum(planned => planned.pairs.size)
-  expect summary.unresolved_pairs == details.unresolved.size
-  expect summary.covered_pairs + summary.planned_pairs + summary.unresolved_pairs == required.size
-  expect summary.required_pairs == required.size
-
-  for planned in details.tests {
-    expect allowed.has(planned.configuration) and not planned.pairs.is_empty()
-  }
-}
-
-fn expect_verdicts(definition: Definition, proposal: Proposal, details: Details) {
-  expect details.changes == proposal.changes and details.results.size == proposal.results.size
-  for at, sent in proposal.results {
-    shown = details.results[at]
-    (verdict, invalidated_by) = model.verdict(definition, proposal, sent)
-    expect shown.id == sent.id and shown.configuration == sent.configuration
-    expect shown.verdict == verdict and shown.invalidated_by == invalidated_by
-    expect verdict == "valid" or shown.pairs.is_empty()
-  }
-}
-
 test "a report agrees with a model that lists every configuration" (seed: u64) {
   var rng = random.new(seed)
   definition = model.any_definition(edit rng)
   proposal = model.any_proposal(edit rng, definition)
   definition.validate()
-  report = Report(definition, proposal)
-  expect_pairs_accounted_for(definition, proposal, report)
-  expect_verdicts(definition, proposal, report.details)
+  agreement.expect_agrees(definition, proposal, Report(definition, proposal))
+}
 
-  tests = report.details.tests
-  for planned in tests {
-    expect planned.hours == model.hours(definition, planned.configuration)
+test "the model's random cases reach each verdict and each certain reason" {
+  var rng = random.new(1), seen = Set<Text>()
+  for _ in 0..200 {
+    definition = model.any_definition(edit rng)
+    details = Report(definition, model.any_proposal(edit rng, definition)).details
+    for shown in details.results { seen.add("{shown.verdict} {shown.invalidated_by else 0}") }
+    for gap in details.unresolved { seen.add(gap.reason.name) }
   }
 
-  expect report.summary.tests == tests.size
-    and report.summary.bench_hours == tests.sum(planned => planned.hours)
+  expect seen.keys().sorted().join(", ")
+    == "contradicted 0, failed 0, forbidden, forbidden 0, impossible, invalidated 0, "
+      + "invalidated 1, invalidated 2, not_in_matrix 0, valid 0"
 }

@@ -1,0 +1,67 @@
+// Compares a whole report with the model's answers.
+import ./core/search { Obstacle }
+import ./definition { Definition }
+import ./model
+import ./proposal { Proposal }
+import ./report { Details, Report, UnresolvedPair }
+
+pub fn expect_agrees(definition: Definition, proposal: Proposal, report: Report) {
+  expect_pairs_accounted_for(definition, proposal, report)
+  expect_verdicts(definition, proposal, report.details)
+
+  tests = report.details.tests
+  for planned in tests {
+    expect planned.hours == model.hours(definition, planned.configuration)
+  }
+
+  expect report.summary.tests == tests.size
+    and report.summary.bench_hours == tests.sum(planned => planned.hours)
+}
+
+fn expect_pairs_accounted_for(definition: Definition, proposal: Proposal, report: Report) {
+  Report { summary, details } = report
+  allowed =
+    model.every_configuration(definition).filter(it => not model.is_forbidden(definition, it))
+  valid = proposal.results.filter(result => model.counts(definition, proposal, result))
+  expect details.results.filter(it => it.verdict == "valid").map(it => it.id)
+    == valid.map(it => it.id)
+
+  required = model.required_pairs(definition)
+  for pair in required {
+    if valid.first_where(it => model.has_pair(it.configuration, pair)) is some(first) {
+      expect details.results.any(result => result.id == first.id and result.pairs.has(pair))
+    } else if allowed.any(configuration => model.has_pair(configuration, pair)) {
+      expect details.tests.any(it => it.pairs.has(pair) and model.has_pair(it.configuration, pair))
+    } else {
+      reason: Obstacle = if model.is_forbidden_alone(definition, pair) {
+        :forbidden
+      } else {
+        :impossible
+      }
+
+      expect details.unresolved.has(UnresolvedPair { pair, reason })
+    }
+  }
+
+  // Each was found above, so if the counts agree, none is listed twice and nothing else is listed.
+  expect summary.covered_pairs == details.results.sum(result => result.pairs.size)
+  expect summary.planned_pairs == details.tests.sum(planned => planned.pairs.size)
+  expect summary.unresolved_pairs == details.unresolved.size
+  expect summary.covered_pairs + summary.planned_pairs + summary.unresolved_pairs == required.size
+  expect summary.required_pairs == required.size
+
+  for planned in details.tests {
+    expect allowed.has(planned.configuration) and not planned.pairs.is_empty()
+  }
+}
+
+fn expect_verdicts(definition: Definition, proposal: Proposal, details: Details) {
+  expect details.changes == proposal.changes and details.results.size == proposal.results.size
+  for at, sent in proposal.results {
+    shown = details.results[at]
+    (verdict, invalidated_by) = model.verdict(definition, proposal, sent)
+    expect shown.id == sent.id and shown.configuration == sent.configuration
+    expect shown.verdict == verdict and shown.invalidated_by == invalidated_by
+    expect verdict == "valid" or shown.pairs.is_empty()
+  }
+}

@@ -61,6 +61,30 @@ test "only a lead saves a matrix, and only an admin manages accounts" {
   })
 }
 
+test "an admin can't demote or remove an admin, including themselves" {
+  with_server(() => {
+    (ada, abe_id) = (log_in("ada"), add_member("abe", "admin"))
+    for id in [ada.get("/members").text_at("members.0.id"), abe_id] {
+      expect ada.put("/members/{id}/role", `{"role":"lead"}`).status() == 403
+      expect ada.delete("/members/{id}").status() == 403
+    }
+
+    for name in ["ada", "abe"] { expect log_in(name).get("/members").status() == 200 }
+  })
+}
+
+test "a removed member's work stays, with their name" {
+  with_server(() => {
+    (ada, lena_id) = (log_in("ada"), add_member("lena", "lead"))
+    lena = log_in("lena")
+    path = add_atlas(lena)
+    plan = lena.post("{path}/plans", cache_fix)
+    expect ada.delete("/members/{lena_id}").status() == 204
+    expect ada.get(path).text_at("author.name") == "lena"
+    expect ada.get("{path}/plans/{plan.text_at("id")}").body == plan.body
+  })
+}
+
 test "a new password ends the old one and its sessions" {
   with_server(() => {
     eli = new_member("eli", "engineer")

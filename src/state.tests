@@ -58,6 +58,10 @@ test "another engineer can't delete a plan" {
 }
 
 test "a member's plans have to fit their quota" {
+  expect is_allowed("eli", :engineer, state => {
+    state.plans.put(("m", "q"), plan_for(2, " ".repeat(1 << 20).repeat(255)))
+  })
+
   expect not is_allowed("eli", :engineer, state => {
     state.plans.put(("m", "q"), plan_for(2, " ".repeat(1 << 20).repeat(256)))
   })

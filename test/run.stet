@@ -1,4 +1,5 @@
-// Runs the largest matrix and proposal through the built server, on real sockets and files.
+// Runs the largest matrix and proposal through the built server, on real sockets and files, and
+// then a matrix that is too hard for the search.
 import exec
 import json { Json }
 import random { Rng }
@@ -82,6 +83,44 @@ fn largest_proposal(edit rng: Rng) -> Text {
   json.object().put("title", "New heads").put("changes", changes).put("results", results).finish()
 }
 
+// Ten factors have nine values each, and no two may have the same one. So nothing is allowed, but
+// the search could only show that by trying the values in every order.
+fn puzzle() -> Text {
+  values = Map.of_pairs(List.filled_by(9, value => ("v{value}", 1)))
+  var forbidden = List<Map<Text, List<Text>>>()
+  for one in 0..10 {
+    for other in 0..one {
+      for value, _ in values {
+        var combination = Map<Text, List<Text>>()
+        for factor in [one, other] { combination["f{factor}"] = [value] }
+        forbidden.push(combination)
+      }
+    }
+  }
+
+  json.object()
+    .put("name", "Puzzle")
+    .put("base_hours", 1)
+    .put("factors", Map.of_pairs(List.filled_by(10, factor => ("f{factor}", values))))
+    .put("forbidden", forbidden)
+    .object("change_kinds", json.object().put("label", List<Text>()))
+    .finish()
+}
+
+// The limits on dead ends have to end the search in time, with every pair still accounted for.
+fn check_puzzle(api: web.Client) {
+  matrix = api.post_json<Saved>("/matrices", puzzle())
+  proposal = `{"title":"New label","changes":[{"kind":"label"}]}`
+  plan = api.post_json<Plan>("/matrices/{matrix.id}/plans", proposal)
+  counts = ["forbidden", "impossible", "search_limit"].map(reason => {
+    plan.details.unresolved.count(gap => gap.reason == reason)
+  })
+
+  if plan.summary.tests != 0 or counts != [45 * 9, 0, 45 * 72] {
+    panic("the puzzle's unresolved pairs are {counts}")
+  }
+}
+
 fn main() {
   url = settings.url("URL") else panic("URL isn't set")
   var api = web.Client { site: web.site(url) }, server = start(), rng = random.new(1)
@@ -102,6 +141,8 @@ fn main() {
   if plan.details.unresolved.any(gap => gap.reason != "forbidden") {
     panic("a pair that isn't forbidden was left out")
   }
+
+  check_puzzle(api)
 
   // The plan is really on the disk.
   _ = exec.stop(server, :kill, 0s)

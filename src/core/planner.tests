@@ -59,6 +59,14 @@ test "a pair that the search gave up on isn't unresolved once a later test has i
     == [pair_of((0, 0), (1, 1)), pair_of((0, 0), (2, 0))]
 }
 
+test "the pairs of a plan share one allowance of dead ends" {
+  // The first pair uses up the one dead end that's allowed, and a later pair needs another.
+  trap = [pattern_of([(2, 0), (3, 0)]), pattern_of([(0, 0), (3, 1)])]
+  made = plan(matrix_of([2, 2, 2, 2], trap), [], [], Patience { left: 1 })
+  expect made.tests[0].pairs.has(pair_of((0, 0), (1, 0)))
+  expect made.unresolved.has(Gap { pair: pair_of((0, 0), (2, 0)), obstacle: :search_limit })
+}
+
 test "if nothing is allowed, every pair is unresolved" {
   made = plan(matrix_of([1, 1, 1], [pattern_of([(2, 0)])]), [], [])
   expect made.tests.is_empty() and made.hours() == 0

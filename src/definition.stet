@@ -169,13 +169,7 @@ fn Definition.names(self, settings: [Setting]) -> Settings {
 
   proof spelling.names_differ(@factors)
   var names = Map<Name, Name>()
-  for done, setting in settings {
-    invariant if settings.all_distinct(each => each.factor) {
-      every at in 0..done {
-        spelling.sets(self, names, settings[at].factor, settings[at].value)
-      }
-    }
-
+  for setting in settings {
     names[@factors.key_at(setting.factor)] = @factors.value_at(setting.factor).key_at(setting.value)
   }
 

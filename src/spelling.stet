@@ -169,18 +169,6 @@ pub proof fn allowed_alike(
   require is_matrix(definition, matrix), is_configuration(definition, settings, configuration)
   claim terms.is_configuration(definition, settings)
   claim terms.allows(definition, settings) == matrix.allows(configuration)
-
-  prove every at, pattern in matrix.forbidden {
-    terms.matches(settings, definition.forbidden[at]) == not escapes(configuration, pattern)
-  } by {
-    selections_agree(
-      definition,
-      settings,
-      configuration,
-      definition.forbidden[at],
-      pattern.conditions,
-    )
-  }
 }
 
 proof fn rules_agree(
@@ -341,7 +329,6 @@ pub proof fn included_alike(
       and configuration[pair.second.factor] == pair.second.value)
 
   names_differ(definition.factors.value_at(pair.first.factor))
-  names_differ(definition.factors.value_at(pair.second.factor))
 }
 
 pub proof fn required_alike(definition: Definition, matrix: Matrix, named: Settings, pair: Pair) {
@@ -386,10 +373,7 @@ pub proof fn every_pair_has_positions(definition: Definition, named: Settings) {
   require terms.requires(definition, named)
   claim any pair: Pair { is_pair(definition, named, pair) }
 
-  names_differ(named)
   (one, other) = (setting_at(definition, named, 0), setting_at(definition, named, 1))
-  prove sets(definition, named, one.factor, one.value)
-    and sets(definition, named, other.factor, other.value)
   prove is_pair(definition, named, Pair { first: one, second: other })
     or is_pair(definition, named, Pair { first: other, second: one })
 }
@@ -422,10 +406,6 @@ proof fn pair_matches_alike(
   names_differ(definition.factors)
   names_differ(definition.factors.value_at(pair.first.factor))
   names_differ(definition.factors.value_at(pair.second.factor))
-  prove every at, condition in conditions {
-    (named.get(selection.key_at(at)) is some(value) and selection.value_at(at).has(value))
-      == (search.meets(pair.first, condition) or search.meets(pair.second, condition))
-  }
 }
 
 pub proof fn untestable_alike(definition: Definition, matrix: Matrix, named: Settings, pair: Pair) {
@@ -438,7 +418,6 @@ pub proof fn untestable_alike(definition: Definition, matrix: Matrix, named: Set
     } by {
       if definition.configuration(settings) is some(configuration) {
         allowed_alike(definition, matrix, settings, configuration)
-        included_alike(definition, settings, configuration, named, pair)
       }
     }
   }
@@ -447,27 +426,6 @@ pub proof fn untestable_alike(definition: Definition, matrix: Matrix, named: Set
 pub proof fn hemmed_in_alike(definition: Definition, matrix: Matrix, named: Settings, pair: Pair) {
   require is_matrix(definition, matrix), is_pair(definition, named, pair)
   claim if search.is_hemmed_in(matrix, pair) { terms.is_hemmed_in(definition, named) }
-
-  names_differ(definition.factors)
-  prove every factor in 0..definition.factors.size {
-    every value in 0..definition.factors.value_at(factor).size {
-      if search.is_restricted(matrix, Setting { factor, value }) {
-        terms.is_restricted(
-          definition,
-          definition.factors.key_at(factor),
-          definition.factors.value_at(factor).key_at(value),
-        )
-      }
-    }
-  } by {
-    prove every at in 0..definition.forbidden.size {
-      every i in 0..definition.forbidden[at].size {
-        definition.forbidden[at].position(definition.forbidden[at].key_at(i)) == some(i)
-      }
-    } by {
-      names_differ(definition.forbidden[at])
-    }
-  }
 }
 
 pub proof fn timed_alike(
@@ -482,12 +440,5 @@ pub proof fn timed_alike(
   factors = definition.factors.entry_list()
   prove every at, factor in factors {
     terms.added(factor.value, settings.get(factor.key)) == matrix.added(at, configuration)
-  } by {
-    names_differ(factor.value)
-  }
-
-  prove every count in 0..=factors.size {
-    factors[..count].sum(factor => terms.added(factor.value, settings.get(factor.key)))
-      == range_list(0, count).sum(factor => matrix.added(factor, configuration))
   }
 }

@@ -32,7 +32,6 @@ pub fn Backlog.cover(edit self, configuration: [Size]) -> List<Pair> {
   claim every pair: Pair { result.count_of(pair) == Int(result.has(pair)) }
 
   covered = pairs_in(configuration).filter(pair => @pairs.has(pair))
-  proof matrix.each_counts_once(covered)
   for at, pair in covered {
     invariant every other: Pair {
       @pairs.has(other) == ((old @pairs).has(other) and not covered[..at].has(other))

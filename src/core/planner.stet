@@ -116,9 +116,6 @@ pub fn plan(
   // A pair that the search gave up on may have turned up in a later test.
   unresolved = blocked.filter(gap => backlog.has(gap.pair))
   proof each_counts_once(unresolved.map(gap => gap.pair))
-  prove every pair: Pair {
-    unresolved.map(gap => gap.pair).has(pair) == backlog.has(pair)
-  }
 
   made = Plan { credits, tests, unresolved }
   proof each_counts_once(required)
@@ -239,21 +236,15 @@ fn add_tests(
 
   var tests = List<Test>(), blocked = List<Gap>(), patience = allowance
   for done, seed in required {
-    invariant every pair: Pair {
-      tests.flat_map(planned => planned.pairs).count_of(pair)
-        == Int((old backlog).has(pair)) - Int(backlog.has(pair))
-    }
-
     invariant every gap in blocked {
       any at in 0..done { required[at] == gap.pair }
     }
-
-    invariant blocked.all_distinct(gap => gap.pair)
 
     invariant every pair: Pair {
       if backlog.has(pair) { is_in_no_test(tests, pair) }
     }
 
+    // A pair that has had its turn, and is still not covered, has been reported.
     invariant every pair in required[..done] {
       if backlog.has(pair) {
         any gap in blocked { gap.pair == pair }

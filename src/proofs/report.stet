@@ -146,6 +146,8 @@ proof fn found_alike(work: Work, named: Settings, pair: Pair) {
       at,
       work.plan.credits[at].verdict,
     )
+
+    // A result that isn't one of the matrix's configurations counts on neither side.
     if work.results[at].configuration is some(configuration) {
       spelling.included_alike(work.definition, earlier.configuration, configuration, named, pair)
     }
@@ -190,9 +192,6 @@ proof fn lists_each_pair_once(work: Work) {
       if spelling.is_pair(definition, wanted, pair) { named.has(wanted) }
     } by {
       spelling.required_alike(definition, work.matrix, wanted, pair)
-      if pairs.find(pair) is some(at) {
-        spelling.equal_alike(definition, named[at], pairs[at], wanted, pair)
-      }
     }
   }
 

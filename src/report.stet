@@ -7,9 +7,9 @@ import ./core/matrix { Hours }
 import ./core/planner { Credit, Plan }
 import ./core/search { Obstacle }
 import ./definition { Definition, Settings }
+import ./promises
 import ./proposal { NamedChange, NamedResult, Proposal }
 import ./terms
-import ./promises
 
 pub data Summary {
   tests: Int,

@@ -115,9 +115,9 @@ pub fn plan(
 
   // A pair that the search gave up on may have turned up in a later test.
   unresolved = blocked.filter(gap => backlog.has(gap.pair))
-  proof each_counts_once(unresolved.map(gap => gap.pair))
-
   made = Plan { credits, tests, unresolved }
+
+  proof each_counts_once(made.unresolved.map(gap => gap.pair))
   proof each_counts_once(required)
   prove is_permutation(made.listed(), required)
   made
@@ -297,6 +297,7 @@ pub spec fn has_passed(matrix: Matrix, changes: [Change], results: [Result], pai
   }
 }
 
+// Whether the result at this position counts, and has the pair.
 pub spec fn covers(
   matrix: Matrix,
   changes: [Change],

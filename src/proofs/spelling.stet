@@ -1,0 +1,291 @@
+// Proves that each word in terms.stet, which is about names, agrees with the core's for positions.
+part of spelling
+
+import ../core/matrix { Configuration, Setting, escapes, misses }
+import ../core/search
+
+proof fn selections_agree(
+  definition: Definition,
+  settings: Settings,
+  configuration: [Size],
+  selection: Selection,
+  conditions: [Condition],
+) {
+  require is_configuration(definition, settings, configuration)
+  require is_selection(definition, selection, conditions)
+  claim terms.matches(settings, selection)
+    == every condition in conditions { not misses(configuration, condition) }
+}
+
+pub proof fn allowed_alike(
+  definition: Definition,
+  matrix: Matrix,
+  settings: Settings,
+  configuration: [Size],
+) {
+  require is_matrix(definition, matrix), is_configuration(definition, settings, configuration)
+  claim terms.is_configuration(definition, settings)
+  claim terms.allows(definition, settings) == matrix.allows(configuration)
+}
+
+proof fn rules_agree(
+  definition: Definition,
+  settings: Settings,
+  configuration: [Size],
+  named: NamedRule,
+  rule: Rule,
+  affects: Selection,
+  affected: [Condition],
+) {
+  require is_configuration(definition, settings, configuration)
+  require is_rule(definition, named, rule), is_selection(definition, affects, affected)
+  claim terms.reaches(named, affects, settings)
+    == (not escapes(configuration, rule.when) and every condition in affected {
+      not (rule.narrowed_by.has(condition.factor) and misses(configuration, condition))
+    })
+
+  names_differ(definition.factors)
+  selections_agree(definition, settings, configuration, named.when, rule.when.conditions)
+  prove every at, condition in affected {
+    rule.narrowed_by.has(condition.factor) == named.narrowed_by.has(affects.key_at(at))
+  }
+
+  prove every at, condition in affected {
+    (settings.get(affects.key_at(at)) is some(value) and affects.value_at(at).has(value))
+      == not misses(configuration, condition)
+  }
+}
+
+proof fn changes_agree(
+  definition: Definition,
+  settings: Settings,
+  configuration: [Size],
+  named: NamedChange,
+  change: Change,
+) {
+  require is_configuration(definition, settings, configuration),
+    is_change(definition, named, change)
+  claim terms.invalidates(definition, named, settings) == not change.spares(configuration)
+
+  rules = definition.change_kinds[named.kind]
+  prove every at, rule in change.rules {
+    terms.reaches(rules[at], named.affects, settings)
+      == (not escapes(configuration, rule.when) and every condition in change.affects {
+        not (rule.narrowed_by.has(condition.factor) and misses(configuration, condition))
+      })
+  } by {
+    rules_agree(definition, settings, configuration, rules[at], rule, named.affects, change.affects)
+  }
+}
+
+// Two results ran on the same positions exactly if they name the same values, in whatever order.
+proof fn repeats_agree(
+  definition: Definition,
+  settings: Settings,
+  configuration: Configuration,
+  named: NamedResult,
+  other: Result,
+) {
+  require is_configuration(definition, settings, configuration), is_result(definition, named, other)
+  claim (other.configuration == some(configuration)) == (named.configuration == settings)
+
+  names_differ(definition.factors)
+  prove every factor in 0..definition.factors.size {
+    every value in 0..definition.factors.value_at(factor).size {
+      definition.factors.value_at(factor)
+          .position(definition.factors.value_at(factor).key_at(value))
+        == some(value)
+    }
+  } by {
+    names_differ(definition.factors.value_at(factor))
+  }
+}
+
+pub proof fn judged_alike(
+  definition: Definition,
+  proposal: Proposal,
+  matrix: Matrix,
+  changes: [Change],
+  results: [Result],
+  at: Int,
+  verdict: Verdict,
+) {
+  require is_matrix(definition, matrix),
+    are_changes(definition, proposal, changes),
+    are_results(definition, proposal, results)
+  require 0 <= at < results.size, evidence.deserves(matrix, changes, results, results[at], verdict)
+  claim is_verdict(terms.verdict(definition, proposal, proposal.results[at]), verdict)
+  claim terms.counts(definition, proposal, proposal.results[at])
+    == evidence.counts(matrix, changes, results, results[at])
+  claim if verdict is :invalidated(first) {
+    terms.is_first_to_invalidate(
+      definition,
+      proposal.changes,
+      first,
+      proposal.results[at].configuration,
+    )
+  }
+
+  ran = proposal.results[at].configuration
+  if results[at].configuration is some(configuration) {
+    allowed_alike(definition, matrix, ran, configuration)
+    prove every i, change in changes {
+      terms.invalidates(definition, proposal.changes[i], ran) == not change.spares(configuration)
+    } by {
+      changes_agree(definition, ran, configuration, proposal.changes[i], change)
+    }
+
+    prove every i, other in results {
+      (other.configuration == some(configuration)) == (proposal.results[i].configuration == ran)
+    } by {
+      repeats_agree(definition, ran, configuration, proposal.results[i], other)
+    }
+  }
+}
+
+// No name comes twice in a Map, so a position and a name each give the other.
+pub proof fn names_differ<V>(named: Map<Name, V>) {
+  claim every at in 0..named.size { named.position(named.key_at(at)) == some(at) }
+}
+
+// Settings that name every factor name no other, exactly if there are as many of them as factors.
+pub proof fn sizes_agree(definition: Definition, settings: Settings) {
+  claim if every name, _ in definition.factors { settings.has(name) } {
+    (settings.size == definition.factors.size)
+      == every name, _ in settings { definition.factors.has(name) }
+  }
+
+  if every name, _ in definition.factors { settings.has(name) } {
+    pigeonhole(definition.factors.keys(), name => name, settings.keys())
+    if every name, _ in settings { definition.factors.has(name) } {
+      pigeonhole(settings.keys(), name => name, definition.factors.keys())
+    }
+  }
+}
+
+pub proof fn included_alike(
+  definition: Definition,
+  settings: Settings,
+  configuration: [Size],
+  named: Settings,
+  pair: Pair,
+) {
+  require is_configuration(definition, settings, configuration), is_pair(definition, named, pair)
+  claim terms.includes(settings, named)
+    == (configuration[pair.first.factor] == pair.first.value
+      and configuration[pair.second.factor] == pair.second.value)
+
+  names_differ(definition.factors.value_at(pair.first.factor))
+}
+
+pub proof fn required_alike(definition: Definition, matrix: Matrix, named: Settings, pair: Pair) {
+  require is_matrix(definition, matrix), is_pair(definition, named, pair)
+  claim terms.requires(definition, named) == matrix.requires(pair)
+
+  names_differ(definition.factors)
+  both = [
+    definition.factors.key_at(pair.first.factor),
+    definition.factors.key_at(pair.second.factor),
+  ]
+  pigeonhole(named.keys(), name => name, both)
+  pigeonhole(both, name => name, named.keys())
+  prove named.size == 2
+  prove terms.offers(definition, named)
+}
+
+pub proof fn equal_alike(
+  definition: Definition,
+  named: Settings,
+  pair: Pair,
+  other_named: Settings,
+  other: Pair,
+) {
+  require is_pair(definition, named, pair), is_pair(definition, other_named, other)
+  claim (named == other_named) == (pair == other)
+
+  names_differ(definition.factors)
+  names_differ(definition.factors.value_at(pair.first.factor))
+  names_differ(definition.factors.value_at(pair.second.factor))
+}
+
+// The positions of the first or second of a required pair's settings.
+spec fn setting_at(definition: Definition, named: Settings, at: Int) -> Setting {
+  if not (0 <= at < named.size) { return Setting { factor: 0, value: 0 } }
+  factor = definition.factors.position(named.key_at(at)) else return Setting { factor: 0, value: 0 }
+  value = definition.factors.value_at(factor).position(named.value_at(at)) else 0
+  Setting { factor, value }
+}
+
+pub proof fn every_pair_has_positions(definition: Definition, named: Settings) {
+  require terms.requires(definition, named)
+  claim any pair: Pair { is_pair(definition, named, pair) }
+
+  (one, other) = (setting_at(definition, named, 0), setting_at(definition, named, 1))
+  prove is_pair(definition, named, Pair { first: one, second: other })
+    or is_pair(definition, named, Pair { first: other, second: one })
+}
+
+pub proof fn forbidden_alike(definition: Definition, matrix: Matrix, named: Settings, pair: Pair) {
+  require is_matrix(definition, matrix), is_pair(definition, named, pair)
+  claim terms.forbids(definition, named) == search.is_forbidden(matrix, pair)
+
+  prove every at, pattern in matrix.forbidden {
+    terms.matches(named, definition.forbidden[at]) == every condition in pattern.conditions {
+      search.meets(pair.first, condition) or search.meets(pair.second, condition)
+    }
+  } by {
+    pair_matches_alike(definition, named, pair, definition.forbidden[at], pattern.conditions)
+  }
+}
+
+proof fn pair_matches_alike(
+  definition: Definition,
+  named: Settings,
+  pair: Pair,
+  selection: Selection,
+  conditions: [Condition],
+) {
+  require is_pair(definition, named, pair), is_selection(definition, selection, conditions)
+  claim terms.matches(named, selection) == every condition in conditions {
+    search.meets(pair.first, condition) or search.meets(pair.second, condition)
+  }
+
+  names_differ(definition.factors)
+  names_differ(definition.factors.value_at(pair.first.factor))
+  names_differ(definition.factors.value_at(pair.second.factor))
+}
+
+pub proof fn untestable_alike(definition: Definition, matrix: Matrix, named: Settings, pair: Pair) {
+  require is_matrix(definition, matrix), is_pair(definition, named, pair)
+  claim if search.is_untestable(matrix, pair) { terms.is_untestable(definition, named) }
+
+  if search.is_untestable(matrix, pair) {
+    prove every settings: Settings {
+      if terms.allows(definition, settings) { not terms.includes(settings, named) }
+    } by {
+      if definition.configuration(settings) is some(configuration) {
+        allowed_alike(definition, matrix, settings, configuration)
+      }
+    }
+  }
+}
+
+pub proof fn hemmed_in_alike(definition: Definition, matrix: Matrix, named: Settings, pair: Pair) {
+  require is_matrix(definition, matrix), is_pair(definition, named, pair)
+  claim if search.is_hemmed_in(matrix, pair) { terms.is_hemmed_in(definition, named) }
+}
+
+pub proof fn timed_alike(
+  definition: Definition,
+  matrix: Matrix,
+  settings: Settings,
+  configuration: [Size],
+) {
+  require is_matrix(definition, matrix), is_configuration(definition, settings, configuration)
+  claim terms.hundredths(definition, settings) == matrix.hundredths(configuration)
+
+  factors = definition.factors.entry_list()
+  prove every at, factor in factors {
+    terms.added(factor.value, settings.get(factor.key)) == matrix.added(at, configuration)
+  }
+}

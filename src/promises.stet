@@ -101,7 +101,9 @@ pub spec fn reasons_are_right(definition: Definition, details: Details) -> Bool 
 
 pub spec fn is_explained(definition: Definition, gap: UnresolvedPair) -> Bool {
   (gap.reason is :forbidden) == terms.forbids(definition, gap.pair) and match gap.reason {
-    :forbidden | :impossible => terms.is_untestable(definition, gap.pair)
+    :forbidden => terms.is_untestable(definition, gap.pair)
+    :impossible =>
+      terms.is_untestable(definition, gap.pair) and terms.is_hemmed_in(definition, gap.pair)
     :search_limit => terms.is_hemmed_in(definition, gap.pair)
   }
 }

@@ -62,6 +62,7 @@ pub fn Report.new(definition: Definition, proposal: Proposal) -> Report {
 
   claim if succeeds { promises.gaps_are_real(definition, proposal, result.details) }
   claim if succeeds { promises.reasons_are_right(definition, result.details) }
+  claim if succeeds and definition.forbidden.is_empty() { result.details.unresolved.is_empty() }
   claim if succeeds { promises.hours_add_up(definition, result) }
   claim if succeeds { promises.counts_add_up(result) }
 

@@ -92,9 +92,9 @@ pub fn plan(
     (gap.obstacle is :forbidden) == search.is_forbidden(matrix, gap.pair)
   }
 
-  // The search gives up on a pair only if the forbidden combinations can lead it to a dead end.
+  // Any other pair is unresolved only if forbidden combinations can lead the search to a dead end.
   claim every gap in result.unresolved {
-    if gap.obstacle is :search_limit { search.has_dead_end(matrix, gap.pair) }
+    gap.obstacle is :forbidden or search.has_dead_end(matrix, gap.pair)
   }
 
   // An unresolved pair is one that's required, and that nothing covers.
@@ -224,7 +224,7 @@ fn add_tests(
   }
 
   claim every gap in result.1 {
-    if gap.obstacle is :search_limit { search.has_dead_end(matrix, gap.pair) }
+    gap.obstacle is :forbidden or search.has_dead_end(matrix, gap.pair)
   }
 
   claim every pair: Pair {

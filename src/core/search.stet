@@ -34,6 +34,8 @@ pub fn find(
   claim if result is :blocked(:forbidden | :impossible) { is_untestable(matrix, pair) }
   claim (result is :blocked(:forbidden)) == is_forbidden(matrix, pair)
 
+  claim if result is :blocked(:impossible) { has_dead_end(matrix, pair) }
+
   // It gives up only if there's a dead end to meet, and it has used all of its allowance.
   claim if result is :blocked(:search_limit) {
     has_dead_end(matrix, pair)

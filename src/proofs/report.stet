@@ -257,6 +257,7 @@ proof fn tests_alike(definition: Definition, shown: [PlannedTest], tests: [plann
 proof fn explains_each_gap(work: Work) {
   require work.is_done()
   claim promises.reasons_are_right(work.definition, work.details)
+  claim if work.definition.forbidden.is_empty() { work.details.unresolved.is_empty() }
 
   Work { definition, matrix, plan, details, .. } = work
   prove every at, gap in details.unresolved { promises.is_explained(definition, gap) } by {

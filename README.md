@@ -91,19 +91,43 @@ Lists of matrices and plans take `?limit=` and `?from=`, which is the last page'
 `idempotency-key` header to retry a write safely.
 
 ## What's checked
-**Proved** of every plan that the planner in src/core returns:
-- Every required pair is credited to an earlier result, in a planned test or reported as unresolved.
+**Proved** of every report that `Report.new` returns, in the names that you write and read. These
+are stated in src/promises.stet, in the words of src/terms.stet:
+- Each required pair is listed exactly once, under a result, under a test or as unresolved. No other
+  pair is listed.
 - Every planned test has a value for each factor, and no forbidden combination.
-- A pair is credited only to a result that has it, that passed and that no change invalidates.
-- A pair is called forbidden or impossible only if no allowed configuration has it.
-- Every test has at least one justifying pair. Each is required, is in that test, and isn't in a
-  valid result or an earlier test.
+- Each result is shown as it was sent, with the first verdict above that fits it. `invalidated_by`
+  is the first change that invalidates it.
+- Only a `valid` result carries pairs. A pair goes to the first valid result that has it.
+- Every test has at least one justifying pair. Each is in that test, and isn't in a valid result or
+  an earlier test.
+- An unresolved pair is in no valid result or planned test. It's called `forbidden` exactly when
+  it's a forbidden combination by itself, and `impossible` only if no allowed configuration has it.
+- A pair never gets `search_limit` if each of the other factors has a value that no forbidden
+  combination names. So if nothing is forbidden, nothing is unresolved. Of the planner in src/core,
+  it's also proved that `search_limit` takes a real dead end: a choice of values that isn't
+  forbidden, but leaves some factor with none.
+- A test's hours are the base hours plus those of its values, and `bench_hours` is their sum. The
+  summary's counts are those of the details, and its three kinds of pair add up to `required_pairs`.
 
-It's also proved, trusting the store's library, that no route edits a saved plan or revision.
+Once its JSON has been read, a matrix fails validation exactly when it uses a name that it doesn't
+have, or has over 300 values. A proposal for a valid matrix is refused a report exactly when a
+change uses an unknown name, or two results share an id.
 
-**Checked on every write:** only a lead or an admin changes a matrix, and plans fit their quota.
+**Proved** of every route, trusting the store's library and the role that it reports: only a lead or
+an admin adds a revision, and none is edited or removed. A saved plan is never edited, names its
+matrix's latest revision when it's saved, and is deleted only by its author, a lead or an admin. The
+two routes that save a matrix save only a valid one.
 
-**Only tested:** turning names and JSON into the planner's input and back; the bench hours and the
-summary's counts; that the search doesn't give up on ordinary matrices; that plans are compact (a
-greedy plan isn't always the smallest); sign-in and roles; and races, crashes and retries. Whole
-reports are compared with a model that lists every configuration of small random matrices.
+**Where the proofs stop.** They start from a matrix and a proposal that have been read from JSON,
+and end before the report is written as JSON. They say nothing about a request that panics, or runs
+out of time or memory. Where there's a dead end, they don't say how hard the search tries, so a pair
+that could be tested may get `search_limit`.
+
+**Checked on every write:** that a member's plans fit their quota.
+
+**Only tested:** reading and writing JSON; that a route plans from the right revision, and saves and
+sends that report; that the search backs out of dead ends on ordinary matrices, and gives up in time
+on a hard one; that plans are compact (a greedy plan isn't always the smallest); sign-in and
+accounts; and races, crashes and retries. Reports, and the server's own replies, are compared with a
+model that lists every configuration of small random matrices.

@@ -1,5 +1,5 @@
 // Runs the largest matrix and proposal through the built server, on real sockets and files, and
-// then a matrix that is too hard for the search.
+// then matrices that are too hard for the search.
 import exec
 import json { Json }
 import random { Rng }
@@ -9,6 +9,8 @@ import web
 
 const factor_count = 20
 const value_count = 15
+
+type Selection = Map<Text, List<Text>>
 
 data Login is Json { name: Text, password: Text }
 data Session is Json { token: Text }
@@ -28,6 +30,7 @@ data Details { unresolved: List<Gap> }
 data Plan is Json { id: Text, summary: Summary, details: Details }
 
 const admin = Login { name: "ada", password: "a long password" }
+const new_label = `{"title":"New label","changes":[{"kind":"label"}]}`
 
 // Starts the server, and waits until it says that it's ready.
 fn start() -> exec.Child {
@@ -110,8 +113,7 @@ fn puzzle() -> Text {
 // The limits on dead ends have to end the search in time, with every pair still accounted for.
 fn check_puzzle(api: web.Client) {
   matrix = api.post_json<Saved>("/matrices", puzzle())
-  proposal = `{"title":"New label","changes":[{"kind":"label"}]}`
-  plan = api.post_json<Plan>("/matrices/{matrix.id}/plans", proposal)
+  plan = api.post_json<Plan>("/matrices/{matrix.id}/plans", new_label)
   counts = ["forbidden", "impossible", "search_limit"].map(reason => {
     plan.details.unresolved.count(gap => gap.reason == reason)
   })
@@ -121,9 +123,35 @@ fn check_puzzle(api: web.Client) {
   }
 }
 
+fn names(prefix: Str, count: Size) -> List<Text> { List.filled_by(count, at => "{prefix}{at}") }
+
+// These factors share the 300 values that a matrix may have.
+fn full_factors(count: Size) -> Map<Text, Map<Text, Int>> {
+  values = Map.of(names("v", 300 / count), value => (value, 1))
+  Map.of(names("f", count), factor => (factor, values))
+}
+
+// The last of 500 long combinations forbids everything, and the others almost match.
+fn check_long_combinations(api: web.Client) {
+  everything: Selection = Map.of(names("f", 5), factor => (factor, names("v", 60)))
+  var near_miss = copy everything
+  near_miss["f4"] = ["v0"]
+  definition = json.object()
+    .put("name", "Long")
+    .put("base_hours", 1)
+    .put("factors", full_factors(5))
+    .put("forbidden", List.filled(499, near_miss) + [everything])
+    .object("change_kinds", json.object().put("label", List<Text>()))
+
+  matrix = api.post_json<Saved>("/matrices", definition.finish())
+  plan = api.post_json<Plan>("/matrices/{matrix.id}/plans", new_label)
+  if plan.summary.unresolved_pairs != 36_000 { panic("nothing is allowed, but a pair was planned") }
+}
+
 fn main() {
   url = settings.url("URL") else panic("URL isn't set")
-  var api = web.Client { site: web.site(url) }, server = start(), rng = random.new(1)
+  var api = web.Client { site: web.site(url), timeout: 70s }  // The server allows a plan 60 s.
+  var server = start(), rng = random.new(1)
   token = api.post_json<Session>("/login", json.encode(admin)).token
   api.auth = web.bearer_from_secret(copy token, url)
 
@@ -143,6 +171,7 @@ fn main() {
   }
 
   check_puzzle(api)
+  check_long_combinations(api)
 
   // The plan is really on the disk.
   _ = exec.stop(server, :kill, 0s)

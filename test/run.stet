@@ -125,21 +125,62 @@ fn check_puzzle(api: web.Client) {
 
 fn names(prefix: Str, count: Size) -> List<Text> { List.filled_by(count, at => "{prefix}{at}") }
 
-// These factors share the 300 values that a matrix may have.
-fn full_factors(count: Size) -> Map<Text, Map<Text, Int>> {
-  values = Map.of(names("v", 300 / count), value => (value, 1))
-  Map.of(names("f", count), factor => (factor, values))
+// Has each of the values, in a list that repeats them up to the 64 names that are allowed.
+fn longest_list(edit rng: Rng, values: [Text]) -> List<Text> {
+  var list = List.filled_by(64, at => values[at % values.size])
+  rng.shuffle(edit list)
+  list
 }
 
-// The last of 500 long combinations forbids everything, and the others almost match.
+// Fills every list that planning walks, with entries that match up to their last condition. The
+// last forbidden combination leaves only the last factor's second value, which the results have.
+fn check_longest_lists(api: web.Client, edit rng: Rng, count: Size) {
+  (factors, values) = (names("f", count), names("", 300 / count))  // Short, to fit in 1 MiB.
+  last = factors[count - 1]
+  var near_miss: Selection = Map.of(factors, factor => (factor, copy values))
+  for factor in factors[..2] { near_miss[factor] = longest_list(edit rng, values) }
+  var sweeping = copy near_miss
+  sweeping[last] = values.filter(value => value != "1")
+  near_miss[last] = ["0"]
+
+  rule: Map<Text, Selection> = Map.of_pairs([("when", near_miss)])
+  definition = json.object()
+    .put("name", "Longest")
+    .put("base_hours", 1)
+    .put("factors", Map.of(factors, factor => (factor, Map.of(values, value => (value, 1)))))
+    .put("forbidden", List.filled(499, near_miss) + [sweeping])
+    .put("required", List.filled(199, copy factors[..2]) + [factors])
+    .object("change_kinds", json.object().put("heads", List.filled(50, rule)))
+
+  results = List.filled_by(10_000, at => {
+    var configuration = Map.of(factors, factor => (factor, values[rng.below(values.size)]))
+    configuration[last] = "1"
+    Result { id: "r{at}", configuration, outcome: "passed" }
+  })
+
+  change: Map<Text, Text> = Map.of_pairs([("kind", "heads")])
+  proposal = json.object()
+    .put("title", "New heads")
+    .put("changes", List.filled(50, change))
+    .put("results", results)
+
+  matrix = api.post_json<Saved>("/matrices", definition.finish())
+  plan = api.post_json<Plan>("/matrices/{matrix.id}/plans", proposal.finish())
+  if plan.summary.unresolved_pairs != (values.size - 1) * (count - 1) * values.size {
+    panic("{plan.summary.unresolved_pairs} pairs are unresolved with {count} factors")
+  }
+}
+
+// The same with no results to cover pairs, and nothing allowed, so that every pair is searched for.
 fn check_long_combinations(api: web.Client) {
-  everything: Selection = Map.of(names("f", 5), factor => (factor, names("v", 60)))
+  (factors, values) = (names("f", 5), names("v", 60))
+  everything: Selection = Map.of(factors, factor => (factor, copy values))
   var near_miss = copy everything
   near_miss["f4"] = ["v0"]
   definition = json.object()
     .put("name", "Long")
     .put("base_hours", 1)
-    .put("factors", full_factors(5))
+    .put("factors", Map.of(factors, factor => (factor, Map.of(values, value => (value, 1)))))
     .put("forbidden", List.filled(499, near_miss) + [everything])
     .object("change_kinds", json.object().put("label", List<Text>()))
 
@@ -150,7 +191,7 @@ fn check_long_combinations(api: web.Client) {
 
 fn main() {
   url = settings.url("URL") else panic("URL isn't set")
-  var api = web.Client { site: web.site(url), timeout: 70s }  // The server allows a plan 60 s.
+  var api = web.Client { site: web.site(url), timeout: 30s }  // Half of what a plan may take.
   var server = start(), rng = random.new(1)
   token = api.post_json<Session>("/login", json.encode(admin)).token
   api.auth = web.bearer_from_secret(copy token, url)
@@ -171,6 +212,7 @@ fn main() {
   }
 
   check_puzzle(api)
+  for count in [5, 10] { check_longest_lists(api, edit rng, count) }
   check_long_combinations(api)
 
   // The plan is really on the disk.

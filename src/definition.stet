@@ -1,6 +1,7 @@
 // A matrix as a quality lead writes it, with a name for everything. This module turns those names
 // into the core's positions, and refuses one that doesn't exist, since a misspelled rule would
 // otherwise match nothing.
+import bitset { BitSet }
 import error
 import json { Json }
 import ./core/evidence { Rule }
@@ -117,7 +118,7 @@ pub fn Definition.conditions(self, selection: Selection, field: Str) -> List<Con
       @value(factor, name) else fail invalid(path, "names a value that this factor doesn't have")
     })
 
-    Condition { factor, values }
+    Condition { factor, values: BitSet.of(values) }
   })
 }
 

@@ -1,3 +1,4 @@
+import bitset { BitSet }
 import ./atlas { atlas }
 
 // Returns the field that's blamed once `good` is replaced by `bad`.
@@ -13,7 +14,7 @@ test "names become positions" {
   expect matrix.groups == [[0, 1, 2, 3]] and matrix.hours([1, 0, 1, 0]) == 9.5
   expect matrix.forbids([1, 0, 0, 0]) and not matrix.forbids([1, 0, 1, 0])
 
-  when = Pattern { conditions: [Condition { factor: 3, values: [1] }] }
+  when = Pattern { conditions: [Condition { factor: 3, values: BitSet.of([1]) }] }
   expect definition.rules("write_path", "kind") == [Rule { when, narrowed_by: [1] }]
 }
 

@@ -54,11 +54,10 @@ pub spec fn is_condition(
   value_names: [Name],
   condition: Condition,
 ) -> Bool {
-  is_factor(definition, factor_name, condition.factor)
-    and condition.values.size == value_names.size
-    and every at, value in condition.values {
-      is_value(definition, condition.factor, value_names[at], value)
-    }
+  is_factor(definition, factor_name, condition.factor) and every value: Size {
+    condition.values.has(value)
+      == any name in value_names { is_value(definition, condition.factor, name, value) }
+  }
 }
 
 pub spec fn is_selection(

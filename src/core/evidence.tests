@@ -1,3 +1,4 @@
+import bitset { BitSet }
 import ./samples { matrix_of, pattern_of }
 
 fn pass(take configuration: Configuration) -> Result { Result { configuration, passed: true } }
@@ -41,7 +42,10 @@ test "a result that several verdicts fit gets the first, and the first change is
 test "a change narrows a rule only by the factors that the rule allows" {
   rules: List<Rule> = [Rule { narrowed_by: [0] }]
   results = [pass([0, 0]), pass([1, 0])]
-  (first, second) = (Condition { factor: 0, values: [1] }, Condition { factor: 1, values: [1] })
+  (first, second) = (
+    Condition { factor: 0, values: BitSet.of([1]) },
+    Condition { factor: 1, values: BitSet.of([1]) },
+  )
   expect verdicts([Change { rules, affects: [first] }], results) == [:valid, :invalidated(0)]
   expect verdicts([Change { rules, affects: [second] }], results)
     == [:invalidated(0), :invalidated(0)]

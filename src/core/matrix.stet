@@ -1,4 +1,5 @@
 // What can be tested, and what has to be. Factors and values go by their positions here.
+import bitset { BitSet }
 
 pub type Hours = Decimal(2)
 
@@ -20,7 +21,7 @@ pub fn Pair.is_in(self, configuration: [Size]) -> Bool {
 }
 
 // Holds when the factor has any of these values.
-pub data Condition { factor: Size, values: List<Size> }
+pub data Condition { factor: Size, values: BitSet }
 
 pub fn Condition.holds(self, configuration: [Size]) -> Bool {
   @factor < configuration.size and @values.has(configuration[@factor])

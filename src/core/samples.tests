@@ -1,4 +1,5 @@
 // Matrices for the core's tests.
+import bitset { BitSet }
 import ./matrix { Condition, Configuration, Hours, Matrix, Pair, Pattern, Setting }
 
 // A matrix with this many values for each factor, in which every pair is required. A test takes an
@@ -21,7 +22,9 @@ pub fn pair_of(first: (Size, Size), second: (Size, Size)) -> Pair {
 
 // A pattern that names one value for each of these factors.
 pub fn pattern_of(settings: [(Size, Size)]) -> Pattern {
-  Pattern { conditions: settings.map(((factor, value)) => Condition { factor, values: [value] }) }
+  Pattern {
+    conditions: settings.map(((factor, value)) => Condition { factor, values: BitSet.of([value]) }),
+  }
 }
 
 fn positions(count: Size) -> List<Size> { List.filled_by(count, at => Size(at)) }

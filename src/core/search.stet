@@ -1,5 +1,6 @@
 // Finds an allowed configuration that has a given pair. It takes the best value for one factor at
 // a time, and backs up only when forbidden combinations leave a factor with no value.
+import bitset { BitSet }
 import ./matrix { Condition, Configuration, Matrix, Pair, Setting }
 
 // The values that have been chosen so far, with none for each factor that's still free.
@@ -111,16 +112,14 @@ fn complete(
   edit effort: Effort,
   rank: fn(Draft, Setting) -> Rank,
 ) -> Outcome {
-  proved require fits(matrix, draft)
+  proved require fits(matrix, draft), not has_forbidden(matrix, draft)
   claim if result is :found(configuration) {
     matrix.allows(configuration) and extends(configuration, draft)
   }
 
   claim if result is :blocked(:impossible) { is_hopeless(matrix, draft) }
   claim result is not :blocked(:forbidden)
-  claim if result is :blocked(:impossible) {
-    has_forbidden(matrix, draft) or leads_to_dead_end(matrix, draft)
-  }
+  claim if result is :blocked(:impossible) { leads_to_dead_end(matrix, draft) }
 
   claim if result is :blocked(:search_limit) {
     effort.left == 0 and leads_to_dead_end(matrix, draft)
@@ -129,12 +128,11 @@ fn complete(
   claim terminates
   decreases draft.count(value => value is none)
 
-  if is_ruled_out(matrix, draft) { return :blocked(:impossible) }
   factor = next_factor(matrix, draft, effort.dead_ends)
     else return :found(draft.map(value => value else panic("no factor is free")))
 
   values =
-    ranked_values(matrix.value_count(factor), value => rank(draft, Setting { factor, value }))
+    ranked(open_values(matrix, draft, factor), value => rank(draft, Setting { factor, value }))
   for at, value in values {
     invariant every configuration: Configuration {
       if extends(configuration, draft) and matrix.allows(configuration) {
@@ -142,9 +140,7 @@ fn complete(
       }
     }
 
-    invariant leads_to_dead_end(matrix, draft) or every tried in values[..at] {
-      is_forbidden_with(matrix, draft, Setting { factor, value: tried })
-    }
+    invariant at == 0 or leads_to_dead_end(matrix, draft)
 
     var next = copy draft
     next[factor] = value
@@ -180,24 +176,61 @@ fn next_factor(matrix: Matrix, draft: Draft, dead_ends: [Int]) -> Size? {
   best
 }
 
-fn ranked_values(count: Size, rank: fn(Size) -> Rank) -> List<Size> {
-  claim every value: Size { result.has(value) == (value < count) }
+// The values that a free factor can take without completing a forbidden combination. This runs at
+// every step, so it reads each combination once, however many values there are.
+fn open_values(matrix: Matrix, draft: Draft, factor: Size) -> List<Size> {
+  proved require factor < matrix.value_hours.size
+  claim every value: Size {
+    result.has(value)
+      == (value < matrix.value_hours[factor].size
+        and not is_forbidden_with(matrix, draft, Setting { factor, value }))
+  }
 
-  var values = List.filled_by(count, value => Size(value))
-  ranks = values.map(value => rank(value))
-  values.sort_by(value => ranks[value])
-  values
+  var open = BitSet.new().complement(matrix.value_count(factor))
+  for done, pattern in matrix.forbidden {
+    invariant every value: Size {
+      open.has(value)
+        == (value < matrix.value_hours[factor].size and every at in 0..done {
+          not completes(draft, Setting { factor, value }, matrix.forbidden[at].conditions)
+        })
+    }
+
+    if pattern.conditions.all(condition => condition.factor == factor or is_met(draft, condition)) {
+      var closed = copy open
+      for at, condition in pattern.conditions {
+        invariant every value: Size {
+          closed.has(value)
+            == (open.has(value)
+              and completes(draft, Setting { factor, value }, pattern.conditions[..at]))
+        }
+
+        if not is_met(draft, condition) { closed.retain_all(condition.values) }
+      }
+
+      open.remove_all(closed)
+    }
+  }
+
+  open.list()
+}
+
+fn ranked(values: [Size], rank: fn(Size) -> Rank) -> List<Size> {
+  claim every value: Size { result.has(value) == values.has(value) }
+
+  values.map(value => (rank(value), value)).sorted().map(((_, value)) => value)
 }
 
 // Whether the values that are chosen already make a forbidden combination.
 fn is_ruled_out(matrix: Matrix, draft: Draft) -> Bool {
   claim result == has_forbidden(matrix, draft)
 
-  matrix.forbidden.any(pattern => pattern.conditions.all(condition => {
-    condition.factor < draft.size
-      and draft[condition.factor] is some(value)
-      and condition.values.has(value)
-  }))
+  matrix.forbidden.any(pattern => pattern.conditions.all(condition => is_met(draft, condition)))
+}
+
+fn is_met(draft: Draft, condition: Condition) -> Bool {
+  condition.factor < draft.size
+    and draft[condition.factor] is some(value)
+    and condition.values.has(value)
 }
 
 spec fn fits(matrix: Matrix, draft: [Size?]) -> Bool {
@@ -235,11 +268,11 @@ spec fn has_forbidden(matrix: Matrix, draft: [Size?]) -> Bool {
 }
 
 spec fn is_forbidden_with(matrix: Matrix, draft: [Size?], setting: Setting) -> Bool {
-  any pattern in matrix.forbidden {
-    every condition in pattern.conditions {
-      satisfies(draft, condition) or meets(setting, condition)
-    }
-  }
+  any pattern in matrix.forbidden { completes(draft, setting, pattern.conditions) }
+}
+
+spec fn completes(draft: [Size?], setting: Setting, conditions: [Condition]) -> Bool {
+  every condition in conditions { satisfies(draft, condition) or meets(setting, condition) }
 }
 
 // Nothing in the draft is forbidden, but each value of some free factor would make it so.

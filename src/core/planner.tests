@@ -1,5 +1,5 @@
 import ./evidence { Rule }
-import ./samples { matrix_of, pair_of, pattern_of }
+import ./samples { matrix_of, pair_of, pattern_of, positions, same_family }
 
 fn test_count(sizes: [Size]) -> Int { plan(matrix_of(sizes), [], []).tests.size }
 
@@ -71,4 +71,13 @@ test "if nothing is allowed, every pair is unresolved" {
   made = plan(matrix_of([1, 1, 1], [pattern_of([(2, 0)])]), [], [])
   expect made.tests.is_empty() and made.hours() == 0
   expect made.unresolved.map(gap => gap.obstacle) == [:impossible, :forbidden, :forbidden]
+}
+
+test "many impossible pairs don't cost the others their tests" {
+  // The drive, its firmware and the adapter each have to suit the last factor, their interface.
+  sizes: List<Size> = [60, 60, 60, 10, 30, 3]
+  forbidden = positions(3).flat_map(factor => same_family(sizes, 5, factor, 3))
+  unresolved = plan(matrix_of(sizes, forbidden), [], []).unresolved
+  expect Obstacle.all.map(obstacle => unresolved.count(gap => gap.obstacle == obstacle))
+    == [3 * 60 * 2, 3 * 60 * 40, 0]
 }

@@ -27,4 +27,19 @@ pub fn pattern_of(settings: [(Size, Size)]) -> Pattern {
   }
 }
 
-fn positions(count: Size) -> List<Size> { List.filled_by(count, at => Size(at)) }
+// Forbids two factors to mix families, as a SAS drive can't go with a SATA adapter. A value's
+// family is its position, modulo the number of families.
+pub fn same_family(sizes: [Size], one: Size, other: Size, families: Size) -> List<Pattern> {
+  List.filled_by(families, family => {
+    inside = positions(sizes[one]).filter(value => value % families == family)
+    outside = positions(sizes[other]).filter(value => value % families != family)
+    Pattern {
+      conditions: [
+        Condition { factor: one, values: BitSet.of(inside) },
+        Condition { factor: other, values: BitSet.of(outside) },
+      ],
+    }
+  })
+}
+
+pub fn positions(count: Size) -> List<Size> { List.filled_by(count, at => Size(at)) }

@@ -1,4 +1,6 @@
+import random { Rng }
 import ./evidence { Rule }
+import ./matrix { Pattern }
 import ./samples { matrix_of, pair_of, pattern_of, positions, same_family }
 
 fn test_count(sizes: [Size]) -> Int { plan(matrix_of(sizes), [], []).tests.size }
@@ -80,4 +82,40 @@ test "many impossible pairs don't cost the others their tests" {
   unresolved = plan(matrix_of(sizes, forbidden), [], []).unresolved
   expect Obstacle.all.map(obstacle => unresolved.count(gap => gap.obstacle == obstacle))
     == [3 * 60 * 2, 3 * 60 * 40, 0]
+}
+
+// Sizes for 5 to 20 factors, which each have at least `least` values, and at most 300 in all.
+fn any_sizes(edit rng: Rng, least: Size) -> List<Size> {
+  var sizes = List.filled(5 + rng.below(16), least)
+  for at in 0..sizes.size {
+    sizes[at] += min(rng.below(if rng.below(3) == 0 { 61 } else { 11 }), 300 - sizes.sum())
+  }
+
+  sizes
+}
+
+// Rules tie some factors together, directly or through others, so that they all need one family.
+test "at full size, only the pairs that mix tied factors' families are unresolved" {
+  set_time_limit(120s)
+  var rng = random.new(1)
+  for _ in 0..40 {
+    families = 2 + rng.below(3)
+    sizes = any_sizes(edit rng, families)
+    var tied = positions(sizes.size), forbidden = List<Pattern>()
+    rng.shuffle(edit tied)
+    tied.truncate(3 + rng.below(6))
+    for at in 1..tied.size {
+      forbidden.append(same_family(sizes, tied[at], tied[rng.below(at)], families))
+    }
+
+    matrix = matrix_of(sizes, forbidden)
+    mixed = Set.of(matrix.required_pairs().filter(pair => {
+      tied.has(pair.first.factor)
+        and tied.has(pair.second.factor)
+        and pair.first.value % families != pair.second.value % families
+    }))
+
+    unresolved = plan(matrix, [], []).unresolved
+    expect unresolved.size == mixed.size and unresolved.all(gap => mixed.has(gap.pair))
+  }
 }

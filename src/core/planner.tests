@@ -42,7 +42,7 @@ test "a factor with nothing to cover gets its quickest value" {
 
 test "with no patience at all, what needs no backing up is still planned" {
   matrix = matrix_of([2, 2, 2], [pattern_of([(0, 1), (1, 1)])])
-  made = plan(matrix, [], [], Patience { left: 0 })
+  made = plan(matrix, [], [], Patience { restarts_left: 0, left: 0 })
   expect made == plan(matrix, [], [])
   expect made.unresolved == [Gap { pair: pair_of((0, 1), (1, 1)), obstacle: :forbidden }]
 }
@@ -52,10 +52,11 @@ test "a pair that the search gave up on isn't unresolved once a later test has i
   trap = [pattern_of([(2, 0), (3, 0)]), pattern_of([(0, 0), (3, 1)])]
   (matrix, first) = (matrix_of([2, 2, 2, 2], trap), pair_of((0, 0), (1, 0)))
   var backlog = Backlog(matrix.required_pairs())
-  (_, blocked) = add_tests(matrix, matrix.required_pairs(), edit backlog, Patience { left: 0 })
+  (_, blocked) =
+    add_tests(matrix, matrix.required_pairs(), edit backlog, Patience { restarts_left: 0, left: 0 })
   expect blocked[0] == Gap { pair: first, obstacle: :search_limit }
 
-  made = plan(matrix, [], [], Patience { left: 0 })
+  made = plan(matrix, [], [], Patience { restarts_left: 0, left: 0 })
   expect made.tests.any(planned => planned.pairs.has(first))
   expect made.unresolved.filter(gap => gap.obstacle is :search_limit).map(gap => gap.pair)
     == [pair_of((0, 0), (1, 1)), pair_of((0, 0), (2, 0))]
@@ -64,7 +65,7 @@ test "a pair that the search gave up on isn't unresolved once a later test has i
 test "the pairs of a plan share one allowance of dead ends" {
   // The first pair uses up the one dead end that's allowed, and a later pair needs another.
   trap = [pattern_of([(2, 0), (3, 0)]), pattern_of([(0, 0), (3, 1)])]
-  made = plan(matrix_of([2, 2, 2, 2], trap), [], [], Patience { left: 1 })
+  made = plan(matrix_of([2, 2, 2, 2], trap), [], [], Patience { restarts_left: 0, left: 1 })
   expect made.tests[0].pairs.has(pair_of((0, 0), (1, 0)))
   expect made.unresolved.has(Gap { pair: pair_of((0, 0), (2, 0)), obstacle: :search_limit })
 }

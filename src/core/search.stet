@@ -1,5 +1,5 @@
 // Finds an allowed configuration that has a given pair. It takes the best value for one factor at
-// a time, and backs up only when forbidden combinations leave a factor with no value.
+// a time, and goes back only when forbidden combinations leave a factor with no value.
 import bitset { BitSet }
 import ./matrix { Condition, Configuration, Matrix, Pair, Setting }
 
@@ -18,8 +18,14 @@ pub type Obstacle =
 pub type Outcome = found(Configuration) | blocked(Obstacle)
 
 // Forbidden combinations can pose a puzzle that would take years to solve, so the dead ends are
-// limited. Once `left` is used up, a pair is still found if that takes no backing up.
-pub data Patience { per_pair: Size = 2_000, left: Size = 200_000 }
+// limited, for a pair and for the plan. The search starts over from a pair's first few, and backs
+// out of the rest. Once both are used up, a pair is still found if it meets no dead end.
+pub data Patience {
+  restarts_per_pair: Size = 8,
+  restarts_left: Size = 100_000,
+  per_pair: Size = 2_000,
+  left: Size = 200_000,
+}
 
 pub fn find(
   matrix: Matrix,
@@ -41,6 +47,8 @@ pub fn find(
   claim if result is :blocked(:search_limit) {
     has_dead_end(matrix, pair)
       and patience.left == max(old patience.left - old patience.per_pair, 0)
+      and patience.restarts_left
+        == max(old patience.restarts_left - old patience.restarts_per_pair, 0)
   }
 
   var draft: Draft = List.filled(matrix.factor_count(), none)
@@ -48,8 +56,17 @@ pub fn find(
   draft[pair.second.factor] = pair.second.value
   if is_ruled_out(matrix, draft) { return :blocked(:forbidden) }
 
+  // These tries stop at their first dead end, so that the next one chooses that factor sooner.
+  // Backing up would meet the same dead end again for each value of the factors in between.
+  var effort = Effort { left: 0, dead_ends: List.filled(draft.size, 0) }
+  for _ in 0..min(patience.restarts_per_pair, patience.restarts_left) {
+    attempt = complete(matrix, draft, edit effort, rank)
+    if attempt is not :blocked(:search_limit) { return attempt }
+    patience.restarts_left -= 1
+  }
+
   allowance = min(patience.per_pair, patience.left)
-  var effort = Effort { left: allowance, dead_ends: List.filled(draft.size, 0) }
+  effort.left = allowance
   outcome = complete(matrix, draft, edit effort, rank)
   patience.left -= allowance - effort.left
   outcome
@@ -103,7 +120,7 @@ pub proof fn a_free_value_is_a_way_out(matrix: Matrix, pair: Pair) {
   claim if has_dead_end(matrix, pair) { is_hemmed_in(matrix, pair) }
 }
 
-// One search's dead ends: how many more it may meet, and how many it has met at each factor.
+// One search's dead ends: how many more it may back out of, and how many it has met at each factor.
 data Effort { left: Size, dead_ends: List<Int> }
 
 fn complete(
@@ -148,10 +165,10 @@ fn complete(
     // allow(deep-input): each level chooses one factor, and a matrix has at most 20.
     outcome = complete(matrix, next, edit effort, rank)
     if outcome is not :blocked(:impossible) { return outcome }
+    if effort.left == 0 { return :blocked(:search_limit) }
+    effort.left -= 1
   }
 
-  if effort.left == 0 { return :blocked(:search_limit) }
-  effort.left -= 1
   effort.dead_ends[factor] += 1
   :blocked(:impossible)
 }

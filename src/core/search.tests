@@ -16,7 +16,10 @@ test "each factor gets its best allowed value" {
     == :found([0, 0, 1])
 }
 
-test "the search backs out of a dead end" { expect find_first(trap()) == :found([0, 0, 1, 0]) }
+test "the search gets out of a dead end, by starting over or by backing up" {
+  patience = each(Patience {}, Patience { left: 0 }, Patience { restarts_left: 0 })
+  expect find_first(trap(), patience) == :found([0, 0, 1, 0])
+}
 
 test "a forbidden pair is told from one that can't be completed" {
   expect find_first(matrix_of([2, 2, 2], [pattern_of([(0, 0), (1, 0)])])) == :blocked(:forbidden)
@@ -32,13 +35,16 @@ test "many unrelated factors don't hide that a pair is impossible" {
     pattern_of([(18, 1), (19, 0)]),
     pattern_of([(19, 1), (1, 0)]),
   ]
-  expect find_first(matrix_of(sizes, chain)) == :blocked(:impossible)
+  patience = each(Patience {}, Patience { restarts_left: 0 })
+  expect find_first(matrix_of(sizes, chain), patience) == :blocked(:impossible)
 }
 
 test "a search that runs out of patience doesn't call the pair impossible" {
-  expect find_first(trap(), Patience { per_pair: 0 }) == :blocked(:search_limit)
+  expect find_first(trap(), Patience { restarts_per_pair: 0, per_pair: 0 })
+    == :blocked(:search_limit)
 
-  var patience = Patience { left: 1 }
+  var patience =
+    each(Patience { restarts_left: 0, left: 1 }, Patience { restarts_left: 1, left: 0 })
   for expected in [Outcome.found([0, 0, 1, 0]), :blocked(:search_limit)] {
     expect find(trap(), pair_of((0, 0), (1, 0)), edit patience, (_, _) => (0, 0, 0)) == expected
   }

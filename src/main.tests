@@ -303,6 +303,19 @@ test "whatever fails, an acknowledged plan is kept and a retry doesn't save it t
   })
 }
 
+test "a retry gets its saved plan, though its kind of change has since been removed" {
+  with_server(() => {
+    lena = new_member("lena", "lead")
+    path = add_atlas(lena)
+    first = submit(lena, "{path}/plans", 0)
+    expect lena.put("{path}/revisions/2", atlas.replace("write_path", "cache")).status() == 201
+
+    retry = submit(lena, "{path}/plans", 0)
+    expect retry.status() == 201 and retry.body == first.body
+    expect submit(lena, "{path}/plans", 1).status() == 400
+  })
+}
+
 // A lead and an engineer, who use each route once so that the next two tests can copy them.
 fn set_up_team(name: Str) -> Customer {
   (ada, lead, engineer) =

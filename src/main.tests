@@ -316,6 +316,27 @@ test "a retry gets its saved plan, though its kind of change has since been remo
   })
 }
 
+test "a retry of any write to a matrix gets its first reply, whatever was revised" (seed: u64) {
+  with_server(() => {
+    var rng = random.new(seed)
+    (first, latest) = (model.any_definition(edit rng), model.any_definition(edit rng))
+    (matrix, proposal) = (json.encode(first), json.encode(model.any_proposal(edit rng, first)))
+    ada = log_in("ada")
+    keyed = ["create", "revise", "plan"].map(key => ada.with_header("idempotency-key", key))
+    created = keyed[0].post("/matrices", matrix)
+    path = "/matrices/{created.text_at("id")}"
+    revised = keyed[1].put("{path}/revisions/2", matrix)
+    planned = keyed[2].post("{path}/plans", proposal)
+    expect planned.status() == 201
+    expect ada.put("{path}/revisions/3", json.encode(latest)).status() == 201
+
+    expect keyed[0].post("/matrices", matrix).body == created.body
+    expect keyed[1].put("{path}/revisions/2", matrix).body == revised.body
+    expect keyed[2].post("{path}/plans", proposal).body == planned.body
+    expect ada.get("{path}/plans").int_at("items.size") == 1
+  })
+}
+
 // A lead and an engineer, who use each route once so that the next two tests can copy them.
 fn set_up_team(name: Str) -> Customer {
   (ada, lead, engineer) =

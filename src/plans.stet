@@ -40,6 +40,8 @@ fn view(id: Str, plan: SavedPlan) -> PlanView {
   PlanView { heading: Flat(heading(id, plan)), details }
 }
 
+type Attempt = made(summary: Summary, details_json: Text) | refused(error.Error)
+
 // Planning can take seconds, so it's done before the change, which other writers would wait for.
 fn create(caller: SignedIn<Text>, request: Request, id: Str, proposal: Proposal) -> Response {
   (revision, definition) = database.read(request, state => {
@@ -47,12 +49,18 @@ fn create(caller: SignedIn<Text>, request: Request, id: Str, proposal: Proposal)
     (number, state.revision(id, number).definition)
   })
 
-  (summary, details_json) = request.compute(() => {
-    report = Report(definition, proposal)
-    (report.summary, json.encode(report.details))
+  attempt = request.compute(() => {
+    report = Report(definition, proposal) catch refusal { return Attempt.refused(refusal) }
+    Attempt.made(report.summary, json.encode(report.details))
   })
 
   database.write(request, caller, (state, tx) => {
+    // A retry skips this function, and so gets its saved plan even if its proposal no longer fits.
+    (summary, details_json) = match attempt {
+      :made(summary, details_json) => (summary, details_json[..])
+      :refused(refusal) => fail refusal
+    }
+
     // A lead may just have forbidden something that's in the plan.
     if state.latest_revision(id) != revision {
       fail error.conflict("the matrix was revised meanwhile, so try again", code: "matrix_revised")

@@ -28,6 +28,17 @@ pub fn author_of(tx: Tx) -> Author {
   Author { id: tx.user_id, name: member.name }
 }
 
-pub fn is_lead(tx: Tx) -> Bool { tx.role >= Role.lead.rank }
+// The routes and `State.rules` both call these two, so only their own claims would catch a slip.
+pub fn is_lead(tx: Tx) -> Bool {
+  claim if tx.role == Role.engineer.rank { not result }
+  claim if tx.role == Role.lead.rank or tx.role == Role.admin.rank { result }
 
-pub fn may_delete(tx: Tx, author: Author) -> Bool { author.id == tx.user_id or is_lead(tx) }
+  tx.role >= Role.lead.rank
+}
+
+pub fn may_delete(tx: Tx, author: Author) -> Bool {
+  claim if tx.role == Role.engineer.rank { result == (author.id == tx.user_id) }
+  claim if tx.role == Role.lead.rank or tx.role == Role.admin.rank { result }
+
+  author.id == tx.user_id or is_lead(tx)
+}

@@ -69,6 +69,20 @@ pub State is saved_state.Stored {
     kept_by_lead = tx.keeps_rule("only a lead changes a matrix", by_lead)
     proved require kept_by_lead
 
+    // So a matrix's count of revisions is the number of its latest. Only a new matrix can be
+    // given a revision 1, since none is ever replaced.
+    in_turn = revisions.all_changes(before.revisions, ((matrix_id, number), _, _) => {
+      number == 1 or number == before.revisions.count_under(matrix_id) + 1
+    })
+
+    kept_in_turn = tx.keeps_rule("a new revision takes the next number", in_turn)
+    proved require kept_in_turn
+
+    // The quota and the right to delete both go by the author.
+    own_name = plans.all_new_values(before.plans, plan => plan.author.id, id => id == tx.user_id)
+    kept_own_name = tx.keeps_rule("a plan's author is whoever saves it", own_name)
+    proved require kept_own_name
+
     plans_fixed = plans.all_changes(before.plans, (_, was, now) => was is none or now is none)
     kept_plans_fixed = tx.keeps_rule("a plan is never edited", plans_fixed)
     proved require kept_plans_fixed

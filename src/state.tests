@@ -52,6 +52,16 @@ test "a plan is saved for the latest revision, and is never edited" {
   expect not is_allowed("eli", :admin, state => state.plans.put(("m", "p"), plan_for(2, "[]")))
 }
 
+test "a revision's number can't skip one" {
+  for key in [("m", 4), ("m", 0), ("new", 2)] {
+    expect not is_allowed("lena", :lead, state => state.revisions.put(key, revision_of(atlas)))
+  }
+}
+
+test "nobody saves a plan in another member's name" {
+  expect not is_allowed("ada", :admin, state => state.plans.put(("m", "q"), plan_for(2)))
+}
+
 test "another engineer can't delete a plan" {
   expect is_allowed("eli", :engineer, state => state.plans.remove(("m", "p")))
   expect not is_allowed("eva", :engineer, state => state.plans.remove(("m", "p")))

@@ -11,6 +11,10 @@
 - **How are bench hours estimated?** The spec doesn't say. A test takes the matrix's base hours plus
   the hours of each of its values, and tests don't share any setup.
 - **Who shares a server?** We assume one company, so every member may read every matrix and plan.
+- **How does an admin lose access?** Nobody can demote or remove one, so an admin who leaves the
+  company keeps their account. Letting admins remove each other would let one lock out the rest.
+- **Should a lead's matrices have a quota, or be deletable?** We trust leads, and keep every
+  revision. One can take 15 MB of memory, so about 45 of the largest fill a 1 GB server for good.
 
 ## Rules that must always hold
 1. No required pair goes missing. It's covered by a valid earlier result, included in a planned test
@@ -30,11 +34,15 @@
 - A plan gets 409 `matrix_revised` if its matrix is revised while it's being made.
 - Matrices and their revisions are never deleted. A removed member's work stays, with their name.
 - An admin can't demote or remove an admin, including themselves.
-- The search allows 2,000 dead ends for a pair, and 200,000 for a plan. After that it only finds the
-  pairs that need no backing up. Making a plan may take up to 60 seconds.
-- A retry under an idempotency key gets 409 `already_done` if its plan was saved and is over 1 MiB.
+- The search starts over from 8 dead ends for a pair, and 100,000 for a plan. It then backs out of
+  2,000 for a pair, and 200,000 for a plan. After that it only finds the pairs that meet none.
+- A plan gets 503 if it takes over 60 seconds, and 413 if it's over about 40 MB, as it can be with
+  thousands of tests and the longest names. Neither is saved.
+- For a day, a retry under an idempotency key gets the plan that was saved, even if that has since
+  been deleted or its matrix revised. It gets 409 `already_done` instead if the plan is over 1 MiB,
+  or over 2,000 bytes when the server's memory was half full.
 - A matrix may have 1 MiB: 2 to 20 factors, 64 values in one and 300 in all, 500 forbidden
   combinations, 200 groups, and 1 to 100 kinds of change with 50 rules each. A name may have 64
-  bytes, and hours go from 0 to 100,000.
+  bytes, with none below a space, and hours go from 0 to 100,000.
 - A proposal may have 8 MiB: a title of 500 bytes, 1 to 50 changes and 10,000 results.
 - A member's saved plans may take 256 MiB. Past that, a new one gets 409.

@@ -115,9 +115,10 @@ have, or has over 300 values. A proposal for a valid matrix is refused a report 
 change uses an unknown name, or two results share an id.
 
 **Proved** of every route, trusting the store's library and the role that it reports: only a lead or
-an admin adds a revision, and none is edited or removed. A saved plan is never edited, names its
-matrix's latest revision when it's saved, and is deleted only by its author, a lead or an admin. The
-two routes that save a matrix save only a valid one.
+an admin adds a revision, its number skips none, and none is edited or removed. A saved plan is never
+edited, has whoever saved it as its author, names its matrix's latest revision when it's saved, and
+is deleted only by its author, a lead or an admin. The two routes that save a matrix save only a
+valid one.
 
 **Where the proofs stop.** They start from a matrix and a proposal that have been read from JSON,
 and end before the report is written as JSON. They say nothing about a request that panics, or runs
@@ -127,7 +128,8 @@ that could be tested may get `search_limit`.
 **Checked on every write:** that a member's plans fit their quota.
 
 **Only tested:** reading and writing JSON; that a route plans from the right revision, and saves and
-sends that report; that the search backs out of dead ends on ordinary matrices, and gives up in time
-on a hard one; that plans are compact (a greedy plan isn't always the smallest); sign-in and
-accounts; and races, crashes and retries. Reports, and the server's own replies, are compared with a
-model that lists every configuration of small random matrices.
+sends that report; that the search plans every testable pair of full-size matrices whose rules tie
+factors into families, and gives up in time on hard ones of up to ten factors; that plans are compact
+(a greedy plan isn't always the smallest); sign-in and accounts; and races, crashes and retries.
+Reports, and the server's own replies, are compared with a model that lists every configuration of
+small random matrices.

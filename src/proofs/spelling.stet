@@ -4,19 +4,6 @@ part of spelling
 import ../core/matrix { Configuration, Setting, escapes, misses }
 import ../core/search
 
-proof fn selections_agree(
-  definition: Definition,
-  settings: Settings,
-  configuration: [Size],
-  selection: Selection,
-  conditions: [Condition],
-) {
-  require is_configuration(definition, settings, configuration)
-  require is_selection(definition, selection, conditions)
-  claim terms.matches(settings, selection)
-    == every condition in conditions { not misses(configuration, condition) }
-}
-
 pub proof fn allowed_alike(
   definition: Definition,
   matrix: Matrix,
@@ -45,15 +32,6 @@ proof fn rules_agree(
     })
 
   names_differ(definition.factors)
-  selections_agree(definition, settings, configuration, named.when, rule.when.conditions)
-  prove every at, condition in affected {
-    rule.narrowed_by.has(condition.factor) == named.narrowed_by.has(affects.key_at(at))
-  }
-
-  prove every at, condition in affected {
-    (settings.get(affects.key_at(at)) is some(value) and affects.value_at(at).has(value))
-      == not misses(configuration, condition)
-  }
 }
 
 proof fn changes_agree(

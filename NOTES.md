@@ -6,15 +6,6 @@
   it, and the engineer has to list every change made since those results.
 - **Does a pass count if the same configuration also failed?** Results have no dates, so we can't
   tell a retest from a regression. We take the safer reading: it doesn't count.
-- **Is a forbidden pair still required?** We say yes, and report it as unresolved, so that a lead
-  sees what a forbidden combination costs.
-- **How are bench hours estimated?** The spec doesn't say. A test takes the matrix's base hours plus
-  the hours of each of its values, and tests don't share any setup.
-- **Who shares a server?** We assume one company, so every member may read every matrix and plan.
-- **How does an admin lose access?** Nobody can demote or remove one, so an admin who leaves the
-  company keeps their account. Letting admins remove each other would let one lock out the rest.
-- **Should a lead's matrices have a quota, or be deletable?** We trust leads, and keep every
-  revision. One can take 15 MB of memory, so about 45 of the largest fill a 1 GB server for good.
 
 ## Rules that must always hold
 1. No required pair goes missing. It's covered by a valid earlier result, included in a planned test
@@ -25,15 +16,28 @@
 5. Every planned test is justified by pairs that it really has and that nothing before it covered,
    and the bench hours add up.
 6. Only a quality lead changes a matrix, and a saved plan never changes afterward.
+7. There is always at least one admin, whatever requests arrive together.
+8. Only someone who is an admin at the moment of the change adds a member, removes one or sets a
+   role.
 
 ## Other rules
+- One company shares a server, so every member may read every matrix and plan.
+- A forbidden pair stays required, and is reported as unresolved.
+- A test's hours are the matrix's base hours plus those of its values. Tests don't share any setup.
 - Names are compared exactly, including case. An unknown one in a matrix or a change gets 400.
 - A result with an unknown value, or a missing or extra factor, isn't refused, since it may predate
   a revision. It's `not_in_matrix`, and neither covers a pair nor contradicts a pass.
 - A result gets the first verdict that fits, in README.md's order. Results' ids have to differ.
 - A plan gets 409 `matrix_revised` if its matrix is revised while it's being made.
-- Matrices and their revisions are never deleted. A removed member's work stays, with their name.
-- An admin can't demote or remove an admin, including themselves.
+- Matrices and their revisions have no quota and are never deleted, since they're the record of what
+  was required.
+- An admin may remove any other member or give them any role, even the admin from `ADMIN_NAME`.
+  Removing themselves or setting their own role gets 403 `outranked`.
+- That applies at once. A removed member's tokens and password get 401, and a demoted one's tokens
+  have only the new role's rights. Their saved work stays, with their name.
+- When two admins remove or demote each other at once, exactly one succeeds. The other gets 401 or
+  403, and changes nothing.
+- A restart with the same `ADMIN_NAME` doesn't bring back or promote that admin. A new name adds one.
 - The search starts over from 8 dead ends for a pair, and 100,000 for a plan. It then backs out of
   2,000 for a pair, and 200,000 for a plan. After that it only finds the pairs that meet none.
 - A plan gets 503 if it takes over 60 seconds, and 413 if it's over about 40 MB, as it can be with

@@ -1,5 +1,7 @@
 // Who may do what. One server is one company's, so every member may read everything.
+import error
 import json { Json }
+import server/members
 import server/saved_state { Tx }
 import server/verbs
 
@@ -41,4 +43,17 @@ pub fn may_delete(tx: Tx, author: Author) -> Bool {
   claim if tx.role == Role.lead.rank or tx.role == Role.admin.rank { result }
 
   author.id == tx.user_id or is_lead(tx)
+}
+
+// Goes by the accounts as this change finds them, and not by the role that its request began with.
+pub fn check_admin(tx: Tx) {
+  if tx.members.get(tx.user_id)?.role != Role.admin.rank { fail error.forbidden() }
+}
+
+// Lets an admin remove any other member, or set their role. `members.as_staff` wouldn't cover
+// another admin. Whoever makes the change stays an admin, so there's always one left.
+pub fn permission_over(tx: Tx, member_id: Str) -> members.Permission {
+  check_admin(tx)
+  if member_id == tx.user_id { fail error.forbidden(code: "outranked") }
+  members.allowed_by_app()
 }

@@ -72,14 +72,16 @@ data NewRole is Json { role: Role }
 
 fn set_role(admin: Staff<Text>, request: Request, id: Str, new: NewRole) -> Response {
   database.write(request, admin, (_, tx) => {
-    members.set_role(edit tx, id, new.role.rank, members.as_staff(admin), database)
+    permission = access.permission_over(tx, id)
+    members.set_role(edit tx, id, new.role.rank, permission, database)
     http.empty(204)
   })
 }
 
 fn remove(admin: Staff<Text>, request: Request, id: Str) -> Response {
   database.write(request, admin, (_, tx) => {
-    members.remove_account(edit tx, id, members.as_staff(admin), database)
+    permission = access.permission_over(tx, id)
+    members.remove_account(edit tx, id, permission, database)
     http.empty(204)
   })
 }

@@ -61,18 +61,6 @@ test "only a lead saves a matrix, and only an admin manages accounts" {
   })
 }
 
-test "an admin can't demote or remove an admin, including themselves" {
-  with_server(() => {
-    (ada, abe_id) = (log_in("ada"), add_member("abe", "admin"))
-    for id in [ada.get("/members").text_at("members.0.id"), abe_id] {
-      expect ada.put("/members/{id}/role", `{"role":"lead"}`).status() == 403
-      expect ada.delete("/members/{id}").status() == 403
-    }
-
-    for name in ["ada", "abe"] { expect log_in(name).get("/members").status() == 200 }
-  })
-}
-
 test "a removed member's work stays, with their name" {
   with_server(() => {
     (ada, lena_id) = (log_in("ada"), add_member("lena", "lead"))

@@ -1,5 +1,6 @@
 // These tests run the real server, and have its admins end each other's access.
-import server/scenarios { TestClient, as_user, kill, start }
+import tasks
+import server/scenarios { TestClient, as_user, kill, start, wait }
 import ./atlas { atlas, cache_fix }
 import ./main
 import ./people { add_member, admin_settings, send_login }
@@ -108,5 +109,104 @@ test "a restart leaves the first admin with the role that they were given" {
     kill()
     start([])
     expect bob.roster() == "ada {role.name}, bob admin"
+  })
+}
+
+test "ADMIN_NAME doesn't promote an existing member, or bring them back later" {
+  with_two_admins((ada, bob) => {
+    expect ada.set_role(bob, :lead) == 204
+    start(["ADMIN_NAME=bob", "ADMIN_PASSWORD=bob password"])
+    expect ada.roster() == "ada admin, bob lead"
+    expect ada.remove(bob) == 204
+    start([])
+    expect ada.roster() == "ada admin"
+  })
+}
+
+// The ways to end an admin's access.
+type Ouster = removal | demotion
+
+fn Person.oust(self, other: Person, how: Ouster) -> Int {
+  match how {
+    :removal => @remove(other)
+    :demotion => @set_role(other, :engineer)
+  }
+}
+
+test "when two admins remove or demote each other at once, exactly one succeeds" {
+  with_two_admins((ada, bob) => {
+    (by_ada, by_bob) = (each(Ouster.all), each(Ouster.all))
+    statuses = simulate(only: [], () => tasks.map_index(2, i => {
+      if i == 0 { ada.oust(bob, by_ada) } else { bob.oust(ada, by_bob) }
+    }))
+
+    expect statuses.sorted() is [204, 401 | 403]
+    match (statuses[0] == 204, by_ada, by_bob) {
+      (true, :removal, _) => expect ada.roster() == "ada admin"
+      (true, :demotion, _) => expect ada.roster() == "ada admin, bob engineer"
+      (false, _, :removal) => expect bob.roster() == "bob admin"
+      (false, _, :demotion) => expect bob.roster() == "ada engineer, bob admin"
+    }
+  })
+}
+
+test "whatever fails while three admins oust each other in a ring, one is left" {
+  with_two_admins((ada, bob) => {
+    ring = [ada, bob, joined("cy", :admin)]
+    replies = simulate(() => tasks.map_index(3, i => {
+      next = "/members/{ring[(i + 1) % 3].id}"
+      if i == 0 { return ring[i].client.put("{next}/role", `{"role":"lead"}`) }
+      ring[i].client.delete(next)
+    }))
+
+    is_admin = ring.map(person => person.client.get("/members").status() == 200)
+    expect is_admin.has(true)
+    for i, reply in replies {
+      if reply.end is :status(204) { expect not is_admin[(i + 1) % 3] }
+    }
+  })
+}
+
+const third_admin = `{"name":"cy","password":"cy password","role":"admin"}`
+
+test "an admin's request that's still arriving when they lose access changes nothing" {
+  with_two_admins((ada, bob) => {
+    (how, lee) = (each(Ouster.all), joined("lee", :lead))
+    slow = bob.client.with_slow_body(2s)
+    statuses = tasks.map_index(4, i => match i {
+      0 => slow.post("/members", third_admin).status()
+      1 => slow.put("/members/{lee.id}/role", `{"role":"admin"}`).status()
+      2 => slow.post("/matrices", atlas).status()
+      else => {
+        wait(1s)
+        ada.oust(bob, how)
+      }
+    })
+
+    refused = if how is :removal { 401 } else { 403 }
+    expect statuses == [refused, refused, refused, 204]
+    expect ada.roster().ends_with(", lee lead")
+    expect ada.client.get("/matrices").int_at("items.size") == 0
+  })
+}
+
+// The new member's password is hashed after the route has admitted its caller, and before the
+// change.
+test "an admin who is ousted while adding a member doesn't add them afterward" {
+  with_two_admins((ada, bob) => {
+    how = each(Ouster.all)
+    (added, roster_when_ousted) = simulate(
+      only: [],
+      () => tasks.all(
+        () => bob.client.post("/members", third_admin).status(),
+        () => {
+          expect ada.oust(bob, how) == 204
+          ada.roster()
+        },
+      ),
+    )
+
+    expect ada.roster() == roster_when_ousted
+    expect if roster_when_ousted.contains("cy") { added == 201 } else { added is 401 | 403 }
   })
 }

@@ -46,13 +46,21 @@ pub fn may_delete(tx: Tx, author: Author) -> Bool {
 }
 
 // Goes by the accounts as this change finds them, and not by the role that its request began with.
+pub spec fn is_admin(tx: Tx) -> Bool {
+  tx.members.get(tx.user_id) is some(caller) and caller.role == Role.admin.rank
+}
+
 pub fn check_admin(tx: Tx) {
+  claim succeeds == is_admin(tx)
+
   if tx.members.get(tx.user_id)?.role != Role.admin.rank { fail error.forbidden() }
 }
 
 // Lets an admin remove any other member, or set their role. `members.as_staff` wouldn't cover
 // another admin. Whoever makes the change stays an admin, so there's always one left.
 pub fn permission_over(tx: Tx, member_id: Str) -> members.Permission {
+  claim succeeds == (is_admin(tx) and member_id != tx.user_id)
+
   check_admin(tx)
   if member_id == tx.user_id { fail error.forbidden(code: "outranked") }
   members.allowed_by_app()

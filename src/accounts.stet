@@ -62,8 +62,10 @@ data NewMember is Json { name: Text, password: Text, role: Role }
 fn add(admin: Staff<Text>, request: Request, new: NewMember) -> Response {
   password = members.hash_password(new.password, database)
   database.write(request, admin, (_, tx) => {
+    access.check_admin(tx)
     member = members.add_account(edit tx, new.name, password, database).to_member()
-    members.set_role(edit tx, member.id, new.role.rank, members.as_staff(admin), database)
+    permission = access.permission_over(tx, member.id)
+    members.set_role(edit tx, member.id, new.role.rank, permission, database)
     Created(MemberView { id: member.id, name: member.name, role: new.role }).respond()
   })
 }

@@ -15,6 +15,20 @@ import ./matrices
 import ./plans
 import ./state { database }
 
+// Only someone who is an admin at that moment adds a member, removes one or sets a role. It's never
+// their own account, so the change leaves at least one admin.
+claim before members.add_account(_, _, _, _) inside saved_state.Database.write {
+  access.check_admin returned _
+}
+
+claim before members.set_role(_, id, _, _, _) inside saved_state.Database.write {
+  access.permission_over(_, id) returned _
+}
+
+claim before members.remove_account(_, id, _, _) inside saved_state.Database.write {
+  access.permission_over(_, id) returned _
+}
+
 fn add_routes(edit router: http.Router<Text>) {
   accounts.add_routes(edit router)
   matrices.add_routes(edit router)

@@ -60,6 +60,11 @@ Here run-1 still counts, run-2 is invalidated, and 16TB with sata is reported as
   invalidates nothing, and `[{}]` everything. If a change's `affects` names values for a factor in
   the rule's `narrowed_by`, the rule spares the results with that factor's other values.
 
+Matrices have no quota and are never deleted, so the server's memory is their limit. A thousand
+revisions of an ordinary one take about 22 MB. But the largest, at 1 MiB of JSON, takes about 15 MB
+for each revision, and a 1 GB server holds only about 43 of those. Saving more then gets 507 or 503,
+until you restart it with more memory, as in `STET_MEMORY=2G`.
+
 ## A plan
 Send each result with an `outcome` of `passed` or `failed`. The plan's `summary` has its
 `bench_hours` and its counts of tests and pairs, and its `details` list each required pair once:
@@ -89,6 +94,17 @@ The roles are `engineer`, `lead` and `admin`, and each may do all that the ones 
 
 Lists of matrices and plans take `?limit=` and `?from=`, which is the last page's `next`. Send an
 `idempotency-key` header to retry a write safely.
+
+## Admins
+An admin may remove any other member or give them any role, even the admin made from `ADMIN_NAME`. It
+applies at once, to the tokens that they already hold, and their saved work keeps their name. An
+admin can't remove themselves or set their own role, so there's always at least one. The accounts
+that an admin added stay when they leave, so look through `GET /members` then.
+
+**One admin can lock out all the others.** The way back is to start the server with a new
+`ADMIN_NAME` and its `ADMIN_PASSWORD`. That adds an admin, who can remove any other. The name has to
+be one that no member has, and that has never been `ADMIN_NAME`: a restart with the same one doesn't
+bring that admin back or promote them.
 
 ## What's checked
 **Proved** of every report that `Report.new` returns, in the names that you write and read. These
@@ -120,8 +136,13 @@ edited, has whoever saved it as its author, names its matrix's latest revision w
 is deleted only by its author, a lead or an admin. The two routes that save a matrix save only a
 valid one.
 
-**Where the proofs stop.** They start from a matrix and a proposal that have been read from JSON,
-and end before the report is written as JSON. They say nothing about a request that panics, or runs
+**Proved** of the routes for accounts: a member is added, removed or given a role only after the same
+write has found that its caller is an admin, and the member who is removed or given a role is never
+the caller. That an admin is always left follows if the library makes writes one at a time, and edits
+only the member that it's given. That part is only tested, as is `ADMIN_NAME`.
+
+**Where the proofs stop.** Those of a report start from a matrix and a proposal that have been read
+from JSON, and end before it's written as JSON. They say nothing about a request that panics, or runs
 out of time or memory. Where there's a dead end, they don't say how hard the search tries, so a pair
 that could be tested may get `search_limit`.
 
@@ -130,6 +151,6 @@ that could be tested may get `search_limit`.
 **Only tested:** reading and writing JSON; that a route plans from the right revision, and saves and
 sends that report; that the search plans every testable pair of full-size matrices whose rules tie
 factors into families, and gives up in time on hard ones of up to ten factors; that plans are compact
-(a greedy plan isn't always the smallest); sign-in and accounts; and races, crashes and retries.
-Reports, and the server's own replies, are compared with a model that lists every configuration of
-small random matrices.
+(a greedy plan isn't always the smallest); sign-in, and that a removal or a new role applies at once;
+and races, crashes and retries. Reports, and the server's own replies, are compared with a model that
+lists every configuration of small random matrices.

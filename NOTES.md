@@ -1,17 +1,18 @@
 # Notes
 
 ## Open questions
-- **Should an earlier change go on invalidating a result?** The spec calls a change "proposed", so
-  nothing says that it was adopted. Each plan is judged only by the changes and results sent with
-  it, and the engineer has to list every change made since those results.
-- **Does a pass count if the same configuration also failed?** Results have no dates, so we can't
-  tell a retest from a regression. We take the safer reading: it doesn't count.
+- **What should a team do with a full history?** Withdrawn results keep their places, so at 10,000
+  no retest can be recorded, and an open failure can then only be withdrawn. We follow the ticket,
+  and the way on is a new matrix.
+- **Should an adopted change follow a renamed value?** Its rules keep the names that they had. So if
+  `write` becomes `writes`, a fix for `write` doesn't reach a late result that's recorded as `writes`.
+  Nothing says that a value was renamed, so we treat it as a new one.
 
 ## Rules that must always hold
 1. No required pair goes missing. It's covered by a valid earlier result, included in a planned test
    or reported as unresolved.
 2. Nobody is asked to run a forbidden combination.
-3. A failed or invalidated test never counts as coverage.
+3. A failed, invalidated or withdrawn test never counts as coverage.
 4. A pair is never called impossible when some allowed configuration could test it.
 5. Every planned test is justified by pairs that it really has and that nothing before it covered,
    and the bench hours add up.
@@ -19,16 +20,29 @@
 7. There is always at least one admin, whatever requests arrive together.
 8. Only someone who is an admin at the moment of the change adds a member, removes one or sets a
    role.
+9. A recorded pass never counts once a later adopted change has reached it, however the matrix is
+   revised.
+10. A drive is never called qualified while a testable required pair lacks a valid pass, or a failure
+    is open.
+11. Nothing in a history is ever edited or lost, and only a lead or an admin adopts or withdraws.
 
 ## Other rules
-- One company shares a server, so every member may read every matrix and plan.
+- One company shares a server, so every member may read every matrix, history and plan.
 - A forbidden pair stays required, and is reported as unresolved.
 - A test's hours are the matrix's base hours plus those of its values. Tests don't share any setup.
 - Names are compared exactly, including case. An unknown one in a matrix or a change gets 400.
-- A result with an unknown value, or a missing or extra factor, isn't refused, since it may predate
-  a revision. It's `not_in_matrix`, and neither covers a pair nor contradicts a pass.
+- A proposal's own result with an unknown value, or a missing or extra factor, isn't refused, since
+  it may predate a revision. It's `not_in_matrix`, and neither covers a pair nor contradicts a pass.
+  Recording such a result gets 400, even if it's a failure. A forbidden one can be recorded.
+- A proposal without `from_history` is judged only by the changes and results sent with it. Those
+  results have no order, so a failure contradicts every pass of its configuration.
 - A result gets the first verdict that fits, in README.md's order. Results' ids have to differ.
-- A plan gets 409 `matrix_revised` if its matrix is revised while it's being made.
+- A plan gets 409 `matrix_revised` if its matrix is revised while it's being made. Otherwise, one
+  from history gets 409 `history_changed` if anything is adopted, recorded or withdrawn meanwhile.
+- A batch of results is saved whole or not at all. A 400 comes before 409 `duplicate_result`, and
+  that before 409 `history_full`.
+- A matrix holds 10,000 results, counting withdrawn ones, and 1,000 adopted changes.
+- A plan covers pairs, so it needn't include the configuration of an open failure.
 - Matrices and their revisions have no quota and are never deleted, since they're the record of what
   was required.
 - An admin may remove any other member or give them any role, even the admin from `ADMIN_NAME`.
@@ -48,5 +62,6 @@
 - A matrix may have 1 MiB: 2 to 20 factors, 64 values in one and 300 in all, 500 forbidden
   combinations, 200 groups, and 1 to 100 kinds of change with 50 rules each. A name may have 64
   bytes, with none below a space, and hours go from 0 to 100,000.
-- A proposal may have 8 MiB: a title of 500 bytes, 1 to 50 changes and 10,000 results.
+- A proposal may have 8 MiB: a title of 500 bytes, 1 to 50 changes and 10,000 results. One from
+  history may have no changes, and its `results` have to be absent or empty.
 - A member's saved plans may take 256 MiB. Past that, a new one gets 409.

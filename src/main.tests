@@ -8,6 +8,7 @@ import server/scenarios { Reply, TestClient, anonymous, as_user, kill, start }
 import ./agreement
 import ./atlas { atlas, cache_fix }
 import ./people { add_member, admin_settings, log_in, new_member }
+import ./mini { the_fix }
 import ./model
 import ./report { Details, Report, Summary }
 
@@ -334,11 +335,17 @@ fn set_up_team(name: Str) -> Customer {
   expect lead.post("/matrices", atlas.replace(`"forbidden": [`, stricter)).status() == 201
   expect lead.put("{path}/revisions/2", atlas.replace("Atlas", name)).status() == 201
   expect engineer.post("{path}/plans", cache_fix.replace("Fix", name)).status() == 201
+  narrower_fix = the_fix.replace("Fix", name).replace(`["2.0"]`, `["2.0"],"adapter":["sas"]`)
+  expect lead.post("{path}/changes", narrower_fix).status() == 201
   Customer {
     people: [lead, engineer],
     staff: [ada],
     staff_only: ["/members/*"],
-    refused: [(engineer, "POST /matrices"), (engineer, "PUT /matrices/*")],
+    refused: [
+      (engineer, "POST /matrices"),
+      (engineer, "PUT /matrices/*"),
+      (engineer, "POST /matrices/:id/changes"),
+    ],
   }
 }
 

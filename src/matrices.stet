@@ -60,7 +60,12 @@ fn save(edit state: State, tx: Tx, id: Str, number: Int, definition: Definition)
 
   // The route has tested the role too, but it's the one in the change that the rules go by.
   if not access.is_lead(tx) { fail error.forbidden() }
-  revision = Revision { definition, author: access.author_of(tx), saved_at: tx.now }
+  revision = Revision {
+    definition: Frozen.of(definition),
+    author: access.author_of(tx),
+    saved_at: tx.now,
+  }
+
   state.revisions.insert((id, number), revision)
   Created(view(id, number, revision)).respond()
 }

@@ -4,11 +4,13 @@ import server/saved_state { Tx }
 import server/store
 import ./access { Author }
 import ./definition { Definition }
+import ./proposal { NamedChange }
 import ./report { Summary }
 
 const max_plan_bytes_per_member = 256 << 20
 
-pub data Revision { definition: Definition, author: Author, saved_at: Moment }
+// The definition is shared by the adopted changes that go by its rules, since it can be large.
+pub data Revision { definition: Frozen<Definition>, author: Author, saved_at: Moment }
 
 // The details are kept as they were sent, so a plan reads the same whatever is released later.
 pub data SavedPlan {
@@ -29,11 +31,21 @@ pub PlanIndexes is store.Indexes<(Text, Text), SavedPlan> {
   }
 }
 
+pub data SavedChange {
+  title: Text,
+  change: Frozen<NamedChange>,
+  revision: Int,  // The one that has its kind's rules, which was the latest when it was adopted.
+  author: Author,
+  saved_at: Moment,
+}
+
 pub type State {
   // By the matrix's id and the revision's number, which counts from 1.
   pub revisions: store.Table<(Text, Int), Revision> = store.Table(),
   // By the matrix's id and the plan's.
   pub plans: store.Table<(Text, Text), SavedPlan, store.InMemory, PlanIndexes> = store.Table(),
+  // A matrix's history is by its id and a number that counts from 1, in the order of saving.
+  pub changes: store.Table<(Text, Int), SavedChange> = store.Table(),
 }
 
 pub State is store.Tables
@@ -59,7 +71,8 @@ pub State is saved_state.Stored {
   keeps_members = true
 
   fn rules(before: State, after: State, edit tx: Tx) {
-    State { revisions, plans } = after  // A new table won't compile until it's listed here.
+    // A new table won't compile until it's listed here.
+    State { revisions, plans, changes } = after
 
     revisions_fixed = revisions.all_old_rows(before.revisions, _ => false)
     kept_revisions_fixed = tx.keeps_rule("a revision is never edited or removed", revisions_fixed)
@@ -98,6 +111,23 @@ pub State is saved_state.Stored {
 
     kept_up_to_date = tx.keeps_rule("a new plan is for its matrix's latest revision", up_to_date)
     proved require kept_up_to_date
+
+    history_fixed = changes.all_old_rows(before.changes, _ => false)
+    kept_history_fixed = tx.keeps_rule("a history is never edited or removed", history_fixed)
+    proved require kept_history_fixed
+
+    adopted_by_lead = changes.all_changes(before.changes, (_, _, _) => access.is_lead(tx))
+    kept_adopted_by_lead = tx.keeps_rule("only a lead adopts a change", adopted_by_lead)
+    proved require kept_adopted_by_lead
+
+    adopted_in_turn = changes.all_changes(before.changes, ((matrix_id, number), _, now) => {
+      number == before.changes.count_under(matrix_id) + 1
+        and now?.revision == revisions.count_under(matrix_id)
+    })
+
+    kept_adopted_in_turn =
+      tx.keeps_rule("a change takes the next number, and the latest rules", adopted_in_turn)
+    proved require kept_adopted_in_turn
 
     used = after.plan_bytes(tx.user_id)
     tx.guard_rule(

@@ -7,7 +7,7 @@ const eli = Author { id: "eli", name: "Eli" }
 
 fn revision_of(definition: Str) -> Revision {
   Revision {
-    definition: json.decode<Definition>(definition),
+    definition: Frozen.of(json.decode<Definition>(definition)),
     author: eli,
     saved_at: Moment.epoch(),
   }
@@ -26,11 +26,18 @@ fn plan_for(revision: Int, take details_json: Text = "null") -> SavedPlan {
   SavedPlan { title: "Fix", revision, author: eli, saved_at: Moment.epoch(), summary, details_json }
 }
 
-// Whether the rules allow this edit to a State with two revisions of "m", and Eli's plan "p".
+fn change_for(revision: Int) -> SavedChange {
+  change = Frozen.of(NamedChange { kind: "label" })
+  SavedChange { title: "New label", change, revision, author: eli, saved_at: Moment.epoch() }
+}
+
+// Whether the rules allow this edit to a State with two revisions of "m", Eli's plan "p", and one
+// row in each table of its history.
 fn is_allowed(user_id: Str, role: Role, make_edit: fn(edit State)) -> Bool {
   var before = State {}
   for number in 1..=2 { before.revisions.insert(("m", number), revision_of(atlas)) }
   before.plans.insert(("m", "p"), plan_for(2))
+  before.changes.insert(("m", 1), change_for(1))
 
   var after = copy before, tx = saved_state.fake_tx(user_id, Moment.epoch(), role.rank)
   make_edit(edit after)
@@ -75,4 +82,16 @@ test "a member's plans have to fit their quota" {
   expect not is_allowed("eli", :engineer, state => {
     state.plans.put(("m", "q"), plan_for(2, " ".repeat(1 << 20).repeat(256)))
   })
+}
+
+test "only a lead adopts a change, in turn and by the latest revision" {
+  expect is_allowed("lena", :lead, state => state.changes.put(("m", 2), change_for(2)))
+  expect not is_allowed("eli", :engineer, state => state.changes.put(("m", 2), change_for(2)))
+  expect not is_allowed("lena", :lead, state => state.changes.put(("m", 3), change_for(2)))
+  expect not is_allowed("lena", :lead, state => state.changes.put(("m", 2), change_for(1)))
+}
+
+test "nobody edits or removes any of a history" {
+  expect not is_allowed("ada", :admin, state => state.changes.put(("m", 1), change_for(2)))
+  expect not is_allowed("ada", :admin, state => state.changes.remove(("m", 1)))
 }

@@ -1,0 +1,45 @@
+// The smallest matrix that has a history worth judging, and the requests that tests send to it.
+import server/scenarios { Reply, TestClient }
+import ./main
+import ./people { admin_settings, new_member }
+
+pub const mini = """
+  \{"name": "Mini", "base_hours": 1,
+    "factors": \{"firmware": \{"1.9": 0, "2.0": 0}, "workload": \{"read": 2, "write": 5},
+      "adapter": \{"sata": 0, "sas": 0}},
+    "required": [["firmware", "workload"]],
+    "change_kinds": \{"label": [],
+      "write_path": [\{"when": \{"workload": ["write"]}, "narrowed_by": ["firmware"]}]}}
+  """
+
+pub const the_fix = `{"title":"Fix the cache","kind":"write_path","affects":{"firmware":["2.0"]}}`
+pub const new_label = `{"title":"New label","kind":"label"}`
+
+// A lead and an engineer, and the path of the matrix that they work on.
+pub data Bench { lead: TestClient, engineer: TestClient, path: Text }
+
+pub fn with_mini(scene: fn(Bench)) {
+  scenarios.run(main.main, settings: admin_settings, () => {
+    (lead, engineer) = (new_member("lena", "lead"), new_member("eli", "engineer"))
+    scene(Bench { lead, engineer, path: add_mini(lead) })
+  })
+}
+
+fn add_mini(lead: TestClient) -> Text { "/matrices/{lead.post("/matrices", mini).text_at("id")}" }
+
+// The same people, with a new copy of the matrix.
+pub fn Bench.another(self) -> Bench { Bench { ..self, path: add_mini(@lead) } }
+
+pub fn Bench.get(self, rest: Str) -> Reply { @engineer.get("{@path}/{rest}") }
+
+// One field of each item on the first page of a list.
+pub fn Bench.listed(self, list: Str, field: Str) -> Text {
+  page = @get(list)
+  List.filled_by(page.int_at("items.size"), at => page.text_at("items.{at}.{field}")).join(" ")
+}
+
+pub fn Bench.revise(self, number: Int, definition: Str) {
+  expect @lead.put("{@path}/revisions/{number}", definition).status() == 201
+}
+
+pub fn Bench.adopt(self, change: Str) -> Reply { @lead.post("{@path}/changes", change) }

@@ -1,20 +1,27 @@
 // The routes for a matrix's history.
 import error
+import format { Flat }
 import json { Json }
 import server/http { Created, Reply, Request, Response, SignedIn }
 import server/verbs { Verbs }
 import ./access { Author, Lead }
-import ./definition { Name, Selection }
+import ./definition { Definition, Name, Selection, invalid }
 import ./paging
-import ./proposal { NamedChange, Title }
-import ./state { database, SavedChange }
+import ./proposal { NamedChange, NamedResult, Title }
+import ./state { database, SavedChange, SavedResult }
 
 const max_changes = 1_000
+const max_results = 10_000
 
 pub fn add_routes(edit router: http.Router<Text>) {
   router.read("GET /matrices/:id/changes", list_changes)
+  router.read("GET /matrices/:id/results", list_results)
   router.with(http.Options { max_body: 1 << 20 }, group => {
     group.write("POST /matrices/:id/changes", adopt)
+  })
+
+  router.with(http.Options { max_body: 8 << 20, cpu: 2s }, group => {
+    group.write("POST /matrices/:id/results", record)
   })
 }
 
@@ -72,6 +79,74 @@ fn list_changes(
     page = state.changes.all()
       .under(id)
       .page(wanted.from, wanted.limit, ((_, number), saved) => { some(change_view(number, saved)) })
+
+    paging.Page { items: page.items, next: page.next }
+  })
+}
+
+type BatchResults = List<NamedResult> where 1 <= it.size <= 10_000
+
+// `after_change` has no default, since a long test may finish after the next change is adopted.
+data Batch is Json { results: BatchResults, after_change: Size }
+
+// Fails with 400, and the field that's at fault, unless a matrix with this many adopted changes
+// could have such results.
+fn Batch.validate(self, definition: Definition, adopted: Int) {
+  if @after_change > adopted { fail invalid("after_change", "hasn't been adopted") }
+  proposal.check_ids(@results)
+  for at, sent in @results {
+    if definition.configuration(sent.configuration) is none {
+      fail invalid("results[{at}].configuration", "isn't one of this matrix's configurations")
+    }
+  }
+}
+
+// This doesn't repeat the results, so that it's always small enough to keep for a retry.
+data Receipt is Json { recorded: Int }
+
+fn record(caller: SignedIn<Text>, request: Request, id: Str, batch: Batch) -> Response {
+  database.write(request, caller, (state, tx) => {
+    definition = state.revision(id, state.latest_revision(id)).definition
+    batch.validate(definition, state.changes.count_under(id))
+    if batch.results.find_where(sent => state.is_recorded(id, sent.id)) is some(at) {
+      duplicate = error.conflict("has already been recorded", code: "duplicate_result")
+      fail error.with_field(duplicate, "results[{at}].id")
+    }
+
+    count = state.results.count_under(id)
+    if count + batch.results.size > max_results {
+      fail error.conflict("a matrix holds {max_results} results", code: "history_full")
+    }
+
+    author = access.author_of(tx)
+    for at, sent in batch.results {
+      saved = SavedResult { sent, after_change: batch.after_change, author, saved_at: tx.now }
+      state.results.insert((id, count + at + 1), saved)
+    }
+
+    Created(Receipt { recorded: batch.results.size }).respond()
+  })
+}
+
+data ResultView is Json {
+  sent: Flat<NamedResult>,
+  after_change: Int,
+  author: Author,
+  saved_at: Moment,
+}
+
+fn list_results(
+  _: SignedIn<Text>,
+  request: Request,
+  id: Str,
+  wanted: paging.Wanted,
+) -> paging.Page<ResultView> {
+  database.read(request, state => {
+    _ = state.latest_revision(id)
+    page = state.results.all().under(id).page(wanted.from, wanted.limit, (_, saved) => {
+      SavedResult { sent, after_change, author, saved_at } = saved
+      some(ResultView { sent: Flat(sent), after_change, author, saved_at })
+    })
 
     paging.Page { items: page.items, next: page.next }
   })

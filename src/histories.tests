@@ -1,7 +1,7 @@
 // These tests run the real server, and add to a matrix's history and read it back.
 import tasks
 import server/scenarios { kill, start }
-import ./mini { mini, new_label, the_fix, with_mini }
+import ./mini { batch, mini, new_label, the_fix, with_mini }
 import ./people { log_in }
 
 with scenarios
@@ -67,5 +67,93 @@ test "a retried adoption gets the same number, though its kind has since been re
     retry = keyed.post("{bench.path}/changes", the_fix)
     expect retry.status() == 201 and retry.int_at("number") == 1 and retry.body == first.body
     expect bench.listed("changes", "kind") == "write_path label"
+  })
+}
+
+test "results are listed as they were sent, in the order that they were recorded" {
+  with_mini(bench => {
+    bench.record(0, "z failed 2.0 write sas")
+    bench.record_four_passes()
+    expect bench.adopt(the_fix).status() == 201
+    bench.record(1, "e passed 2.0 write sata")
+
+    kill()
+    start([])
+    page = bench.get("results?limit=2")
+    expect page.json_at("items.0").starts_with(
+      `{"id":"z","configuration":{"firmware":"2.0","workload":"write","adapter":"sas"},`
+        + `"outcome":"failed","after_change":0,"author":{`
+    )
+
+    expect page.text_at("items.0.author.name") == "eli"
+    expect page.text_at("items.0.saved_at").starts_with("2027")
+    expect bench.listed("results?from={page.text_at("next")}", "id") == "b c d e"
+    expect bench.listed("results", "after_change") == "0 0 0 0 0 1"
+  })
+}
+
+test "a batch that's refused saves nothing" {
+  with_mini(bench => {
+    bench.record_four_passes()
+    good = "n passed 1.9 read sas"
+    for (body, field) in [
+      (batch(0, [good]).replace(`"after_change":0,`, ""), "after_change"),
+      (batch(1, [good]), "after_change"),
+      (batch(-1, [good]), "after_change"),
+      (batch(0, []), "results"),
+      (batch(0, [good, "o passed 1.9 read SAS"]), "results[1].configuration"),
+      (batch(0, [good, "a failed 1.9 read SAS"]), "results[1].configuration"),
+      (batch(0, [good]).replace(`,"adapter":"sas"`, ""), "results[0].configuration"),
+      (batch(0, [good]).replace(`"sas"`, `"sas","heat":"60C"`), "results[0].configuration"),
+      (batch(0, [good, "n passed 2.0 read sas"]), "results[1].id"),
+    ] {
+      refusal = bench.send(body)
+      expect refusal.status() == 400 and refusal.text_at("field") == field
+    }
+
+    duplicate = bench.send(batch(0, [good, "a passed 2.0 read sas"]))
+    expect duplicate.status() == 409 and duplicate.text_at("error") == "duplicate_result"
+    expect bench.listed("results", "id") == "a b c d"
+    expect bench.lead.post("/matrices/unknown/results", batch(0, [good])).status() == 404
+    expect bench.lead.get("/matrices/unknown/results").status() == 404
+  })
+}
+
+test "a batch goes by its own matrix's ids, changes and latest revision" {
+  with_mini(bench => {
+    bench.record_four_passes()
+    expect bench.adopt(the_fix).status() == 201
+
+    other = bench.another()
+    other.record(0, "a passed 1.9 read sata")
+    expect other.send(batch(1, ["b passed 1.9 read sata"])).status() == 400
+    other.revise(2, mini.replace(`"sas"`, `"nvme"`))
+    expect other.send(batch(0, ["b passed 1.9 read sas"])).status() == 400
+    other.record(0, "b passed 1.9 read nvme")
+    expect other.listed("results", "id") == "a b"
+  })
+}
+
+test "of two batches at the same moment that share an id, only one is saved" {
+  with_mini(bench => {
+    statuses = simulate(only: [], () => tasks.map_index(2, i => {
+      bench.send(batch(0, ["own{i} passed 1.9 read sata", "shared passed 2.0 read sata"])).status()
+    }))
+
+    expect statuses.sorted() == [201, 409]
+    expect bench.listed("results", "id") == "own{Int(statuses[1] == 201)} shared"
+  })
+}
+
+test "whatever fails, a batch is kept whole or not at all, and a retry saves it once" {
+  with_mini(bench => {
+    keyed = bench.engineer.with_header("idempotency-key", "run")
+    body = batch(0, ["a passed 1.9 read sata", "b failed 1.9 write sata"])
+    reply = simulate(() => keyed.post("{bench.path}/results", body))
+    kept = bench.listed("results", "id")
+    expect kept == "a b" or (kept == "" and reply.end is not :status(201))
+
+    expect keyed.post("{bench.path}/results", body).status() == 201
+    expect bench.listed("results", "id") == "a b"
   })
 }

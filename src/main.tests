@@ -8,7 +8,7 @@ import server/scenarios { Reply, TestClient, anonymous, as_user, kill, start }
 import ./agreement
 import ./atlas { atlas, cache_fix }
 import ./people { add_member, admin_settings, log_in, new_member }
-import ./mini { the_fix }
+import ./mini { batch, the_fix }
 import ./model
 import ./report { Details, Report, Summary }
 
@@ -337,6 +337,9 @@ fn set_up_team(name: Str) -> Customer {
   expect engineer.post("{path}/plans", cache_fix.replace("Fix", name)).status() == 201
   narrower_fix = the_fix.replace("Fix", name).replace(`["2.0"]`, `["2.0"],"adapter":["sas"]`)
   expect lead.post("{path}/changes", narrower_fix).status() == 201
+  two_results = batch(1, ["{name} passed 2.0 read sas", "{name}2 failed 1.9 read sas"])
+    .replace(`"sas"`, `"sas","capacity":"4TB"`)
+  expect engineer.post("{path}/results", two_results).status() == 201
   Customer {
     people: [lead, engineer],
     staff: [ada],

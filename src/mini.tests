@@ -1,4 +1,5 @@
 // The smallest matrix that has a history worth judging, and the requests that tests send to it.
+import json
 import server/scenarios { Reply, TestClient }
 import ./main
 import ./people { admin_settings, new_member }
@@ -14,6 +15,22 @@ pub const mini = """
 
 pub const the_fix = `{"title":"Fix the cache","kind":"write_path","affects":{"firmware":["2.0"]}}`
 pub const new_label = `{"title":"New label","kind":"label"}`
+
+// Writes a result such as "a passed 1.9 read sata" as JSON.
+pub fn result_json(words: Str) -> Text {
+  [id, outcome, firmware, workload, adapter] = words.words().list() else panic("five words")
+  configuration =
+    json.object().put("firmware", firmware).put("workload", workload).put("adapter", adapter)
+  json.object()
+    .put("id", id)
+    .object("configuration", configuration)
+    .put("outcome", outcome)
+    .finish()
+}
+
+pub fn batch(after_change: Int, results: [Str]) -> Text {
+  `{"after_change":` + "{after_change}" + `,"results":[` + results.map(result_json).join(",") + "]}"
+}
 
 // A lead and an engineer, and the path of the matrix that they work on.
 pub data Bench { lead: TestClient, engineer: TestClient, path: Text }
@@ -43,3 +60,20 @@ pub fn Bench.revise(self, number: Int, definition: Str) {
 }
 
 pub fn Bench.adopt(self, change: Str) -> Reply { @lead.post("{@path}/changes", change) }
+
+pub fn Bench.send(self, body: Str) -> Reply { @engineer.post("{@path}/results", body) }
+
+pub fn Bench.record(self, after_change: Int, result: Str) {
+  expect @send(batch(after_change, [result])).status() == 201
+}
+
+pub fn Bench.record_four_passes(self) {
+  passes = [
+    "a passed 1.9 read sata",
+    "b passed 1.9 write sata",
+    "c passed 2.0 read sata",
+    "d passed 2.0 write sata",
+  ]
+
+  expect @send(batch(0, passes)).body == `{"recorded":4}`
+}

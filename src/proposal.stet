@@ -40,13 +40,18 @@ pub fn Proposal.results_in(self, definition: Definition) -> List<Result> {
   claim succeeds == @results.all_distinct(earlier => earlier.id)
   claim if succeeds { spelling.are_results(definition, self, result) }
 
-  var ids = Set<Text>()
-  for at, earlier in @results {
-    if not ids.add(earlier.id) { fail invalid("results[{at}].id", "is another result's too") }
-  }
-
+  check_ids(@results)
   @results.map(earlier => Result {
     configuration: definition.configuration(earlier.configuration),
     passed: earlier.outcome is :passed,
   })
+}
+
+pub fn check_ids(results: [NamedResult]) {
+  claim succeeds == results.all_distinct(earlier => earlier.id)
+
+  var ids = Set<Text>()
+  for at, earlier in results {
+    if not ids.add(earlier.id) { fail invalid("results[{at}].id", "is another result's too") }
+  }
 }

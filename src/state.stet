@@ -4,7 +4,7 @@ import server/saved_state { Tx }
 import server/store
 import ./access { Author }
 import ./definition { Definition }
-import ./proposal { NamedChange }
+import ./proposal { NamedChange, NamedResult }
 import ./report { Summary }
 
 const max_plan_bytes_per_member = 256 << 20
@@ -39,6 +39,16 @@ pub data SavedChange {
   saved_at: Moment,
 }
 
+pub data SavedResult { sent: NamedResult, after_change: Size, author: Author, saved_at: Moment }
+
+pub data ResultIndexes { id: store.Index<(Text, Text)> }
+
+pub ResultIndexes is store.Indexes<(Text, Int), SavedResult> {
+  fn add_keys(edit self, key: (Text, Int), saved: SavedResult) {
+    @id.add_unique((key.0, saved.sent.id))
+  }
+}
+
 pub type State {
   // By the matrix's id and the revision's number, which counts from 1.
   pub revisions: store.Table<(Text, Int), Revision> = store.Table(),
@@ -46,6 +56,7 @@ pub type State {
   pub plans: store.Table<(Text, Text), SavedPlan, store.InMemory, PlanIndexes> = store.Table(),
   // A matrix's history is by its id and a number that counts from 1, in the order of saving.
   pub changes: store.Table<(Text, Int), SavedChange> = store.Table(),
+  pub results: store.Table<(Text, Int), SavedResult, store.InMemory, ResultIndexes> = store.Table(),
 }
 
 pub State is store.Tables
@@ -63,6 +74,10 @@ pub fn State.revision(self, matrix_id: Str, number: Int) -> Revision {
   error.found(@revisions.get((matrix_id, number)))
 }
 
+pub fn State.is_recorded(self, matrix_id: Str, result_id: Str) -> Bool {
+  @results.count_by(it => it.id, (matrix_id, result_id)) > 0
+}
+
 fn State.plan_bytes(self, member_id: Str) -> Size {
   @plans.sum_by(it => it.bytes_by_author, member_id)
 }
@@ -72,7 +87,7 @@ pub State is saved_state.Stored {
 
   fn rules(before: State, after: State, edit tx: Tx) {
     // A new table won't compile until it's listed here.
-    State { revisions, plans, changes } = after
+    State { revisions, plans, changes, results } = after
 
     revisions_fixed = revisions.all_old_rows(before.revisions, _ => false)
     kept_revisions_fixed = tx.keeps_rule("a revision is never edited or removed", revisions_fixed)
@@ -113,6 +128,7 @@ pub State is saved_state.Stored {
     proved require kept_up_to_date
 
     history_fixed = changes.all_old_rows(before.changes, _ => false)
+      and results.all_old_rows(before.results, _ => false)
     kept_history_fixed = tx.keeps_rule("a history is never edited or removed", history_fixed)
     proved require kept_history_fixed
 
@@ -128,6 +144,14 @@ pub State is saved_state.Stored {
     kept_adopted_in_turn =
       tx.keeps_rule("a change takes the next number, and the latest rules", adopted_in_turn)
     proved require kept_adopted_in_turn
+
+    // Or a pass could escape the changes that are adopted after it.
+    not_ahead = results.all_changes(before.results, ((matrix_id, _), _, now) => {
+      now is some(saved) and saved.after_change <= changes.count_under(matrix_id)
+    })
+
+    kept_not_ahead = tx.keeps_rule("a result's last change has been adopted", not_ahead)
+    proved require kept_not_ahead
 
     used = after.plan_bytes(tx.user_id)
     tx.guard_rule(

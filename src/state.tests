@@ -31,6 +31,11 @@ fn change_for(revision: Int) -> SavedChange {
   SavedChange { title: "New label", change, revision, author: eli, saved_at: Moment.epoch() }
 }
 
+fn result_after(after_change: Size, id: Str) -> SavedResult {
+  sent = NamedResult { id, configuration: Map(), outcome: :passed }
+  SavedResult { sent, after_change, author: eli, saved_at: Moment.epoch() }
+}
+
 // Whether the rules allow this edit to a State with two revisions of "m", Eli's plan "p", and one
 // row in each table of its history.
 fn is_allowed(user_id: Str, role: Role, make_edit: fn(edit State)) -> Bool {
@@ -38,6 +43,7 @@ fn is_allowed(user_id: Str, role: Role, make_edit: fn(edit State)) -> Bool {
   for number in 1..=2 { before.revisions.insert(("m", number), revision_of(atlas)) }
   before.plans.insert(("m", "p"), plan_for(2))
   before.changes.insert(("m", 1), change_for(1))
+  before.results.insert(("m", 1), result_after(0, "a"))
 
   var after = copy before, tx = saved_state.fake_tx(user_id, Moment.epoch(), role.rank)
   make_edit(edit after)
@@ -91,7 +97,14 @@ test "only a lead adopts a change, in turn and by the latest revision" {
   expect not is_allowed("lena", :lead, state => state.changes.put(("m", 2), change_for(1)))
 }
 
+test "a result can't be from after a change that hasn't been adopted" {
+  expect is_allowed("eli", :engineer, state => state.results.put(("m", 2), result_after(1, "b")))
+  expect not is_allowed("eli", :admin, state => state.results.put(("m", 2), result_after(2, "b")))
+}
+
 test "nobody edits or removes any of a history" {
   expect not is_allowed("ada", :admin, state => state.changes.put(("m", 1), change_for(2)))
   expect not is_allowed("ada", :admin, state => state.changes.remove(("m", 1)))
+  expect not is_allowed("ada", :admin, state => state.results.put(("m", 1), result_after(1, "a")))
+  expect not is_allowed("ada", :admin, state => state.results.remove(("m", 1)))
 }

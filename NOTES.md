@@ -42,6 +42,7 @@
 - A batch of results is saved whole or not at all. A 400 comes before 409 `duplicate_result`, and
   that before 409 `history_full`.
 - A matrix holds 10,000 results, counting withdrawn ones, and 1,000 adopted changes.
+- A second withdrawal of a result gets 409 `already_withdrawn`. A withdrawal can't be undone.
 - A plan covers pairs, so it needn't include the configuration of an open failure.
 - Matrices and their revisions have no quota and are never deleted, since they're the record of what
   was required.

@@ -8,7 +8,7 @@ import ./access { Author, Lead }
 import ./definition { Definition, Name, Selection, invalid }
 import ./paging
 import ./proposal { NamedChange, NamedResult, Title }
-import ./state { database, SavedChange, SavedResult }
+import ./state { database, SavedChange, SavedResult, Withdrawal }
 
 const max_changes = 1_000
 const max_results = 10_000
@@ -16,6 +16,8 @@ const max_results = 10_000
 pub fn add_routes(edit router: http.Router<Text>) {
   router.read("GET /matrices/:id/changes", list_changes)
   router.read("GET /matrices/:id/results", list_results)
+  router.read("GET /matrices/:id/withdrawals", list_withdrawals)
+  router.write("POST /matrices/:id/withdrawals", withdraw)
   router.with(http.Options { max_body: 1 << 20 }, group => {
     group.write("POST /matrices/:id/changes", adopt)
   })
@@ -147,6 +149,55 @@ fn list_results(
       SavedResult { sent, after_change, author, saved_at } = saved
       some(ResultView { sent: Flat(sent), after_change, author, saved_at })
     })
+
+    paging.Page { items: page.items, next: page.next }
+  })
+}
+
+type Reason = Text where 1 <= it.size <= 500
+
+data NewWithdrawal { result_id: Name, reason: Reason }
+NewWithdrawal is Json { result_id as "result" }
+
+data WithdrawalView { result_id: Text, reason: Text, author: Author, saved_at: Moment }
+WithdrawalView is Json { result_id as "result" }
+
+fn withdrawal_view(withdrawal: Withdrawal) -> WithdrawalView {
+  Withdrawal { result_id, reason, author, saved_at } = withdrawal
+  WithdrawalView { result_id, reason, author, saved_at }
+}
+
+fn withdraw(lead: Lead, request: Request, id: Str, new: NewWithdrawal) -> Response {
+  database.write(request, lead.caller, (state, tx) => {
+    if not access.is_lead(tx) { fail error.forbidden() }
+    if not state.is_recorded(id, new.result_id) { fail error.not_found() }
+    if state.is_withdrawn(id, new.result_id) {
+      fail error.conflict("that result has already been withdrawn", code: "already_withdrawn")
+    }
+
+    withdrawal = Withdrawal {
+      result_id: new.result_id,
+      reason: new.reason,
+      author: access.author_of(tx),
+      saved_at: tx.now,
+    }
+
+    state.withdrawals.insert((id, state.withdrawals.count_under(id) + 1), withdrawal)
+    Created(withdrawal_view(withdrawal)).respond()
+  })
+}
+
+fn list_withdrawals(
+  _: SignedIn<Text>,
+  request: Request,
+  id: Str,
+  wanted: paging.Wanted,
+) -> paging.Page<WithdrawalView> {
+  database.read(request, state => {
+    _ = state.latest_revision(id)
+    page = state.withdrawals.all()
+      .under(id)
+      .page(wanted.from, wanted.limit, (_, withdrawal) => { some(withdrawal_view(withdrawal)) })
 
     paging.Page { items: page.items, next: page.next }
   })

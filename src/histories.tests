@@ -1,7 +1,7 @@
 // These tests run the real server, and add to a matrix's history and read it back.
 import tasks
 import server/scenarios { kill, start }
-import ./mini { batch, mini, new_label, the_fix, with_mini }
+import ./mini { batch, mini, new_label, the_fix, with_mini, withdrawal }
 import ./people { log_in }
 
 with scenarios
@@ -155,5 +155,54 @@ test "whatever fails, a batch is kept whole or not at all, and a retry saves it 
 
     expect keyed.post("{bench.path}/results", body).status() == 201
     expect bench.listed("results", "id") == "a b"
+  })
+}
+
+test "a withdrawn result is still listed, and its id stays taken" {
+  with_mini(bench => {
+    bench.record_four_passes()
+    first = bench.withdraw("d")
+    expect first.status() == 201 and first.body.starts_with(`{"result":"d","reason":"Loose cable",`)
+    expect first.text_at("author.name") == "lena" and first.text_at("saved_at").starts_with("2027")
+    expect log_in("ada").post("{bench.path}/withdrawals", withdrawal("a")).status() == 201
+
+    kill()
+    start([])
+    page = bench.get("withdrawals?limit=1")
+    expect page.int_at("items.size") == 1 and page.json_at("items.0") == first.body
+    expect bench.listed("withdrawals?from={page.text_at("next")}", "result") == "a"
+    expect bench.listed("results", "id") == "a b c d"
+    expect bench.send(batch(0, ["d passed 2.0 write sata"])).text_at("error") == "duplicate_result"
+  })
+}
+
+test "a withdrawal needs a lead, a reason, and a result of that matrix" {
+  with_mini(bench => {
+    bench.record_four_passes()
+    path = "{bench.path}/withdrawals"
+    expect bench.engineer.post(path, withdrawal("a")).status() == 403
+    for reason in ["", "x".repeat(501)] {
+      expect bench.lead.post(path, withdrawal("a", reason)).status() == 400
+    }
+
+    other = bench.another()
+    expect bench.withdraw("nope").status() == 404 and other.withdraw("a").status() == 404
+    expect bench.lead.post("/matrices/unknown/withdrawals", withdrawal("a")).status() == 404
+    expect bench.lead.get("/matrices/unknown/withdrawals").status() == 404
+    expect bench.listed("withdrawals", "result") == ""
+
+    expect bench.lead.post(path, withdrawal("a", "x".repeat(500))).status() == 201
+    other.record_four_passes()
+    expect other.withdraw("a").status() == 201
+  })
+}
+
+test "a result is withdrawn only once, even by leads at the same moment" {
+  with_mini(bench => {
+    bench.record_four_passes()
+    statuses = simulate(only: [], () => tasks.map_index(3, _ => bench.withdraw("a").status()))
+    expect statuses.sorted() == [201, 409, 409]
+    expect bench.withdraw("a").text_at("error") == "already_withdrawn"
+    expect bench.listed("withdrawals", "result") == "a"
   })
 }

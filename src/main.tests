@@ -8,7 +8,7 @@ import server/scenarios { Reply, TestClient, anonymous, as_user, kill, start }
 import ./agreement
 import ./atlas { atlas, cache_fix }
 import ./people { add_member, admin_settings, log_in, new_member }
-import ./mini { batch, the_fix }
+import ./mini { batch, the_fix, withdrawal }
 import ./model
 import ./report { Details, Report, Summary }
 
@@ -340,6 +340,7 @@ fn set_up_team(name: Str) -> Customer {
   two_results = batch(1, ["{name} passed 2.0 read sas", "{name}2 failed 1.9 read sas"])
     .replace(`"sas"`, `"sas","capacity":"4TB"`)
   expect engineer.post("{path}/results", two_results).status() == 201
+  expect lead.post("{path}/withdrawals", withdrawal("{name}2", name)).status() == 201
   Customer {
     people: [lead, engineer],
     staff: [ada],
@@ -348,6 +349,7 @@ fn set_up_team(name: Str) -> Customer {
       (engineer, "POST /matrices"),
       (engineer, "PUT /matrices/*"),
       (engineer, "POST /matrices/:id/changes"),
+      (engineer, "POST /matrices/:id/withdrawals"),
     ],
   }
 }

@@ -32,6 +32,10 @@ pub fn batch(after_change: Int, results: [Str]) -> Text {
   `{"after_change":` + "{after_change}" + `,"results":[` + results.map(result_json).join(",") + "]}"
 }
 
+pub fn withdrawal(id: Str, reason: Str = "Loose cable") -> Text {
+  json.object().put("result", id).put("reason", reason).finish()
+}
+
 // A lead and an engineer, and the path of the matrix that they work on.
 pub data Bench { lead: TestClient, engineer: TestClient, path: Text }
 
@@ -77,3 +81,5 @@ pub fn Bench.record_four_passes(self) {
 
   expect @send(batch(0, passes)).body == `{"recorded":4}`
 }
+
+pub fn Bench.withdraw(self, id: Str) -> Reply { @lead.post("{@path}/withdrawals", withdrawal(id)) }

@@ -49,6 +49,16 @@ pub ResultIndexes is store.Indexes<(Text, Int), SavedResult> {
   }
 }
 
+pub data Withdrawal { result_id: Text, reason: Text, author: Author, saved_at: Moment }
+
+pub data WithdrawalIndexes { result_id: store.Index<(Text, Text)> }
+
+pub WithdrawalIndexes is store.Indexes<(Text, Int), Withdrawal> {
+  fn add_keys(edit self, key: (Text, Int), withdrawal: Withdrawal) {
+    @result_id.add_unique((key.0, withdrawal.result_id))
+  }
+}
+
 pub type State {
   // By the matrix's id and the revision's number, which counts from 1.
   pub revisions: store.Table<(Text, Int), Revision> = store.Table(),
@@ -57,6 +67,8 @@ pub type State {
   // A matrix's history is by its id and a number that counts from 1, in the order of saving.
   pub changes: store.Table<(Text, Int), SavedChange> = store.Table(),
   pub results: store.Table<(Text, Int), SavedResult, store.InMemory, ResultIndexes> = store.Table(),
+  pub withdrawals: store.Table<(Text, Int), Withdrawal, store.InMemory, WithdrawalIndexes> =
+    store.Table(),
 }
 
 pub State is store.Tables
@@ -78,6 +90,10 @@ pub fn State.is_recorded(self, matrix_id: Str, result_id: Str) -> Bool {
   @results.count_by(it => it.id, (matrix_id, result_id)) > 0
 }
 
+pub fn State.is_withdrawn(self, matrix_id: Str, result_id: Str) -> Bool {
+  @withdrawals.count_by(it => it.result_id, (matrix_id, result_id)) > 0
+}
+
 fn State.plan_bytes(self, member_id: Str) -> Size {
   @plans.sum_by(it => it.bytes_by_author, member_id)
 }
@@ -87,7 +103,7 @@ pub State is saved_state.Stored {
 
   fn rules(before: State, after: State, edit tx: Tx) {
     // A new table won't compile until it's listed here.
-    State { revisions, plans, changes, results } = after
+    State { revisions, plans, changes, results, withdrawals } = after
 
     revisions_fixed = revisions.all_old_rows(before.revisions, _ => false)
     kept_revisions_fixed = tx.keeps_rule("a revision is never edited or removed", revisions_fixed)
@@ -129,12 +145,14 @@ pub State is saved_state.Stored {
 
     history_fixed = changes.all_old_rows(before.changes, _ => false)
       and results.all_old_rows(before.results, _ => false)
+      and withdrawals.all_old_rows(before.withdrawals, _ => false)
     kept_history_fixed = tx.keeps_rule("a history is never edited or removed", history_fixed)
     proved require kept_history_fixed
 
-    adopted_by_lead = changes.all_changes(before.changes, (_, _, _) => access.is_lead(tx))
-    kept_adopted_by_lead = tx.keeps_rule("only a lead adopts a change", adopted_by_lead)
-    proved require kept_adopted_by_lead
+    lead_decides = changes.all_changes(before.changes, (_, _, _) => access.is_lead(tx))
+      and withdrawals.all_changes(before.withdrawals, (_, _, _) => access.is_lead(tx))
+    kept_lead_decides = tx.keeps_rule("only a lead adopts or withdraws", lead_decides)
+    proved require kept_lead_decides
 
     adopted_in_turn = changes.all_changes(before.changes, ((matrix_id, number), _, now) => {
       number == before.changes.count_under(matrix_id) + 1

@@ -36,6 +36,10 @@ fn result_after(after_change: Size, id: Str) -> SavedResult {
   SavedResult { sent, after_change, author: eli, saved_at: Moment.epoch() }
 }
 
+fn withdrawal_of(result_id: Str) -> Withdrawal {
+  Withdrawal { result_id, reason: "Loose cable", author: eli, saved_at: Moment.epoch() }
+}
+
 // Whether the rules allow this edit to a State with two revisions of "m", Eli's plan "p", and one
 // row in each table of its history.
 fn is_allowed(user_id: Str, role: Role, make_edit: fn(edit State)) -> Bool {
@@ -44,6 +48,7 @@ fn is_allowed(user_id: Str, role: Role, make_edit: fn(edit State)) -> Bool {
   before.plans.insert(("m", "p"), plan_for(2))
   before.changes.insert(("m", 1), change_for(1))
   before.results.insert(("m", 1), result_after(0, "a"))
+  before.withdrawals.insert(("m", 1), withdrawal_of("a"))
 
   var after = copy before, tx = saved_state.fake_tx(user_id, Moment.epoch(), role.rank)
   make_edit(edit after)
@@ -102,9 +107,17 @@ test "a result can't be from after a change that hasn't been adopted" {
   expect not is_allowed("eli", :admin, state => state.results.put(("m", 2), result_after(2, "b")))
 }
 
+test "only a lead withdraws a result" {
+  second = withdrawal_of("b")
+  expect is_allowed("lena", :lead, state => state.withdrawals.put(("m", 2), second))
+  expect not is_allowed("eli", :engineer, state => state.withdrawals.put(("m", 2), second))
+}
+
 test "nobody edits or removes any of a history" {
   expect not is_allowed("ada", :admin, state => state.changes.put(("m", 1), change_for(2)))
   expect not is_allowed("ada", :admin, state => state.changes.remove(("m", 1)))
   expect not is_allowed("ada", :admin, state => state.results.put(("m", 1), result_after(1, "a")))
   expect not is_allowed("ada", :admin, state => state.results.remove(("m", 1)))
+  expect not is_allowed("ada", :admin, state => state.withdrawals.put(("m", 1), withdrawal_of("b")))
+  expect not is_allowed("ada", :admin, state => state.withdrawals.remove(("m", 1)))
 }

@@ -3,6 +3,7 @@
 import random { Rng }
 import ./core/matrix { Hours }
 import ./definition { Definition, Name, NamedRule, Selection, Settings }
+import ./history { Adopted, History, PastResult }
 import ./proposal { NamedChange, NamedResult, Proposal }
 
 fn some_of(edit rng: Rng, names: [Name], least: Int, most: Int) -> List<Name> {
@@ -74,6 +75,38 @@ pub fn any_proposal(edit rng: Rng, definition: Definition) -> Proposal {
   Proposal { title: "any", changes, results }
 }
 
+pub fn any_change(edit rng: Rng, definition: Definition) -> NamedChange {
+  kinds = definition.change_kinds.keys()
+  NamedChange {
+    kind: kinds[rng.below(kinds.size)],
+    affects: any_selection(edit rng, definition, 0, 2),
+  }
+}
+
+// Some of its changes and results are from an earlier revision, which has other factors and values.
+// The results share a few configurations, so that passes and failures meet.
+pub fn any_history(edit rng: Rng, latest: Definition, most_results: Int = 16) -> History {
+  revisions = [Frozen.of(latest), Frozen.of(any_definition(edit rng))]
+  adopted = List.filled_by(rng.below(5), _ => {
+    definition = revisions[rng.below(2)]
+    Adopted { change: Frozen.of(any_change(edit rng, definition)), definition }
+  })
+
+  choices = List.filled_by(6, at => {
+    configurations = every_configuration(revisions[Int(at == 0)])
+    configurations[rng.below(configurations.size)]
+  })
+
+  results = List.filled_by(rng.below(most_results + 1), at => PastResult {
+    id: "r{at}",
+    configuration: choices[rng.below(choices.size)],
+    outcome: if rng.below(4) == 0 { :failed } else { :passed },
+    after_change: rng.below(adopted.size + 1),
+  })
+
+  History { adopted, results }
+}
+
 pub fn every_configuration(definition: Definition) -> List<Settings> {
   var configurations: List<Settings> = [Map()]
   for factor, values in definition.factors {
@@ -110,8 +143,11 @@ pub fn has_pair(configuration: Settings, pair: Settings) -> Bool {
   pair.all((factor, value) => configuration[factor] == value)
 }
 
+// A condition on a factor that the configuration lacks counts as met.
 fn is_selected(configuration: Settings, selection: Selection) -> Bool {
-  selection.all((factor, values) => values.has(configuration[factor]))
+  selection.all((factor, values) => {
+    not configuration.has(factor) or values.has(configuration[factor])
+  })
 }
 
 pub fn is_forbidden(definition: Definition, configuration: Settings) -> Bool {
@@ -131,6 +167,16 @@ fn invalidates(definition: Definition, change: NamedChange, ran: Settings) -> Bo
     reach.retain((factor, _) => rule.narrowed_by.has(factor))
     is_selected(ran, rule.when) and is_selected(ran, reach)
   })
+}
+
+// The number of the first adopted change that came after the result, and that reaches it.
+pub fn first_change(history: History, earlier: PastResult) -> Int? {
+  for number in earlier.after_change + 1..=history.adopted.size {
+    Adopted { change, definition } = history.adopted[number - 1]
+    if invalidates(definition, change, earlier.configuration) { return number }
+  }
+
+  none
 }
 
 // Returns the verdict, and the position of the change that's to blame, if one is.

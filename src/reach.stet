@@ -1,0 +1,74 @@
+// Finds the adopted change that makes each result out of date. It goes by names, and never looks at
+// the latest revision, so no revision can change its answer.
+//
+// A history may have 10,000 results and 50,000 rules, so each condition is tried on all of the
+// results at once, as a set of their positions.
+import bitset { BitSet }
+import ./definition { Name }
+import ./history { Adopted, History, PastResult }
+
+// For each result, the number of the first change after it that reaches it.
+pub fn first_changes(history: History) -> List<Size?> {
+  var firsts: List<Size?> = List.filled(history.results.size, none)
+  if history.adopted.is_empty() { return firsts }
+
+  index = Index(history.results)
+  for done, adopted in history.adopted {
+    reached = index.reached_by(adopted)
+    for at, earlier in history.results {
+      if firsts[at] is none and earlier.after_change <= done and reached.has(at) {
+        firsts[at] = done + 1
+      }
+    }
+  }
+
+  firsts
+}
+
+type Index { all: BitSet, columns: Map<Name, Column> }
+
+// The results that have a factor, and those that have each of its values.
+type Column { all: BitSet = BitSet(), by_value: Map<Name, BitSet> = Map() }
+
+fn Index.new(results: [PastResult]) -> Index {
+  var all = BitSet(), columns = Map<Name, Column>()
+  for at, earlier in results {
+    all.add(at)
+    for factor, value in earlier.configuration {
+      edit column = columns.get_or_insert(factor, Column {})
+      column.all.add(at)
+      column.by_value.get_or_insert(value, BitSet()).add(at)
+    }
+  }
+
+  Index { all, columns }
+}
+
+fn Index.reached_by(self, adopted: Adopted) -> BitSet {
+  rules = adopted.definition.change_kinds.get(adopted.change.kind)
+    else panic("a change is only adopted if its revision has its kind")
+
+  var reached = BitSet()
+  for rule in rules {
+    var left = copy @all
+    for factor, values in rule.when { left.remove_all(@spared(factor, values)) }
+    for factor, values in adopted.change.affects {
+      if rule.narrowed_by.has(factor) { left.remove_all(@spared(factor, values)) }
+    }
+
+    reached.add_all(left)
+  }
+
+  reached
+}
+
+// The results that give this factor some other value. One that lacks the factor isn't spared.
+fn Index.spared(self, factor: Name, values: [Name]) -> BitSet {
+  column = @columns.get(factor) else return BitSet()
+  var spared = copy column.all
+  for value in values {
+    if column.by_value.get(value) is some(holders) { spared.remove_all(holders) }
+  }
+
+  spared
+}

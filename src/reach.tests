@@ -1,0 +1,45 @@
+import json
+import random
+import ./definition { Definition, Selection, Settings }
+import ./mini { mini }
+import ./model
+import ./proposal { NamedChange }
+
+// The first change to reach one result, when a label and then a fix to 2.0's writes, twice, have
+// been adopted.
+fn first_change(configuration: Str, after_change: Size) -> Size? {
+  definition = Frozen.of(json.decode<Definition>(mini))
+  affects = json.decode<Selection>(`{"firmware":["2.0"],"adapter":["sas"]}`)
+  kinds: List<Name> = ["label", "write_path", "write_path"]
+  adopted =
+    kinds.map(kind => Adopted { change: Frozen.of(NamedChange { kind, affects }), definition })
+
+  earlier = PastResult {
+    id: "a",
+    configuration: json.decode<Settings>(configuration),
+    outcome: :passed,
+    after_change,
+  }
+
+  first_changes(History { adopted, results: [earlier] })[0]
+}
+
+test first_change {
+  `{"firmware":"2.0","workload":"write","adapter":"sata"}`, 0 => 2
+  `{"firmware":"2.0","workload":"write","adapter":"sata"}`, 1 => 2
+  `{"firmware":"2.0","workload":"write","adapter":"sata"}`, 2 => 3
+  `{"firmware":"2.0","workload":"write","adapter":"sata"}`, 3 => none
+  `{"firmware":"1.9","workload":"write","adapter":"sas"}`, 0  => none
+  `{"firmware":"2.1","workload":"write","adapter":"sas"}`, 0  => none
+  `{"firmware":"2.0","workload":"read","adapter":"sas"}`, 0   => none
+  `{"firmware":"2.0","job":"read"}`, 0                        => 2
+  `{"firmware":"1.9","job":"write"}`, 0                       => none
+  `{"release":"1.9","workload":"write"}`, 0                   => 2
+}
+
+test "each result's first change is the one that the model finds" (seed: u64) {
+  var rng = random.new(seed)
+  history = model.any_history(edit rng, model.any_definition(edit rng), 150)
+  firsts = first_changes(history)
+  for at, earlier in history.results { expect firsts[at] == model.first_change(history, earlier) }
+}

@@ -95,7 +95,7 @@ data Batch is Json { results: BatchResults, after_change: Size }
 // could have such results.
 fn Batch.validate(self, definition: Definition, adopted: Int) {
   if @after_change > adopted { fail invalid("after_change", "hasn't been adopted") }
-  proposal.check_ids(@results)
+  proposal.check_ids(@results.map(sent => sent.id))
   for at, sent in @results {
     if definition.configuration(sent.configuration) is none {
       fail invalid("results[{at}].configuration", "isn't one of this matrix's configurations")

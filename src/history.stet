@@ -1,6 +1,9 @@
 // The results that a plan is made from, and the changes that the drive has had since.
+import ./core/evidence { Change, Result }
 import ./definition { Definition, Name, Settings }
-import ./proposal { NamedChange, Outcome }
+import ./proposal { NamedChange, Outcome, Proposal }
+import ./spelling
+import ./terms
 
 // The definition is the revision that it was adopted under, which has its kind's rules.
 pub data Adopted { change: Frozen<NamedChange>, definition: Frozen<Definition> }
@@ -12,5 +15,50 @@ pub data PastResult {
   after_change: Size = 0,  // The number of the last adopted change that the tested drives had.
 }
 
-// An adopted change's number is its position plus 1.
-pub data History { adopted: List<Adopted> = [], results: List<PastResult> }
+pub data History {
+  adopted: List<Adopted> = [],       // A change's number is its position plus 1.
+  proposed: List<NamedChange> = [],  // These come after all of the adopted changes.
+  results: List<PastResult>,
+}
+
+// The history that a proposal brings with it, in which nothing has been adopted.
+pub fn History.of(sent: Proposal) -> History {
+  claim terms.is_as_sent(sent, result)
+
+  results = sent.results.map(earlier => PastResult {
+    id: earlier.id,
+    configuration: earlier.configuration,
+    outcome: earlier.outcome,
+  })
+
+  History { proposed: sent.changes, results }
+}
+
+pub fn History.changes_in(self, definition: Definition) -> List<Change> {
+  claim succeeds == every change in @proposed {
+    terms.has_sound_kind(definition, change.kind) and terms.has_values(definition, change.affects)
+  }
+
+  claim if succeeds { spelling.are_changes(definition, self, result) }
+
+  var changes = List<Change>()
+  for at, change in @proposed {
+    changes.push(Change {
+      rules: definition.rules(change.kind, "changes[{at}].kind"),
+      affects: definition.conditions(change.affects, "changes[{at}].affects"),
+    })
+  }
+
+  changes
+}
+
+pub fn History.results_in(self, definition: Definition) -> List<Result> {
+  claim succeeds == @results.all_distinct(earlier => earlier.id)
+  claim if succeeds { spelling.are_results(definition, self, result) }
+
+  proposal.check_ids(@results.map(earlier => earlier.id))
+  @results.map(earlier => Result {
+    configuration: definition.configuration(earlier.configuration),
+    passed: earlier.outcome is :passed,
+  })
+}

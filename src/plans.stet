@@ -5,6 +5,7 @@ import json { Json, RawJson }
 import server/http { Created, Reply, Request, Response, SignedIn }
 import server/verbs { Verbs }
 import ./access { Author }
+import ./history { History }
 import ./paging
 import ./proposal { Proposal }
 import ./report { Report, Summary }
@@ -50,7 +51,10 @@ fn create(caller: SignedIn<Text>, request: Request, id: Str, proposal: Proposal)
   })
 
   attempt = request.compute(() => {
-    report = Report(definition, proposal) catch refusal { return Attempt.refused(refusal) }
+    report = Report(definition, History.of(proposal)) catch refusal {
+      return Attempt.refused(refusal)
+    }
+
     Attempt.made(report.summary, json.encode(report.details))
   })
 

@@ -1,6 +1,6 @@
 // What a report promises its reader. `Report.new` is proved to keep each of these.
 import ./definition { Definition, Settings }
-import ./proposal { NamedResult, Proposal }
+import ./history { History, PastResult }
 import ./report { Details, JudgedResult, Report, UnresolvedPair }
 import ./terms
 
@@ -27,46 +27,38 @@ pub spec fn nothing_forbidden(definition: Definition, details: Details) -> Bool 
 
 // The changes and results are shown as they were sent. Each result has the first verdict that fits
 // it, and only a valid one carries pairs.
-pub spec fn verdicts_are_right(
-  definition: Definition,
-  proposal: Proposal,
-  details: Details,
-) -> Bool {
-  identical(details.changes, proposal.changes)
-    and details.results.size == proposal.results.size
+pub spec fn verdicts_are_right(definition: Definition, history: History, details: Details) -> Bool {
+  identical(details.changes, history.proposed)
+    and details.results.size == history.results.size
     and every at, shown in details.results {
-      is_judged_rightly(definition, proposal, proposal.results[at], shown)
+      is_judged_rightly(definition, history, history.results[at], shown)
     }
 }
 
 pub spec fn is_judged_rightly(
   definition: Definition,
-  proposal: Proposal,
-  sent: NamedResult,
+  history: History,
+  sent: PastResult,
   shown: JudgedResult,
 ) -> Bool {
   shown.id == sent.id
     and identical(shown.configuration, sent.configuration)
-    and shown.verdict == terms.verdict(definition, proposal, sent)
+    and shown.verdict == terms.verdict(definition, history, sent)
     and (shown.verdict == "valid" or shown.pairs.is_empty())
     and match shown.invalidated_by {
       some(first) => shown.verdict == "invalidated"
-        and terms.is_first_to_invalidate(definition, proposal.changes, first, sent.configuration)
+        and terms.is_first_to_invalidate(definition, history.proposed, first, sent.configuration)
       none => shown.verdict != "invalidated"
     }
 }
 
 // A pair is credited only to the first result that counts and has it.
-pub spec fn credits_are_earned(
-  definition: Definition,
-  proposal: Proposal,
-  details: Details,
-) -> Bool {
-  details.results.size == proposal.results.size and every at, shown in details.results {
+pub spec fn credits_are_earned(definition: Definition, history: History, details: Details) -> Bool {
+  details.results.size == history.results.size and every at, shown in details.results {
     every pair in shown.pairs {
-      terms.counts(definition, proposal, proposal.results[at])
-        and terms.includes(proposal.results[at].configuration, pair)
-        and not terms.is_covered(definition, proposal, at, pair)
+      terms.counts(definition, history, history.results[at])
+        and terms.includes(history.results[at].configuration, pair)
+        and not terms.is_covered(definition, history, at, pair)
     }
   }
 }
@@ -74,21 +66,21 @@ pub spec fn credits_are_earned(
 // Each test lists at least one pair. It has each of them, and nothing before it does.
 pub spec fn tests_are_justified(
   definition: Definition,
-  proposal: Proposal,
+  history: History,
   details: Details,
 ) -> Bool {
   every at, planned in details.tests {
     planned.pairs.size > 0 and every pair in planned.pairs {
       terms.includes(planned.configuration, pair)
-        and is_open(definition, proposal, details, at, pair)
+        and is_open(definition, history, details, at, pair)
     }
   }
 }
 
 // No valid result or planned test has a pair that's reported as unresolved.
-pub spec fn gaps_are_real(definition: Definition, proposal: Proposal, details: Details) -> Bool {
+pub spec fn gaps_are_real(definition: Definition, history: History, details: Details) -> Bool {
   every gap in details.unresolved {
-    is_open(definition, proposal, details, details.tests.size, gap.pair)
+    is_open(definition, history, details, details.tests.size, gap.pair)
   }
 }
 
@@ -131,12 +123,12 @@ pub spec fn counts_add_up(report: Report) -> Bool {
 // Whether the pair is in no valid result, and in none of the first `count` tests.
 pub spec fn is_open(
   definition: Definition,
-  proposal: Proposal,
+  history: History,
   details: Details,
   count: Int,
   pair: Settings,
 ) -> Bool {
-  not terms.is_covered(definition, proposal, proposal.results.size, pair)
+  not terms.is_covered(definition, history, history.results.size, pair)
     and every at, planned in details.tests {
       at >= count or not terms.includes(planned.configuration, pair)
     }

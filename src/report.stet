@@ -1,4 +1,4 @@
-// Makes the plan for a proposal, and puts it back into the matrix's names.
+// Makes the plan for a history, and puts it back into the matrix's names.
 part proofs/report
 
 import json { Json }
@@ -7,8 +7,9 @@ import ./core/matrix { Hours }
 import ./core/planner { Credit, Plan }
 import ./core/search { Obstacle }
 import ./definition { Definition, Settings }
+import ./history { History, PastResult }
 import ./promises
-import ./proposal { NamedChange, NamedResult, Proposal }
+import ./proposal { NamedChange }
 import ./terms
 
 pub data Summary {
@@ -43,31 +44,31 @@ pub Details is Json
 
 pub data Report { summary: Summary, details: Details }
 
-// Fails with 400 if the proposal doesn't fit the matrix.
-pub fn Report.new(definition: Definition, proposal: Proposal) -> Report {
-  claim if terms.is_sound(definition) { succeeds == terms.fits(definition, proposal) }
+// Fails with 400 if a proposed change doesn't fit the matrix, or two results share an id.
+pub fn Report.new(definition: Definition, history: History) -> Report {
+  claim if terms.is_sound(definition) { succeeds == terms.fits(definition, history) }
   claim if succeeds { promises.each_pair_once(definition, result.details) }
   claim if succeeds { promises.nothing_forbidden(definition, result.details) }
   claim if succeeds {
-    promises.verdicts_are_right(definition, proposal, result.details)
+    promises.verdicts_are_right(definition, history, result.details)
   }
 
   claim if succeeds {
-    promises.credits_are_earned(definition, proposal, result.details)
+    promises.credits_are_earned(definition, history, result.details)
   }
 
   claim if succeeds {
-    promises.tests_are_justified(definition, proposal, result.details)
+    promises.tests_are_justified(definition, history, result.details)
   }
 
-  claim if succeeds { promises.gaps_are_real(definition, proposal, result.details) }
+  claim if succeeds { promises.gaps_are_real(definition, history, result.details) }
   claim if succeeds { promises.reasons_are_right(definition, result.details) }
   claim if succeeds and definition.forbidden.is_empty() { result.details.unresolved.is_empty() }
   claim if succeeds { promises.hours_add_up(definition, result) }
   claim if succeeds { promises.counts_add_up(result) }
 
   matrix = definition.matrix()
-  (changes, results) = (proposal.changes_in(definition), proposal.results_in(definition))
+  (changes, results) = (history.changes_in(definition), history.results_in(definition))
   plan = planner.plan(matrix, changes, results)
   summary = Summary {
     tests: plan.tests.size,
@@ -78,8 +79,8 @@ pub fn Report.new(definition: Definition, proposal: Proposal) -> Report {
     unresolved_pairs: plan.unresolved.size,
   }
 
-  details = details_of(definition, proposal, plan)
-  spec work = Work { definition, proposal, matrix, changes, results, plan, details }
+  details = details_of(definition, history, plan)
+  spec work = Work { definition, history, matrix, changes, results, plan, details }
   proof keeps_promises(work)
   proof lists_each_pair_once(work)
   proof explains_each_gap(work)
@@ -88,8 +89,8 @@ pub fn Report.new(definition: Definition, proposal: Proposal) -> Report {
   Report { summary, details }
 }
 
-fn details_of(definition: Definition, proposal: Proposal, plan: Plan) -> Details {
-  claim if is_nameable(definition, plan) { shows(definition, proposal, plan, result) }
+fn details_of(definition: Definition, history: History, plan: Plan) -> Details {
+  claim if is_nameable(definition, plan) { shows(definition, history, plan, result) }
 
   Details {
     tests: plan.tests.map(planned => PlannedTest {
@@ -101,15 +102,15 @@ fn details_of(definition: Definition, proposal: Proposal, plan: Plan) -> Details
       pair: definition.name_pair(gap.pair),
       reason: gap.obstacle,
     }),
-    changes: proposal.changes,
+    changes: history.proposed,
     results: List.filled_by(
       plan.credits.size,
-      at => judged(definition, proposal.results[at], plan.credits[at]),
+      at => judged(definition, history.results[at], plan.credits[at]),
     ),
   }
 }
 
-fn judged(definition: Definition, result: NamedResult, credit: Credit) -> JudgedResult {
+fn judged(definition: Definition, result: PastResult, credit: Credit) -> JudgedResult {
   JudgedResult {
     id: result.id,
     configuration: result.configuration,

@@ -3,9 +3,10 @@ import random
 import ./agreement
 import ./atlas { atlas, cache_fix }
 import ./model
+import ./proposal { Proposal }
 
 fn report_for(proposal: Str) -> Report {
-  Report(json.decode<Definition>(atlas), json.decode<Proposal>(proposal))
+  Report(json.decode<Definition>(atlas), History.of(json.decode<Proposal>(proposal)))
 }
 
 test "each result gets its verdict, and only a valid one covers pairs" {
@@ -29,7 +30,7 @@ test "a result that lacks a factor, or has an extra one, isn't in the matrix" {
 // Returns the field that's blamed once `good` is replaced by `bad`.
 fn blamed(good: Str, bad: Str) -> Text? {
   proposal = json.decode_strict<Proposal>(cache_fix.replace(good, bad)) catch e { return e.path }
-  _ = Report(json.decode<Definition>(atlas), proposal) catch error.Error(e) {
+  _ = Report(json.decode<Definition>(atlas), History.of(proposal)) catch error.Error(e) {
     return error.field_of(e)
   }
 
@@ -50,14 +51,14 @@ test "a report agrees with a model that lists every configuration" (seed: u64) {
   definition = model.any_definition(edit rng)
   proposal = model.any_proposal(edit rng, definition)
   definition.validate()
-  agreement.expect_agrees(definition, proposal, Report(definition, proposal))
+  agreement.expect_agrees(definition, proposal, Report(definition, History.of(proposal)))
 }
 
 test "the model's random cases reach each verdict and each certain reason" {
   var rng = random.new(1), seen = Set<Text>()
   for _ in 0..200 {
     definition = model.any_definition(edit rng)
-    details = Report(definition, model.any_proposal(edit rng, definition)).details
+    details = Report(definition, History.of(model.any_proposal(edit rng, definition))).details
     for shown in details.results { seen.add("{shown.verdict} {shown.invalidated_by else 0}") }
     for gap in details.unresolved { seen.add(gap.reason.name) }
   }

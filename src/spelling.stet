@@ -4,7 +4,8 @@ part proofs/spelling
 import ./core/evidence { Change, Result, Rule, Verdict }
 import ./core/matrix { Condition, Matrix, Pair }
 import ./definition { Definition, Name, NamedRule, Selection, Settings }
-import ./proposal { NamedChange, NamedResult, Proposal }
+import ./history { History, PastResult }
+import ./proposal { NamedChange }
 import ./terms
 
 pub spec fn is_factor(definition: Definition, name: Name, factor: Int) -> Bool {
@@ -129,21 +130,21 @@ pub spec fn is_change(definition: Definition, named: NamedChange, change: Change
     and is_selection(definition, named.affects, change.affects)
 }
 
-pub spec fn are_changes(definition: Definition, proposal: Proposal, changes: [Change]) -> Bool {
-  changes.size == proposal.changes.size
-    and every at, change in changes { is_change(definition, proposal.changes[at], change) }
+pub spec fn are_changes(definition: Definition, history: History, changes: [Change]) -> Bool {
+  changes.size == history.proposed.size
+    and every at, change in changes { is_change(definition, history.proposed[at], change) }
 }
 
-pub spec fn is_result(definition: Definition, named: NamedResult, earlier: Result) -> Bool {
+pub spec fn is_result(definition: Definition, named: PastResult, earlier: Result) -> Bool {
   earlier.passed == (named.outcome is :passed) and match earlier.configuration {
     some(configuration) => is_configuration(definition, named.configuration, configuration)
     none => not terms.is_configuration(definition, named.configuration)
   }
 }
 
-pub spec fn are_results(definition: Definition, proposal: Proposal, results: [Result]) -> Bool {
-  results.size == proposal.results.size
-    and every at, earlier in results { is_result(definition, proposal.results[at], earlier) }
+pub spec fn are_results(definition: Definition, history: History, results: [Result]) -> Bool {
+  results.size == history.results.size
+    and every at, earlier in results { is_result(definition, history.results[at], earlier) }
 }
 
 pub spec fn is_verdict(name: Str, verdict: Verdict) -> Bool {

@@ -1,7 +1,8 @@
 // The words that the rules are stated in, for the claims about a report. They speak only of the
 // names that people write and read, and call nothing of the program's.
 import ./definition { Definition, Name, NamedRule, Selection, Settings, Values }
-import ./proposal { NamedChange, NamedResult, Proposal }
+import ./history { History, PastResult }
+import ./proposal { NamedChange, Proposal }
 
 // Whether each of the settings is one of the matrix's values for that factor.
 pub spec fn offers(definition: Definition, settings: Settings) -> Bool {
@@ -70,43 +71,43 @@ pub spec fn reaches(rule: NamedRule, affects: Selection, ran: Settings) -> Bool 
   }
 }
 
-pub spec fn has_failed(proposal: Proposal, ran: Settings) -> Bool {
-  any other in proposal.results { other.outcome is :failed and other.configuration == ran }
+pub spec fn has_failed(history: History, ran: Settings) -> Bool {
+  any other in history.results { other.outcome is :failed and other.configuration == ran }
 }
 
 // Whether an earlier result counts as coverage.
-pub spec fn counts(definition: Definition, proposal: Proposal, earlier: NamedResult) -> Bool {
+pub spec fn counts(definition: Definition, history: History, earlier: PastResult) -> Bool {
   earlier.outcome is :passed
     and allows(definition, earlier.configuration)
-    and (every change in proposal.changes {
+    and (every change in history.proposed {
       not invalidates(definition, change, earlier.configuration)
     })
-    and not has_failed(proposal, earlier.configuration)
+    and not has_failed(history, earlier.configuration)
 }
 
 // Whether one of the first `count` results counts, and has the pair.
 pub spec fn is_covered(
   definition: Definition,
-  proposal: Proposal,
+  history: History,
   count: Int,
   pair: Settings,
 ) -> Bool {
-  any at, earlier in proposal.results {
-    at < count and counts(definition, proposal, earlier) and includes(earlier.configuration, pair)
+  any at, earlier in history.results {
+    at < count and counts(definition, history, earlier) and includes(earlier.configuration, pair)
   }
 }
 
 // The first verdict that fits the result.
-pub spec fn verdict(definition: Definition, proposal: Proposal, earlier: NamedResult) -> Str {
+pub spec fn verdict(definition: Definition, history: History, earlier: PastResult) -> Str {
   ran = earlier.configuration
   if earlier.outcome is :failed { return "failed" }
   if not is_configuration(definition, ran) { return "not_in_matrix" }
   if forbids(definition, ran) { return "forbidden" }
-  if any change in proposal.changes { invalidates(definition, change, ran) } {
+  if any change in history.proposed { invalidates(definition, change, ran) } {
     return "invalidated"
   }
 
-  if has_failed(proposal, ran) { "contradicted" } else { "valid" }
+  if has_failed(history, ran) { "contradicted" } else { "valid" }
 }
 
 pub spec fn is_first_to_invalidate(
@@ -162,8 +163,20 @@ pub spec fn is_sound(definition: Definition) -> Bool {
 }
 
 // Whether the matrix has every name that the changes use, and the results' ids all differ.
-pub spec fn fits(definition: Definition, proposal: Proposal) -> Bool {
-  (every change in proposal.changes {
+pub spec fn fits(definition: Definition, history: History) -> Bool {
+  (every change in history.proposed {
     definition.change_kinds.has(change.kind) and has_values(definition, change.affects)
-  }) and proposal.results.all_distinct(earlier => earlier.id)
+  }) and history.results.all_distinct(earlier => earlier.id)
+}
+
+// Whether the history has just the proposal's changes and results.
+pub spec fn is_as_sent(proposal: Proposal, history: History) -> Bool {
+  history.adopted.is_empty()
+    and identical(history.proposed, proposal.changes)
+    and history.results.size == proposal.results.size
+    and every at, earlier in history.results {
+      earlier.id == proposal.results[at].id
+        and identical(earlier.configuration, proposal.results[at].configuration)
+        and earlier.outcome == proposal.results[at].outcome
+    }
 }

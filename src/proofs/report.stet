@@ -19,8 +19,8 @@ spec fn is_nameable(definition: Definition, plan: Plan) -> Bool {
 }
 
 // Whether the details say in names just what the plan says in positions.
-spec fn shows(definition: Definition, proposal: Proposal, plan: Plan, details: Details) -> Bool {
-  identical(details.changes, proposal.changes)
+spec fn shows(definition: Definition, history: History, plan: Plan, details: Details) -> Bool {
+  identical(details.changes, history.proposed)
     and details.tests.size == plan.tests.size
     and details.unresolved.size == plan.unresolved.size
     and details.results.size == plan.credits.size
@@ -34,14 +34,14 @@ spec fn shows(definition: Definition, proposal: Proposal, plan: Plan, details: D
         and shown.reason == plan.unresolved[at].obstacle
     })
     and every at, shown in details.results {
-      at < proposal.results.size
-        and shows_credit(definition, proposal.results[at], plan.credits[at], shown)
+      at < history.results.size
+        and shows_credit(definition, history.results[at], plan.credits[at], shown)
     }
 }
 
 spec fn shows_credit(
   definition: Definition,
-  sent: NamedResult,
+  sent: PastResult,
   credit: Credit,
   shown: JudgedResult,
 ) -> Bool {
@@ -59,7 +59,7 @@ spec fn shows_credit(
 // All that `Report.new` was given, and has worked out.
 spec data Work {
   definition: Definition,
-  proposal: Proposal,
+  history: History,
   matrix: Matrix,
   changes: List<Change>,
   results: List<Result>,
@@ -69,32 +69,32 @@ spec data Work {
 
 spec fn Work.is_done(self) -> Bool {
   spelling.is_matrix(@definition, @matrix)
-    and spelling.are_changes(@definition, @proposal, @changes)
-    and spelling.are_results(@definition, @proposal, @results)
+    and spelling.are_changes(@definition, @history, @changes)
+    and spelling.are_results(@definition, @history, @results)
     and planner.plan(@matrix, @changes, @results) returns _
     and identical(planner.plan(@matrix, @changes, @results), @plan)
-    and shows(@definition, @proposal, @plan, @details)
+    and shows(@definition, @history, @plan, @details)
 }
 
 proof fn keeps_promises(work: Work) {
   require work.is_done()
   claim promises.nothing_forbidden(work.definition, work.details)
-  claim promises.verdicts_are_right(work.definition, work.proposal, work.details)
-  claim promises.credits_are_earned(work.definition, work.proposal, work.details)
-  claim promises.tests_are_justified(work.definition, work.proposal, work.details)
-  claim promises.gaps_are_real(work.definition, work.proposal, work.details)
+  claim promises.verdicts_are_right(work.definition, work.history, work.details)
+  claim promises.credits_are_earned(work.definition, work.history, work.details)
+  claim promises.tests_are_justified(work.definition, work.history, work.details)
+  claim promises.gaps_are_real(work.definition, work.history, work.details)
 
-  Work { definition, proposal, matrix, changes, results, plan, details } = work
+  Work { definition, history, matrix, changes, results, plan, details } = work
   prove every at, planned in details.tests { terms.allows(definition, planned.configuration) } by {
     spelling.allowed_alike(definition, matrix, planned.configuration, plan.tests[at].configuration)
   }
 
   prove every at, shown in details.results {
-    promises.is_judged_rightly(definition, proposal, proposal.results[at], shown)
+    promises.is_judged_rightly(definition, history, history.results[at], shown)
   } by {
     spelling.judged_alike(
       definition,
-      proposal,
+      history,
       matrix,
       changes,
       results,
@@ -105,9 +105,9 @@ proof fn keeps_promises(work: Work) {
 
   prove every at, shown in details.results {
     every i, pair in shown.pairs {
-      terms.counts(definition, proposal, proposal.results[at])
-        and terms.includes(proposal.results[at].configuration, pair)
-        and not terms.is_covered(definition, proposal, at, pair)
+      terms.counts(definition, history, history.results[at])
+        and terms.includes(history.results[at].configuration, pair)
+        and not terms.is_covered(definition, history, at, pair)
     }
   } by {
     found_alike(work, pair, plan.credits[at].pairs[i])
@@ -116,14 +116,14 @@ proof fn keeps_promises(work: Work) {
   prove every at, planned in details.tests {
     every i, pair in planned.pairs {
       terms.includes(planned.configuration, pair)
-        and promises.is_open(definition, proposal, details, at, pair)
+        and promises.is_open(definition, history, details, at, pair)
     }
   } by {
     found_alike(work, pair, plan.tests[at].pairs[i])
   }
 
   prove every at, gap in details.unresolved {
-    promises.is_open(definition, proposal, details, details.tests.size, gap.pair)
+    promises.is_open(definition, history, details, details.tests.size, gap.pair)
   } by {
     found_alike(work, gap.pair, plan.unresolved[at].pair)
   }
@@ -132,14 +132,14 @@ proof fn keeps_promises(work: Work) {
 // The same results and tests have a pair, whether it's looked for by name or by position.
 proof fn found_alike(work: Work, named: Settings, pair: Pair) {
   require work.is_done(), spelling.is_pair(work.definition, named, pair)
-  claim every at, earlier in work.proposal.results {
-    (terms.counts(work.definition, work.proposal, earlier)
+  claim every at, earlier in work.history.results {
+    (terms.counts(work.definition, work.history, earlier)
         and terms.includes(earlier.configuration, named))
       == planner.covers(work.matrix, work.changes, work.results, at, pair)
   } by {
     spelling.judged_alike(
       work.definition,
-      work.proposal,
+      work.history,
       work.matrix,
       work.changes,
       work.results,
@@ -213,7 +213,7 @@ proof fn once_is_distinct(pairs: [Pair]) {
 }
 
 proof fn listed_alike(work: Work) {
-  require shows(work.definition, work.proposal, work.plan, work.details)
+  require shows(work.definition, work.history, work.plan, work.details)
   claim spelling.are_pairs(work.definition, promises.listed(work.details), work.plan.listed())
 
   credits_alike(work.definition, work.details.results, work.plan.credits)

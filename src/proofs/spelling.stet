@@ -61,7 +61,7 @@ proof fn repeats_agree(
   definition: Definition,
   settings: Settings,
   configuration: Configuration,
-  named: NamedResult,
+  named: PastResult,
   other: Result,
 ) {
   require is_configuration(definition, settings, configuration), is_result(definition, named, other)
@@ -81,7 +81,7 @@ proof fn repeats_agree(
 
 pub proof fn judged_alike(
   definition: Definition,
-  proposal: Proposal,
+  history: History,
   matrix: Matrix,
   changes: [Change],
   results: [Result],
@@ -89,34 +89,34 @@ pub proof fn judged_alike(
   verdict: Verdict,
 ) {
   require is_matrix(definition, matrix),
-    are_changes(definition, proposal, changes),
-    are_results(definition, proposal, results)
+    are_changes(definition, history, changes),
+    are_results(definition, history, results)
   require 0 <= at < results.size, evidence.deserves(matrix, changes, results, results[at], verdict)
-  claim is_verdict(terms.verdict(definition, proposal, proposal.results[at]), verdict)
-  claim terms.counts(definition, proposal, proposal.results[at])
+  claim is_verdict(terms.verdict(definition, history, history.results[at]), verdict)
+  claim terms.counts(definition, history, history.results[at])
     == evidence.counts(matrix, changes, results, results[at])
   claim if verdict is :invalidated(first) {
     terms.is_first_to_invalidate(
       definition,
-      proposal.changes,
+      history.proposed,
       first,
-      proposal.results[at].configuration,
+      history.results[at].configuration,
     )
   }
 
-  ran = proposal.results[at].configuration
+  ran = history.results[at].configuration
   if results[at].configuration is some(configuration) {
     allowed_alike(definition, matrix, ran, configuration)
     prove every i, change in changes {
-      terms.invalidates(definition, proposal.changes[i], ran) == not change.spares(configuration)
+      terms.invalidates(definition, history.proposed[i], ran) == not change.spares(configuration)
     } by {
-      changes_agree(definition, ran, configuration, proposal.changes[i], change)
+      changes_agree(definition, ran, configuration, history.proposed[i], change)
     }
 
     prove every i, other in results {
-      (other.configuration == some(configuration)) == (proposal.results[i].configuration == ran)
+      (other.configuration == some(configuration)) == (history.results[i].configuration == ran)
     } by {
-      repeats_agree(definition, ran, configuration, proposal.results[i], other)
+      repeats_agree(definition, ran, configuration, history.results[i], other)
     }
   }
 }

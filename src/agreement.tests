@@ -1,13 +1,13 @@
 // Compares a whole report with the model's answers.
 import ./core/search { Obstacle }
 import ./definition { Definition }
+import ./history { History }
 import ./model
-import ./proposal { Proposal }
 import ./report { Details, Report, UnresolvedPair }
 
-pub fn expect_agrees(definition: Definition, proposal: Proposal, report: Report) {
-  expect_pairs_accounted_for(definition, proposal, report)
-  expect_verdicts(definition, proposal, report.details)
+pub fn expect_agrees(definition: Definition, history: History, report: Report) {
+  expect_pairs_accounted_for(definition, history, report)
+  expect_verdicts(definition, history, report.details)
 
   tests = report.details.tests
   for planned in tests {
@@ -18,11 +18,11 @@ pub fn expect_agrees(definition: Definition, proposal: Proposal, report: Report)
     and report.summary.bench_hours == tests.sum(planned => planned.hours)
 }
 
-fn expect_pairs_accounted_for(definition: Definition, proposal: Proposal, report: Report) {
+fn expect_pairs_accounted_for(definition: Definition, history: History, report: Report) {
   Report { summary, details } = report
   allowed =
     model.every_configuration(definition).filter(it => not model.is_forbidden(definition, it))
-  valid = proposal.results.filter(result => model.counts(definition, proposal, result))
+  valid = history.results.filter(result => model.counts(definition, history, result))
   expect details.results.filter(it => it.verdict == "valid").map(it => it.id)
     == valid.map(it => it.id)
 
@@ -55,13 +55,14 @@ fn expect_pairs_accounted_for(definition: Definition, proposal: Proposal, report
   }
 }
 
-fn expect_verdicts(definition: Definition, proposal: Proposal, details: Details) {
-  expect details.changes == proposal.changes and details.results.size == proposal.results.size
-  for at, sent in proposal.results {
+fn expect_verdicts(definition: Definition, history: History, details: Details) {
+  expect details.changes == history.proposed and details.results.size == history.results.size
+  for at, sent in history.results {
     shown = details.results[at]
-    (verdict, invalidated_by) = model.verdict(definition, proposal, sent)
+    verdict = model.verdict(definition, history, sent)
     expect shown.id == sent.id and shown.configuration == sent.configuration
-    expect shown.verdict == verdict and shown.invalidated_by == invalidated_by
-    expect verdict == "valid" or shown.pairs.is_empty()
+    expect shown.verdict == verdict.name and shown.invalidated_by == verdict.proposed
+    expect shown.invalidated_by_adopted == verdict.adopted
+    expect verdict.name == "valid" or shown.pairs.is_empty()
   }
 }

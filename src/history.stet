@@ -2,6 +2,7 @@
 import ./core/evidence { Change, Result }
 import ./definition { Definition, Name, Settings }
 import ./proposal { NamedChange, Outcome, Proposal }
+import ./reach
 import ./spelling
 import ./terms
 
@@ -13,6 +14,7 @@ pub data PastResult {
   configuration: Settings,
   outcome: Outcome,
   after_change: Size = 0,  // The number of the last adopted change that the tested drives had.
+  is_withdrawn: Bool = false,
 }
 
 pub data History {
@@ -57,8 +59,11 @@ pub fn History.results_in(self, definition: Definition) -> List<Result> {
   claim if succeeds { spelling.are_results(definition, self, result) }
 
   proposal.check_ids(@results.map(earlier => earlier.id))
-  @results.map(earlier => Result {
-    configuration: definition.configuration(earlier.configuration),
-    passed: earlier.outcome is :passed,
+  first_changes = reach.first_changes(self)
+  List.filled_by(@results.size, at => Result {
+    configuration: definition.configuration(@results[at].configuration),
+    passed: @results[at].outcome is :passed,
+    is_withdrawn: @results[at].is_withdrawn,
+    reached_by: first_changes[at],
   })
 }

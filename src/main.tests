@@ -184,7 +184,7 @@ test "a plan that's sent and saved agrees with the model, for the latest revisio
     start([])
     reply = ada.post("{path}/plans", json.encode(proposal))
     ShownPlan { id, summary, details } = json.decode<ShownPlan>(reply.body)
-    agreement.expect_agrees(latest, proposal, Report { summary, details })
+    agreement.expect_agrees(latest, model.own_history(proposal), Report { summary, details })
     expect ada.get("{path}/plans/{id}").body == reply.body
     expect ada.get("{path}/plans").json_at("items.0.summary") == reply.json_at("summary")
   })

@@ -4,7 +4,7 @@ import random { Rng }
 import ./core/matrix { Hours }
 import ./definition { Definition, Name, NamedRule, Selection, Settings }
 import ./history { Adopted, History, PastResult }
-import ./proposal { NamedChange, NamedResult, Proposal }
+import ./proposal { NamedChange, NamedResult, Outcome, Proposal }
 
 fn some_of(edit rng: Rng, names: [Name], least: Int, most: Int) -> List<Name> {
   var shuffled = copy names
@@ -102,9 +102,21 @@ pub fn any_history(edit rng: Rng, latest: Definition, most_results: Int = 16) ->
     configuration: choices[rng.below(choices.size)],
     outcome: if rng.below(4) == 0 { :failed } else { :passed },
     after_change: rng.below(adopted.size + 1),
+    is_withdrawn: rng.below(8) == 0,
   })
 
-  History { adopted, results }
+  proposed = List.filled_by(rng.below(3), _ => any_change(edit rng, latest))
+  History { adopted, proposed, results }
+}
+
+pub fn own_history(proposal: Proposal) -> History {
+  var history = History { proposed: proposal.changes, results: [] }
+  for sent in proposal.results {
+    NamedResult { id, configuration, outcome } = sent
+    history.results.push(PastResult { id, configuration, outcome })
+  }
+
+  history
 }
 
 pub fn every_configuration(definition: Definition) -> List<Settings> {
@@ -179,25 +191,38 @@ pub fn first_change(history: History, earlier: PastResult) -> Int? {
   none
 }
 
-// Returns the verdict, and the position of the change that's to blame, if one is.
-pub fn verdict(definition: Definition, proposal: Proposal, earlier: NamedResult) -> (Text, Int?) {
+// With the number of the adopted change that's to blame, or else the position of the proposed one.
+pub data Verdict { name: Text, adopted: Int? = none, proposed: Int? = none }
+
+pub fn verdict(definition: Definition, history: History, earlier: PastResult) -> Verdict {
   ran = earlier.configuration
-  if earlier.outcome is :failed { return ("failed", none) }
-  if not every_configuration(definition).has(ran) { return ("not_in_matrix", none) }
-  if is_forbidden(definition, ran) { return ("forbidden", none) }
-  for at, change in proposal.changes {
-    if invalidates(definition, change, ran) { return ("invalidated", at) }
+  if earlier.is_withdrawn { return Verdict { name: "withdrawn" } }
+  if earlier.outcome is :failed { return Verdict { name: "failed" } }
+  if not every_configuration(definition).has(ran) { return Verdict { name: "not_in_matrix" } }
+  if is_forbidden(definition, ran) { return Verdict { name: "forbidden" } }
+  if first_change(history, earlier) is some(number) {
+    return Verdict { name: "invalidated", adopted: number }
   }
 
-  if proposal.results.any(other => other.configuration == ran and other.outcome is :failed) {
-    return ("contradicted", none)
+  for at, change in history.proposed {
+    if invalidates(definition, change, ran) { return Verdict { name: "invalidated", proposed: at } }
   }
 
-  ("valid", none)
+  for other in results_of(history, ran, :failed) {
+    if first_change(history, other) is none { return Verdict { name: "contradicted" } }
+  }
+
+  Verdict { name: "valid" }
 }
 
-pub fn counts(definition: Definition, proposal: Proposal, earlier: NamedResult) -> Bool {
-  verdict(definition, proposal, earlier).0 == "valid"
+fn results_of(history: History, ran: Settings, outcome: Outcome) -> List<PastResult> {
+  history.results.filter(
+    it => it.configuration == ran and it.outcome == outcome and not it.is_withdrawn
+  )
+}
+
+pub fn counts(definition: Definition, history: History, earlier: PastResult) -> Bool {
+  verdict(definition, history, earlier).name == "valid"
 }
 
 pub fn hours(definition: Definition, configuration: Settings) -> Hours {

@@ -45,10 +45,14 @@ pub spec fn is_judged_rightly(
     and identical(shown.configuration, sent.configuration)
     and shown.verdict == terms.verdict(definition, history, sent)
     and (shown.verdict == "valid" or shown.pairs.is_empty())
-    and match shown.invalidated_by {
-      some(first) => shown.verdict == "invalidated"
+    and match (shown.invalidated_by_adopted, shown.invalidated_by) {
+      (some(number), none) =>
+        shown.verdict == "invalidated" and terms.is_first_to_outdate(history, number, sent)
+      (none, some(first)) => shown.verdict == "invalidated"
+        and not terms.is_outdated(history, sent)
         and terms.is_first_to_invalidate(definition, history.proposed, first, sent.configuration)
-      none => shown.verdict != "invalidated"
+      (none, none) => shown.verdict != "invalidated"
+      (some(_), some(_)) => false
     }
 }
 

@@ -28,7 +28,8 @@ pub data JudgedResult {
   id: Text,
   configuration: Settings,
   verdict: Text,
-  invalidated_by: Size?,  // A position in `changes`.
+  invalidated_by: Size?,          // A position in `changes`.
+  invalidated_by_adopted: Size?,  // An adopted change's number.
   pairs: List<Settings>,
 }
 
@@ -116,15 +117,18 @@ fn judged(definition: Definition, result: PastResult, credit: Credit) -> JudgedR
     configuration: result.configuration,
     verdict: verdict_name(credit.verdict),
     invalidated_by: if credit.verdict is :invalidated(change) { change } else { none },
+    invalidated_by_adopted: if credit.verdict is :outdated(number) { number } else { none },
     pairs: credit.pairs.map(pair => definition.name_pair(pair)),
   }
 }
 
 table verdict_name(verdict: Verdict) -> Str {
   :valid          => "valid"
+  :withdrawn      => "withdrawn"
   :failed         => "failed"
   :not_in_matrix  => "not_in_matrix"
   :forbidden      => "forbidden"
+  :outdated(_)    => "invalidated"
   :invalidated(_) => "invalidated"
   :contradicted   => "contradicted"
 }

@@ -51,7 +51,8 @@ test "a report agrees with a model that lists every configuration" (seed: u64) {
   definition = model.any_definition(edit rng)
   proposal = model.any_proposal(edit rng, definition)
   definition.validate()
-  agreement.expect_agrees(definition, proposal, Report(definition, History.of(proposal)))
+  report = Report(definition, History.of(proposal))
+  agreement.expect_agrees(definition, model.own_history(proposal), report)
 }
 
 test "the model's random cases reach each verdict and each certain reason" {
@@ -66,4 +67,25 @@ test "the model's random cases reach each verdict and each certain reason" {
   expect seen.keys().sorted().join(", ")
     == "contradicted 0, failed 0, forbidden, forbidden 0, impossible, invalidated 0, "
       + "invalidated 1, invalidated 2, not_in_matrix 0, valid 0"
+}
+
+test "a report from a history agrees with the model" (seed: u64) {
+  var rng = random.new(seed)
+  definition = model.any_definition(edit rng)
+  history = model.any_history(edit rng, definition)
+  agreement.expect_agrees(definition, history, Report(definition, history))
+}
+
+test "the model's random histories reach each verdict, and blame each adopted change" {
+  var rng = random.new(1), seen = Set<Text>()
+  for _ in 0..200 {
+    definition = model.any_definition(edit rng)
+    for shown in Report(definition, model.any_history(edit rng, definition)).details.results {
+      seen.add("{shown.verdict} {shown.invalidated_by_adopted else 0}")
+    }
+  }
+
+  expect seen.keys().sorted().join(", ")
+    == "contradicted 0, failed 0, forbidden 0, invalidated 0, invalidated 1, invalidated 2, "
+      + "invalidated 3, invalidated 4, not_in_matrix 0, valid 0, withdrawn 0"
 }

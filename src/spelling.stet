@@ -150,10 +150,11 @@ pub spec fn are_results(definition: Definition, history: History, results: [Resu
 pub spec fn is_verdict(name: Str, verdict: Verdict) -> Bool {
   match verdict {
     :valid => name == "valid"
+    :withdrawn => name == "withdrawn"
     :failed => name == "failed"
     :not_in_matrix => name == "not_in_matrix"
     :forbidden => name == "forbidden"
-    :invalidated(_) => name == "invalidated"
+    :outdated(_) | :invalidated(_) => name == "invalidated"
     :contradicted => name == "contradicted"
   }
 }

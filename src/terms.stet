@@ -1,7 +1,7 @@
 // The words that the rules are stated in, for the claims about a report. They speak only of the
 // names that people write and read, and call nothing of the program's.
 import ./definition { Definition, Name, NamedRule, Selection, Settings, Values }
-import ./history { History, PastResult }
+import ./history { Adopted, History, PastResult }
 import ./proposal { NamedChange, Proposal }
 
 // Whether each of the settings is one of the matrix's values for that factor.
@@ -71,13 +71,56 @@ pub spec fn reaches(rule: NamedRule, affects: Selection, ran: Settings) -> Bool 
   }
 }
 
+// An adopted change's condition is also met by a configuration that lacks its factor.
+pub spec fn meets(ran: Settings, factor: Name, values: [Name]) -> Bool {
+  if ran.get(factor) is some(value) { values.has(value) }
+}
+
+pub spec fn is_reached_by_rule(rule: NamedRule, affects: Selection, ran: Settings) -> Bool {
+  (every factor, values in rule.when { meets(ran, factor, values) })
+    and every factor, values in affects {
+      if rule.narrowed_by.has(factor) { meets(ran, factor, values) }
+    }
+}
+
+// Whether one of the rules that the change's kind had when it was adopted reaches the
+// configuration.
+pub spec fn is_reached_by(adopted: Adopted, ran: Settings) -> Bool {
+  adopted.definition.change_kinds.get(adopted.change.kind) is some(rules)
+    and any rule in rules { is_reached_by_rule(rule, adopted.change.affects, ran) }
+}
+
+// Whether the adopted change with this number came after the result, and reaches it.
+pub spec fn outdates(history: History, number: Int, earlier: PastResult) -> Bool {
+  earlier.after_change < number <= history.adopted.size
+    and is_reached_by(history.adopted[number - 1], earlier.configuration)
+}
+
+// A pass is then invalidated, and a failure is addressed.
+pub spec fn is_outdated(history: History, earlier: PastResult) -> Bool {
+  any number in 1..history.adopted.size + 1 { outdates(history, number, earlier) }
+}
+
+pub spec fn is_first_to_outdate(history: History, first: Int, earlier: PastResult) -> Bool {
+  outdates(history, first, earlier)
+    and every number in 1..first { not outdates(history, number, earlier) }
+}
+
+// Whether the configuration has a failure that hasn't been withdrawn or addressed.
 pub spec fn has_failed(history: History, ran: Settings) -> Bool {
-  any other in history.results { other.outcome is :failed and other.configuration == ran }
+  any other in history.results {
+    other.outcome is :failed
+      and other.configuration == ran
+      and not other.is_withdrawn
+      and not is_outdated(history, other)
+  }
 }
 
 // Whether an earlier result counts as coverage.
 pub spec fn counts(definition: Definition, history: History, earlier: PastResult) -> Bool {
   earlier.outcome is :passed
+    and not earlier.is_withdrawn
+    and not is_outdated(history, earlier)
     and allows(definition, earlier.configuration)
     and (every change in history.proposed {
       not invalidates(definition, change, earlier.configuration)
@@ -100,9 +143,11 @@ pub spec fn is_covered(
 // The first verdict that fits the result.
 pub spec fn verdict(definition: Definition, history: History, earlier: PastResult) -> Str {
   ran = earlier.configuration
+  if earlier.is_withdrawn { return "withdrawn" }
   if earlier.outcome is :failed { return "failed" }
   if not is_configuration(definition, ran) { return "not_in_matrix" }
   if forbids(definition, ran) { return "forbidden" }
+  if is_outdated(history, earlier) { return "invalidated" }
   if any change in history.proposed { invalidates(definition, change, ran) } {
     return "invalidated"
   }
@@ -178,5 +223,6 @@ pub spec fn is_as_sent(proposal: Proposal, history: History) -> Bool {
       earlier.id == proposal.results[at].id
         and identical(earlier.configuration, proposal.results[at].configuration)
         and earlier.outcome == proposal.results[at].outcome
+        and not earlier.is_withdrawn
     }
 }

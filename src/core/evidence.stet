@@ -28,42 +28,61 @@ pub spec fn Change.spares(self, configuration: [Size]) -> Bool {
 }
 
 // An earlier test. It has no configuration if what it ran on isn't one of this matrix's.
-pub data Result { configuration: Configuration?, passed: Bool }
+pub data Result {
+  configuration: Configuration?,
+  passed: Bool,
+  is_withdrawn: Bool = false,
+  // The number of the first adopted change after it that reaches it. That change invalidates a
+  // pass, and addresses a failure.
+  reached_by: Size? = none,
+}
 
 pub type Verdict =
   | valid
+  | withdrawn
   | failed
   | not_in_matrix
   | forbidden
-  | invalidated(change: Size)  // The first change that invalidates it.
-  | contradicted               // Another result failed on the same configuration.
+  | outdated(number: Size)     // The first adopted change that invalidates it.
+  | invalidated(change: Size)  // The first proposed change that invalidates it.
+  | contradicted               // The same configuration has a failure that isn't addressed.
 
 pub fn judge(matrix: Matrix, changes: [Change], results: [Result], earlier: Result) -> Verdict {
   claim (result is :valid) == counts(matrix, changes, results, earlier)
   claim deserves(matrix, changes, results, earlier, result)
 
+  if earlier.is_withdrawn { return :withdrawn }
   if not earlier.passed { return :failed }
   configuration = earlier.configuration else return :not_in_matrix
   if matrix.forbids(configuration) { return :forbidden }
+  if earlier.reached_by is some(number) { return :outdated(number) }
   if changes.find_where(change => change.invalidates(configuration)) is some(change) {
     return :invalidated(change)
   }
 
-  if results.any(other => not other.passed and other.configuration == earlier.configuration) {
-    return :contradicted
-  }
+  if results.any(other => other.contradicts(earlier)) { return :contradicted }
 
   :valid
+}
+
+fn Result.contradicts(self, pass: Result) -> Bool {
+  not @passed and not @is_withdrawn and @reached_by is none and @configuration == pass.configuration
+}
+
+pub spec fn is_unaddressed_failure(earlier: Result) -> Bool {
+  not earlier.passed and not earlier.is_withdrawn and earlier.reached_by is none
 }
 
 // Whether an earlier result counts as coverage.
 pub spec fn counts(matrix: Matrix, changes: [Change], results: [Result], earlier: Result) -> Bool {
   earlier.passed
+    and not earlier.is_withdrawn
+    and earlier.reached_by is none
     and earlier.configuration is some(configuration)
     and (every change in changes { change.spares(configuration) })
     and (every pattern in matrix.forbidden { escapes(configuration, pattern) })
     and every other in results {
-      if other.configuration == earlier.configuration { other.passed }
+      if other.configuration == earlier.configuration { not is_unaddressed_failure(other) }
     }
 }
 
@@ -75,12 +94,14 @@ pub spec fn deserves(
   earlier: Result,
   verdict: Verdict,
 ) -> Bool {
+  if earlier.is_withdrawn { return verdict is :withdrawn }
   if not earlier.passed { return verdict is :failed }
   configuration = earlier.configuration else return verdict is :not_in_matrix
   if any pattern in matrix.forbidden { not escapes(configuration, pattern) } {
     return verdict is :forbidden
   }
 
+  if earlier.reached_by is some(number) { return verdict == :outdated(number) }
   if any change in changes { not change.spares(configuration) } {
     return verdict is :invalidated(first)
       and first < changes.size
@@ -89,7 +110,7 @@ pub spec fn deserves(
   }
 
   if any other in results {
-    other.configuration == earlier.configuration and not other.passed
+    other.configuration == earlier.configuration and is_unaddressed_failure(other)
   } {
     return verdict is :contradicted
   }

@@ -51,3 +51,15 @@ test "a change narrows a rule only by the factors that the rule allows" {
     == [:invalidated(0), :invalidated(0)]
   expect verdicts([Change { rules }], results) == [:invalidated(0), :invalidated(0)]
 }
+
+test "a failure that's withdrawn or addressed contradicts nothing" {
+  expect verdicts([], [Result { ..failure([0, 0]), is_withdrawn: true }, pass([0, 0])])
+    == [:withdrawn, :valid]
+  expect verdicts([], [Result { ..failure([0, 0]), reached_by: 1 }, pass([0, 0])])
+    == [:failed, :valid]
+}
+
+test "an adopted change is blamed before a proposed one, but after a forbidden combination" {
+  results = [pass([0, 0]), pass([2, 2])].map(result => Result { ..result, reached_by: 3 })
+  expect verdicts([Change { rules: [Rule {}] }], results) == [:outdated(3), :forbidden]
+}

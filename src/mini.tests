@@ -1,5 +1,5 @@
 // The smallest matrix that has a history worth judging, and the requests that tests send to it.
-import json
+import json { Json }
 import server/scenarios { Reply, TestClient }
 import ./main
 import ./people { admin_settings, new_member }
@@ -14,6 +14,7 @@ pub const mini = """
   """
 
 pub const the_fix = `{"title":"Fix the cache","kind":"write_path","affects":{"firmware":["2.0"]}}`
+pub const fix_proposed = `[{"kind":"write_path","affects":{"firmware":["2.0"]}}]`
 pub const new_label = `{"title":"New label","kind":"label"}`
 
 // Writes a result such as "a passed 1.9 read sata" as JSON.
@@ -83,3 +84,24 @@ pub fn Bench.record_four_passes(self) {
 }
 
 pub fn Bench.withdraw(self, id: Str) -> Reply { @lead.post("{@path}/withdrawals", withdrawal(id)) }
+
+pub fn Bench.propose(self, proposal: Str) -> Reply { @engineer.post("{@path}/plans", proposal) }
+
+// A plan from history, which proposes this list of changes.
+pub fn Bench.plan(self, changes: Str = "[]") -> Reply {
+  @propose(`{"title":"Next","from_history":true,"changes":` + changes + "}")
+}
+
+data Judged { id: Text, verdict: Text, invalidated_by: Int?, invalidated_by_adopted: Int? }
+data ShownDetails { results: List<Judged> }
+data ShownPlan is Json { details: ShownDetails }
+
+// One result's verdict in such a plan, with the change that's blamed.
+pub fn Bench.verdict(self, id: Str, changes: Str = "[]") -> Text {
+  results = json.decode<ShownPlan>(@plan(changes).body).details.results
+  judged = results.first_where(it => it.id == id) else panic("the plan leaves out that result")
+  var verdict = copy judged.verdict
+  if judged.invalidated_by_adopted is some(number) { verdict.add(" by adopted {number}") }
+  if judged.invalidated_by is some(at) { verdict.add(" by proposed {at}") }
+  verdict
+}

@@ -24,14 +24,15 @@ data Heading is Json {
   id: Text,
   title: Text,
   revision: Int,
+  adopted_changes: Int?,
   author: Author,
   saved_at: Moment,
   summary: Summary,
 }
 
 fn heading(id: Str, plan: SavedPlan) -> Heading {
-  SavedPlan { title, revision, author, saved_at, summary, .. } = plan
-  Heading { id, title, revision, author, saved_at, summary }
+  SavedPlan { title, revision, adopted_changes, author, saved_at, summary, .. } = plan
+  Heading { id, title, revision, adopted_changes, author, saved_at, summary }
 }
 
 data PlanView is Json { heading: Flat<Heading>, details: RawJson }
@@ -45,16 +46,20 @@ type Attempt = made(summary: Summary, details_json: Text) | refused(error.Error)
 
 // Planning can take seconds, so it's done before the change, which other writers would wait for.
 fn create(caller: SignedIn<Text>, request: Request, id: Str, proposal: Proposal) -> Response {
-  (revision, definition) = database.read(request, state => {
+  proposal.validate()
+  (revision, definition, history, history_size) = database.read(request, state => {
     number = state.latest_revision(id)
-    (number, state.revision(id, number).definition)
+    history = if proposal.from_history {
+      History { ..state.history(id), proposed: proposal.changes }
+    } else {
+      History.of(proposal)
+    }
+
+    (number, state.revision(id, number).definition, history, state.history_size(id))
   })
 
   attempt = request.compute(() => {
-    report = Report(definition, History.of(proposal)) catch refusal {
-      return Attempt.refused(refusal)
-    }
-
+    report = Report(definition, history) catch refusal { return Attempt.refused(refusal) }
     Attempt.made(report.summary, json.encode(report.details))
   })
 
@@ -70,6 +75,10 @@ fn create(caller: SignedIn<Text>, request: Request, id: Str, proposal: Proposal)
       fail error.conflict("the matrix was revised meanwhile, so try again", code: "matrix_revised")
     }
 
+    if proposal.from_history and state.history_size(id) != history_size {
+      fail error.conflict("the history changed meanwhile, so try again", code: "history_changed")
+    }
+
     plan_id = tx.new_id()
     plan = SavedPlan {
       title: proposal.title,
@@ -78,6 +87,7 @@ fn create(caller: SignedIn<Text>, request: Request, id: Str, proposal: Proposal)
       saved_at: tx.now,
       summary,
       details_json,
+      adopted_changes: if proposal.from_history { history_size.changes } else { none },
     }
 
     state.plans.insert((id, plan_id), plan)

@@ -4,6 +4,7 @@ import server/saved_state { Tx }
 import server/store
 import ./access { Author }
 import ./definition { Definition }
+import ./history { Adopted, History, PastResult }
 import ./proposal { NamedChange, NamedResult }
 import ./report { Summary }
 
@@ -20,6 +21,7 @@ pub data SavedPlan {
   saved_at: Moment,
   summary: Summary,
   details_json: Text,
+  adopted_changes: Int? = none,  // Only a plan from history has this.
 }
 
 pub data PlanIndexes { bytes_by_author: store.Index<Text> }
@@ -94,6 +96,34 @@ pub fn State.is_withdrawn(self, matrix_id: Str, result_id: Str) -> Bool {
   @withdrawals.count_by(it => it.result_id, (matrix_id, result_id)) > 0
 }
 
+pub fn State.history(self, matrix_id: Str) -> History {
+  adopted = @changes.all().under(matrix_id).values().map(saved => {
+    revision = @revisions.get((matrix_id, saved.revision)) else panic("no revision is removed")
+    Adopted { change: saved.change, definition: revision.definition }
+  })
+
+  results = @results.all().under(matrix_id).map(row => row.read(saved => PastResult {
+    id: saved.sent.id,
+    configuration: saved.sent.configuration,
+    outcome: saved.sent.outcome,
+    after_change: saved.after_change,
+    is_withdrawn: @is_withdrawn(matrix_id, saved.sent.id),
+  }))
+
+  History { adopted, results }
+}
+
+// A history only grows, so it has changed exactly if these counts have.
+pub data HistorySize { changes: Int, results: Int, withdrawals: Int }
+
+pub fn State.history_size(self, matrix_id: Str) -> HistorySize {
+  HistorySize {
+    changes: @changes.count_under(matrix_id),
+    results: @results.count_under(matrix_id),
+    withdrawals: @withdrawals.count_under(matrix_id),
+  }
+}
+
 fn State.plan_bytes(self, member_id: Str) -> Size {
   @plans.sum_by(it => it.bytes_by_author, member_id)
 }
@@ -142,6 +172,18 @@ pub State is saved_state.Stored {
 
     kept_up_to_date = tx.keeps_rule("a new plan is for its matrix's latest revision", up_to_date)
     proved require kept_up_to_date
+
+    no_change_missed = plans.all_changes(before.plans, ((matrix_id, _), _, now) => {
+      if now is some(plan) and plan.adopted_changes is some(count) {
+        count == changes.count_under(matrix_id)
+      } else {
+        true
+      }
+    })
+
+    kept_no_change_missed =
+      tx.keeps_rule("a new plan from history follows its latest change", no_change_missed)
+    proved require kept_no_change_missed
 
     history_fixed = changes.all_old_rows(before.changes, _ => false)
       and results.all_old_rows(before.results, _ => false)

@@ -70,6 +70,13 @@ test "a plan is saved for the latest revision, and is never edited" {
   expect not is_allowed("eli", :admin, state => state.plans.put(("m", "p"), plan_for(2, "[]")))
 }
 
+test "a plan from history is saved only if no change has been adopted since" {
+  for count in [0, 1] {
+    plan = SavedPlan { ..plan_for(2), adopted_changes: count }
+    expect is_allowed("eli", :engineer, state => state.plans.put(("m", "q"), plan)) == (count == 1)
+  }
+}
+
 test "a revision's number can't skip one" {
   for key in [("m", 4), ("m", 0), ("new", 2)] {
     expect not is_allowed("lena", :lead, state => state.revisions.put(key, revision_of(atlas)))

@@ -1,4 +1,4 @@
-// The routes for a matrix's history.
+// The routes for a matrix's history, and the status that follows from it.
 import error
 import format { Flat }
 import json { Json }
@@ -9,6 +9,7 @@ import ./definition { Definition, Name, Selection, invalid }
 import ./paging
 import ./proposal { NamedChange, NamedResult, Title }
 import ./state { database, SavedChange, SavedResult, Withdrawal }
+import ./status { Status }
 
 const max_changes = 1_000
 const max_results = 10_000
@@ -24,6 +25,10 @@ pub fn add_routes(edit router: http.Router<Text>) {
 
   router.with(http.Options { max_body: 8 << 20, cpu: 2s }, group => {
     group.write("POST /matrices/:id/results", record)
+  })
+
+  router.with(http.Options { cpu: 2s, time_limit: 60s }, group => {
+    group.read("GET /matrices/:id/status", show_status)
   })
 }
 
@@ -200,5 +205,15 @@ fn list_withdrawals(
       .page(wanted.from, wanted.limit, (_, withdrawal) => { some(withdrawal_view(withdrawal)) })
 
     paging.Page { items: page.items, next: page.next }
+  })
+}
+
+data StatusView is Json { revision: Int, adopted_changes: Int, status: Flat<Status> }
+
+fn show_status(_: SignedIn<Text>, request: Request, id: Str) -> StatusView {
+  database.read(request, state => {
+    (revision, history) = (state.latest_revision(id), state.history(id))
+    status = Status(state.revision(id, revision).definition, history)
+    StatusView { revision, adopted_changes: history.adopted.size, status: Flat(status) }
   })
 }

@@ -64,6 +64,7 @@ pub fn History.results_in(self, definition: Definition) -> List<Result> {
     configuration: definition.configuration(@results[at].configuration),
     passed: @results[at].outcome is :passed,
     is_withdrawn: @results[at].is_withdrawn,
+    after_change: @results[at].after_change,
     reached_by: first_changes[at],
   })
 }

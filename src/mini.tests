@@ -1,6 +1,7 @@
 // The smallest matrix that has a history worth judging, and the requests that tests send to it.
 import json { Json }
 import server/scenarios { Reply, TestClient }
+import ./core/matrix { Hours }
 import ./main
 import ./people { admin_settings, new_member }
 
@@ -104,4 +105,17 @@ pub fn Bench.verdict(self, id: Str, changes: Str = "[]") -> Text {
   if judged.invalidated_by_adopted is some(number) { verdict.add(" by adopted {number}") }
   if judged.invalidated_by is some(at) { verdict.add(" by proposed {at}") }
   verdict
+}
+
+data Counts { tests: Int, bench_hours: Hours }
+data ShownStatus is Json { summary: Counts, open_failures: List<Text>, qualified: Bool }
+
+// The status in a line, such as "1 test, 6 hours, x open" or "0 tests, 0 hours, qualified".
+pub fn Bench.status(self) -> Text {
+  ShownStatus { summary, open_failures, qualified } = json.decode<ShownStatus>(@get("status").body)
+  hours = summary.bench_hours.text().without_trailing_zeros()
+  var line = "{summary.tests.with_noun("test", "tests")}, {hours} hours"
+  for id in open_failures { line.add(", {id} open") }
+  if qualified { line.add(", qualified") }
+  line
 }

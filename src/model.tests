@@ -225,6 +225,28 @@ pub fn counts(definition: Definition, history: History, earlier: PastResult) -> 
   verdict(definition, history, earlier).name == "valid"
 }
 
+pub fn is_open(definition: Definition, history: History, earlier: PastResult) -> Bool {
+  ran = earlier.configuration
+  if not results_of(history, ran, :failed).has(earlier) { return false }
+  if not every_configuration(definition).has(ran) or is_forbidden(definition, ran) { return false }
+  addressed_by = first_change(history, earlier) else return true
+  results_of(history, ran, :passed).all(pass => pass.after_change < addressed_by)
+}
+
+// A matrix this small never meets the search's limit.
+pub fn is_qualified(definition: Definition, history: History) -> Bool {
+  valid = history.results.filter(earlier => counts(definition, history, earlier))
+  allowed = every_configuration(definition).filter(it => not is_forbidden(definition, it))
+  for pair in required_pairs(definition) {
+    if allowed.any(it => has_pair(it, pair))
+        and not valid.any(it => has_pair(it.configuration, pair)) {
+      return false
+    }
+  }
+
+  not valid.is_empty() and not history.results.any(earlier => is_open(definition, history, earlier))
+}
+
 pub fn hours(definition: Definition, configuration: Settings) -> Hours {
   var total: Hours = definition.base_hours
   for factor, value in configuration { total += definition.factors[factor][value] }

@@ -48,12 +48,14 @@ fn Index.reached_by(self, adopted: Adopted) -> BitSet {
   rules = adopted.definition.change_kinds.get(adopted.change.kind)
     else panic("a change is only adopted if its revision has its kind")
 
+  affects = adopted.change.affects
+  unaffected = affects.map((factor, values) => @spared(factor, values))
   var reached = BitSet()
   for rule in rules {
     var left = copy @all
     for factor, values in rule.when { left.remove_all(@spared(factor, values)) }
-    for factor, values in adopted.change.affects {
-      if rule.narrowed_by.has(factor) { left.remove_all(@spared(factor, values)) }
+    for at, spared in unaffected {
+      if rule.narrowed_by.has(affects.key_at(at)) { left.remove_all(spared) }
     }
 
     reached.add_all(left)

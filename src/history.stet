@@ -1,7 +1,7 @@
 // The results that a plan is made from, and the changes that the drive has had since.
 import ./core/evidence { Change, Result }
 import ./definition { Definition, Name, Settings }
-import ./proposal { NamedChange, Outcome, Proposal }
+import ./proposal { NamedChange, NamedResult, Outcome, Proposal }
 import ./reach
 import ./spelling
 import ./terms
@@ -24,14 +24,14 @@ pub data History {
 }
 
 // The history that a proposal brings with it, in which nothing has been adopted.
-pub fn History.of(sent: Proposal) -> History {
-  claim terms.is_as_sent(sent, result)
+pub fn History.of(take sent: Proposal) -> History {
+  claim terms.is_as_sent(old sent, result)
 
-  results = sent.results.map(earlier => PastResult {
-    id: earlier.id,
-    configuration: earlier.configuration,
-    outcome: earlier.outcome,
-  })
+  var results = List<PastResult>()
+  for earlier in take sent.results {
+    NamedResult { id, configuration, outcome } = take earlier
+    results.push(PastResult { id, configuration, outcome })
+  }
 
   History { proposed: sent.changes, results }
 }

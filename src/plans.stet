@@ -45,18 +45,19 @@ fn view(id: Str, plan: SavedPlan) -> PlanView {
 type Attempt = made(summary: Summary, details_json: Text) | refused(error.Error)
 
 // Planning can take seconds, so it's done before the change, which other writers would wait for.
-fn create(caller: SignedIn<Text>, request: Request, id: Str, proposal: Proposal) -> Response {
+fn create(caller: SignedIn<Text>, request: Request, id: Str, take proposal: Proposal) -> Response {
   proposal.validate()
-  (revision, definition, history, history_size) = database.read(request, state => {
+  (title, from_history) = (copy proposal.title, proposal.from_history)
+  (revision, definition, recorded, history_size) = database.read(request, state => {
     number = state.latest_revision(id)
-    history = if proposal.from_history {
-      History { ..state.history(id), proposed: proposal.changes }
-    } else {
-      History.of(proposal)
-    }
-
-    (number, state.revision(id, number).definition, history, state.history_size(id))
+    recorded = if from_history { some(state.history(id)) } else { none }
+    (number, state.revision(id, number).definition, recorded, state.history_size(id))
   })
+
+  history = match take recorded {
+    some(saved) => History { ..saved, proposed: proposal.changes }
+    none => History.of(proposal)
+  }
 
   attempt = request.compute(() => {
     report = Report(definition, history) catch refusal { return Attempt.refused(refusal) }
@@ -75,19 +76,19 @@ fn create(caller: SignedIn<Text>, request: Request, id: Str, proposal: Proposal)
       fail error.conflict("the matrix was revised meanwhile, so try again", code: "matrix_revised")
     }
 
-    if proposal.from_history and state.history_size(id) != history_size {
+    if from_history and state.history_size(id) != history_size {
       fail error.conflict("the history changed meanwhile, so try again", code: "history_changed")
     }
 
     plan_id = tx.new_id()
     plan = SavedPlan {
-      title: proposal.title,
+      title,
       revision,
       author: access.author_of(tx),
       saved_at: tx.now,
       summary,
       details_json,
-      adopted_changes: if proposal.from_history { history_size.changes } else { none },
+      adopted_changes: if from_history { history_size.changes } else { none },
     }
 
     state.plans.insert((id, plan_id), plan)

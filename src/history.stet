@@ -59,7 +59,7 @@ pub fn History.results_in(self, definition: Definition) -> List<Result> {
   claim if succeeds { spelling.are_results(definition, self, result) }
 
   proposal.check_ids(@results.map(earlier => earlier.id))
-  first_changes = reach.first_changes(self)
+  first_changes = reach.first_changes(definition, self)
   List.filled_by(@results.size, at => Result {
     configuration: definition.configuration(@results[at].configuration),
     passed: @results[at].outcome is :passed,

@@ -1,18 +1,19 @@
-// Finds the adopted change that makes each result out of date. It goes by names, and never looks at
-// the latest revision, so no revision can change its answer.
+// Finds the adopted change that makes each result out of date. It goes by names, so no revision can
+// change which one that is.
 //
 // A history may have 10,000 results and 50,000 rules, so each condition is tried on all of the
 // results at once, as a set of their positions.
 import bitset { BitSet }
-import ./definition { Name }
+import ./definition { Definition, Name }
 import ./history { Adopted, History, PastResult }
 
-// For each result, the number of the first change after it that reaches it.
-pub fn first_changes(history: History) -> List<Size?> {
+// For each result, the number of the first change after it that reaches it. A result that isn't one
+// of the latest revision's configurations gets none, since it counts for nothing anyway.
+pub fn first_changes(latest: Definition, history: History) -> List<Size?> {
   var firsts: List<Size?> = List.filled(history.results.size, none)
   if history.adopted.is_empty() { return firsts }
 
-  index = Index(history.results)
+  index = Index(latest, history.results)
   for done, adopted in history.adopted {
     reached = index.reached_by(adopted)
     for at, earlier in history.results {
@@ -30,9 +31,11 @@ type Index { all: BitSet, columns: Map<Name, Column> }
 // The results that have a factor, and those that have each of its values.
 type Column { all: BitSet = BitSet(), by_value: Map<Name, BitSet> = Map() }
 
-fn Index.new(results: [PastResult]) -> Index {
+// Leaving out the results of other revisions keeps it to 300 values, whatever has been renamed.
+fn Index.new(latest: Definition, results: [PastResult]) -> Index {
   var all = BitSet(), columns = Map<Name, Column>()
   for at, earlier in results {
+    if latest.configuration(earlier.configuration) is none { continue }
     all.add(at)
     for factor, value in earlier.configuration {
       edit column = columns.get_or_insert(factor, Column {})

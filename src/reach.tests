@@ -1,6 +1,6 @@
 import json
 import random
-import ./definition { Definition, Selection, Settings }
+import ./definition { Selection, Settings, StatedHours, Values }
 import ./mini { mini }
 import ./model
 import ./proposal { NamedChange }
@@ -21,7 +21,14 @@ fn first_change(configuration: Str, after_change: Size) -> Size? {
     after_change,
   }
 
-  first_changes(History { adopted, results: [earlier] })[0]
+  // The latest revision has just that configuration.
+  var latest = copy definition.value
+  latest.factors = Map.of_pairs(earlier.configuration.map((factor, value) => {
+    values: Values = Map.of_pairs([(value, StatedHours(0))])
+    (factor, values)
+  }))
+
+  first_changes(latest, History { adopted, results: [earlier] })[0]
 }
 
 test first_change {
@@ -39,7 +46,15 @@ test first_change {
 
 test "each result's first change is the one that the model finds" (seed: u64) {
   var rng = random.new(seed)
-  history = model.any_history(edit rng, model.any_definition(edit rng), 150)
-  firsts = first_changes(history)
-  for at, earlier in history.results { expect firsts[at] == model.first_change(history, earlier) }
+  latest = model.any_definition(edit rng)
+  history = model.any_history(edit rng, latest, 150)
+  (firsts, current) = (first_changes(latest, history), model.every_configuration(latest))
+  for at, earlier in history.results {
+    expect firsts[at]
+      == if current.has(earlier.configuration) {
+        model.first_change(history, earlier)
+      } else {
+        none
+      }
+  }
 }

@@ -26,25 +26,21 @@ pub fn first_changes(latest: Definition, history: History) -> List<Size?> {
   firsts
 }
 
-type Index { all: BitSet, columns: Map<Name, Column> }
-
-// The results that have a factor, and those that have each of its values.
-type Column { all: BitSet = BitSet(), by_value: Map<Name, BitSet> = Map() }
+// The positions of all the results, and of those that have each value of each factor.
+type Index { all: BitSet, holders: Map<Name, Map<Name, BitSet>> }
 
 // Leaving out the results of other revisions keeps it to 300 values, whatever has been renamed.
 fn Index.new(latest: Definition, results: [PastResult]) -> Index {
-  var all = BitSet(), columns = Map<Name, Column>()
+  var all = BitSet(), holders = Map<Name, Map<Name, BitSet>>()
   for at, earlier in results {
     if latest.configuration(earlier.configuration) is none { continue }
     all.add(at)
     for factor, value in earlier.configuration {
-      edit column = columns.get_or_insert(factor, Column {})
-      column.all.add(at)
-      column.by_value.get_or_insert(value, BitSet()).add(at)
+      holders.get_or_insert(factor, Map()).get_or_insert(value, BitSet()).add(at)
     }
   }
 
-  Index { all, columns }
+  Index { all, holders }
 }
 
 fn Index.reached_by(self, adopted: Adopted) -> BitSet {
@@ -69,10 +65,14 @@ fn Index.reached_by(self, adopted: Adopted) -> BitSet {
 
 // The results that give this factor some other value. One that lacks the factor isn't spared.
 fn Index.spared(self, factor: Name, values: [Name]) -> BitSet {
-  column = @columns.get(factor) else return BitSet()
-  var spared = copy column.all
+  by_value = @holders.get(factor) else return BitSet()
+  var named = BitSet(), spared = BitSet()
   for value in values {
-    if column.by_value.get(value) is some(holders) { spared.remove_all(holders) }
+    if by_value.position(value) is some(at) { named.add(at) }
+  }
+
+  for at in 0..by_value.size {
+    if not named.has(at) { spared.add_all(by_value.value_at(at)) }
   }
 
   spared

@@ -1,54 +1,15 @@
 // Runs the largest matrix and proposal through the built server, on real sockets and files, and
 // then matrices that are too hard for the search.
 import exec
-import json { Json }
+import json
 import random { Rng }
-import settings
 import unix
 import web
-
-const factor_count = 20
-const value_count = 15
-
-type Selection = Map<Text, List<Text>>
-
-data Login is Json { name: Text, password: Text }
-data Session is Json { token: Text }
-data Saved is Json { id: Text }
-data Result is Json { id: Text, configuration: Map<Text, Text>, outcome: Text }
-
-data Summary {
-  tests: Int,
-  required_pairs: Int,
-  covered_pairs: Int,
-  planned_pairs: Int,
-  unresolved_pairs: Int,
+import ./harness {
+  Plan, Result, Saved, Selection, Summary, factor_count, longest_list, names, value_count,
 }
 
-data Gap { reason: Text }
-data Details { unresolved: List<Gap> }
-data Plan is Json { id: Text, summary: Summary, details: Details }
-
-const admin = Login { name: "ada", password: "a long password" }
 const new_label = `{"title":"New label","changes":[{"kind":"label"}]}`
-
-// Starts the server, and waits until it says that it's ready.
-fn start() -> exec.Child {
-  program = settings.program("PROGRAM") else panic("PROGRAM isn't set")
-  options = exec.Start {
-    output: :pipe,
-    error: :inherit,
-    settings: [
-      exec.EnvVar { name: "ADMIN_NAME", value: "ada" },
-      exec.EnvVar { name: "ADMIN_PASSWORD", value: "a long password" },
-    ],
-    overrides: exec.any_environment(),
-  }
-
-  :started(server) = exec.start(program, options) else panic("the server didn't start")
-  if Exec.stream(server, :output)?.next() is none { panic("the server didn't start") }
-  server
-}
 
 // Its one kind of change invalidates every result but those with the first factor's first value.
 fn largest_matrix(edit rng: Rng) -> Text {
@@ -123,15 +84,6 @@ fn check_puzzle(api: web.Client) {
   }
 }
 
-fn names(prefix: Str, count: Size) -> List<Text> { List.filled_by(count, at => "{prefix}{at}") }
-
-// Has each of the values, in a list that repeats them up to the 64 names that are allowed.
-fn longest_list(edit rng: Rng, values: [Text]) -> List<Text> {
-  var list = List.filled_by(64, at => values[at % values.size])
-  rng.shuffle(edit list)
-  list
-}
-
 // Fills every list that planning walks, with entries that match up to their last condition. The
 // last forbidden combination leaves only the last factor's second value, which the results have.
 fn check_longest_lists(api: web.Client, edit rng: Rng, count: Size) {
@@ -190,11 +142,8 @@ fn check_long_combinations(api: web.Client) {
 }
 
 fn main() {
-  url = settings.url("URL") else panic("URL isn't set")
-  var api = web.Client { site: web.site(url), timeout: 30s }  // Half of what a plan may take.
-  var server = start(), rng = random.new(1)
-  token = api.post_json<Session>("/login", json.encode(admin)).token
-  api.auth = web.bearer_from_secret(copy token, url)
+  var server = harness.start(), rng = random.new(1)
+  api = harness.log_in()
 
   matrix = api.post_json<Saved>("/matrices", largest_matrix(edit rng))
   plan = api.post_json<Plan>("/matrices/{matrix.id}/plans", largest_proposal(edit rng))
@@ -217,7 +166,7 @@ fn main() {
 
   // The plan is really on the disk.
   _ = exec.stop(server, :kill, 0s)
-  server = start()
+  server = harness.start()
   if api.get_json<Plan>("/matrices/{matrix.id}/plans/{plan.id}") != plan {
     panic("the plan is lost")
   }

@@ -1,0 +1,156 @@
+// Runs the largest histories through the built server, on real sockets and files.
+import exec
+import json { Json }
+import random { Rng }
+import web
+import ./harness {
+  Plan, Result, Saved, Selection, Summary, factor_count, longest_list, names, value_count,
+}
+
+const from_history = `{"title":"Next","from_history":true}`
+
+data Status is Json {
+  adopted_changes: Int,
+  summary: Summary,
+  open_failures: List<Text>,
+  qualified: Bool,
+}
+
+fn definition_of(factors: [Text], values: [Text], rules: [json.RawJson]) -> Text {
+  json.object()
+    .put("name", "Full")
+    .put("base_hours", 1)
+    .put("factors", Map.of(factors, factor => (factor, Map.of(values, value => (value, 1)))))
+    .object("change_kinds", json.object().put("heads", rules))
+    .finish()
+}
+
+fn batch_of(results: [Result], after_change: Int) -> Text {
+  json.object().put("results", results).put("after_change", after_change).finish()
+}
+
+fn check_full(api: web.Client, path: Url, body: Str) {
+  reply = api.send(path, web.Request { method: "POST", body: :json(body) })
+  if not (reply is :response(refusal)
+      and refusal.status == 409
+      and refusal.body.contains("history_full")) {
+    panic("a full history took more")
+  }
+}
+
+// Adopts 1,000 changes with the longest lists, of which only the last reaches anything. Half of the
+// results fail before it, and the rest are their retests. The first retest lacks that change.
+// Returns the matrix's id.
+fn check_fullest_history(api: web.Client, edit rng: Rng) -> Text {
+  (factors, values) = (names("f", factor_count), names("", value_count))
+  affects: Selection = Map.of(factors, factor => (factor, longest_list(edit rng, values)))
+  var when = copy affects
+  when["f19"] = List.filled(64, "0")
+  near_miss = json.object().put("when", when).put("narrowed_by", factors).finish()
+  rules = List.filled(50, json.decode<json.RawJson>(near_miss))
+  id = api.post_json<Saved>("/matrices", definition_of(factors, values, rules)).id
+  change = json.object()
+    .put("title", "x".repeat(500))
+    .put("kind", "heads")
+    .put("affects", affects)
+    .finish()
+  for _ in 0..999 { _ = api.post("/matrices/{id}/changes", :json(change)) }
+  revise(api, id, 2, definition_of(factors, values, [json.decode<json.RawJson>("\{}")]))
+  _ = api.post("/matrices/{id}/changes", :json(change))
+  check_full(api, "/matrices/{id}/changes", change)
+
+  failures = List.filled_by(5_000, at => {
+    var configuration = Map.of(factors, factor => (factor, values[1 + rng.below(value_count - 1)]))
+    Result { id: "x{at}", configuration, outcome: "failed" }
+  })
+
+  retests = failures.map(failure => Result { ..failure, id: "re{failure.id}", outcome: "passed" })
+  _ = api.post("/matrices/{id}/results", :json(batch_of(failures, 0)))
+  _ = api.post("/matrices/{id}/results", :json(batch_of(retests[1..], 1_000)))
+  check_full(
+    api,
+    "/matrices/{id}/results",
+    batch_of([retests[0], Result { ..retests[0], id: "more" }], 1_000),
+  )
+  _ = api.post("/matrices/{id}/results", :json(batch_of(retests[..1], 999)))
+
+  status = api.get_json<Status>("/matrices/{id}/status")
+  plan = api.post_json<Plan>("/matrices/{id}/plans", from_history)
+  if status.open_failures != ["x0"]
+      or status.summary != plan.summary
+      or plan.summary.covered_pairs != 190 * 14 * 14 {
+    panic("the fullest history has {status.open_failures.size} open failures and {plan.summary}")
+  }
+
+  id
+}
+
+fn revise(api: web.Client, id: Str, number: Int, definition: Str) {
+  request = web.Request { method: "PUT", body: :json(definition) }
+  _ = api.request("/matrices/{id}/revisions/{number}", request)
+}
+
+fn long_names(prefix: Str, count: Size) -> List<Text> {
+  names(prefix, count).map(name => name.pad_end(64, '.'))
+}
+
+// Fills a history with the longest names, in batches of nearly 8 MiB.
+fn check_longest_names(api: web.Client, edit rng: Rng) {
+  (factors, values) = (long_names("f", factor_count), long_names("v", value_count))
+  id = api.post_json<Saved>("/matrices", definition_of(factors, values, [])).id
+  for ids in long_names("r", 10_000).chunks(2_980) {
+    results = ids.map(result_id => Result {
+      id: result_id,
+      configuration: Map.of(factors, factor => (factor, values[rng.below(value_count)])),
+      outcome: "passed",
+    })
+
+    _ = api.post("/matrices/{id}/results", :json(batch_of(results, 0)))
+  }
+
+  request = web.Request { method: "POST", body: :json(from_history), max_body: 64 << 20 }
+  plan = api.request("/matrices/{id}/plans", request).parse_json<Plan>()
+  if plan.summary.tests != 0 or not api.get_json<Status>("/matrices/{id}/status").qualified {
+    panic("10,000 passes didn't qualify the drive")
+  }
+}
+
+// Each of 667 revisions renames every factor, so that the results have 200,000 values in all.
+fn check_renamed_factors(api: web.Client) {
+  values = long_names("v", value_count)
+  id = api.post_json<Saved>("/matrices", definition_of(["a", "b"], values, [])).id
+  _ = api.post("/matrices/{id}/changes", :json(`{"title":"New heads","kind":"heads"}`))
+  for at, ids in names("r", 10_000).chunks(value_count).list() {
+    factors = long_names("f{at}-", factor_count)
+    revise(api, id, at + 2, definition_of(factors, values, []))
+    results = List.filled_by(ids.size, i => Result {
+      id: ids[i],
+      configuration: Map.of(factors, factor => (factor, values[i])),
+      outcome: "passed",
+    })
+
+    _ = api.post("/matrices/{id}/results", :json(batch_of(results, 0)))
+  }
+
+  if api.get_json<Status>("/matrices/{id}/status").summary.covered_pairs != 10 * 190 {
+    panic("the last revision's ten results don't count")
+  }
+}
+
+fn main() {
+  var server = harness.start(), rng = random.new(1)
+  api = harness.log_in()
+  check_longest_names(api, edit rng)
+  check_renamed_factors(api)
+  fullest = check_fullest_history(api, edit rng)
+
+  // The history is really on the disk.
+  _ = exec.stop(server, :kill, 0s)
+  server = harness.start()
+  status = api.get_json<Status>("/matrices/{fullest}/status")
+  if status.adopted_changes != 1_000 or status.open_failures != ["x0"] {
+    panic("the history is lost")
+  }
+
+  _ = exec.stop(server, :term, 10s)
+}

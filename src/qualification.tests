@@ -1,6 +1,14 @@
 // These tests run the real server, and follow a drive through its failures and fixes.
+import json { Json }
+import random
 import server/scenarios { kill, start }
-import ./mini { batch, fix_proposed, mini, new_label, the_fix, with_mini }
+import ./agreement
+import ./definition { Definition, Name }
+import ./history { History }
+import ./mini { Bench, batch, fix_proposed, mini, new_label, the_fix, with_mini }
+import ./model
+import ./proposal { NamedChange, NamedResult }
+import ./report { Details, Report, Summary }
 
 with scenarios
 
@@ -142,5 +150,64 @@ test "a condition on a factor that has since been renamed counts as met" {
     expect bench.send(results.replace("workload", "job")).status() == 201
     expect bench.verdict("p") == "invalidated by adopted 1" and bench.verdict("q") == "valid"
     expect bench.status() == "3 tests, 12 hours"
+  })
+}
+
+data Batch is Json { results: List<NamedResult>, after_change: Int }
+data Next is Json { title: Text, from_history: Bool, changes: List<NamedChange> }
+data ShownPlan is Json { summary: Summary, details: Details }
+data ShownStatus is Json { summary: Summary, open_failures: List<Name>, qualified: Bool }
+
+fn revise_to(bench: Bench, definition: Definition) {
+  bench.revise(bench.lead.get(bench.path).int_at("revision") + 1, json.encode(definition))
+}
+
+// Sends each change and result under a revision that has its names. Returns the history without
+// the results that no such revision has.
+fn send_history(bench: Bench, latest: Definition, history: History) -> History {
+  var revisions: List<Definition> = [latest], sent = History { ..history, results: [] }
+  for adopted in history.adopted {
+    revise_to(bench, adopted.definition)
+    revisions.push(adopted.definition)
+    NamedChange { kind, affects } = adopted.change
+    change = json.object().put("title", "Any").put("kind", kind).put("affects", affects)
+    expect bench.adopt(change.finish()).status() == 201
+  }
+
+  for earlier in history.results {
+    ran = earlier.configuration
+    revise_to(
+      bench,
+      revisions.first_where(it => model.every_configuration(it).has(ran)) else continue,
+    )
+    result = NamedResult { id: earlier.id, configuration: ran, outcome: earlier.outcome }
+    one = Batch { results: [result], after_change: earlier.after_change }
+    expect bench.send(json.encode(one)).status() == 201
+    if earlier.is_withdrawn { expect bench.withdraw(earlier.id).status() == 201 }
+    sent.results.push(earlier)
+  }
+
+  revise_to(bench, latest)
+  sent
+}
+
+// The proofs start from a History, so this covers saving one and reading it back.
+test "a saved history's plan and status agree with the model" (seed: u64) {
+  with_mini(bench => {
+    var rng = random.new(seed)
+    latest = model.any_definition(edit rng)
+    history = send_history(bench, latest, model.any_history(edit rng, latest))
+
+    kill()
+    start([])
+    next = Next { title: "Any", from_history: true, changes: history.proposed }
+    ShownPlan { summary, details } = json.decode<ShownPlan>(bench.propose(json.encode(next)).body)
+    agreement.expect_agrees(latest, history, Report { summary, details })
+
+    status = json.decode<ShownStatus>(bench.get("status").body)
+    open = history.results.filter(earlier => model.is_open(latest, history, earlier))
+    expect status.open_failures == open.map(earlier => earlier.id)
+    expect status.qualified == model.is_qualified(latest, History { ..history, proposed: [] })
+    expect status.summary == json.decode<ShownPlan>(bench.plan().body).summary
   })
 }

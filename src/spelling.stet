@@ -136,15 +136,28 @@ pub spec fn are_changes(definition: Definition, history: History, changes: [Chan
 }
 
 pub spec fn is_result(definition: Definition, named: PastResult, earlier: Result) -> Bool {
-  earlier.passed == (named.outcome is :passed) and match earlier.configuration {
-    some(configuration) => is_configuration(definition, named.configuration, configuration)
-    none => not terms.is_configuration(definition, named.configuration)
+  earlier.passed == (named.outcome is :passed)
+    and earlier.is_withdrawn == named.is_withdrawn
+    and earlier.after_change == named.after_change
+    and match earlier.configuration {
+      some(configuration) => is_configuration(definition, named.configuration, configuration)
+      none => not terms.is_configuration(definition, named.configuration)
+    }
+}
+
+// Whether a result that's in the matrix has the first adopted change that reaches it.
+pub spec fn is_dated(history: History, named: PastResult, earlier: Result) -> Bool {
+  earlier.configuration is none or match earlier.reached_by {
+    some(number) => terms.is_first_to_outdate(history, number, named)
+    none => not terms.is_outdated(history, named)
   }
 }
 
 pub spec fn are_results(definition: Definition, history: History, results: [Result]) -> Bool {
-  results.size == history.results.size
-    and every at, earlier in results { is_result(definition, history.results[at], earlier) }
+  results.size == history.results.size and every at, earlier in results {
+    is_result(definition, history.results[at], earlier)
+      and is_dated(history, history.results[at], earlier)
+  }
 }
 
 pub spec fn is_verdict(name: Str, verdict: Verdict) -> Bool {

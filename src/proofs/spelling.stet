@@ -95,13 +95,18 @@ pub proof fn judged_alike(
   claim is_verdict(terms.verdict(definition, history, history.results[at]), verdict)
   claim terms.counts(definition, history, history.results[at])
     == evidence.counts(matrix, changes, results, results[at])
+  claim if verdict is :outdated(number) {
+    terms.is_first_to_outdate(history, number, history.results[at])
+  }
+
   claim if verdict is :invalidated(first) {
-    terms.is_first_to_invalidate(
-      definition,
-      history.proposed,
-      first,
-      history.results[at].configuration,
-    )
+    not terms.is_outdated(history, history.results[at])
+      and terms.is_first_to_invalidate(
+        definition,
+        history.proposed,
+        first,
+        history.results[at].configuration,
+      )
   }
 
   ran = history.results[at].configuration

@@ -1,5 +1,6 @@
-// What a report promises its reader. `Report.new` is proved to keep each of these.
-import ./definition { Definition, Settings }
+// What a report and a status promise their readers. `Report.new` and `Status.new` are proved to
+// keep each of these.
+import ./definition { Definition, Name, Settings }
 import ./history { History, PastResult }
 import ./report { Details, JudgedResult, Report, UnresolvedPair }
 import ./terms
@@ -54,6 +55,16 @@ pub spec fn is_judged_rightly(
       (none, none) => shown.verdict != "invalidated"
       (some(_), some(_)) => false
     }
+}
+
+// Whatever the revision is, a result that's withdrawn or that a later adopted change has reached
+// counts for nothing.
+pub spec fn nothing_stale_counts(history: History, details: Details) -> Bool {
+  details.results.size == history.results.size and every at, shown in details.results {
+    if history.results[at].is_withdrawn or terms.is_outdated(history, history.results[at]) {
+      shown.verdict != "valid" and shown.pairs.is_empty()
+    }
+  }
 }
 
 // A pair is credited only to the first result that counts and has it.
@@ -136,4 +147,37 @@ pub spec fn is_open(
     and every at, planned in details.tests {
       at >= count or not terms.includes(planned.configuration, pair)
     }
+}
+
+// The ids are those of the open failures, in the order that they were recorded.
+pub spec fn lists_open_failures(definition: Definition, history: History, ids: [Name]) -> Bool {
+  ids == history.results
+    .filter(earlier => terms.is_open_failure(definition, history, earlier))
+    .map(earlier => earlier.id)
+}
+
+// Each required pair has a valid pass, unless no allowed configuration has it.
+pub spec fn nothing_is_untested(definition: Definition, history: History) -> Bool {
+  every pair: Settings {
+    if terms.requires(definition, pair) {
+      terms.is_covered(definition, history, history.results.size, pair)
+        or terms.is_untestable(definition, pair)
+    }
+  }
+}
+
+// No failure is open, and some result is valid.
+pub spec fn is_in_good_standing(definition: Definition, history: History) -> Bool {
+  (every earlier in history.results { not terms.is_open_failure(definition, history, earlier) })
+    and any earlier in history.results { terms.counts(definition, history, earlier) }
+}
+
+// Each failure's configuration has passed on drives that had a later change, so no failure has been
+// cleared just by trying again.
+pub spec fn every_failure_was_fixed(definition: Definition, history: History) -> Bool {
+  every earlier in history.results {
+    if terms.is_real_failure(definition, earlier) {
+      terms.has_passed_with(history, earlier.after_change + 1, earlier.configuration)
+    }
+  }
 }

@@ -54,6 +54,7 @@ pub fn Report.new(definition: Definition, history: History) -> Report {
     promises.verdicts_are_right(definition, history, result.details)
   }
 
+  claim if succeeds { promises.nothing_stale_counts(history, result.details) }
   claim if succeeds {
     promises.credits_are_earned(definition, history, result.details)
   }

@@ -1,12 +1,36 @@
 // Says whether a drive is qualified, from its matrix's history.
+part proofs/status
+
 import ./core/evidence
 import ./definition { Definition, Name }
 import ./history { History }
+import ./promises
 import ./report { Report, Summary }
+import ./spelling
+import ./terms
 
 pub data Status { summary: Summary, open_failures: List<Name>, qualified: Bool }
 
 pub fn Status.new(definition: Definition, history: History) -> Status {
+  claim if terms.is_sound(definition) { succeeds == terms.fits(definition, history) }
+  claim if succeeds {
+    promises.lists_open_failures(definition, history, result.open_failures)
+  }
+
+  claim if succeeds {
+    Report { summary, details } = Report(definition, history)
+    result.summary == summary
+      and result.qualified
+        == (details.tests.is_empty()
+          and (every gap in details.unresolved { gap.reason is not :search_limit })
+          and promises.is_in_good_standing(definition, history))
+  }
+
+  claim if succeeds and result.qualified {
+    promises.nothing_is_untested(definition, history)
+      and promises.every_failure_was_fixed(definition, history)
+  }
+
   Report { summary, details } = Report(definition, history)
   open_failures = open_failures_in(definition, history)
   qualified = summary.tests == 0
@@ -14,13 +38,25 @@ pub fn Status.new(definition: Definition, history: History) -> Status {
     and open_failures.is_empty()
     and details.results.any(shown => shown.verdict == "valid")
 
+  proof is_all_tested(definition, history, details)
+  proof is_any_valid(definition, history, details)
+  proof is_none_open(definition, history, open_failures)
   Status { summary, open_failures, qualified }
 }
 
 fn open_failures_in(definition: Definition, history: History) -> List<Name> {
+  claim if terms.is_sound(definition) and terms.fits(definition, history) { succeeds }
+  claim if succeeds { promises.lists_open_failures(definition, history, result) }
+
   (matrix, results) = (definition.matrix(), history.results_in(definition))
   var ids = List<Name>()
   for at, earlier in history.results {
+    invariant ids
+      == history.results[..at]
+        .filter(other => terms.is_open_failure(definition, history, other))
+        .map(other => other.id)
+
+    proof spelling.open_alike(definition, history, matrix, results, at)
     if evidence.is_open_failure(matrix, results, results[at]) { ids.push(earlier.id) }
   }
 

@@ -155,6 +155,30 @@ pub spec fn verdict(definition: Definition, history: History, earlier: PastResul
   if has_failed(history, ran) { "contradicted" } else { "valid" }
 }
 
+// Whether the configuration has passed on drives that had this adopted change.
+pub spec fn has_passed_with(history: History, number: Int, ran: Settings) -> Bool {
+  any other in history.results {
+    other.outcome is :passed
+      and other.configuration == ran
+      and not other.is_withdrawn
+      and other.after_change >= number
+  }
+}
+
+// Whether it's a failure that still stands, of a configuration that can be run.
+pub spec fn is_real_failure(definition: Definition, earlier: PastResult) -> Bool {
+  earlier.outcome is :failed
+    and not earlier.is_withdrawn
+    and allows(definition, earlier.configuration)
+}
+
+pub spec fn is_open_failure(definition: Definition, history: History, earlier: PastResult) -> Bool {
+  is_real_failure(definition, earlier) and not any number in 1..history.adopted.size + 1 {
+    is_first_to_outdate(history, number, earlier)
+      and has_passed_with(history, number, earlier.configuration)
+  }
+}
+
 pub spec fn is_first_to_invalidate(
   definition: Definition,
   changes: [NamedChange],

@@ -126,6 +126,29 @@ pub proof fn judged_alike(
   }
 }
 
+pub proof fn open_alike(
+  definition: Definition,
+  history: History,
+  matrix: Matrix,
+  results: [Result],
+  at: Int,
+) {
+  require is_matrix(definition, matrix), are_results(definition, history, results)
+  require 0 <= at < results.size
+  claim terms.is_open_failure(definition, history, history.results[at])
+    == evidence.stays_open(matrix, results, results[at])
+
+  ran = history.results[at].configuration
+  if results[at].configuration is some(configuration) {
+    allowed_alike(definition, matrix, ran, configuration)
+    prove every i, other in results {
+      (other.configuration == some(configuration)) == (history.results[i].configuration == ran)
+    } by {
+      repeats_agree(definition, ran, configuration, history.results[i], other)
+    }
+  }
+}
+
 // No name comes twice in a Map, so a position and a name each give the other.
 pub proof fn names_differ<V>(named: Map<Name, V>) {
   claim every at in 0..named.size { named.position(named.key_at(at)) == some(at) }

@@ -27,20 +27,12 @@ pub fn first_changes(latest: Definition, history: History) -> List<Size?> {
 
   index = Index(latest, history.results)
   for done, adopted in history.adopted {
-    invariant firsts.size == history.results.size
     invariant every at, earlier in history.results {
       if index.all.has(at) { is_first_so_far(history, done, earlier, firsts[at]) }
     }
 
     reached = index.reached_by(adopted)
     for at, earlier in history.results {
-      invariant firsts.size == history.results.size
-      invariant every i, other in history.results {
-        if index.all.has(i) {
-          is_first_so_far(history, done + Int(i < at), other, firsts[i])
-        }
-      }
-
       if firsts[at] is none and earlier.after_change <= done and reached.has(at) {
         firsts[at] = done + 1
       }

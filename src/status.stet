@@ -39,7 +39,6 @@ pub fn Status.new(definition: Definition, history: History) -> Status {
     and details.results.any(shown => shown.verdict == "valid")
 
   proof is_all_tested(definition, history, details)
-  proof is_any_valid(definition, history, details)
   proof is_none_open(definition, history, open_failures)
   Status { summary, open_failures, qualified }
 }

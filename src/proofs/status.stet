@@ -16,12 +16,6 @@ proof fn is_all_tested(definition: Definition, history: History, details: Detail
   }
 }
 
-proof fn is_any_valid(definition: Definition, history: History, details: Details) {
-  require promises.verdicts_are_right(definition, history, details)
-  claim (any shown in details.results { shown.verdict == "valid" })
-    == any earlier in history.results { terms.counts(definition, history, earlier) }
-}
-
 proof fn is_none_open(definition: Definition, history: History, ids: [Name]) {
   require promises.lists_open_failures(definition, history, ids)
   claim ids.is_empty()

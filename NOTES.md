@@ -41,7 +41,8 @@
   from history gets 409 `history_changed` if anything is adopted, recorded or withdrawn meanwhile.
 - A batch of results is saved whole or not at all. A 400 comes before 409 `duplicate_result`, and
   that before 409 `history_full`.
-- A matrix holds 10,000 results, counting withdrawn ones, and 1,000 adopted changes.
+- A matrix holds 10,000 results, counting withdrawn ones, and 1,000 adopted changes. A request
+  to adopt may have 1 MiB, and one to record 8 MiB.
 - A second withdrawal of a result gets 409 `already_withdrawn`. A withdrawal can't be undone.
 - A plan covers pairs, so it needn't include the configuration of an open failure.
 - Matrices and their revisions have no quota and are never deleted, since they're the record of what
@@ -56,7 +57,8 @@
 - The search starts over from 8 dead ends for a pair, and 100,000 for a plan. It then backs out of
   2,000 for a pair, and 200,000 for a plan. After that it only finds the pairs that meet none.
 - A plan gets 503 if it takes over 60 seconds, and 413 if it's over about 40 MB, as it can be with
-  thousands of tests and the longest names. Neither is saved.
+  thousands of tests, or a full history, and the longest names. Neither is saved. The status has the
+  same 60 seconds.
 - For a day, a retry under an idempotency key gets the plan that was saved, even if that has since
   been deleted or its matrix revised. It gets 409 `already_done` instead if the plan is over 1 MiB,
   or over 2,000 bytes when the server's memory was half full.

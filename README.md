@@ -3,7 +3,8 @@
 An HTTP service that decides what must be retested after a storage drive changes. Quality leads
 store a matrix of values, forbidden combinations and invalidation rules. An engineer submits a
 change and earlier results, and gets a compact set of tests, with bench hours and the pairs of
-values that justify each.
+values that justify each. Each matrix also keeps its results and adopted changes, and says whether
+the drive is qualified.
 
 ## Run it
 
@@ -70,10 +71,47 @@ Send each result with an `outcome` of `passed` or `failed`. The plan's `summary`
 `bench_hours` and its counts of tests and pairs, and its `details` list each required pair once:
 - `tests`: each `configuration` to run, its `hours`, and the `pairs` that it's the first to cover.
 - `results`: each earlier result's `pairs` and `verdict`. Only a `valid` one counts. The others are
-  `failed`, `not_in_matrix`, `forbidden`, `invalidated` (`invalidated_by` is a position in
-  `changes`), and `contradicted` by a failure of the same configuration.
+  `withdrawn`, `failed`, `not_in_matrix`, `forbidden`, `invalidated` (`invalidated_by` is a position
+  in `changes`), and `contradicted` by a failure of the same configuration.
 - `unresolved`: each remaining `pair` and its `reason`. It's itself `forbidden`, or `impossible` to
   complete without a forbidden combination, or the search gave up at its `search_limit`.
+
+## A history
+To sign a fix off, a lead adopts it, and anyone records its retests:
+
+```sh
+api /matrices/$matrix/changes '{"title": "Fix the write cache", "kind": "write_path", "affects": {"firmware": ["2.0"]}}'
+
+api /matrices/$matrix/results '{"after_change": 1, "results": [
+  {"id": "run-3", "outcome": "passed", "configuration":
+    {"capacity": "16TB", "firmware": "2.0", "adapter": "sas", "temperature": "60C", "workload": "write"}}
+]}'
+
+api /matrices/$matrix/plans '{"title": "What is left", "from_history": true}'
+curl -s 127.0.0.1:8080/matrices/$matrix/status -H "Authorization: Bearer $token"
+```
+
+- **An adopted change** gets a `number`, from 1, and keeps the rules that its kind had then. It
+  *reaches* the configurations that they invalidate. A condition on a factor that a configuration
+  lacks counts as met.
+- **A result's** `after_change` is the number of the last adopted change that the tested drives had,
+  or 0. Its configuration has to be one of the latest revision's, and its id new to this matrix.
+- **A pass** is `invalidated` by a change that's numbered above its `after_change` and reaches it.
+  `invalidated_by_adopted` gives the lowest such number.
+- **A failure** is *addressed* by the lowest such change. Until then it contradicts every pass of its
+  configuration, and afterward none. It's *open* until it's addressed, and its configuration has a
+  pass whose `after_change` is at least that change's number. Later changes don't reopen it. It isn't
+  open while the latest revision forbids its configuration or doesn't have it.
+- **A withdrawn result** has no effect on anything, but stays listed, and its id stays taken.
+- **A plan** with `"from_history": true` uses the recorded results, and takes none of its own. Its
+  `changes` are optional, and come after the adopted ones. Planning adopts nothing. The plan shows
+  `adopted_changes`, their count then. Other proposals ignore the history.
+- **The status** has `revision`, `adopted_changes`, the `summary` of such a plan with no `changes`,
+  and the ids of the `open_failures`. It's `qualified` when no test is needed, no pair has
+  `search_limit`, no failure is open, and some result is valid.
+
+A matrix holds 10,000 results and 1,000 changes. That many results with 20 factors take 30 to 80 MB
+of memory. With every list at its longest, the status takes under 3 seconds.
 
 ## Routes
 The roles are `engineer`, `lead` and `admin`, and each may do all that the ones before it may.
@@ -88,11 +126,16 @@ The roles are `engineer`, `lead` and `admin`, and each may do all that the ones 
 | `POST /matrices/:id/plans` | engineer | Makes and saves a plan, for the latest revision |
 | `GET /matrices/:id/plans`, `/matrices/:id/plans/:plan_id` | engineer | Lists plans, newest first, or shows one |
 | `DELETE /matrices/:id/plans/:plan_id` | its author, or a lead | Deletes a plan |
+| `POST /matrices/:id/changes` | lead | Adopts a change: `title`, `kind` and `affects` |
+| `POST /matrices/:id/results` | engineer | Records 1 to 10,000 `results` with their `after_change`, all or none, and returns the count `recorded` |
+| `POST /matrices/:id/withdrawals` | lead | Withdraws a `result`, by its id, for a `reason` of 1 to 500 bytes |
+| `GET /matrices/:id/changes`, `/matrices/:id/results`, `/matrices/:id/withdrawals` | engineer | Lists them, oldest first, each with its `author` and `saved_at` |
+| `GET /matrices/:id/status` | engineer | Says whether the drive is qualified, and saves nothing |
 | `GET /members`, `POST /members` | admin | The second takes `name`, `password` and `role` |
 | `PUT /members/:id/role`, `DELETE /members/:id` | admin | The first takes `role` |
 | `GET /healthz` | anyone | Says that the server is up |
 
-Lists of matrices and plans take `?limit=` and `?from=`, which is the last page's `next`. Send an
+The lists under /matrices take `?limit=` and `?from=`, which is the last page's `next`. Send an
 `idempotency-key` header to retry a write safely.
 
 ## Admins
@@ -112,8 +155,11 @@ are stated in src/promises.stet, in the words of src/terms.stet:
 - Each required pair is listed exactly once, under a result, under a test or as unresolved. No other
   pair is listed.
 - Every planned test has a value for each factor, and no forbidden combination.
-- Each result is shown as it was sent, with the first verdict above that fits it. `invalidated_by`
-  is the first change that invalidates it.
+- Each result is shown as it was sent, with the first verdict above that fits it.
+  `invalidated_by_adopted` is the first later adopted change that reaches it. Only where there's none
+  is there an `invalidated_by`, which is the first proposed change that invalidates it.
+- Whatever the latest revision is, a result that's withdrawn, or that a later adopted change reaches,
+  isn't valid and covers nothing.
 - Only a `valid` result carries pairs. A pair goes to the first valid result that has it.
 - Every test has at least one justifying pair. Each is in that test, and isn't in a valid result or
   an earlier test.
@@ -127,30 +173,43 @@ are stated in src/promises.stet, in the words of src/terms.stet:
   summary's counts are those of the details, and its three kinds of pair add up to `required_pairs`.
 
 Once its JSON has been read, a matrix fails validation exactly when it uses a name that it doesn't
-have, or has over 300 values. A proposal for a valid matrix is refused a report exactly when a
+have, or has over 300 values. `Report.new` refuses a valid matrix a report exactly when a proposed
 change uses an unknown name, or two results share an id.
 
+**Proved** of every status that `Status.new` returns:
+- `open_failures` has just the open failures, in the history's order, and `summary` is the report's.
+- It's `qualified` exactly when that report has no test and no `search_limit`, no failure is open,
+  and some result is valid.
+- If it's qualified, each required pair that can be tested has a valid pass. Each failure that isn't
+  withdrawn, and whose configuration can be run, has a pass of it with a higher `after_change`.
+
 **Proved** of every route, trusting the store's library and the role that it reports: only a lead or
-an admin adds a revision, its number skips none, and none is edited or removed. A saved plan is never
-edited, has whoever saved it as its author, names its matrix's latest revision when it's saved, and
-is deleted only by its author, a lead or an admin. The two routes that save a matrix save only a
-valid one.
+an admin adds a revision, its number skips none, and none is edited or removed. A saved plan is
+never edited, has whoever saved it as its author, names its matrix's latest revision when it's
+saved, and is deleted only by its author, a lead or an admin. The two routes that save a matrix save
+only a valid one. No adopted change, result or withdrawal is edited or removed, and only a lead or
+an admin adopts or withdraws. A change takes the next number and names the latest revision for its
+rules. A result's `after_change` has been adopted, and a plan's `adopted_changes` is the count when
+it's saved.
 
 **Proved** of the routes for accounts: a member is added, removed or given a role only after the same
 write has found that its caller is an admin, and the member who is removed or given a role is never
 the caller. That an admin is always left follows if the library makes writes one at a time, and edits
 only the member that it's given. That part is only tested, as is `ADMIN_NAME`.
 
-**Where the proofs stop.** Those of a report start from a matrix and a proposal that have been read
-from JSON, and end before it's written as JSON. They say nothing about a request that panics, or runs
-out of time or memory. Where there's a dead end, they don't say how hard the search tries, so a pair
-that could be tested may get `search_limit`.
+**Where the proofs stop.** Those of a report or a status start from a matrix, and a proposal or a
+history, that have been read from JSON or the store, and end before it's written as JSON. They say
+nothing about a request that panics, or runs out of time or memory. Where there's a dead end, they
+don't say how hard the search tries, so a pair that could be tested may get `search_limit`.
 
 **Checked on every write:** that a member's plans fit their quota.
 
-**Only tested:** reading and writing JSON; that a route plans from the right revision, and saves and
-sends that report; that the search plans every testable pair of full-size matrices whose rules tie
-factors into families, and gives up in time on hard ones of up to ten factors; that plans are compact
-(a greedy plan isn't always the smallest); sign-in, and that a removal or a new role applies at once;
-and races, crashes and retries. Reports, and the server's own replies, are compared with a model that
-lists every configuration of small random matrices.
+**Only tested:** reading and writing JSON; that a history is saved as it was sent, and read back
+whole and in order, with each change's rules; which changes, batches and withdrawals get 400, 404 or
+409; that a route plans from the right revision and history, refuses a plan if a result is recorded
+or withdrawn meanwhile, and saves and sends that report; that the search plans every testable pair
+of full-size matrices whose rules tie factors into families, and gives up in time on hard ones of up
+to ten factors; that plans are compact (a greedy plan isn't always the smallest); sign-in, and that
+a removal or a new role applies at once; and races, crashes and retries. Reports, statuses and the
+server's own replies are compared with a model that lists every configuration of small random
+matrices.

@@ -1,19 +1,17 @@
 # Notes
 
 ## Open questions
-- **What should a team do with a full history?** Withdrawn results keep their places, so at 10,000
-  no retest can be recorded, and an open failure can then only be withdrawn. We follow the ticket,
-  and the way on is a new matrix.
-- **Should an adopted change follow a renamed value?** Its rules keep the names that they had. So if
-  `write` becomes `writes`, a fix for `write` doesn't reach a late result that's recorded as `writes`.
-  Nothing says that a value was renamed, so we treat it as a new one.
+- **What should a plan say of a pair that needs unavailable equipment?** The ticket doesn't say. It
+  can't be dropped (rule 1) or called impossible (rule 4), so it's unresolved with a new reason,
+  `unavailable`. A client that knows only the other three reasons meets it only if it sends that field.
 
 ## Rules that must always hold
 1. No required pair goes missing. It's covered by a valid earlier result, included in a planned test
    or reported as unresolved.
 2. Nobody is asked to run a forbidden combination.
 3. A failed, invalidated or withdrawn test never counts as coverage.
-4. A pair is never called impossible when some allowed configuration could test it.
+4. A pair is never called impossible when some allowed configuration could test it, even one that's
+   unavailable this week.
 5. Every planned test is justified by pairs that it really has and that nothing before it covered,
    and the bench hours add up.
 6. Only a quality lead changes a matrix, and a saved plan never changes afterward.
@@ -25,10 +23,16 @@
 10. A drive is never called qualified while a testable required pair lacks a valid pass, or a failure
     is open.
 11. Nothing in a history is ever edited or lost, and only a lead or an admin adopts or withdraws.
+12. Nobody is asked to run a test on a value that its proposal called unavailable.
+13. A proposal without `unavailable` gets the plan that it got before there was such a field.
 
 ## Other rules
 - One company shares a server, so every member may read every matrix, history and plan.
 - A forbidden pair stays required, and is reported as unresolved.
+- A pair with an unavailable value stays required too, and a valid result still covers it. One that's
+  `forbidden` or `impossible` anyway keeps that reason, since waiting won't help.
+- All of a factor's values may be unavailable. The plan then has no tests.
+- `unavailable` is for its own plan alone, and has no effect on a verdict or on the status.
 - A test's hours are the matrix's base hours plus those of its values. Tests don't share any setup.
 - Names are compared exactly, including case. An unknown one in a matrix or a change gets 400.
 - A proposal's own result with an unknown value, or a missing or extra factor, isn't refused, since

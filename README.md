@@ -113,6 +113,12 @@ curl -s 127.0.0.1:8080/matrices/$matrix/status -H "Authorization: Bearer $token"
 A matrix holds 10,000 results and 1,000 changes. That many results with 20 factors take 30 to 80 MB
 of memory. With every list at its longest, the status takes under 3 seconds.
 
+A history has two limits to plan for:
+- **A full history stays full.** Withdrawn results keep their places, so at 10,000 no retest can be
+  recorded. The way on is a new matrix.
+- **A renamed value is a new value,** so an adopted change doesn't follow it. If `write` becomes
+  `writes`, a fix for `write` doesn't reach a late result that's recorded as `writes`.
+
 ## Routes
 The roles are `engineer`, `lead` and `admin`, and each may do all that the ones before it may.
 

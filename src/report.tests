@@ -1,5 +1,7 @@
+import codec
 import error
 import random
+import sha256 { Sha256 }
 import ./agreement
 import ./atlas { atlas, cache_fix }
 import ./model
@@ -88,4 +90,18 @@ test "the model's random histories reach each verdict, and blame each adopted ch
   expect seen.keys().sorted().join(", ")
     == "contradicted 0, failed 0, forbidden 0, invalidated 0, invalidated 1, invalidated 2, "
       + "invalidated 3, invalidated 4, not_in_matrix 0, valid 0, withdrawn 0"
+}
+
+// The model accepts any sound plan, so it wouldn't notice that another one was chosen. This digest
+// was taken before proposals had `unavailable`.
+test "with everything available, reports are just what they always were" {
+  var rng = random.new(1), hash = Sha256.new()
+  for _ in 0..200 {
+    definition = model.any_definition(edit rng)
+    Report { summary, details } = Report(definition, model.any_history(edit rng, definition))
+    hash.add(json.encode(summary) + json.encode(details))
+  }
+
+  expect codec.hex(hash.digest())
+    == "ab0a8a0bf802bc1f98b47a847ceb4dd1cf79b0ec3b1f9aad670e11934bed9b05"
 }

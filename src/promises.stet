@@ -111,6 +111,7 @@ pub spec fn is_explained(definition: Definition, gap: UnresolvedPair) -> Bool {
     :forbidden => terms.is_untestable(definition, gap.pair)
     :impossible =>
       terms.is_untestable(definition, gap.pair) and terms.is_hemmed_in(definition, gap.pair)
+    :unavailable => false
     :search_limit => terms.is_hemmed_in(definition, gap.pair)
   }
 }

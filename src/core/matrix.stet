@@ -49,6 +49,12 @@ pub fn Matrix.forbids(self, configuration: [Size]) -> Bool {
   @forbidden.any(pattern => pattern.matches(configuration))
 }
 
+// What can be run while these values are unavailable. Each is then forbidden by itself.
+pub fn Matrix.without(self, unavailable: [Condition]) -> Matrix {
+  closed = unavailable.map(condition => Pattern { conditions: [condition] })
+  Matrix { ..self, forbidden: closed + @forbidden }
+}
+
 // Whether it gives every factor one of its values, and has no forbidden combination.
 pub spec fn Matrix.allows(self, configuration: [Size]) -> Bool {
   configuration.size == @value_hours.size

@@ -1,7 +1,7 @@
 // Credits the earlier results that still count, and then greedily adds tests for what's left.
 import ./backlog { Backlog }
 import ./evidence { Change, Result, Verdict }
-import ./matrix { Configuration, Hours, Matrix, Pair, Setting, each_counts_once }
+import ./matrix { Condition, Configuration, Hours, Matrix, Pair, Setting, each_counts_once }
 import ./search { Draft, Obstacle, Patience, Rank }
 
 // What became of an earlier result, and the pairs that it was the first to cover.
@@ -27,10 +27,12 @@ pub spec fn Plan.listed(self) -> [Pair] {
     + @unresolved.map(gap => gap.pair)
 }
 
+// No test meets any of the `unavailable` conditions, though an earlier result may.
 pub fn plan(
   matrix: Matrix,
   changes: [Change],
   results: [Result],
+  unavailable: [Condition] = [],
   patience: Patience = Patience {},
 ) -> Plan {
   // No required pair goes missing.
@@ -111,10 +113,11 @@ pub fn plan(
 
   var backlog = Backlog(required)
   credits = credit_results(matrix, changes, results, edit backlog)
-  (tests, blocked) = add_tests(matrix, required, edit backlog, patience)
+  (tests, blocked) = add_tests(matrix.without(unavailable), required, edit backlog, patience)
 
   // A pair that the search gave up on may have turned up in a later test.
-  unresolved = blocked.filter(gap => backlog.has(gap.pair))
+  gaps = blocked.filter(gap => backlog.has(gap.pair))
+  unresolved = if unavailable.is_empty() { gaps } else { explain(matrix, gaps, patience) }
   made = Plan { credits, tests, unresolved }
 
   proof each_counts_once(made.unresolved.map(gap => gap.pair))
@@ -267,6 +270,37 @@ fn add_tests(
   }
 
   (tests, blocked)
+}
+
+// These gaps were found with the unavailable values forbidden, so their obstacles may pass. This
+// searches the whole matrix, to tell the pairs that only have to wait from those that never can be
+// tested. It has its own allowance of dead ends, so that it costs no pair its test.
+fn explain(matrix: Matrix, gaps: [Gap], allowance: Patience) -> List<Gap> {
+  var unseen = Backlog(gaps.map(gap => gap.pair)), explained = List<Gap>(), patience = allowance
+  for gap in gaps {
+    obstacle: Obstacle = if gap.obstacle is :search_limit {
+      :search_limit
+    } else if not unseen.has(gap.pair) {
+      :unavailable
+    } else {
+      match search.find(
+        matrix,
+        gap.pair,
+        edit patience,
+        (draft, setting) => rank(matrix, unseen, draft, setting),
+      ) {
+        :found(configuration) => {
+          _ = unseen.cover(configuration)  // Its other pairs need no search of their own.
+          :unavailable
+        }
+        :blocked(lasting) => lasting
+      }
+    }
+
+    explained.push(Gap { pair: gap.pair, obstacle })
+  }
+
+  explained
 }
 
 // The greedy choice: the most new pairs, then the best prospects, and then the fewest hours.

@@ -1,7 +1,7 @@
 import random { Rng }
 import ./evidence { Rule }
 import ./matrix { Pattern }
-import ./samples { matrix_of, pair_of, pattern_of, positions, same_family }
+import ./samples { matrix_of, outage_of, pair_of, pattern_of, positions, same_family }
 
 fn test_count(sizes: [Size]) -> Int { plan(matrix_of(sizes), [], []).tests.size }
 
@@ -42,7 +42,7 @@ test "a factor with nothing to cover gets its quickest value" {
 
 test "with no patience at all, what needs no backing up is still planned" {
   matrix = matrix_of([2, 2, 2], [pattern_of([(0, 1), (1, 1)])])
-  made = plan(matrix, [], [], Patience { restarts_left: 0, left: 0 })
+  made = plan(matrix, [], [], patience: Patience { restarts_left: 0, left: 0 })
   expect made == plan(matrix, [], [])
   expect made.unresolved == [Gap { pair: pair_of((0, 1), (1, 1)), obstacle: :forbidden }]
 }
@@ -56,7 +56,7 @@ test "a pair that the search gave up on isn't unresolved once a later test has i
     add_tests(matrix, matrix.required_pairs(), edit backlog, Patience { restarts_left: 0, left: 0 })
   expect blocked[0] == Gap { pair: first, obstacle: :search_limit }
 
-  made = plan(matrix, [], [], Patience { restarts_left: 0, left: 0 })
+  made = plan(matrix, [], [], patience: Patience { restarts_left: 0, left: 0 })
   expect made.tests.any(planned => planned.pairs.has(first))
   expect made.unresolved.filter(gap => gap.obstacle is :search_limit).map(gap => gap.pair)
     == [pair_of((0, 0), (1, 1)), pair_of((0, 0), (2, 0))]
@@ -65,7 +65,8 @@ test "a pair that the search gave up on isn't unresolved once a later test has i
 test "the pairs of a plan share one allowance of dead ends" {
   // The first pair uses up the one dead end that's allowed, and a later pair needs another.
   trap = [pattern_of([(2, 0), (3, 0)]), pattern_of([(0, 0), (3, 1)])]
-  made = plan(matrix_of([2, 2, 2, 2], trap), [], [], Patience { restarts_left: 0, left: 1 })
+  made =
+    plan(matrix_of([2, 2, 2, 2], trap), [], [], patience: Patience { restarts_left: 0, left: 1 })
   expect made.tests[0].pairs.has(pair_of((0, 0), (1, 0)))
   expect made.unresolved.has(Gap { pair: pair_of((0, 0), (2, 0)), obstacle: :search_limit })
 }
@@ -82,7 +83,7 @@ test "many impossible pairs don't cost the others their tests" {
   forbidden = positions(3).flat_map(factor => same_family(sizes, 5, factor, 3))
   unresolved = plan(matrix_of(sizes, forbidden), [], []).unresolved
   expect Obstacle.all.map(obstacle => unresolved.count(gap => gap.obstacle == obstacle))
-    == [3 * 60 * 2, 3 * 60 * 40, 0]
+    == [3 * 60 * 2, 3 * 60 * 40, 0, 0]
 }
 
 // Sizes for 5 to 20 factors, which each have at least `least` values, and at most 300 in all.
@@ -119,4 +120,49 @@ test "at full size, only the pairs that mix tied factors' families are unresolve
     unresolved = plan(matrix, [], []).unresolved
     expect unresolved.size == mixed.size and unresolved.all(gap => mixed.has(gap.pair))
   }
+}
+
+test "no test uses an unavailable value, even where the others take longer" {
+  matrix = Matrix { ..matrix_of([2, 2, 3, 2]), groups: [[0, 1]] }
+  made = plan(matrix, [], [], [outage_of(2, [0, 1]), outage_of(3, [0])])
+  expect made.tests.map(planned => planned.configuration)
+    == [[0, 0, 2, 1], [0, 1, 2, 1], [1, 0, 2, 1], [1, 1, 2, 1]]
+  expect made.unresolved.is_empty()
+}
+
+test "a pass on an unavailable value still counts, and that value's other pairs have to wait" {
+  results = [Result { configuration: [0, 1], passed: true }]
+  made = plan(matrix_of([2, 2]), [], results, [outage_of(1, [1])])
+  expect made.credits == [Credit { verdict: :valid, pairs: [pair_of((0, 0), (1, 1))] }]
+  expect made.tests.map(planned => planned.configuration) == [[0, 0], [1, 0]]
+  expect made.unresolved == [Gap { pair: pair_of((0, 1), (1, 1)), obstacle: :unavailable }]
+}
+
+test "a pair that can only be completed with an unavailable value isn't called impossible" {
+  matrix = Matrix { ..matrix_of([2, 1, 2], [pattern_of([(0, 1), (2, 1)])]), groups: [[0, 1]] }
+  expect plan(matrix, [], [], [outage_of(2, [0])]).unresolved
+    == [Gap { pair: pair_of((0, 1), (1, 0)), obstacle: :unavailable }]
+}
+
+test "a pair that's forbidden or impossible anyway keeps that reason" {
+  pincers = [pattern_of([(0, 0), (2, 0)]), pattern_of([(1, 0), (2, 1)])]
+  matrix = matrix_of([2, 2, 2], pincers)
+  unresolved = plan(matrix, [], [], [each(outage_of(0, [0]), outage_of(2, [0, 1]))]).unresolved
+  expect unresolved.filter(gap => gap.obstacle is not :unavailable)
+    == plan(matrix, [], []).unresolved
+}
+
+test "if all of a factor's values are unavailable, every pair has to wait" {
+  made = plan(matrix_of([2, 2, 2]), [], [], [outage_of(2, [0, 1])])
+  expect made.tests.is_empty()
+  expect made.unresolved.map(gap => gap.obstacle) == List.filled(12, Obstacle.unavailable)
+}
+
+test "a search that gives up doesn't blame the outage" {
+  // The first pair can be tested, but only by backing out of the third factor's quicker value.
+  trap = [pattern_of([(2, 0), (3, 0)]), pattern_of([(0, 0), (3, 1)])]
+  matrix = Matrix { ..matrix_of([1, 1, 2, 2, 2], trap), groups: [[0, 1]] }
+  unavailable = [outage_of(each(1, 4), [0])]
+  expect plan(matrix, [], [], unavailable, Patience { restarts_left: 0, left: 0 }).unresolved
+    == [Gap { pair: pair_of((0, 0), (1, 0)), obstacle: :search_limit }]
 }

@@ -27,6 +27,10 @@ pub fn pattern_of(settings: [(Size, Size)]) -> Pattern {
   }
 }
 
+pub fn outage_of(factor: Size, values: [Size]) -> Condition {
+  Condition { factor, values: BitSet.of(values) }
+}
+
 // Forbids two factors to mix families, as a SAS drive can't go with a SATA adapter. A value's
 // family is its position, modulo the number of families.
 pub fn same_family(sizes: [Size], one: Size, other: Size, families: Size) -> List<Pattern> {

@@ -13,6 +13,7 @@ pub type Rank = (Int, Int, Int)
 pub type Obstacle =
   | forbidden     // The pair is itself a forbidden combination.
   | impossible    // Every way to complete it has one.
+  | unavailable   // It could be tested, but not without a value that's unavailable for this plan.
   | search_limit  // The search gave up, so there may be a way.
 
 pub type Outcome = found(Configuration) | blocked(Obstacle)

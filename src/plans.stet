@@ -47,7 +47,8 @@ type Attempt = made(summary: Summary, details_json: Text) | refused(error.Error)
 // Planning can take seconds, so it's done before the change, which other writers would wait for.
 fn create(caller: SignedIn<Text>, request: Request, id: Str, take proposal: Proposal) -> Response {
   proposal.validate()
-  (title, from_history) = (copy proposal.title, proposal.from_history)
+  (title, from_history, unavailable) =
+    (copy proposal.title, proposal.from_history, copy proposal.unavailable)
   (revision, definition, recorded, history_size) = database.read(request, state => {
     number = state.latest_revision(id)
     recorded = if from_history { some(state.history(id)) } else { none }
@@ -60,7 +61,10 @@ fn create(caller: SignedIn<Text>, request: Request, id: Str, take proposal: Prop
   }
 
   attempt = request.compute(() => {
-    report = Report(definition, history) catch refusal { return Attempt.refused(refusal) }
+    report = Report(definition, history, unavailable) catch refusal {
+      return Attempt.refused(refusal)
+    }
+
     Attempt.made(report.summary, json.encode(report.details))
   })
 

@@ -16,7 +16,8 @@ pub data Proposal {
   title: Title,
   changes: NamedChanges = [],
   results: NamedResults = [],
-  from_history: Bool = false,  // Whether to use the matrix's recorded results.
+  from_history: Bool = false,      // Whether to use the matrix's recorded results.
+  unavailable: Selection = Map(),  // No planned test may use any one of these values.
 }
 
 pub Proposal is Json

@@ -6,7 +6,7 @@ import ./core/evidence { Verdict }
 import ./core/matrix { Hours }
 import ./core/planner { Credit, Plan }
 import ./core/search { Obstacle }
-import ./definition { Definition, Settings }
+import ./definition { Definition, Selection, Settings }
 import ./history { History, PastResult }
 import ./promises
 import ./proposal { NamedChange }
@@ -36,6 +36,7 @@ pub data JudgedResult {
 pub data Details {
   tests: List<PlannedTest>,
   unresolved: List<UnresolvedPair>,
+  unavailable: Selection?,  // This is none if everything was available.
   changes: List<NamedChange>,
   results: List<JudgedResult>,
 }
@@ -45,8 +46,13 @@ pub Details is Json
 
 pub data Report { summary: Summary, details: Details }
 
-// Fails with 400 if a proposed change doesn't fit the matrix, or two results share an id.
-pub fn Report.new(definition: Definition, history: History) -> Report {
+// Fails with 400 if a proposed change or `unavailable` doesn't fit the matrix, or two results share
+// an id.
+pub fn Report.new(
+  definition: Definition,
+  history: History,
+  unavailable: Selection = Map(),
+) -> Report {
   claim if terms.is_sound(definition) { succeeds == terms.fits(definition, history) }
   claim if succeeds { promises.each_pair_once(definition, result.details) }
   claim if succeeds { promises.nothing_forbidden(definition, result.details) }
@@ -71,7 +77,8 @@ pub fn Report.new(definition: Definition, history: History) -> Report {
 
   matrix = definition.matrix()
   (changes, results) = (history.changes_in(definition), history.results_in(definition))
-  plan = planner.plan(matrix, changes, results)
+  outage = definition.conditions(unavailable, "unavailable")
+  plan = planner.plan(matrix, changes, results, outage)
   summary = Summary {
     tests: plan.tests.size,
     bench_hours: plan.hours(),
@@ -81,7 +88,7 @@ pub fn Report.new(definition: Definition, history: History) -> Report {
     unresolved_pairs: plan.unresolved.size,
   }
 
-  details = details_of(definition, history, plan)
+  details = details_of(definition, history, unavailable, plan)
   spec work = Work { definition, history, matrix, changes, results, plan, details }
   proof keeps_promises(work)
   proof lists_each_pair_once(work)
@@ -91,7 +98,12 @@ pub fn Report.new(definition: Definition, history: History) -> Report {
   Report { summary, details }
 }
 
-fn details_of(definition: Definition, history: History, plan: Plan) -> Details {
+fn details_of(
+  definition: Definition,
+  history: History,
+  unavailable: Selection,
+  plan: Plan,
+) -> Details {
   claim if is_nameable(definition, plan) { shows(definition, history, plan, result) }
 
   Details {
@@ -104,6 +116,7 @@ fn details_of(definition: Definition, history: History, plan: Plan) -> Details {
       pair: definition.name_pair(gap.pair),
       reason: gap.obstacle,
     }),
+    unavailable: if unavailable.is_empty() { none } else { unavailable },
     changes: history.proposed,
     results: List.filled_by(
       plan.credits.size,

@@ -1,13 +1,19 @@
 // Compares a whole report with the model's answers.
 import ./core/search { Obstacle }
-import ./definition { Definition }
+import ./definition { Definition, Selection }
 import ./history { History }
 import ./model
 import ./report { Details, Report, UnresolvedPair }
 
-pub fn expect_agrees(definition: Definition, history: History, report: Report) {
-  expect_pairs_accounted_for(definition, history, report)
+pub fn expect_agrees(
+  definition: Definition,
+  history: History,
+  report: Report,
+  unavailable: Selection = Map(),
+) {
+  expect_pairs_accounted_for(definition, history, report, unavailable)
   expect_verdicts(definition, history, report.details)
+  expect report.details.unavailable == if unavailable.is_empty() { none } else { some(unavailable) }
 
   tests = report.details.tests
   for planned in tests {
@@ -18,10 +24,16 @@ pub fn expect_agrees(definition: Definition, history: History, report: Report) {
     and report.summary.bench_hours == tests.sum(planned => planned.hours)
 }
 
-fn expect_pairs_accounted_for(definition: Definition, history: History, report: Report) {
+fn expect_pairs_accounted_for(
+  definition: Definition,
+  history: History,
+  report: Report,
+  unavailable: Selection,
+) {
   Report { summary, details } = report
   allowed =
     model.every_configuration(definition).filter(it => not model.is_forbidden(definition, it))
+  runnable = allowed.filter(it => model.is_available(it, unavailable))
   valid = history.results.filter(result => model.counts(definition, history, result))
   expect details.results.filter(it => it.verdict == "valid").map(it => it.id)
     == valid.map(it => it.id)
@@ -30,11 +42,13 @@ fn expect_pairs_accounted_for(definition: Definition, history: History, report: 
   for pair in required {
     if valid.first_where(it => model.has_pair(it.configuration, pair)) is some(first) {
       expect details.results.any(result => result.id == first.id and result.pairs.has(pair))
-    } else if allowed.any(configuration => model.has_pair(configuration, pair)) {
+    } else if runnable.any(configuration => model.has_pair(configuration, pair)) {
       expect details.tests.any(it => it.pairs.has(pair) and model.has_pair(it.configuration, pair))
     } else {
       reason: Obstacle = if model.is_forbidden_alone(definition, pair) {
         :forbidden
+      } else if allowed.any(configuration => model.has_pair(configuration, pair)) {
+        :unavailable
       } else {
         :impossible
       }
@@ -51,7 +65,7 @@ fn expect_pairs_accounted_for(definition: Definition, history: History, report: 
   expect summary.required_pairs == required.size
 
   for planned in details.tests {
-    expect allowed.has(planned.configuration) and not planned.pairs.is_empty()
+    expect runnable.has(planned.configuration) and not planned.pairs.is_empty()
   }
 }
 

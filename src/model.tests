@@ -83,6 +83,10 @@ pub fn any_change(edit rng: Rng, definition: Definition) -> NamedChange {
   }
 }
 
+pub fn any_outage(edit rng: Rng, definition: Definition) -> Selection {
+  any_selection(edit rng, definition, 1, 2)
+}
+
 // Some of its changes and results are from an earlier revision, which has other factors and values.
 // The results share a few configurations, so that passes and failures meet.
 pub fn any_history(edit rng: Rng, latest: Definition, most_results: Int = 16) -> History {
@@ -164,6 +168,10 @@ fn is_selected(configuration: Settings, selection: Selection) -> Bool {
 
 pub fn is_forbidden(definition: Definition, configuration: Settings) -> Bool {
   definition.forbidden.any(combination => is_selected(configuration, combination))
+}
+
+pub fn is_available(configuration: Settings, unavailable: Selection) -> Bool {
+  unavailable.all((factor, values) => not values.has(configuration[factor]))
 }
 
 // Whether the pair is a forbidden combination whatever the other factors' values are.

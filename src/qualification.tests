@@ -3,7 +3,7 @@ import json { Json }
 import random
 import server/scenarios { kill, start }
 import ./agreement
-import ./definition { Definition, Name }
+import ./definition { Definition, Name, Selection }
 import ./history { History }
 import ./mini { Bench, batch, fix_proposed, mini, new_label, the_fix, with_mini }
 import ./model
@@ -154,7 +154,14 @@ test "a condition on a factor that has since been renamed counts as met" {
 }
 
 data Batch is Json { results: List<NamedResult>, after_change: Int }
-data Next is Json { title: Text, from_history: Bool, changes: List<NamedChange> }
+
+data Next is Json {
+  title: Text,
+  from_history: Bool,
+  changes: List<NamedChange>,
+  unavailable: Selection? = none,
+}
+
 data ShownPlan is Json { summary: Summary, details: Details }
 data ShownStatus is Json { summary: Summary, open_failures: List<Name>, qualified: Bool }
 
@@ -203,6 +210,12 @@ test "a saved history's plan and status agree with the model" (seed: u64) {
     next = Next { title: "Any", from_history: true, changes: history.proposed }
     ShownPlan { summary, details } = json.decode<ShownPlan>(bench.propose(json.encode(next)).body)
     agreement.expect_agrees(latest, history, Report { summary, details })
+
+    outage = model.any_outage(edit rng, latest)
+    reply = bench.propose(json.encode(Next { ..next, unavailable: outage }))
+    this_week = json.decode<ShownPlan>(reply.body)
+    report = Report { summary: this_week.summary, details: this_week.details }
+    agreement.expect_agrees(latest, history, report, outage)
 
     status = json.decode<ShownStatus>(bench.get("status").body)
     open = history.results.filter(earlier => model.is_open(latest, history, earlier))

@@ -92,6 +92,34 @@ test "the model's random histories reach each verdict, and blame each adopted ch
       + "invalidated 3, invalidated 4, not_in_matrix 0, valid 0, withdrawn 0"
 }
 
+test "a report with an outage agrees with the model" (seed: u64) {
+  var rng = random.new(seed)
+  definition = model.any_definition(edit rng)
+  (history, outage) =
+    (model.any_history(edit rng, definition), model.any_outage(edit rng, definition))
+  report = Report(definition, history, outage)
+  agreement.expect_agrees(definition, history, report, outage)
+  expect report.details.results == Report(definition, history).details.results
+}
+
+test "the model's random outages reach each certain reason, for pairs with and without their values" {
+  var rng = random.new(1), seen = Set<Text>()
+  for _ in 0..200 {
+    definition = model.any_definition(edit rng)
+    outage = model.any_outage(edit rng, definition)
+    details = Report(definition, History { results: [] }, outage).details
+    if details.tests.is_empty() { continue }
+    for gap in details.unresolved {
+      is_named = gap.pair.any((factor, value) => outage.get(factor) is some(out) and out.has(value))
+      seen.add("{gap.reason.name} {is_named}")
+    }
+  }
+
+  expect seen.keys().sorted().join(", ")
+    == "forbidden false, forbidden true, impossible false, impossible true, "
+      + "unavailable false, unavailable true"
+}
+
 // The model accepts any sound plan, so it wouldn't notice that another one was chosen. This digest
 // was taken before proposals had `unavailable`.
 test "with everything available, reports are just what they always were" {

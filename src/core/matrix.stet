@@ -86,7 +86,7 @@ pub spec fn Matrix.requires(self, pair: Pair) -> Bool {
     }
 }
 
-fn Matrix.settings(self) -> List<Setting> {
+pub fn Matrix.settings(self) -> List<Setting> {
   claim every setting: Setting { result.has(setting) == @has(setting) }
   claim result.all_distinct(setting => setting)
 

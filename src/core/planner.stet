@@ -113,11 +113,14 @@ pub fn plan(
 
   var backlog = Backlog(required)
   credits = credit_results(matrix, changes, results, edit backlog)
-  (tests, blocked) = add_tests(matrix.without(unavailable), required, edit backlog, patience)
+  (tests, blocked) = if unavailable.is_empty() {
+    add_tests(matrix, required, edit backlog, patience)
+  } else {
+    add_tests_without(unavailable, matrix, required, edit backlog, patience)
+  }
 
   // A pair that the search gave up on may have turned up in a later test.
-  gaps = blocked.filter(gap => backlog.has(gap.pair))
-  unresolved = if unavailable.is_empty() { gaps } else { explain(matrix, gaps, patience) }
+  unresolved = blocked.filter(gap => backlog.has(gap.pair))
   made = Plan { credits, tests, unresolved }
 
   proof each_counts_once(made.unresolved.map(gap => gap.pair))
@@ -270,6 +273,19 @@ fn add_tests(
   }
 
   (tests, blocked)
+}
+
+// The same, with only the values that can be run while these are unavailable.
+fn add_tests_without(
+  unavailable: [Condition],
+  matrix: Matrix,
+  required: [Pair],
+  edit backlog: Backlog,
+  patience: Patience,
+) -> (List<Test>, List<Gap>) {
+  runnable = search.without_stranded_values(matrix.without(unavailable))
+  (tests, blocked) = add_tests(runnable, required, edit backlog, patience)
+  (tests, explain(matrix, blocked, patience))
 }
 
 // These gaps were found with the unavailable values forbidden, so their obstacles may pass. This

@@ -97,20 +97,25 @@ fn any_sizes(edit rng: Rng, least: Size) -> List<Size> {
 }
 
 // Rules tie some factors together, directly or through others, so that they all need one family.
+// Returns the matrix, those factors and the number of families.
+fn any_tied_matrix(edit rng: Rng) -> (Matrix, List<Size>, Size) {
+  families = 2 + rng.below(3)
+  sizes = any_sizes(edit rng, families)
+  var tied = positions(sizes.size), forbidden = List<Pattern>()
+  rng.shuffle(edit tied)
+  tied.truncate(3 + rng.below(6))
+  for at in 1..tied.size {
+    forbidden.append(same_family(sizes, tied[at], tied[rng.below(at)], families))
+  }
+
+  (matrix_of(sizes, forbidden), tied, families)
+}
+
 test "at full size, only the pairs that mix tied factors' families are unresolved" {
   set_time_limit(120s)
   var rng = random.new(1)
   for _ in 0..40 {
-    families = 2 + rng.below(3)
-    sizes = any_sizes(edit rng, families)
-    var tied = positions(sizes.size), forbidden = List<Pattern>()
-    rng.shuffle(edit tied)
-    tied.truncate(3 + rng.below(6))
-    for at in 1..tied.size {
-      forbidden.append(same_family(sizes, tied[at], tied[rng.below(at)], families))
-    }
-
-    matrix = matrix_of(sizes, forbidden)
+    (matrix, tied, families) = any_tied_matrix(edit rng)
     mixed = Set.of(matrix.required_pairs().filter(pair => {
       tied.has(pair.first.factor)
         and tied.has(pair.second.factor)
@@ -160,9 +165,29 @@ test "if all of a factor's values are unavailable, every pair has to wait" {
 
 test "a search that gives up doesn't blame the outage" {
   // The first pair can be tested, but only by backing out of the third factor's quicker value.
-  trap = [pattern_of([(2, 0), (3, 0)]), pattern_of([(0, 0), (3, 1)])]
+  trap = [pattern_of([(2, 0), (3, 0)]), pattern_of([(0, 0), (1, 0), (3, 1)])]
   matrix = Matrix { ..matrix_of([1, 1, 2, 2, 2], trap), groups: [[0, 1]] }
   unavailable = [outage_of(each(1, 4), [0])]
   expect plan(matrix, [], [], unavailable, Patience { restarts_left: 0, left: 0 }).unresolved
     == [Gap { pair: pair_of((0, 0), (1, 0)), obstacle: :search_limit }]
+}
+
+// One tied factor loses its first family, which leaves no use for the others' values of it.
+test "at full size, only the pairs of a family that's out have to wait" {
+  set_time_limit(120s)
+  var rng = random.new(1)
+  for _ in 0..40 {
+    (matrix, tied, families) = any_tied_matrix(edit rng)
+    factor = tied[rng.below(tied.size)]
+    out = positions(matrix.value_count(factor)).filter(value => value % families == 0)
+    made = plan(matrix, [], [], [outage_of(factor, out)])
+    obstacles = Map.of(made.unresolved, gap => (gap.pair, gap.obstacle))
+    for pair in matrix.required_pairs() {
+      needed =
+        [pair.first, pair.second].filter(it => tied.has(it.factor)).map(it => it.value % families)
+      is_mixed = needed is [one, other] and one != other
+      expect obstacles.has(pair) == (is_mixed or needed.has(0))
+      expect (obstacles.get(pair) == some(:unavailable)) == (not is_mixed and needed.has(0))
+    }
+  }
 }

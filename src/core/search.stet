@@ -1,7 +1,7 @@
 // Finds an allowed configuration that has a given pair. It takes the best value for one factor at
 // a time, and goes back only when forbidden combinations leave a factor with no value.
 import bitset { BitSet }
-import ./matrix { Condition, Configuration, Matrix, Pair, Setting }
+import ./matrix { Condition, Configuration, Matrix, Pair, Pattern, Setting }
 
 // The values that have been chosen so far, with none for each factor that's still free.
 pub type Draft = List<Size?>
@@ -119,6 +119,35 @@ pub spec fn is_restricted(matrix: Matrix, setting: Setting) -> Bool {
 // So the search never gives up if each factor has a value that no forbidden combination names.
 pub proof fn a_free_value_is_a_way_out(matrix: Matrix, pair: Pair) {
   claim if has_dead_end(matrix, pair) { is_hemmed_in(matrix, pair) }
+}
+
+// Forbids each value that by itself leaves some other factor with none, until there's no such
+// value. That allows the same configurations, but the search no longer has to find this out for
+// each of the value's pairs, which can take all of its patience.
+pub fn without_stranded_values(take matrix: Matrix) -> Matrix {
+  var is_settled = false
+  while not is_settled {
+    is_settled = true
+    for setting in matrix.settings() {
+      if not is_stranded(matrix, setting) { continue }
+      condition = Condition { factor: setting.factor, values: BitSet.of([setting.value]) }
+      matrix.forbidden.push(Pattern { conditions: [condition] })
+      is_settled = false
+    }
+  }
+
+  matrix
+}
+
+fn is_stranded(matrix: Matrix, setting: Setting) -> Bool {
+  var draft: Draft = List.filled(matrix.factor_count(), none)
+  draft[setting.factor] = setting.value
+  if is_ruled_out(matrix, draft) { return false }
+  for factor, value in draft {
+    if value is none and open_values(matrix, draft, factor).is_empty() { return true }
+  }
+
+  false
 }
 
 // One search's dead ends: how many more it may back out of, and how many it has met at each factor.

@@ -51,3 +51,12 @@ test "a search that runs out of patience doesn't call the pair impossible" {
 
   expect find_first(matrix_of([2, 2, 2]), patience) == :found([0, 0, 0])
 }
+
+test "a value that needs a forbidden one is stranded, and so is a value that needs that one" {
+  chain = [pattern_of([(0, 0), (1, 1)]), pattern_of([(1, 0), (2, 1)])]
+  expect without_stranded_values(matrix_of([2, 2, 2], chain)).forbidden == chain
+
+  forbidden = chain[..] + [pattern_of([(2, 0)])]
+  expect without_stranded_values(matrix_of([2, 2, 2], forbidden)).forbidden
+    == forbidden + [pattern_of([(1, 0)]), pattern_of([(0, 0)])]
+}

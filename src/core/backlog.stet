@@ -44,6 +44,12 @@ pub fn Backlog.cover(edit self, configuration: [Size]) -> List<Pair> {
   covered
 }
 
+// No test will have these values. Their pairs stay, but are no longer part of any setting's gain.
+pub fn Backlog.write_off(edit self, closed: Set<Setting>) {
+  lost = @pairs.keys().filter(pair => closed.has(pair.first) or closed.has(pair.second))
+  tally(edit @partners, lost, -1)
+}
+
 // What a setting would do for a draft: the pairs that it covers with the values that are chosen,
 // and those that it may yet cover with the factors that are free.
 pub data Gain { now: Int = 0, later: Int = 0 }

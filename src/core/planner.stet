@@ -284,6 +284,7 @@ fn add_tests_without(
   patience: Patience,
 ) -> (List<Test>, List<Gap>) {
   runnable = search.without_stranded_values(matrix.without(unavailable))
+  backlog.write_off(search.closed_values(runnable))
   (tests, blocked) = add_tests(runnable, required, edit backlog, patience)
   (tests, explain(matrix, blocked, patience))
 }

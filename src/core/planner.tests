@@ -143,6 +143,15 @@ test "a pass on an unavailable value still counts, and that value's other pairs 
   expect made.unresolved == [Gap { pair: pair_of((0, 1), (1, 1)), obstacle: :unavailable }]
 }
 
+test "a slower value isn't chosen for the sake of a pair that has to wait" {
+  matrix = Matrix { ..matrix_of([2, 2, 2, 2]), groups: [[0, 1], [2, 3]] }
+  passes: List<Configuration> = [[0, 0, 0, 0], [0, 1, 1, 0], [1, 0, 0, 1]]
+  results = passes.map(configuration => Result { configuration, passed: true })
+  made = plan(matrix, [], results, [outage_of(3, [1])])
+  expect made.tests.map(planned => planned.configuration) == [[1, 1, 0, 0]]
+  expect made.unresolved == [Gap { pair: pair_of((2, 1), (3, 1)), obstacle: :unavailable }]
+}
+
 test "a pair that can only be completed with an unavailable value isn't called impossible" {
   matrix = Matrix { ..matrix_of([2, 1, 2], [pattern_of([(0, 1), (2, 1)])]), groups: [[0, 1]] }
   expect plan(matrix, [], [], [outage_of(2, [0])]).unresolved

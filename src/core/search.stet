@@ -139,9 +139,19 @@ pub fn without_stranded_values(take matrix: Matrix) -> Matrix {
   matrix
 }
 
-fn is_stranded(matrix: Matrix, setting: Setting) -> Bool {
+// The values that are forbidden by themselves.
+pub fn closed_values(matrix: Matrix) -> Set<Setting> {
+  Set.of(matrix.settings().filter(setting => is_ruled_out(matrix, draft_of(matrix, setting))))
+}
+
+fn draft_of(matrix: Matrix, setting: Setting) -> Draft {
   var draft: Draft = List.filled(matrix.factor_count(), none)
   draft[setting.factor] = setting.value
+  draft
+}
+
+fn is_stranded(matrix: Matrix, setting: Setting) -> Bool {
+  draft = draft_of(matrix, setting)
   if is_ruled_out(matrix, draft) { return false }
   for factor, value in draft {
     if value is none and open_values(matrix, draft, factor).is_empty() { return true }

@@ -24,7 +24,8 @@ pub data Summary {
 }
 
 pub data Gap { reason: Text }
-pub data Details { unresolved: List<Gap> }
+pub data Test { configuration: Map<Text, Text> }
+pub data Details { tests: List<Test>, unresolved: List<Gap>, unavailable: Selection? }
 pub data Plan is Json { id: Text, summary: Summary, details: Details }
 
 const admin = Login { name: "ada", password: "a long password" }

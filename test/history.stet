@@ -82,6 +82,15 @@ fn check_fullest_history(api: web.Client, edit rng: Rng) -> Text {
     panic("the fullest history has {status.open_failures.size} open failures and {plan.summary}")
   }
 
+  // No result has the first value, so every pair that's left has to wait for it.
+  unavailable: Selection = Map.of(factors, factor => (factor, List.filled(64, "0")))
+  outage =
+    json.object().put("title", "Now").put("from_history", true).put("unavailable", unavailable)
+  waiting = api.post_json<Plan>("/matrices/{id}/plans", outage.finish()).details.unresolved
+  if waiting.size != plan.summary.planned_pairs or waiting.any(gap => gap.reason != "unavailable") {
+    panic("{waiting.size} pairs of the fullest history have to wait")
+  }
+
   id
 }
 

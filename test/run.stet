@@ -47,6 +47,28 @@ fn largest_proposal(edit rng: Rng) -> Text {
   json.object().put("title", "New heads").put("changes", changes).put("results", results).finish()
 }
 
+// Adds the longest outage to the proposal: a few of each factor's values, and then all of them.
+fn check_outages(api: web.Client, edit rng: Rng, id: Str, proposal: Str, usual: Plan) {
+  for count in [Size(3), value_count] {
+    out = names("v", count)
+    unavailable: Selection =
+      Map.of(names("f", factor_count), factor => (factor, longest_list(edit rng, out)))
+    body: Text = `{"unavailable":` + json.encode(unavailable) + "," + proposal[1..]
+    Plan { summary, details, .. } = api.post_json<Plan>("/matrices/{id}/plans", body)
+    if details.tests.any(planned => planned.configuration.any((_, value) => out.has(value))) {
+      panic("a test uses an unavailable value")
+    }
+
+    waiting = details.unresolved.count(gap => gap.reason == "unavailable")
+    if details.unavailable != some(unavailable)
+        or (summary.tests == 0) != (count == value_count)
+        or summary.covered_pairs != usual.summary.covered_pairs
+        or summary.planned_pairs + waiting != usual.summary.planned_pairs {
+      panic("with {count} values out, {waiting} pairs have to wait, in {summary}")
+    }
+  }
+}
+
 // Ten factors have nine values each, and no two may have the same one. So nothing is allowed, but
 // the search could only show that by trying the values in every order.
 fn puzzle() -> Text {
@@ -146,7 +168,8 @@ fn main() {
   api = harness.log_in()
 
   matrix = api.post_json<Saved>("/matrices", largest_matrix(edit rng))
-  plan = api.post_json<Plan>("/matrices/{matrix.id}/plans", largest_proposal(edit rng))
+  proposal = largest_proposal(edit rng)
+  plan = api.post_json<Plan>("/matrices/{matrix.id}/plans", proposal)
   Summary { tests, required_pairs, covered_pairs, planned_pairs, unresolved_pairs } = plan.summary
   if required_pairs != 42_750 or covered_pairs + planned_pairs + unresolved_pairs != 42_750 {
     panic("the pairs don't add up")
@@ -163,6 +186,7 @@ fn main() {
   check_puzzle(api)
   for count in [5, 10] { check_longest_lists(api, edit rng, count) }
   check_long_combinations(api)
+  check_outages(api, edit rng, matrix.id, proposal, plan)
 
   // The plan is really on the disk.
   _ = exec.stop(server, :kill, 0s)

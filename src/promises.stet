@@ -1,6 +1,6 @@
 // What a report and a status promise their readers. `Report.new` and `Status.new` are proved to
 // keep each of these.
-import ./definition { Definition, Name, Settings }
+import ./definition { Definition, Name, Selection, Settings }
 import ./history { History, PastResult }
 import ./report { Details, JudgedResult, Report, UnresolvedPair }
 import ./terms
@@ -24,6 +24,19 @@ pub spec fn listed(details: Details) -> [Settings] {
 // Each test gives every factor one of its values, and has no forbidden combination.
 pub spec fn nothing_forbidden(definition: Definition, details: Details) -> Bool {
   every planned in details.tests { terms.allows(definition, planned.configuration) }
+}
+
+// No test uses an unavailable value. Those are shown as they were sent, if there are any.
+pub spec fn nothing_unavailable(unavailable: Selection, details: Details) -> Bool {
+  (every planned in details.tests { terms.is_available(planned.configuration, unavailable) })
+    and shows_outage(unavailable, details)
+}
+
+pub spec fn shows_outage(unavailable: Selection, details: Details) -> Bool {
+  match details.unavailable {
+    some(shown) => not unavailable.is_empty() and identical(shown, unavailable)
+    none => unavailable.is_empty()
+  }
 }
 
 // The changes and results are shown as they were sent. Each result has the first verdict that fits
@@ -100,19 +113,28 @@ pub spec fn gaps_are_real(definition: Definition, history: History, details: Det
 }
 
 // A pair is called forbidden exactly if it's a forbidden combination by itself, and impossible only
-// if no allowed configuration has it. The search never gives up on it if each of the other factors
-// has a value that no forbidden combination names.
-pub spec fn reasons_are_right(definition: Definition, details: Details) -> Bool {
-  every gap in details.unresolved { is_explained(definition, gap) }
+// if no allowed configuration has it. It's unavailable only if some do, and each has an unavailable
+// value. The search never gives up on it if each of the other factors has an available value that
+// no forbidden combination names.
+pub spec fn reasons_are_right(
+  definition: Definition,
+  unavailable: Selection,
+  details: Details,
+) -> Bool {
+  every gap in details.unresolved { is_explained(definition, unavailable, gap) }
 }
 
-pub spec fn is_explained(definition: Definition, gap: UnresolvedPair) -> Bool {
+pub spec fn is_explained(
+  definition: Definition,
+  unavailable: Selection,
+  gap: UnresolvedPair,
+) -> Bool {
   (gap.reason is :forbidden) == terms.forbids(definition, gap.pair) and match gap.reason {
     :forbidden => terms.is_untestable(definition, gap.pair)
     :impossible =>
-      terms.is_untestable(definition, gap.pair) and terms.is_hemmed_in(definition, gap.pair)
-    :unavailable => false
-    :search_limit => terms.is_hemmed_in(definition, gap.pair)
+      terms.is_untestable(definition, gap.pair) and terms.is_hemmed_in(definition, Map(), gap.pair)
+    :unavailable => terms.has_to_wait(definition, unavailable, gap.pair)
+    :search_limit => terms.is_hemmed_in(definition, unavailable, gap.pair)
   }
 }
 

@@ -53,9 +53,13 @@ pub fn Report.new(
   history: History,
   unavailable: Selection = Map(),
 ) -> Report {
-  claim if terms.is_sound(definition) { succeeds == terms.fits(definition, history) }
+  claim if terms.is_sound(definition) {
+    succeeds == (terms.fits(definition, history) and terms.has_values(definition, unavailable))
+  }
+
   claim if succeeds { promises.each_pair_once(definition, result.details) }
   claim if succeeds { promises.nothing_forbidden(definition, result.details) }
+  claim if succeeds { promises.nothing_unavailable(unavailable, result.details) }
   claim if succeeds {
     promises.verdicts_are_right(definition, history, result.details)
   }
@@ -70,8 +74,14 @@ pub fn Report.new(
   }
 
   claim if succeeds { promises.gaps_are_real(definition, history, result.details) }
-  claim if succeeds { promises.reasons_are_right(definition, result.details) }
-  claim if succeeds and definition.forbidden.is_empty() { result.details.unresolved.is_empty() }
+  claim if succeeds {
+    promises.reasons_are_right(definition, unavailable, result.details)
+  }
+
+  claim if succeeds and definition.forbidden.is_empty() and unavailable.is_empty() {
+    result.details.unresolved.is_empty()
+  }
+
   claim if succeeds { promises.hours_add_up(definition, result) }
   claim if succeeds { promises.counts_add_up(result) }
 
@@ -89,8 +99,20 @@ pub fn Report.new(
   }
 
   details = details_of(definition, history, unavailable, plan)
-  spec work = Work { definition, history, matrix, changes, results, plan, details }
+  spec work = Work {
+    definition,
+    history,
+    unavailable,
+    matrix,
+    changes,
+    results,
+    outage,
+    plan,
+    details,
+  }
+
   proof keeps_promises(work)
+  proof avoids_the_outage(work)
   proof lists_each_pair_once(work)
   proof explains_each_gap(work)
   proof totals_alike(work)
@@ -105,6 +127,7 @@ fn details_of(
   plan: Plan,
 ) -> Details {
   claim if is_nameable(definition, plan) { shows(definition, history, plan, result) }
+  claim promises.shows_outage(unavailable, result)
 
   Details {
     tests: plan.tests.map(planned => PlannedTest {

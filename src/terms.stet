@@ -46,10 +46,30 @@ pub spec fn is_untestable(definition: Definition, pair: Settings) -> Bool {
   }
 }
 
-// Whether some factor outside the pair has every one of its values in a forbidden combination.
-pub spec fn is_hemmed_in(definition: Definition, pair: Settings) -> Bool {
+pub spec fn lists(selection: Selection, factor: Name, value: Name) -> Bool {
+  selection.get(factor) is some(values) and values.has(value)
+}
+
+pub spec fn is_available(configuration: Settings, unavailable: Selection) -> Bool {
+  every factor, value in configuration { not lists(unavailable, factor, value) }
+}
+
+// Whether the pair can be tested, but not without an unavailable value.
+pub spec fn has_to_wait(definition: Definition, unavailable: Selection, pair: Settings) -> Bool {
+  not is_untestable(definition, pair) and every configuration: Settings {
+    if includes(configuration, pair) and allows(definition, configuration) {
+      not is_available(configuration, unavailable)
+    }
+  }
+}
+
+// Whether some factor outside the pair has every one of its values in a forbidden combination, or
+// unavailable.
+pub spec fn is_hemmed_in(definition: Definition, unavailable: Selection, pair: Settings) -> Bool {
   any factor, values in definition.factors {
-    not pair.has(factor) and every value, _ in values { is_restricted(definition, factor, value) }
+    not pair.has(factor) and every value, _ in values {
+      is_restricted(definition, factor, value) or lists(unavailable, factor, value)
+    }
   }
 }
 

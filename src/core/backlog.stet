@@ -46,6 +46,8 @@ pub fn Backlog.cover(edit self, configuration: [Size]) -> List<Pair> {
 
 // No test will have these values. Their pairs stay, but are no longer part of any setting's gain.
 pub fn Backlog.write_off(edit self, closed: Set<Setting>) {
+  claim every pair: Pair { @has(pair) == (old self).has(pair) }
+
   lost = @pairs.keys().filter(pair => closed.has(pair.first) or closed.has(pair.second))
   tally(edit @partners, lost, -1)
 }

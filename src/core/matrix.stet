@@ -1,5 +1,6 @@
 // What can be tested, and what has to be. Factors and values go by their positions here.
 import bitset { BitSet }
+import ./search
 
 pub type Hours = Decimal(2)
 
@@ -51,6 +52,8 @@ pub fn Matrix.forbids(self, configuration: [Size]) -> Bool {
 
 // What can be run while these values are unavailable. Each is then forbidden by itself.
 pub fn Matrix.without(self, unavailable: [Condition]) -> Matrix {
+  claim search.is_narrowed(self, unavailable, result)
+
   closed = unavailable.map(condition => Pattern { conditions: [condition] })
   Matrix { ..self, forbidden: closed + @forbidden }
 }
@@ -66,6 +69,10 @@ pub spec fn Matrix.allows(self, configuration: [Size]) -> Bool {
 
 pub spec fn escapes(configuration: [Size], pattern: Pattern) -> Bool {
   any condition in pattern.conditions { misses(configuration, condition) }
+}
+
+pub spec fn avoids(configuration: [Size], unavailable: [Condition]) -> Bool {
+  every condition in unavailable { misses(configuration, condition) }
 }
 
 pub spec fn misses(configuration: [Size], condition: Condition) -> Bool {

@@ -1,7 +1,7 @@
 // Credits the earlier results that still count, and then greedily adds tests for what's left.
 import ./backlog { Backlog }
 import ./evidence { Change, Result, Verdict }
-import ./matrix { Condition, Configuration, Hours, Matrix, Pair, Setting, each_counts_once }
+import ./matrix { Condition, Configuration, Hours, Matrix, Pair, Setting, avoids, each_counts_once }
 import ./search { Draft, Obstacle, Patience, Rank }
 
 // What became of an earlier result, and the pairs that it was the first to cover.
@@ -79,25 +79,17 @@ pub fn plan(
     }
   }
 
+  // Nobody is sent to equipment that's unavailable.
+  claim every planned in result.tests { avoids(planned.configuration, unavailable) }
+
   // A test takes the base hours, and those of each of its values.
   claim every planned in result.tests {
     planned.hours.units == matrix.hundredths(planned.configuration)
   }
 
-  // Nobody is told that a pair can't be tested when it can.
-  claim every gap in result.unresolved {
-    gap.obstacle is :search_limit or search.is_untestable(matrix, gap.pair)
-  }
-
-  // It's called forbidden exactly when it's a forbidden combination by itself.
-  claim every gap in result.unresolved {
-    (gap.obstacle is :forbidden) == search.is_forbidden(matrix, gap.pair)
-  }
-
-  // Any other pair is unresolved only if forbidden combinations can lead the search to a dead end.
-  claim every gap in result.unresolved {
-    gap.obstacle is :forbidden or search.has_dead_end(matrix, gap.pair)
-  }
+  // Nobody is told that a pair can't be tested when it can, or that it only has to wait when it
+  // never can.
+  claim every gap in result.unresolved { is_explained(matrix, unavailable, gap) }
 
   // An unresolved pair is one that's required, and that nothing covers.
   claim every gap in result.unresolved {
@@ -206,39 +198,8 @@ fn add_tests(
     planned.hours.units == matrix.hundredths(planned.configuration)
   }
 
-  claim repeats_nothing(result.0)
-  claim every pair: Pair {
-    if backlog.has(pair) { is_in_no_test(result.0, pair) }
-  }
-
-  claim every pair: Pair {
-    (old backlog).has(pair) == (backlog.has(pair) or is_planned(result.0, pair))
-  }
-
-  claim every pair in required {
-    if backlog.has(pair) {
-      any gap in result.1 { gap.pair == pair }
-    }
-  }
-
-  claim every gap in result.1 {
-    gap.obstacle is :search_limit or search.is_untestable(matrix, gap.pair)
-  }
-
-  claim every gap in result.1 {
-    (gap.obstacle is :forbidden) == search.is_forbidden(matrix, gap.pair)
-  }
-
-  claim every gap in result.1 {
-    gap.obstacle is :forbidden or search.has_dead_end(matrix, gap.pair)
-  }
-
-  claim every pair: Pair {
-    result.0.flat_map(planned => planned.pairs).count_of(pair)
-      == Int((old backlog).has(pair)) - Int(backlog.has(pair))
-  }
-
-  claim result.1.all_distinct(gap => gap.pair)
+  claim every gap in result.1 { matrix.requires(gap.pair) and is_explained(matrix, [], gap) }
+  claim works_off(required, old backlog, backlog, result.0, result.1)
 
   var tests = List<Test>(), blocked = List<Gap>(), patience = allowance
   for done, seed in required {
@@ -283,18 +244,46 @@ fn add_tests_without(
   edit backlog: Backlog,
   patience: Patience,
 ) -> (List<Test>, List<Gap>) {
+  proved require not unavailable.is_empty()
+  proved require every pair in required { matrix.requires(pair) }
+  proved require required.all_distinct(pair => pair)
+  claim every planned in result.0 {
+    is_sound(matrix, planned)
+      and avoids(planned.configuration, unavailable)
+      and planned.hours.units == matrix.hundredths(planned.configuration)
+  }
+
+  claim every gap in result.1 { is_explained(matrix, unavailable, gap) }
+  claim works_off(required, old backlog, backlog, result.0, result.1)
+
   runnable = search.without_stranded_values(matrix.without(unavailable))
+  prove search.is_narrowed(matrix, unavailable, runnable)
   backlog.write_off(search.closed_values(runnable))
   (tests, blocked) = add_tests(runnable, required, edit backlog, patience)
-  (tests, explain(matrix, blocked, patience))
+  gaps = explain(matrix, blocked, patience)
+  prove every at, gap in gaps { is_explained(matrix, unavailable, gap) } by {
+    two_looks_explain(matrix, unavailable, runnable, blocked[at], gap)
+  }
+
+  (tests, gaps)
 }
 
 // These gaps were found with the unavailable values forbidden, so their obstacles may pass. This
 // searches the whole matrix, to tell the pairs that only have to wait from those that never can be
 // tested. It has its own allowance of dead ends, so that it costs no pair its test.
 fn explain(matrix: Matrix, gaps: [Gap], allowance: Patience) -> List<Gap> {
+  proved require every gap in gaps { matrix.requires(gap.pair) }
+  claim result.size == gaps.size
+  claim every at, gap in result { is_second_look(matrix, gaps[at], gap) }
+
   var unseen = Backlog(gaps.map(gap => gap.pair)), explained = List<Gap>(), patience = allowance
-  for gap in gaps {
+  for done, gap in gaps {
+    invariant explained.size == done
+    invariant every at, other in explained { is_second_look(matrix, gaps[at], other) }
+    invariant every other in gaps {
+      unseen.has(other.pair) or not search.is_untestable(matrix, other.pair)
+    }
+
     obstacle: Obstacle = if gap.obstacle is :search_limit {
       :search_limit
     } else if not unseen.has(gap.pair) {
@@ -324,6 +313,76 @@ fn explain(matrix: Matrix, gaps: [Gap], allowance: Patience) -> List<Gap> {
 fn rank(matrix: Matrix, backlog: Backlog, draft: Draft, setting: Setting) -> Rank {
   gain = backlog.gain(draft, setting)
   (-gain.now, -gain.later, matrix.value_hours[setting.factor][setting.value].units)
+}
+
+// A pair is called forbidden exactly when it's a forbidden combination by itself. It's impossible
+// only if forbidden combinations lead every search to a dead end, and the search gives up only if
+// it can meet one.
+pub spec fn is_explained(matrix: Matrix, unavailable: [Condition], gap: Gap) -> Bool {
+  (gap.obstacle is :forbidden) == search.is_forbidden(matrix, gap.pair) and match gap.obstacle {
+    :forbidden => search.is_untestable(matrix, gap.pair)
+    :impossible => search.is_untestable(matrix, gap.pair) and search.has_dead_end(matrix, gap.pair)
+    :unavailable => not search.is_untestable(matrix, gap.pair)
+      and search.needs_unavailable(matrix, unavailable, gap.pair)
+    :search_limit => search.has_dead_end(matrix, gap.pair)
+      or (not unavailable.is_empty() and search.is_hemmed_in(matrix, unavailable, gap.pair))
+  }
+}
+
+// Whether the second gap has the first one's pair, and what the whole matrix says of it.
+spec fn is_second_look(matrix: Matrix, first: Gap, second: Gap) -> Bool {
+  second.pair == first.pair
+    and if first.obstacle is :search_limit {
+      second.obstacle is :search_limit
+    } else if second.obstacle is :unavailable {
+      not search.is_untestable(matrix, second.pair)
+    } else {
+      is_explained(matrix, [], second)
+    }
+}
+
+proof fn two_looks_explain(
+  matrix: Matrix,
+  unavailable: [Condition],
+  runnable: Matrix,
+  first: Gap,
+  second: Gap,
+) {
+  require not unavailable.is_empty(), search.is_narrowed(matrix, unavailable, runnable)
+  require matrix.requires(first.pair),
+    is_explained(runnable, [], first),
+    is_second_look(matrix, first, second)
+  claim is_explained(matrix, unavailable, second)
+
+  search.a_free_value_is_a_way_out(runnable, first.pair)
+}
+
+// Whether each pair that left the backlog justifies one test, and each that's still there is in no
+// test, and has one gap.
+spec fn works_off(
+  required: [Pair],
+  before: Backlog,
+  after: Backlog,
+  tests: [Test],
+  gaps: [Gap],
+) -> Bool {
+  repeats_nothing(tests)
+    and (every pair: Pair {
+      if after.has(pair) { is_in_no_test(tests, pair) }
+    })
+    and (every pair: Pair {
+      before.has(pair) == (after.has(pair) or is_planned(tests, pair))
+    })
+    and (every pair in required {
+      if after.has(pair) {
+        any gap in gaps { gap.pair == pair }
+      }
+    })
+    and (every pair: Pair {
+      tests.flat_map(planned => planned.pairs).count_of(pair)
+        == Int(before.has(pair)) - Int(after.has(pair))
+    })
+    and gaps.all_distinct(gap => gap.pair)
 }
 
 pub spec fn is_credited(credits: [Credit], pair: Pair) -> Bool {

@@ -1,7 +1,7 @@
 // Finds an allowed configuration that has a given pair. It takes the best value for one factor at
 // a time, and goes back only when forbidden combinations leave a factor with no value.
 import bitset { BitSet }
-import ./matrix { Condition, Configuration, Matrix, Pair, Pattern, Setting }
+import ./matrix { Condition, Configuration, Matrix, Pair, Pattern, Setting, avoids }
 
 // The values that have been chosen so far, with none for each factor that's still free.
 pub type Draft = List<Size?>
@@ -41,6 +41,7 @@ pub fn find(
 
   claim if result is :blocked(:forbidden | :impossible) { is_untestable(matrix, pair) }
   claim (result is :blocked(:forbidden)) == is_forbidden(matrix, pair)
+  claim result is not :blocked(:unavailable)
 
   claim if result is :blocked(:impossible) { has_dead_end(matrix, pair) }
 
@@ -79,6 +80,15 @@ pub spec fn is_untestable(matrix: Matrix, pair: Pair) -> Bool {
   }
 }
 
+// Whether each allowed configuration that has the pair also has an unavailable value.
+pub spec fn needs_unavailable(matrix: Matrix, unavailable: [Condition], pair: Pair) -> Bool {
+  every configuration: Configuration {
+    if pair.is_in(configuration) and matrix.allows(configuration) {
+      not avoids(configuration, unavailable)
+    }
+  }
+}
+
 // Whether the pair's two values make a forbidden combination by themselves.
 pub spec fn is_forbidden(matrix: Matrix, pair: Pair) -> Bool {
   any pattern in matrix.forbidden {
@@ -99,13 +109,15 @@ pub spec fn has_dead_end(matrix: Matrix, pair: Pair) -> Bool {
   }
 }
 
-// Whether some factor outside the pair has every one of its values in a forbidden combination.
-pub spec fn is_hemmed_in(matrix: Matrix, pair: Pair) -> Bool {
+// Whether some factor outside the pair has every one of its values in a forbidden combination, or
+// unavailable.
+pub spec fn is_hemmed_in(matrix: Matrix, unavailable: [Condition], pair: Pair) -> Bool {
   any factor in 0..matrix.value_hours.size {
     factor != pair.first.factor
       and factor != pair.second.factor
       and every value in 0..matrix.value_hours[factor].size {
         is_restricted(matrix, Setting { factor, value })
+          or any condition in unavailable { meets(Setting { factor, value }, condition) }
       }
   }
 }
@@ -118,25 +130,78 @@ pub spec fn is_restricted(matrix: Matrix, setting: Setting) -> Bool {
 
 // So the search never gives up if each factor has a value that no forbidden combination names.
 pub proof fn a_free_value_is_a_way_out(matrix: Matrix, pair: Pair) {
-  claim if has_dead_end(matrix, pair) { is_hemmed_in(matrix, pair) }
+  claim if has_dead_end(matrix, pair) { is_hemmed_in(matrix, [], pair) }
 }
 
 // Forbids each value that by itself leaves some other factor with none, until there's no such
 // value. That allows the same configurations, but the search no longer has to find this out for
 // each of the value's pairs, which can take all of its patience.
 pub fn without_stranded_values(take matrix: Matrix) -> Matrix {
+  claim is_narrowed(old matrix, [], result)
+
   var is_settled = false
   while not is_settled {
+    invariant is_narrowed(old matrix, [], matrix)
+
     is_settled = true
     for setting in matrix.settings() {
+      invariant is_narrowed(old matrix, [], matrix)
+
       if not is_stranded(matrix, setting) { continue }
       condition = Condition { factor: setting.factor, values: BitSet.of([setting.value]) }
+      spec before = matrix
+      spec closed = condition
       matrix.forbidden.push(Pattern { conditions: [condition] })
+      proof closing_is_harmless(before, setting, closed, matrix)
       is_settled = false
     }
   }
 
   matrix
+}
+
+// Whether the stricter matrix allows just what the first does without the unavailable values, and
+// hems a pair in only if those values and the first one's combinations do.
+pub spec fn is_narrowed(matrix: Matrix, unavailable: [Condition], stricter: Matrix) -> Bool {
+  identical(stricter.value_hours, matrix.value_hours)
+    and identical(stricter.groups, matrix.groups)
+    and stricter.base_hours == matrix.base_hours
+    and (every configuration: Configuration {
+      stricter.allows(configuration)
+        == (matrix.allows(configuration) and avoids(configuration, unavailable))
+    })
+    and every pair: Pair {
+      if matrix.has(pair.first) and matrix.has(pair.second) and not is_forbidden(stricter, pair) {
+        not is_forbidden(matrix, pair)
+          and if is_hemmed_in(stricter, [], pair) { is_hemmed_in(matrix, unavailable, pair) }
+      }
+    }
+}
+
+spec fn strands(matrix: Matrix, setting: Setting, factor: Size) -> Bool {
+  factor < matrix.value_hours.size
+    and factor != setting.factor
+    and every value in 0..matrix.value_hours[factor].size {
+      is_forbidden(matrix, Pair { first: setting, second: Setting { factor, value } })
+    }
+}
+
+proof fn closing_is_harmless(
+  matrix: Matrix,
+  setting: Setting,
+  condition: Condition,
+  stricter: Matrix,
+) {
+  require any factor in 0..matrix.value_hours.size { strands(matrix, setting, factor) }
+  require condition.factor == setting.factor
+  require every value: Size { condition.values.has(value) == (value == setting.value) }
+  require identical(stricter.value_hours, matrix.value_hours),
+    identical(stricter.groups, matrix.groups),
+    stricter.base_hours == matrix.base_hours
+  require stricter.forbidden.size == matrix.forbidden.size + 1
+  require every at, pattern in matrix.forbidden { identical(stricter.forbidden[at], pattern) }
+  require identical(stricter.forbidden[matrix.forbidden.size].conditions[..], [condition])
+  claim is_narrowed(matrix, [], stricter)
 }
 
 // The values that are forbidden by themselves.
@@ -151,6 +216,10 @@ fn draft_of(matrix: Matrix, setting: Setting) -> Draft {
 }
 
 fn is_stranded(matrix: Matrix, setting: Setting) -> Bool {
+  claim if result {
+    any factor in 0..matrix.value_hours.size { strands(matrix, setting, factor) }
+  }
+
   draft = draft_of(matrix, setting)
   if is_ruled_out(matrix, draft) { return false }
   for factor, value in draft {
@@ -175,7 +244,7 @@ fn complete(
   }
 
   claim if result is :blocked(:impossible) { is_hopeless(matrix, draft) }
-  claim result is not :blocked(:forbidden)
+  claim result is not :blocked(:forbidden | :unavailable)
   claim if result is :blocked(:impossible) { leads_to_dead_end(matrix, draft) }
 
   claim if result is :blocked(:search_limit) {

@@ -2,7 +2,7 @@
 part of report
 
 import ../core/evidence { Change, Result }
-import ../core/matrix { Matrix, Pair }
+import ../core/matrix { Condition, Matrix, Pair }
 import ../core/search
 import ../spelling
 
@@ -65,9 +65,11 @@ spec fn shows_credit(
 spec data Work {
   definition: Definition,
   history: History,
+  unavailable: Selection,
   matrix: Matrix,
   changes: List<Change>,
   results: List<Result>,
+  outage: List<Condition>,
   plan: Plan,
   details: Details,
 }
@@ -76,8 +78,9 @@ spec fn Work.is_done(self) -> Bool {
   spelling.is_matrix(@definition, @matrix)
     and spelling.are_changes(@definition, @history, @changes)
     and spelling.are_results(@definition, @history, @results)
-    and planner.plan(@matrix, @changes, @results) returns _
-    and identical(planner.plan(@matrix, @changes, @results), @plan)
+    and spelling.is_selection(@definition, @unavailable, @outage)
+    and planner.plan(@matrix, @changes, @results, @outage) returns _
+    and identical(planner.plan(@matrix, @changes, @results, @outage), @plan)
     and shows(@definition, @history, @plan, @details)
 }
 
@@ -89,7 +92,7 @@ proof fn keeps_promises(work: Work) {
   claim promises.tests_are_justified(work.definition, work.history, work.details)
   claim promises.gaps_are_real(work.definition, work.history, work.details)
 
-  Work { definition, history, matrix, changes, results, plan, details } = work
+  Work { definition, history, matrix, changes, results, plan, details, .. } = work
   prove every at, planned in details.tests { terms.allows(definition, planned.configuration) } by {
     spelling.allowed_alike(definition, matrix, planned.configuration, plan.tests[at].configuration)
   }
@@ -131,6 +134,21 @@ proof fn keeps_promises(work: Work) {
     promises.is_open(definition, history, details, details.tests.size, gap.pair)
   } by {
     found_alike(work, gap.pair, plan.unresolved[at].pair)
+  }
+}
+
+proof fn avoids_the_outage(work: Work) {
+  require work.is_done()
+  claim every at, planned in work.details.tests {
+    terms.is_available(planned.configuration, work.unavailable)
+  } by {
+    spelling.available_alike(
+      work.definition,
+      work.unavailable,
+      work.outage,
+      planned.configuration,
+      work.plan.tests[at].configuration,
+    )
   }
 }
 
@@ -261,16 +279,23 @@ proof fn tests_alike(definition: Definition, shown: [PlannedTest], tests: [plann
 
 proof fn explains_each_gap(work: Work) {
   require work.is_done()
-  claim promises.reasons_are_right(work.definition, work.details)
-  claim if work.definition.forbidden.is_empty() { work.details.unresolved.is_empty() }
+  claim promises.reasons_are_right(work.definition, work.unavailable, work.details)
+  claim if work.definition.forbidden.is_empty() and work.unavailable.is_empty() {
+    work.details.unresolved.is_empty()
+  }
 
-  Work { definition, matrix, plan, details, .. } = work
-  prove every at, gap in details.unresolved { promises.is_explained(definition, gap) } by {
+  Work { definition, unavailable, matrix, outage, plan, details, .. } = work
+  prove every at, gap in details.unresolved {
+    promises.is_explained(definition, unavailable, gap)
+  } by {
     pair = plan.unresolved[at].pair
     search.a_free_value_is_a_way_out(matrix, pair)
     spelling.forbidden_alike(definition, matrix, gap.pair, pair)
     spelling.untestable_alike(definition, matrix, gap.pair, pair)
-    spelling.hemmed_in_alike(definition, matrix, gap.pair, pair)
+    spelling.testable_alike(definition, matrix, gap.pair, pair)
+    spelling.waiting_alike(definition, matrix, unavailable, outage, gap.pair, pair)
+    spelling.hemmed_in_alike(definition, matrix, Map(), [], gap.pair, pair)
+    spelling.hemmed_in_alike(definition, matrix, unavailable, outage, gap.pair, pair)
   }
 }
 

@@ -1,7 +1,7 @@
 // Proves that each word in terms.stet, which is about names, agrees with the core's for positions.
 part of spelling
 
-import ../core/matrix { Configuration, Setting, escapes, misses }
+import ../core/matrix { Configuration, Setting, avoids, escapes, misses }
 import ../core/search
 
 pub proof fn allowed_alike(
@@ -276,9 +276,97 @@ pub proof fn untestable_alike(definition: Definition, matrix: Matrix, named: Set
   }
 }
 
-pub proof fn hemmed_in_alike(definition: Definition, matrix: Matrix, named: Settings, pair: Pair) {
+pub proof fn testable_alike(definition: Definition, matrix: Matrix, named: Settings, pair: Pair) {
   require is_matrix(definition, matrix), is_pair(definition, named, pair)
-  claim if search.is_hemmed_in(matrix, pair) { terms.is_hemmed_in(definition, named) }
+  claim if terms.is_untestable(definition, named) { search.is_untestable(matrix, pair) }
+
+  if terms.is_untestable(definition, named) {
+    prove every configuration: Configuration {
+      if matrix.allows(configuration) { not pair.is_in(configuration) }
+    } by {
+      settings = names_of(definition, configuration)
+      allowed_alike(definition, matrix, settings, configuration)
+      included_alike(definition, settings, configuration, named, pair)
+    }
+  }
+}
+
+// Shows that every configuration has names. Only a proof calls it, but a spec can't build a Map.
+fn names_of(definition: Definition, configuration: [Size]) -> Settings {
+  require configuration.size == definition.factors.size
+  require every factor, value in configuration { value < definition.factors.value_at(factor).size }
+  claim is_configuration(definition, result, configuration)
+  claim never panics
+  claim terminates
+
+  proof names_differ(definition.factors)
+  var names = Map<Name, Name>()
+  for factor, value in configuration {
+    invariant names.size <= factor
+
+    names[definition.factors.key_at(factor)] = definition.factors.value_at(factor).key_at(value)
+  }
+
+  names
+}
+
+pub proof fn available_alike(
+  definition: Definition,
+  unavailable: Selection,
+  outage: [Condition],
+  settings: Settings,
+  configuration: [Size],
+) {
+  require is_selection(definition, unavailable, outage),
+    is_configuration(definition, settings, configuration)
+  claim terms.is_available(settings, unavailable) == avoids(configuration, outage)
+
+  names_differ(definition.factors)
+}
+
+pub proof fn waiting_alike(
+  definition: Definition,
+  matrix: Matrix,
+  unavailable: Selection,
+  outage: [Condition],
+  named: Settings,
+  pair: Pair,
+) {
+  require is_matrix(definition, matrix), is_pair(definition, named, pair)
+  require is_selection(definition, unavailable, outage)
+  claim if search.needs_unavailable(matrix, outage, pair)
+      and not terms.is_untestable(definition, named) {
+    terms.has_to_wait(definition, unavailable, named)
+  }
+
+  if search.needs_unavailable(matrix, outage, pair) {
+    prove every settings: Settings {
+      if terms.includes(settings, named) and terms.allows(definition, settings) {
+        not terms.is_available(settings, unavailable)
+      }
+    } by {
+      if definition.configuration(settings) is some(configuration) {
+        allowed_alike(definition, matrix, settings, configuration)
+        included_alike(definition, settings, configuration, named, pair)
+        available_alike(definition, unavailable, outage, settings, configuration)
+      }
+    }
+  }
+}
+
+pub proof fn hemmed_in_alike(
+  definition: Definition,
+  matrix: Matrix,
+  unavailable: Selection,
+  outage: [Condition],
+  named: Settings,
+  pair: Pair,
+) {
+  require is_matrix(definition, matrix), is_pair(definition, named, pair)
+  require is_selection(definition, unavailable, outage)
+  claim if search.is_hemmed_in(matrix, outage, pair) {
+    terms.is_hemmed_in(definition, unavailable, named)
+  }
 }
 
 pub proof fn timed_alike(

@@ -9,7 +9,7 @@ import ../report { Details }
 proof fn is_all_tested(definition: Definition, history: History, details: Details) {
   require promises.each_pair_once(definition, details)
   require promises.credits_are_earned(definition, history, details)
-  require promises.reasons_are_right(definition, details)
+  require promises.reasons_are_right(definition, Map(), details)
   claim if details.tests.is_empty()
       and every gap in details.unresolved { gap.reason is not :search_limit } {
     promises.nothing_is_untested(definition, history)

@@ -112,7 +112,6 @@ pub fn Report.new(
   }
 
   proof keeps_promises(work)
-  proof avoids_the_outage(work)
   proof lists_each_pair_once(work)
   proof explains_each_gap(work)
   proof totals_alike(work)

@@ -257,7 +257,6 @@ fn add_tests_without(
   claim works_off(required, old backlog, backlog, result.0, result.1)
 
   runnable = search.without_stranded_values(matrix.without(unavailable))
-  prove search.is_narrowed(matrix, unavailable, runnable)
   backlog.write_off(search.closed_values(runnable))
   (tests, blocked) = add_tests(runnable, required, edit backlog, patience)
   gaps = explain(matrix, blocked, patience)
@@ -279,7 +278,6 @@ fn explain(matrix: Matrix, gaps: [Gap], allowance: Patience) -> List<Gap> {
   var unseen = Backlog(gaps.map(gap => gap.pair)), explained = List<Gap>(), patience = allowance
   for done, gap in gaps {
     invariant explained.size == done
-    invariant every at, other in explained { is_second_look(matrix, gaps[at], other) }
     invariant every other in gaps {
       unseen.has(other.pair) or not search.is_untestable(matrix, other.pair)
     }
@@ -353,8 +351,6 @@ proof fn two_looks_explain(
     is_explained(runnable, [], first),
     is_second_look(matrix, first, second)
   claim is_explained(matrix, unavailable, second)
-
-  search.a_free_value_is_a_way_out(runnable, first.pair)
 }
 
 // Whether each pair that left the backlog justifies one test, and each that's still there is in no

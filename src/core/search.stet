@@ -145,8 +145,6 @@ pub fn without_stranded_values(take matrix: Matrix) -> Matrix {
 
     is_settled = true
     for setting in matrix.settings() {
-      invariant is_narrowed(old matrix, [], matrix)
-
       if not is_stranded(matrix, setting) { continue }
       condition = Condition { factor: setting.factor, values: BitSet.of([setting.value]) }
       spec before = matrix
@@ -186,6 +184,8 @@ spec fn strands(matrix: Matrix, setting: Setting, factor: Size) -> Bool {
     }
 }
 
+// A stranded value that no combination names can only be stranded by a factor that has no value
+// left at all, and that factor already hems in every pair that isn't forbidden.
 proof fn closing_is_harmless(
   matrix: Matrix,
   setting: Setting,

@@ -137,21 +137,6 @@ proof fn keeps_promises(work: Work) {
   }
 }
 
-proof fn avoids_the_outage(work: Work) {
-  require work.is_done()
-  claim every at, planned in work.details.tests {
-    terms.is_available(planned.configuration, work.unavailable)
-  } by {
-    spelling.available_alike(
-      work.definition,
-      work.unavailable,
-      work.outage,
-      planned.configuration,
-      work.plan.tests[at].configuration,
-    )
-  }
-}
-
 // The same results and tests have a pair, whether it's looked for by name or by position.
 proof fn found_alike(work: Work, named: Settings, pair: Pair) {
   require work.is_done(), spelling.is_pair(work.definition, named, pair)

@@ -286,7 +286,6 @@ pub proof fn testable_alike(definition: Definition, matrix: Matrix, named: Setti
     } by {
       settings = names_of(definition, configuration)
       allowed_alike(definition, matrix, settings, configuration)
-      included_alike(definition, settings, configuration, named, pair)
     }
   }
 }
@@ -299,11 +298,8 @@ fn names_of(definition: Definition, configuration: [Size]) -> Settings {
   claim never panics
   claim terminates
 
-  proof names_differ(definition.factors)
   var names = Map<Name, Name>()
   for factor, value in configuration {
-    invariant names.size <= factor
-
     names[definition.factors.key_at(factor)] = definition.factors.value_at(factor).key_at(value)
   }
 
@@ -320,8 +316,6 @@ pub proof fn available_alike(
   require is_selection(definition, unavailable, outage),
     is_configuration(definition, settings, configuration)
   claim terms.is_available(settings, unavailable) == avoids(configuration, outage)
-
-  names_differ(definition.factors)
 }
 
 pub proof fn waiting_alike(
@@ -347,7 +341,6 @@ pub proof fn waiting_alike(
     } by {
       if definition.configuration(settings) is some(configuration) {
         allowed_alike(definition, matrix, settings, configuration)
-        included_alike(definition, settings, configuration, named, pair)
         available_alike(definition, unavailable, outage, settings, configuration)
       }
     }

@@ -60,6 +60,8 @@
 - A restart with the same `ADMIN_NAME` doesn't bring back or promote that admin. A new name adds one.
 - The search starts over from 8 dead ends for a pair, and 100,000 for a plan. It then backs out of
   2,000 for a pair, and 200,000 for a plan. After that it only finds the pairs that meet none.
+- With `unavailable`, a second search with the same limits finds out why each pair is unresolved. If
+  it gives up, the pair gets `search_limit`, even one that has an unavailable value.
 - A plan gets 503 if it takes over 60 seconds, and 413 if it's over about 40 MB, as it can be with
   thousands of tests, or a full history, and the longest names. Neither is saved. The status has the
   same 60 seconds.

@@ -74,7 +74,24 @@ Send each result with an `outcome` of `passed` or `failed`. The plan's `summary`
   `withdrawn`, `failed`, `not_in_matrix`, `forbidden`, `invalidated` (`invalidated_by` is a position
   in `changes`), and `contradicted` by a failure of the same configuration.
 - `unresolved`: each remaining `pair` and its `reason`. It's itself `forbidden`, or `impossible` to
-  complete without a forbidden combination, or the search gave up at its `search_limit`.
+  complete without a forbidden combination, or has to wait for something that's `unavailable`, or
+  the search gave up at its `search_limit`.
+
+## Unavailable equipment
+When an adapter is out for repair or the hot chamber is booked, any proposal can say so:
+
+```sh
+api /matrices/$matrix/plans '{"title": "This week", "from_history": true,
+  "unavailable": {"adapter": ["sata"], "temperature": ["60C"]}}'
+```
+
+- No planned test uses any one of those values, even if the others take more hours. Earlier results
+  are judged as ever, whatever they ran on.
+- A required pair that has no valid result, and can only be tested with such a value, is unresolved
+  as `unavailable`. So look at `unresolved_pairs` before you take a short plan for a complete one.
+- An unknown factor or value, or an empty list, gets 400. `{}` is the same as leaving it out.
+- The plan shows it in `details.unavailable`, as it was sent. It has no effect on the matrix, its
+  history, its status or any other plan.
 
 ## A history
 To sign a fix off, a lead adopts it, and anyone records its retests:
@@ -161,6 +178,7 @@ are stated in src/promises.stet, in the words of src/terms.stet:
 - Each required pair is listed exactly once, under a result, under a test or as unresolved. No other
   pair is listed.
 - Every planned test has a value for each factor, and no forbidden combination.
+- No planned test has an unavailable value. Those are shown as they were sent, if there are any.
 - Each result is shown as it was sent, with the first verdict above that fits it.
   `invalidated_by_adopted` is the first later adopted change that reaches it. Only where there's none
   is there an `invalidated_by`, which is the first proposed change that invalidates it.
@@ -170,17 +188,19 @@ are stated in src/promises.stet, in the words of src/terms.stet:
 - Every test has at least one justifying pair. Each is in that test, and isn't in a valid result or
   an earlier test.
 - An unresolved pair is in no valid result or planned test. It's called `forbidden` exactly when
-  it's a forbidden combination by itself, and `impossible` only if no allowed configuration has it.
-- A pair never gets `search_limit` if each of the other factors has a value that no forbidden
-  combination names. So if nothing is forbidden, nothing is unresolved. Of the planner in src/core,
-  it's also proved that `search_limit` takes a real dead end: a choice of values that isn't
-  forbidden, but leaves some factor with none.
+  it's a forbidden combination by itself, and `impossible` only if no allowed configuration has it,
+  available or not. It's called `unavailable` only if some allowed configuration has it, and each
+  that does has an unavailable value.
+- A pair never gets `search_limit` if each of the other factors has an available value that no
+  forbidden combination names. If nothing is forbidden or unavailable, nothing is unresolved. Of the
+  planner in src/core, it's also proved that with everything available, `search_limit` takes a real
+  dead end: a choice of values that isn't forbidden, but leaves some factor with none.
 - A test's hours are the base hours plus those of its values, and `bench_hours` is their sum. The
   summary's counts are those of the details, and its three kinds of pair add up to `required_pairs`.
 
 Once its JSON has been read, a matrix fails validation exactly when it uses a name that it doesn't
 have, or has over 300 values. `Report.new` refuses a valid matrix a report exactly when a proposed
-change uses an unknown name, or two results share an id.
+change or `unavailable` uses an unknown name, or two results share an id.
 
 **Proved** of every status that `Status.new` returns:
 - `open_failures` has just the open failures, in the history's order, and `summary` is the report's.
@@ -212,10 +232,11 @@ don't say how hard the search tries, so a pair that could be tested may get `sea
 
 **Only tested:** reading and writing JSON; that a history is saved as it was sent, and read back
 whole and in order, with each change's rules; which changes, batches and withdrawals get 400, 404 or
-409; that a route plans from the right revision and history, refuses a plan if a result is recorded
-or withdrawn meanwhile, and saves and sends that report; that the search plans every testable pair
-of full-size matrices whose rules tie factors into families, and gives up in time on hard ones of up
-to ten factors; that plans are compact (a greedy plan isn't always the smallest); sign-in, and that
-a removal or a new role applies at once; and races, crashes and retries. Reports, statuses and the
-server's own replies are compared with a model that lists every configuration of small random
-matrices.
+409; that a route plans from the right revision and history, and with its own proposal's
+`unavailable`, refuses a plan if a result is recorded or withdrawn meanwhile, and saves and sends
+that report; that a proposal without `unavailable` gets the plan that it always did; that the search
+plans every testable pair of full-size matrices whose rules tie factors into families, even with a
+family unavailable, and gives up in time on hard ones of up to ten factors; that plans are compact
+(a greedy plan isn't always the smallest); sign-in, and that a removal or a new role applies at
+once; and races, crashes and retries. Reports, statuses and the server's own replies are compared
+with a model that lists every configuration of small random matrices.

@@ -29,10 +29,9 @@
 ## Other rules
 - One company shares a server, so every member may read every matrix, history and plan.
 - A forbidden pair stays required, and is reported as unresolved.
-- A pair with an unavailable value stays required too, and a valid result still covers it. One that's
-  `forbidden` or `impossible` anyway keeps that reason, since waiting won't help.
+- A pair with an unavailable value stays required too. If it's forbidden or impossible anyway, it
+  isn't called `unavailable`, since waiting won't help.
 - All of a factor's values may be unavailable. The plan then has no tests.
-- `unavailable` is for its own plan alone, and has no effect on a verdict or on the status.
 - A test's hours are the matrix's base hours plus those of its values. Tests don't share any setup.
 - Names are compared exactly, including case. An unknown one in a matrix or a change gets 400.
 - A proposal's own result with an unknown value, or a missing or extra factor, isn't refused, since

@@ -173,15 +173,15 @@ be one that no member has, and that has never been `ADMIN_NAME`: a restart with 
 bring that admin back or promote them.
 
 ## What's checked
-**Proved** of every report that `Report.new` returns, in the names that you write and read. These
-are stated in src/promises.stet, in the words of src/terms.stet:
+**Proved** of every plan (the claims are in src/promises.stet, in the words of src/terms.stet):
 - Each required pair is listed exactly once, under a result, under a test or as unresolved. No other
   pair is listed.
 - Every planned test has a value for each factor, and no forbidden combination.
 - No planned test has an unavailable value. Those are shown as they were sent, if there are any.
-- Each result is shown as it was sent, with the first verdict above that fits it.
-  `invalidated_by_adopted` is the first later adopted change that reaches it. Only where there's none
-  is there an `invalidated_by`, which is the first proposed change that invalidates it.
+- Each result is shown with its id and configuration. Its verdict is the first that fits, from
+  `withdrawn` to `contradicted` in the list under "A plan", or `valid` if none does.
+- An invalidated result names the first later adopted change that reaches it. If there's none, it
+  names the first proposed change that invalidates it.
 - Whatever the latest revision is, a result that's withdrawn, or that a later adopted change reaches,
   isn't valid and covers nothing.
 - Only a `valid` result carries pairs. A pair goes to the first valid result that has it.
@@ -192,51 +192,64 @@ are stated in src/promises.stet, in the words of src/terms.stet:
   available or not. It's called `unavailable` only if some allowed configuration has it, and each
   that does has an unavailable value.
 - A pair never gets `search_limit` if each of the other factors has an available value that no
-  forbidden combination names. If nothing is forbidden or unavailable, nothing is unresolved. Of the
-  planner in src/core, it's also proved that with everything available, `search_limit` takes a real
-  dead end: a choice of values that isn't forbidden, but leaves some factor with none.
+  forbidden combination names. If nothing is forbidden or unavailable, nothing is unresolved.
 - A test's hours are the base hours plus those of its values, and `bench_hours` is their sum. The
   summary's counts are those of the details, and its three kinds of pair add up to `required_pairs`.
 
-Once its JSON has been read, a matrix fails validation exactly when it uses a name that it doesn't
-have, or has over 300 values. `Report.new` refuses a valid matrix a report exactly when a proposed
-change or `unavailable` uses an unknown name, or two results share an id.
+**Proved** of refusals, once a request has the right shape and its lists fit their limits:
+- A matrix is invalid exactly when it uses a name that it doesn't have, or has over 300 values.
+- The planner refuses a proposal exactly when a change or `unavailable` uses an unknown name, or two
+  results share an id.
 
-**Proved** of every status that `Status.new` returns:
-- `open_failures` has just the open failures, in the history's order, and `summary` is the report's.
-- It's `qualified` exactly when that report has no test and no `search_limit`, no failure is open,
+**Proved** of every status:
+- `open_failures` has just the open failures, in the history's order, and `summary` is that of a plan
+  from the same history.
+- It's `qualified` exactly when that plan has no test and no `search_limit`, no failure is open,
   and some result is valid.
-- If it's qualified, each required pair that can be tested has a valid pass. Each failure that isn't
-  withdrawn, and whose configuration can be run, has a pass of it with a higher `after_change`.
+- If it's qualified, each required pair that can be tested has a valid pass.
+- If it's qualified, each failure's configuration also has a pass with a higher `after_change`.
+  That leaves out a failure that's withdrawn, or whose configuration the latest revision forbids or
+  doesn't have. **So a drive can qualify with a failure that was never fixed,** once a revision
+  renames one of that failure's values or adds a factor.
 
-**Proved** of every route, trusting the store's library and the role that it reports: only a lead or
-an admin adds a revision, its number skips none, and none is edited or removed. A saved plan is
-never edited, has whoever saved it as its author, names its matrix's latest revision when it's
-saved, and is deleted only by its author, a lead or an admin. The two routes that save a matrix save
-only a valid one. No adopted change, result or withdrawal is edited or removed, and only a lead or
-an admin adopts or withdraws. A change takes the next number and names the latest revision for its
-rules. A result's `after_change` has been adopted, and a plan's `adopted_changes` is the count when
-it's saved.
+**Proved** of every route, trusting the store's library and the role that it reports:
+- Only a lead or an admin adds a revision, adopts a change or withdraws a result.
+- No revision, adopted change, result or withdrawal is edited or removed.
+- Revisions' numbers skip none, and the two routes that save a matrix save only a valid one.
+- An adopted change takes the next number, and names the latest revision for its rules. A result's
+  `after_change` is never a change that hasn't been adopted.
+- A saved plan is never edited. Its author is whoever saved it, and only they, a lead or an admin can
+  delete it. Its `revision`, and any `adopted_changes`, are the latest when it's saved.
 
 **Proved** of the routes for accounts: a member is added, removed or given a role only after the same
 write has found that its caller is an admin, and the member who is removed or given a role is never
 the caller. That an admin is always left follows if the library makes writes one at a time, and edits
 only the member that it's given. That part is only tested, as is `ADMIN_NAME`.
 
-**Where the proofs stop.** Those of a report or a status start from a matrix, and a proposal or a
-history, that have been read from JSON or the store, and end before it's written as JSON. They say
-nothing about a request that panics, or runs out of time or memory. Where there's a dead end, they
-don't say how hard the search tries, so a pair that could be tested may get `search_limit`.
+**Where the proofs stop.**
+- **A testable pair doesn't always get a test, and a fully tested drive may not qualify.** Where
+  forbidden combinations or `unavailable` name all of some factor's values, the search may give up
+  with `search_limit`, whether a pair is testable, impossible or only waiting for equipment. While
+  the status has such a pair, the drive isn't qualified. REVIEWS.md has a case with just five factors
+  and eight combinations.
+- The hours are proved to add up, but not to be the fewest, and nor is the number of tests.
+- The proofs of a plan or a status begin after its input has been read, from JSON or the store, and
+  end before it's saved or sent. They say nothing about a request that panics, or runs out of time
+  or memory.
 
 **Checked on every write:** that a member's plans fit their quota.
 
-**Only tested:** reading and writing JSON; that a history is saved as it was sent, and read back
-whole and in order, with each change's rules; which changes, batches and withdrawals get 400, 404 or
-409; that a route plans from the right revision and history, and with its own proposal's
-`unavailable`, refuses a plan if a result is recorded or withdrawn meanwhile, and saves and sends
-that report; that a proposal without `unavailable` gets the plan that it always did; that the search
-plans every testable pair of full-size matrices whose rules tie factors into families, even with a
-family unavailable, and gives up in time on hard ones of up to ten factors; that plans are compact
-(a greedy plan isn't always the smallest); sign-in, and that a removal or a new role applies at
-once; and races, crashes and retries. Reports, statuses and the server's own replies are compared
-with a model that lists every configuration of small random matrices.
+**Only tested:**
+- Reading and writing JSON, and which changes, batches and withdrawals get 400, 404 or 409.
+- That a history is saved as it was sent, and read back whole and in order, with each change's rules.
+- That a plan or a status is made from the right revision and history, and a plan with its own
+  proposal's `unavailable`, and that what was made is what's saved and sent.
+- That a plan from history is refused if a result is recorded or withdrawn meanwhile.
+- That a proposal without `unavailable` gets the plan that it always did.
+- That the search plans every testable pair of some large sample matrices, whose rules tie up to
+  eight factors into families, even with a family unavailable. It doesn't for all such matrices.
+- That the search gives up in time on hard matrices of up to ten factors, and that plans are compact.
+- Sign-in, that a removal or a new role applies at once, and races, crashes and retries.
+
+Plans, statuses and the server's own replies are also compared with a model that lists every
+configuration of small random matrices.

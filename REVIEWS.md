@@ -82,3 +82,72 @@ All of it was against the built server.
 - Ten adoptions, batches, revisions or retries at once, and two admins removing each other. A result,
   a withdrawal, a revision or its author's removal during a plan. A retry after a revision and a kill.
 - A full history with the longest names, 32 of its statuses at once, and restarting a full 1 GB server.
+
+## 2027-01-08, second review, at c2825d1
+One bug, which costs bench hours but loses no pair. This review looked where the first didn't. The code
+hasn't changed since, so that one's three bugs are still open.
+
+### 4. Ordinary forbidden pairs make a plan up to nine times as long
+**a.** Here 16TB comes only with sas, and only the rack can run at 60C. Plan from the empty history.
+
+    {"name": "Groups", "base_hours": 10,
+     "factors": {"firmware": {"1.8": 0, "1.9": 0, "2.0": 0, "2.1": 0},
+                 "workload": {"read": 0, "write": 0, "mixed": 0, "trim": 0},
+                 "capacity": {"4TB": 0, "8TB": 0, "12TB": 0, "16TB": 0},
+                 "adapter": {"sata": 0, "sas": 0, "nvme": 0, "usb": 0},
+                 "temperature": {"0C": 0, "25C": 0, "40C": 0, "60C": 0},
+                 "enclosure": {"rack": 0, "tower": 0, "nas": 0, "fanless": 0}},
+     "required": [["firmware", "workload"], ["capacity", "adapter"], ["temperature", "enclosure"]],
+     "forbidden": [{"capacity": ["16TB"], "adapter": ["sata", "nvme", "usb"]},
+                   {"temperature": ["60C"], "enclosure": ["tower", "nas", "fanless"]}],
+     "change_kinds": {"label": []}}
+
+- Right: 16 tests and 160 hours, as the program gives without `forbidden`, when it has six more pairs
+  to cover. SPEC.md asks for a compact set. It needn't be the smallest, but these groups share no factor
+  or rule, so each test can take a new pair from each, and there's no trade to get wrong.
+- Got: 28 tests and 280 hours, in the plan and the status. 21 are justified by just one pair, and 16
+  run 16TB on sas.
+
+For the others, the factors are f0, f1, …, each has the values v0, v1, …, and all hours are 1. The
+factors go in twos, as (f0, f1) and (f2, f3). In each two, one combination forbids the first factor's v0
+with all of the second's values but v0.
+
+| | Factors | Values in each | Required | Tests planned | Without `forbidden` | Enough |
+|-|-|-|-|-|-|-|
+| **b.** | 10 | 10 | Each two is a group | 415 | 100 | 91 |
+| **c.** | 20 | 15 | Each two is a group | 1,975 | 225 | 211 |
+| **d.** | 10 | 5 | Every pair | 61 | 47 | 48 |
+| **e.** | 20 | 15 | Every pair | 605 | 467 | 485 |
+
+A set of the "Enough" size was recorded as passes, as were 16 for a, and the drive then qualified. For
+d and e it came from a plain greedy planner. This may be related to bug 2, so check both after a fix.
+
+### For the owner to decide
+Each of these follows a written rule, and each was seen. Lab, its four passes and the fix are TICKET.md's.
+- **An adopted change can leave the drive qualified with no test of what it changed.** In Lab, let
+  `write_path` be narrowed by `adapter` too. Record the four passes, all on sata, and adopt a `write_path`
+  change that affects sas. No test is needed and the drive is qualified, though nothing ever ran on sas.
+  With every pair required, a rule on three factors, such as (sata, write, 60C), can do the same.
+- **Renaming a factor lets an unrelated fix close a failure.** Adopt the fix, which is for writes, and
+  rename `workload` to `job`. Record a failure of (2.0, read, sata, 25C) with `after_change` 0, and the
+  four passes with 1. The drive is qualified. Without the renaming, the failure stays open.
+- **A plan can have a test that later ones make needless.** Of 1,500 small random plans with nothing
+  forbidden, 163 did. Take four factors whose two values add (3, 1), (3, 0), (1, 0) and (1, 0) hours.
+  The plan has 6 tests, and the drive qualifies without the fourth.
+
+### What else was tried, and held
+All of it was against the built server.
+- Upgrades: 300 random matrices and plans were saved by the build at a3ae2fe, and opened by f187c74's and
+  then by this one. Each read the same, was planned the same again, and answered a retry the same. The
+  oldest build refused to start on data with a history.
+- A second server on the same data, also through a link. Each data file removed, emptied or cut short,
+  and a byte changed in the journal. The server kept the history or refused to start, with one exception:
+  after a kill, a cut inside the last write drops that write, and the log says so.
+- Repeated, misspelled and null fields in matrices and results, odd outcomes, huge numbers and odd paths.
+- A key reused for another body, matrix or member, and retried after a new login, password or role.
+- Members' odd names and passwords, and old tokens after a new password, a logout and a restart.
+- Pages over 12,001 revisions, 500 plans, 10,000 results and 5,000 withdrawals, and of very large
+  changes. A cursor from another list, or whose plan was deleted.
+- The plans' quota across a restart, with six plans at once for its last place.
+- Plans' sizes for 57 matrices with nothing forbidden, and a revision that only reorders its names.
+- A status with 5,000 open failures (0.8 s), and an outage that strands a chain of 280 values (4 s).

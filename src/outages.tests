@@ -3,19 +3,11 @@ import json { Json }
 import tasks
 import server/scenarios { Reply, kill, start }
 import ./definition { Settings }
-import ./mini { Bench, batch, fix_proposed, result_json, the_fix, with_mini }
+import ./lab { at_25c, forbidding, four_passes, lab, with_lab }
+import ./mini { Bench, batch, fix_proposed, result_json, the_fix }
 import ./report { Details }
 
 with scenarios
-
-const lab = """
-  \{"name": "Lab", "base_hours": 1,
-    "factors": \{"firmware": \{"1.9": 0, "2.0": 0}, "workload": \{"read": 2, "write": 5},
-      "adapter": \{"sata": 0, "sas": 1, "usb": 3}, "temperature": \{"25C": 0, "60C": 2}},
-    "required": [["firmware", "workload"]],
-    "change_kinds": \{"label": [],
-      "write_path": [\{"when": \{"workload": ["write"]}, "narrowed_by": ["firmware"]}]}}
-  """
 
 const the_outage = `{"adapter":["sata","usb"],"temperature":["60C"]}`
 
@@ -25,25 +17,6 @@ const from_history = `"from_history":true`
 
 fn fix_with_four_passes() -> Text {
   `"changes":` + fix_proposed + `,"results":` + at_25c("[{four_passes.map(result_json).join(",")}]")
-}
-
-const four_passes = [
-  "a passed 1.9 read sata",
-  "b passed 1.9 write sata",
-  "c passed 2.0 read sata",
-  "d passed 2.0 write sata",
-]
-
-fn at_25c(results: Str) -> Text { results.replace(`"sata"`, `"sata","temperature":"25C"`) }
-
-fn with_lab(scene: fn(Bench)) {
-  with_mini(bench => {
-    scene(Bench { ..bench, path: "/matrices/{bench.lead.post("/matrices", lab).text_at("id")}" })
-  })
-}
-
-fn forbidding(combination: Str) -> Text {
-  lab.replace(`"required"`, `"forbidden": [` + combination + `], "required"`)
 }
 
 fn propose(bench: Bench, fields: Str, unavailable: Str? = none) -> Reply {

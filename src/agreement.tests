@@ -45,7 +45,7 @@ fn expect_pairs_accounted_for(
     } else if runnable.any(configuration => model.has_pair(configuration, pair)) {
       expect details.tests.any(it => it.pairs.has(pair) and model.has_pair(it.configuration, pair))
     } else {
-      reason: Obstacle = if model.is_forbidden_alone(definition, pair) {
+      reason: Obstacle = if model.is_forbidden(definition, pair) {
         :forbidden
       } else if allowed.any(configuration => model.has_pair(configuration, pair)) {
         :unavailable

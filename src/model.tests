@@ -166,19 +166,18 @@ fn is_selected(configuration: Settings, selection: Selection) -> Bool {
   })
 }
 
-pub fn is_forbidden(definition: Definition, configuration: Settings) -> Bool {
-  definition.forbidden.any(combination => is_selected(configuration, combination))
+// Here it counts as not met.
+fn is_surely_selected(settings: Settings, selection: Selection) -> Bool {
+  selection.all((factor, values) => settings.has(factor) and values.has(settings[factor]))
+}
+
+// The settings may be a pair, or a configuration of any revision.
+pub fn is_forbidden(definition: Definition, settings: Settings) -> Bool {
+  definition.forbidden.any(combination => is_surely_selected(settings, combination))
 }
 
 pub fn is_available(configuration: Settings, unavailable: Selection) -> Bool {
   unavailable.all((factor, values) => not values.has(configuration[factor]))
-}
-
-// Whether the pair is a forbidden combination whatever the other factors' values are.
-pub fn is_forbidden_alone(definition: Definition, pair: Settings) -> Bool {
-  definition.forbidden.any(combination => {
-    combination.all((factor, _) => pair.has(factor)) and is_selected(pair, combination)
-  })
 }
 
 fn invalidates(definition: Definition, change: NamedChange, ran: Settings) -> Bool {
@@ -236,7 +235,7 @@ pub fn counts(definition: Definition, history: History, earlier: PastResult) -> 
 pub fn is_open(definition: Definition, history: History, earlier: PastResult) -> Bool {
   ran = earlier.configuration
   if not results_of(history, ran, :failed).has(earlier) { return false }
-  if not every_configuration(definition).has(ran) or is_forbidden(definition, ran) { return false }
+  if is_forbidden(definition, ran) { return false }
   addressed_by = first_change(history, earlier) else return true
   results_of(history, ran, :passed).all(pass => pass.after_change < addressed_by)
 }

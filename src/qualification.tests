@@ -111,7 +111,7 @@ test "a change that doesn't reach a failure leaves it open, until a lead withdra
   })
 }
 
-test "an adopted change keeps its rules, and a failure is open only while it can be run" {
+test "an adopted change keeps its rules, and a failure is set aside only while it's forbidden" {
   with_mini(bench => {
     bench.record_four_passes()
     expect bench.adopt(the_fix).status() == 201
@@ -138,7 +138,7 @@ test "an adopted change keeps its rules, and a failure is open only while it can
     expect bench.verdict("d") == "invalidated by adopted 1"
     expect bench.status() == "1 test, 6 hours, x open, w open"
     bench.revise(6, without_kind.replace(`"sas"`, `"nvme"`))
-    expect bench.status() == "1 test, 6 hours, w open"
+    expect bench.status() == "1 test, 6 hours, x open, w open"
   })
 }
 

@@ -18,6 +18,10 @@ pub fn Status.new(definition: Definition, history: History) -> Status {
   }
 
   claim if succeeds {
+    promises.no_failure_vanishes(definition, history, result.open_failures)
+  }
+
+  claim if succeeds {
     Report { summary, details } = Report(definition, history)
     result.summary == summary
       and result.qualified

@@ -185,11 +185,12 @@ pub spec fn has_passed_with(history: History, number: Int, ran: Settings) -> Boo
   }
 }
 
-// Whether it's a failure that still stands, of a configuration that can be run.
+// Whether it's a failure that hasn't been withdrawn or set aside. The matrix needn't have its
+// configuration.
 pub spec fn is_real_failure(definition: Definition, earlier: PastResult) -> Bool {
   earlier.outcome is :failed
     and not earlier.is_withdrawn
-    and allows(definition, earlier.configuration)
+    and not forbids(definition, earlier.configuration)
 }
 
 pub spec fn is_open_failure(definition: Definition, history: History, earlier: PastResult) -> Bool {

@@ -25,6 +25,7 @@
 11. Nothing in a history is ever edited or lost, and only a lead or an admin adopts or withdraws.
 12. Nobody is asked to run a test on a value that its proposal called unavailable.
 13. A proposal without `unavailable` gets the plan that it got before there was such a field.
+14. No revision makes an unfixed failure go away, except by forbidding its configuration.
 
 ## Other rules
 - One company shares a server, so every member may read every matrix, history and plan.

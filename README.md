@@ -117,8 +117,10 @@ curl -s 127.0.0.1:8080/matrices/$matrix/status -H "Authorization: Bearer $token"
   `invalidated_by_adopted` gives the lowest such number.
 - **A failure** is *addressed* by the lowest such change. Until then it contradicts every pass of its
   configuration, and afterward none. It's *open* until it's addressed, and its configuration has a
-  pass whose `after_change` is at least that change's number. Later changes don't reopen it. It isn't
-  open while the latest revision forbids its configuration or doesn't have it.
+  pass whose `after_change` is at least that change's number. Later changes and revisions don't
+  reopen it. It stays open when the latest revision doesn't have its configuration. It's set aside
+  only while a `forbidden` entry of that revision matches it, so it has to have a listed value for
+  every factor that the entry names.
 - **A withdrawn result** has no effect on anything, but stays listed, and its id stays taken.
 - **A plan** with `"from_history": true` uses the recorded results, and takes none of its own. Its
   `changes` are optional, and come after the adopted ones. Planning adopts nothing. The plan shows
@@ -130,11 +132,14 @@ curl -s 127.0.0.1:8080/matrices/$matrix/status -H "Authorization: Bearer $token"
 A matrix holds 10,000 results and 1,000 changes. That many results with 20 factors take 30 to 80 MB
 of memory. With every list at its longest, the status takes under 3 seconds.
 
-A history has two limits to plan for:
+A history has three limits to plan for:
 - **A full history stays full.** Withdrawn results keep their places, so at 10,000 no retest can be
   recorded. The way on is a new matrix.
 - **A renamed value is a new value,** so an adopted change doesn't follow it. If `write` becomes
   `writes`, a fix for `write` doesn't reach a late result that's recorded as `writes`.
+- **A failure doesn't follow a revision either.** Once one of its names is gone, or a factor is added,
+  its configuration can't be retested, and a pass under other names or factors doesn't close it. So
+  close it before revising, or have a lead withdraw it, with a reason.
 
 ## Routes
 The roles are `engineer`, `lead` and `admin`, and each may do all that the ones before it may.
@@ -207,10 +212,8 @@ bring that admin back or promote them.
 - It's `qualified` exactly when that plan has no test and no `search_limit`, no failure is open,
   and some result is valid.
 - If it's qualified, each required pair that can be tested has a valid pass.
-- If it's qualified, each failure's configuration also has a pass with a higher `after_change`.
-  That leaves out a failure that's withdrawn, or whose configuration the latest revision forbids or
-  doesn't have. **So a drive can qualify with a failure that was never fixed,** once a revision
-  renames one of that failure's values or adds a factor.
+- Whatever the latest revision is, a failure is listed as open unless it's withdrawn, a `forbidden`
+  entry matches it, or its own configuration has a pass with a higher `after_change`.
 
 **Proved** of every route, trusting the store's library and the role that it reports:
 - Only a lead or an admin adds a revision, adopts a change or withdraws a result.

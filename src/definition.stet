@@ -6,6 +6,7 @@ import error
 import json { Json }
 import ./core/evidence { Rule }
 import ./core/matrix { Condition, Configuration, Hours, Matrix, Pair, Pattern, Setting }
+import ./core/search { Draft }
 import ./spelling
 import ./terms
 
@@ -140,6 +141,14 @@ pub fn Definition.configuration(self, settings: Settings) -> Configuration? {
   }
 
   configuration
+}
+
+// What this revision has of settings from any revision. A factor is left free if they lack it, or
+// give it a value that it doesn't have.
+pub fn Definition.draft(self, settings: Settings) -> Draft {
+  claim spelling.is_draft(self, settings, result)
+
+  List.filled_by(@factors.size, factor => @value(factor, try settings.get(@factors.key_at(factor))))
 }
 
 pub fn Definition.name_configuration(self, configuration: Configuration) -> Settings {

@@ -81,3 +81,12 @@ test "a failure that was closed stays closed when its value is renamed" {
     expect bench.status() == "0 tests, 0 hours, x open"
   })
 }
+
+test "a retest closes a failure whatever order it lists the factors in" {
+  with_failure(bench => {
+    expect bench.adopt(the_fix).status() == 201
+    retest = batch(1, ["y passed 2.0 write sas"])
+    record(bench, retest.replace(`{"firmware"`, `{"temperature":"25C","firmware"`))
+    expect bench.status() == "0 tests, 0 hours, qualified"
+  })
+}

@@ -59,12 +59,14 @@ pub fn History.results_in(self, definition: Definition) -> List<Result> {
   claim if succeeds { spelling.are_results(definition, self, result) }
 
   proposal.check_ids(@results.map(earlier => earlier.id))
-  first_changes = reach.first_changes(definition, self)
+  configurations = @results.map(earlier => definition.configuration(earlier.configuration))
+
+  // A result that isn't in the matrix neither covers a pair nor contradicts a pass.
+  first_changes = reach.first_changes(self, configurations.map(ran => ran is not none))
   List.filled_by(@results.size, at => Result {
-    configuration: definition.configuration(@results[at].configuration),
+    configuration: configurations[at],
     passed: @results[at].outcome is :passed,
     is_withdrawn: @results[at].is_withdrawn,
-    after_change: @results[at].after_change,
     reached_by: first_changes[at],
   })
 }

@@ -4,17 +4,18 @@
 // A history may have 10,000 results and 50,000 rules, so each condition is tried on all of the
 // results at once, as a set of their positions.
 import bitset { BitSet }
-import ./definition { Definition, Name, Selection, Settings }
+import ./definition { Name, Selection, Settings }
 import ./history { Adopted, History, PastResult }
-import ./spelling
 import ./terms
 
-// For each result, the number of the first change after it that reaches it. A result that isn't one
-// of the latest revision's configurations gets none, since it counts for nothing anyway.
-pub fn first_changes(latest: Definition, history: History) -> List<Size?> {
+// For each wanted result, the number of the first change after it that reaches it. The others get
+// none. Each of the wanted results' values takes a set, and a history that has been through many
+// revisions may have 200,000, so ask only for the results whose answers matter.
+pub fn first_changes(history: History, wanted: [Bool]) -> List<Size?> {
+  require wanted.size == history.results.size
   claim result.size == history.results.size
   claim every at, earlier in history.results {
-    if terms.is_configuration(latest, earlier.configuration) {
+    if wanted[at] {
       match result[at] {
         some(number) => terms.is_first_to_outdate(history, number, earlier)
         none => not terms.is_outdated(history, earlier)
@@ -25,7 +26,7 @@ pub fn first_changes(latest: Definition, history: History) -> List<Size?> {
   var firsts: List<Size?> = List.filled(history.results.size, none)
   if history.adopted.is_empty() { return firsts }
 
-  index = Index(latest, history.results)
+  index = Index(history.results, wanted)
   for done, adopted in history.adopted {
     invariant every at, earlier in history.results {
       if index.all.has(at) { is_first_so_far(history, done, earlier, firsts[at]) }
@@ -50,8 +51,17 @@ spec fn is_first_so_far(history: History, count: Int, earlier: PastResult, first
   }
 }
 
-// The positions of all the results, and of those that have each value of each factor.
-type Index { all: BitSet = BitSet(), holders: Map<Name, Map<Name, BitSet>> = Map() }
+// The positions of all the results, of those that have each factor, and of those that have each of
+// its values.
+type Index {
+  all: BitSet = BitSet(),
+  with_factor: Map<Name, BitSet> = Map(),
+  holders: Map<Name, Map<Name, BitSet>> = Map(),
+}
+
+spec fn Index.has_factor(self, at: Int, factor: Name) -> Bool {
+  @with_factor.get(factor) is some(set) and set.has(at)
+}
 
 spec fn Index.holds(self, at: Int, factor: Name, value: Name) -> Bool {
   @holders.get(factor) is some(by_value) and by_value.get(value) is some(set) and set.has(at)
@@ -60,43 +70,34 @@ spec fn Index.holds(self, at: Int, factor: Name, value: Name) -> Bool {
 // Whether the index has this position, with just these settings.
 spec fn Index.lists(self, at: Int, ran: Settings) -> Bool {
   @all.has(at) and every factor: Name {
-    every value: Name {
+    @has_factor(at, factor) == ran.has(factor) and every value: Name {
       @holds(at, factor, value) == (ran.get(factor) == some(value))
     }
   }
 }
 
-// Leaving out the results of other revisions keeps it to 300 values, whatever has been renamed.
-fn Index.new(latest: Definition, results: [PastResult]) -> Index {
+fn Index.new(results: [PastResult], wanted: [Bool]) -> Index {
+  require wanted.size == results.size
   claim every at, earlier in results {
-    if terms.is_configuration(latest, earlier.configuration) {
-      result.lists(at, earlier.configuration)
-    } else {
-      not result.all.has(at)
-    }
+    if wanted[at] { result.lists(at, earlier.configuration) } else { not result.all.has(at) }
   }
 
   var index = Index {}
   for at, earlier in results {
     invariant every i in 0..at {
-      if terms.is_configuration(latest, results[i].configuration) {
-        index.lists(i, results[i].configuration)
-      } else {
-        not index.all.has(i)
-      }
+      if wanted[i] { index.lists(i, results[i].configuration) } else { not index.all.has(i) }
     }
 
     invariant every i: Size {
       if i >= at {
         not index.all.has(i) and every factor: Name {
-          every value: Name { not index.holds(i, factor, value) }
+          not index.has_factor(i, factor)
+            and every value: Name { not index.holds(i, factor, value) }
         }
       }
     }
 
-    if latest.configuration(earlier.configuration) is not none {
-      index.add(at, earlier.configuration)
-    }
+    if wanted[at] { index.add(at, earlier.configuration) }
   }
 
   index
@@ -113,6 +114,12 @@ fn Index.add(edit self, at: Size, ran: Settings) {
     }
   }
 
+  claim every i: Size {
+    every factor: Name {
+      @has_factor(i, factor) == ((old self).has_factor(i, factor) or (i == at and ran.has(factor)))
+    }
+  }
+
   @all.add(at)
   for factor, value in ran {
     invariant every i: Size {
@@ -125,6 +132,14 @@ fn Index.add(edit self, at: Size, ran: Settings) {
       }
     }
 
+    invariant every i: Size {
+      every f: Name {
+        @has_factor(i, f)
+          == ((old self).has_factor(i, f) or (i == at and ran.has(f) and not _rest.has(f)))
+      }
+    }
+
+    @with_factor.get_or_insert(factor, BitSet()).add(at)
     @holders.get_or_insert(factor, Map()).get_or_insert(value, BitSet()).add(at)
   }
 }
@@ -209,27 +224,21 @@ fn Index.spared(self, factor: Name, values: [Name]) -> BitSet {
     }
   }
 
-  by_value = @holders.get(factor) else return BitSet()
-  var named = BitSet(), spared = BitSet()
+  var spared = copy (@with_factor.get(factor) else return BitSet())
+  by_value = @holders.get(factor) else return spared
+  var named = BitSet()  // A list may repeat a name.
   for done, value in values {
     invariant every i in 0..by_value.size { named.has(i) == values[..done].has(by_value.key_at(i)) }
-
-    if by_value.position(value) is some(place) { named.add(place) }
-  }
-
-  for place in 0..by_value.size {
     invariant every at: Size {
-      spared.has(at) == any i in 0..place { not named.has(i) and by_value.value_at(i).has(at) }
+      every ran: Settings {
+        if @lists(at, ran) {
+          spared.has(at) == not terms.meets(ran, factor, values[..done])
+        }
+      }
     }
 
-    if not named.has(place) { spared.add_all(by_value.value_at(place)) }
-  }
-
-  proof spelling.names_differ(by_value)
-  prove every i in 0..by_value.size {
-    every at: Size {
-      @holds(at, factor, by_value.key_at(i)) == by_value.value_at(i).has(at)
-    }
+    place = by_value.position(value) else continue
+    if named.add(place) { spared.remove_all(by_value.value_at(place)) }
   }
 
   spared

@@ -1,6 +1,6 @@
 import json
 import random
-import ./definition { Selection, Settings, StatedHours, Values }
+import ./definition { Definition, Selection, Settings }
 import ./mini { mini }
 import ./model
 import ./proposal { NamedChange }
@@ -21,14 +21,7 @@ fn first_change(configuration: Str, after_change: Size) -> Size? {
     after_change,
   }
 
-  // The latest revision has just that configuration.
-  var latest = copy definition.value
-  latest.factors = Map.of_pairs(earlier.configuration.map((factor, value) => {
-    values: Values = Map.of_pairs([(value, StatedHours(0))])
-    (factor, values)
-  }))
-
-  first_changes(latest, History { adopted, results: [earlier] })[0]
+  first_changes(History { adopted, results: [earlier] }, [true])[0]
 }
 
 test first_change {
@@ -48,13 +41,9 @@ test "each result's first change is the one that the model finds" (seed: u64) {
   var rng = random.new(seed)
   latest = model.any_definition(edit rng)
   history = model.any_history(edit rng, latest, 150)
-  (firsts, current) = (first_changes(latest, history), model.every_configuration(latest))
+  wanted = history.results.map(_ => rng.below(8) > 0)
+  firsts = first_changes(history, wanted)
   for at, earlier in history.results {
-    expect firsts[at]
-      == if current.has(earlier.configuration) {
-        model.first_change(history, earlier)
-      } else {
-        none
-      }
+    expect firsts[at] == if wanted[at] { model.first_change(history, earlier) } else { none }
   }
 }

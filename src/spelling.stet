@@ -35,6 +35,15 @@ pub spec fn is_configuration(
     and every name, _ in settings { definition.factors.has(name) }
 }
 
+pub spec fn is_draft(definition: Definition, settings: Settings, draft: [Size?]) -> Bool {
+  draft.size == definition.factors.size and every factor, chosen in draft {
+    match chosen {
+      some(value) => sets(definition, settings, factor, value)
+      none => every value: Int { not sets(definition, settings, factor, value) }
+    }
+  }
+}
+
 pub spec fn is_pair(definition: Definition, named: Settings, pair: Pair) -> Bool {
   pair.first.factor < pair.second.factor
     and sets(definition, named, pair.first.factor, pair.first.value)
@@ -138,7 +147,6 @@ pub spec fn are_changes(definition: Definition, history: History, changes: [Chan
 pub spec fn is_result(definition: Definition, named: PastResult, earlier: Result) -> Bool {
   earlier.passed == (named.outcome is :passed)
     and earlier.is_withdrawn == named.is_withdrawn
-    and earlier.after_change == named.after_change
     and match earlier.configuration {
       some(configuration) => is_configuration(definition, named.configuration, configuration)
       none => not terms.is_configuration(definition, named.configuration)

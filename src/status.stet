@@ -1,12 +1,11 @@
 // Says whether a drive is qualified, from its matrix's history.
 part proofs/status
 
-import ./core/evidence
 import ./definition { Definition, Name }
+import ./failures
 import ./history { History }
 import ./promises
 import ./report { Report, Summary }
-import ./spelling
 import ./terms
 
 pub data Status { summary: Summary, open_failures: List<Name>, qualified: Bool }
@@ -35,8 +34,8 @@ pub fn Status.new(definition: Definition, history: History) -> Status {
       and promises.every_failure_was_fixed(definition, history)
   }
 
+  open_failures = failures.open_ids(definition, history)
   Report { summary, details } = Report(definition, history)
-  open_failures = open_failures_in(definition, history)
   qualified = summary.tests == 0
     and not details.unresolved.any(gap => gap.reason is :search_limit)
     and open_failures.is_empty()
@@ -45,23 +44,4 @@ pub fn Status.new(definition: Definition, history: History) -> Status {
   proof is_all_tested(definition, history, details)
   proof is_none_open(definition, history, open_failures)
   Status { summary, open_failures, qualified }
-}
-
-fn open_failures_in(definition: Definition, history: History) -> List<Name> {
-  claim if terms.is_sound(definition) and terms.fits(definition, history) { succeeds }
-  claim if succeeds { promises.lists_open_failures(definition, history, result) }
-
-  (matrix, results) = (definition.matrix(), history.results_in(definition))
-  var ids = List<Name>()
-  for at, earlier in history.results {
-    invariant ids
-      == history.results[..at]
-        .filter(other => terms.is_open_failure(definition, history, other))
-        .map(other => other.id)
-
-    proof spelling.open_alike(definition, history, matrix, results, at)
-    if evidence.is_open_failure(matrix, results, results[at]) { ids.push(earlier.id) }
-  }
-
-  ids
 }

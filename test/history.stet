@@ -124,25 +124,42 @@ fn check_longest_names(api: web.Client, edit rng: Rng) {
   }
 }
 
-// Each of 667 revisions renames every factor, so that the results have 200,000 values in all.
-fn check_renamed_factors(api: web.Client) {
+// Fills a history in which each configuration has these outcomes, a failure before the one change
+// and a pass after it. Hundreds of revisions each rename every factor, so that the results have up
+// to 200,000 values in all.
+fn status_after_renaming(api: web.Client, outcomes: [Str]) -> Status {
   values = long_names("v", value_count)
-  id = api.post_json<Saved>("/matrices", definition_of(["a", "b"], values, [])).id
+  everything = [json.decode<json.RawJson>("\{}")]
+  id = api.post_json<Saved>("/matrices", definition_of(["a", "b"], values, everything)).id
   _ = api.post("/matrices/{id}/changes", :json(`{"title":"New heads","kind":"heads"}`))
-  for at, ids in names("r", 10_000).chunks(value_count).list() {
+  for at, ids in names("r", 10_000 / outcomes.size).chunks(value_count).list() {
     factors = long_names("f{at}-", factor_count)
     revise(api, id, at + 2, definition_of(factors, values, []))
-    results = List.filled_by(ids.size, i => Result {
-      id: ids[i],
-      configuration: Map.of(factors, factor => (factor, values[i])),
-      outcome: "passed",
-    })
+    for outcome in outcomes {
+      results = List.filled_by(ids.size, i => Result {
+        id: "{ids[i]} {outcome}",
+        configuration: Map.of(factors, factor => (factor, values[i])),
+        outcome,
+      })
 
-    _ = api.post("/matrices/{id}/results", :json(batch_of(results, 0)))
+      _ = api.post("/matrices/{id}/results", :json(batch_of(results, Int(outcome == "passed"))))
+    }
   }
 
-  if api.get_json<Status>("/matrices/{id}/status").summary.covered_pairs != 10 * 190 {
+  api.get_json<Status>("/matrices/{id}/status")
+}
+
+fn check_renamed_factors(api: web.Client) {
+  if status_after_renaming(api, ["passed"]).summary.covered_pairs != 10 * 190 {
     panic("the last revision's ten results don't count")
+  }
+
+  if status_after_renaming(api, ["failed"]).open_failures.size != 10_000 {
+    panic("a revision cleared a failure")
+  }
+
+  if not status_after_renaming(api, ["failed", "passed"]).open_failures.is_empty() {
+    panic("a revision reopened a failure")
   }
 }
 

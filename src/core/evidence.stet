@@ -32,7 +32,6 @@ pub data Result {
   configuration: Configuration?,
   passed: Bool,
   is_withdrawn: Bool = false,
-  after_change: Size = 0,  // The number of the last adopted change that the tested drives had.
   // The number of the first adopted change after it that reaches it. That change invalidates a
   // pass, and addresses a failure.
   reached_by: Size? = none,
@@ -117,37 +116,6 @@ pub spec fn deserves(
   }
 
   verdict is :valid
-}
-
-// A failure is open until it's addressed, and its configuration has passed with that change in it.
-// That pass may since have been invalidated. A configuration that can't be run has no open failure.
-pub fn is_open_failure(matrix: Matrix, results: [Result], earlier: Result) -> Bool {
-  claim result == stays_open(matrix, results, earlier)
-
-  if earlier.passed or earlier.is_withdrawn { return false }
-  configuration = earlier.configuration else return false
-  if matrix.forbids(configuration) { return false }
-  fix = earlier.reached_by else return true
-  not results.any(retest => {
-    retest.passed
-      and not retest.is_withdrawn
-      and retest.after_change >= fix
-      and retest.configuration == earlier.configuration
-  })
-}
-
-pub spec fn stays_open(matrix: Matrix, results: [Result], earlier: Result) -> Bool {
-  not earlier.passed
-    and not earlier.is_withdrawn
-    and earlier.configuration is some(configuration)
-    and (every pattern in matrix.forbidden { escapes(configuration, pattern) })
-    and if earlier.reached_by is some(fix) {
-      every other in results {
-        if other.configuration == earlier.configuration and other.after_change >= fix {
-          not other.passed or other.is_withdrawn
-        }
-      }
-    }
 }
 
 // Whatever an engineer says that a change affects, it can't save a result from a rule that the lead

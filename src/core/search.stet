@@ -347,7 +347,7 @@ fn ranked(values: [Size], rank: fn(Size) -> Rank) -> List<Size> {
 }
 
 // Whether the values that are chosen already make a forbidden combination.
-fn is_ruled_out(matrix: Matrix, draft: Draft) -> Bool {
+pub fn is_ruled_out(matrix: Matrix, draft: Draft) -> Bool {
   claim result == has_forbidden(matrix, draft)
 
   matrix.forbidden.any(pattern => pattern.conditions.all(condition => is_met(draft, condition)))
@@ -381,13 +381,13 @@ spec fn has_chosen(draft: [Size?], setting: Setting) -> Bool {
   setting.factor < draft.size and draft[setting.factor] == some(setting.value)
 }
 
-spec fn satisfies(draft: [Size?], condition: Condition) -> Bool {
+pub spec fn satisfies(draft: [Size?], condition: Condition) -> Bool {
   condition.factor < draft.size
     and draft[condition.factor] is some(value)
     and condition.values.has(value)
 }
 
-spec fn has_forbidden(matrix: Matrix, draft: [Size?]) -> Bool {
+pub spec fn has_forbidden(matrix: Matrix, draft: [Size?]) -> Bool {
   any pattern in matrix.forbidden {
     every condition in pattern.conditions { satisfies(draft, condition) }
   }

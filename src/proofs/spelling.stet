@@ -126,26 +126,40 @@ pub proof fn judged_alike(
   }
 }
 
-pub proof fn open_alike(
+pub proof fn ruled_out_alike(
   definition: Definition,
-  history: History,
   matrix: Matrix,
-  results: [Result],
-  at: Int,
+  settings: Settings,
+  draft: [Size?],
 ) {
-  require is_matrix(definition, matrix), are_results(definition, history, results)
-  require 0 <= at < results.size
-  claim terms.is_open_failure(definition, history, history.results[at])
-    == evidence.stays_open(matrix, results, results[at])
+  require terms.has_sound_lists(definition), is_matrix(definition, matrix)
+  require is_draft(definition, settings, draft)
+  claim terms.forbids(definition, settings) == search.has_forbidden(matrix, draft)
 
-  ran = history.results[at].configuration
-  if results[at].configuration is some(configuration) {
-    allowed_alike(definition, matrix, ran, configuration)
-    prove every i, other in results {
-      (other.configuration == some(configuration)) == (history.results[i].configuration == ran)
-    } by {
-      repeats_agree(definition, ran, configuration, history.results[i], other)
-    }
+  prove every at, pattern in matrix.forbidden {
+    terms.matches(settings, definition.forbidden[at])
+      == every condition in pattern.conditions { search.satisfies(draft, condition) }
+  } by {
+    draft_matches_alike(definition, settings, draft, definition.forbidden[at], pattern.conditions)
+  }
+}
+
+proof fn draft_matches_alike(
+  definition: Definition,
+  settings: Settings,
+  draft: [Size?],
+  selection: Selection,
+  conditions: [Condition],
+) {
+  require is_draft(definition, settings, draft)
+  require terms.has_values(definition, selection), is_selection(definition, selection, conditions)
+  claim terms.matches(settings, selection)
+    == every condition in conditions { search.satisfies(draft, condition) }
+
+  names_differ(definition.factors)
+  prove every at, condition in conditions {
+    search.satisfies(draft, condition)
+      == (settings.get(selection.key_at(at)) is some(value) and selection.value_at(at).has(value))
   }
 }
 

@@ -20,5 +20,6 @@ proof fn is_none_open(definition: Definition, history: History, ids: [Name]) {
   require promises.lists_open_failures(definition, history, ids)
   claim ids.is_empty()
     == every earlier in history.results { not terms.is_open_failure(definition, history, earlier) }
+  claim promises.no_failure_vanishes(definition, history, ids)
   claim if ids.is_empty() { promises.every_failure_was_fixed(definition, history) }
 }

@@ -90,3 +90,29 @@ test "a retest closes a failure whatever order it lists the factors in" {
     expect bench.status() == "0 tests, 0 hours, qualified"
   })
 }
+
+test "after a factor is renamed, a fix for writes doesn't close a failure on reads" {
+  with_lab(bench => {
+    expect bench.adopt(the_fix).status() == 201
+    bench.revise(2, lab.replace("workload", "job"))
+    late = batch(0, ["y failed 2.0 read sata", "p passed 2.0 read sas"])
+    for results in [late, batch(1, four_passes)] {
+      record(bench, at_25c(results).replace("workload", "job"))
+    }
+
+    expect bench.status() == "1 test, 3 hours, y open"
+    expect bench.verdict("c") == "contradicted" and bench.verdict("p") == "invalidated by adopted 1"
+  })
+}
+
+test "after a factor is renamed, a fix for 2.0 doesn't close a failure on 1.9" {
+  with_lab(bench => {
+    expect bench.adopt(the_fix).status() == 201
+    bench.revise(2, lab.replace("firmware", "release"))
+    for results in [batch(0, ["y failed 1.9 write sata"]), batch(1, four_passes)] {
+      record(bench, at_25c(results).replace("firmware", "release"))
+    }
+
+    expect bench.status() == "1 test, 6 hours, y open"
+  })
+}

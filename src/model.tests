@@ -180,11 +180,15 @@ pub fn is_available(configuration: Settings, unavailable: Selection) -> Bool {
   unavailable.all((factor, values) => not values.has(configuration[factor]))
 }
 
-fn invalidates(definition: Definition, change: NamedChange, ran: Settings) -> Bool {
+fn invalidates(definition: Definition, change: NamedChange, earlier: PastResult) -> Bool {
+  ran = earlier.configuration
   definition.change_kinds[change.kind].any(rule => {
     var reach = copy change.affects
     reach.retain((factor, _) => rule.narrowed_by.has(factor))
-    is_selected(ran, rule.when) and is_selected(ran, reach)
+    match earlier.outcome {
+      :passed => is_selected(ran, rule.when) and is_selected(ran, reach)
+      :failed => is_surely_selected(ran, rule.when) and is_surely_selected(ran, reach)
+    }
   })
 }
 
@@ -192,7 +196,7 @@ fn invalidates(definition: Definition, change: NamedChange, ran: Settings) -> Bo
 pub fn first_change(history: History, earlier: PastResult) -> Int? {
   for number in earlier.after_change + 1..=history.adopted.size {
     Adopted { change, definition } = history.adopted[number - 1]
-    if invalidates(definition, change, earlier.configuration) { return number }
+    if invalidates(definition, change, earlier) { return number }
   }
 
   none
@@ -212,7 +216,9 @@ pub fn verdict(definition: Definition, history: History, earlier: PastResult) ->
   }
 
   for at, change in history.proposed {
-    if invalidates(definition, change, ran) { return Verdict { name: "invalidated", proposed: at } }
+    if invalidates(definition, change, earlier) {
+      return Verdict { name: "invalidated", proposed: at }
+    }
   }
 
   for other in results_of(history, ran, :failed) {

@@ -180,13 +180,13 @@ pub spec fn lists_open_failures(definition: Definition, history: History, ids: [
 }
 
 // Whatever the revision is, a failure is listed unless it's withdrawn, a forbidden combination
-// matches it, or just what failed has passed on drives that had a later change.
+// matches it, or it has been fixed.
 pub spec fn no_failure_vanishes(definition: Definition, history: History, ids: [Name]) -> Bool {
   every earlier in history.results {
     if earlier.outcome is :failed and not ids.has(earlier.id) {
       earlier.is_withdrawn
         or terms.forbids(definition, earlier.configuration)
-        or terms.has_passed_with(history, earlier.after_change + 1, earlier.configuration)
+        or terms.is_fixed(history, earlier)
     }
   }
 }

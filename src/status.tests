@@ -80,3 +80,14 @@ fn is_puzzle_qualified(count: Size) -> Bool {
 test "an impossible pair doesn't stop qualification, but one that the search gave up on does" {
   expect is_puzzle_qualified(3) and not is_puzzle_qualified(10)
 }
+
+// The history's results and changes are from two revisions, and the status is made under a third.
+test "a revision changes which failures are open only by what it forbids" (seed: u64) {
+  var rng = random.new(seed)
+  before = Definition { ..model.any_definition(edit rng), forbidden: [] }
+  (history, after) = (nearly_done(edit rng, before), model.any_definition(edit rng))
+  set_aside =
+    history.results.filter(it => model.is_forbidden(after, it.configuration)).map(it => it.id)
+  expect Status(after, history).open_failures
+    == Status(before, history).open_failures.filter(id => not set_aside.has(id))
+}

@@ -185,6 +185,16 @@ pub spec fn has_passed_with(history: History, number: Int, ran: Settings) -> Boo
   }
 }
 
+// Whether just what failed has passed on drives that had a later change, one of whose rules it
+// matches in full.
+pub spec fn is_fixed(history: History, failure: PastResult) -> Bool {
+  any at, adopted in history.adopted {
+    at >= failure.after_change
+      and invalidates(adopted.definition, adopted.change, failure.configuration)
+      and has_passed_with(history, at + 1, failure.configuration)
+  }
+}
+
 // Whether it's a failure that hasn't been withdrawn or set aside. The matrix needn't have its
 // configuration.
 pub spec fn is_real_failure(definition: Definition, earlier: PastResult) -> Bool {

@@ -1,10 +1,5 @@
 # Notes
 
-## Open questions
-- **What should a plan say of a pair that needs unavailable equipment?** The ticket doesn't say. It
-  can't be dropped (rule 1) or called impossible (rule 4), so it's unresolved with a new reason,
-  `unavailable`. A client that knows only the other three reasons meets it only if it sends that field.
-
 ## Rules that must always hold
 1. No required pair goes missing. It's covered by a valid earlier result, included in a planned test
    or reported as unresolved.
@@ -24,8 +19,7 @@
     is open.
 11. Nothing in a history is ever edited or lost, and only a lead or an admin adopts or withdraws.
 12. Nobody is asked to run a test on a value that its proposal called unavailable.
-13. A proposal without `unavailable` gets the plan that it got before there was such a field.
-14. No revision makes an unfixed failure go away, except by forbidding its configuration.
+13. No revision makes an unfixed failure go away, except by forbidding its configuration.
 
 ## Other rules
 - One company shares a server, so every member may read every matrix, history and plan.

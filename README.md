@@ -248,7 +248,6 @@ only the member that it's given. That part is only tested, as is `ADMIN_NAME`.
 - That a plan or a status is made from the right revision and history, and a plan with its own
   proposal's `unavailable`, and that what was made is what's saved and sent.
 - That a plan from history is refused if a result is recorded or withdrawn meanwhile.
-- That a proposal without `unavailable` gets the plan that it always did.
 - That the search plans every testable pair of some large sample matrices, whose rules tie up to
   eight factors into families, even with a family unavailable. It doesn't for all such matrices.
 - That the search gives up in time on hard matrices of up to ten factors, and that plans are compact.

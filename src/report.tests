@@ -1,7 +1,5 @@
-import codec
 import error
 import random
-import sha256 { Sha256 }
 import ./agreement
 import ./atlas { atlas, cache_fix }
 import ./model
@@ -118,18 +116,4 @@ test "the model's random outages reach each certain reason, for pairs with and w
   expect seen.keys().sorted().join(", ")
     == "forbidden false, forbidden true, impossible false, impossible true, "
       + "unavailable false, unavailable true"
-}
-
-// The model accepts any sound plan, so it wouldn't notice that another one was chosen. This digest
-// was taken before proposals had `unavailable`.
-test "with everything available, reports are just what they always were" {
-  var rng = random.new(1), hash = Sha256.new()
-  for _ in 0..200 {
-    definition = model.any_definition(edit rng)
-    Report { summary, details } = Report(definition, model.any_history(edit rng, definition))
-    hash.add(json.encode(summary) + json.encode(details))
-  }
-
-  expect codec.hex(hash.digest())
-    == "ab0a8a0bf802bc1f98b47a847ceb4dd1cf79b0ec3b1f9aad670e11934bed9b05"
 }

@@ -109,8 +109,8 @@ curl -s 127.0.0.1:8080/matrices/$matrix/status -H "Authorization: Bearer $token"
 ```
 
 - **An adopted change** gets a `number`, from 1, and keeps the rules that its kind had then. It
-  *reaches* the configurations that they invalidate. A condition on a factor that a configuration
-  lacks counts as met.
+  *reaches* the results that they invalidate. A condition on a factor that a result lacks, from
+  `when` or `affects`, counts as met for a pass, and as not met for a failure.
 - **A result's** `after_change` is the number of the last adopted change that the tested drives had,
   or 0. Its configuration has to be one of the latest revision's, and its id new to this matrix.
 - **A pass** is `invalidated` by a change that's numbered above its `after_change` and reaches it.
@@ -213,7 +213,8 @@ bring that admin back or promote them.
   and some result is valid.
 - If it's qualified, each required pair that can be tested has a valid pass.
 - Whatever the latest revision is, a failure is listed as open unless it's withdrawn, a `forbidden`
-  entry matches it, or its own configuration has a pass with a higher `after_change`.
+  entry matches it, or its own configuration has passed with a later change, one of whose rules it
+  matches in full.
 
 **Proved** of every route, trusting the store's library and the role that it reports:
 - Only a lead or an admin adds a revision, adopts a change or withdraws a result.

@@ -142,7 +142,7 @@ test "an adopted change keeps its rules, and a failure is set aside only while i
   })
 }
 
-test "a condition on a factor that has since been renamed counts as met" {
+test "a condition on a factor that has since been renamed counts as met for a pass" {
   with_mini(bench => {
     expect bench.adopt(the_fix).status() == 201
     bench.revise(2, mini.replace("workload", "job"))

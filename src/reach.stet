@@ -51,10 +51,11 @@ spec fn is_first_so_far(history: History, count: Int, earlier: PastResult, first
   }
 }
 
-// The positions of all the results, of those that have each factor, and of those that have each of
-// its values.
+// The positions of all the results, of the failures, of the results that have each factor, and of
+// those that have each of its values.
 type Index {
   all: BitSet = BitSet(),
+  failures: BitSet = BitSet(),
   with_factor: Map<Name, BitSet> = Map(),
   holders: Map<Name, Map<Name, BitSet>> = Map(),
 }
@@ -67,9 +68,10 @@ spec fn Index.holds(self, at: Int, factor: Name, value: Name) -> Bool {
   @holders.get(factor) is some(by_value) and by_value.get(value) is some(set) and set.has(at)
 }
 
-// Whether the index has this position, with just these settings.
-spec fn Index.lists(self, at: Int, ran: Settings) -> Bool {
-  @all.has(at) and every factor: Name {
+// Whether the index has this position, with just this result's outcome and settings.
+spec fn Index.lists(self, at: Int, earlier: PastResult) -> Bool {
+  ran = earlier.configuration
+  @all.has(at) and @failures.has(at) == (earlier.outcome is :failed) and every factor: Name {
     @has_factor(at, factor) == ran.has(factor) and every value: Name {
       @holds(at, factor, value) == (ran.get(factor) == some(value))
     }
@@ -79,48 +81,56 @@ spec fn Index.lists(self, at: Int, ran: Settings) -> Bool {
 fn Index.new(results: [PastResult], wanted: [Bool]) -> Index {
   require wanted.size == results.size
   claim every at, earlier in results {
-    if wanted[at] { result.lists(at, earlier.configuration) } else { not result.all.has(at) }
+    if wanted[at] { result.lists(at, earlier) } else { not result.all.has(at) }
   }
 
   var index = Index {}
   for at, earlier in results {
     invariant every i in 0..at {
-      if wanted[i] { index.lists(i, results[i].configuration) } else { not index.all.has(i) }
+      if wanted[i] { index.lists(i, results[i]) } else { not index.all.has(i) }
     }
 
     invariant every i: Size {
       if i >= at {
-        not index.all.has(i) and every factor: Name {
+        not index.all.has(i) and not index.failures.has(i) and every factor: Name {
           not index.has_factor(i, factor)
             and every value: Name { not index.holds(i, factor, value) }
         }
       }
     }
 
-    if wanted[at] { index.add(at, earlier.configuration) }
+    if wanted[at] { index.add(at, earlier) }
   }
 
   index
 }
 
-fn Index.add(edit self, at: Size, ran: Settings) {
+fn Index.add(edit self, at: Size, earlier: PastResult) {
   claim every i: Size { @all.has(i) == (i == at or (old @all).has(i)) }
+  claim every i: Size {
+    @failures.has(i) == ((old @failures).has(i) or (i == at and earlier.outcome is :failed))
+  }
+
   claim every i: Size {
     every factor: Name {
       every value: Name {
         @holds(i, factor, value)
-          == ((old self).holds(i, factor, value) or (i == at and ran.get(factor) == some(value)))
+          == ((old self).holds(i, factor, value)
+            or (i == at and earlier.configuration.get(factor) == some(value)))
       }
     }
   }
 
   claim every i: Size {
     every factor: Name {
-      @has_factor(i, factor) == ((old self).has_factor(i, factor) or (i == at and ran.has(factor)))
+      @has_factor(i, factor)
+        == ((old self).has_factor(i, factor) or (i == at and earlier.configuration.has(factor)))
     }
   }
 
   @all.add(at)
+  if earlier.outcome is :failed { @failures.add(at) }
+  ran = earlier.configuration
   for factor, value in ran {
     invariant every i: Size {
       every f: Name {
@@ -146,8 +156,8 @@ fn Index.add(edit self, at: Size, ran: Settings) {
 
 fn Index.reached_by(self, adopted: Adopted) -> BitSet {
   claim every at: Size {
-    every ran: Settings {
-      if @lists(at, ran) { result.has(at) == terms.is_reached_by(adopted, ran) }
+    every earlier: PastResult {
+      if @lists(at, earlier) { result.has(at) == terms.is_reached_by(adopted, earlier) }
     }
   }
 
@@ -159,9 +169,10 @@ fn Index.reached_by(self, adopted: Adopted) -> BitSet {
   var reached = BitSet()
   for done, rule in rules {
     invariant every at: Size {
-      every ran: Settings {
-        if @lists(at, ran) {
-          reached.has(at) == any i in 0..done { terms.is_reached_by_rule(rules[i], affects, ran) }
+      every earlier: PastResult {
+        if @lists(at, earlier) {
+          reached.has(at)
+            == any i in 0..done { terms.is_reached_by_rule(rules[i], affects, earlier) }
         }
       }
     }
@@ -180,8 +191,10 @@ fn Index.reached_by(self, adopted: Adopted) -> BitSet {
     }
 
     prove every at: Size {
-      every ran: Settings {
-        if @lists(at, ran) { left.has(at) == terms.is_reached_by_rule(rule, affects, ran) }
+      every earlier: PastResult {
+        if @lists(at, earlier) {
+          left.has(at) == terms.is_reached_by_rule(rule, affects, earlier)
+        }
       }
     }
 
@@ -193,9 +206,9 @@ fn Index.reached_by(self, adopted: Adopted) -> BitSet {
 
 fn Index.matching(self, when: Selection) -> BitSet {
   claim every at: Size {
-    every ran: Settings {
-      if @lists(at, ran) {
-        result.has(at) == every factor, values in when { terms.meets(ran, factor, values) }
+    every earlier: PastResult {
+      if @lists(at, earlier) {
+        result.has(at) == every factor, values in when { terms.meets(earlier, factor, values) }
       }
     }
   }
@@ -203,9 +216,9 @@ fn Index.matching(self, when: Selection) -> BitSet {
   var left = copy @all
   for factor, values in when {
     invariant every at: Size {
-      every ran: Settings {
-        if @lists(at, ran) {
-          left.has(at) == every f, v in when { _rest.has(f) or terms.meets(ran, f, v) }
+      every earlier: PastResult {
+        if @lists(at, earlier) {
+          left.has(at) == every f, v in when { _rest.has(f) or terms.meets(earlier, f, v) }
         }
       }
     }
@@ -216,23 +229,24 @@ fn Index.matching(self, when: Selection) -> BitSet {
   left
 }
 
-// The results that give this factor some other value. One that lacks the factor isn't spared.
+// The results that give this factor some other value, and the failures that lack it.
 fn Index.spared(self, factor: Name, values: [Name]) -> BitSet {
   claim every at: Size {
-    every ran: Settings {
-      if @lists(at, ran) { result.has(at) == not terms.meets(ran, factor, values) }
+    every earlier: PastResult {
+      if @lists(at, earlier) { result.has(at) == not terms.meets(earlier, factor, values) }
     }
   }
 
-  var spared = copy (@with_factor.get(factor) else return BitSet())
+  var spared = copy @failures
+  if @with_factor.get(factor) is some(results) { spared.add_all(results) }
   by_value = @holders.get(factor) else return spared
   var named = BitSet()  // A list may repeat a name.
   for done, value in values {
     invariant every i in 0..by_value.size { named.has(i) == values[..done].has(by_value.key_at(i)) }
     invariant every at: Size {
-      every ran: Settings {
-        if @lists(at, ran) {
-          spared.has(at) == not terms.meets(ran, factor, values[..done])
+      every earlier: PastResult {
+        if @lists(at, earlier) {
+          spared.has(at) == not terms.meets(earlier, factor, values[..done])
         }
       }
     }

@@ -91,29 +91,32 @@ pub spec fn reaches(rule: NamedRule, affects: Selection, ran: Settings) -> Bool 
   }
 }
 
-// An adopted change's condition is also met by a configuration that lacks its factor.
-pub spec fn meets(ran: Settings, factor: Name, values: [Name]) -> Bool {
-  if ran.get(factor) is some(value) { values.has(value) }
+// An adopted change's condition on a factor that a result lacks is met by a pass, and not by a
+// failure. So a doubt never counts in the drive's favor.
+pub spec fn meets(earlier: PastResult, factor: Name, values: [Name]) -> Bool {
+  match earlier.configuration.get(factor) {
+    some(value) => values.has(value)
+    none => earlier.outcome is :passed
+  }
 }
 
-pub spec fn is_reached_by_rule(rule: NamedRule, affects: Selection, ran: Settings) -> Bool {
-  (every factor, values in rule.when { meets(ran, factor, values) })
+pub spec fn is_reached_by_rule(rule: NamedRule, affects: Selection, earlier: PastResult) -> Bool {
+  (every factor, values in rule.when { meets(earlier, factor, values) })
     and every factor, values in affects {
-      if rule.narrowed_by.has(factor) { meets(ran, factor, values) }
+      if rule.narrowed_by.has(factor) { meets(earlier, factor, values) }
     }
 }
 
-// Whether one of the rules that the change's kind had when it was adopted reaches the
-// configuration.
-pub spec fn is_reached_by(adopted: Adopted, ran: Settings) -> Bool {
+// Whether one of the rules that the change's kind had when it was adopted reaches the result.
+pub spec fn is_reached_by(adopted: Adopted, earlier: PastResult) -> Bool {
   adopted.definition.change_kinds.get(adopted.change.kind) is some(rules)
-    and any rule in rules { is_reached_by_rule(rule, adopted.change.affects, ran) }
+    and any rule in rules { is_reached_by_rule(rule, adopted.change.affects, earlier) }
 }
 
 // Whether the adopted change with this number came after the result, and reaches it.
 pub spec fn outdates(history: History, number: Int, earlier: PastResult) -> Bool {
   earlier.after_change < number <= history.adopted.size
-    and is_reached_by(history.adopted[number - 1], earlier.configuration)
+    and is_reached_by(history.adopted[number - 1], earlier)
 }
 
 // A pass is then invalidated, and a failure is addressed.

@@ -20,6 +20,7 @@
 11. Nothing in a history is ever edited or lost, and only a lead or an admin adopts or withdraws.
 12. Nobody is asked to run a test on a value that its proposal called unavailable.
 13. No revision makes an unfixed failure go away, except by forbidding its configuration.
+14. Family rules never keep a testable pair out of a plan, or a fully tested drive from qualifying.
 
 ## Other rules
 - One company shares a server, so every member may read every matrix, history and plan.

@@ -75,7 +75,8 @@ Send each result with an `outcome` of `passed` or `failed`. The plan's `summary`
   in `changes`), and `contradicted` by a failure of the same configuration.
 - `unresolved`: each remaining `pair` and its `reason`. It's itself `forbidden`, or `impossible` to
   complete without a forbidden combination, or has to wait for something that's `unavailable`, or
-  the search gave up at its `search_limit`.
+  the search gave up at its `search_limit`. That takes a real puzzle: rules that only tie factors
+  into families, as when SAS drives need SAS adapters, or that retire a family, don't cause it.
 
 ## Unavailable equipment
 When an adapter is out for repair or the hot chamber is booked, any proposal can say so:
@@ -231,11 +232,10 @@ the caller. That an admin is always left follows if the library makes writes one
 only the member that it's given. That part is only tested, as is `ADMIN_NAME`.
 
 **Where the proofs stop.**
-- **A testable pair doesn't always get a test, and a fully tested drive may not qualify.** Where
-  forbidden combinations or `unavailable` name all of some factor's values, the search may give up
-  with `search_limit`, whether a pair is testable, impossible or only waiting for equipment. While
-  the status has such a pair, the drive isn't qualified. REVIEWS.md has a case with just five factors
-  and eight combinations.
+- **A real puzzle may still reach `search_limit`,** such as ten factors that all need different
+  values when there are only nine. The pair may then be testable, impossible or only waiting for
+  equipment. While the status has such a pair, the drive isn't qualified. That family rules never
+  cause this is only tested.
 - The hours are proved to add up, but not to be the fewest, and nor is the number of tests.
 - The proofs of a plan or a status begin after its input has been read, from JSON or the store, and
   end before it's saved or sent. They say nothing about a request that panics, or runs out of time
@@ -249,8 +249,8 @@ only the member that it's given. That part is only tested, as is `ADMIN_NAME`.
 - That a plan or a status is made from the right revision and history, and a plan with its own
   proposal's `unavailable`, and that what was made is what's saved and sent.
 - That a plan from history is refused if a result is recorded or withdrawn meanwhile.
-- That the search plans every testable pair of some large sample matrices, whose rules tie up to
-  eight factors into families, even with a family unavailable. It doesn't for all such matrices.
+- That no pair gets `search_limit` where the rules only tie factors into families or retire a family.
+  That's tried with up to 20 tied factors, with earlier passes, and with a family unavailable.
 - That the search gives up in time on hard matrices of up to ten factors, and that plans are compact.
 - Sign-in, that a removal or a new role applies at once, and races, crashes and retries.
 

@@ -2,6 +2,7 @@
 import ./backlog { Backlog }
 import ./evidence { Change, Result, Verdict }
 import ./matrix { Condition, Configuration, Hours, Matrix, Pair, Setting, avoids, each_counts_once }
+import ./partners { Partners }
 import ./search { Draft, Obstacle, Patience, Rank }
 
 // What became of an earlier result, and the pairs that it was the first to cover.
@@ -201,6 +202,7 @@ fn add_tests(
   claim every gap in result.1 { matrix.requires(gap.pair) and is_explained(matrix, [], gap) }
   claim works_off(required, old backlog, backlog, result.0, result.1)
 
+  partners = Partners(matrix)
   var tests = List<Test>(), blocked = List<Gap>(), patience = allowance
   for done, seed in required {
     invariant every gap in blocked {
@@ -221,6 +223,7 @@ fn add_tests(
     if not backlog.has(seed) { continue }
     match search.find(
       matrix,
+      partners,
       seed,
       edit patience,
       (draft, setting) => rank(matrix, backlog, draft, setting),
@@ -275,6 +278,7 @@ fn explain(matrix: Matrix, gaps: [Gap], allowance: Patience) -> List<Gap> {
   claim result.size == gaps.size
   claim every at, gap in result { is_second_look(matrix, gaps[at], gap) }
 
+  partners = Partners(matrix)
   var unseen = Backlog(gaps.map(gap => gap.pair)), explained = List<Gap>(), patience = allowance
   for done, gap in gaps {
     invariant explained.size == done
@@ -289,6 +293,7 @@ fn explain(matrix: Matrix, gaps: [Gap], allowance: Patience) -> List<Gap> {
     } else {
       match search.find(
         matrix,
+        partners,
         gap.pair,
         edit patience,
         (draft, setting) => rank(matrix, unseen, draft, setting),
@@ -351,6 +356,8 @@ proof fn two_looks_explain(
     is_explained(runnable, [], first),
     is_second_look(matrix, first, second)
   claim is_explained(matrix, unavailable, second)
+
+  search.a_free_value_is_a_way_out(runnable, first.pair)
 }
 
 // Whether each pair that left the backlog justifies one test, and each that's still there is in no

@@ -1,7 +1,7 @@
 import random { Rng }
 import ./evidence { Rule }
 import ./matrix { Pattern }
-import ./samples { matrix_of, outage_of, pair_of, pattern_of, positions, same_family }
+import ./samples { matrix_of, outage_of, pair_of, pattern_of, positions, same_family, trap }
 
 fn test_count(sizes: [Size]) -> Int { plan(matrix_of(sizes), [], []).tests.size }
 
@@ -48,9 +48,7 @@ test "with no patience at all, what needs no backing up is still planned" {
 }
 
 test "a pair that the search gave up on isn't unresolved once a later test has it" {
-  // From the first pair, the third factor's quicker value leaves the fourth factor with none.
-  trap = [pattern_of([(2, 0), (3, 0)]), pattern_of([(0, 0), (3, 1)])]
-  (matrix, first) = (matrix_of([2, 2, 2, 2], trap), pair_of((0, 0), (1, 0)))
+  (matrix, first) = (trap(), pair_of((0, 0), (1, 0)))
   var backlog = Backlog(matrix.required_pairs())
   (_, blocked) =
     add_tests(matrix, matrix.required_pairs(), edit backlog, Patience { restarts_left: 0, left: 0 })
@@ -59,14 +57,12 @@ test "a pair that the search gave up on isn't unresolved once a later test has i
   made = plan(matrix, [], [], patience: Patience { restarts_left: 0, left: 0 })
   expect made.tests.any(planned => planned.pairs.has(first))
   expect made.unresolved.filter(gap => gap.obstacle is :search_limit).map(gap => gap.pair)
-    == [pair_of((0, 0), (1, 1)), pair_of((0, 0), (2, 0))]
+    == [pair_of((0, 0), (2, 0)), pair_of((2, 0), (3, 0))]
 }
 
 test "the pairs of a plan share one allowance of dead ends" {
-  // The first pair uses up the one dead end that's allowed, and a later pair needs another.
-  trap = [pattern_of([(2, 0), (3, 0)]), pattern_of([(0, 0), (3, 1)])]
-  made =
-    plan(matrix_of([2, 2, 2, 2], trap), [], [], patience: Patience { restarts_left: 0, left: 1 })
+  // The first pair uses up the three dead ends that are allowed, and a later pair needs more.
+  made = plan(trap(), [], [], patience: Patience { restarts_left: 0, left: 3 })
   expect made.tests[0].pairs.has(pair_of((0, 0), (1, 0)))
   expect made.unresolved.has(Gap { pair: pair_of((0, 0), (2, 0)), obstacle: :search_limit })
 }
@@ -174,10 +170,10 @@ test "if all of a factor's values are unavailable, every pair has to wait" {
 
 test "a search that gives up doesn't blame the outage" {
   // The first pair can be tested, but only by backing out of the third factor's quicker value.
-  trap = [pattern_of([(2, 0), (3, 0)]), pattern_of([(0, 0), (1, 0), (3, 1)])]
-  matrix = Matrix { ..matrix_of([1, 1, 2, 2, 2], trap), groups: [[0, 1]] }
-  unavailable = [outage_of(each(1, 4), [0])]
-  expect plan(matrix, [], [], unavailable, Patience { restarts_left: 0, left: 0 }).unresolved
+  matrix = Matrix { ..matrix_of([2, 1, 2, 2, 2, 2], trap().forbidden), groups: [[0, 1]] }
+  results = [Result { configuration: [1, 0, 0, 0, 0, 0], passed: true }]
+  unavailable = [outage_of(each(1, 5), [0])]
+  expect plan(matrix, [], results, unavailable, Patience { restarts_left: 0, left: 0 }).unresolved
     == [Gap { pair: pair_of((0, 0), (1, 0)), obstacle: :search_limit }]
 }
 

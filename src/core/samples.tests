@@ -27,6 +27,13 @@ pub fn pattern_of(settings: [(Size, Size)]) -> Pattern {
   }
 }
 
+// With the first factor's first value, the third's forbids every mix of the next two factors. No
+// pair of values gives that away, so the search has to find it out.
+pub fn trap() -> Matrix {
+  forbidden = positions(4).map(mix => pattern_of([(0, 0), (2, 0), (3, mix / 2), (4, mix % 2)]))
+  matrix_of([2, 2, 2, 2, 2], forbidden)
+}
+
 pub fn outage_of(factor: Size, values: [Size]) -> Condition {
   Condition { factor, values: BitSet.of(values) }
 }

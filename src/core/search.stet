@@ -2,6 +2,7 @@
 // a time, and goes back only when forbidden combinations leave a factor with no value.
 import bitset { BitSet }
 import ./matrix { Condition, Configuration, Matrix, Pair, Pattern, Setting, avoids }
+import ./partners { Partners }
 
 // The values that have been chosen so far, with none for each factor that's still free.
 pub type Draft = List<Size?>
@@ -30,11 +31,12 @@ pub data Patience {
 
 pub fn find(
   matrix: Matrix,
+  partners: Partners,
   pair: Pair,
   edit patience: Patience,
   rank: fn(Draft, Setting) -> Rank,
 ) -> Outcome {
-  proved require matrix.requires(pair)
+  proved require matrix.requires(pair), partners.are_true_of(matrix)
   claim if result is :found(configuration) {
     matrix.allows(configuration) and pair.is_in(configuration)
   }
@@ -57,19 +59,20 @@ pub fn find(
   draft[pair.first.factor] = pair.first.value
   draft[pair.second.factor] = pair.second.value
   if is_ruled_out(matrix, draft) { return :blocked(:forbidden) }
+  if not partners.has(pair) { return :blocked(:impossible) }
 
   // These tries stop at their first dead end, so that the next one chooses that factor sooner.
   // Backing up would meet the same dead end again for each value of the factors in between.
   var effort = Effort { left: 0, dead_ends: List.filled(draft.size, 0) }
   for _ in 0..min(patience.restarts_per_pair, patience.restarts_left) {
-    attempt = complete(matrix, draft, edit effort, rank)
+    attempt = complete(matrix, partners, draft, edit effort, rank)
     if attempt is not :blocked(:search_limit) { return attempt }
     patience.restarts_left -= 1
   }
 
   allowance = min(patience.per_pair, patience.left)
   effort.left = allowance
-  outcome = complete(matrix, draft, edit effort, rank)
+  outcome = complete(matrix, partners, draft, edit effort, rank)
   patience.left -= allowance - effort.left
   outcome
 }
@@ -102,7 +105,7 @@ pub spec fn meets(setting: Setting, condition: Condition) -> Bool {
   setting.factor == condition.factor and condition.values.has(setting.value)
 }
 
-// Whether some choice of values that starts from the pair leaves a factor with no value.
+// Whether some choice of values that starts from the pair can't be completed.
 pub spec fn has_dead_end(matrix: Matrix, pair: Pair) -> Bool {
   any draft: Draft {
     is_dead_end(matrix, draft) and has_chosen(draft, pair.first) and has_chosen(draft, pair.second)
@@ -131,6 +134,37 @@ pub spec fn is_restricted(matrix: Matrix, setting: Setting) -> Bool {
 // So the search never gives up if each factor has a value that no forbidden combination names.
 pub proof fn a_free_value_is_a_way_out(matrix: Matrix, pair: Pair) {
   claim if has_dead_end(matrix, pair) { is_hemmed_in(matrix, [], pair) }
+
+  prove every draft: Draft {
+    if is_dead_end(matrix, draft) { not has_free_values(matrix, draft) }
+  } by {
+    if has_free_values(matrix, draft) {
+      configuration = List.filled_by(
+        draft.size,
+        factor => draft[factor] else free_value(matrix, factor, matrix.value_count(factor)),
+      )
+      prove extends(configuration, draft) and matrix.allows(configuration)
+    }
+  }
+}
+
+// Whether each factor that's left has a value that no forbidden combination names.
+spec fn has_free_values(matrix: Matrix, draft: [Size?]) -> Bool {
+  draft.size == matrix.value_hours.size and every factor in 0..draft.size {
+    draft[factor] is not none or any value in 0..matrix.value_hours[factor].size {
+      not is_restricted(matrix, Setting { factor, value })
+    }
+  }
+}
+
+spec fn free_value(matrix: Matrix, factor: Size, below: Size) -> Size {
+  claim if any value in 0..below { not is_restricted(matrix, Setting { factor, value }) } {
+    result < below and not is_restricted(matrix, Setting { factor, value: result })
+  }
+
+  if below == 0 { return 0 }
+  if not is_restricted(matrix, Setting { factor, value: below - 1 }) { return below - 1 }
+  free_value(matrix, factor, below - 1)
 }
 
 // Forbids each value that by itself leaves some other factor with none, until there's no such
@@ -234,11 +268,12 @@ data Effort { left: Size, dead_ends: List<Int> }
 
 fn complete(
   matrix: Matrix,
+  partners: Partners,
   draft: Draft,
   edit effort: Effort,
   rank: fn(Draft, Setting) -> Rank,
 ) -> Outcome {
-  proved require fits(matrix, draft), not has_forbidden(matrix, draft)
+  proved require fits(matrix, draft), not has_forbidden(matrix, draft), partners.are_true_of(matrix)
   claim if result is :found(configuration) {
     matrix.allows(configuration) and extends(configuration, draft)
   }
@@ -257,8 +292,9 @@ fn complete(
   factor = next_factor(matrix, draft, effort.dead_ends)
     else return :found(draft.map(value => value else panic("no factor is free")))
 
-  values =
-    ranked(open_values(matrix, draft, factor), value => rank(draft, Setting { factor, value }))
+  open = open_values(matrix, draft, factor)
+    .filter(value => partners.suits(draft, Setting { factor, value }))
+  values = ranked(open, value => rank(draft, Setting { factor, value }))
   for at, value in values {
     invariant every configuration: Configuration {
       if extends(configuration, draft) and matrix.allows(configuration) {
@@ -272,7 +308,7 @@ fn complete(
     next[factor] = value
 
     // allow(deep-input): each level chooses one factor, and a matrix has at most 20.
-    outcome = complete(matrix, next, edit effort, rank)
+    outcome = complete(matrix, partners, next, edit effort, rank)
     if outcome is not :blocked(:impossible) { return outcome }
     if effort.left == 0 { return :blocked(:search_limit) }
     effort.left -= 1
@@ -365,7 +401,7 @@ spec fn fits(matrix: Matrix, draft: [Size?]) -> Bool {
   }
 }
 
-spec fn extends(configuration: [Size], draft: [Size?]) -> Bool {
+pub spec fn extends(configuration: [Size], draft: [Size?]) -> Bool {
   configuration.size == draft.size and every factor in 0..draft.size {
     if draft[factor] is some(value) { configuration[factor] == value }
   }
@@ -401,13 +437,9 @@ spec fn completes(draft: [Size?], setting: Setting, conditions: [Condition]) -> 
   every condition in conditions { satisfies(draft, condition) or meets(setting, condition) }
 }
 
-// Nothing in the draft is forbidden, but each value of some free factor would make it so.
+// Nothing in the draft is forbidden, but every way to complete it is.
 spec fn is_dead_end(matrix: Matrix, draft: [Size?]) -> Bool {
-  fits(matrix, draft) and not has_forbidden(matrix, draft) and any factor in 0..draft.size {
-    draft[factor] is none and every value in 0..matrix.value_hours[factor].size {
-      is_forbidden_with(matrix, draft, Setting { factor, value })
-    }
-  }
+  fits(matrix, draft) and not has_forbidden(matrix, draft) and is_hopeless(matrix, draft)
 }
 
 spec fn leads_to_dead_end(matrix: Matrix, draft: [Size?]) -> Bool {

@@ -1,13 +1,14 @@
-import ./samples { matrix_of, pair_of, pattern_of }
+import ./samples { matrix_of, pair_of, pattern_of, positions, trap }
 
 // Looks for the first two factors' first values, and prefers low values for the others.
 fn find_first(matrix: Matrix, take patience: Patience = Patience {}) -> Outcome {
-  find(matrix, pair_of((0, 0), (1, 0)), edit patience, (_, setting) => (setting.value, 0, 0))
-}
-
-// The third factor's first value leaves the fourth factor with none.
-fn trap() -> Matrix {
-  matrix_of([2, 2, 2, 2], [pattern_of([(2, 0), (3, 0)]), pattern_of([(0, 0), (3, 1)])])
+  find(
+    matrix,
+    Partners(matrix),
+    pair_of((0, 0), (1, 0)),
+    edit patience,
+    (_, setting) => (setting.value, 0, 0),
+  )
 }
 
 test "each factor gets its best allowed value" {
@@ -18,7 +19,7 @@ test "each factor gets its best allowed value" {
 
 test "the search gets out of a dead end, by starting over or by backing up" {
   patience = each(Patience {}, Patience { left: 0 }, Patience { restarts_left: 0 })
-  expect find_first(trap(), patience) == :found([0, 0, 1, 0])
+  expect find_first(trap(), patience) == :found([0, 0, 1, 0, 0])
 }
 
 test "a forbidden pair is told from one that can't be completed" {
@@ -37,16 +38,27 @@ test "many unrelated factors don't hide that a pair is impossible" {
   ]
   patience = each(Patience {}, Patience { restarts_left: 0 })
   expect find_first(matrix_of(sizes, chain), patience) == :blocked(:impossible)
+
+  // The pair's partners don't show this one.
+  mixes = positions(4).map(mix => pattern_of([(0, 0), (1, 0), (18, mix / 2), (19, mix % 2)]))
+  expect find_first(matrix_of(sizes, mixes), patience) == :blocked(:impossible)
 }
 
 test "a search that runs out of patience doesn't call the pair impossible" {
   expect find_first(trap(), Patience { restarts_per_pair: 0, per_pair: 0 })
     == :blocked(:search_limit)
 
+  // Each is just enough to get out of the trap once.
   var patience =
-    each(Patience { restarts_left: 0, left: 1 }, Patience { restarts_left: 1, left: 0 })
-  for expected in [Outcome.found([0, 0, 1, 0]), :blocked(:search_limit)] {
-    expect find(trap(), pair_of((0, 0), (1, 0)), edit patience, (_, _) => (0, 0, 0)) == expected
+    each(Patience { restarts_left: 0, left: 3 }, Patience { restarts_left: 2, left: 0 })
+  for expected in [Outcome.found([0, 0, 1, 0, 0]), :blocked(:search_limit)] {
+    expect find(
+      trap(),
+      Partners(trap()),
+      pair_of((0, 0), (1, 0)),
+      edit patience,
+      (_, _) => (0, 0, 0),
+    ) == expected
   }
 
   expect find_first(matrix_of([2, 2, 2]), patience) == :found([0, 0, 0])

@@ -1,0 +1,183 @@
+// Works out which values can't go together, even through other factors, before any search begins.
+// The search would otherwise find that out again for each pair, at the cost of its patience.
+//
+// This is known as path consistency. Where rules only tie factors into families, values that are
+// all each other's partners can always be completed, so the search meets no dead end.
+import bitset { BitSet }
+import ./matrix { Condition, Configuration, Matrix, Pair, Pattern, Setting, escapes }
+import ./search { Draft, extends, is_untestable }
+
+// The values that each factor may still take.
+type Choices = List<BitSet>
+
+// Two settings that aren't partners are in no allowed configuration. Two that are may be in none.
+pub type Partners { choices: Map<Setting, Choices> }
+
+pub spec fn Partners.are_true_of(self, matrix: Matrix) -> Bool {
+  every setting, choices in @choices {
+    every configuration: Configuration {
+      if matrix.allows(configuration) and setting.is_in(configuration) {
+        admits(choices, configuration)
+      }
+    }
+  }
+}
+
+spec fn admits(choices: [BitSet], configuration: [Size]) -> Bool {
+  choices.size == configuration.size
+    and every factor in 0..choices.size { choices[factor].has(configuration[factor]) }
+}
+
+pub fn Partners.new(matrix: Matrix) -> Partners {
+  claim result.are_true_of(matrix)
+
+  settings = matrix.settings()
+  var partners = Partners { choices: Map() }
+  for setting in settings {
+    invariant partners.are_true_of(matrix)
+
+    partners.choices[setting] = choices_beside(matrix, setting)
+  }
+
+  // The shorter combinations have had their whole effect by now.
+  long = matrix.forbidden.filter(pattern => pattern.conditions.size > 2)
+  var is_settled = false
+  while not is_settled {
+    invariant partners.are_true_of(matrix)
+
+    is_settled = true
+    for first in settings {
+      invariant partners.are_true_of(matrix)
+
+      for second in settings {
+        invariant partners.are_true_of(matrix)
+
+        pair = Pair { first, second }
+        if first.factor < second.factor and partners.has(pair) and partners.strands(pair, long) {
+          prove is_untestable(matrix, pair)
+          partners.remove(first, second)
+          partners.remove(second, first)
+          is_settled = false
+        }
+      }
+    }
+  }
+
+  partners
+}
+
+pub fn Partners.has(self, pair: Pair) -> Bool {
+  claim every matrix: Matrix {
+    if @are_true_of(matrix) and not result { is_untestable(matrix, pair) }
+  }
+
+  @lists(pair.first, pair.second) or @lists(pair.second, pair.first)
+}
+
+fn Partners.lists(self, one: Setting, other: Setting) -> Bool {
+  @choices[one][other.factor].has(other.value)
+}
+
+// Whether the setting is a partner of each value that's chosen.
+pub fn Partners.suits(self, draft: Draft, setting: Setting) -> Bool {
+  claim every matrix: Matrix {
+    every configuration: Configuration {
+      if @are_true_of(matrix) and matrix.allows(configuration) and extends(configuration, draft) {
+        result or not setting.is_in(configuration)
+      }
+    }
+  }
+
+  choices = @choices[setting]
+  for factor, chosen in draft {
+    if chosen is some(value) and not choices[factor].has(value) { return false }
+  }
+
+  true
+}
+
+fn Partners.remove(edit self, one: Setting, other: Setting) {
+  claim every matrix: Matrix {
+    if (old self).are_true_of(matrix)
+        and is_untestable(matrix, Pair { first: one, second: other }) {
+      @are_true_of(matrix)
+    }
+  }
+
+  @choices[one][other.factor].remove(other.value)
+}
+
+// Whether the pair leaves some factor with no value.
+fn Partners.strands(self, pair: Pair, forbidden: [Pattern]) -> Bool {
+  claim every matrix: Matrix {
+    if result and @are_true_of(matrix) and are_forbidden(matrix, forbidden) {
+      is_untestable(matrix, pair)
+    }
+  }
+
+  var common = copy @choices[pair.first]
+  spec firsts = common
+  seconds = @choices[pair.second]
+  for factor, values in seconds {
+    invariant every configuration: Configuration {
+      if admits(firsts, configuration) and admits(seconds, configuration) {
+        admits(common, configuration)
+      }
+    }
+
+    common[factor].retain_all(values)
+  }
+
+  narrow(edit common, forbidden)
+  common.any(values => values.is_empty())
+}
+
+spec fn are_forbidden(matrix: Matrix, patterns: [Pattern]) -> Bool {
+  every configuration: Configuration {
+    if matrix.allows(configuration) {
+      every pattern in patterns { escapes(configuration, pattern) }
+    }
+  }
+}
+
+fn choices_beside(matrix: Matrix, setting: Setting) -> Choices {
+  claim every configuration: Configuration {
+    if matrix.allows(configuration) and setting.is_in(configuration) {
+      admits(result, configuration)
+    }
+  }
+
+  var choices = matrix.value_hours.map(values => BitSet().complement(values.size))
+  choices[setting.factor] = BitSet.of([setting.value])
+  narrow(edit choices, matrix.forbidden)
+  choices
+}
+
+// If all but one of a combination's conditions are sure to hold, that one's values are ruled out.
+fn narrow(edit choices: Choices, forbidden: [Pattern]) {
+  claim every configuration: Configuration {
+    if admits(old choices, configuration)
+        and every pattern in forbidden { escapes(configuration, pattern) } {
+      admits(choices, configuration)
+    }
+  }
+
+  for pattern in forbidden {
+    invariant every configuration: Configuration {
+      if admits(old choices, configuration)
+          and every other in forbidden { escapes(configuration, other) } {
+        admits(choices, configuration)
+      }
+    }
+
+    conditions = pattern.conditions
+    at = conditions.find_where(condition => not is_sure(choices, condition)) else 0
+    if at < conditions.size and conditions[at + 1..].all(condition => is_sure(choices, condition)) {
+      choices[conditions[at].factor].remove_all(conditions[at].values)
+    }
+  }
+}
+
+fn is_sure(choices: Choices, condition: Condition) -> Bool {
+  condition.values.has_all(choices[condition.factor])
+}

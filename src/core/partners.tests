@@ -1,0 +1,13 @@
+import ./samples { matrix_of, pair_of, pattern_of, trap }
+
+test "values that clash only through other factors aren't partners" {
+  chain = [pattern_of([(0, 0), (2, 0)]), pattern_of([(2, 1), (3, 0)]), pattern_of([(3, 1), (1, 0)])]
+  partners = Partners(matrix_of([2, 2, 2, 2], chain))
+  expect not partners.has(pair_of((0, 0), (1, 0))) and partners.has(pair_of((0, 0), (1, 1)))
+}
+
+test "longer combinations part a pair if they leave a factor with no value" {
+  pincers = [pattern_of([(0, 0), (1, 0), (2, 0)]), pattern_of([(0, 0), (1, 0), (2, 1)])]
+  expect not Partners(matrix_of([2, 2, 2], pincers)).has(pair_of((0, 0), (1, 0)))
+  expect Partners(trap()).has(pair_of((0, 0), (2, 0)))
+}

@@ -1,7 +1,7 @@
 // Whole plans and statuses for large, regular matrices. The factors are f0, f1 and so on, each has
 // the values v0, v1 and so on, and all hours are 1.
 import ./core/search { Obstacle }
-import ./definition { Definition, Name, NamedRules, Selection, StatedHours, Values }
+import ./definition { Definition, Group, Name, NamedRules, Selection, StatedHours, Values }
 import ./history { History, PastResult }
 import ./report { Report }
 import ./status { Status }
@@ -75,4 +75,30 @@ test "a drive with a retired family qualifies once its plan has passed" {
   retired["f19"] = ["v0", "v3", "v6", "v9", "v12"]
   definition.forbidden.push(retired)
   expect_qualifies(definition, 35_375, 1_975, 5_400)
+}
+
+// The factors go in twos. In each, the first one's v0 only goes with the second one's.
+fn grid_of_twos(factors: Size, values: Size) -> Definition {
+  var made = grid(factors, values), groups = List<Group>()
+  for factor in 0..factors by 2 {
+    var combination: Selection = Map()
+    combination["f{factor}"] = ["v0"]
+    combination["f{factor + 1}"] = values_where(values, value => value > 0)
+    groups.push(combination.keys())
+    made.forbidden.push(combination)
+  }
+
+  Definition { ..made, required: groups }
+}
+
+fn expect_compact(definition: Definition, most_tests: Int) {
+  Report { summary, details } = Report(definition, History { results: [] })
+  expect summary.tests <= most_tests
+  expect details.unresolved.all(gap => gap.reason is :forbidden)
+}
+
+test "forbidden pairs don't make a large plan long" {
+  expect_compact(grid_of_twos(10, 10), 100)
+  expect_compact(grid_of_twos(20, 15), 225)
+  expect_compact(Definition { ..grid_of_twos(20, 15), required: none }, 520)
 }

@@ -91,3 +91,23 @@ test "a revision changes which failures are open only by what it forbids" (seed:
   expect Status(after, history).open_failures
     == Status(before, history).open_failures.filter(id => not set_aside.has(id))
 }
+
+const groups = """
+  \{"name": "Groups", "base_hours": 10,
+    "factors": \{"firmware": \{"1.8": 0, "1.9": 0, "2.0": 0, "2.1": 0},
+      "workload": \{"read": 0, "write": 0, "mixed": 0, "trim": 0},
+      "capacity": \{"4TB": 0, "8TB": 0, "12TB": 0, "16TB": 0},
+      "adapter": \{"sata": 0, "sas": 0, "nvme": 0, "usb": 0},
+      "temperature": \{"0C": 0, "25C": 0, "40C": 0, "60C": 0},
+      "enclosure": \{"rack": 0, "tower": 0, "nas": 0, "fanless": 0}},
+    "required": [["firmware", "workload"], ["capacity", "adapter"], ["temperature", "enclosure"]],
+    "forbidden": [\{"capacity": ["16TB"], "adapter": ["sata", "nvme", "usb"]},
+      \{"temperature": ["60C"], "enclosure": ["tower", "nas", "fanless"]}],
+    "change_kinds": \{"label": []}}
+  """
+
+test "forbidden pairs don't stop three groups from sharing their tests" {
+  summary = Status(json.decode<Definition>(groups), History { results: [] }).summary
+  expect summary is Summary { tests: 16, planned_pairs: 42, unresolved_pairs: 6, .. }
+  expect summary.bench_hours == 160
+}

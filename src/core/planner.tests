@@ -196,3 +196,43 @@ test "at full size, only the pairs of a family that's out have to wait" {
     }
   }
 }
+
+// A rule that names some values of one, two or all of these factors.
+fn any_rule(edit rng: Rng, sizes: [Size], factors: [Size]) -> Pattern {
+  var named = copy factors
+  rng.shuffle(edit named)
+  named.truncate(if rng.below(3) == 0 { 1 + rng.below(3) } else { 2 })
+  conditions = named.map(factor => {
+    outage_of(
+      factor,
+      List.filled_by(1 + rng.below(sizes[factor] - 1), _ => rng.below(sizes[factor])),
+    )
+  })
+
+  Pattern { conditions }
+}
+
+// The factors go in threes, of which two are a group. No rule links one three to another, so
+// there's no trade to get wrong, and the group with the most pairs left sets the number of tests.
+test "each test takes a pair from every unrelated group that has one left" (seed: u64) {
+  var rng = random.new(seed)
+  sizes = List.filled_by(3 * (2 + rng.below(5)), _ => Size(2 + rng.below(5)))
+  var factors = positions(sizes.size), matrix = Matrix { ..matrix_of(sizes), groups: [] }
+  rng.shuffle(edit factors)
+  for three in factors.chunks(3) {
+    matrix.groups.push(copy three[..2])
+    for _ in 0..rng.below(4) { matrix.forbidden.push(any_rule(edit rng, sizes, three)) }
+  }
+
+  results = List.filled_by(rng.below(10), _ => Result {
+    configuration: sizes.map(size => rng.below(size)),
+    passed: true,
+  })
+
+  outage = List.filled_by(rng.below(3), _ => outage_of(rng.below(sizes.size), [rng.below(2)]))
+  tests = plan(matrix, [], results, outage).tests
+  for group in matrix.groups {
+    is_left_out = tests.map(planned => not planned.pairs.any(pair => group.has(pair.first.factor)))
+    expect is_left_out.is_sorted()
+  }
+}

@@ -1,20 +1,18 @@
 // The required pairs that nothing covers yet.
 import ./matrix { Pair, Setting }
+import ./partners { Partners }
 import ./search { Draft }
 
-pub type Backlog {
-  pairs: Set<Pair>,
-  partners: Map<(Setting, Size), Int>,  // How many of the pairs a setting has with each factor.
-}
+pub type Backlog { pairs: Set<Pair>, tally: Tally }
   claim every pair in @pairs { pair.first.factor < pair.second.factor }
 
 pub fn Backlog.new(pairs: [Pair]) -> Backlog {
   proved require every pair in pairs { pair.first.factor < pair.second.factor }
   claim every pair: Pair { result.has(pair) == pairs.has(pair) }
 
-  var partners = Map<(Setting, Size), Int>()
-  tally(edit partners, pairs, 1)
-  Backlog { pairs: Set.of(pairs), partners }
+  var tally = Tally {}
+  tally.add(pairs, 1)
+  Backlog { pairs: Set.of(pairs), tally }
 }
 
 pub fn Backlog.has(self, pair: Pair) -> Bool { @pairs.has(pair) }
@@ -40,16 +38,20 @@ pub fn Backlog.cover(edit self, configuration: [Size]) -> List<Pair> {
     @pairs.swap_remove(pair)
   }
 
-  tally(edit @partners, covered, -1)
+  @tally.add(covered, -1)
   covered
 }
 
-// No test will have these values. Their pairs stay, but are no longer part of any setting's gain.
-pub fn Backlog.write_off(edit self, closed: Set<Setting>) {
+// No test will have a pair whose values aren't partners. It stays, but is no longer part of any
+// setting's gain, or test after test would choose that setting for its sake.
+pub fn Backlog.write_off(edit self, partners: Partners) {
   claim every pair: Pair { @has(pair) == (old self).has(pair) }
 
-  lost = @pairs.keys().filter(pair => closed.has(pair.first) or closed.has(pair.second))
-  tally(edit @partners, lost, -1)
+  @tally.add(@pairs.keys().filter(pair => not partners.has(pair)), -1)
+}
+
+pub fn Backlog.has_pairs_of(self, factor: Size) -> Bool {
+  @tally.by_factor.get(factor) is some(count) and count > 0
 }
 
 // What a setting would do for a draft: the pairs that it covers with the values that are chosen,
@@ -61,7 +63,7 @@ pub fn Backlog.gain(self, draft: Draft, setting: Setting) -> Gain {
   for factor, chosen in draft {
     match chosen {
       some(value) => if @has(in_order(setting, Setting { factor, value })) { gain.now += 1 }
-      none => if @partners.get((setting, factor)) is some(count) { gain.later += count }
+      none => if @tally.by_setting.get((setting, factor)) is some(count) { gain.later += count }
     }
   }
 
@@ -76,10 +78,18 @@ fn in_order(one: Setting, other: Setting) -> Pair {
   }
 }
 
-fn tally(edit partners: Map<(Setting, Size), Int>, pairs: [Pair], step: Int) {
+// Counts the pairs that a test may yet cover.
+type Tally {
+  by_factor: Map<Size, Int> = Map(),
+  by_setting: Map<(Setting, Size), Int> = Map(),  // Those that a setting has with each factor.
+}
+
+fn Tally.add(edit self, pairs: [Pair], step: Int) {
   for pair in pairs {
-    partners.get_or_insert((pair.first, pair.second.factor), 0) += step
-    partners.get_or_insert((pair.second, pair.first.factor), 0) += step
+    for (one, other) in [(pair.first, pair.second), (pair.second, pair.first)] {
+      @by_factor.get_or_insert(one.factor, 0) += step
+      @by_setting.get_or_insert((one, other.factor), 0) += step
+    }
   }
 }
 

@@ -11,3 +11,10 @@ test "longer combinations part a pair if they leave a factor with no value" {
   expect not Partners(matrix_of([2, 2, 2], pincers)).has(pair_of((0, 0), (1, 0)))
   expect Partners(trap()).has(pair_of((0, 0), (2, 0)))
 }
+
+test "a value that needs a forbidden one has no partner, and nor has a value that needs that one" {
+  chain = [pattern_of([(0, 0), (1, 1)]), pattern_of([(1, 0), (2, 1)])]
+  pair = pair_of((each(0, 1, 2), 0), (3, 0))
+  expect Partners(matrix_of([2, 2, 2, 1], chain)).has(pair)
+  expect not Partners(matrix_of([2, 2, 2, 1], chain[..] + [pattern_of([(2, 0)])])).has(pair)
+}

@@ -203,6 +203,7 @@ fn add_tests(
   claim works_off(required, old backlog, backlog, result.0, result.1)
 
   partners = Partners(matrix)
+  backlog.write_off(partners)
   var tests = List<Test>(), blocked = List<Gap>(), patience = allowance
   for done, seed in required {
     invariant every gap in blocked {
@@ -226,6 +227,7 @@ fn add_tests(
       partners,
       seed,
       edit patience,
+      factor => backlog.has_pairs_of(factor),
       (draft, setting) => rank(matrix, backlog, draft, setting),
     ) {
       :found(configuration) => {
@@ -259,8 +261,7 @@ fn add_tests_without(
   claim every gap in result.1 { is_explained(matrix, unavailable, gap) }
   claim works_off(required, old backlog, backlog, result.0, result.1)
 
-  runnable = search.without_stranded_values(matrix.without(unavailable))
-  backlog.write_off(search.closed_values(runnable))
+  runnable = matrix.without(unavailable)
   (tests, blocked) = add_tests(runnable, required, edit backlog, patience)
   gaps = explain(matrix, blocked, patience)
   prove every at, gap in gaps { is_explained(matrix, unavailable, gap) } by {
@@ -280,6 +281,7 @@ fn explain(matrix: Matrix, gaps: [Gap], allowance: Patience) -> List<Gap> {
 
   partners = Partners(matrix)
   var unseen = Backlog(gaps.map(gap => gap.pair)), explained = List<Gap>(), patience = allowance
+  unseen.write_off(partners)
   for done, gap in gaps {
     invariant explained.size == done
     invariant every other in gaps {
@@ -296,6 +298,7 @@ fn explain(matrix: Matrix, gaps: [Gap], allowance: Patience) -> List<Gap> {
         partners,
         gap.pair,
         edit patience,
+        factor => unseen.has_pairs_of(factor),
         (draft, setting) => rank(matrix, unseen, draft, setting),
       ) {
         :found(configuration) => {

@@ -34,6 +34,7 @@ pub fn find(
   partners: Partners,
   pair: Pair,
   edit patience: Patience,
+  has_pairs_left: fn(Size) -> Bool,
   rank: fn(Draft, Setting) -> Rank,
 ) -> Outcome {
   proved require matrix.requires(pair), partners.are_true_of(matrix)
@@ -65,14 +66,14 @@ pub fn find(
   // Backing up would meet the same dead end again for each value of the factors in between.
   var effort = Effort { left: 0, dead_ends: List.filled(draft.size, 0) }
   for _ in 0..min(patience.restarts_per_pair, patience.restarts_left) {
-    attempt = complete(matrix, partners, draft, edit effort, rank)
+    attempt = complete(matrix, partners, draft, edit effort, has_pairs_left, rank)
     if attempt is not :blocked(:search_limit) { return attempt }
     patience.restarts_left -= 1
   }
 
   allowance = min(patience.per_pair, patience.left)
   effort.left = allowance
-  outcome = complete(matrix, partners, draft, edit effort, rank)
+  outcome = complete(matrix, partners, draft, edit effort, has_pairs_left, rank)
   patience.left -= allowance - effort.left
   outcome
 }
@@ -167,31 +168,6 @@ spec fn free_value(matrix: Matrix, factor: Size, below: Size) -> Size {
   free_value(matrix, factor, below - 1)
 }
 
-// Forbids each value that by itself leaves some other factor with none, until there's no such
-// value. That allows the same configurations, but the search no longer has to find this out for
-// each of the value's pairs, which can take all of its patience.
-pub fn without_stranded_values(take matrix: Matrix) -> Matrix {
-  claim is_narrowed(old matrix, [], result)
-
-  var is_settled = false
-  while not is_settled {
-    invariant is_narrowed(old matrix, [], matrix)
-
-    is_settled = true
-    for setting in matrix.settings() {
-      if not is_stranded(matrix, setting) { continue }
-      condition = Condition { factor: setting.factor, values: BitSet.of([setting.value]) }
-      spec before = matrix
-      spec closed = condition
-      matrix.forbidden.push(Pattern { conditions: [condition] })
-      proof closing_is_harmless(before, setting, closed, matrix)
-      is_settled = false
-    }
-  }
-
-  matrix
-}
-
 // Whether the stricter matrix allows just what the first does without the unavailable values, and
 // hems a pair in only if those values and the first one's combinations do.
 pub spec fn is_narrowed(matrix: Matrix, unavailable: [Condition], stricter: Matrix) -> Bool {
@@ -210,59 +186,6 @@ pub spec fn is_narrowed(matrix: Matrix, unavailable: [Condition], stricter: Matr
     }
 }
 
-spec fn strands(matrix: Matrix, setting: Setting, factor: Size) -> Bool {
-  factor < matrix.value_hours.size
-    and factor != setting.factor
-    and every value in 0..matrix.value_hours[factor].size {
-      is_forbidden(matrix, Pair { first: setting, second: Setting { factor, value } })
-    }
-}
-
-// A stranded value that no combination names can only be stranded by a factor that has no value
-// left at all, and that factor already hems in every pair that isn't forbidden.
-proof fn closing_is_harmless(
-  matrix: Matrix,
-  setting: Setting,
-  condition: Condition,
-  stricter: Matrix,
-) {
-  require any factor in 0..matrix.value_hours.size { strands(matrix, setting, factor) }
-  require condition.factor == setting.factor
-  require every value: Size { condition.values.has(value) == (value == setting.value) }
-  require identical(stricter.value_hours, matrix.value_hours),
-    identical(stricter.groups, matrix.groups),
-    stricter.base_hours == matrix.base_hours
-  require stricter.forbidden.size == matrix.forbidden.size + 1
-  require every at, pattern in matrix.forbidden { identical(stricter.forbidden[at], pattern) }
-  require identical(stricter.forbidden[matrix.forbidden.size].conditions[..], [condition])
-  claim is_narrowed(matrix, [], stricter)
-}
-
-// The values that are forbidden by themselves.
-pub fn closed_values(matrix: Matrix) -> Set<Setting> {
-  Set.of(matrix.settings().filter(setting => is_ruled_out(matrix, draft_of(matrix, setting))))
-}
-
-fn draft_of(matrix: Matrix, setting: Setting) -> Draft {
-  var draft: Draft = List.filled(matrix.factor_count(), none)
-  draft[setting.factor] = setting.value
-  draft
-}
-
-fn is_stranded(matrix: Matrix, setting: Setting) -> Bool {
-  claim if result {
-    any factor in 0..matrix.value_hours.size { strands(matrix, setting, factor) }
-  }
-
-  draft = draft_of(matrix, setting)
-  if is_ruled_out(matrix, draft) { return false }
-  for factor, value in draft {
-    if value is none and open_values(matrix, draft, factor).is_empty() { return true }
-  }
-
-  false
-}
-
 // One search's dead ends: how many more it may back out of, and how many it has met at each factor.
 data Effort { left: Size, dead_ends: List<Int> }
 
@@ -271,6 +194,7 @@ fn complete(
   partners: Partners,
   draft: Draft,
   edit effort: Effort,
+  has_pairs_left: fn(Size) -> Bool,
   rank: fn(Draft, Setting) -> Rank,
 ) -> Outcome {
   proved require fits(matrix, draft), not has_forbidden(matrix, draft), partners.are_true_of(matrix)
@@ -289,7 +213,7 @@ fn complete(
   claim terminates
   decreases draft.count(value => value is none)
 
-  factor = next_factor(matrix, draft, effort.dead_ends)
+  factor = next_factor(matrix, draft, effort.dead_ends, has_pairs_left)
     else return :found(draft.map(value => value else panic("no factor is free")))
 
   open = open_values(matrix, draft, factor)
@@ -308,7 +232,7 @@ fn complete(
     next[factor] = value
 
     // allow(deep-input): each level chooses one factor, and a matrix has at most 20.
-    outcome = complete(matrix, partners, next, edit effort, rank)
+    outcome = complete(matrix, partners, next, edit effort, has_pairs_left, rank)
     if outcome is not :blocked(:impossible) { return outcome }
     if effort.left == 0 { return :blocked(:search_limit) }
     effort.left -= 1
@@ -320,15 +244,21 @@ fn complete(
 
 // Factors with many values go first, which makes for fewer tests. But one that has been a dead end
 // goes before them, or the search would meet it again under every mix of the unrelated factors.
-fn next_factor(matrix: Matrix, draft: Draft, dead_ends: [Int]) -> Size? {
+// One with no pairs left to cover goes last, so that its value doesn't forbid the others' best.
+fn next_factor(
+  matrix: Matrix,
+  draft: Draft,
+  dead_ends: [Int],
+  has_pairs_left: fn(Size) -> Bool,
+) -> Size? {
   claim if result is some(factor) { factor < draft.size and draft[factor] is none }
 
   var best: Size? = none
   for factor, value in draft {
     if value is not none { continue }
     if best is some(other)
-        and (dead_ends[other], matrix.value_count(other))
-          >= (dead_ends[factor], matrix.value_count(factor)) {
+        and (dead_ends[other], has_pairs_left(other), matrix.value_count(other))
+          >= (dead_ends[factor], has_pairs_left(factor), matrix.value_count(factor)) {
       continue
     }
 

@@ -7,6 +7,7 @@ fn find_first(matrix: Matrix, take patience: Patience = Patience {}) -> Outcome 
     Partners(matrix),
     pair_of((0, 0), (1, 0)),
     edit patience,
+    _ => true,
     (_, setting) => (setting.value, 0, 0),
   )
 }
@@ -57,18 +58,10 @@ test "a search that runs out of patience doesn't call the pair impossible" {
       Partners(trap()),
       pair_of((0, 0), (1, 0)),
       edit patience,
+      _ => true,
       (_, _) => (0, 0, 0),
     ) == expected
   }
 
   expect find_first(matrix_of([2, 2, 2]), patience) == :found([0, 0, 0])
-}
-
-test "a value that needs a forbidden one is stranded, and so is a value that needs that one" {
-  chain = [pattern_of([(0, 0), (1, 1)]), pattern_of([(1, 0), (2, 1)])]
-  expect without_stranded_values(matrix_of([2, 2, 2], chain)).forbidden == chain
-
-  forbidden = chain[..] + [pattern_of([(2, 0)])]
-  expect without_stranded_values(matrix_of([2, 2, 2], forbidden)).forbidden
-    == forbidden + [pattern_of([(1, 0)]), pattern_of([(0, 0)])]
 }

@@ -230,9 +230,28 @@ test "each test takes a pair from every unrelated group that has one left" (seed
   })
 
   outage = List.filled_by(rng.below(3), _ => outage_of(rng.below(sizes.size), [rng.below(2)]))
-  tests = plan(matrix, [], results, outage).tests
-  for group in matrix.groups {
-    is_left_out = tests.map(planned => not planned.pairs.any(pair => group.has(pair.first.factor)))
-    expect is_left_out.is_sorted()
+  expect_shared(plan(matrix, [], results, outage).tests, matrix.groups)
+}
+
+// No test skips a group that a later one has a pair of.
+fn expect_shared(tests: [Test], groups: [List<Size>]) {
+  for group in groups {
+    is_skipped = tests.map(planned => not planned.pairs.any(pair => group.has(pair.first.factor)))
+    expect is_skipped.is_sorted()
+  }
+}
+
+// One factor of each group is tied to the next group's, so a test is all of one family.
+test "each test takes a pair from every tied group that has one left of its family" (seed: u64) {
+  var rng = random.new(seed)
+  (count, families) = (2 + rng.below(5), 2 + rng.below(2))
+  sizes = List.filled_by(2 * count, _ => Size(families + rng.below(5)))
+  tied = positions(count).map(group => Size(2 * group + rng.below(2)))
+  forbidden =
+    positions(count - 1).flat_map(at => same_family(sizes, tied[at], tied[at + 1], families))
+  groups = positions(sizes.size).chunks(2).map(two => copy two)
+  tests = plan(Matrix { ..matrix_of(sizes, forbidden), groups }, [], []).tests
+  for _, family in tests.group_by(planned => planned.configuration[tied[0]] % families) {
+    expect_shared(family, groups)
   }
 }

@@ -251,7 +251,8 @@ only the member that it's given. That part is only tested, as is `ADMIN_NAME`.
 - That a plan from history is refused if a result is recorded or withdrawn meanwhile.
 - That no pair gets `search_limit` where the rules only tie factors into families or retire a family.
   That's tried with up to 20 tied factors, with earlier passes, and with a family unavailable.
-- That the search gives up in time on hard matrices of up to ten factors, and that plans are compact.
+- That the search gives up in time on hard matrices of up to ten factors.
+- That plans are compact, and that forbidden pairs don't stop groups from sharing their tests.
 - Sign-in, that a removal or a new role applies at once, and races, crashes and retries.
 
 Plans, statuses and the server's own replies are also compared with a model that lists every

@@ -1,6 +1,7 @@
 // The required pairs that nothing covers yet.
+import bitset { BitSet }
 import ./matrix { Pair, Setting }
-import ./partners { Partners }
+import ./partners { Choices, Partners }
 import ./search { Draft }
 
 pub type Backlog { pairs: Set<Pair>, tally: Tally }
@@ -10,9 +11,7 @@ pub fn Backlog.new(pairs: [Pair]) -> Backlog {
   proved require every pair in pairs { pair.first.factor < pair.second.factor }
   claim every pair: Pair { result.has(pair) == pairs.has(pair) }
 
-  var tally = Tally {}
-  tally.add(pairs, 1)
-  Backlog { pairs: Set.of(pairs), tally }
+  Backlog { pairs: Set.of(pairs), tally: Tally(pairs) }
 }
 
 pub fn Backlog.has(self, pair: Pair) -> Bool { @pairs.has(pair) }
@@ -38,7 +37,7 @@ pub fn Backlog.cover(edit self, configuration: [Size]) -> List<Pair> {
     @pairs.swap_remove(pair)
   }
 
-  @tally.add(covered, -1)
+  @tally.remove(covered)
   covered
 }
 
@@ -47,7 +46,7 @@ pub fn Backlog.cover(edit self, configuration: [Size]) -> List<Pair> {
 pub fn Backlog.write_off(edit self, partners: Partners) {
   claim every pair: Pair { @has(pair) == (old self).has(pair) }
 
-  @tally.add(@pairs.keys().filter(pair => not partners.has(pair)), -1)
+  @tally.remove(@pairs.keys().filter(pair => not partners.has(pair)))
 }
 
 pub fn Backlog.has_pairs_of(self, factor: Size) -> Bool {
@@ -55,15 +54,17 @@ pub fn Backlog.has_pairs_of(self, factor: Size) -> Bool {
 }
 
 // What a setting would do for a draft: the pairs that it covers with the values that are chosen,
-// and those that it may yet cover with the factors that are free.
+// and those that it may yet cover with the choices that those leave for the other factors.
 pub data Gain { now: Int = 0, later: Int = 0 }
 
-pub fn Backlog.gain(self, draft: Draft, setting: Setting) -> Gain {
+pub fn Backlog.gain(self, draft: Draft, choices: Choices, setting: Setting) -> Gain {
   var gain = Gain {}
   for factor, chosen in draft {
     match chosen {
       some(value) => if @has(in_order(setting, Setting { factor, value })) { gain.now += 1 }
-      none => if @tally.by_setting.get((setting, factor)) is some(count) { gain.later += count }
+      none => if @tally.by_setting.get((setting, factor)) is some(values) {
+        gain.later += values.count_shared(choices[factor])
+      }
     }
   }
 
@@ -78,19 +79,33 @@ fn in_order(one: Setting, other: Setting) -> Pair {
   }
 }
 
-// Counts the pairs that a test may yet cover.
-type Tally {
-  by_factor: Map<Size, Int> = Map(),
-  by_setting: Map<(Setting, Size), Int> = Map(),  // Those that a setting has with each factor.
-}
+// The pairs that a test may yet cover: how many each factor has, and which of a factor's values
+// each setting has one with.
+type Tally { by_factor: Map<Size, Int> = Map(), by_setting: Map<(Setting, Size), BitSet> = Map() }
 
-fn Tally.add(edit self, pairs: [Pair], step: Int) {
+fn Tally.new(pairs: [Pair]) -> Tally {
+  var tally = Tally {}
   for pair in pairs {
-    for (one, other) in [(pair.first, pair.second), (pair.second, pair.first)] {
-      @by_factor.get_or_insert(one.factor, 0) += step
-      @by_setting.get_or_insert((one, other.factor), 0) += step
+    for (one, other) in both_ways(pair) {
+      tally.by_factor.increment(one.factor)
+      tally.by_setting.get_or_insert((one, other.factor), BitSet()).add(other.value)
     }
   }
+
+  tally
+}
+
+fn Tally.remove(edit self, pairs: [Pair]) {
+  for pair in pairs {
+    for (one, other) in both_ways(pair) {
+      @by_factor[one.factor] -= 1
+      @by_setting[(one, other.factor)].remove(other.value)
+    }
+  }
+}
+
+fn both_ways(pair: Pair) -> [(Setting, Setting); 2] {
+  [(pair.first, pair.second), (pair.second, pair.first)]
 }
 
 fn pairs_in(configuration: [Size]) -> List<Pair> {

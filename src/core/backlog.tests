@@ -7,12 +7,16 @@ test "a pair is covered only once" {
   expect backlog.cover([0, 0, 1]).is_empty()
 }
 
-test "a setting's gain counts only the pairs that are left" {
+test "a setting's gain counts only the pairs that are left, and that the draft can still have" {
   var backlog = Backlog(matrix_of([2, 2, 2, 3]).required_pairs())
   draft: Draft = [0, none, 0, none]
   setting = Setting { factor: 1, value: 0 }
-  expect backlog.gain(draft, setting) == Gain { now: 2, later: 3 }
+  var choices: Choices = [BitSet.of([0]), BitSet.of([0, 1]), BitSet.of([0]), BitSet.of([0, 1, 2])]
+  expect backlog.gain(draft, choices, setting) == Gain { now: 2, later: 3 }
 
   _ = backlog.cover([0, 0, 1, 0])
-  expect backlog.gain(draft, setting) == Gain { now: 1, later: 2 }
+  expect backlog.gain(draft, choices, setting) == Gain { now: 1, later: 2 }
+
+  choices[3].remove(1)
+  expect backlog.gain(draft, choices, setting) == Gain { now: 1, later: 1 }
 }

@@ -8,7 +8,7 @@ import ./matrix { Condition, Configuration, Matrix, Pair, Pattern, Setting, esca
 import ./search { Draft, extends, is_untestable }
 
 // The values that each factor may still take.
-type Choices = List<BitSet>
+pub type Choices = List<BitSet>
 
 // Two settings that aren't partners are in no allowed configuration. Two that are may be in none.
 pub type Partners { choices: Map<Setting, Choices> }
@@ -23,7 +23,7 @@ pub spec fn Partners.are_true_of(self, matrix: Matrix) -> Bool {
   }
 }
 
-spec fn admits(choices: [BitSet], configuration: [Size]) -> Bool {
+pub spec fn admits(choices: [BitSet], configuration: [Size]) -> Bool {
   choices.size == configuration.size
     and every factor in 0..choices.size { choices[factor].has(configuration[factor]) }
 }
@@ -78,22 +78,27 @@ fn Partners.lists(self, one: Setting, other: Setting) -> Bool {
   @choices[one][other.factor].has(other.value)
 }
 
-// Whether the setting is a partner of each value that's chosen.
-pub fn Partners.suits(self, draft: Draft, setting: Setting) -> Bool {
-  claim every matrix: Matrix {
-    every configuration: Configuration {
-      if @are_true_of(matrix) and matrix.allows(configuration) and extends(configuration, draft) {
-        result or not setting.is_in(configuration)
-      }
+// The values that are partners of every value that's chosen.
+pub fn Partners.common_to(self, matrix: Matrix, draft: Draft) -> Choices {
+  proved require @are_true_of(matrix)
+  claim every configuration: Configuration {
+    if matrix.allows(configuration) and extends(configuration, draft) {
+      admits(result, configuration)
     }
   }
 
-  choices = @choices[setting]
+  var common = all_choices(matrix)
   for factor, chosen in draft {
-    if chosen is some(value) and not choices[factor].has(value) { return false }
+    invariant every configuration: Configuration {
+      if matrix.allows(configuration) and extends(configuration, draft) {
+        admits(common, configuration)
+      }
+    }
+
+    if chosen is some(value) { intersect(edit common, @choices[Setting { factor, value }]) }
   }
 
-  true
+  common
 }
 
 fn Partners.remove(edit self, one: Setting, other: Setting) {
@@ -116,18 +121,7 @@ fn Partners.strands(self, pair: Pair, forbidden: [Pattern]) -> Bool {
   }
 
   var common = copy @choices[pair.first]
-  spec firsts = common
-  seconds = @choices[pair.second]
-  for factor, values in seconds {
-    invariant every configuration: Configuration {
-      if admits(firsts, configuration) and admits(seconds, configuration) {
-        admits(common, configuration)
-      }
-    }
-
-    common[factor].retain_all(values)
-  }
-
+  intersect(edit common, @choices[pair.second])
   narrow(edit common, forbidden)
   common.any(values => values.is_empty())
 }
@@ -140,6 +134,28 @@ spec fn are_forbidden(matrix: Matrix, patterns: [Pattern]) -> Bool {
   }
 }
 
+fn all_choices(matrix: Matrix) -> Choices {
+  matrix.value_hours.map(values => BitSet().complement(values.size))
+}
+
+fn intersect(edit choices: Choices, others: Choices) {
+  claim every configuration: Configuration {
+    if admits(old choices, configuration) and admits(others, configuration) {
+      admits(choices, configuration)
+    }
+  }
+
+  for factor, values in others {
+    invariant every configuration: Configuration {
+      if admits(old choices, configuration) and admits(others, configuration) {
+        admits(choices, configuration)
+      }
+    }
+
+    choices[factor].retain_all(values)
+  }
+}
+
 fn choices_beside(matrix: Matrix, setting: Setting) -> Choices {
   claim every configuration: Configuration {
     if matrix.allows(configuration) and setting.is_in(configuration) {
@@ -147,7 +163,7 @@ fn choices_beside(matrix: Matrix, setting: Setting) -> Choices {
     }
   }
 
-  var choices = matrix.value_hours.map(values => BitSet().complement(values.size))
+  var choices = all_choices(matrix)
   choices[setting.factor] = BitSet.of([setting.value])
   narrow(edit choices, matrix.forbidden)
   choices

@@ -2,7 +2,7 @@
 import ./backlog { Backlog }
 import ./evidence { Change, Result, Verdict }
 import ./matrix { Condition, Configuration, Hours, Matrix, Pair, Setting, avoids, each_counts_once }
-import ./partners { Partners }
+import ./partners { Choices, Partners }
 import ./search { Draft, Obstacle, Patience, Rank }
 
 // What became of an earlier result, and the pairs that it was the first to cover.
@@ -228,7 +228,7 @@ fn add_tests(
       seed,
       edit patience,
       factor => backlog.has_pairs_of(factor),
-      (draft, setting) => rank(matrix, backlog, draft, setting),
+      (draft, choices, setting) => rank(matrix, backlog, draft, choices, setting),
     ) {
       :found(configuration) => {
         pairs = backlog.cover(configuration)
@@ -299,7 +299,7 @@ fn explain(matrix: Matrix, gaps: [Gap], allowance: Patience) -> List<Gap> {
         gap.pair,
         edit patience,
         factor => unseen.has_pairs_of(factor),
-        (draft, setting) => rank(matrix, unseen, draft, setting),
+        (draft, choices, setting) => rank(matrix, unseen, draft, choices, setting),
       ) {
         :found(configuration) => {
           _ = unseen.cover(configuration)  // Its other pairs need no search of their own.
@@ -316,8 +316,14 @@ fn explain(matrix: Matrix, gaps: [Gap], allowance: Patience) -> List<Gap> {
 }
 
 // The greedy choice: the most new pairs, then the best prospects, and then the fewest hours.
-fn rank(matrix: Matrix, backlog: Backlog, draft: Draft, setting: Setting) -> Rank {
-  gain = backlog.gain(draft, setting)
+fn rank(
+  matrix: Matrix,
+  backlog: Backlog,
+  draft: Draft,
+  choices: Choices,
+  setting: Setting,
+) -> Rank {
+  gain = backlog.gain(draft, choices, setting)
   (-gain.now, -gain.later, matrix.value_hours[setting.factor][setting.value].units)
 }
 

@@ -2,7 +2,7 @@
 // a time, and goes back only when forbidden combinations leave a factor with no value.
 import bitset { BitSet }
 import ./matrix { Condition, Configuration, Matrix, Pair, Pattern, Setting, avoids }
-import ./partners { Partners }
+import ./partners { Choices, Partners }
 
 // The values that have been chosen so far, with none for each factor that's still free.
 pub type Draft = List<Size?>
@@ -35,7 +35,7 @@ pub fn find(
   pair: Pair,
   edit patience: Patience,
   has_pairs_left: fn(Size) -> Bool,
-  rank: fn(Draft, Setting) -> Rank,
+  rank: fn(Draft, Choices, Setting) -> Rank,
 ) -> Outcome {
   proved require matrix.requires(pair), partners.are_true_of(matrix)
   claim if result is :found(configuration) {
@@ -195,7 +195,7 @@ fn complete(
   draft: Draft,
   edit effort: Effort,
   has_pairs_left: fn(Size) -> Bool,
-  rank: fn(Draft, Setting) -> Rank,
+  rank: fn(Draft, Choices, Setting) -> Rank,
 ) -> Outcome {
   proved require fits(matrix, draft), not has_forbidden(matrix, draft), partners.are_true_of(matrix)
   claim if result is :found(configuration) {
@@ -216,9 +216,9 @@ fn complete(
   factor = next_factor(matrix, draft, effort.dead_ends, has_pairs_left)
     else return :found(draft.map(value => value else panic("no factor is free")))
 
-  open = open_values(matrix, draft, factor)
-    .filter(value => partners.suits(draft, Setting { factor, value }))
-  values = ranked(open, value => rank(draft, Setting { factor, value }))
+  choices = partners.common_to(matrix, draft)
+  open = open_values(matrix, draft, factor).filter(value => choices[factor].has(value))
+  values = ranked(open, value => rank(draft, choices, Setting { factor, value }))
   for at, value in values {
     invariant every configuration: Configuration {
       if extends(configuration, draft) and matrix.allows(configuration) {

@@ -8,7 +8,7 @@ fn find_first(matrix: Matrix, take patience: Patience = Patience {}) -> Outcome 
     pair_of((0, 0), (1, 0)),
     edit patience,
     _ => true,
-    (_, setting) => (setting.value, 0, 0),
+    (_, _, setting) => (setting.value, 0, 0),
   )
 }
 
@@ -59,7 +59,7 @@ test "a search that runs out of patience doesn't call the pair impossible" {
       pair_of((0, 0), (1, 0)),
       edit patience,
       _ => true,
-      (_, _) => (0, 0, 0),
+      (_, _, _) => (0, 0, 0),
     ) == expected
   }
 

@@ -142,3 +142,18 @@ test "a retry gets its saved plan, though an unavailable value has since been re
     expect first.status() == 201 and propose(keyed, new_label, the_outage).body == first.body
   })
 }
+
+test "a test isn't sent to slower equipment for no gain" {
+  with_lab(bench => {
+    no_hot_usb = forbidding(`{"adapter": ["usb"], "temperature": ["60C"]}`)
+    bench.revise(2, no_hot_usb.replace(`"workload"]]`, `"workload"], ["adapter", "temperature"]]`))
+    cool = ["a passed 1.9 read sata", "b passed 2.0 read sas", "c passed 1.9 read usb"]
+    hot = ["d passed 1.9 write sata", "e passed 1.9 read sas"]
+    results = cool.map(it => at_25c(result_json(it)))
+      + hot.map(it => at_25c(result_json(it)).replace("25C", "60C"))
+
+    fields = new_label + `,"results":[` + results.join(",") + "]"
+    expect tests_of(propose(bench, fields)) == "2.0 write sata 25C: 6.00"
+    expect tests_of(propose(bench, fields, `{"adapter":["sata"]}`)) == "2.0 write sas 25C: 7.00"
+  })
+}

@@ -40,6 +40,16 @@ test "a factor with nothing to cover gets its quickest value" {
   expect plan(matrix, [], []).tests.map(planned => planned.configuration[2]) == [1, 1, 1, 1]
 }
 
+test "a slower value that was chosen for a pair, and then missed it, isn't kept" {
+  // The two pairs that are left can't share a test, which shows only at the last factor.
+  forbidden: List<Pattern> = [pattern_of([(0, 1), (1, 1), (3, 1)])]
+  matrix = Matrix { ..matrix_of([2, 2, 2, 2], forbidden), groups: [[0, 1], [2, 3]] }
+  passes: List<Configuration> = [[0, 0, 0, 0], [0, 1, 1, 0], [1, 0, 0, 1]]
+  results = passes.map(configuration => Result { configuration, passed: true })
+  expect plan(matrix, [], results).tests.map(planned => planned.configuration)
+    == [[1, 1, 0, 0], [0, 0, 1, 1]]
+}
+
 test "with no patience at all, what needs no backing up is still planned" {
   matrix = matrix_of([2, 2, 2], [pattern_of([(0, 1), (1, 1)])])
   made = plan(matrix, [], [], patience: Patience { restarts_left: 0, left: 0 })

@@ -66,6 +66,12 @@ fn expect_pairs_accounted_for(
 
   for planned in details.tests {
     expect runnable.has(planned.configuration) and not planned.pairs.is_empty()
+    for other in runnable {
+      if other.count((factor, value) => planned.configuration[factor] != value) == 1
+          and planned.pairs.all(pair => model.has_pair(other, pair)) {
+        expect model.hours(definition, other) >= planned.hours
+      }
+    }
   }
 }
 

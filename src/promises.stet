@@ -2,7 +2,7 @@
 // keep each of these.
 import ./definition { Definition, Name, Selection, Settings }
 import ./history { History, PastResult }
-import ./report { Details, JudgedResult, Report, UnresolvedPair }
+import ./report { Details, JudgedResult, PlannedTest, Report, UnresolvedPair }
 import ./terms
 
 // Each required pair is listed once, under a result, under a test or as unresolved. No other is.
@@ -144,6 +144,36 @@ pub spec fn hours_add_up(definition: Definition, report: Report) -> Bool {
     planned.hours.units == terms.hundredths(definition, planned.configuration)
   })
     and report.summary.bench_hours.units == report.details.tests.sum(planned => planned.hours.units)
+}
+
+// No test could be made quicker by changing one value, while staying allowed and available and
+// keeping every pair that justifies it.
+pub spec fn no_hours_wasted(
+  definition: Definition,
+  unavailable: Selection,
+  details: Details,
+) -> Bool {
+  every planned in details.tests {
+    every other: Settings {
+      if would_do(definition, unavailable, planned, other) {
+        terms.hundredths(definition, other) >= planned.hours.units
+      }
+    }
+  }
+}
+
+pub spec fn would_do(
+  definition: Definition,
+  unavailable: Selection,
+  planned: PlannedTest,
+  other: Settings,
+) -> Bool {
+  (any factor, _ in definition.factors {
+    terms.differs_only_in(factor, planned.configuration, other)
+  })
+    and terms.allows(definition, other)
+    and terms.is_available(other, unavailable)
+    and every pair in planned.pairs { terms.includes(other, pair) }
 }
 
 // The summary counts what the details list.

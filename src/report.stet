@@ -83,6 +83,10 @@ pub fn Report.new(
   }
 
   claim if succeeds { promises.hours_add_up(definition, result) }
+  claim if succeeds {
+    promises.no_hours_wasted(definition, unavailable, result.details)
+  }
+
   claim if succeeds { promises.counts_add_up(result) }
 
   matrix = definition.matrix()

@@ -40,6 +40,10 @@ pub spec fn includes(configuration: Settings, pair: Settings) -> Bool {
   every factor, value in pair { configuration.get(factor) == some(value) }
 }
 
+pub spec fn differs_only_in(factor: Name, configuration: Settings, other: Settings) -> Bool {
+  every name, value in configuration { name == factor or other.get(name) == some(value) }
+}
+
 pub spec fn is_untestable(definition: Definition, pair: Settings) -> Bool {
   every configuration: Settings {
     if includes(configuration, pair) { not allows(definition, configuration) }

@@ -21,6 +21,8 @@
 12. Nobody is asked to run a test on a value that its proposal called unavailable.
 13. No revision makes an unfixed failure go away, except by forbidding its configuration.
 14. Family rules never keep a testable pair out of a plan, or a fully tested drive from qualifying.
+15. No planned test could be made quicker by changing one value, while staying allowed and available
+    and keeping every pair that justifies it.
 
 ## Other rules
 - One company shares a server, so every member may read every matrix, history and plan.

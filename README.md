@@ -201,6 +201,8 @@ bring that admin back or promote them.
   forbidden combination names. If nothing is forbidden or unavailable, nothing is unresolved.
 - A test's hours are the base hours plus those of its values, and `bench_hours` is their sum. The
   summary's counts are those of the details, and its three kinds of pair add up to `required_pairs`.
+- No test could be made quicker by changing one value, while staying allowed and available and
+  keeping every pair that justifies it.
 
 **Proved** of refusals, once a request has the right shape and its lists fit their limits:
 - A matrix is invalid exactly when it uses a name that it doesn't have, or has over 300 values.
@@ -236,7 +238,7 @@ only the member that it's given. That part is only tested, as is `ADMIN_NAME`.
   values when there are only nine. The pair may then be testable, impossible or only waiting for
   equipment. While the status has such a pair, the drive isn't qualified. That family rules never
   cause this is only tested.
-- The hours are proved to add up, but not to be the fewest, and nor is the number of tests.
+- A plan needn't have the fewest hours or tests. Changing two values at once may make a test quicker.
 - The proofs of a plan or a status begin after its input has been read, from JSON or the store, and
   end before it's saved or sent. They say nothing about a request that panics, or runs out of time
   or memory.

@@ -119,6 +119,7 @@ pub fn Report.new(
   proof lists_each_pair_once(work)
   proof explains_each_gap(work)
   proof totals_alike(work)
+  proof wastes_no_hours(work)
   proof parts_add_up(details)
   Report { summary, details }
 }

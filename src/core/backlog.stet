@@ -16,6 +16,16 @@ pub fn Backlog.new(pairs: [Pair]) -> Backlog {
 
 pub fn Backlog.has(self, pair: Pair) -> Bool { @pairs.has(pair) }
 
+pub fn Backlog.pairs_of(self, configuration: [Size]) -> List<Pair> {
+  claim every pair: Pair {
+    result.has(pair) == (@has(pair) and pair.is_in(configuration))
+  }
+
+  claim every pair: Pair { result.count_of(pair) == Int(result.has(pair)) }
+
+  pairs_in(configuration).filter(pair => @pairs.has(pair))
+}
+
 // Removes the pairs that this configuration has, and returns them.
 pub fn Backlog.cover(edit self, configuration: [Size]) -> List<Pair> {
   claim every pair: Pair {
@@ -28,7 +38,7 @@ pub fn Backlog.cover(edit self, configuration: [Size]) -> List<Pair> {
 
   claim every pair: Pair { result.count_of(pair) == Int(result.has(pair)) }
 
-  covered = pairs_in(configuration).filter(pair => @pairs.has(pair))
+  covered = @pairs_of(configuration)
   for at, pair in covered {
     invariant every other: Pair {
       @pairs.has(other) == ((old @pairs).has(other) and not covered[..at].has(other))

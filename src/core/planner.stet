@@ -4,6 +4,7 @@ import ./evidence { Change, Result, Verdict }
 import ./matrix { Condition, Configuration, Hours, Matrix, Pair, Setting, avoids, each_counts_once }
 import ./partners { Choices, Partners }
 import ./search { Draft, Obstacle, Patience, Rank }
+import ./thrift
 
 // What became of an earlier result, and the pairs that it was the first to cover.
 pub data Credit { verdict: Verdict, pairs: List<Pair> }
@@ -86,6 +87,11 @@ pub fn plan(
   // A test takes the base hours, and those of each of its values.
   claim every planned in result.tests {
     planned.hours.units == matrix.hundredths(planned.configuration)
+  }
+
+  // Nobody is sent to slower equipment for no gain.
+  claim every planned in result.tests {
+    thrift.is_quickest(matrix, unavailable, planned.configuration, planned.pairs)
   }
 
   // Nobody is told that a pair can't be tested when it can, or that it only has to wait when it
@@ -199,6 +205,10 @@ fn add_tests(
     planned.hours.units == matrix.hundredths(planned.configuration)
   }
 
+  claim every planned in result.0 {
+    thrift.is_quickest(matrix, [], planned.configuration, planned.pairs)
+  }
+
   claim every gap in result.1 { matrix.requires(gap.pair) and is_explained(matrix, [], gap) }
   claim works_off(required, old backlog, backlog, result.0, result.1)
 
@@ -230,7 +240,8 @@ fn add_tests(
       factor => backlog.has_pairs_of(factor),
       (draft, choices, setting) => rank(matrix, backlog, draft, choices, setting),
     ) {
-      :found(configuration) => {
+      :found(found) => {
+        configuration = thrift.quickened(matrix, backlog, found)
         pairs = backlog.cover(configuration)
         tests.push(Test { configuration, hours: matrix.hours(configuration), pairs })
       }
@@ -256,6 +267,7 @@ fn add_tests_without(
     is_sound(matrix, planned)
       and avoids(planned.configuration, unavailable)
       and planned.hours.units == matrix.hundredths(planned.configuration)
+      and thrift.is_quickest(matrix, unavailable, planned.configuration, planned.pairs)
   }
 
   claim every gap in result.1 { is_explained(matrix, unavailable, gap) }

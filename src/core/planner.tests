@@ -13,7 +13,7 @@ test test_count {
   [4, 3, 5, 3, 4]   => 21
   [6, 4, 8, 3, 5]   => 48
   [2, 2, 2, 10, 10] => 100
-  [3; 13]           => 19
+  [3; 13]           => 20
 }
 
 test "only what the valid results leave is planned" {

@@ -270,7 +270,7 @@ fn next_factor(
 
 // The values that a free factor can take without completing a forbidden combination. This runs at
 // every step, so it reads each combination once, however many values there are.
-fn open_values(matrix: Matrix, draft: Draft, factor: Size) -> List<Size> {
+pub fn open_values(matrix: Matrix, draft: Draft, factor: Size) -> List<Size> {
   proved require factor < matrix.value_hours.size
   claim every value: Size {
     result.has(value)

@@ -4,6 +4,7 @@ part of report
 import ../core/evidence { Change, Result }
 import ../core/matrix { Condition, Matrix, Pair }
 import ../core/search
+import ../core/thrift
 import ../spelling
 
 spec fn are_ordered(pairs: [Pair]) -> Bool {
@@ -304,6 +305,54 @@ proof fn totals_alike(work: Work) {
     planned.hours.units == terms.hundredths(definition, planned.configuration)
   } by {
     spelling.timed_alike(definition, matrix, planned.configuration, plan.tests[at].configuration)
+  }
+}
+
+proof fn wastes_no_hours(work: Work) {
+  require work.is_done()
+  claim promises.no_hours_wasted(work.definition, work.unavailable, work.details)
+
+  Work { definition, unavailable, matrix, outage, plan, details, .. } = work
+  prove every at, shown in details.tests {
+    every other: Settings {
+      if promises.would_do(definition, unavailable, shown, other) {
+        terms.hundredths(definition, other) >= shown.hours.units
+      }
+    }
+  } by {
+    is_no_quicker(definition, matrix, unavailable, outage, shown, plan.tests[at], other)
+  }
+}
+
+proof fn is_no_quicker(
+  definition: Definition,
+  matrix: Matrix,
+  unavailable: Selection,
+  outage: [Condition],
+  shown: PlannedTest,
+  planned: planner.Test,
+  named: Settings,
+) {
+  require spelling.is_matrix(definition, matrix),
+    spelling.is_selection(definition, unavailable, outage)
+  require spelling.is_configuration(definition, shown.configuration, planned.configuration)
+  require spelling.are_pairs(definition, shown.pairs, planned.pairs)
+  require thrift.is_quickest(matrix, outage, planned.configuration, planned.pairs)
+  require promises.would_do(definition, unavailable, shown, named)
+  claim terms.hundredths(definition, named) >= matrix.hundredths(planned.configuration)
+
+  if definition.configuration(named) is some(other) {
+    spelling.allowed_alike(definition, matrix, named, other)
+    spelling.available_alike(definition, unavailable, outage, named, other)
+    spelling.timed_alike(definition, matrix, named, other)
+    prove every at, pair in planned.pairs { pair.is_in(other) } by {
+      spelling.included_alike(definition, named, other, shown.pairs[at], pair)
+    }
+
+    spelling.differing_alike(definition, shown.configuration, planned.configuration, named, other)
+    prove every factor in 0..other.size {
+      matrix.added(factor, other) >= matrix.added(factor, planned.configuration)
+    }
   }
 }
 

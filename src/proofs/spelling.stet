@@ -3,6 +3,7 @@ part of spelling
 
 import ../core/matrix { Configuration, Setting, avoids, escapes, misses }
 import ../core/search
+import ../core/thrift
 
 pub proof fn allowed_alike(
   definition: Definition,
@@ -196,6 +197,22 @@ pub proof fn included_alike(
       and configuration[pair.second.factor] == pair.second.value)
 
   names_differ(definition.factors.value_at(pair.first.factor))
+}
+
+pub proof fn differing_alike(
+  definition: Definition,
+  settings: Settings,
+  configuration: [Size],
+  named: Settings,
+  other: [Size],
+) {
+  require is_configuration(definition, settings, configuration),
+    is_configuration(definition, named, other)
+  claim every factor in 0..definition.factors.size {
+    if terms.differs_only_in(definition.factors.key_at(factor), settings, named) {
+      thrift.differs_only_in(factor, configuration, other)
+    }
+  }
 }
 
 pub proof fn required_alike(definition: Definition, matrix: Matrix, named: Settings, pair: Pair) {

@@ -106,6 +106,39 @@ fn check_puzzle(api: web.Client) {
   }
 }
 
+// Each factor is tied to the next, in three families, and the first family is unavailable.
+fn check_families(api: web.Client) {
+  (factors, values) = (names("f", factor_count), names("v", value_count))
+  families = values.chunks(5).map(family => copy family)
+  var forbidden = List<Selection>()
+  for at in 1..factor_count {
+    for family in families {
+      others = values.filter(value => not family.has(value))
+      forbidden.push(Map.of_pairs([(factors[at - 1], family), (factors[at], others)]))
+    }
+  }
+
+  definition = json.object()
+    .put("name", "Families")
+    .put("base_hours", 1)
+    .put("factors", Map.of(factors, factor => (factor, Map.of(values, value => (value, 1)))))
+    .put("forbidden", forbidden)
+    .object("change_kinds", json.object().put("label", List<Text>()))
+
+  matrix = api.post_json<Saved>("/matrices", definition.finish())
+  proposal = json.object()
+    .put("title", "Now")
+    .put("from_history", true)
+    .object("unavailable", json.object().put("f0", families[0]))
+  started = Clock.monotonic()
+  plan = api.post_json<Plan>("/matrices/{matrix.id}/plans", proposal.finish())
+  if Clock.monotonic() - started > 10s { panic("the families' plan took over 10 seconds") }
+  if plan.summary.planned_pairs != 190 * 2 * 25
+      or plan.details.unresolved.any(gap => gap.reason == "search_limit") {
+    panic("the search gave up on families, in {plan.summary}")
+  }
+}
+
 // Fills every list that planning walks, with entries that match up to their last condition. The
 // last forbidden combination leaves only the last factor's second value, which the results have.
 fn check_longest_lists(api: web.Client, edit rng: Rng, count: Size) {
@@ -178,12 +211,13 @@ fn main() {
   if covered_pairs == 0 { panic("no result counted") }
 
   // This is what the greedy choice gives today, so more means that it got worse.
-  if tests > 509 { panic("{tests} tests isn't compact") }
+  if tests > 444 { panic("{tests} tests isn't compact") }
   if plan.details.unresolved.any(gap => gap.reason != "forbidden") {
     panic("a pair that isn't forbidden was left out")
   }
 
   check_puzzle(api)
+  check_families(api)
   for count in [5, 10] { check_longest_lists(api, edit rng, count) }
   check_long_combinations(api)
   check_outages(api, edit rng, matrix.id, proposal, plan)

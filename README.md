@@ -131,16 +131,17 @@ curl -s 127.0.0.1:8080/matrices/$matrix/status -H "Authorization: Bearer $token"
   `search_limit`, no failure is open, and some result is valid.
 
 A matrix holds 10,000 results and 1,000 changes. That many results with 20 factors take 30 to 80 MB
-of memory. With every list at its longest, the status takes under 3 seconds.
+of memory. With its changes' lists at their longest too, the status takes under 3 seconds. Hundreds
+of long forbidden combinations add a few more, or far more if they make a puzzle.
 
 A history has three limits to plan for:
 - **A full history stays full.** Withdrawn results keep their places, so at 10,000 no retest can be
   recorded. The way on is a new matrix.
 - **A renamed value is a new value,** so an adopted change doesn't follow it. If `write` becomes
   `writes`, a fix for `write` doesn't reach a late result that's recorded as `writes`.
-- **A failure doesn't follow a revision either.** Once one of its names is gone, or a factor is added,
-  its configuration can't be retested, and a pass under other names or factors doesn't close it. So
-  close it before revising, or have a lead withdraw it, with a reason.
+- **A failure doesn't follow a revision either.** Once one of its names is gone, or a factor is
+  added, its configuration can't be retested, and a pass under other names or factors doesn't close
+  it. So close it before revising, or have a lead withdraw it, with a reason.
 
 ## Routes
 The roles are `engineer`, `lead` and `admin`, and each may do all that the ones before it may.

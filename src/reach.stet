@@ -4,7 +4,7 @@
 // A history may have 10,000 results and 50,000 rules, so each condition is tried on all of the
 // results at once, as a set of their positions.
 import bitset { BitSet }
-import ./definition { Name, Selection, Settings }
+import ./definition { Name, Selection }
 import ./history { Adopted, History, PastResult }
 import ./terms
 

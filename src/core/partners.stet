@@ -39,7 +39,7 @@ pub fn Partners.new(matrix: Matrix) -> Partners {
     partners.choices[setting] = choices_beside(matrix, setting)
   }
 
-  // The shorter combinations have had their whole effect by now.
+  // Those choices already leave out whatever one or two values forbid by themselves.
   long = matrix.forbidden.filter(pattern => pattern.conditions.size > 2)
   var is_settled = false
   while not is_settled {

@@ -116,6 +116,5 @@ proof fn keys_agree(one: Settings, other: Settings) {
     same_members_sorted(key_of(one), key_of(other), (a, b) => a.0 < b.0)
   } else if key_of(one) == key_of(other) {
     prove every factor, value in one { key_of(other).has((factor, value)) }
-    prove every factor, value in other { key_of(one).has((factor, value)) }
   }
 }

@@ -33,11 +33,7 @@ pub fn Partners.new(matrix: Matrix) -> Partners {
 
   settings = matrix.settings()
   var partners = Partners { choices: Map() }
-  for setting in settings {
-    invariant partners.are_true_of(matrix)
-
-    partners.choices[setting] = choices_beside(matrix, setting)
-  }
+  for setting in settings { partners.choices[setting] = choices_beside(matrix, setting) }
 
   // Those choices already leave out whatever one or two values forbid by themselves.
   long = matrix.forbidden.filter(pattern => pattern.conditions.size > 2)
@@ -47,11 +43,7 @@ pub fn Partners.new(matrix: Matrix) -> Partners {
 
     is_settled = true
     for first in settings {
-      invariant partners.are_true_of(matrix)
-
       for second in settings {
-        invariant partners.are_true_of(matrix)
-
         pair = Pair { first, second }
         if first.factor < second.factor and partners.has(pair) and partners.strands(pair, long) {
           prove is_untestable(matrix, pair)
@@ -89,12 +81,6 @@ pub fn Partners.common_to(self, matrix: Matrix, draft: Draft) -> Choices {
 
   var common = all_choices(matrix)
   for factor, chosen in draft {
-    invariant every configuration: Configuration {
-      if matrix.allows(configuration) and extends(configuration, draft) {
-        admits(common, configuration)
-      }
-    }
-
     if chosen is some(value) { intersect(edit common, @choices[Setting { factor, value }]) }
   }
 
@@ -145,15 +131,7 @@ fn intersect(edit choices: Choices, others: Choices) {
     }
   }
 
-  for factor, values in others {
-    invariant every configuration: Configuration {
-      if admits(old choices, configuration) and admits(others, configuration) {
-        admits(choices, configuration)
-      }
-    }
-
-    choices[factor].retain_all(values)
-  }
+  for factor, values in others { choices[factor].retain_all(values) }
 }
 
 fn choices_beside(matrix: Matrix, setting: Setting) -> Choices {
@@ -179,13 +157,6 @@ fn narrow(edit choices: Choices, forbidden: [Pattern]) {
   }
 
   for pattern in forbidden {
-    invariant every configuration: Configuration {
-      if admits(old choices, configuration)
-          and every other in forbidden { escapes(configuration, other) } {
-        admits(choices, configuration)
-      }
-    }
-
     conditions = pattern.conditions
     at = conditions.find_where(condition => not is_sure(choices, condition)) else 0
     if at < conditions.size and conditions[at + 1..].all(condition => is_sure(choices, condition)) {

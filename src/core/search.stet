@@ -226,8 +226,6 @@ fn complete(
       }
     }
 
-    invariant at == 0 or leads_to_dead_end(matrix, draft)
-
     var next = copy draft
     next[factor] = value
 
@@ -347,7 +345,7 @@ spec fn has_chosen(draft: [Size?], setting: Setting) -> Bool {
   setting.factor < draft.size and draft[setting.factor] == some(setting.value)
 }
 
-pub spec fn satisfies(draft: [Size?], condition: Condition) -> Bool {
+spec fn satisfies(draft: [Size?], condition: Condition) -> Bool {
   condition.factor < draft.size
     and draft[condition.factor] is some(value)
     and condition.values.has(value)

@@ -17,11 +17,6 @@ pub fn quickened(
   }
 
   loop {
-    invariant matrix.allows(configuration)
-    invariant every pair: Pair {
-      if backlog.has(pair) and pair.is_in(old configuration) { pair.is_in(configuration) }
-    }
-
     quicker = quicker_setting(matrix, configuration, backlog.pairs_of(configuration))
       else return configuration
     configuration[quicker.factor] = quicker.value

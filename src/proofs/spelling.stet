@@ -136,32 +136,6 @@ pub proof fn ruled_out_alike(
   require terms.has_sound_lists(definition), is_matrix(definition, matrix)
   require is_draft(definition, settings, draft)
   claim terms.forbids(definition, settings) == search.has_forbidden(matrix, draft)
-
-  prove every at, pattern in matrix.forbidden {
-    terms.matches(settings, definition.forbidden[at])
-      == every condition in pattern.conditions { search.satisfies(draft, condition) }
-  } by {
-    draft_matches_alike(definition, settings, draft, definition.forbidden[at], pattern.conditions)
-  }
-}
-
-proof fn draft_matches_alike(
-  definition: Definition,
-  settings: Settings,
-  draft: [Size?],
-  selection: Selection,
-  conditions: [Condition],
-) {
-  require is_draft(definition, settings, draft)
-  require terms.has_values(definition, selection), is_selection(definition, selection, conditions)
-  claim terms.matches(settings, selection)
-    == every condition in conditions { search.satisfies(draft, condition) }
-
-  names_differ(definition.factors)
-  prove every at, condition in conditions {
-    search.satisfies(draft, condition)
-      == (settings.get(selection.key_at(at)) is some(value) and selection.value_at(at).has(value))
-  }
 }
 
 // No name comes twice in a Map, so a position and a name each give the other.

@@ -3,38 +3,36 @@
 ## Rules that must always hold
 1. No required pair goes missing. It's covered by a valid earlier result, included in a planned test
    or reported as unresolved.
-2. Nobody is asked to run a forbidden combination.
-3. A failed, invalidated or withdrawn test never counts as coverage.
+2. Nobody is asked to run a forbidden combination, or a value that their proposal called unavailable.
+3. A failed, withdrawn or invalidated test never counts as coverage. Once a later adopted change has
+   reached a pass, no revision makes it count again.
 4. A pair is never called impossible when some allowed configuration could test it, even one that's
    unavailable this week.
-5. Every planned test is justified by pairs that it really has and that nothing before it covered,
+5. Family rules never keep a testable pair out of a plan, or a fully tested drive from qualifying.
+6. Every planned test is justified by pairs that it really has and that nothing before it covered,
    and the bench hours add up.
-6. Only a quality lead changes a matrix, and a saved plan never changes afterward.
-7. There is always at least one admin, whatever requests arrive together.
-8. Only someone who is an admin at the moment of the change adds a member, removes one or sets a
-   role.
-9. A recorded pass never counts once a later adopted change has reached it, however the matrix is
-   revised.
-10. A drive is never called qualified while a testable required pair lacks a valid pass, or a failure
-    is open.
-11. Nothing in a history is ever edited or lost, and only a lead or an admin adopts or withdraws.
-12. Nobody is asked to run a test on a value that its proposal called unavailable.
-13. No revision makes an unfixed failure go away, except by forbidding its configuration.
-14. Family rules never keep a testable pair out of a plan, or a fully tested drive from qualifying.
-15. No planned test could be made quicker by changing one value, while staying allowed and available
-    and keeping every pair that justifies it.
+7. No planned test could be made quicker by changing one value, while staying allowed and available
+   and keeping every pair that justifies it.
+8. A drive is never called qualified while a testable required pair lacks a valid pass, or a failure
+   is open.
+9. No revision makes an unfixed failure go away, except by forbidding its configuration.
+10. A saved plan is never edited, and nothing in a history is ever edited or lost.
+11. Only a lead or an admin changes a matrix, adopts a change or withdraws a result.
+12. Only someone who is an admin at the moment of the change adds a member, removes one or sets a
+    role.
+13. There is always at least one admin, whatever requests arrive together.
 
 ## Other rules
 - One company shares a server, so every member may read every matrix, history and plan.
-- A forbidden pair stays required, and is reported as unresolved.
 - A pair with an unavailable value stays required too. If it's forbidden or impossible anyway, it
   isn't called `unavailable`, since waiting won't help.
 - All of a factor's values may be unavailable. The plan then has no tests.
 - A test's hours are the matrix's base hours plus those of its values. Tests don't share any setup.
 - Names are compared exactly, including case. An unknown one in a matrix or a change gets 400.
 - A proposal's own result with an unknown value, or a missing or extra factor, isn't refused, since
-  it may predate a revision. It's `not_in_matrix`, and neither covers a pair nor contradicts a pass.
-  Recording such a result gets 400, even if it's a failure. A forbidden one can be recorded.
+  it may predate a revision. It's `not_in_matrix` if it passed, and `failed` otherwise. It neither
+  covers a pair nor contradicts a pass.
+- Recording such a result gets 400, even if it's a failure. A forbidden one can be recorded.
 - A proposal without `from_history` is judged only by the changes and results sent with it. Those
   results have no order, so a failure contradicts every pass of its configuration.
 - A result gets the first verdict that fits, in README.md's order. Results' ids have to differ.
@@ -46,15 +44,10 @@
   to adopt may have 1 MiB, and one to record 8 MiB.
 - A second withdrawal of a result gets 409 `already_withdrawn`. A withdrawal can't be undone.
 - A plan covers pairs, so it needn't include the configuration of an open failure.
-- Matrices and their revisions have no quota and are never deleted, since they're the record of what
-  was required.
-- An admin may remove any other member or give them any role, even the admin from `ADMIN_NAME`.
-  Removing themselves or setting their own role gets 403 `outranked`.
-- That applies at once. A removed member's tokens and password get 401, and a demoted one's tokens
-  have only the new role's rights. Their saved work stays, with their name.
+- An admin who removes themselves or sets their own role gets 403 `outranked`. A removed member's
+  tokens and password get 401.
 - When two admins remove or demote each other at once, exactly one succeeds. The other gets 401 or
   403, and changes nothing.
-- A restart with the same `ADMIN_NAME` doesn't bring back or promote that admin. A new name adds one.
 - The search starts over from 8 dead ends for a pair, and 100,000 for a plan. It then backs out of
   2,000 for a pair, and 200,000 for a plan. After that it only finds the pairs that meet none.
 - With `unavailable`, a second search with the same limits finds out why each pair is unresolved. If

@@ -8,7 +8,8 @@ import server/scenarios { Reply, TestClient, anonymous, as_user, kill, start }
 import ./agreement
 import ./atlas { atlas, cache_fix }
 import ./people { add_member, admin_settings, log_in, new_member }
-import ./mini { batch, the_fix, withdrawal }
+import ./bench { withdrawal }
+import ./lab { batch, the_fix }
 import ./model
 import ./report { Details, Report, Summary }
 
@@ -337,8 +338,11 @@ fn set_up_team(name: Str) -> Customer {
   expect engineer.post("{path}/plans", cache_fix.replace("Fix", name)).status() == 201
   narrower_fix = the_fix.replace("Fix", name).replace(`["2.0"]`, `["2.0"],"adapter":["sas"]`)
   expect lead.post("{path}/changes", narrower_fix).status() == 201
-  two_results = batch(1, ["{name} passed 2.0 read sas", "{name}2 failed 1.9 read sas"])
-    .replace(`"sas"`, `"sas","capacity":"4TB"`)
+  two_results = batch(
+    1,
+    ["{name} passed 2.0 read sas 4TB", "{name}2 failed 1.9 read sas 4TB"],
+    "firmware workload adapter capacity",
+  )
   expect engineer.post("{path}/results", two_results).status() == 201
   expect lead.post("{path}/withdrawals", withdrawal("{name}2", name)).status() == 201
   expect engineer.post("{path}/plans", `{"title":"Next","from_history":true}`).status() == 201

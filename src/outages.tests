@@ -2,9 +2,9 @@
 import json { Json }
 import tasks
 import server/scenarios { Reply, kill, start }
+import ./bench { Bench, with_lab }
 import ./definition { Settings }
-import ./lab { at_25c, forbidding, four_passes, lab, with_lab }
-import ./mini { Bench, batch, fix_proposed, result_json, the_fix }
+import ./lab { fix_proposed, forbidding, four_passes, lab, results_json, the_fix }
 import ./report { Details }
 
 with scenarios
@@ -16,7 +16,7 @@ const new_label = `"changes":[{"kind":"label"}]`
 const from_history = `"from_history":true`
 
 fn fix_with_four_passes() -> Text {
-  `"changes":` + fix_proposed + `,"results":` + at_25c("[{four_passes.map(result_json).join(",")}]")
+  `"changes":` + fix_proposed + `,"results":` + results_json(four_passes)
 }
 
 fn propose(bench: Bench, fields: Str, unavailable: Str? = none) -> Reply {
@@ -90,7 +90,7 @@ test "earlier results are judged as ever, though they ran on what's now unavaila
 
 test "a plan from history follows the outage, and the status doesn't" {
   with_lab(bench => {
-    expect bench.send(at_25c(batch(0, four_passes))).status() == 201
+    bench.record_four_passes()
     expect bench.adopt(the_fix).status() == 201
     expect bench.status() == "1 test, 6 hours"
 
@@ -147,12 +147,15 @@ test "a test isn't sent to slower equipment for no gain" {
   with_lab(bench => {
     no_hot_usb = forbidding(`{"adapter": ["usb"], "temperature": ["60C"]}`)
     bench.revise(2, no_hot_usb.replace(`"workload"]]`, `"workload"], ["adapter", "temperature"]]`))
-    cool = ["a passed 1.9 read sata", "b passed 2.0 read sas", "c passed 1.9 read usb"]
-    hot = ["d passed 1.9 write sata", "e passed 1.9 read sas"]
-    results = cool.map(it => at_25c(result_json(it)))
-      + hot.map(it => at_25c(result_json(it)).replace("25C", "60C"))
+    results = results_json([
+      "a passed 1.9 read sata 25C",
+      "b passed 2.0 read sas 25C",
+      "c passed 1.9 read usb 25C",
+      "d passed 1.9 write sata 60C",
+      "e passed 1.9 read sas 60C",
+    ])
 
-    fields = new_label + `,"results":[` + results.join(",") + "]"
+    fields = new_label + `,"results":` + results
     expect tests_of(propose(bench, fields)) == "2.0 write sata 25C: 6.00"
     expect tests_of(propose(bench, fields, `{"adapter":["sata"]}`)) == "2.0 write sas 25C: 7.00"
   })

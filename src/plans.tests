@@ -1,19 +1,21 @@
 // These tests run the real server, and plan from history. main.tests has the other plans.
 import tasks
 import server/scenarios { kill, start }
-import ./mini { batch, fix_proposed, result_json, the_fix, with_mini }
+import ./bench { with_lab }
+import ./lab { batch, fix_proposed, results_json, the_fix }
 
 with scenarios
 
 test "a plan from history shows the recorded results in order, and how many changes it follows" {
-  with_mini(bench => {
-    bench.record(0, "z passed 2.0 write sas")
+  with_lab(bench => {
+    bench.record(0, "z passed 2.0 write sas 25C")
     expect bench.adopt(the_fix).status() == 201
-    bench.record(1, "a passed 2.0 write sas")
+    bench.record(1, "a passed 2.0 write sas 25C")
 
     plan = bench.propose(`{"title":"Next","from_history":true}`)
     expect plan.status() == 201 and plan.int_at("adopted_changes") == 1
-    ran = `"configuration":{"firmware":"2.0","workload":"write","adapter":"sas"},`
+    ran =
+      `"configuration":{"firmware":"2.0","workload":"write","adapter":"sas","temperature":"25C"},`
     expect plan.body.ends_with(
       `"changes":[],"results":[{"id":"z",`
         + ran
@@ -34,11 +36,13 @@ test "a plan from history shows the recorded results in order, and how many chan
 }
 
 test "any other proposal ignores the history" {
-  with_mini(bench => {
+  with_lab(bench => {
     bench.record_four_passes()
-    bench.record(0, "x failed 2.0 write sata")
+    bench.record(0, "x failed 2.0 write sata 25C")
     expect bench.adopt(the_fix).status() == 201
-    own = `"changes":[{"kind":"label"}],"results":[` + result_json("d passed 2.0 write sata") + "]}"
+    own = `"changes":[{"kind":"label"}],"results":`
+      + results_json(["d passed 2.0 write sata 25C"])
+      + "}"
     for opening in [`{"title":"Own",`, `{"title":"Own","from_history":false,`] {
       plan = bench.propose(opening + own)
       expect plan.int_at("summary.tests") == 3 and plan.int_at("details.results.size") == 1
@@ -48,10 +52,10 @@ test "any other proposal ignores the history" {
 }
 
 test "a plan from history takes no results, and any other needs a change" {
-  with_mini(bench => {
-    own = result_json("n passed 1.9 read sas")
+  with_lab(bench => {
+    own = results_json(["n passed 1.9 read sas 25C"])
     for (proposal, field) in [
-      (`{"title":"Next","from_history":true,"results":[` + own + "]}", "results"),
+      (`{"title":"Next","from_history":true,"results":` + own + "}", "results"),
       (`{"title":"Next","from_history":true,"changes":[{"kind":"paint"}]}`, "changes[0].kind"),
       (`{"title":"Next"}`, "changes"),
       (`{"title":"Next","changes":[]}`, "changes"),
@@ -71,7 +75,7 @@ type Addition = change | failure | withdrawal
 // came first, so the addition's task looks at the plans as soon as it's done.
 test "a plan that races with an addition to the history follows it, is before it, or is refused" {
   addition = each(Addition.all)
-  with_mini(bench => {
+  with_lab(bench => {
     bench.record_four_passes()
     replies = simulate(only: [], () => tasks.map_index(3, i => {
       if i == 0 { return bench.plan() }
@@ -81,7 +85,7 @@ test "a plan that races with an addition to the history follows it, is before it
 
       added = match addition {
         :change => bench.adopt(the_fix)
-        :failure => bench.send(batch(0, ["x failed 2.0 write sata"]))
+        :failure => bench.send(batch(0, ["x failed 2.0 write sata 25C"]))
         :withdrawal => bench.withdraw("d")
       }
 
@@ -101,7 +105,7 @@ test "a plan that races with an addition to the history follows it, is before it
 }
 
 test "a retry gets its saved plan, though the history has since changed" {
-  with_mini(bench => {
+  with_lab(bench => {
     keyed = bench.engineer.with_header("idempotency-key", "next")
     (path, proposal) = ("{bench.path}/plans", `{"title":"Next","from_history":true}`)
     first = keyed.post(path, proposal)

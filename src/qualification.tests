@@ -3,19 +3,18 @@ import json { Json }
 import random
 import server/scenarios { kill, start }
 import ./agreement
+import ./bench { Bench, with_lab }
 import ./definition { Definition, Name, Selection }
 import ./history { History }
-import ./mini { Bench, batch, fix_proposed, mini, new_label, the_fix, with_mini }
+import ./lab { batch, fix_proposed, lab, label_proposed, new_label, the_fix }
 import ./model
 import ./proposal { NamedChange, NamedResult }
 import ./report { Details, Report, Summary }
 
 with scenarios
 
-const label_proposed = `[{"kind":"label"}]`
-
 test "four passes qualify the drive, and planning a fix doesn't adopt it" {
-  with_mini(bench => {
+  with_lab(bench => {
     expect bench.get("status").body
       == `{"revision":1,"adopted_changes":0,"summary":{"tests":4,"bench_hours":18.00,`
         + `"required_pairs":4,"covered_pairs":0,"planned_pairs":4,"unresolved_pairs":0},`
@@ -39,7 +38,7 @@ test "four passes qualify the drive, and planning a fix doesn't adopt it" {
 }
 
 test "a fix is signed off by a retest of drives that have it" {
-  with_mini(bench => {
+  with_lab(bench => {
     bench.record_four_passes()
     expect bench.adopt(the_fix).int_at("number") == 1
     expect bench.status() == "1 test, 6 hours"
@@ -47,9 +46,9 @@ test "a fix is signed off by a retest of drives that have it" {
       expect bench.verdict("d", changes) == "invalidated by adopted 1"
     }
 
-    bench.record(0, "e passed 2.0 write sata")
+    bench.record(0, "e passed 2.0 write sata 25C")
     expect bench.verdict("e") == "invalidated by adopted 1"
-    bench.record(1, "f passed 2.0 write sata")
+    bench.record(1, "f passed 2.0 write sata 25C")
     expect bench.verdict("f") == "valid" and bench.status() == "0 tests, 0 hours, qualified"
     expect bench.get("status").int_at("adopted_changes") == 1
 
@@ -63,17 +62,17 @@ test "a fix is signed off by a retest of drives that have it" {
 }
 
 test "a failure is open until it's addressed and its own configuration passes" {
-  with_mini(bench => {
+  with_lab(bench => {
     bench.record_four_passes()
-    bench.record(0, "x failed 2.0 write sas")
+    bench.record(0, "x failed 2.0 write sas 25C")
     expect bench.status() == "0 tests, 0 hours, x open"
-    bench.record(0, "y passed 2.0 write sas")
+    bench.record(0, "y passed 2.0 write sas 25C")
     expect bench.verdict("y") == "contradicted"
 
     expect bench.adopt(the_fix).status() == 201
-    bench.record(1, "e passed 2.0 write sata")
+    bench.record(1, "e passed 2.0 write sata 25C")
     expect bench.status() == "0 tests, 0 hours, x open"
-    bench.record(1, "z passed 2.0 write sas")
+    bench.record(1, "z passed 2.0 write sas 25C")
     expect ["z", "y", "x"].map(id => bench.verdict(id)).join(", ")
       == "valid, invalidated by adopted 1, failed"
     expect bench.status() == "0 tests, 0 hours, qualified"
@@ -90,11 +89,11 @@ test "a failure is open until it's addressed and its own configuration passes" {
 }
 
 test "a change that doesn't reach a failure leaves it open, until a lead withdraws it" {
-  with_mini(bench => {
+  with_lab(bench => {
     bench.record_four_passes()
-    bench.record(0, "x failed 1.9 read sata")
+    bench.record(0, "x failed 1.9 read sata 25C")
     expect bench.adopt(new_label).status() == 201
-    bench.record(1, "y passed 1.9 read sata")
+    bench.record(1, "y passed 1.9 read sata 25C")
     expect bench.verdict("a") == "contradicted" and bench.verdict("y") == "contradicted"
     expect bench.status() == "1 test, 3 hours, x open"
 
@@ -112,11 +111,11 @@ test "a change that doesn't reach a failure leaves it open, until a lead withdra
 }
 
 test "an adopted change keeps its rules, and a failure is set aside only while it's forbidden" {
-  with_mini(bench => {
+  with_lab(bench => {
     bench.record_four_passes()
     expect bench.adopt(the_fix).status() == 201
     rules = `[{"when": {"workload": ["write"]}, "narrowed_by": ["firmware"]}]`
-    without_rules = mini.replace(rules, "[]")
+    without_rules = lab.replace(rules, "[]")
     without_kind = without_rules.replace("write_path", "sticker")
     for at, definition in [without_rules, without_kind] {
       bench.revise(at + 2, definition)
@@ -124,11 +123,11 @@ test "an adopted change keeps its rules, and a failure is set aside only while i
       expect bench.status() == "1 test, 6 hours"
     }
 
-    bench.record(1, "x failed 2.0 write sas")
+    bench.record(1, "x failed 2.0 write sas 25C")
     expect bench.status() == "1 test, 6 hours, x open"
     forbidden = `"forbidden": [{"firmware": ["2.0"], "workload": ["write"]}], "required"`
     bench.revise(4, without_kind.replace(`"required"`, forbidden))
-    bench.record(1, "w failed 2.0 write sata")
+    bench.record(1, "w failed 2.0 write sata 25C")
     expect bench.verdict("d") == "forbidden" and bench.status() == "0 tests, 0 hours, qualified"
     status = bench.get("status")
     expect status.int_at("summary.covered_pairs") == 3 and status.int_at("revision") == 4
@@ -143,10 +142,10 @@ test "an adopted change keeps its rules, and a failure is set aside only while i
 }
 
 test "a condition on a factor that has since been renamed counts as met for a pass" {
-  with_mini(bench => {
+  with_lab(bench => {
     expect bench.adopt(the_fix).status() == 201
-    bench.revise(2, mini.replace("workload", "job"))
-    results = batch(0, ["p passed 2.0 read sata", "q passed 1.9 write sata"])
+    bench.revise(2, lab.replace("workload", "job"))
+    results = batch(0, ["p passed 2.0 read sata 25C", "q passed 1.9 write sata 25C"])
     expect bench.send(results.replace("workload", "job")).status() == 201
     expect bench.verdict("p") == "invalidated by adopted 1" and bench.verdict("q") == "valid"
     expect bench.status() == "3 tests, 12 hours"
@@ -200,7 +199,7 @@ fn send_history(bench: Bench, latest: Definition, history: History) -> History {
 
 // The proofs start from a History, so this covers saving one and reading it back.
 test "a saved history's plan and status agree with the model" (seed: u64) {
-  with_mini(bench => {
+  with_lab(bench => {
     var rng = random.new(seed)
     latest = model.any_definition(edit rng)
     history = send_history(bench, latest, model.any_history(edit rng, latest))

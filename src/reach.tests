@@ -1,14 +1,14 @@
 import json
 import random
 import ./definition { Definition, Selection, Settings }
-import ./mini { mini }
+import ./lab { lab }
 import ./model
 import ./proposal { NamedChange }
 
 // The first change to reach one result, when a label and then a fix to 2.0's writes, twice, have
 // been adopted.
 fn first_change(configuration: Str, after_change: Size) -> Size? {
-  definition = Frozen.of(json.decode<Definition>(mini))
+  definition = Frozen.of(json.decode<Definition>(lab))
   affects = json.decode<Selection>(`{"firmware":["2.0"],"adapter":["sas"]}`)
   kinds: List<Name> = ["label", "write_path", "write_path"]
   adopted =

@@ -1,37 +1,14 @@
-// The smallest matrix that has a history worth judging, and the requests that tests send to it.
+// Starts the real server for a test, sends it requests about one matrix, and reads its replies.
 import json { Json }
 import server/scenarios { Reply, TestClient }
 import ./core/matrix { Hours }
+import ./lab { batch, four_passes, lab }
 import ./main
 import ./people { admin_settings, new_member }
 
-pub const mini = """
-  \{"name": "Mini", "base_hours": 1,
-    "factors": \{"firmware": \{"1.9": 0, "2.0": 0}, "workload": \{"read": 2, "write": 5},
-      "adapter": \{"sata": 0, "sas": 0}},
-    "required": [["firmware", "workload"]],
-    "change_kinds": \{"label": [],
-      "write_path": [\{"when": \{"workload": ["write"]}, "narrowed_by": ["firmware"]}]}}
-  """
-
-pub const the_fix = `{"title":"Fix the cache","kind":"write_path","affects":{"firmware":["2.0"]}}`
-pub const fix_proposed = `[{"kind":"write_path","affects":{"firmware":["2.0"]}}]`
-pub const new_label = `{"title":"New label","kind":"label"}`
-
-// Writes a result such as "a passed 1.9 read sata" as JSON.
-pub fn result_json(words: Str) -> Text {
-  [id, outcome, firmware, workload, adapter] = words.words().list() else panic("five words")
-  configuration =
-    json.object().put("firmware", firmware).put("workload", workload).put("adapter", adapter)
-  json.object()
-    .put("id", id)
-    .object("configuration", configuration)
-    .put("outcome", outcome)
-    .finish()
-}
-
-pub fn batch(after_change: Int, results: [Str]) -> Text {
-  `{"after_change":` + "{after_change}" + `,"results":[` + results.map(result_json).join(",") + "]}"
+// Has a lead save a matrix, and returns its path.
+pub fn add_matrix(lead: TestClient, definition: Str) -> Text {
+  "/matrices/{lead.post("/matrices", definition).text_at("id")}"
 }
 
 pub fn withdrawal(id: Str, reason: Str = "Loose cable") -> Text {
@@ -41,17 +18,15 @@ pub fn withdrawal(id: Str, reason: Str = "Loose cable") -> Text {
 // A lead and an engineer, and the path of the matrix that they work on.
 pub data Bench { lead: TestClient, engineer: TestClient, path: Text }
 
-pub fn with_mini(scene: fn(Bench)) {
+pub fn with_lab(scene: fn(Bench)) {
   scenarios.run(main.main, settings: admin_settings, () => {
     (lead, engineer) = (new_member("lena", "lead"), new_member("eli", "engineer"))
-    scene(Bench { lead, engineer, path: add_mini(lead) })
+    scene(Bench { lead, engineer, path: add_matrix(lead, lab) })
   })
 }
 
-fn add_mini(lead: TestClient) -> Text { "/matrices/{lead.post("/matrices", mini).text_at("id")}" }
-
-// The same people, with a new copy of the matrix.
-pub fn Bench.another(self) -> Bench { Bench { ..self, path: add_mini(@lead) } }
+// The same people, with a new copy of Lab.
+pub fn Bench.another(self) -> Bench { Bench { ..self, path: add_matrix(@lead, lab) } }
 
 pub fn Bench.get(self, rest: Str) -> Reply { @engineer.get("{@path}/{rest}") }
 
@@ -74,14 +49,7 @@ pub fn Bench.record(self, after_change: Int, result: Str) {
 }
 
 pub fn Bench.record_four_passes(self) {
-  passes = [
-    "a passed 1.9 read sata",
-    "b passed 1.9 write sata",
-    "c passed 2.0 read sata",
-    "d passed 2.0 write sata",
-  ]
-
-  expect @send(batch(0, passes)).body == `{"recorded":4}`
+  expect @send(batch(0, four_passes)).body == `{"recorded":4}`
 }
 
 pub fn Bench.withdraw(self, id: Str) -> Reply { @lead.post("{@path}/withdrawals", withdrawal(id)) }

@@ -1,10 +1,10 @@
-// Starts the real server for a test, sends it requests about one matrix, and reads its replies.
-import json { Json }
+// Starts the real server for a test, and sends it requests about one matrix.
+import json
 import server/scenarios { Reply, TestClient }
-import ./core/matrix { Hours }
 import ./lab { batch, four_passes, lab }
 import ./main
 import ./people { admin_settings, new_member }
+import ./shown { ShownStatus, report_of, status_of }
 
 // Has a lead save a matrix, and returns its path.
 pub fn add_matrix(lead: TestClient, definition: Str) -> Text {
@@ -61,13 +61,9 @@ pub fn Bench.plan(self, changes: Str = "[]") -> Reply {
   @propose(`{"title":"Next","from_history":true,"changes":` + changes + "}")
 }
 
-data Judged { id: Text, verdict: Text, invalidated_by: Int?, invalidated_by_adopted: Int? }
-data ShownDetails { results: List<Judged> }
-data ShownPlan is Json { details: ShownDetails }
-
 // One result's verdict in such a plan, with the change that's blamed.
 pub fn Bench.verdict(self, id: Str, changes: Str = "[]") -> Text {
-  results = json.decode<ShownPlan>(@plan(changes).body).details.results
+  results = report_of(@plan(changes)).details.results
   judged = results.first_where(it => it.id == id) else panic("the plan leaves out that result")
   var verdict = copy judged.verdict
   if judged.invalidated_by_adopted is some(number) { verdict.add(" by adopted {number}") }
@@ -75,12 +71,9 @@ pub fn Bench.verdict(self, id: Str, changes: Str = "[]") -> Text {
   verdict
 }
 
-data Counts { tests: Int, bench_hours: Hours }
-data ShownStatus is Json { summary: Counts, open_failures: List<Text>, qualified: Bool }
-
 // The status in a line, such as "1 test, 6 hours, x open" or "0 tests, 0 hours, qualified".
 pub fn Bench.status(self) -> Text {
-  ShownStatus { summary, open_failures, qualified } = json.decode<ShownStatus>(@get("status").body)
+  ShownStatus { summary, open_failures, qualified } = status_of(@get("status"))
   hours = summary.bench_hours.text().without_trailing_zeros()
   var line = "{summary.tests.with_noun("test", "tests")}, {hours} hours"
   for id in open_failures { line.add(", {id} open") }

@@ -1,5 +1,5 @@
 // These tests run the real server on a simulated network, disk and clock.
-import json { Json }
+import json
 import random
 import tasks
 import server/access_test { Customer }
@@ -11,7 +11,7 @@ import ./people { add_member, admin_settings, log_in, new_member }
 import ./bench { withdrawal }
 import ./lab { batch, the_fix }
 import ./model
-import ./report { Details, Report, Summary }
+import ./shown { report_of }
 
 with scenarios
 
@@ -168,8 +168,6 @@ test "a plan outlasts a revision and a crash, and the next one follows the revis
   })
 }
 
-data ShownPlan is Json { id: Text, summary: Summary, details: Details }
-
 // The proofs stop at `Report.new`, so this covers the JSON and the store on either side of it.
 test "a plan that's sent and saved agrees with the model, for the latest revision" (seed: u64) {
   with_server(() => {
@@ -184,9 +182,8 @@ test "a plan that's sent and saved agrees with the model, for the latest revisio
     kill()
     start([])
     reply = ada.post("{path}/plans", json.encode(proposal))
-    ShownPlan { id, summary, details } = json.decode<ShownPlan>(reply.body)
-    agreement.expect_agrees(latest, model.own_history(proposal), Report { summary, details })
-    expect ada.get("{path}/plans/{id}").body == reply.body
+    agreement.expect_agrees(latest, model.own_history(proposal), report_of(reply))
+    expect ada.get("{path}/plans/{reply.text_at("id")}").body == reply.body
     expect ada.get("{path}/plans").json_at("items.0.summary") == reply.json_at("summary")
   })
 }

@@ -1,39 +1,25 @@
 // These tests run the real server, and plan around equipment that's unavailable.
-import json { Json }
 import tasks
 import server/scenarios { Reply, kill, start }
 import ./bench { Bench, with_lab }
-import ./definition { Settings }
-import ./lab { fix_proposed, forbidding, four_passes, lab, results_json, the_fix }
-import ./report { Details }
+import ./lab { fix_proposed, forbidding, four_passes, lab, label_proposed, results_json, the_fix }
+import ./shown { report_of, tests_of, words }
 
 with scenarios
 
 const the_outage = `{"adapter":["sata","usb"],"temperature":["60C"]}`
 
 // These are the other fields of a proposal.
-const new_label = `"changes":[{"kind":"label"}]`
-const from_history = `"from_history":true`
+const label_fields = `"changes":` + label_proposed
+const history_fields = `"from_history":true`
 
-fn fix_with_four_passes() -> Text {
+fn fix_fields() -> Text {
   `"changes":` + fix_proposed + `,"results":` + results_json(four_passes)
 }
 
 fn propose(bench: Bench, fields: Str, unavailable: Str? = none) -> Reply {
   rest = if unavailable is some(values) { `,"unavailable":` + values } else { "" }
   bench.propose(`{"title":"This week",` + fields + rest + "}")
-}
-
-data ShownPlan is Json { details: Details }
-
-fn details_of(plan: Reply) -> Details { json.decode<ShownPlan>(plan.body).details }
-
-fn words(settings: Settings) -> Text { settings.values().join(" ") }
-
-// A plan's tests and hours in a line, such as "2.0 write sas 25C: 7.00".
-fn tests_of(plan: Reply) -> Text {
-  tests = details_of(plan).tests.map(planned => words(planned.configuration))
-  "{tests.join(", ")}: {plan.json_at("summary.bench_hours")}"
 }
 
 const all_on_sas = "1.9 read sas 25C, 1.9 write sas 25C, 2.0 read sas 25C, 2.0 write sas 25C: 22.00"
@@ -44,7 +30,7 @@ const all_on_sata =
 test "a plan uses what's available, and shows the outage as it was sent" {
   outage = each(the_outage, `{"temperature":["60C"],"adapter":["usb","sata","usb"]}`)
   with_lab(bench => {
-    plan = propose(bench, new_label, outage)
+    plan = propose(bench, label_fields, outage)
     expect plan.status() == 201 and tests_of(plan) == all_on_sas
     expect plan.json_at("details.unavailable") == outage
 
@@ -57,8 +43,8 @@ test "a plan uses what's available, and shows the outage as it was sent" {
 test "an outage is for its own plan alone" {
   with_lab(bench => {
     matrix = bench.engineer.get(bench.path).body
-    expect propose(bench, new_label, the_outage).status() == 201
-    for plan in [propose(bench, new_label), propose(bench, new_label, "\{}")] {
+    expect propose(bench, label_fields, the_outage).status() == 201
+    for plan in [propose(bench, label_fields), propose(bench, label_fields, "\{}")] {
       expect tests_of(plan) == all_on_sata and not plan.contains("unavailable")
     }
 
@@ -69,7 +55,8 @@ test "an outage is for its own plan alone" {
 test "plans that are made at once each follow their own outage" {
   with_lab(bench => {
     outages: List<Text> = [the_outage, "\{}", `{"adapter":["sata","sas"]}`]
-    plans = simulate(only: [], () => tasks.map_index(3, i => propose(bench, new_label, outages[i])))
+    plans =
+      simulate(only: [], () => tasks.map_index(3, i => propose(bench, label_fields, outages[i])))
     all_on_usb = all_on_sas.replace("sas", "usb").replace("22.00", "30.00")
     expect plans.map(tests_of) == [all_on_sas, all_on_sata, all_on_usb]
   })
@@ -77,14 +64,13 @@ test "plans that are made at once each follow their own outage" {
 
 test "earlier results are judged as ever, though they ran on what's now unavailable" {
   with_lab(bench => {
-    plan = propose(bench, fix_with_four_passes(), the_outage)
-    expect details_of(plan).results.map(it => "{it.verdict} {it.pairs.map(words).join(",")}")
+    plan = propose(bench, fix_fields(), the_outage)
+    expect report_of(plan).details.results.map(it => "{it.verdict} {it.pairs.map(words).join(",")}")
       == ["valid 1.9 read", "valid 1.9 write", "valid 2.0 read", "invalidated "]
     expect tests_of(plan) == "2.0 write sas 25C: 7.00"
 
     only_the_slowest = `{"adapter":["sata","sas"],"temperature":["25C"]}`
-    expect tests_of(propose(bench, fix_with_four_passes(), only_the_slowest))
-      == "2.0 write usb 60C: 11.00"
+    expect tests_of(propose(bench, fix_fields(), only_the_slowest)) == "2.0 write usb 60C: 11.00"
   })
 }
 
@@ -94,7 +80,7 @@ test "a plan from history follows the outage, and the status doesn't" {
     expect bench.adopt(the_fix).status() == 201
     expect bench.status() == "1 test, 6 hours"
 
-    plan = propose(bench, from_history, the_outage)
+    plan = propose(bench, history_fields, the_outage)
     expect tests_of(plan) == "2.0 write sas 25C: 7.00" and plan.int_at("summary.covered_pairs") == 3
     expect plan.json_at("details.unavailable") == the_outage
     expect bench.status() == "1 test, 6 hours"
@@ -104,11 +90,11 @@ test "a plan from history follows the outage, and the status doesn't" {
 test "a plan avoids both what's unavailable and what's forbidden" {
   with_lab(bench => {
     bench.revise(2, forbidding(`{"adapter": ["sas"], "workload": ["write"]}`))
-    plan = propose(bench, fix_with_four_passes(), `{"adapter":["sata"],"temperature":["60C"]}`)
+    plan = propose(bench, fix_fields(), `{"adapter":["sata"],"temperature":["60C"]}`)
     expect tests_of(plan) == "2.0 write usb 25C: 9.00"
 
     // Only sas is left, which can't write.
-    waiting = propose(bench, fix_with_four_passes(), the_outage)
+    waiting = propose(bench, fix_fields(), the_outage)
     expect waiting.int_at("summary.tests") == 0 and waiting.int_at("summary.unresolved_pairs") == 1
     expect waiting.json_at("details.unresolved")
       == `[{"pair":{"firmware":"2.0","workload":"write"},"reason":"unavailable"}]`
@@ -124,7 +110,7 @@ test "an outage that doesn't fit the latest revision is refused, and nothing is 
       (`{"adapter":[]}`, "unavailable.adapter"),
       (`{"temperature":["60C"],"adapter":["sata","usb"]}`, "unavailable.adapter"),
     ] {
-      for fields in [new_label, from_history] {
+      for fields in [label_fields, history_fields] {
         refusal = propose(bench, fields, outage)
         expect refusal.status() == 400 and refusal.text_at("field") == field
       }
@@ -137,9 +123,9 @@ test "an outage that doesn't fit the latest revision is refused, and nothing is 
 test "a retry gets its saved plan, though an unavailable value has since been removed" {
   with_lab(bench => {
     keyed = Bench { ..bench, engineer: bench.engineer.with_header("idempotency-key", "week") }
-    first = propose(keyed, new_label, the_outage)
+    first = propose(keyed, label_fields, the_outage)
     bench.revise(2, lab.replace("usb", "nvme"))
-    expect first.status() == 201 and propose(keyed, new_label, the_outage).body == first.body
+    expect first.status() == 201 and propose(keyed, label_fields, the_outage).body == first.body
   })
 }
 
@@ -155,7 +141,7 @@ test "a test isn't sent to slower equipment for no gain" {
       "e passed 1.9 read sas 60C",
     ])
 
-    fields = new_label + `,"results":` + results
+    fields = label_fields + `,"results":` + results
     expect tests_of(propose(bench, fields)) == "2.0 write sata 25C: 6.00"
     expect tests_of(propose(bench, fields, `{"adapter":["sata"]}`)) == "2.0 write sas 25C: 7.00"
   })

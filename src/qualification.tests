@@ -4,12 +4,12 @@ import random
 import server/scenarios { kill, start }
 import ./agreement
 import ./bench { Bench, with_lab }
-import ./definition { Definition, Name, Selection }
+import ./definition { Definition, Selection }
 import ./history { History }
 import ./lab { batch, fix_proposed, lab, label_proposed, new_label, the_fix }
 import ./model
 import ./proposal { NamedChange, NamedResult }
-import ./report { Details, Report, Summary }
+import ./shown { report_of, status_of }
 
 with scenarios
 
@@ -161,9 +161,6 @@ data Next is Json {
   unavailable: Selection? = none,
 }
 
-data ShownPlan is Json { summary: Summary, details: Details }
-data ShownStatus is Json { summary: Summary, open_failures: List<Name>, qualified: Bool }
-
 fn revise_to(bench: Bench, definition: Definition) {
   bench.revise(bench.lead.get(bench.path).int_at("revision") + 1, json.encode(definition))
 }
@@ -207,19 +204,16 @@ test "a saved history's plan and status agree with the model" (seed: u64) {
     kill()
     start([])
     next = Next { title: "Any", from_history: true, changes: history.proposed }
-    ShownPlan { summary, details } = json.decode<ShownPlan>(bench.propose(json.encode(next)).body)
-    agreement.expect_agrees(latest, history, Report { summary, details })
+    agreement.expect_agrees(latest, history, report_of(bench.propose(json.encode(next))))
 
     outage = model.any_outage(edit rng, latest)
     reply = bench.propose(json.encode(Next { ..next, unavailable: outage }))
-    this_week = json.decode<ShownPlan>(reply.body)
-    report = Report { summary: this_week.summary, details: this_week.details }
-    agreement.expect_agrees(latest, history, report, outage)
+    agreement.expect_agrees(latest, history, report_of(reply), outage)
 
-    status = json.decode<ShownStatus>(bench.get("status").body)
+    status = status_of(bench.get("status"))
     open = history.results.filter(earlier => model.is_open(latest, history, earlier))
     expect status.open_failures == open.map(earlier => earlier.id)
     expect status.qualified == model.is_qualified(latest, History { ..history, proposed: [] })
-    expect status.summary == json.decode<ShownPlan>(bench.plan().body).summary
+    expect status.summary == report_of(bench.plan()).summary
   })
 }

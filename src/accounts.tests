@@ -1,9 +1,9 @@
-// These tests run the real server, and have its admins end each other's access.
+// These tests run the real server, and change or end its members' access.
 import tasks
-import server/scenarios { TestClient, as_user, kill, start, wait }
+import server/scenarios { TestClient, anonymous, as_user, kill, start, wait }
 import ./atlas { atlas, cache_fix }
-import ./main
-import ./people { add_member, admin_settings, send_login }
+import ./bench { add_matrix, with_server }
+import ./people { add_member, new_member, send_login }
 
 with scenarios
 
@@ -22,9 +22,7 @@ fn joined(name: Str, role: Role) -> Person {
 
 // Runs a scene with ada, who is made from ADMIN_NAME, and bob, whom she has added as an admin.
 fn with_two_admins(scene: fn(Person, Person)) {
-  scenarios.run(main.main, settings: admin_settings, () => {
-    scene(logged_in("ada"), joined("bob", :admin))
-  })
+  with_server(() => { scene(logged_in("ada"), joined("bob", :admin)) })
 }
 
 fn Person.remove(self, other: Person) -> Int { @client.delete("/members/{other.id}").status() }
@@ -39,9 +37,32 @@ fn Person.roster(self) -> Text {
   listed.members.map(member => "{member.name} {member.role.name}").join(", ")
 }
 
+test "a removed member's work stays, with their name" {
+  with_server(() => {
+    (ada, lena_id) = (logged_in("ada").client, add_member("lena", "lead"))
+    lena = logged_in("lena").client
+    path = add_matrix(lena, atlas)
+    plan = lena.post("{path}/plans", cache_fix)
+    expect ada.delete("/members/{lena_id}").status() == 204
+    expect ada.get(path).text_at("author.name") == "lena"
+    expect ada.get("{path}/plans/{plan.text_at("id")}").body == plan.body
+  })
+}
+
+test "a new password ends the old one and its sessions" {
+  with_server(() => {
+    eli = new_member("eli", "engineer")
+    change = `{"old_password":"eli password","new_password":"only eli knows"}`
+    expect eli.put("/me/password", change).status() == 200
+    expect eli.post("/logout", "").status() == 401
+    expect anonymous().post("/login", "name=eli&password=eli+password", :form).status() == 401
+    expect anonymous().post("/login", "name=eli&password=only+eli+knows", :form).status() == 200
+  })
+}
+
 test "a removed admin is shut out at once, and their work stays" {
   with_two_admins((ada, bob) => {
-    matrix = "/matrices/{bob.client.post("/matrices", atlas).text_at("id")}"
+    matrix = add_matrix(bob.client, atlas)
     plan = "{matrix}/plans/{bob.client.post("{matrix}/plans", cache_fix).text_at("id")}"
     expect ada.remove(bob) == 204
     expect bob.client.get("/matrices").status() == 401 and send_login("bob").status() == 401

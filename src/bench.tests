@@ -6,6 +6,9 @@ import ./main
 import ./people { admin_settings, new_member }
 import ./shown { ShownStatus, report_of, status_of }
 
+// The server runs on a simulated network, disk and clock.
+pub fn with_server(scene: fn()) { scenarios.run(main.main, settings: admin_settings, scene) }
+
 // Has a lead save a matrix, and returns its path.
 pub fn add_matrix(lead: TestClient, definition: Str) -> Text {
   "/matrices/{lead.post("/matrices", definition).text_at("id")}"
@@ -19,7 +22,7 @@ pub fn withdrawal(id: Str, reason: Str = "Loose cable") -> Text {
 pub data Bench { lead: TestClient, engineer: TestClient, path: Text }
 
 pub fn with_lab(scene: fn(Bench)) {
-  scenarios.run(main.main, settings: admin_settings, () => {
+  with_server(() => {
     (lead, engineer) = (new_member("lena", "lead"), new_member("eli", "engineer"))
     scene(Bench { lead, engineer, path: add_matrix(lead, lab) })
   })

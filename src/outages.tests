@@ -128,21 +128,3 @@ test "a retry gets its saved plan, though an unavailable value has since been re
     expect first.status() == 201 and propose(keyed, label_fields, the_outage).body == first.body
   })
 }
-
-test "a test isn't sent to slower equipment for no gain" {
-  with_lab(bench => {
-    no_hot_usb = forbidding(`{"adapter": ["usb"], "temperature": ["60C"]}`)
-    bench.revise(2, no_hot_usb.replace(`"workload"]]`, `"workload"], ["adapter", "temperature"]]`))
-    results = results_json([
-      "a passed 1.9 read sata 25C",
-      "b passed 2.0 read sas 25C",
-      "c passed 1.9 read usb 25C",
-      "d passed 1.9 write sata 60C",
-      "e passed 1.9 read sas 60C",
-    ])
-
-    fields = label_fields + `,"results":` + results
-    expect tests_of(propose(bench, fields)) == "2.0 write sata 25C: 6.00"
-    expect tests_of(propose(bench, fields, `{"adapter":["sata"]}`)) == "2.0 write sas 25C: 7.00"
-  })
-}

@@ -1,10 +1,192 @@
-// These tests run the real server, and plan from history. main.tests has the other plans.
+// These tests run the real server, and make plans: first from a proposal's own results, and then
+// from history.
+import random
 import tasks
-import server/scenarios { kill, start }
-import ./bench { with_lab }
-import ./lab { batch, fix_proposed, results_json, the_fix }
+import server/scenarios { TestClient, kill, start }
+import ./agreement
+import ./atlas { atlas, cache_fix }
+import ./bench { add_matrix, with_lab, with_server }
+import ./lab { batch, fix_proposed, forbidding, label_proposed, results_json, the_fix }
+import ./model
+import ./people { log_in, new_member }
+import ./shown { report_of, tests_of }
 
 with scenarios
+
+test "a plan outlasts a revision and a crash, and the next one follows the revision" {
+  with_server(() => {
+    (lena, eli) = (new_member("lena", "lead"), new_member("eli", "engineer"))
+    path = add_matrix(lena, atlas)
+    first = eli.post("{path}/plans", cache_fix)
+    expect first.status() == 201 and first.text_at("details.results.0.verdict") == "valid"
+    expect lena.put("{path}/revisions/2", atlas.replace(`["16TB"]`, `["4TB"]`)).status() == 201
+
+    kill()
+    start([])
+    expect lena.get("{path}/plans/{first.text_at("id")}").body == first.body
+    second = eli.post("{path}/plans", cache_fix)
+    expect second.int_at("revision") == 2
+    expect second.text_at("details.results.0.verdict") == "forbidden"
+
+    listed = eli.get("{path}/plans")
+    expect listed.int_at("items.size") == 2 and listed.text_at("items.0.id") == second.text_at("id")
+    expect eli.get("{add_matrix(lena, atlas)}/plans").int_at("items.size") == 0
+  })
+}
+
+// The proofs stop at `Report.new`, so this covers the JSON and the store on either side of it.
+test "a plan that's sent and saved agrees with the model, for the latest revision" (seed: u64) {
+  with_server(() => {
+    var rng = random.new(seed)
+    (first, latest) = (model.any_definition(edit rng), model.any_definition(edit rng))
+    proposal = model.any_proposal(edit rng, latest)
+    ada = log_in("ada")
+    path = add_matrix(ada, json.encode(first))
+    expect ada.put("{path}/revisions/2", json.encode(latest)).status() == 201
+    expect ada.post("/matrices", json.encode(first)).status() == 201
+
+    kill()
+    start([])
+    reply = ada.post("{path}/plans", json.encode(proposal))
+    agreement.expect_agrees(latest, model.own_history(proposal), report_of(reply))
+    expect ada.get("{path}/plans/{reply.text_at("id")}").body == reply.body
+    expect ada.get("{path}/plans").json_at("items.0.summary") == reply.json_at("summary")
+  })
+}
+
+// The test above reads a reply with the types that wrote it, so it wouldn't notice a renamed field.
+test "a plan's JSON is as README.md describes it" {
+  with_server(() => {
+    ada = log_in("ada")
+    matrix = """
+      \{"name": "Small", "base_hours": 2,
+        "factors": \{"size": \{"4": 1.25, "8": 4}, "bus": \{"ata": 0.5, "sas": 0}},
+        "forbidden": [\{"size": ["8"], "bus": ["ata"]}],
+        "change_kinds": \{"cable": [\{"when": \{"bus": ["ata"]}}]}}
+      """
+
+    proposal = """
+      \{"title": "New cable", "changes": [\{"kind": "cable"}], "results": [
+        \{"id": "a", "outcome": "passed", "configuration": \{"bus": "sas", "size": "8"}},
+        \{"id": "b", "outcome": "passed", "configuration": \{"size": "4", "bus": "ata"}}]}
+      """
+
+    reply = ada.post("{add_matrix(ada, matrix)}/plans", proposal)
+    expect reply.body.ends_with(
+      `"summary":{"tests":2,"bench_hours":7.00,"required_pairs":4,"covered_pairs":1,`
+        + `"planned_pairs":2,"unresolved_pairs":1},"details":{"tests":[`
+        + `{"configuration":{"size":"4","bus":"ata"},"hours":3.75,`
+        + `"pairs":[{"size":"4","bus":"ata"}]},`
+        + `{"configuration":{"size":"4","bus":"sas"},"hours":3.25,`
+        + `"pairs":[{"size":"4","bus":"sas"}]}],`
+        + `"unresolved":[{"pair":{"size":"8","bus":"ata"},"reason":"forbidden"}],`
+        + `"changes":[{"kind":"cable","affects":{}}],"results":[`
+        + `{"id":"a","configuration":{"bus":"sas","size":"8"},"verdict":"valid",`
+        + `"pairs":[{"size":"8","bus":"sas"}]},`
+        + `{"id":"b","configuration":{"size":"4","bus":"ata"},"verdict":"invalidated",`
+        + `"invalidated_by":0,"pairs":[]}]}}`
+    )
+  })
+}
+
+test "a test isn't sent to slower equipment for no gain" {
+  with_lab(bench => {
+    no_hot_usb = forbidding(`{"adapter": ["usb"], "temperature": ["60C"]}`)
+    bench.revise(2, no_hot_usb.replace(`"workload"]]`, `"workload"], ["adapter", "temperature"]]`))
+    results = results_json([
+      "a passed 1.9 read sata 25C",
+      "b passed 2.0 read sas 25C",
+      "c passed 1.9 read usb 25C",
+      "d passed 1.9 write sata 60C",
+      "e passed 1.9 read sas 60C",
+    ])
+
+    fields = `"title":"Label","changes":` + label_proposed + `,"results":` + results
+    expect tests_of(bench.propose(`{` + fields + `}`)) == "2.0 write sata 25C: 6.00"
+    without_sata = `{"unavailable":{"adapter":["sata"]},` + fields + `}`
+    expect tests_of(bench.propose(without_sata)) == "2.0 write sas 25C: 7.00"
+  })
+}
+
+test "a proposal that doesn't fit is refused, and nothing is saved" {
+  with_server(() => {
+    lena = new_member("lena", "lead")
+    path = add_matrix(lena, atlas)
+    refusal = lena.post("{path}/plans", cache_fix.replace("write_path", "paint"))
+    expect refusal.status() == 400 and refusal.text_at("field") == "changes[1].kind"
+    expect lena.post("/matrices/unknown/plans", cache_fix).status() == 404
+    expect lena.get("/matrices/unknown/plans").status() == 404
+    expect lena.get("{path}/plans").int_at("items.size") == 0
+  })
+}
+
+test "only its author or a lead deletes a plan" {
+  with_server(() => {
+    (lena, eli, eva) =
+      (new_member("lena", "lead"), new_member("eli", "engineer"), new_member("eva", "engineer"))
+    plans = "{add_matrix(lena, atlas)}/plans"
+    for deleter in [eli, lena] {
+      plan = "{plans}/{eli.post(plans, cache_fix).text_at("id")}"
+      expect eva.delete(plan).status() == 403
+      expect deleter.delete(plan).status() == 204
+      expect eva.get(plan).status() == 404
+    }
+  })
+}
+
+test "a plan that races with a revision follows the one that it names, or is refused" {
+  with_server(() => {
+    lena = new_member("lena", "lead")
+    path = add_matrix(lena, atlas)
+    replies = simulate(only: [], () => tasks.map_index(3, i => {
+      if i < 2 { return lena.post("{path}/plans", cache_fix) }
+      lena.put("{path}/revisions/2", atlas.replace(`["16TB"]`, `["4TB"]`))
+    }))
+
+    expect replies[2].status() == 201
+    for reply in replies[..2] {
+      if reply.status() == 201 {
+        verdict = if reply.int_at("revision") == 1 { "valid" } else { "forbidden" }
+        expect reply.text_at("details.results.0.verdict") == verdict
+      } else {
+        expect reply.status() == 409 and reply.text_at("error") == "matrix_revised"
+      }
+    }
+  })
+}
+
+fn submit(client: TestClient, plans: Str, i: Int) -> scenarios.Reply {
+  client.with_header("idempotency-key", "key-{i}").post(plans, cache_fix)
+}
+
+test "whatever fails, an acknowledged plan is kept and a retry doesn't save it twice" {
+  with_server(() => {
+    lena = new_member("lena", "lead")
+    plans = "{add_matrix(lena, atlas)}/plans"
+    replies = simulate(() => tasks.map_index(2, i => submit(lena, plans, i)))
+    for reply in replies {
+      if reply.end is :status(201) {
+        expect lena.get("{plans}/{reply.text_at("id")}").body == reply.body
+      }
+    }
+
+    for i in 0..2 { expect submit(lena, plans, i).status() == 201 }
+    expect lena.get(plans).int_at("items.size") == 2
+  })
+}
+
+test "a retry gets its saved plan, though its kind of change has since been removed" {
+  with_server(() => {
+    lena = new_member("lena", "lead")
+    path = add_matrix(lena, atlas)
+    first = submit(lena, "{path}/plans", 0)
+    expect lena.put("{path}/revisions/2", atlas.replace("write_path", "cache")).status() == 201
+
+    retry = submit(lena, "{path}/plans", 0)
+    expect retry.status() == 201 and retry.body == first.body
+    expect submit(lena, "{path}/plans", 1).status() == 400
+  })
+}
 
 test "a plan from history shows the recorded results in order, and how many changes it follows" {
   with_lab(bench => {

@@ -21,10 +21,12 @@ pub fn withdrawal(id: Str, reason: Str = "Loose cable") -> Text {
 // A lead and an engineer, and the path of the matrix that they work on.
 pub data Bench { lead: TestClient, engineer: TestClient, path: Text }
 
-pub fn with_lab(scene: fn(Bench)) {
+pub fn with_lab(scene: fn(Bench)) { with_bench(lab, scene) }
+
+pub fn with_bench(definition: Str, scene: fn(Bench)) {
   with_server(() => {
     (lead, engineer) = (new_member("lena", "lead"), new_member("eli", "engineer"))
-    scene(Bench { lead, engineer, path: add_matrix(lead, lab) })
+    scene(Bench { lead, engineer, path: add_matrix(lead, definition) })
   })
 }
 

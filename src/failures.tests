@@ -34,6 +34,23 @@ test "a failure stays open when its value is renamed, until a lead withdraws it"
   })
 }
 
+test "a failure whose value was renamed can be retested once a revision brings the name back" {
+  with_failure(bench => {
+    bench.revise(2, lab.replace("sas", "SAS"))
+    expect bench.plan().int_at("details.tests.size") == 0
+    expect bench.status() == "0 tests, 0 hours, x open"
+
+    expect bench.adopt(the_fix).status() == 201
+    retest = batch(1, ["y passed 2.0 write sas 25C"])
+    refusal = bench.send(retest)
+    expect refusal.status() == 400 and refusal.text_at("field") == "results[0].configuration"
+
+    bench.revise(3, lab)
+    expect bench.send(retest).status() == 201
+    expect bench.status() == "0 tests, 0 hours, qualified"
+  })
+}
+
 test "a failure stays open when a factor is added or removed" {
   with_failure(bench => {
     bench.revise(2, with_altitude(lab))

@@ -6,12 +6,26 @@ import server/access_test { Customer }
 import server/request_search
 import server/scenarios
 import ./atlas { atlas, cache_fix }
-import ./bench { add_matrix, with_server, withdrawal }
+import ./bench { add_matrix, with_lab, with_server, withdrawal }
 import ./lab { batch, the_fix }
 import ./model
 import ./people { log_in, new_member }
 
 with scenarios
+
+test "a new matrix's lists are empty, and every list takes a limit of 1 to 200" {
+  with_lab(bench => {
+    lists = ["plans", "changes", "results", "withdrawals"].map(list => "{bench.path}/{list}")
+    for list in lists {
+      expect bench.engineer.get(list).body == `{"items":[],"next":null}`
+    }
+
+    for list in lists + ["/matrices"] {
+      statuses = [0, 1, 200, 201].map(limit => bench.engineer.get("{list}?limit={limit}").status())
+      expect statuses == [400, 200, 200, 400]
+    }
+  })
+}
 
 test "a retry of any write to a matrix gets its first reply, whatever was revised" (seed: u64) {
   with_server(() => {

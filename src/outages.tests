@@ -1,8 +1,9 @@
 // These tests run the real server, and plan around equipment that's unavailable.
 import tasks
 import server/scenarios { Reply, kill, start }
-import ./bench { Bench, with_lab }
+import ./bench { Bench, with_bench, with_lab }
 import ./lab { fix_proposed, forbidding, four_passes, lab, label_proposed, results_json, the_fix }
+import ./report { Report }
 import ./shown { report_of, tests_of, words }
 
 with scenarios
@@ -98,6 +99,16 @@ test "a plan avoids both what's unavailable and what's forbidden" {
     expect waiting.int_at("summary.tests") == 0 and waiting.int_at("summary.unresolved_pairs") == 1
     expect waiting.json_at("details.unresolved")
       == `[{"pair":{"firmware":"2.0","workload":"write"},"reason":"unavailable"}]`
+  })
+}
+
+test "with every temperature unavailable, a pass still counts and a forbidden pair stays so" {
+  with_bench(forbidding(`{"firmware": ["1.9"], "workload": ["write"]}`), bench => {
+    fields = label_fields + `,"results":` + results_json(["a passed 1.9 read sata 25C"])
+    Report { summary, details } = report_of(propose(bench, fields, `{"temperature":["25C","60C"]}`))
+    expect details.tests.is_empty() and summary.bench_hours == 0 and summary.covered_pairs == 1
+    expect details.unresolved.map(gap => "{words(gap.pair)} {gap.reason.name}")
+      == ["1.9 write forbidden", "2.0 read unavailable", "2.0 write unavailable"]
   })
 }
 

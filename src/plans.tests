@@ -6,7 +6,7 @@ import server/scenarios { TestClient, kill, start }
 import ./agreement
 import ./atlas { atlas, cache_fix }
 import ./bench { add_matrix, with_lab, with_server }
-import ./lab { batch, fix_proposed, forbidding, label_proposed, results_json, the_fix }
+import ./lab { batch, fix_proposed, forbidding, four_passes, label_proposed, results_json, the_fix }
 import ./model
 import ./people { log_in, new_member }
 import ./shown { report_of, tests_of }
@@ -108,6 +108,19 @@ test "a test isn't sent to slower equipment for no gain" {
   })
 }
 
+test "a proposal's own result with an unknown value is not_in_matrix only if it passed" {
+  with_lab(bench => {
+    results =
+      results_json(four_passes + ["x failed 2.0 write SATA 25C", "y passed 2.0 write SATA 25C"])
+    plan =
+      bench.propose(`{"title":"Label","changes":` + label_proposed + `,"results":` + results + "}")
+    details = report_of(plan).details
+    expect details.results.map(it => it.verdict).join(" ")
+      == "valid valid valid valid failed not_in_matrix"
+    expect details.tests.is_empty()
+  })
+}
+
 test "a proposal that doesn't fit is refused, and nothing is saved" {
   with_server(() => {
     lena = new_member("lena", "lead")
@@ -131,6 +144,22 @@ test "only its author or a lead deletes a plan" {
       expect deleter.delete(plan).status() == 204
       expect eva.get(plan).status() == 404
     }
+  })
+}
+
+test "the list of plans goes on from a plan that has been deleted" {
+  with_lab(bench => {
+    for title in ["A", "B", "C"] {
+      proposal = json.object().put("title", title).put("from_history", true)
+      expect bench.propose(proposal.finish()).status() == 201
+    }
+
+    first = bench.get("plans?limit=2")
+    expect bench.listed("plans?limit=2", "title") == "C B"
+    expect bench.engineer.delete("{bench.path}/plans/{first.text_at("items.1.id")}").status() == 204
+
+    rest = "plans?from={first.text_at("next")}"
+    expect bench.listed(rest, "title") == "A" and bench.get(rest).json_at("next") == "null"
   })
 }
 

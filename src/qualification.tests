@@ -3,7 +3,7 @@ import json { Json }
 import random
 import server/scenarios { kill, start }
 import ./agreement
-import ./bench { Bench, with_lab }
+import ./bench { Bench, with_bench, with_lab }
 import ./definition { Definition, Selection }
 import ./history { History }
 import ./lab { batch, fix_proposed, lab, label_proposed, new_label, the_fix }
@@ -149,6 +149,31 @@ test "a condition on a factor that has since been renamed counts as met for a pa
     expect bench.send(results.replace("workload", "job")).status() == 201
     expect bench.verdict("p") == "invalidated by adopted 1" and bench.verdict("q") == "valid"
     expect bench.status() == "3 tests, 12 hours"
+  })
+}
+
+test "a change that reaches no recorded pass asks for no test" {
+  with_bench(lab.replace(`["firmware"]`, `["firmware", "adapter"]`), bench => {
+    bench.record_four_passes()
+    sas_fix = `{"title":"Fix SAS writes","kind":"write_path","affects":{"adapter":["sas"]}}`
+    expect bench.adopt(sas_fix).status() == 201
+    expect bench.status() == "0 tests, 0 hours, qualified"
+  })
+}
+
+test "a failure that a full history refuses leaves the drive qualified" {
+  set_time_limit(120s)
+  with_lab(bench => {
+    bench.record_four_passes()
+    more = List.filled_by(9_996, at => "p{at} passed 1.9 read sata 25C")
+    expect bench.send(batch(0, more)).status() == 201 and bench.withdraw("a").status() == 201
+
+    for (id, code) in [("x", "history_full"), ("a", "duplicate_result")] {
+      refusal = bench.send(batch(0, ["{id} failed 2.0 write sas 25C"]))
+      expect refusal.status() == 409 and refusal.text_at("error") == code
+    }
+
+    expect bench.status() == "0 tests, 0 hours, qualified"
   })
 }
 

@@ -17,7 +17,7 @@ pub fn open_ids(latest: Definition, history: History) -> List<Name> {
 
   matrix = latest.matrix()
   retests = last_retests(history)
-  fixes = reach.first_changes(history, retests.map(retest => retest is not none))
+  fixes = reach.outdated_by(history, retests.map(retest => retest is not none))
   var ids = List<Name>()
   for at, earlier in history.results {
     invariant ids

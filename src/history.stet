@@ -62,11 +62,11 @@ pub fn History.results_in(self, definition: Definition) -> List<Result> {
   configurations = @results.map(earlier => definition.configuration(earlier.configuration))
 
   // A result that isn't in the matrix neither covers a pair nor contradicts a pass.
-  first_changes = reach.first_changes(self, configurations.map(ran => ran is not none))
+  outdated_by = reach.outdated_by(self, configurations.map(ran => ran is not none))
   List.filled_by(@results.size, at => Result {
     configuration: configurations[at],
     passed: @results[at].outcome is :passed,
     is_withdrawn: @results[at].is_withdrawn,
-    reached_by: first_changes[at],
+    outdated_by: outdated_by[at],
   })
 }

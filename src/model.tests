@@ -193,7 +193,7 @@ fn invalidates(definition: Definition, change: NamedChange, earlier: PastResult)
 }
 
 // The number of the first adopted change that came after the result, and that reaches it.
-pub fn first_change(history: History, earlier: PastResult) -> Int? {
+pub fn outdated_by(history: History, earlier: PastResult) -> Int? {
   for number in earlier.after_change + 1..=history.adopted.size {
     Adopted { change, definition } = history.adopted[number - 1]
     if invalidates(definition, change, earlier) { return number }
@@ -211,7 +211,7 @@ pub fn verdict(definition: Definition, history: History, earlier: PastResult) ->
   if earlier.outcome is :failed { return Verdict { name: "failed" } }
   if not every_configuration(definition).has(ran) { return Verdict { name: "not_in_matrix" } }
   if is_forbidden(definition, ran) { return Verdict { name: "forbidden" } }
-  if first_change(history, earlier) is some(number) {
+  if outdated_by(history, earlier) is some(number) {
     return Verdict { name: "invalidated", adopted: number }
   }
 
@@ -222,7 +222,7 @@ pub fn verdict(definition: Definition, history: History, earlier: PastResult) ->
   }
 
   for other in results_of(history, ran, :failed) {
-    if first_change(history, other) is none { return Verdict { name: "contradicted" } }
+    if outdated_by(history, other) is none { return Verdict { name: "contradicted" } }
   }
 
   Verdict { name: "valid" }
@@ -242,7 +242,7 @@ pub fn is_open(definition: Definition, history: History, earlier: PastResult) ->
   ran = earlier.configuration
   if not results_of(history, ran, :failed).has(earlier) { return false }
   if is_forbidden(definition, ran) { return false }
-  addressed_by = first_change(history, earlier) else return true
+  addressed_by = outdated_by(history, earlier) else return true
   results_of(history, ran, :passed).all(pass => pass.after_change < addressed_by)
 }
 

@@ -1,5 +1,5 @@
-// Finds the adopted change that makes each result out of date. It goes by names, so no revision can
-// change which one that is.
+// An adopted change outdates a result if it came after that result, and reaches it. This finds the
+// first to outdate each result. It goes by names, so no revision can change which one that is.
 //
 // A history may have 10,000 results and 50,000 rules, so each condition is tried on all of the
 // results at once, as a set of their positions.
@@ -8,10 +8,10 @@ import ./definition { Name, Selection }
 import ./history { Adopted, History, PastResult }
 import ./terms
 
-// For each wanted result, the number of the first change after it that reaches it. The others get
-// none. Each of the wanted results' values takes a set, and a history that has been through many
+// For each wanted result, the number of the first change that outdates it. The others get none.
+// Each of the wanted results' values takes a set, and a history that has been through many
 // revisions may have 200,000, so ask only for the results whose answers matter.
-pub fn first_changes(history: History, wanted: [Bool]) -> List<Size?> {
+pub fn outdated_by(history: History, wanted: [Bool]) -> List<Size?> {
   require wanted.size == history.results.size
   claim result.size == history.results.size
   claim every at, earlier in history.results {

@@ -5,9 +5,9 @@ import ./lab { lab }
 import ./model
 import ./proposal { NamedChange }
 
-// The first change to reach one result, when a label and then a fix to 2.0's writes, twice, have
+// The first change to outdate one pass, when a label and then a fix to 2.0's writes, twice, have
 // been adopted.
-fn first_change(configuration: Str, after_change: Size) -> Size? {
+fn pass_outdated_by(configuration: Str, after_change: Size) -> Size? {
   definition = Frozen.of(json.decode<Definition>(lab))
   affects = json.decode<Selection>(`{"firmware":["2.0"],"adapter":["sas"]}`)
   kinds: List<Name> = ["label", "write_path", "write_path"]
@@ -21,10 +21,10 @@ fn first_change(configuration: Str, after_change: Size) -> Size? {
     after_change,
   }
 
-  first_changes(History { adopted, results: [earlier] }, [true])[0]
+  outdated_by(History { adopted, results: [earlier] }, [true])[0]
 }
 
-test first_change {
+test pass_outdated_by {
   `{"firmware":"2.0","workload":"write","adapter":"sata"}`, 0 => 2
   `{"firmware":"2.0","workload":"write","adapter":"sata"}`, 1 => 2
   `{"firmware":"2.0","workload":"write","adapter":"sata"}`, 2 => 3
@@ -37,13 +37,13 @@ test first_change {
   `{"release":"1.9","workload":"write"}`, 0                   => 2
 }
 
-test "each result's first change is the one that the model finds" (seed: u64) {
+test "each result is outdated by the change that the model finds" (seed: u64) {
   var rng = random.new(seed)
   latest = model.any_definition(edit rng)
   history = model.any_history(edit rng, latest, 150)
   wanted = history.results.map(_ => rng.below(8) > 0)
-  firsts = first_changes(history, wanted)
+  firsts = outdated_by(history, wanted)
   for at, earlier in history.results {
-    expect firsts[at] == if wanted[at] { model.first_change(history, earlier) } else { none }
+    expect firsts[at] == if wanted[at] { model.outdated_by(history, earlier) } else { none }
   }
 }

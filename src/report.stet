@@ -157,19 +157,19 @@ fn judged(definition: Definition, result: PastResult, credit: Credit) -> JudgedR
     id: result.id,
     configuration: result.configuration,
     verdict: verdict_name(credit.verdict),
-    invalidated_by: if credit.verdict is :invalidated(change) { change } else { none },
-    invalidated_by_adopted: if credit.verdict is :outdated(number) { number } else { none },
+    invalidated_by: if credit.verdict is :invalidated_by(change) { change } else { none },
+    invalidated_by_adopted: if credit.verdict is :outdated_by(number) { number } else { none },
     pairs: credit.pairs.map(pair => definition.name_pair(pair)),
   }
 }
 
 table verdict_name(verdict: Verdict) -> Str {
-  :valid          => "valid"
-  :withdrawn      => "withdrawn"
-  :failed         => "failed"
-  :not_in_matrix  => "not_in_matrix"
-  :forbidden      => "forbidden"
-  :outdated(_)    => "invalidated"
-  :invalidated(_) => "invalidated"
-  :contradicted   => "contradicted"
+  :valid             => "valid"
+  :withdrawn         => "withdrawn"
+  :failed            => "failed"
+  :not_in_matrix     => "not_in_matrix"
+  :forbidden         => "forbidden"
+  :outdated_by(_)    => "invalidated"
+  :invalidated_by(_) => "invalidated"
+  :contradicted      => "contradicted"
 }

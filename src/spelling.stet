@@ -153,9 +153,9 @@ pub spec fn is_result(definition: Definition, named: PastResult, earlier: Result
     }
 }
 
-// Whether a result that's in the matrix has the first adopted change that reaches it.
-pub spec fn is_dated(history: History, named: PastResult, earlier: Result) -> Bool {
-  earlier.configuration is none or match earlier.reached_by {
+// Whether a result that's in the matrix has the first adopted change that outdates it.
+pub spec fn has_same_outdated_by(history: History, named: PastResult, earlier: Result) -> Bool {
+  earlier.configuration is none or match earlier.outdated_by {
     some(number) => terms.is_first_to_outdate(history, number, named)
     none => not terms.is_outdated(history, named)
   }
@@ -164,7 +164,7 @@ pub spec fn is_dated(history: History, named: PastResult, earlier: Result) -> Bo
 pub spec fn are_results(definition: Definition, history: History, results: [Result]) -> Bool {
   results.size == history.results.size and every at, earlier in results {
     is_result(definition, history.results[at], earlier)
-      and is_dated(history, history.results[at], earlier)
+      and has_same_outdated_by(history, history.results[at], earlier)
   }
 }
 
@@ -175,7 +175,7 @@ pub spec fn is_verdict(name: Str, verdict: Verdict) -> Bool {
     :failed => name == "failed"
     :not_in_matrix => name == "not_in_matrix"
     :forbidden => name == "forbidden"
-    :outdated(_) | :invalidated(_) => name == "invalidated"
+    :outdated_by(_) | :invalidated_by(_) => name == "invalidated"
     :contradicted => name == "contradicted"
   }
 }

@@ -34,7 +34,7 @@ pub data Result {
   is_withdrawn: Bool = false,
   // The number of the first adopted change after it that reaches it. That change invalidates a
   // pass, and addresses a failure.
-  reached_by: Size? = none,
+  outdated_by: Size? = none,
 }
 
 pub type Verdict =
@@ -43,9 +43,9 @@ pub type Verdict =
   | failed
   | not_in_matrix
   | forbidden
-  | outdated(number: Size)     // The first adopted change that invalidates it.
-  | invalidated(change: Size)  // The first proposed change that invalidates it.
-  | contradicted               // The same configuration has a failure that isn't addressed.
+  | outdated_by(number: Size)     // The first adopted change that outdates it.
+  | invalidated_by(change: Size)  // The first proposed change that invalidates it.
+  | contradicted                  // The same configuration has a failure that isn't addressed.
 
 pub fn judge(matrix: Matrix, changes: [Change], results: [Result], earlier: Result) -> Verdict {
   claim (result is :valid) == counts(matrix, changes, results, earlier)
@@ -55,9 +55,9 @@ pub fn judge(matrix: Matrix, changes: [Change], results: [Result], earlier: Resu
   if not earlier.passed { return :failed }
   configuration = earlier.configuration else return :not_in_matrix
   if matrix.forbids(configuration) { return :forbidden }
-  if earlier.reached_by is some(number) { return :outdated(number) }
+  if earlier.outdated_by is some(number) { return :outdated_by(number) }
   if changes.find_where(change => change.invalidates(configuration)) is some(change) {
-    return :invalidated(change)
+    return :invalidated_by(change)
   }
 
   if results.any(other => other.contradicts(earlier)) { return :contradicted }
@@ -66,18 +66,21 @@ pub fn judge(matrix: Matrix, changes: [Change], results: [Result], earlier: Resu
 }
 
 fn Result.contradicts(self, pass: Result) -> Bool {
-  not @passed and not @is_withdrawn and @reached_by is none and @configuration == pass.configuration
+  not @passed
+    and not @is_withdrawn
+    and @outdated_by is none
+    and @configuration == pass.configuration
 }
 
 pub spec fn is_unaddressed_failure(earlier: Result) -> Bool {
-  not earlier.passed and not earlier.is_withdrawn and earlier.reached_by is none
+  not earlier.passed and not earlier.is_withdrawn and earlier.outdated_by is none
 }
 
 // Whether an earlier result counts as coverage.
 pub spec fn counts(matrix: Matrix, changes: [Change], results: [Result], earlier: Result) -> Bool {
   earlier.passed
     and not earlier.is_withdrawn
-    and earlier.reached_by is none
+    and earlier.outdated_by is none
     and earlier.configuration is some(configuration)
     and (every change in changes { change.spares(configuration) })
     and (every pattern in matrix.forbidden { escapes(configuration, pattern) })
@@ -101,9 +104,9 @@ pub spec fn deserves(
     return verdict is :forbidden
   }
 
-  if earlier.reached_by is some(number) { return verdict == :outdated(number) }
+  if earlier.outdated_by is some(number) { return verdict == :outdated_by(number) }
   if any change in changes { not change.spares(configuration) } {
-    return verdict is :invalidated(first)
+    return verdict is :invalidated_by(first)
       and first < changes.size
       and not changes[first].spares(configuration)
       and every at in 0..first { changes[at].spares(configuration) }

@@ -29,14 +29,14 @@ test "any rule of any change invalidates a result" {
   rules: List<Rule> = [Rule { when: pattern_of([(0, 1)]) }, Rule { when: pattern_of([(1, 1)]) }]
   changes = [Change { rules: [] }, Change { rules }]
   expect verdicts(changes, [pass([0, 0]), pass([1, 0]), pass([0, 1])])
-    == [:valid, :invalidated(1), :invalidated(1)]
+    == [:valid, :invalidated_by(1), :invalidated_by(1)]
 }
 
 test "a result that several verdicts fit gets the first, and the first change is blamed" {
   changes = [Change { rules: [] }, Change { rules: [Rule {}] }, Change { rules: [Rule {}] }]
   outside = Result { configuration: none, passed: false }
   expect verdicts(changes, [outside, failure([2, 2]), pass([2, 2]), failure([0, 0]), pass([0, 0])])
-    == [:failed, :failed, :forbidden, :failed, :invalidated(1)]
+    == [:failed, :failed, :forbidden, :failed, :invalidated_by(1)]
 }
 
 test "a change narrows a rule only by the factors that the rule allows" {
@@ -46,20 +46,20 @@ test "a change narrows a rule only by the factors that the rule allows" {
     Condition { factor: 0, values: BitSet.of([1]) },
     Condition { factor: 1, values: BitSet.of([1]) },
   )
-  expect verdicts([Change { rules, affects: [first] }], results) == [:valid, :invalidated(0)]
+  expect verdicts([Change { rules, affects: [first] }], results) == [:valid, :invalidated_by(0)]
   expect verdicts([Change { rules, affects: [second] }], results)
-    == [:invalidated(0), :invalidated(0)]
-  expect verdicts([Change { rules }], results) == [:invalidated(0), :invalidated(0)]
+    == [:invalidated_by(0), :invalidated_by(0)]
+  expect verdicts([Change { rules }], results) == [:invalidated_by(0), :invalidated_by(0)]
 }
 
 test "a failure that's withdrawn or addressed contradicts nothing" {
   expect verdicts([], [Result { ..failure([0, 0]), is_withdrawn: true }, pass([0, 0])])
     == [:withdrawn, :valid]
-  expect verdicts([], [Result { ..failure([0, 0]), reached_by: 1 }, pass([0, 0])])
+  expect verdicts([], [Result { ..failure([0, 0]), outdated_by: 1 }, pass([0, 0])])
     == [:failed, :valid]
 }
 
 test "an adopted change is blamed before a proposed one, but after a forbidden combination" {
-  results = [pass([0, 0]), pass([2, 2])].map(result => Result { ..result, reached_by: 3 })
-  expect verdicts([Change { rules: [Rule {}] }], results) == [:outdated(3), :forbidden]
+  results = [pass([0, 0]), pass([2, 2])].map(result => Result { ..result, outdated_by: 3 })
+  expect verdicts([Change { rules: [Rule {}] }], results) == [:outdated_by(3), :forbidden]
 }

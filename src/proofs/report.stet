@@ -50,12 +50,12 @@ spec fn shows_credit(
     and identical(shown.configuration, sent.configuration)
     and spelling.is_verdict(shown.verdict, credit.verdict)
     and spelling.are_pairs(definition, shown.pairs, credit.pairs)
-    and (if credit.verdict is :outdated(number) {
+    and (if credit.verdict is :outdated_by(number) {
       shown.invalidated_by_adopted == some(number)
     } else {
       shown.invalidated_by_adopted is none
     })
-    and if credit.verdict is :invalidated(first) {
+    and if credit.verdict is :invalidated_by(first) {
       shown.invalidated_by == some(first)
     } else {
       shown.invalidated_by is none

@@ -96,11 +96,11 @@ pub proof fn judged_alike(
   claim is_verdict(terms.verdict(definition, history, history.results[at]), verdict)
   claim terms.counts(definition, history, history.results[at])
     == evidence.counts(matrix, changes, results, results[at])
-  claim if verdict is :outdated(number) {
+  claim if verdict is :outdated_by(number) {
     terms.is_first_to_outdate(history, number, history.results[at])
   }
 
-  claim if verdict is :invalidated(first) {
+  claim if verdict is :invalidated_by(first) {
     not terms.is_outdated(history, history.results[at])
       and terms.is_first_to_invalidate(
         definition,

@@ -11,7 +11,7 @@ import server/members
 import server/saved_state
 import ./access { Role }
 import ./accounts
-import ./histories
+import ./history_routes
 import ./matrices
 import ./plans
 import ./state { database }
@@ -33,7 +33,7 @@ claim before members.remove_account(_, id, _, _) inside saved_state.Database.wri
 fn add_routes(edit router: http.Router<Text>) {
   accounts.add_routes(edit router)
   matrices.add_routes(edit router)
-  histories.add_routes(edit router)
+  history_routes.add_routes(edit router)
   plans.add_routes(edit router)
   router.health("/healthz", () => true)
 }

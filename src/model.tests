@@ -238,7 +238,7 @@ pub fn counts(definition: Definition, history: History, earlier: PastResult) -> 
   verdict(definition, history, earlier).name == "valid"
 }
 
-pub fn is_open(definition: Definition, history: History, earlier: PastResult) -> Bool {
+pub fn is_open_failure(definition: Definition, history: History, earlier: PastResult) -> Bool {
   ran = earlier.configuration
   if not results_of(history, ran, :failed).has(earlier) { return false }
   if is_forbidden(definition, ran) { return false }
@@ -257,7 +257,8 @@ pub fn is_qualified(definition: Definition, history: History) -> Bool {
     }
   }
 
-  not valid.is_empty() and not history.results.any(earlier => is_open(definition, history, earlier))
+  not valid.is_empty()
+    and not history.results.any(earlier => is_open_failure(definition, history, earlier))
 }
 
 pub fn hours(definition: Definition, configuration: Settings) -> Hours {

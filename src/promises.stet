@@ -100,7 +100,7 @@ pub spec fn tests_are_justified(
   every at, planned in details.tests {
     planned.pairs.size > 0 and every pair in planned.pairs {
       terms.includes(planned.configuration, pair)
-        and is_open(definition, history, details, at, pair)
+        and is_uncovered(definition, history, details, at, pair)
     }
   }
 }
@@ -108,7 +108,7 @@ pub spec fn tests_are_justified(
 // No valid result or planned test has a pair that's reported as unresolved.
 pub spec fn gaps_are_real(definition: Definition, history: History, details: Details) -> Bool {
   every gap in details.unresolved {
-    is_open(definition, history, details, details.tests.size, gap.pair)
+    is_uncovered(definition, history, details, details.tests.size, gap.pair)
   }
 }
 
@@ -189,7 +189,7 @@ pub spec fn counts_add_up(report: Report) -> Bool {
 }
 
 // Whether the pair is in no valid result, and in none of the first `count` tests.
-pub spec fn is_open(
+pub spec fn is_uncovered(
   definition: Definition,
   history: History,
   details: Details,

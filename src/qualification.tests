@@ -236,7 +236,7 @@ test "a saved history's plan and status agree with the model" (seed: u64) {
     agreement.expect_agrees(latest, history, report_of(reply), outage)
 
     status = status_of(bench.get("status"))
-    open = history.results.filter(earlier => model.is_open(latest, history, earlier))
+    open = history.results.filter(earlier => model.is_open_failure(latest, history, earlier))
     expect status.open_failures == open.map(earlier => earlier.id)
     expect status.qualified == model.is_qualified(latest, History { ..history, proposed: [] })
     expect status.summary == report_of(bench.plan()).summary

@@ -171,8 +171,9 @@ fn Index.reached_by(self, adopted: Adopted) -> BitSet {
     invariant every at: Size {
       every earlier: PastResult {
         if @lists(at, earlier) {
-          reached.has(at)
-            == any i in 0..done { terms.is_reached_by_rule(rules[i], affects, earlier) }
+          reached.has(at) == any i in 0..done {
+            terms.reaches_assuming_worst_if_missing(rules[i], affects, earlier)
+          }
         }
       }
     }
@@ -193,7 +194,7 @@ fn Index.reached_by(self, adopted: Adopted) -> BitSet {
     prove every at: Size {
       every earlier: PastResult {
         if @lists(at, earlier) {
-          left.has(at) == terms.is_reached_by_rule(rule, affects, earlier)
+          left.has(at) == terms.reaches_assuming_worst_if_missing(rule, affects, earlier)
         }
       }
     }

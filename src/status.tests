@@ -27,7 +27,7 @@ test "a status agrees with the model" (seed: u64, is_nearly_done: Bool) {
   }
 
   status = Status(definition, history)
-  open = history.results.filter(earlier => model.is_open(definition, history, earlier))
+  open = history.results.filter(earlier => model.is_open_failure(definition, history, earlier))
   expect status.open_failures == open.map(earlier => earlier.id)
   expect status.summary == Report(definition, history).summary
   if model.is_qualified(definition, history) {

@@ -86,13 +86,30 @@ pub spec fn is_restricted(definition: Definition, factor: Name, value: Name) -> 
 // Whether one of the rules for this kind of change reaches the configuration.
 pub spec fn invalidates(definition: Definition, change: NamedChange, ran: Settings) -> Bool {
   definition.change_kinds.get(change.kind) is some(rules)
-    and any rule in rules { reaches(rule, change.affects, ran) }
+    and any rule in rules { reaches_with_no_factor_missing(rule, change.affects, ran) }
 }
 
-pub spec fn reaches(rule: NamedRule, affects: Selection, ran: Settings) -> Bool {
+// The configuration has to have every factor that the conditions name.
+pub spec fn reaches_with_no_factor_missing(
+  rule: NamedRule,
+  affects: Selection,
+  ran: Settings,
+) -> Bool {
   matches(ran, rule.when) and every factor, values in affects {
     if rule.narrowed_by.has(factor) { ran.get(factor) is some(value) and values.has(value) }
   }
+}
+
+// The same, except that a pass is reached even if it lacks some of those factors.
+pub spec fn reaches_assuming_worst_if_missing(
+  rule: NamedRule,
+  affects: Selection,
+  earlier: PastResult,
+) -> Bool {
+  (every factor, values in rule.when { meets(earlier, factor, values) })
+    and every factor, values in affects {
+      if rule.narrowed_by.has(factor) { meets(earlier, factor, values) }
+    }
 }
 
 // An adopted change's condition on a factor that a result lacks is met by a pass, and not by a
@@ -104,17 +121,11 @@ pub spec fn meets(earlier: PastResult, factor: Name, values: [Name]) -> Bool {
   }
 }
 
-pub spec fn is_reached_by_rule(rule: NamedRule, affects: Selection, earlier: PastResult) -> Bool {
-  (every factor, values in rule.when { meets(earlier, factor, values) })
-    and every factor, values in affects {
-      if rule.narrowed_by.has(factor) { meets(earlier, factor, values) }
-    }
-}
-
 // Whether one of the rules that the change's kind had when it was adopted reaches the result.
 pub spec fn is_reached_by(adopted: Adopted, earlier: PastResult) -> Bool {
-  adopted.definition.change_kinds.get(adopted.change.kind) is some(rules)
-    and any rule in rules { is_reached_by_rule(rule, adopted.change.affects, earlier) }
+  adopted.definition.change_kinds.get(adopted.change.kind) is some(rules) and any rule in rules {
+    reaches_assuming_worst_if_missing(rule, adopted.change.affects, earlier)
+  }
 }
 
 // Whether the adopted change with this number came after the result, and reaches it.

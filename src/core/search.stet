@@ -217,8 +217,8 @@ fn complete(
     else return :found(draft.map(value => value else panic("no factor is free")))
 
   choices = partners.common_to(matrix, draft)
-  open = open_values(matrix, draft, factor).filter(value => choices[factor].has(value))
-  values = ranked(open, value => rank(draft, choices, Setting { factor, value }))
+  allowed = allowed_values(matrix, draft, factor).filter(value => choices[factor].has(value))
+  values = ranked(allowed, value => rank(draft, choices, Setting { factor, value }))
   for at, value in values {
     invariant every configuration: Configuration {
       if extends(configuration, draft) and matrix.allows(configuration) {
@@ -268,7 +268,7 @@ fn next_factor(
 
 // The values that a free factor can take without completing a forbidden combination. This runs at
 // every step, so it reads each combination once, however many values there are.
-pub fn open_values(matrix: Matrix, draft: Draft, factor: Size) -> List<Size> {
+pub fn allowed_values(matrix: Matrix, draft: Draft, factor: Size) -> List<Size> {
   proved require factor < matrix.value_hours.size
   claim every value: Size {
     result.has(value)
@@ -276,32 +276,32 @@ pub fn open_values(matrix: Matrix, draft: Draft, factor: Size) -> List<Size> {
         and not is_forbidden_with(matrix, draft, Setting { factor, value }))
   }
 
-  var open = BitSet.new().complement(matrix.value_count(factor))
+  var allowed = BitSet.new().complement(matrix.value_count(factor))
   for done, pattern in matrix.forbidden {
     invariant every value: Size {
-      open.has(value)
+      allowed.has(value)
         == (value < matrix.value_hours[factor].size and every at in 0..done {
           not completes(draft, Setting { factor, value }, matrix.forbidden[at].conditions)
         })
     }
 
     if pattern.conditions.all(condition => condition.factor == factor or is_met(draft, condition)) {
-      var closed = copy open
+      var ruled_out = copy allowed
       for at, condition in pattern.conditions {
         invariant every value: Size {
-          closed.has(value)
-            == (open.has(value)
+          ruled_out.has(value)
+            == (allowed.has(value)
               and completes(draft, Setting { factor, value }, pattern.conditions[..at]))
         }
 
-        if not is_met(draft, condition) { closed.retain_all(condition.values) }
+        if not is_met(draft, condition) { ruled_out.retain_all(condition.values) }
       }
 
-      open.remove_all(closed)
+      allowed.remove_all(ruled_out)
     }
   }
 
-  open.list()
+  allowed.list()
 }
 
 fn ranked(values: [Size], rank: fn(Size) -> Rank) -> List<Size> {

@@ -66,7 +66,7 @@ fn alternatives(matrix: Matrix, configuration: Configuration, factor: Size) -> L
 
   var draft: Draft = configuration.map(value => some(value))
   draft[factor] = none
-  search.open_values(matrix, draft, factor)
+  search.allowed_values(matrix, draft, factor)
 }
 
 pub spec fn differs_only_in(factor: Int, configuration: [Size], other: [Size]) -> Bool {

@@ -125,14 +125,14 @@ proof fn keeps_promises(work: Work) {
   prove every at, planned in details.tests {
     every i, pair in planned.pairs {
       terms.includes(planned.configuration, pair)
-        and promises.is_open(definition, history, details, at, pair)
+        and promises.is_uncovered(definition, history, details, at, pair)
     }
   } by {
     found_alike(work, pair, plan.tests[at].pairs[i])
   }
 
   prove every at, gap in details.unresolved {
-    promises.is_open(definition, history, details, details.tests.size, gap.pair)
+    promises.is_uncovered(definition, history, details, details.tests.size, gap.pair)
   } by {
     found_alike(work, gap.pair, plan.unresolved[at].pair)
   }

@@ -27,7 +27,7 @@ proof fn rules_agree(
 ) {
   require is_configuration(definition, settings, configuration)
   require is_rule(definition, named, rule), is_selection(definition, affects, affected)
-  claim terms.reaches(named, affects, settings)
+  claim terms.reaches_with_no_factor_missing(named, affects, settings)
     == (not escapes(configuration, rule.when) and every condition in affected {
       not (rule.narrowed_by.has(condition.factor) and misses(configuration, condition))
     })
@@ -48,7 +48,7 @@ proof fn changes_agree(
 
   rules = definition.change_kinds[named.kind]
   prove every at, rule in change.rules {
-    terms.reaches(rules[at], named.affects, settings)
+    terms.reaches_with_no_factor_missing(rules[at], named.affects, settings)
       == (not escapes(configuration, rule.when) and every condition in change.affects {
         not (rule.narrowed_by.has(condition.factor) and misses(configuration, condition))
       })

@@ -67,9 +67,9 @@ fn set_up_team(name: Str) -> Customer {
   expect engineer.post("{path}/results", two_results).status() == 201
   expect lead.post("{path}/withdrawals", withdrawal("{name}2", name)).status() == 201
   expect engineer.post("{path}/plans", `{"title":"Next","from_history":true}`).status() == 201
-  outage =
+  proposal =
     `{"title":"Now","from_history":true,"unavailable":{"adapter":["sata"],"capacity":["4TB"]}}`
-  expect engineer.post("{path}/plans", outage).status() == 201
+  expect engineer.post("{path}/plans", proposal).status() == 201
   Customer {
     people: [lead, engineer],
     staff: [ada],

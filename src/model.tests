@@ -83,7 +83,7 @@ pub fn any_change(edit rng: Rng, definition: Definition) -> NamedChange {
   }
 }
 
-pub fn any_outage(edit rng: Rng, definition: Definition) -> Selection {
+pub fn any_unavailable(edit rng: Rng, definition: Definition) -> Selection {
   any_selection(edit rng, definition, 1, 2)
 }
 

@@ -29,10 +29,10 @@ pub spec fn nothing_forbidden(definition: Definition, details: Details) -> Bool 
 // No test uses an unavailable value. Those are shown as they were sent, if there are any.
 pub spec fn nothing_unavailable(unavailable: Selection, details: Details) -> Bool {
   (every planned in details.tests { terms.is_available(planned.configuration, unavailable) })
-    and shows_outage(unavailable, details)
+    and shows_unavailable(unavailable, details)
 }
 
-pub spec fn shows_outage(unavailable: Selection, details: Details) -> Bool {
+pub spec fn shows_unavailable(unavailable: Selection, details: Details) -> Bool {
   match details.unavailable {
     some(shown) => not unavailable.is_empty() and identical(shown, unavailable)
     none => unavailable.is_empty()

@@ -231,9 +231,9 @@ test "a saved history's plan and status agree with the model" (seed: u64) {
     next = Next { title: "Any", from_history: true, changes: history.proposed }
     agreement.expect_agrees(latest, history, report_of(bench.propose(json.encode(next))))
 
-    outage = model.any_outage(edit rng, latest)
-    reply = bench.propose(json.encode(Next { ..next, unavailable: outage }))
-    agreement.expect_agrees(latest, history, report_of(reply), outage)
+    unavailable = model.any_unavailable(edit rng, latest)
+    reply = bench.propose(json.encode(Next { ..next, unavailable: unavailable }))
+    agreement.expect_agrees(latest, history, report_of(reply), unavailable)
 
     status = status_of(bench.get("status"))
     open = history.results.filter(earlier => model.is_open_failure(latest, history, earlier))

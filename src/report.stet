@@ -91,8 +91,8 @@ pub fn Report.new(
 
   matrix = definition.matrix()
   (changes, results) = (history.changes_in(definition), history.results_in(definition))
-  outage = definition.conditions(unavailable, "unavailable")
-  plan = planner.plan(matrix, changes, results, outage)
+  unavailable_positions = definition.conditions(unavailable, "unavailable")
+  plan = planner.plan(matrix, changes, results, unavailable_positions)
   summary = Summary {
     tests: plan.tests.size,
     bench_hours: plan.hours(),
@@ -110,7 +110,7 @@ pub fn Report.new(
     matrix,
     changes,
     results,
-    outage,
+    unavailable_positions,
     plan,
     details,
   }
@@ -131,7 +131,7 @@ fn details_of(
   plan: Plan,
 ) -> Details {
   claim if is_nameable(definition, plan) { shows(definition, history, plan, result) }
-  claim promises.shows_outage(unavailable, result)
+  claim promises.shows_unavailable(unavailable, result)
 
   Details {
     tests: plan.tests.map(planned => PlannedTest {

@@ -90,25 +90,26 @@ test "the model's random histories reach each verdict, and blame each adopted ch
       + "invalidated 3, invalidated 4, not_in_matrix 0, valid 0, withdrawn 0"
 }
 
-test "a report with an outage agrees with the model" (seed: u64) {
+test "a report with unavailable values agrees with the model" (seed: u64) {
   var rng = random.new(seed)
   definition = model.any_definition(edit rng)
-  (history, outage) =
-    (model.any_history(edit rng, definition), model.any_outage(edit rng, definition))
-  report = Report(definition, history, outage)
-  agreement.expect_agrees(definition, history, report, outage)
+  (history, unavailable) =
+    (model.any_history(edit rng, definition), model.any_unavailable(edit rng, definition))
+  report = Report(definition, history, unavailable)
+  agreement.expect_agrees(definition, history, report, unavailable)
   expect report.details.results == Report(definition, history).details.results
 }
 
-test "the model's random outages reach each certain reason, for pairs with and without their values" {
+test "the model's unavailable values reach each certain reason, for pairs with and without them" {
   var rng = random.new(1), seen = Set<Text>()
   for _ in 0..200 {
     definition = model.any_definition(edit rng)
-    outage = model.any_outage(edit rng, definition)
-    details = Report(definition, History { results: [] }, outage).details
+    unavailable = model.any_unavailable(edit rng, definition)
+    details = Report(definition, History { results: [] }, unavailable).details
     if details.tests.is_empty() { continue }
     for gap in details.unresolved {
-      is_named = gap.pair.any((factor, value) => outage.get(factor) is some(out) and out.has(value))
+      is_named =
+        gap.pair.any((factor, value) => unavailable.get(factor) is some(out) and out.has(value))
       seen.add("{gap.reason.name} {is_named}")
     }
   }

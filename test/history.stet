@@ -84,9 +84,9 @@ fn check_fullest_history(api: web.Client, edit rng: Rng) -> Text {
 
   // No result has the first value, so every pair that's left has to wait for it.
   unavailable: Selection = Map.of(factors, factor => (factor, List.filled(64, "0")))
-  outage =
+  proposal =
     json.object().put("title", "Now").put("from_history", true).put("unavailable", unavailable)
-  waiting = api.post_json<Plan>("/matrices/{id}/plans", outage.finish()).details.unresolved
+  waiting = api.post_json<Plan>("/matrices/{id}/plans", proposal.finish()).details.unresolved
   if waiting.size != plan.summary.planned_pairs or waiting.any(gap => gap.reason != "unavailable") {
     panic("{waiting.size} pairs of the fullest history have to wait")
   }

@@ -47,8 +47,8 @@ fn largest_proposal(edit rng: Rng) -> Text {
   json.object().put("title", "New heads").put("changes", changes).put("results", results).finish()
 }
 
-// Adds the longest outage to the proposal: a few of each factor's values, and then all of them.
-fn check_outages(api: web.Client, edit rng: Rng, id: Str, proposal: Str, usual: Plan) {
+// Makes a few of each factor's values unavailable, and then all of them, in the longest lists.
+fn check_unavailable(api: web.Client, edit rng: Rng, id: Str, proposal: Str, usual: Plan) {
   for count in [Size(3), value_count] {
     out = names("v", count)
     unavailable: Selection =
@@ -220,7 +220,7 @@ fn main() {
   check_families(api)
   for count in [5, 10] { check_longest_lists(api, edit rng, count) }
   check_long_combinations(api)
-  check_outages(api, edit rng, matrix.id, proposal, plan)
+  check_unavailable(api, edit rng, matrix.id, proposal, plan)
 
   // The plan is really on the disk.
   _ = exec.stop(server, :kill, 0s)

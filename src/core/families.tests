@@ -4,7 +4,7 @@ import random { Rng }
 import ./evidence { Result }
 import ./matrix { Condition, Matrix, Pair, Pattern }
 import ./planner
-import ./samples { matrix_of, outage_of, positions, same_family }
+import ./samples { matrix_of, condition_of, positions, same_family }
 import ./search { Obstacle, Patience }
 
 // Factors that all need the same family. The last family is never retired or unavailable.
@@ -27,7 +27,7 @@ fn any_clans(edit rng: Rng, factor_count: Size) -> List<Clan> {
 }
 
 fn Clan.members(self, sizes: [Size], factor: Size, family: Size) -> Condition {
-  outage_of(factor, positions(sizes[factor]).filter(value => value % @families == family))
+  condition_of(factor, positions(sizes[factor]).filter(value => value % @families == family))
 }
 
 // The ties make a chain or a tree, and then a few loops. Some are spelled out value by value, and a
@@ -55,7 +55,7 @@ fn Clan.any_rules(self, edit rng: Rng, sizes: [Size]) -> List<Pattern> {
 fn value_by_value(pattern: Pattern) -> List<Pattern> {
   [inside, outside] = pattern.conditions else panic("a tie has two factors")
   inside.values.list()
-    .map(value => Pattern { conditions: [outage_of(inside.factor, [value]), outside] })
+    .map(value => Pattern { conditions: [condition_of(inside.factor, [value]), outside] })
 }
 
 // A forbidden pair counts as impossible here.
@@ -78,9 +78,9 @@ fn expect_exact(
   matrix: Matrix,
   clans: [Clan],
   results: [Result],
-  outage: [Condition],
+  unavailable: [Condition],
 ) -> planner.Plan {
-  made = planner.plan(matrix, [], results, outage, Patience { restarts_left: 0, left: 0 })
+  made = planner.plan(matrix, [], results, unavailable, Patience { restarts_left: 0, left: 0 })
   for gap in made.unresolved {
     obstacle: Obstacle = if gap.obstacle is :forbidden { :impossible } else { gap.obstacle }
     expect some(obstacle) == expected_obstacle(clans, gap.pair)
@@ -109,11 +109,11 @@ test "family rules never make the search give up, whatever has passed or is unav
     results = first.tests
       .filter(_ => rng.below(3) < thirds)
       .map(it => Result { configuration: it.configuration, passed: true })
-    outage = clans.filter_map(clan => {
+    unavailable = clans.filter_map(clan => {
       factor = clan.factors[rng.below(clan.factors.size)]
       clan.unavailable.map(family => clan.members(sizes, factor, family))
     })
 
-    _ = expect_exact(matrix, clans, results, outage)
+    _ = expect_exact(matrix, clans, results, unavailable)
   }
 }

@@ -1,7 +1,7 @@
 import random { Rng }
 import ./evidence { Rule }
 import ./matrix { Pattern }
-import ./samples { matrix_of, outage_of, pair_of, pattern_of, positions, same_family, trap }
+import ./samples { matrix_of, condition_of, pair_of, pattern_of, positions, same_family, trap }
 
 fn test_count(sizes: [Size]) -> Int { plan(matrix_of(sizes), [], []).tests.size }
 
@@ -135,7 +135,7 @@ test "at full size, only the pairs that mix tied factors' families are unresolve
 
 test "no test uses an unavailable value, even where the others take longer" {
   matrix = Matrix { ..matrix_of([2, 2, 3, 2]), groups: [[0, 1]] }
-  made = plan(matrix, [], [], [outage_of(2, [0, 1]), outage_of(3, [0])])
+  made = plan(matrix, [], [], [condition_of(2, [0, 1]), condition_of(3, [0])])
   expect made.tests.map(planned => planned.configuration)
     == [[0, 0, 2, 1], [0, 1, 2, 1], [1, 0, 2, 1], [1, 1, 2, 1]]
   expect made.unresolved.is_empty()
@@ -143,7 +143,7 @@ test "no test uses an unavailable value, even where the others take longer" {
 
 test "a pass on an unavailable value still counts, and that value's other pairs have to wait" {
   results = [Result { configuration: [0, 1], passed: true }]
-  made = plan(matrix_of([2, 2]), [], results, [outage_of(1, [1])])
+  made = plan(matrix_of([2, 2]), [], results, [condition_of(1, [1])])
   expect made.credits == [Credit { verdict: :valid, pairs: [pair_of((0, 0), (1, 1))] }]
   expect made.tests.map(planned => planned.configuration) == [[0, 0], [1, 0]]
   expect made.unresolved == [Gap { pair: pair_of((0, 1), (1, 1)), obstacle: :unavailable }]
@@ -153,36 +153,37 @@ test "a slower value isn't chosen for the sake of a pair that has to wait" {
   matrix = Matrix { ..matrix_of([2, 2, 2, 2]), groups: [[0, 1], [2, 3]] }
   passes: List<Configuration> = [[0, 0, 0, 0], [0, 1, 1, 0], [1, 0, 0, 1]]
   results = passes.map(configuration => Result { configuration, passed: true })
-  made = plan(matrix, [], results, [outage_of(3, [1])])
+  made = plan(matrix, [], results, [condition_of(3, [1])])
   expect made.tests.map(planned => planned.configuration) == [[1, 1, 0, 0]]
   expect made.unresolved == [Gap { pair: pair_of((2, 1), (3, 1)), obstacle: :unavailable }]
 }
 
 test "a pair that can only be completed with an unavailable value isn't called impossible" {
   matrix = Matrix { ..matrix_of([2, 1, 2], [pattern_of([(0, 1), (2, 1)])]), groups: [[0, 1]] }
-  expect plan(matrix, [], [], [outage_of(2, [0])]).unresolved
+  expect plan(matrix, [], [], [condition_of(2, [0])]).unresolved
     == [Gap { pair: pair_of((0, 1), (1, 0)), obstacle: :unavailable }]
 }
 
 test "a pair that's forbidden or impossible anyway keeps that reason" {
   pincers = [pattern_of([(0, 0), (2, 0)]), pattern_of([(1, 0), (2, 1)])]
   matrix = matrix_of([2, 2, 2], pincers)
-  unresolved = plan(matrix, [], [], [each(outage_of(0, [0]), outage_of(2, [0, 1]))]).unresolved
+  unresolved =
+    plan(matrix, [], [], [each(condition_of(0, [0]), condition_of(2, [0, 1]))]).unresolved
   expect unresolved.filter(gap => gap.obstacle is not :unavailable)
     == plan(matrix, [], []).unresolved
 }
 
 test "if all of a factor's values are unavailable, every pair has to wait" {
-  made = plan(matrix_of([2, 2, 2]), [], [], [outage_of(2, [0, 1])])
+  made = plan(matrix_of([2, 2, 2]), [], [], [condition_of(2, [0, 1])])
   expect made.tests.is_empty()
   expect made.unresolved.map(gap => gap.obstacle) == List.filled(12, Obstacle.unavailable)
 }
 
-test "a search that gives up doesn't blame the outage" {
+test "a search that gives up doesn't blame what's unavailable" {
   // The first pair can be tested, but only by backing out of the third factor's quicker value.
   matrix = Matrix { ..matrix_of([2, 1, 2, 2, 2, 2], trap().forbidden), groups: [[0, 1]] }
   results = [Result { configuration: [1, 0, 0, 0, 0, 0], passed: true }]
-  unavailable = [outage_of(each(1, 5), [0])]
+  unavailable = [condition_of(each(1, 5), [0])]
   expect plan(matrix, [], results, unavailable, Patience { restarts_left: 0, left: 0 }).unresolved
     == [Gap { pair: pair_of((0, 0), (1, 0)), obstacle: :search_limit }]
 }
@@ -195,7 +196,7 @@ test "at full size, only the pairs of a family that's out have to wait" {
     (matrix, tied, families) = any_tied_matrix(edit rng)
     factor = tied[rng.below(tied.size)]
     out = positions(matrix.value_count(factor)).filter(value => value % families == 0)
-    made = plan(matrix, [], [], [outage_of(factor, out)])
+    made = plan(matrix, [], [], [condition_of(factor, out)])
     obstacles = Map.of(made.unresolved, gap => (gap.pair, gap.obstacle))
     for pair in matrix.required_pairs() {
       needed =
@@ -213,7 +214,7 @@ fn any_rule(edit rng: Rng, sizes: [Size], factors: [Size]) -> Pattern {
   rng.shuffle(edit named)
   named.truncate(if rng.below(3) == 0 { 1 + rng.below(3) } else { 2 })
   conditions = named.map(factor => {
-    outage_of(
+    condition_of(
       factor,
       List.filled_by(1 + rng.below(sizes[factor] - 1), _ => rng.below(sizes[factor])),
     )
@@ -239,8 +240,9 @@ test "each test takes a pair from every unrelated group that has one left" (seed
     passed: true,
   })
 
-  outage = List.filled_by(rng.below(3), _ => outage_of(rng.below(sizes.size), [rng.below(2)]))
-  expect_shared(plan(matrix, [], results, outage).tests, matrix.groups)
+  unavailable =
+    List.filled_by(rng.below(3), _ => condition_of(rng.below(sizes.size), [rng.below(2)]))
+  expect_shared(plan(matrix, [], results, unavailable).tests, matrix.groups)
 }
 
 // No test skips a group that a later one has a pair of.

@@ -22,9 +22,7 @@ pub fn pair_of(first: (Size, Size), second: (Size, Size)) -> Pair {
 
 // A pattern that names one value for each of these factors.
 pub fn pattern_of(settings: [(Size, Size)]) -> Pattern {
-  Pattern {
-    conditions: settings.map(((factor, value)) => Condition { factor, values: BitSet.of([value]) }),
-  }
+  Pattern { conditions: settings.map(((factor, value)) => condition_of(factor, [value])) }
 }
 
 // With the first factor's first value, the third's forbids every mix of the next two factors. No
@@ -34,7 +32,7 @@ pub fn trap() -> Matrix {
   matrix_of([2, 2, 2, 2, 2], forbidden)
 }
 
-pub fn outage_of(factor: Size, values: [Size]) -> Condition {
+pub fn condition_of(factor: Size, values: [Size]) -> Condition {
   Condition { factor, values: BitSet.of(values) }
 }
 
@@ -44,12 +42,7 @@ pub fn same_family(sizes: [Size], one: Size, other: Size, families: Size) -> Lis
   List.filled_by(families, family => {
     inside = positions(sizes[one]).filter(value => value % families == family)
     outside = positions(sizes[other]).filter(value => value % families != family)
-    Pattern {
-      conditions: [
-        Condition { factor: one, values: BitSet.of(inside) },
-        Condition { factor: other, values: BitSet.of(outside) },
-      ],
-    }
+    Pattern { conditions: [condition_of(one, inside), condition_of(other, outside)] }
   })
 }
 

@@ -70,7 +70,7 @@ spec data Work {
   matrix: Matrix,
   changes: List<Change>,
   results: List<Result>,
-  outage: List<Condition>,
+  unavailable_positions: List<Condition>,
   plan: Plan,
   details: Details,
 }
@@ -79,9 +79,9 @@ spec fn Work.is_done(self) -> Bool {
   spelling.is_matrix(@definition, @matrix)
     and spelling.are_changes(@definition, @history, @changes)
     and spelling.are_results(@definition, @history, @results)
-    and spelling.is_selection(@definition, @unavailable, @outage)
-    and planner.plan(@matrix, @changes, @results, @outage) returns _
-    and identical(planner.plan(@matrix, @changes, @results, @outage), @plan)
+    and spelling.is_selection(@definition, @unavailable, @unavailable_positions)
+    and planner.plan(@matrix, @changes, @results, @unavailable_positions) returns _
+    and identical(planner.plan(@matrix, @changes, @results, @unavailable_positions), @plan)
     and shows(@definition, @history, @plan, @details)
 }
 
@@ -270,7 +270,7 @@ proof fn explains_each_gap(work: Work) {
     work.details.unresolved.is_empty()
   }
 
-  Work { definition, unavailable, matrix, outage, plan, details, .. } = work
+  Work { definition, unavailable, matrix, unavailable_positions, plan, details, .. } = work
   prove every at, gap in details.unresolved {
     promises.is_explained(definition, unavailable, gap)
   } by {
@@ -279,9 +279,9 @@ proof fn explains_each_gap(work: Work) {
     spelling.forbidden_alike(definition, matrix, gap.pair, pair)
     spelling.untestable_alike(definition, matrix, gap.pair, pair)
     spelling.testable_alike(definition, matrix, gap.pair, pair)
-    spelling.waiting_alike(definition, matrix, unavailable, outage, gap.pair, pair)
+    spelling.waiting_alike(definition, matrix, unavailable, unavailable_positions, gap.pair, pair)
     spelling.hemmed_in_alike(definition, matrix, Map(), [], gap.pair, pair)
-    spelling.hemmed_in_alike(definition, matrix, unavailable, outage, gap.pair, pair)
+    spelling.hemmed_in_alike(definition, matrix, unavailable, unavailable_positions, gap.pair, pair)
   }
 }
 
@@ -312,7 +312,7 @@ proof fn wastes_no_hours(work: Work) {
   require work.is_done()
   claim promises.no_hours_wasted(work.definition, work.unavailable, work.details)
 
-  Work { definition, unavailable, matrix, outage, plan, details, .. } = work
+  Work { definition, unavailable, matrix, unavailable_positions, plan, details, .. } = work
   prove every at, shown in details.tests {
     every other: Settings {
       if promises.would_do(definition, unavailable, shown, other) {
@@ -320,7 +320,15 @@ proof fn wastes_no_hours(work: Work) {
       }
     }
   } by {
-    is_no_quicker(definition, matrix, unavailable, outage, shown, plan.tests[at], other)
+    is_no_quicker(
+      definition,
+      matrix,
+      unavailable,
+      unavailable_positions,
+      shown,
+      plan.tests[at],
+      other,
+    )
   }
 }
 
@@ -328,22 +336,22 @@ proof fn is_no_quicker(
   definition: Definition,
   matrix: Matrix,
   unavailable: Selection,
-  outage: [Condition],
+  unavailable_positions: [Condition],
   shown: PlannedTest,
   planned: planner.Test,
   named: Settings,
 ) {
   require spelling.is_matrix(definition, matrix),
-    spelling.is_selection(definition, unavailable, outage)
+    spelling.is_selection(definition, unavailable, unavailable_positions)
   require spelling.is_configuration(definition, shown.configuration, planned.configuration)
   require spelling.are_pairs(definition, shown.pairs, planned.pairs)
-  require thrift.is_quickest(matrix, outage, planned.configuration, planned.pairs)
+  require thrift.is_quickest(matrix, unavailable_positions, planned.configuration, planned.pairs)
   require promises.would_do(definition, unavailable, shown, named)
   claim terms.hundredths(definition, named) >= matrix.hundredths(planned.configuration)
 
   if definition.configuration(named) is some(other) {
     spelling.allowed_alike(definition, matrix, named, other)
-    spelling.available_alike(definition, unavailable, outage, named, other)
+    spelling.available_alike(definition, unavailable, unavailable_positions, named, other)
     spelling.timed_alike(definition, matrix, named, other)
     prove every at, pair in planned.pairs { pair.is_in(other) } by {
       spelling.included_alike(definition, named, other, shown.pairs[at], pair)

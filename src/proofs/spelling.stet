@@ -314,31 +314,31 @@ fn names_of(definition: Definition, configuration: [Size]) -> Settings {
 pub proof fn available_alike(
   definition: Definition,
   unavailable: Selection,
-  outage: [Condition],
+  unavailable_positions: [Condition],
   settings: Settings,
   configuration: [Size],
 ) {
-  require is_selection(definition, unavailable, outage),
+  require is_selection(definition, unavailable, unavailable_positions),
     is_configuration(definition, settings, configuration)
-  claim terms.is_available(settings, unavailable) == avoids(configuration, outage)
+  claim terms.is_available(settings, unavailable) == avoids(configuration, unavailable_positions)
 }
 
 pub proof fn waiting_alike(
   definition: Definition,
   matrix: Matrix,
   unavailable: Selection,
-  outage: [Condition],
+  unavailable_positions: [Condition],
   named: Settings,
   pair: Pair,
 ) {
   require is_matrix(definition, matrix), is_pair(definition, named, pair)
-  require is_selection(definition, unavailable, outage)
-  claim if search.needs_unavailable(matrix, outage, pair)
+  require is_selection(definition, unavailable, unavailable_positions)
+  claim if search.needs_unavailable(matrix, unavailable_positions, pair)
       and not terms.is_untestable(definition, named) {
     terms.has_to_wait(definition, unavailable, named)
   }
 
-  if search.needs_unavailable(matrix, outage, pair) {
+  if search.needs_unavailable(matrix, unavailable_positions, pair) {
     prove every settings: Settings {
       if terms.includes(settings, named) and terms.allows(definition, settings) {
         not terms.is_available(settings, unavailable)
@@ -346,7 +346,7 @@ pub proof fn waiting_alike(
     } by {
       if definition.configuration(settings) is some(configuration) {
         allowed_alike(definition, matrix, settings, configuration)
-        available_alike(definition, unavailable, outage, settings, configuration)
+        available_alike(definition, unavailable, unavailable_positions, settings, configuration)
       }
     }
   }
@@ -356,13 +356,13 @@ pub proof fn hemmed_in_alike(
   definition: Definition,
   matrix: Matrix,
   unavailable: Selection,
-  outage: [Condition],
+  unavailable_positions: [Condition],
   named: Settings,
   pair: Pair,
 ) {
   require is_matrix(definition, matrix), is_pair(definition, named, pair)
-  require is_selection(definition, unavailable, outage)
-  claim if search.is_hemmed_in(matrix, outage, pair) {
+  require is_selection(definition, unavailable, unavailable_positions)
+  claim if search.is_hemmed_in(matrix, unavailable_positions, pair) {
     terms.is_hemmed_in(definition, unavailable, named)
   }
 }

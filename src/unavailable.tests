@@ -8,7 +8,7 @@ import ./shown { report_of, tests_of, words }
 
 with scenarios
 
-const the_outage = `{"adapter":["sata","usb"],"temperature":["60C"]}`
+const all_but_sas_at_25c = `{"adapter":["sata","usb"],"temperature":["60C"]}`
 
 // These are the other fields of a proposal.
 const label_fields = `"changes":` + label_proposed
@@ -28,12 +28,12 @@ const all_on_sas = "1.9 read sas 25C, 1.9 write sas 25C, 2.0 read sas 25C, 2.0 w
 const all_on_sata =
   "1.9 read sata 25C, 1.9 write sata 25C, 2.0 read sata 25C, 2.0 write sata 25C: 18.00"
 
-test "a plan uses what's available, and shows the outage as it was sent" {
-  outage = each(the_outage, `{"temperature":["60C"],"adapter":["usb","sata","usb"]}`)
+test "a plan uses what's available, and shows what's unavailable as it was sent" {
+  unavailable = each(all_but_sas_at_25c, `{"temperature":["60C"],"adapter":["usb","sata","usb"]}`)
   with_lab(bench => {
-    plan = propose(bench, label_fields, outage)
+    plan = propose(bench, label_fields, unavailable)
     expect plan.status() == 201 and tests_of(plan) == all_on_sas
-    expect plan.json_at("details.unavailable") == outage
+    expect plan.json_at("details.unavailable") == unavailable
 
     kill()
     start([])
@@ -41,10 +41,10 @@ test "a plan uses what's available, and shows the outage as it was sent" {
   })
 }
 
-test "an outage is for its own plan alone" {
+test "a value is unavailable for its own plan alone" {
   with_lab(bench => {
     matrix = bench.engineer.get(bench.path).body
-    expect propose(bench, label_fields, the_outage).status() == 201
+    expect propose(bench, label_fields, all_but_sas_at_25c).status() == 201
     for plan in [propose(bench, label_fields), propose(bench, label_fields, "\{}")] {
       expect tests_of(plan) == all_on_sata and not plan.contains("unavailable")
     }
@@ -53,11 +53,13 @@ test "an outage is for its own plan alone" {
   })
 }
 
-test "plans that are made at once each follow their own outage" {
+test "plans that are made at once each avoid their own unavailable values" {
   with_lab(bench => {
-    outages: List<Text> = [the_outage, "\{}", `{"adapter":["sata","sas"]}`]
-    plans =
-      simulate(only: [], () => tasks.map_index(3, i => propose(bench, label_fields, outages[i])))
+    unavailable: List<Text> = [all_but_sas_at_25c, "\{}", `{"adapter":["sata","sas"]}`]
+    plans = simulate(
+      only: [],
+      () => tasks.map_index(3, i => propose(bench, label_fields, unavailable[i])),
+    )
     all_on_usb = all_on_sas.replace("sas", "usb").replace("22.00", "30.00")
     expect plans.map(tests_of) == [all_on_sas, all_on_sata, all_on_usb]
   })
@@ -65,7 +67,7 @@ test "plans that are made at once each follow their own outage" {
 
 test "earlier results are judged as ever, though they ran on what's now unavailable" {
   with_lab(bench => {
-    plan = propose(bench, fix_fields(), the_outage)
+    plan = propose(bench, fix_fields(), all_but_sas_at_25c)
     expect report_of(plan).details.results.map(it => "{it.verdict} {it.pairs.map(words).join(",")}")
       == ["valid 1.9 read", "valid 1.9 write", "valid 2.0 read", "invalidated "]
     expect tests_of(plan) == "2.0 write sas 25C: 7.00"
@@ -75,15 +77,15 @@ test "earlier results are judged as ever, though they ran on what's now unavaila
   })
 }
 
-test "a plan from history follows the outage, and the status doesn't" {
+test "a plan from history avoids what's unavailable, and the status doesn't" {
   with_lab(bench => {
     bench.record_four_passes()
     expect bench.adopt(the_fix).status() == 201
     expect bench.status() == "1 test, 6 hours"
 
-    plan = propose(bench, history_fields, the_outage)
+    plan = propose(bench, history_fields, all_but_sas_at_25c)
     expect tests_of(plan) == "2.0 write sas 25C: 7.00" and plan.int_at("summary.covered_pairs") == 3
-    expect plan.json_at("details.unavailable") == the_outage
+    expect plan.json_at("details.unavailable") == all_but_sas_at_25c
     expect bench.status() == "1 test, 6 hours"
   })
 }
@@ -95,7 +97,7 @@ test "a plan avoids both what's unavailable and what's forbidden" {
     expect tests_of(plan) == "2.0 write usb 25C: 9.00"
 
     // Only sas is left, which can't write.
-    waiting = propose(bench, fix_fields(), the_outage)
+    waiting = propose(bench, fix_fields(), all_but_sas_at_25c)
     expect waiting.int_at("summary.tests") == 0 and waiting.int_at("summary.unresolved_pairs") == 1
     expect waiting.json_at("details.unresolved")
       == `[{"pair":{"firmware":"2.0","workload":"write"},"reason":"unavailable"}]`
@@ -112,17 +114,17 @@ test "with every temperature unavailable, a pass still counts and a forbidden pa
   })
 }
 
-test "an outage that doesn't fit the latest revision is refused, and nothing is saved" {
+test "an unavailable name that the latest revision lacks is refused, and nothing is saved" {
   with_lab(bench => {
     bench.revise(2, lab.replace("usb", "nvme"))
-    for (outage, field) in [
+    for (unavailable, field) in [
       (`{"chamber":["60C"]}`, "unavailable.chamber"),
       (`{"adapter":["SAS"]}`, "unavailable.adapter"),
       (`{"adapter":[]}`, "unavailable.adapter"),
       (`{"temperature":["60C"],"adapter":["sata","usb"]}`, "unavailable.adapter"),
     ] {
       for fields in [label_fields, history_fields] {
-        refusal = propose(bench, fields, outage)
+        refusal = propose(bench, fields, unavailable)
         expect refusal.status() == 400 and refusal.text_at("field") == field
       }
     }
@@ -134,8 +136,9 @@ test "an outage that doesn't fit the latest revision is refused, and nothing is 
 test "a retry gets its saved plan, though an unavailable value has since been removed" {
   with_lab(bench => {
     keyed = Bench { ..bench, engineer: bench.engineer.with_header("idempotency-key", "week") }
-    first = propose(keyed, label_fields, the_outage)
+    first = propose(keyed, label_fields, all_but_sas_at_25c)
     bench.revise(2, lab.replace("usb", "nvme"))
-    expect first.status() == 201 and propose(keyed, label_fields, the_outage).body == first.body
+    expect first.status() == 201
+      and propose(keyed, label_fields, all_but_sas_at_25c).body == first.body
   })
 }

@@ -4,9 +4,9 @@
 import bitset { BitSet }
 import error
 import json { Json }
+import ./core/drafts { Draft }
 import ./core/evidence { Rule }
 import ./core/matrix { Condition, Configuration, Hours, Matrix, Pair, Pattern, Setting }
-import ./core/search { Draft }
 import ./spelling
 import ./terms
 

@@ -1,7 +1,7 @@
 // Finds the failures that are open. It goes by the names that they were recorded with, since a
 // failure outlasts the revision that had its configuration.
+import ./core/drafts
 import ./core/matrix { Matrix }
-import ./core/search
 import ./definition { Definition, Name, Settings }
 import ./history { History, PastResult }
 import ./promises
@@ -44,7 +44,7 @@ fn is_set_aside(latest: Definition, matrix: Matrix, ran: Settings) -> Bool {
 
   draft = latest.draft(ran)
   proof spelling.ruled_out_alike(latest, matrix, ran, draft)
-  search.is_ruled_out(matrix, draft)
+  drafts.is_ruled_out(matrix, draft)
 }
 
 // For each failure, the highest `after_change` that its configuration has passed with, if any.

@@ -1,8 +1,8 @@
 // The required pairs that nothing covers yet.
 import bitset { BitSet }
+import ./drafts { Draft }
 import ./matrix { Pair, Setting }
 import ./partners { Choices, Partners }
-import ./search { Draft }
 
 pub type Backlog { pairs: Set<Pair>, tally: Tally }
   claim every pair in @pairs { pair.first.factor < pair.second.factor }

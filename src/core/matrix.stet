@@ -80,6 +80,10 @@ pub spec fn misses(configuration: [Size], condition: Condition) -> Bool {
     or not condition.values.has(configuration[condition.factor])
 }
 
+pub spec fn meets(setting: Setting, condition: Condition) -> Bool {
+  setting.factor == condition.factor and condition.values.has(setting.value)
+}
+
 pub spec fn Matrix.has(self, setting: Setting) -> Bool {
   setting.factor < @value_hours.size and setting.value < @value_hours[setting.factor].size
 }

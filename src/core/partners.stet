@@ -4,8 +4,9 @@
 // This is known as path consistency. Where rules only tie factors into families, values that are
 // all each other's partners can always be completed, so the search meets no dead end.
 import bitset { BitSet }
+import ./drafts { Draft, extends }
 import ./matrix { Condition, Configuration, Matrix, Pair, Pattern, Setting, escapes }
-import ./search { Draft, extends, is_untestable }
+import ./search { is_untestable }
 
 // The values that each factor may still take.
 pub type Choices = List<BitSet>

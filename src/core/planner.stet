@@ -1,9 +1,10 @@
 // Credits the earlier results that still count, and then greedily adds tests for what's left.
 import ./backlog { Backlog }
+import ./drafts { Draft }
 import ./evidence { Change, Result, Verdict }
 import ./matrix { Condition, Configuration, Hours, Matrix, Pair, Setting, avoids, each_counts_once }
 import ./partners { Choices, Partners }
-import ./search { Draft, Obstacle, Patience, Rank }
+import ./search { Obstacle, Patience, Rank }
 import ./thrift
 
 // What became of an earlier result, and the pairs that it was the first to cover.

@@ -1,11 +1,8 @@
 // Finds an allowed configuration that has a given pair. It takes the best value for one factor at
 // a time, and goes back only when forbidden combinations leave a factor with no value.
-import bitset { BitSet }
-import ./matrix { Condition, Configuration, Matrix, Pair, Pattern, Setting, avoids }
+import ./drafts { Draft }
+import ./matrix { Condition, Configuration, Matrix, Pair, Setting, avoids, meets }
 import ./partners { Choices, Partners }
-
-// The values that have been chosen so far, with none for each factor that's still free.
-pub type Draft = List<Size?>
 
 // Values with a lower rank are tried first.
 pub type Rank = (Int, Int, Int)
@@ -59,7 +56,7 @@ pub fn find(
   var draft: Draft = List.filled(matrix.factor_count(), none)
   draft[pair.first.factor] = pair.first.value
   draft[pair.second.factor] = pair.second.value
-  if is_ruled_out(matrix, draft) { return :blocked(:forbidden) }
+  if drafts.is_ruled_out(matrix, draft) { return :blocked(:forbidden) }
   if not partners.has(pair) { return :blocked(:impossible) }
 
   // These tries stop at their first dead end, so that the next one chooses that factor sooner.
@@ -102,14 +99,12 @@ pub spec fn is_forbidden(matrix: Matrix, pair: Pair) -> Bool {
   }
 }
 
-pub spec fn meets(setting: Setting, condition: Condition) -> Bool {
-  setting.factor == condition.factor and condition.values.has(setting.value)
-}
-
 // Whether some choice of values that starts from the pair can't be completed.
 pub spec fn has_dead_end(matrix: Matrix, pair: Pair) -> Bool {
   any draft: Draft {
-    is_dead_end(matrix, draft) and has_chosen(draft, pair.first) and has_chosen(draft, pair.second)
+    drafts.is_dead_end(matrix, draft)
+      and drafts.has_chosen(draft, pair.first)
+      and drafts.has_chosen(draft, pair.second)
   }
 }
 
@@ -137,14 +132,14 @@ pub proof fn a_free_value_is_a_way_out(matrix: Matrix, pair: Pair) {
   claim if has_dead_end(matrix, pair) { is_hemmed_in(matrix, [], pair) }
 
   prove every draft: Draft {
-    if is_dead_end(matrix, draft) { not has_free_values(matrix, draft) }
+    if drafts.is_dead_end(matrix, draft) { not has_free_values(matrix, draft) }
   } by {
     if has_free_values(matrix, draft) {
       configuration = List.filled_by(
         draft.size,
         factor => draft[factor] else free_value(matrix, factor, matrix.value_count(factor)),
       )
-      prove extends(configuration, draft) and matrix.allows(configuration)
+      prove drafts.extends(configuration, draft) and matrix.allows(configuration)
     }
   }
 }
@@ -197,17 +192,19 @@ fn complete(
   has_pairs_left: fn(Size) -> Bool,
   rank: fn(Draft, Choices, Setting) -> Rank,
 ) -> Outcome {
-  proved require fits(matrix, draft), not has_forbidden(matrix, draft), partners.are_true_of(matrix)
+  proved require drafts.fits(matrix, draft),
+    not drafts.has_forbidden(matrix, draft),
+    partners.are_true_of(matrix)
   claim if result is :found(configuration) {
-    matrix.allows(configuration) and extends(configuration, draft)
+    matrix.allows(configuration) and drafts.extends(configuration, draft)
   }
 
-  claim if result is :blocked(:impossible) { is_hopeless(matrix, draft) }
+  claim if result is :blocked(:impossible) { drafts.is_hopeless(matrix, draft) }
   claim result is not :blocked(:forbidden | :unavailable)
-  claim if result is :blocked(:impossible) { leads_to_dead_end(matrix, draft) }
+  claim if result is :blocked(:impossible) { drafts.leads_to_dead_end(matrix, draft) }
 
   claim if result is :blocked(:search_limit) {
-    effort.left == 0 and leads_to_dead_end(matrix, draft)
+    effort.left == 0 and drafts.leads_to_dead_end(matrix, draft)
   }
 
   claim terminates
@@ -217,11 +214,11 @@ fn complete(
     else return :found(draft.map(value => value else panic("no factor is free")))
 
   choices = partners.common_to(matrix, draft)
-  allowed = allowed_values(matrix, draft, factor).filter(value => choices[factor].has(value))
+  allowed = drafts.allowed_values(matrix, draft, factor).filter(value => choices[factor].has(value))
   values = ranked(allowed, value => rank(draft, choices, Setting { factor, value }))
   for at, value in values {
     invariant every configuration: Configuration {
-      if extends(configuration, draft) and matrix.allows(configuration) {
+      if drafts.extends(configuration, draft) and matrix.allows(configuration) {
         not values[..at].has(configuration[factor])
       }
     }
@@ -266,114 +263,8 @@ fn next_factor(
   best
 }
 
-// The values that a free factor can take without completing a forbidden combination. This runs at
-// every step, so it reads each combination once, however many values there are.
-pub fn allowed_values(matrix: Matrix, draft: Draft, factor: Size) -> List<Size> {
-  proved require factor < matrix.value_hours.size
-  claim every value: Size {
-    result.has(value)
-      == (value < matrix.value_hours[factor].size
-        and not is_forbidden_with(matrix, draft, Setting { factor, value }))
-  }
-
-  var allowed = BitSet.new().complement(matrix.value_count(factor))
-  for done, pattern in matrix.forbidden {
-    invariant every value: Size {
-      allowed.has(value)
-        == (value < matrix.value_hours[factor].size and every at in 0..done {
-          not completes(draft, Setting { factor, value }, matrix.forbidden[at].conditions)
-        })
-    }
-
-    if pattern.conditions.all(condition => condition.factor == factor or is_met(draft, condition)) {
-      var ruled_out = copy allowed
-      for at, condition in pattern.conditions {
-        invariant every value: Size {
-          ruled_out.has(value)
-            == (allowed.has(value)
-              and completes(draft, Setting { factor, value }, pattern.conditions[..at]))
-        }
-
-        if not is_met(draft, condition) { ruled_out.retain_all(condition.values) }
-      }
-
-      allowed.remove_all(ruled_out)
-    }
-  }
-
-  allowed.list()
-}
-
 fn ranked(values: [Size], rank: fn(Size) -> Rank) -> List<Size> {
   claim every value: Size { result.has(value) == values.has(value) }
 
   values.map(value => (rank(value), value)).sorted().map(((_, value)) => value)
-}
-
-// Whether the values that are chosen already make a forbidden combination.
-pub fn is_ruled_out(matrix: Matrix, draft: Draft) -> Bool {
-  claim result == has_forbidden(matrix, draft)
-
-  matrix.forbidden.any(pattern => pattern.conditions.all(condition => is_met(draft, condition)))
-}
-
-fn is_met(draft: Draft, condition: Condition) -> Bool {
-  condition.factor < draft.size
-    and draft[condition.factor] is some(value)
-    and condition.values.has(value)
-}
-
-spec fn fits(matrix: Matrix, draft: [Size?]) -> Bool {
-  draft.size == matrix.value_hours.size and every factor in 0..draft.size {
-    if draft[factor] is some(value) { value < matrix.value_hours[factor].size }
-  }
-}
-
-pub spec fn extends(configuration: [Size], draft: [Size?]) -> Bool {
-  configuration.size == draft.size and every factor in 0..draft.size {
-    if draft[factor] is some(value) { configuration[factor] == value }
-  }
-}
-
-spec fn is_hopeless(matrix: Matrix, draft: [Size?]) -> Bool {
-  every configuration: Configuration {
-    if extends(configuration, draft) { not matrix.allows(configuration) }
-  }
-}
-
-spec fn has_chosen(draft: [Size?], setting: Setting) -> Bool {
-  setting.factor < draft.size and draft[setting.factor] == some(setting.value)
-}
-
-spec fn satisfies(draft: [Size?], condition: Condition) -> Bool {
-  condition.factor < draft.size
-    and draft[condition.factor] is some(value)
-    and condition.values.has(value)
-}
-
-pub spec fn has_forbidden(matrix: Matrix, draft: [Size?]) -> Bool {
-  any pattern in matrix.forbidden {
-    every condition in pattern.conditions { satisfies(draft, condition) }
-  }
-}
-
-spec fn is_forbidden_with(matrix: Matrix, draft: [Size?], setting: Setting) -> Bool {
-  any pattern in matrix.forbidden { completes(draft, setting, pattern.conditions) }
-}
-
-spec fn completes(draft: [Size?], setting: Setting, conditions: [Condition]) -> Bool {
-  every condition in conditions { satisfies(draft, condition) or meets(setting, condition) }
-}
-
-// Nothing in the draft is forbidden, but every way to complete it is.
-spec fn is_dead_end(matrix: Matrix, draft: [Size?]) -> Bool {
-  fits(matrix, draft) and not has_forbidden(matrix, draft) and is_hopeless(matrix, draft)
-}
-
-spec fn leads_to_dead_end(matrix: Matrix, draft: [Size?]) -> Bool {
-  any later: Draft {
-    is_dead_end(matrix, later)
-      and later.size == draft.size
-      and every factor in 0..draft.size { draft[factor] is none or later[factor] == draft[factor] }
-  }
 }

@@ -1,8 +1,8 @@
 // Takes needless hours out of a configuration. The search may choose a slow value for the sake of a
 // pair that a later choice then rules out.
 import ./backlog { Backlog }
+import ./drafts { Draft }
 import ./matrix { Condition, Configuration, Matrix, Pair, Setting, avoids }
-import ./search { Draft }
 
 // One swap may allow another, or cover a new pair, so this looks again after each.
 pub fn quickened(
@@ -66,7 +66,7 @@ fn alternatives(matrix: Matrix, configuration: Configuration, factor: Size) -> L
 
   var draft: Draft = configuration.map(value => some(value))
   draft[factor] = none
-  search.allowed_values(matrix, draft, factor)
+  drafts.allowed_values(matrix, draft, factor)
 }
 
 pub spec fn differs_only_in(factor: Int, configuration: [Size], other: [Size]) -> Bool {

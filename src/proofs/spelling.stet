@@ -1,7 +1,8 @@
 // Proves that each word in terms.stet, which is about names, agrees with the core's for positions.
 part of spelling
 
-import ../core/matrix { Configuration, Setting, avoids, escapes, misses }
+import ../core/drafts
+import ../core/matrix { Configuration, Setting, avoids, escapes, meets, misses }
 import ../core/search
 import ../core/thrift
 
@@ -135,7 +136,7 @@ pub proof fn ruled_out_alike(
 ) {
   require terms.has_sound_lists(definition), is_matrix(definition, matrix)
   require is_draft(definition, settings, draft)
-  claim terms.forbids(definition, settings) == search.has_forbidden(matrix, draft)
+  claim terms.forbids(definition, settings) == drafts.has_forbidden(matrix, draft)
 }
 
 // No name comes twice in a Map, so a position and a name each give the other.
@@ -242,7 +243,7 @@ pub proof fn forbidden_alike(definition: Definition, matrix: Matrix, named: Sett
 
   prove every at, pattern in matrix.forbidden {
     terms.matches(named, definition.forbidden[at]) == every condition in pattern.conditions {
-      search.meets(pair.first, condition) or search.meets(pair.second, condition)
+      meets(pair.first, condition) or meets(pair.second, condition)
     }
   } by {
     pair_matches_alike(definition, named, pair, definition.forbidden[at], pattern.conditions)
@@ -258,7 +259,7 @@ proof fn pair_matches_alike(
 ) {
   require is_pair(definition, named, pair), is_selection(definition, selection, conditions)
   claim terms.matches(named, selection) == every condition in conditions {
-    search.meets(pair.first, condition) or search.meets(pair.second, condition)
+    meets(pair.first, condition) or meets(pair.second, condition)
   }
 
   names_differ(definition.factors)

@@ -1,5 +1,5 @@
 // Compares a whole report with the model's answers.
-import ./core/search { Obstacle }
+import ./core/obstacles { Obstacle }
 import ./definition { Definition, Selection }
 import ./history { History }
 import ./model

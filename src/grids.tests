@@ -1,6 +1,6 @@
 // Whole plans and statuses for large, regular matrices. The factors are f0, f1 and so on, each has
 // the values v0, v1 and so on, and all hours are 1.
-import ./core/search { Obstacle }
+import ./core/obstacles { Obstacle }
 import ./definition { Definition, Group, Name, NamedRules, Selection, StatedHours, Values }
 import ./history { History, PastResult }
 import ./report { Report }

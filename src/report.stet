@@ -4,8 +4,8 @@ part proofs/report
 import json { Json }
 import ./core/evidence { Verdict }
 import ./core/matrix { Hours }
+import ./core/obstacles { Obstacle }
 import ./core/planner { Credit, Plan }
-import ./core/search { Obstacle }
 import ./definition { Definition, Selection, Settings }
 import ./history { History, PastResult }
 import ./promises

@@ -3,9 +3,10 @@
 import random { Rng }
 import ./evidence { Result }
 import ./matrix { Condition, Matrix, Pair, Pattern }
+import ./obstacles { Obstacle }
 import ./planner
 import ./samples { matrix_of, condition_of, positions, same_family }
-import ./search { Obstacle, Patience }
+import ./search { Patience }
 
 // Factors that all need the same family. The last family is never retired or unavailable.
 data Clan { factors: List<Size>, families: Size, retired: Size?, unavailable: Size? }

@@ -1,6 +1,5 @@
 // What can be tested, and what has to be. Factors and values go by their positions here.
 import bitset { BitSet }
-import ./search
 
 pub type Hours = Decimal(2)
 
@@ -48,14 +47,6 @@ pub fn Matrix.value_count(self, factor: Size) -> Size { @value_hours[factor].siz
 
 pub fn Matrix.forbids(self, configuration: [Size]) -> Bool {
   @forbidden.any(pattern => pattern.matches(configuration))
-}
-
-// What can be run while these values are unavailable. Each is then forbidden by itself.
-pub fn Matrix.without(self, unavailable: [Condition]) -> Matrix {
-  claim search.is_narrowed(self, unavailable, result)
-
-  closed = unavailable.map(condition => Pattern { conditions: [condition] })
-  Matrix { ..self, forbidden: closed + @forbidden }
 }
 
 // Whether it gives every factor one of its values, and has no forbidden combination.

@@ -6,7 +6,7 @@
 import bitset { BitSet }
 import ./drafts { Draft, extends }
 import ./matrix { Condition, Configuration, Matrix, Pair, Pattern, Setting, escapes }
-import ./search { is_untestable }
+import ./obstacles { is_untestable }
 
 // The values that each factor may still take.
 pub type Choices = List<BitSet>

@@ -1,10 +1,12 @@
 // Credits the earlier results that still count, and then greedily adds tests for what's left.
+import ./availability
 import ./backlog { Backlog }
 import ./drafts { Draft }
 import ./evidence { Change, Result, Verdict }
 import ./matrix { Condition, Configuration, Hours, Matrix, Pair, Setting, avoids, each_counts_once }
+import ./obstacles { Obstacle }
 import ./partners { Choices, Partners }
-import ./search { Obstacle, Patience, Rank }
+import ./search { Patience, Rank }
 import ./thrift
 
 // What became of an earlier result, and the pairs that it was the first to cover.
@@ -274,7 +276,7 @@ fn add_tests_without(
   claim every gap in result.1 { is_explained(matrix, unavailable, gap) }
   claim works_off(required, old backlog, backlog, result.0, result.1)
 
-  runnable = matrix.without(unavailable)
+  runnable = availability.runnable(matrix, unavailable)
   (tests, blocked) = add_tests(runnable, required, edit backlog, patience)
   gaps = explain(matrix, blocked, patience)
   prove every at, gap in gaps { is_explained(matrix, unavailable, gap) } by {
@@ -298,7 +300,7 @@ fn explain(matrix: Matrix, gaps: [Gap], allowance: Patience) -> List<Gap> {
   for done, gap in gaps {
     invariant explained.size == done
     invariant every other in gaps {
-      unseen.has(other.pair) or not search.is_untestable(matrix, other.pair)
+      unseen.has(other.pair) or not obstacles.is_untestable(matrix, other.pair)
     }
 
     obstacle: Obstacle = if gap.obstacle is :search_limit {
@@ -344,13 +346,14 @@ fn rank(
 // only if forbidden combinations lead every search to a dead end, and the search gives up only if
 // it can meet one.
 pub spec fn is_explained(matrix: Matrix, unavailable: [Condition], gap: Gap) -> Bool {
-  (gap.obstacle is :forbidden) == search.is_forbidden(matrix, gap.pair) and match gap.obstacle {
-    :forbidden => search.is_untestable(matrix, gap.pair)
-    :impossible => search.is_untestable(matrix, gap.pair) and search.has_dead_end(matrix, gap.pair)
-    :unavailable => not search.is_untestable(matrix, gap.pair)
-      and search.needs_unavailable(matrix, unavailable, gap.pair)
-    :search_limit => search.has_dead_end(matrix, gap.pair)
-      or (not unavailable.is_empty() and search.is_hemmed_in(matrix, unavailable, gap.pair))
+  (gap.obstacle is :forbidden) == obstacles.is_forbidden(matrix, gap.pair) and match gap.obstacle {
+    :forbidden => obstacles.is_untestable(matrix, gap.pair)
+    :impossible =>
+      obstacles.is_untestable(matrix, gap.pair) and obstacles.has_dead_end(matrix, gap.pair)
+    :unavailable => not obstacles.is_untestable(matrix, gap.pair)
+      and obstacles.needs_unavailable(matrix, unavailable, gap.pair)
+    :search_limit => obstacles.has_dead_end(matrix, gap.pair)
+      or (not unavailable.is_empty() and obstacles.is_hemmed_in(matrix, unavailable, gap.pair))
   }
 }
 
@@ -360,7 +363,7 @@ spec fn is_second_look(matrix: Matrix, first: Gap, second: Gap) -> Bool {
     and if first.obstacle is :search_limit {
       second.obstacle is :search_limit
     } else if second.obstacle is :unavailable {
-      not search.is_untestable(matrix, second.pair)
+      not obstacles.is_untestable(matrix, second.pair)
     } else {
       is_explained(matrix, [], second)
     }
@@ -373,13 +376,13 @@ proof fn two_looks_explain(
   first: Gap,
   second: Gap,
 ) {
-  require not unavailable.is_empty(), search.is_narrowed(matrix, unavailable, runnable)
+  require not unavailable.is_empty(), availability.is_runnable_part(matrix, unavailable, runnable)
   require matrix.requires(first.pair),
     is_explained(runnable, [], first),
     is_second_look(matrix, first, second)
   claim is_explained(matrix, unavailable, second)
 
-  search.a_free_value_is_a_way_out(runnable, first.pair)
+  obstacles.a_free_value_is_a_way_out(runnable, first.pair)
 }
 
 // Whether each pair that left the backlog justifies one test, and each that's still there is in no

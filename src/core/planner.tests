@@ -197,13 +197,13 @@ test "at full size, only the pairs of a family that's out have to wait" {
     factor = tied[rng.below(tied.size)]
     out = positions(matrix.value_count(factor)).filter(value => value % families == 0)
     made = plan(matrix, [], [], [condition_of(factor, out)])
-    obstacles = Map.of(made.unresolved, gap => (gap.pair, gap.obstacle))
+    reasons = Map.of(made.unresolved, gap => (gap.pair, gap.obstacle))
     for pair in matrix.required_pairs() {
       needed =
         [pair.first, pair.second].filter(it => tied.has(it.factor)).map(it => it.value % families)
       is_mixed = needed is [one, other] and one != other
-      expect obstacles.has(pair) == (is_mixed or needed.has(0))
-      expect (obstacles.get(pair) == some(:unavailable)) == (not is_mixed and needed.has(0))
+      expect reasons.has(pair) == (is_mixed or needed.has(0))
+      expect (reasons.get(pair) == some(:unavailable)) == (not is_mixed and needed.has(0))
     }
   }
 }

@@ -1,18 +1,12 @@
 // Finds an allowed configuration that has a given pair. It takes the best value for one factor at
 // a time, and goes back only when forbidden combinations leave a factor with no value.
 import ./drafts { Draft }
-import ./matrix { Condition, Configuration, Matrix, Pair, Setting, avoids, meets }
+import ./matrix { Configuration, Matrix, Pair, Setting }
+import ./obstacles { Obstacle }
 import ./partners { Choices, Partners }
 
 // Values with a lower rank are tried first.
 pub type Rank = (Int, Int, Int)
-
-// Why no configuration was found for a pair.
-pub type Obstacle =
-  | forbidden     // The pair is itself a forbidden combination.
-  | impossible    // Every way to complete it has one.
-  | unavailable   // It could be tested, but not without a value that's unavailable for this plan.
-  | search_limit  // The search gave up, so there may be a way.
 
 pub type Outcome = found(Configuration) | blocked(Obstacle)
 
@@ -39,15 +33,15 @@ pub fn find(
     matrix.allows(configuration) and pair.is_in(configuration)
   }
 
-  claim if result is :blocked(:forbidden | :impossible) { is_untestable(matrix, pair) }
-  claim (result is :blocked(:forbidden)) == is_forbidden(matrix, pair)
+  claim if result is :blocked(:forbidden | :impossible) { obstacles.is_untestable(matrix, pair) }
+  claim (result is :blocked(:forbidden)) == obstacles.is_forbidden(matrix, pair)
   claim result is not :blocked(:unavailable)
 
-  claim if result is :blocked(:impossible) { has_dead_end(matrix, pair) }
+  claim if result is :blocked(:impossible) { obstacles.has_dead_end(matrix, pair) }
 
   // It gives up only if there's a dead end to meet, and it has used all of its allowance.
   claim if result is :blocked(:search_limit) {
-    has_dead_end(matrix, pair)
+    obstacles.has_dead_end(matrix, pair)
       and patience.left == max(old patience.left - old patience.per_pair, 0)
       and patience.restarts_left
         == max(old patience.restarts_left - old patience.restarts_per_pair, 0)
@@ -73,112 +67,6 @@ pub fn find(
   outcome = complete(matrix, partners, draft, edit effort, has_pairs_left, rank)
   patience.left -= allowance - effort.left
   outcome
-}
-
-pub spec fn is_untestable(matrix: Matrix, pair: Pair) -> Bool {
-  every configuration: Configuration {
-    if pair.is_in(configuration) { not matrix.allows(configuration) }
-  }
-}
-
-// Whether each allowed configuration that has the pair also has an unavailable value.
-pub spec fn needs_unavailable(matrix: Matrix, unavailable: [Condition], pair: Pair) -> Bool {
-  every configuration: Configuration {
-    if pair.is_in(configuration) and matrix.allows(configuration) {
-      not avoids(configuration, unavailable)
-    }
-  }
-}
-
-// Whether the pair's two values make a forbidden combination by themselves.
-pub spec fn is_forbidden(matrix: Matrix, pair: Pair) -> Bool {
-  any pattern in matrix.forbidden {
-    every condition in pattern.conditions {
-      meets(pair.first, condition) or meets(pair.second, condition)
-    }
-  }
-}
-
-// Whether some choice of values that starts from the pair can't be completed.
-pub spec fn has_dead_end(matrix: Matrix, pair: Pair) -> Bool {
-  any draft: Draft {
-    drafts.is_dead_end(matrix, draft)
-      and drafts.has_chosen(draft, pair.first)
-      and drafts.has_chosen(draft, pair.second)
-  }
-}
-
-// Whether some factor outside the pair has every one of its values in a forbidden combination, or
-// unavailable.
-pub spec fn is_hemmed_in(matrix: Matrix, unavailable: [Condition], pair: Pair) -> Bool {
-  any factor in 0..matrix.value_hours.size {
-    factor != pair.first.factor
-      and factor != pair.second.factor
-      and every value in 0..matrix.value_hours[factor].size {
-        is_restricted(matrix, Setting { factor, value })
-          or any condition in unavailable { meets(Setting { factor, value }, condition) }
-      }
-  }
-}
-
-pub spec fn is_restricted(matrix: Matrix, setting: Setting) -> Bool {
-  any pattern in matrix.forbidden {
-    any condition in pattern.conditions { meets(setting, condition) }
-  }
-}
-
-// So the search never gives up if each factor has a value that no forbidden combination names.
-pub proof fn a_free_value_is_a_way_out(matrix: Matrix, pair: Pair) {
-  claim if has_dead_end(matrix, pair) { is_hemmed_in(matrix, [], pair) }
-
-  prove every draft: Draft {
-    if drafts.is_dead_end(matrix, draft) { not has_free_values(matrix, draft) }
-  } by {
-    if has_free_values(matrix, draft) {
-      configuration = List.filled_by(
-        draft.size,
-        factor => draft[factor] else free_value(matrix, factor, matrix.value_count(factor)),
-      )
-      prove drafts.extends(configuration, draft) and matrix.allows(configuration)
-    }
-  }
-}
-
-// Whether each factor that's left has a value that no forbidden combination names.
-spec fn has_free_values(matrix: Matrix, draft: [Size?]) -> Bool {
-  draft.size == matrix.value_hours.size and every factor in 0..draft.size {
-    draft[factor] is not none or any value in 0..matrix.value_hours[factor].size {
-      not is_restricted(matrix, Setting { factor, value })
-    }
-  }
-}
-
-spec fn free_value(matrix: Matrix, factor: Size, below: Size) -> Size {
-  claim if any value in 0..below { not is_restricted(matrix, Setting { factor, value }) } {
-    result < below and not is_restricted(matrix, Setting { factor, value: result })
-  }
-
-  if below == 0 { return 0 }
-  if not is_restricted(matrix, Setting { factor, value: below - 1 }) { return below - 1 }
-  free_value(matrix, factor, below - 1)
-}
-
-// Whether the stricter matrix allows just what the first does without the unavailable values, and
-// hems a pair in only if those values and the first one's combinations do.
-pub spec fn is_narrowed(matrix: Matrix, unavailable: [Condition], stricter: Matrix) -> Bool {
-  identical(stricter.value_hours, matrix.value_hours)
-    and identical(stricter.groups, matrix.groups)
-    and stricter.base_hours == matrix.base_hours
-    and (every configuration: Configuration {
-      stricter.allows(configuration)
-        == (matrix.allows(configuration) and avoids(configuration, unavailable))
-    })
-    and every pair: Pair {
-      if matrix.has(pair.first) and matrix.has(pair.second) and not is_forbidden(stricter, pair) {
-        not is_forbidden(matrix, pair)
-          and if is_hemmed_in(stricter, [], pair) { is_hemmed_in(matrix, unavailable, pair) }
-      }
-    }
 }
 
 // One search's dead ends: how many more it may back out of, and how many it has met at each factor.

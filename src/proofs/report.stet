@@ -3,7 +3,7 @@ part of report
 
 import ../core/evidence { Change, Result }
 import ../core/matrix { Condition, Matrix, Pair }
-import ../core/search
+import ../core/obstacles
 import ../core/thrift
 import ../spelling
 
@@ -275,7 +275,7 @@ proof fn explains_each_gap(work: Work) {
     promises.is_explained(definition, unavailable, gap)
   } by {
     pair = plan.unresolved[at].pair
-    search.a_free_value_is_a_way_out(matrix, pair)
+    obstacles.a_free_value_is_a_way_out(matrix, pair)
     spelling.forbidden_alike(definition, matrix, gap.pair, pair)
     spelling.untestable_alike(definition, matrix, gap.pair, pair)
     spelling.testable_alike(definition, matrix, gap.pair, pair)

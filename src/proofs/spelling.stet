@@ -3,7 +3,7 @@ part of spelling
 
 import ../core/drafts
 import ../core/matrix { Configuration, Setting, avoids, escapes, meets, misses }
-import ../core/search
+import ../core/obstacles
 import ../core/thrift
 
 pub proof fn allowed_alike(
@@ -239,7 +239,7 @@ pub proof fn every_pair_has_positions(definition: Definition, named: Settings) {
 
 pub proof fn forbidden_alike(definition: Definition, matrix: Matrix, named: Settings, pair: Pair) {
   require is_matrix(definition, matrix), is_pair(definition, named, pair)
-  claim terms.forbids(definition, named) == search.is_forbidden(matrix, pair)
+  claim terms.forbids(definition, named) == obstacles.is_forbidden(matrix, pair)
 
   prove every at, pattern in matrix.forbidden {
     terms.matches(named, definition.forbidden[at]) == every condition in pattern.conditions {
@@ -269,9 +269,9 @@ proof fn pair_matches_alike(
 
 pub proof fn untestable_alike(definition: Definition, matrix: Matrix, named: Settings, pair: Pair) {
   require is_matrix(definition, matrix), is_pair(definition, named, pair)
-  claim if search.is_untestable(matrix, pair) { terms.is_untestable(definition, named) }
+  claim if obstacles.is_untestable(matrix, pair) { terms.is_untestable(definition, named) }
 
-  if search.is_untestable(matrix, pair) {
+  if obstacles.is_untestable(matrix, pair) {
     prove every settings: Settings {
       if terms.allows(definition, settings) { not terms.includes(settings, named) }
     } by {
@@ -284,7 +284,7 @@ pub proof fn untestable_alike(definition: Definition, matrix: Matrix, named: Set
 
 pub proof fn testable_alike(definition: Definition, matrix: Matrix, named: Settings, pair: Pair) {
   require is_matrix(definition, matrix), is_pair(definition, named, pair)
-  claim if terms.is_untestable(definition, named) { search.is_untestable(matrix, pair) }
+  claim if terms.is_untestable(definition, named) { obstacles.is_untestable(matrix, pair) }
 
   if terms.is_untestable(definition, named) {
     prove every configuration: Configuration {
@@ -334,12 +334,12 @@ pub proof fn waiting_alike(
 ) {
   require is_matrix(definition, matrix), is_pair(definition, named, pair)
   require is_selection(definition, unavailable, unavailable_positions)
-  claim if search.needs_unavailable(matrix, unavailable_positions, pair)
+  claim if obstacles.needs_unavailable(matrix, unavailable_positions, pair)
       and not terms.is_untestable(definition, named) {
     terms.has_to_wait(definition, unavailable, named)
   }
 
-  if search.needs_unavailable(matrix, unavailable_positions, pair) {
+  if obstacles.needs_unavailable(matrix, unavailable_positions, pair) {
     prove every settings: Settings {
       if terms.includes(settings, named) and terms.allows(definition, settings) {
         not terms.is_available(settings, unavailable)
@@ -363,7 +363,7 @@ pub proof fn hemmed_in_alike(
 ) {
   require is_matrix(definition, matrix), is_pair(definition, named, pair)
   require is_selection(definition, unavailable, unavailable_positions)
-  claim if search.is_hemmed_in(matrix, unavailable_positions, pair) {
+  claim if obstacles.is_hemmed_in(matrix, unavailable_positions, pair) {
     terms.is_hemmed_in(definition, unavailable, named)
   }
 }

@@ -81,7 +81,11 @@ fn expect_exact(
   results: [Result],
   unavailable: [Condition],
 ) -> planner.Plan {
-  made = planner.plan(matrix, [], results, unavailable, Patience { restarts_left: 0, left: 0 })
+  made = planner.plan(matrix, [], results, unavailable, Patience {
+    restarts_left: 0,
+    backtracks_left: 0,
+  })
+
   for gap in made.unresolved {
     obstacle: Obstacle = if gap.obstacle is :forbidden { :impossible } else { gap.obstacle }
     expect some(obstacle) == expected_obstacle(clans, gap.pair)

@@ -3,6 +3,8 @@ import ./evidence { Rule }
 import ./matrix { Pattern }
 import ./samples { matrix_of, condition_of, pair_of, pattern_of, positions, same_family, trap }
 
+const no_patience = Patience { restarts_left: 0, backtracks_left: 0 }
+
 fn test_count(sizes: [Size]) -> Int { plan(matrix_of(sizes), [], []).tests.size }
 
 // These would notice a greedy choice that got worse. The fewest possible are 4, 9, 20, 48, 100 and
@@ -52,7 +54,7 @@ test "a slower value that was chosen for a pair, and then missed it, isn't kept"
 
 test "with no patience at all, what needs no backing up is still planned" {
   matrix = matrix_of([2, 2, 2], [pattern_of([(0, 1), (1, 1)])])
-  made = plan(matrix, [], [], patience: Patience { restarts_left: 0, left: 0 })
+  made = plan(matrix, [], [], patience: no_patience)
   expect made == plan(matrix, [], [])
   expect made.unresolved == [Gap { pair: pair_of((0, 1), (1, 1)), obstacle: :forbidden }]
 }
@@ -60,11 +62,10 @@ test "with no patience at all, what needs no backing up is still planned" {
 test "a pair that the search gave up on isn't unresolved once a later test has it" {
   (matrix, first) = (trap(), pair_of((0, 0), (1, 0)))
   var backlog = Backlog(matrix.required_pairs())
-  (_, blocked) =
-    add_tests(matrix, matrix.required_pairs(), edit backlog, Patience { restarts_left: 0, left: 0 })
+  (_, blocked) = add_tests(matrix, matrix.required_pairs(), edit backlog, no_patience)
   expect blocked[0] == Gap { pair: first, obstacle: :search_limit }
 
-  made = plan(matrix, [], [], patience: Patience { restarts_left: 0, left: 0 })
+  made = plan(matrix, [], [], patience: no_patience)
   expect made.tests.any(planned => planned.pairs.has(first))
   expect made.unresolved.filter(gap => gap.obstacle is :search_limit).map(gap => gap.pair)
     == [pair_of((0, 0), (2, 0)), pair_of((2, 0), (3, 0))]
@@ -72,7 +73,7 @@ test "a pair that the search gave up on isn't unresolved once a later test has i
 
 test "the pairs of a plan share one allowance of dead ends" {
   // The first pair uses up the three dead ends that are allowed, and a later pair needs more.
-  made = plan(trap(), [], [], patience: Patience { restarts_left: 0, left: 3 })
+  made = plan(trap(), [], [], patience: Patience { restarts_left: 0, backtracks_left: 3 })
   expect made.tests[0].pairs.has(pair_of((0, 0), (1, 0)))
   expect made.unresolved.has(Gap { pair: pair_of((0, 0), (2, 0)), obstacle: :search_limit })
 }
@@ -184,7 +185,7 @@ test "a search that gives up doesn't blame what's unavailable" {
   matrix = Matrix { ..matrix_of([2, 1, 2, 2, 2, 2], trap().forbidden), groups: [[0, 1]] }
   results = [Result { configuration: [1, 0, 0, 0, 0, 0], passed: true }]
   unavailable = [condition_of(each(1, 5), [0])]
-  expect plan(matrix, [], results, unavailable, Patience { restarts_left: 0, left: 0 }).unresolved
+  expect plan(matrix, [], results, unavailable, no_patience).unresolved
     == [Gap { pair: pair_of((0, 0), (1, 0)), obstacle: :search_limit }]
 }
 

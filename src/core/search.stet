@@ -11,13 +11,13 @@ pub type Rank = (Int, Int, Int)
 pub type Outcome = found(Configuration) | blocked(Obstacle)
 
 // Forbidden combinations can pose a puzzle that would take years to solve, so the dead ends are
-// limited, for a pair and for the plan. The search starts over from a pair's first few, and backs
-// out of the rest. Once both are used up, a pair is still found if it meets no dead end.
+// limited, for each pair and for what's left of the plan. The search restarts from a pair's first
+// few, and backtracks from the rest. Once both are used up, it still finds a pair that meets none.
 pub data Patience {
   restarts_per_pair: Size = 8,
   restarts_left: Size = 100_000,
-  per_pair: Size = 2_000,
-  left: Size = 200_000,
+  backtracks_per_pair: Size = 2_000,
+  backtracks_left: Size = 200_000,
 }
 
 pub fn find(
@@ -42,7 +42,8 @@ pub fn find(
   // It gives up only if there's a dead end to meet, and it has used all of its allowance.
   claim if result is :blocked(:search_limit) {
     obstacles.has_dead_end(matrix, pair)
-      and patience.left == max(old patience.left - old patience.per_pair, 0)
+      and patience.backtracks_left
+        == max(old patience.backtracks_left - old patience.backtracks_per_pair, 0)
       and patience.restarts_left
         == max(old patience.restarts_left - old patience.restarts_per_pair, 0)
   }
@@ -55,22 +56,22 @@ pub fn find(
 
   // These tries stop at their first dead end, so that the next one chooses that factor sooner.
   // Backing up would meet the same dead end again for each value of the factors in between.
-  var effort = Effort { left: 0, dead_ends: List.filled(draft.size, 0) }
+  var effort = Effort { backtracks_left: 0, dead_ends: List.filled(draft.size, 0) }
   for _ in 0..min(patience.restarts_per_pair, patience.restarts_left) {
     attempt = complete(matrix, partners, draft, edit effort, has_pairs_left, rank)
     if attempt is not :blocked(:search_limit) { return attempt }
     patience.restarts_left -= 1
   }
 
-  allowance = min(patience.per_pair, patience.left)
-  effort.left = allowance
+  allowance = min(patience.backtracks_per_pair, patience.backtracks_left)
+  effort.backtracks_left = allowance
   outcome = complete(matrix, partners, draft, edit effort, has_pairs_left, rank)
-  patience.left -= allowance - effort.left
+  patience.backtracks_left -= allowance - effort.backtracks_left
   outcome
 }
 
 // One search's dead ends: how many more it may back out of, and how many it has met at each factor.
-data Effort { left: Size, dead_ends: List<Int> }
+data Effort { backtracks_left: Size, dead_ends: List<Int> }
 
 fn complete(
   matrix: Matrix,
@@ -92,7 +93,7 @@ fn complete(
   claim if result is :blocked(:impossible) { drafts.leads_to_dead_end(matrix, draft) }
 
   claim if result is :blocked(:search_limit) {
-    effort.left == 0 and drafts.leads_to_dead_end(matrix, draft)
+    effort.backtracks_left == 0 and drafts.leads_to_dead_end(matrix, draft)
   }
 
   claim terminates
@@ -117,8 +118,8 @@ fn complete(
     // allow(deep-input): each level chooses one factor, and a matrix has at most 20.
     outcome = complete(matrix, partners, next, edit effort, has_pairs_left, rank)
     if outcome is not :blocked(:impossible) { return outcome }
-    if effort.left == 0 { return :blocked(:search_limit) }
-    effort.left -= 1
+    if effort.backtracks_left == 0 { return :blocked(:search_limit) }
+    effort.backtracks_left -= 1
   }
 
   effort.dead_ends[factor] += 1

@@ -19,7 +19,7 @@ test "each factor gets its best allowed value" {
 }
 
 test "the search gets out of a dead end, by starting over or by backing up" {
-  patience = each(Patience {}, Patience { left: 0 }, Patience { restarts_left: 0 })
+  patience = each(Patience {}, Patience { backtracks_left: 0 }, Patience { restarts_left: 0 })
   expect find_first(trap(), patience) == :found([0, 0, 1, 0, 0])
 }
 
@@ -46,12 +46,14 @@ test "many unrelated factors don't hide that a pair is impossible" {
 }
 
 test "a search that runs out of patience doesn't call the pair impossible" {
-  expect find_first(trap(), Patience { restarts_per_pair: 0, per_pair: 0 })
+  expect find_first(trap(), Patience { restarts_per_pair: 0, backtracks_per_pair: 0 })
     == :blocked(:search_limit)
 
   // Each is just enough to get out of the trap once.
-  var patience =
-    each(Patience { restarts_left: 0, left: 3 }, Patience { restarts_left: 2, left: 0 })
+  var patience = each(
+    Patience { restarts_left: 0, backtracks_left: 3 },
+    Patience { restarts_left: 2, backtracks_left: 0 },
+  )
   for expected in [Outcome.found([0, 0, 1, 0, 0]), :blocked(:search_limit)] {
     expect find(
       trap(),

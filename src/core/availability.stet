@@ -16,6 +16,7 @@ pub spec fn is_runnable_part(matrix: Matrix, unavailable: [Condition], stricter:
   identical(stricter.value_hours, matrix.value_hours)
     and identical(stricter.groups, matrix.groups)
     and stricter.base_hours == matrix.base_hours
+    and (if unavailable.is_empty() { identical(stricter.forbidden, matrix.forbidden) })
     and (every configuration: Configuration {
       stricter.allows(configuration)
         == (matrix.allows(configuration) and avoids(configuration, unavailable))

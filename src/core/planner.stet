@@ -1,12 +1,11 @@
 // Credits the earlier results that still count, and then greedily adds tests for what's left.
 import ./availability
 import ./backlog { Backlog }
-import ./drafts { Draft }
 import ./evidence { Change, Result, Verdict }
 import ./matrix { Condition, Configuration, Hours, Matrix, Pair, Setting, avoids, each_counts_once }
 import ./obstacles { Obstacle }
-import ./partners { Choices, Partners }
-import ./search { Patience, Rank }
+import ./partners { Partners }
+import ./search { Patience }
 import ./thrift
 
 // What became of an earlier result, and the pairs that it was the first to cover.
@@ -115,15 +114,20 @@ pub fn plan(
 
   var backlog = Backlog(required)
   credits = credit_results(matrix, changes, results, edit backlog)
-  (tests, blocked) = if unavailable.is_empty() {
-    add_tests(matrix, required, edit backlog, patience)
-  } else {
-    add_tests_without(unavailable, matrix, required, edit backlog, patience)
+  runnable = availability.runnable(matrix, unavailable)
+  (tests, blocked) = add_tests(runnable, required, edit backlog, patience)
+  gaps = explain(matrix, unavailable, blocked, patience)
+  prove every at, gap in gaps { is_explained(matrix, unavailable, gap) } by {
+    two_looks_explain(matrix, unavailable, runnable, blocked[at], gap)
   }
 
   // A pair that the search gave up on may have turned up in a later test.
-  unresolved = blocked.filter(gap => backlog.has(gap.pair))
+  unresolved = gaps.filter(gap => backlog.has(gap.pair))
   made = Plan { credits, tests, unresolved }
+
+  prove every pair: Pair {
+    made.unresolved.map(gap => gap.pair).has(pair) == backlog.has(pair)
+  }
 
   proof each_counts_once(made.unresolved.map(gap => gap.pair))
   proof each_counts_once(required)
@@ -235,14 +239,7 @@ fn add_tests(
     }
 
     if not backlog.has(seed) { continue }
-    match search.find(
-      matrix,
-      partners,
-      seed,
-      edit patience,
-      factor => backlog.has_pairs_of(factor),
-      (draft, choices, setting) => rank(matrix, backlog, draft, choices, setting),
-    ) {
+    match find_greedily(matrix, partners, backlog, seed, edit patience) {
       :found(found) => {
         configuration = thrift.quickened(matrix, backlog, found)
         pairs = backlog.cover(configuration)
@@ -255,44 +252,20 @@ fn add_tests(
   (tests, blocked)
 }
 
-// The same, with only the values that can be run while these are unavailable.
-fn add_tests_without(
-  unavailable: [Condition],
-  matrix: Matrix,
-  required: [Pair],
-  edit backlog: Backlog,
-  patience: Patience,
-) -> (List<Test>, List<Gap>) {
-  proved require not unavailable.is_empty()
-  proved require every pair in required { matrix.requires(pair) }
-  proved require required.all_distinct(pair => pair)
-  claim every planned in result.0 {
-    is_sound(matrix, planned)
-      and avoids(planned.configuration, unavailable)
-      and planned.hours.units == matrix.hundredths(planned.configuration)
-      and thrift.is_quickest(matrix, unavailable, planned.configuration, planned.pairs)
-  }
-
-  claim every gap in result.1 { is_explained(matrix, unavailable, gap) }
-  claim works_off(required, old backlog, backlog, result.0, result.1)
-
-  runnable = availability.runnable(matrix, unavailable)
-  (tests, blocked) = add_tests(runnable, required, edit backlog, patience)
-  gaps = explain(matrix, blocked, patience)
-  prove every at, gap in gaps { is_explained(matrix, unavailable, gap) } by {
-    two_looks_explain(matrix, unavailable, runnable, blocked[at], gap)
-  }
-
-  (tests, gaps)
-}
-
 // These gaps were found with the unavailable values forbidden, so their obstacles may pass. This
 // searches the whole matrix, to tell the pairs that only have to wait from those that never can be
 // tested. It has its own allowance of dead ends, so that it costs no pair its test.
-fn explain(matrix: Matrix, gaps: [Gap], allowance: Patience) -> List<Gap> {
+fn explain(
+  matrix: Matrix,
+  unavailable: [Condition],
+  gaps: [Gap],
+  allowance: Patience,
+) -> List<Gap> {
   proved require every gap in gaps { matrix.requires(gap.pair) }
-  claim result.size == gaps.size
-  claim every at, gap in result { is_second_look(matrix, gaps[at], gap) }
+  claim result.map(gap => gap.pair) == gaps.map(gap => gap.pair)
+  claim every at, gap in result { is_second_look(matrix, unavailable, gaps[at], gap) }
+
+  if unavailable.is_empty() { return gaps }  // The whole matrix has already been searched.
 
   partners = Partners(matrix)
   var unseen = Backlog(gaps.map(gap => gap.pair)), explained = List<Gap>(), patience = allowance
@@ -308,14 +281,7 @@ fn explain(matrix: Matrix, gaps: [Gap], allowance: Patience) -> List<Gap> {
     } else if not unseen.has(gap.pair) {
       :unavailable
     } else {
-      match search.find(
-        matrix,
-        partners,
-        gap.pair,
-        edit patience,
-        factor => unseen.has_pairs_of(factor),
-        (draft, choices, setting) => rank(matrix, unseen, draft, choices, setting),
-      ) {
+      match find_greedily(matrix, partners, unseen, gap.pair, edit patience) {
         :found(configuration) => {
           _ = unseen.cover(configuration)  // Its other pairs need no search of their own.
           :unavailable
@@ -330,16 +296,28 @@ fn explain(matrix: Matrix, gaps: [Gap], allowance: Patience) -> List<Gap> {
   explained
 }
 
-// The greedy choice: the most new pairs, then the best prospects, and then the fewest hours.
-fn rank(
+// Searches with the greedy choice of values: the most new pairs, then the best prospects, and then
+// the fewest hours.
+inline fn find_greedily(
   matrix: Matrix,
+  partners: Partners,
   backlog: Backlog,
-  draft: Draft,
-  choices: Choices,
-  setting: Setting,
-) -> Rank {
-  gain = backlog.gain(draft, choices, setting)
-  (-gain.now, -gain.later, matrix.value_hours[setting.factor][setting.value].units)
+  pair: Pair,
+  edit patience: Patience,
+) -> search.Outcome {
+  proved require matrix.requires(pair), partners.are_true_of(matrix)
+
+  search.find(
+    matrix,
+    partners,
+    pair,
+    edit patience,
+    factor => backlog.has_pairs_of(factor),
+    (draft, choices, setting) => {
+      gain = backlog.gain(draft, choices, setting)
+      (-gain.now, -gain.later, matrix.value_hours[setting.factor][setting.value].units)
+    },
+  )
 }
 
 // A pair is called forbidden exactly when it's a forbidden combination by itself. It's impossible
@@ -358,10 +336,10 @@ pub spec fn is_explained(matrix: Matrix, unavailable: [Condition], gap: Gap) -> 
 }
 
 // Whether the second gap has the first one's pair, and what the whole matrix says of it.
-spec fn is_second_look(matrix: Matrix, first: Gap, second: Gap) -> Bool {
+spec fn is_second_look(matrix: Matrix, unavailable: [Condition], first: Gap, second: Gap) -> Bool {
   second.pair == first.pair
-    and if first.obstacle is :search_limit {
-      second.obstacle is :search_limit
+    and if unavailable.is_empty() or first.obstacle is :search_limit {
+      second.obstacle == first.obstacle
     } else if second.obstacle is :unavailable {
       not obstacles.is_untestable(matrix, second.pair)
     } else {
@@ -376,10 +354,10 @@ proof fn two_looks_explain(
   first: Gap,
   second: Gap,
 ) {
-  require not unavailable.is_empty(), availability.is_runnable_part(matrix, unavailable, runnable)
+  require availability.is_runnable_part(matrix, unavailable, runnable)
   require matrix.requires(first.pair),
     is_explained(runnable, [], first),
-    is_second_look(matrix, first, second)
+    is_second_look(matrix, unavailable, first, second)
   claim is_explained(matrix, unavailable, second)
 
   obstacles.a_free_value_is_a_way_out(runnable, first.pair)

@@ -82,12 +82,10 @@ fn list_changes(
   wanted: paging.Wanted,
 ) -> paging.Page<ChangeView> {
   database.read(request, state => {
-    _ = state.latest_revision(id)  // An unknown matrix gets 404, and not an empty list.
-    page = state.changes.all()
-      .under(id)
-      .page(wanted.from, wanted.limit, ((_, number), saved) => { some(change_view(number, saved)) })
-
-    paging.Page { items: page.items, next: page.next }
+    state.check_matrix_exists(id)
+    wanted.page_of(state.changes.all().under(id), ((_, number), saved) => {
+      some(change_view(number, saved))
+    })
   })
 }
 
@@ -149,13 +147,11 @@ fn list_results(
   wanted: paging.Wanted,
 ) -> paging.Page<ResultView> {
   database.read(request, state => {
-    _ = state.latest_revision(id)
-    page = state.results.all().under(id).page(wanted.from, wanted.limit, (_, saved) => {
+    state.check_matrix_exists(id)
+    wanted.page_of(state.results.all().under(id), (_, saved) => {
       SavedResult { sent, after_change, author, saved_at } = saved
       some(ResultView { sent: Flat(sent), after_change, author, saved_at })
     })
-
-    paging.Page { items: page.items, next: page.next }
   })
 }
 
@@ -199,12 +195,10 @@ fn list_withdrawals(
   wanted: paging.Wanted,
 ) -> paging.Page<WithdrawalView> {
   database.read(request, state => {
-    _ = state.latest_revision(id)
-    page = state.withdrawals.all()
-      .under(id)
-      .page(wanted.from, wanted.limit, (_, withdrawal) => { some(withdrawal_view(withdrawal)) })
-
-    paging.Page { items: page.items, next: page.next }
+    state.check_matrix_exists(id)
+    wanted.page_of(state.withdrawals.all().under(id), (_, withdrawal) => {
+      some(withdrawal_view(withdrawal))
+    })
   })
 }
 

@@ -85,11 +85,9 @@ data Listed is Json { id: Text, revision: Int, name: Text }
 
 fn list(_: SignedIn<Text>, request: Request, wanted: paging.Wanted) -> paging.Page<Listed> {
   database.read(request, state => {
-    page = state.revisions.all().page(wanted.from, wanted.limit, ((id, number), revision) => {
+    wanted.page_of(state.revisions.all(), ((id, number), revision) => {
       if state.revisions.has((id, number + 1)) { return none }
       some(Listed { id, revision: number, name: revision.definition.name })
     })
-
-    paging.Page { items: page.items, next: page.next }
   })
 }

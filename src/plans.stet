@@ -111,14 +111,9 @@ fn list(
   wanted: paging.Wanted,
 ) -> paging.Page<Heading> {
   database.read(request, state => {
-    _ = state.latest_revision(id)  // An unknown matrix gets 404, and not an empty list.
+    state.check_matrix_exists(id)
     newest_first = state.plans.all().under(id).reversed()
-    page = newest_first.page(
-      wanted.from,
-      wanted.limit,
-      ((_, plan_id), plan) => some(heading(plan_id, plan)),
-    )
-    paging.Page { items: page.items, next: page.next }
+    wanted.page_of(newest_first, ((_, plan_id), plan) => some(heading(plan_id, plan)))
   })
 }
 

@@ -77,11 +77,15 @@ pub State is store.Tables
 
 pub const database = saved_state.Database<State>.new()
 
+// Fails with 404 if there's no such matrix, which would otherwise look like one with empty lists.
+pub fn State.check_matrix_exists(self, matrix_id: Str) {
+  if @revisions.count_under(matrix_id) == 0 { fail error.not_found() }
+}
+
 // The number of a matrix's latest revision. Fails with 404 if there's no such matrix.
 pub fn State.latest_revision(self, matrix_id: Str) -> Int {
-  count = @revisions.count_under(matrix_id)
-  if count == 0 { fail error.not_found() }
-  count
+  @check_matrix_exists(matrix_id)
+  @revisions.count_under(matrix_id)
 }
 
 pub fn State.revision(self, matrix_id: Str, number: Int) -> Revision {

@@ -3,13 +3,15 @@ import error
 import format { Flat }
 import json { Json, RawJson }
 import server/http { Created, Reply, Request, Response, SignedIn }
+import server/saved_state { Tx }
 import server/verbs { Verbs }
 import ./access { Author }
+import ./definition { Definition, Selection }
 import ./history { History }
 import ./paging
 import ./proposal { Proposal }
 import ./report { Report, Summary }
-import ./state { database, SavedPlan }
+import ./state { database, HistorySize, SavedPlan, State }
 
 pub fn add_routes(edit router: http.Router<Text>) {
   router.read("GET /matrices/:id/plans", list)
@@ -42,62 +44,86 @@ fn view(id: Str, plan: SavedPlan) -> PlanView {
   PlanView { heading: Flat(heading(id, plan)), details }
 }
 
-type Attempt = made(summary: Summary, details_json: Text) | refused(error.Error)
-
 // Planning can take seconds, so it's done before the change, which other writers would wait for.
 fn create(caller: SignedIn<Text>, request: Request, id: Str, take proposal: Proposal) -> Response {
   proposal.validate()
-  (title, from_history, unavailable) =
-    (copy proposal.title, proposal.from_history, copy proposal.unavailable)
-  (revision, definition, recorded, history_size) = database.read(request, state => {
+  (title, unavailable) = (copy proposal.title, copy proposal.unavailable)
+  basis = read_basis(request, id, proposal)
+  attempt = request.compute(() => basis.plan(unavailable))
+
+  // A retry skips the change, and so gets its saved plan even if its proposal is now refused.
+  database.write(request, caller, (state, tx) => match attempt {
+    :refused(refusal) => fail refusal
+    :made(made) => {
+      basis.check_is_current(state, id)
+      save(edit state, edit tx, id, title, basis, made)
+    }
+  })
+}
+
+// What a plan is made from.
+data Basis {
+  revision: Int,
+  definition: Frozen<Definition>,
+  history: History,
+  history_size: HistorySize?,  // This is none if the history is the proposal's own.
+}
+
+fn read_basis(request: Request, id: Str, take proposal: Proposal) -> Basis {
+  (revision, definition, recorded) = database.read(request, state => {
     number = state.latest_revision(id)
-    recorded = if from_history { some(state.history(id)) } else { none }
-    (number, state.revision(id, number).definition, recorded, state.history_size(id))
+    recorded = if proposal.from_history {
+      some((state.history(id), state.history_size(id)))
+    } else {
+      none
+    }
+
+    (number, state.revision(id, number).definition, recorded)
   })
 
-  history = match take recorded {
-    some(saved) => History { ..saved, proposed: proposal.changes }
-    none => History.of(proposal)
+  match take recorded {
+    some((saved, history_size)) => {
+      history = History { ..saved, proposed: proposal.changes }
+      Basis { revision, definition, history, history_size }
+    }
+    none => Basis { revision, definition, history: History.of(proposal), history_size: none }
+  }
+}
+
+data Made { summary: Summary, details_json: Text }
+type Attempt = made(Made) | refused(error.Error)
+
+fn Basis.plan(self, unavailable: Selection) -> Attempt {
+  report = Report(@definition, @history, unavailable) catch refusal { return :refused(refusal) }
+  :made(Made { summary: report.summary, details_json: json.encode(report.details) })
+}
+
+// While the plan was being made, a lead may have forbidden one of its tests, or a result that it
+// counts may have stopped counting.
+fn Basis.check_is_current(self, state: State, id: Str) {
+  if state.latest_revision(id) != @revision {
+    fail error.conflict("the matrix was revised meanwhile, so try again", code: "matrix_revised")
   }
 
-  attempt = request.compute(() => {
-    report = Report(definition, history, unavailable) catch refusal {
-      return Attempt.refused(refusal)
-    }
+  if @history_size is some(size) and state.history_size(id) != size {
+    fail error.conflict("the history changed meanwhile, so try again", code: "history_changed")
+  }
+}
 
-    Attempt.made(report.summary, json.encode(report.details))
-  })
+fn save(edit state: State, edit tx: Tx, id: Str, title: Str, basis: Basis, made: Made) -> Response {
+  plan_id = tx.new_id()
+  plan = SavedPlan {
+    title,
+    revision: basis.revision,
+    author: access.author_of(tx),
+    saved_at: tx.now,
+    summary: made.summary,
+    details_json: made.details_json,
+    adopted_changes: basis.history_size?.changes,
+  }
 
-  database.write(request, caller, (state, tx) => {
-    // A retry skips this function, and so gets its saved plan even if its proposal no longer fits.
-    (summary, details_json) = match attempt {
-      :made(summary, details_json) => (summary, details_json[..])
-      :refused(refusal) => fail refusal
-    }
-
-    // A lead may just have forbidden something that's in the plan.
-    if state.latest_revision(id) != revision {
-      fail error.conflict("the matrix was revised meanwhile, so try again", code: "matrix_revised")
-    }
-
-    if from_history and state.history_size(id) != history_size {
-      fail error.conflict("the history changed meanwhile, so try again", code: "history_changed")
-    }
-
-    plan_id = tx.new_id()
-    plan = SavedPlan {
-      title,
-      revision,
-      author: access.author_of(tx),
-      saved_at: tx.now,
-      summary,
-      details_json,
-      adopted_changes: if from_history { history_size.changes } else { none },
-    }
-
-    state.plans.insert((id, plan_id), plan)
-    Created(view(plan_id, plan)).respond()
-  })
+  state.plans.insert((id, plan_id), plan)
+  Created(view(plan_id, plan)).respond()
 }
 
 fn show(_: SignedIn<Text>, request: Request, id: Str, plan_id: Str) -> PlanView {

@@ -1,4 +1,6 @@
 // The stored data, and the rules that it follows. Everyone who is signed in may read all of it.
+part state_rules
+
 import error
 import server/saved_state { Tx }
 import server/store
@@ -7,8 +9,6 @@ import ./definition { Definition }
 import ./history { Adopted, History, PastResult }
 import ./proposal { NamedChange, NamedResult }
 import ./report { Summary }
-
-const max_plan_bytes_per_member = 256 << 20
 
 // The definition is shared by the adopted changes that go by its rules, since it can be large.
 pub data Revision { definition: Frozen<Definition>, author: Author, saved_at: Moment }
@@ -128,100 +128,66 @@ pub fn State.history_size(self, matrix_id: Str) -> HistorySize {
   }
 }
 
-fn State.plan_bytes(self, member_id: Str) -> Size {
-  @plans.sum_by(it => it.bytes_by_author, member_id)
-}
-
 pub State is saved_state.Stored {
   keeps_members = true
 
+  // This only lists the rules, which are in state_rules.stet. Each `proved require` has to stay in
+  // this body, or it wouldn't be the routes that have to prove it.
   fn rules(before: State, after: State, edit tx: Tx) {
-    // A new table won't compile until it's listed here.
-    State { revisions, plans, changes, results, withdrawals } = after
+    // A new table won't compile until it's listed here, as a reminder to give it rules.
+    State { revisions: _, plans: _, changes: _, results: _, withdrawals: _ } = after
 
-    revisions_fixed = revisions.all_old_rows(before.revisions, _ => false)
+    revisions_fixed = are_revisions_fixed(before, after)
     kept_revisions_fixed = tx.keeps_rule("a revision is never edited or removed", revisions_fixed)
     proved require kept_revisions_fixed
 
-    by_lead = revisions.all_changes(before.revisions, (_, _, _) => access.is_lead(tx))
+    by_lead = is_revised_by_lead(before, after, tx)
     kept_by_lead = tx.keeps_rule("only a lead changes a matrix", by_lead)
     proved require kept_by_lead
 
-    // So a matrix's count of revisions is the number of its latest. Only a new matrix can be
-    // given a revision 1, since none is ever replaced.
-    in_turn = revisions.all_changes(before.revisions, ((matrix_id, number), _, _) => {
-      number == 1 or number == before.revisions.count_under(matrix_id) + 1
-    })
-
+    in_turn = is_revised_in_turn(before, after)
     kept_in_turn = tx.keeps_rule("a new revision takes the next number", in_turn)
     proved require kept_in_turn
 
-    // The quota and the right to delete both go by the author.
-    own_name = plans.all_new_values(before.plans, plan => plan.author.id, id => id == tx.user_id)
+    own_name = is_saved_by_author(before, after, tx)
     kept_own_name = tx.keeps_rule("a plan's author is whoever saves it", own_name)
     proved require kept_own_name
 
-    plans_fixed = plans.all_changes(before.plans, (_, was, now) => was is none or now is none)
+    plans_fixed = are_plans_fixed(before, after)
     kept_plans_fixed = tx.keeps_rule("a plan is never edited", plans_fixed)
     proved require kept_plans_fixed
 
-    by_author_or_lead = plans.all_old_rows(before.plans, plan => access.may_delete(tx, plan.author))
+    by_author_or_lead = is_deleted_by_author_or_lead(before, after, tx)
     kept_by_author_or_lead =
       tx.keeps_rule("only its author or a lead deletes a plan", by_author_or_lead)
     proved require kept_by_author_or_lead
 
-    up_to_date = plans.all_changes(before.plans, ((matrix_id, _), _, now) => {
-      if now is some(plan) { plan.revision == revisions.count_under(matrix_id) } else { true }
-    })
-
+    up_to_date = follows_latest_revision(before, after)
     kept_up_to_date = tx.keeps_rule("a new plan is for its matrix's latest revision", up_to_date)
     proved require kept_up_to_date
 
-    no_change_missed = plans.all_changes(before.plans, ((matrix_id, _), _, now) => {
-      if now is some(plan) and plan.adopted_changes is some(count) {
-        count == changes.count_under(matrix_id)
-      } else {
-        true
-      }
-    })
-
+    no_change_missed = follows_latest_change(before, after)
     kept_no_change_missed =
       tx.keeps_rule("a new plan from history follows its latest change", no_change_missed)
     proved require kept_no_change_missed
 
-    history_fixed = changes.all_old_rows(before.changes, _ => false)
-      and results.all_old_rows(before.results, _ => false)
-      and withdrawals.all_old_rows(before.withdrawals, _ => false)
+    history_fixed = is_history_fixed(before, after)
     kept_history_fixed = tx.keeps_rule("a history is never edited or removed", history_fixed)
     proved require kept_history_fixed
 
-    lead_decides = changes.all_changes(before.changes, (_, _, _) => access.is_lead(tx))
-      and withdrawals.all_changes(before.withdrawals, (_, _, _) => access.is_lead(tx))
+    lead_decides = is_decided_by_lead(before, after, tx)
     kept_lead_decides = tx.keeps_rule("only a lead adopts or withdraws", lead_decides)
     proved require kept_lead_decides
 
-    adopted_in_turn = changes.all_changes(before.changes, ((matrix_id, number), _, now) => {
-      number == before.changes.count_under(matrix_id) + 1
-        and now?.revision == revisions.count_under(matrix_id)
-    })
-
+    adopted_in_turn = is_adopted_in_turn(before, after)
     kept_adopted_in_turn =
       tx.keeps_rule("a change takes the next number, and the latest rules", adopted_in_turn)
     proved require kept_adopted_in_turn
 
-    // Or a pass could escape the changes that are adopted after it.
-    not_ahead = results.all_changes(before.results, ((matrix_id, _), _, now) => {
-      now is some(saved) and saved.after_change <= changes.count_under(matrix_id)
-    })
-
+    not_ahead = is_no_result_ahead(before, after)
     kept_not_ahead = tx.keeps_rule("a result's last change has been adopted", not_ahead)
     proved require kept_not_ahead
 
-    used = after.plan_bytes(tx.user_id)
-    tx.guard_rule(
-      "a member's plans fit their quota",
-      used <= max_plan_bytes_per_member or used <= before.plan_bytes(tx.user_id),
-      message: "Your plans take too much space, so delete some first.",
-    )
+    guard_plan_quota(before, after, edit tx)
   }
 }

@@ -48,8 +48,8 @@ fn view(id: Str, plan: SavedPlan) -> PlanView {
 fn create(caller: SignedIn<Text>, request: Request, id: Str, take proposal: Proposal) -> Response {
   proposal.validate()
   (title, unavailable) = (copy proposal.title, copy proposal.unavailable)
-  basis = read_basis(request, id, proposal)
-  attempt = request.compute(() => basis.plan(unavailable))
+  (basis, history) = read_basis(request, id, proposal)
+  attempt = request.compute(() => attempt_plan(basis.definition, history, unavailable))
 
   // A retry skips the change, and so gets its saved plan even if its proposal is now refused.
   database.write(request, caller, (state, tx) => match attempt {
@@ -61,15 +61,15 @@ fn create(caller: SignedIn<Text>, request: Request, id: Str, take proposal: Prop
   })
 }
 
-// What a plan is made from.
+// What a plan is made from, apart from the history itself. That can take 80 MB, so it has to be
+// freed before the plan is saved, or the largest plans would run out of memory.
 data Basis {
   revision: Int,
   definition: Frozen<Definition>,
-  history: History,
   history_size: HistorySize?,  // This is none if the history is the proposal's own.
 }
 
-fn read_basis(request: Request, id: Str, take proposal: Proposal) -> Basis {
+fn read_basis(request: Request, id: Str, take proposal: Proposal) -> (Basis, History) {
   (revision, definition, recorded) = database.read(request, state => {
     number = state.latest_revision(id)
     recorded = if proposal.from_history {
@@ -84,17 +84,17 @@ fn read_basis(request: Request, id: Str, take proposal: Proposal) -> Basis {
   match take recorded {
     some((saved, history_size)) => {
       history = History { ..saved, proposed: proposal.changes }
-      Basis { revision, definition, history, history_size }
+      (Basis { revision, definition, history_size }, history)
     }
-    none => Basis { revision, definition, history: History.of(proposal), history_size: none }
+    none => (Basis { revision, definition, history_size: none }, History.of(proposal))
   }
 }
 
 data Made { summary: Summary, details_json: Text }
 type Attempt = made(Made) | refused(error.Error)
 
-fn Basis.plan(self, unavailable: Selection) -> Attempt {
-  report = Report(@definition, @history, unavailable) catch refusal { return :refused(refusal) }
+fn attempt_plan(definition: Definition, history: History, unavailable: Selection) -> Attempt {
+  report = Report(definition, history, unavailable) catch refusal { return :refused(refusal) }
   :made(Made { summary: report.summary, details_json: json.encode(report.details) })
 }
 

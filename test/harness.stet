@@ -12,8 +12,20 @@ pub type Selection = Map<Text, List<Text>>
 
 data Login is Json { name: Text, password: Text }
 data Session is Json { token: Text }
-pub data Saved is Json { id: Text }
+data Saved is Json { id: Text }
 pub data Result is Json { id: Text, configuration: Map<Text, Text>, outcome: Text }
+
+pub data Rule is Json { when: Selection = Map(), narrowed_by: List<Text> = [] }
+data ChangeKinds { label: List<Rule>, heads: List<Rule> }
+
+data Definition is Json {
+  name: Text,
+  base_hours: Int,
+  factors: Map<Text, Map<Text, Int>>,
+  forbidden: List<Selection>,
+  required: List<List<Text>>?,
+  change_kinds: ChangeKinds,
+}
 
 pub data Summary {
   tests: Int,
@@ -64,4 +76,28 @@ pub fn longest_list(edit rng: Rng, values: [Text]) -> List<Text> {
   var list = List.filled_by(64, at => values[at % values.size])
   rng.shuffle(edit list)
   list
+}
+
+// The JSON of a matrix in which each of the factors has all of the values, and all hours are 1. A
+// `label` change invalidates nothing, and a `heads` change has the rules.
+pub fn grid(
+  factors: [Text],
+  values: [Text],
+  forbidden: [Selection] = [],
+  required: List<List<Text>>? = none,
+  rules: [Rule] = [],
+) -> Text {
+  json.encode(Definition {
+    name: "Grid",
+    base_hours: 1,
+    factors: Map.of(factors, factor => (factor, Map.of(values, value => (value, 1)))),
+    forbidden,
+    required,
+    change_kinds: ChangeKinds { label: [], heads: rules },
+  })
+}
+
+// Saves a matrix, and returns its id.
+pub fn add_matrix(api: web.Client, definition: Str) -> Text {
+  api.post_json<Saved>("/matrices", definition).id
 }

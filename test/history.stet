@@ -4,7 +4,8 @@ import json { Json }
 import random { Rng }
 import web
 import ./harness {
-  Plan, Result, Saved, Selection, Summary, factor_count, longest_list, names, value_count,
+  Plan, Result, Rule, Selection, Summary, add_matrix, factor_count, grid, longest_list, names,
+  value_count,
 }
 
 const from_history = `{"title":"Next","from_history":true}`
@@ -14,15 +15,6 @@ data Status is Json {
   summary: Summary,
   open_failures: List<Text>,
   qualified: Bool,
-}
-
-fn definition_of(factors: [Text], values: [Text], rules: [json.RawJson]) -> Text {
-  json.object()
-    .put("name", "Full")
-    .put("base_hours", 1)
-    .put("factors", Map.of(factors, factor => (factor, Map.of(values, value => (value, 1)))))
-    .object("change_kinds", json.object().put("heads", rules))
-    .finish()
 }
 
 fn batch_of(results: [Result], after_change: Int) -> Text {
@@ -46,16 +38,16 @@ fn check_fullest_history(api: web.Client, edit rng: Rng) -> Text {
   affects: Selection = Map.of(factors, factor => (factor, longest_list(edit rng, values)))
   var when = copy affects
   when["f19"] = List.filled(64, "0")
-  near_miss = json.object().put("when", when).put("narrowed_by", factors).finish()
-  rules = List.filled(50, json.decode<json.RawJson>(near_miss))
-  id = api.post_json<Saved>("/matrices", definition_of(factors, values, rules)).id
+  near_miss = Rule { when, narrowed_by: factors }
+  rules = List.filled(50, near_miss)
+  id = add_matrix(api, grid(factors, values, rules: rules))
   change = json.object()
     .put("title", "x".repeat(500))
     .put("kind", "heads")
     .put("affects", affects)
     .finish()
   for _ in 0..999 { _ = api.post("/matrices/{id}/changes", :json(change)) }
-  revise(api, id, 2, definition_of(factors, values, [json.decode<json.RawJson>("\{}")]))
+  revise(api, id, 2, grid(factors, values, rules: [Rule {}]))
   _ = api.post("/matrices/{id}/changes", :json(change))
   check_full(api, "/matrices/{id}/changes", change)
 
@@ -106,7 +98,7 @@ fn long_names(prefix: Str, count: Size) -> List<Text> {
 // Fills a history with the longest names, in batches of nearly 8 MiB.
 fn check_longest_names(api: web.Client, edit rng: Rng) {
   (factors, values) = (long_names("f", factor_count), long_names("v", value_count))
-  id = api.post_json<Saved>("/matrices", definition_of(factors, values, [])).id
+  id = add_matrix(api, grid(factors, values))
   for ids in long_names("r", 10_000).chunks(2_980) {
     results = ids.map(result_id => Result {
       id: result_id,
@@ -129,12 +121,12 @@ fn check_longest_names(api: web.Client, edit rng: Rng) {
 // to 200,000 values in all.
 fn status_after_renaming(api: web.Client, outcomes: [Str]) -> Status {
   values = long_names("v", value_count)
-  everything = [json.decode<json.RawJson>("\{}")]
-  id = api.post_json<Saved>("/matrices", definition_of(["a", "b"], values, everything)).id
+  everything = [Rule {}]
+  id = add_matrix(api, grid(["a", "b"], values, rules: everything))
   _ = api.post("/matrices/{id}/changes", :json(`{"title":"New heads","kind":"heads"}`))
   for at, ids in names("r", 10_000 / outcomes.size).chunks(value_count).list() {
     factors = long_names("f{at}-", factor_count)
-    revise(api, id, at + 2, definition_of(factors, values, []))
+    revise(api, id, at + 2, grid(factors, values))
     for outcome in outcomes {
       results = List.filled_by(ids.size, i => Result {
         id: "{ids[i]} {outcome}",

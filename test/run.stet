@@ -6,14 +6,15 @@ import random { Rng }
 import unix
 import web
 import ./harness {
-  Plan, Result, Saved, Selection, Summary, factor_count, longest_list, names, value_count,
+  Plan, Result, Rule, Selection, Summary, add_matrix, factor_count, grid, longest_list, names,
+  value_count,
 }
 
 const new_label = `{"title":"New label","changes":[{"kind":"label"}]}`
 
 // Its one kind of change invalidates every result but those with the first factor's first value.
 fn largest_matrix(edit rng: Rng) -> Text {
-  values = Map.of_pairs(List.filled_by(value_count, value => ("v{value}", 1)))
+  (factors, values) = (names("f", factor_count), names("v", value_count))
   forbidden = List.filled_by(500, _ => {
     one = rng.below(factor_count)
     other = (one + 1 + rng.below(factor_count - 1)) % factor_count
@@ -22,16 +23,8 @@ fn largest_matrix(edit rng: Rng) -> Text {
     combination
   })
 
-  when: Map<Text, List<Text>> =
-    Map.of_pairs([("f0", List.filled_by(value_count - 1, value => "v{value + 1}"))])
-  rules: List<Map<Text, Map<Text, List<Text>>>> = [Map.of_pairs([("when", when)])]
-  json.object()
-    .put("name", "Largest")
-    .put("base_hours", 1)
-    .put("factors", Map.of_pairs(List.filled_by(factor_count, factor => ("f{factor}", values))))
-    .put("forbidden", forbidden)
-    .object("change_kinds", json.object().put("heads", rules))
-    .finish()
+  when: Selection = Map.of_pairs([("f0", copy values[1..])])
+  grid(factors, values, forbidden, rules: [Rule { when }])
 }
 
 fn largest_proposal(edit rng: Rng) -> Text {
@@ -72,11 +65,11 @@ fn check_unavailable(api: web.Client, edit rng: Rng, id: Str, proposal: Str, usu
 // Ten factors have nine values each, and no two may have the same one. So nothing is allowed, but
 // the search could only show that by trying the values in every order.
 fn puzzle() -> Text {
-  values = Map.of_pairs(List.filled_by(9, value => ("v{value}", 1)))
-  var forbidden = List<Map<Text, List<Text>>>()
+  values = names("v", 9)
+  var forbidden = List<Selection>()
   for one in 0..10 {
     for other in 0..one {
-      for value, _ in values {
+      for value in values {
         var combination = Map<Text, List<Text>>()
         for factor in [one, other] { combination["f{factor}"] = [value] }
         forbidden.push(combination)
@@ -84,19 +77,13 @@ fn puzzle() -> Text {
     }
   }
 
-  json.object()
-    .put("name", "Puzzle")
-    .put("base_hours", 1)
-    .put("factors", Map.of_pairs(List.filled_by(10, factor => ("f{factor}", values))))
-    .put("forbidden", forbidden)
-    .object("change_kinds", json.object().put("label", List<Text>()))
-    .finish()
+  grid(names("f", 10), values, forbidden)
 }
 
 // The limits on dead ends have to end the search in time, with every pair still accounted for.
 fn check_puzzle(api: web.Client) {
-  matrix = api.post_json<Saved>("/matrices", puzzle())
-  plan = api.post_json<Plan>("/matrices/{matrix.id}/plans", new_label)
+  id = add_matrix(api, puzzle())
+  plan = api.post_json<Plan>("/matrices/{id}/plans", new_label)
   counts = ["forbidden", "impossible", "search_limit"].map(reason => {
     plan.details.unresolved.count(gap => gap.reason == reason)
   })
@@ -118,20 +105,13 @@ fn check_families(api: web.Client) {
     }
   }
 
-  definition = json.object()
-    .put("name", "Families")
-    .put("base_hours", 1)
-    .put("factors", Map.of(factors, factor => (factor, Map.of(values, value => (value, 1)))))
-    .put("forbidden", forbidden)
-    .object("change_kinds", json.object().put("label", List<Text>()))
-
-  matrix = api.post_json<Saved>("/matrices", definition.finish())
+  id = add_matrix(api, grid(factors, values, forbidden))
   proposal = json.object()
     .put("title", "Now")
     .put("from_history", true)
     .object("unavailable", json.object().put("f0", families[0]))
   started = Clock.monotonic()
-  plan = api.post_json<Plan>("/matrices/{matrix.id}/plans", proposal.finish())
+  plan = api.post_json<Plan>("/matrices/{id}/plans", proposal.finish())
   if Clock.monotonic() - started > 10s { panic("the families' plan took over 10 seconds") }
   if plan.summary.planned_pairs != 190 * 2 * 25
       or plan.details.unresolved.any(gap => gap.reason == "search_limit") {
@@ -150,14 +130,13 @@ fn check_longest_lists(api: web.Client, edit rng: Rng, count: Size) {
   sweeping[last] = values.filter(value => value != "1")
   near_miss[last] = ["0"]
 
-  rule: Map<Text, Selection> = Map.of_pairs([("when", near_miss)])
-  definition = json.object()
-    .put("name", "Longest")
-    .put("base_hours", 1)
-    .put("factors", Map.of(factors, factor => (factor, Map.of(values, value => (value, 1)))))
-    .put("forbidden", List.filled(499, near_miss) + [sweeping])
-    .put("required", List.filled(199, copy factors[..2]) + [factors])
-    .object("change_kinds", json.object().put("heads", List.filled(50, rule)))
+  definition = grid(
+    factors,
+    values,
+    forbidden: List.filled(499, near_miss) + [sweeping],
+    required: List.filled(199, copy factors[..2]) + [factors],
+    rules: List.filled(50, Rule { when: near_miss }),
+  )
 
   results = List.filled_by(10_000, at => {
     var configuration = Map.of(factors, factor => (factor, values[rng.below(values.size)]))
@@ -171,8 +150,8 @@ fn check_longest_lists(api: web.Client, edit rng: Rng, count: Size) {
     .put("changes", List.filled(50, change))
     .put("results", results)
 
-  matrix = api.post_json<Saved>("/matrices", definition.finish())
-  plan = api.post_json<Plan>("/matrices/{matrix.id}/plans", proposal.finish())
+  id = add_matrix(api, definition)
+  plan = api.post_json<Plan>("/matrices/{id}/plans", proposal.finish())
   if plan.summary.unresolved_pairs != (values.size - 1) * (count - 1) * values.size {
     panic("{plan.summary.unresolved_pairs} pairs are unresolved with {count} factors")
   }
@@ -184,15 +163,8 @@ fn check_long_combinations(api: web.Client) {
   everything: Selection = Map.of(factors, factor => (factor, copy values))
   var near_miss = copy everything
   near_miss["f4"] = ["v0"]
-  definition = json.object()
-    .put("name", "Long")
-    .put("base_hours", 1)
-    .put("factors", Map.of(factors, factor => (factor, Map.of(values, value => (value, 1)))))
-    .put("forbidden", List.filled(499, near_miss) + [everything])
-    .object("change_kinds", json.object().put("label", List<Text>()))
-
-  matrix = api.post_json<Saved>("/matrices", definition.finish())
-  plan = api.post_json<Plan>("/matrices/{matrix.id}/plans", new_label)
+  id = add_matrix(api, grid(factors, values, List.filled(499, near_miss) + [everything]))
+  plan = api.post_json<Plan>("/matrices/{id}/plans", new_label)
   if plan.summary.unresolved_pairs != 36_000 { panic("nothing is allowed, but a pair was planned") }
 }
 
@@ -200,9 +172,9 @@ fn main() {
   var server = harness.start(), rng = random.new(1)
   api = harness.log_in()
 
-  matrix = api.post_json<Saved>("/matrices", largest_matrix(edit rng))
+  id = add_matrix(api, largest_matrix(edit rng))
   proposal = largest_proposal(edit rng)
-  plan = api.post_json<Plan>("/matrices/{matrix.id}/plans", proposal)
+  plan = api.post_json<Plan>("/matrices/{id}/plans", proposal)
   Summary { tests, required_pairs, covered_pairs, planned_pairs, unresolved_pairs } = plan.summary
   if required_pairs != 42_750 or covered_pairs + planned_pairs + unresolved_pairs != 42_750 {
     panic("the pairs don't add up")
@@ -220,14 +192,12 @@ fn main() {
   check_families(api)
   for count in [5, 10] { check_longest_lists(api, edit rng, count) }
   check_long_combinations(api)
-  check_unavailable(api, edit rng, matrix.id, proposal, plan)
+  check_unavailable(api, edit rng, id, proposal, plan)
 
   // The plan is really on the disk.
   _ = exec.stop(server, :kill, 0s)
   server = harness.start()
-  if api.get_json<Plan>("/matrices/{matrix.id}/plans/{plan.id}") != plan {
-    panic("the plan is lost")
-  }
+  if api.get_json<Plan>("/matrices/{id}/plans/{plan.id}") != plan { panic("the plan is lost") }
 
   // On Windows, :term is a kill.
   stopped = exec.stop(server, :term, 10s)

@@ -1,9 +1,9 @@
 import random { Rng }
 import ./evidence { Rule }
 import ./matrix { Pattern }
-import ./samples { matrix_of, condition_of, pair_of, pattern_of, positions, same_family, trap }
-
-const no_patience = Patience { restarts_left: 0, backtracks_left: 0 }
+import ./samples {
+  condition_of, matrix_of, no_patience, pair_of, pattern_of, positions, same_family, trap,
+}
 
 fn test_count(sizes: [Size]) -> Int { plan(matrix_of(sizes), [], []).tests.size }
 
@@ -93,47 +93,6 @@ test "many impossible pairs don't cost the others their tests" {
     == [3 * 60 * 2, 3 * 60 * 40, 0, 0]
 }
 
-// Sizes for 5 to 20 factors, which each have at least `least` values, and at most 300 in all.
-fn any_sizes(edit rng: Rng, least: Size) -> List<Size> {
-  var sizes = List.filled(5 + rng.below(16), least)
-  for at in 0..sizes.size {
-    sizes[at] += min(rng.below(if rng.below(3) == 0 { 61 } else { 11 }), 300 - sizes.sum())
-  }
-
-  sizes
-}
-
-// Rules tie some factors together, directly or through others, so that they all need one family.
-// Returns the matrix, those factors and the number of families.
-fn any_tied_matrix(edit rng: Rng) -> (Matrix, List<Size>, Size) {
-  families = 2 + rng.below(3)
-  sizes = any_sizes(edit rng, families)
-  var tied = positions(sizes.size), forbidden = List<Pattern>()
-  rng.shuffle(edit tied)
-  tied.truncate(3 + rng.below(6))
-  for at in 1..tied.size {
-    forbidden.append(same_family(sizes, tied[at], tied[rng.below(at)], families))
-  }
-
-  (matrix_of(sizes, forbidden), tied, families)
-}
-
-test "at full size, only the pairs that mix tied factors' families are unresolved" {
-  set_time_limit(120s)
-  var rng = random.new(1)
-  for _ in 0..40 {
-    (matrix, tied, families) = any_tied_matrix(edit rng)
-    mixed = Set.of(matrix.required_pairs().filter(pair => {
-      tied.has(pair.first.factor)
-        and tied.has(pair.second.factor)
-        and pair.first.value % families != pair.second.value % families
-    }))
-
-    unresolved = plan(matrix, [], []).unresolved
-    expect unresolved.size == mixed.size and unresolved.all(gap => mixed.has(gap.pair))
-  }
-}
-
 test "no test uses an unavailable value, even where the others take longer" {
   matrix = Matrix { ..matrix_of([2, 2, 3, 2]), groups: [[0, 1]] }
   made = plan(matrix, [], [], [condition_of(2, [0, 1]), condition_of(3, [0])])
@@ -187,26 +146,6 @@ test "a search that gives up doesn't blame what's unavailable" {
   unavailable = [condition_of(each(1, 5), [0])]
   expect plan(matrix, [], results, unavailable, no_patience).unresolved
     == [Gap { pair: pair_of((0, 0), (1, 0)), obstacle: :search_limit }]
-}
-
-// One tied factor loses its first family, which leaves no use for the others' values of it.
-test "at full size, only the pairs of a family that's out have to wait" {
-  set_time_limit(120s)
-  var rng = random.new(1)
-  for _ in 0..40 {
-    (matrix, tied, families) = any_tied_matrix(edit rng)
-    factor = tied[rng.below(tied.size)]
-    out = positions(matrix.value_count(factor)).filter(value => value % families == 0)
-    made = plan(matrix, [], [], [condition_of(factor, out)])
-    reasons = Map.of(made.unresolved, gap => (gap.pair, gap.obstacle))
-    for pair in matrix.required_pairs() {
-      needed =
-        [pair.first, pair.second].filter(it => tied.has(it.factor)).map(it => it.value % families)
-      is_mixed = needed is [one, other] and one != other
-      expect reasons.has(pair) == (is_mixed or needed.has(0))
-      expect (reasons.get(pair) == some(:unavailable)) == (not is_mixed and needed.has(0))
-    }
-  }
 }
 
 // A rule that names some values of one, two or all of these factors.

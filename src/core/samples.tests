@@ -1,6 +1,9 @@
 // Matrices for the core's tests.
 import bitset { BitSet }
 import ./matrix { Condition, Configuration, Hours, Matrix, Pair, Pattern, Setting }
+import ./search { Patience }
+
+pub const no_patience = Patience { restarts_left: 0, backtracks_left: 0 }
 
 // A matrix with this many values for each factor, in which every pair is required. A test takes an
 // hour, and each value adds its position in hours.

@@ -17,6 +17,9 @@ pub fn open_ids(latest: Definition, history: History) -> List<Name> {
 
   matrix = latest.matrix()
   retests = last_retests(history)
+
+  // Only a failure that has a retest can be closed, so no other result's change matters. Asking for
+  // them all would take a set for each value in the history, and revisions can make that 200,000.
   fixes = reach.outdated_by(history, retests.map(retest => retest is not none))
   var ids = List<Name>()
   for at, earlier in history.results {

@@ -59,6 +59,9 @@ pub fn Partners.new(matrix: Matrix) -> Partners {
   partners
 }
 
+// The two directions only differ during `Partners.new`, since a chain of combinations may at first
+// be followed from just one end. It has to visit such a pair to remove the direction that's left,
+// and would skip the pair if this asked for both.
 pub fn Partners.has(self, pair: Pair) -> Bool {
   claim every matrix: Matrix {
     if @are_true_of(matrix) and not result { is_untestable(matrix, pair) }
@@ -159,6 +162,9 @@ fn narrow(edit choices: Choices, forbidden: [Pattern]) {
 
   for pattern in forbidden {
     conditions = pattern.conditions
+
+    // If they're all sure, nothing is allowed, and any of them can show it. Ruling out the first
+    // one's values leaves its factor with none.
     at = conditions.find_where(condition => not is_sure(choices, condition)) else 0
     if at < conditions.size and conditions[at + 1..].all(condition => is_sure(choices, condition)) {
       choices[conditions[at].factor].remove_all(conditions[at].values)

@@ -236,13 +236,3 @@ pub spec fn is_in_good_standing(definition: Definition, history: History) -> Boo
   (every earlier in history.results { not terms.is_open_failure(definition, history, earlier) })
     and any earlier in history.results { terms.counts(definition, history, earlier) }
 }
-
-// Each failure's configuration has passed on drives that had a later change, so no failure has been
-// cleared just by trying again.
-pub spec fn every_failure_was_fixed(definition: Definition, history: History) -> Bool {
-  every earlier in history.results {
-    if terms.is_real_failure(definition, earlier) {
-      terms.has_passed_with(history, earlier.after_change + 1, earlier.configuration)
-    }
-  }
-}

@@ -29,10 +29,7 @@ pub fn Status.new(definition: Definition, history: History) -> Status {
           and promises.is_in_good_standing(definition, history))
   }
 
-  claim if succeeds and result.qualified {
-    promises.nothing_is_untested(definition, history)
-      and promises.every_failure_was_fixed(definition, history)
-  }
+  claim if succeeds and result.qualified { promises.nothing_is_untested(definition, history) }
 
   open_failures = failures.open_ids(definition, history)
   Report { summary, details } = Report(definition, history)

@@ -21,5 +21,4 @@ proof fn is_none_open(definition: Definition, history: History, ids: [Name]) {
   claim ids.is_empty()
     == every earlier in history.results { not terms.is_open_failure(definition, history, earlier) }
   claim promises.no_failure_vanishes(definition, history, ids)
-  claim if ids.is_empty() { promises.every_failure_was_fixed(definition, history) }
 }

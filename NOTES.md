@@ -24,26 +24,19 @@
 
 ## Other rules
 - One company shares a server, so every member may read every matrix, history and plan.
-- A pair with an unavailable value stays required too. If it's forbidden or impossible anyway, it
-  isn't called `unavailable`, since waiting won't help.
 - All of a factor's values may be unavailable. The plan then has no tests.
-- A test's hours are the matrix's base hours plus those of its values. Tests don't share any setup.
 - Names are compared exactly, including case. An unknown one in a matrix or a change gets 400.
 - A proposal's own result with an unknown value, or a missing or extra factor, isn't refused, since
   it may predate a revision. It's `not_in_matrix` if it passed, and `failed` otherwise. It neither
   covers a pair nor contradicts a pass.
 - Recording such a result gets 400, even if it's a failure. A forbidden one can be recorded.
-- A proposal without `from_history` is judged only by the changes and results sent with it. Those
-  results have no order, so a failure contradicts every pass of its configuration.
-- A result gets the first verdict that fits, in README.md's order. Results' ids have to differ.
+- A proposal's own results have no order, so a failure contradicts every pass of its configuration.
+- A proposal from history gets 400 unless its `results` are absent or empty.
 - A plan gets 409 `matrix_revised` if its matrix is revised while it's being made. Otherwise, one
   from history gets 409 `history_changed` if anything is adopted, recorded or withdrawn meanwhile.
-- A batch of results is saved whole or not at all. A 400 comes before 409 `duplicate_result`, and
-  that before 409 `history_full`.
-- A matrix holds 10,000 results, counting withdrawn ones, and 1,000 adopted changes. A request
-  to adopt may have 1 MiB, and one to record 8 MiB.
+- For a batch of results, a 400 comes before 409 `duplicate_result`, and that before 409
+  `history_full`.
 - A second withdrawal of a result gets 409 `already_withdrawn`. A withdrawal can't be undone.
-- A plan covers pairs, so it needn't include the configuration of an open failure.
 - An admin who removes themselves or sets their own role gets 403 `outranked`. A removed member's
   tokens and password get 401.
 - When two admins remove or demote each other at once, exactly one succeeds. The other gets 401 or
@@ -52,15 +45,6 @@
   2,000 for a pair, and 200,000 for a plan. After that it only finds the pairs that meet none.
 - With `unavailable`, a second search with the same limits finds out why each pair is unresolved. If
   it gives up, the pair gets `search_limit`, even one that has an unavailable value.
-- A plan gets 503 if it takes over 60 seconds, and 413 if it's over about 40 MB, as it can be with
-  thousands of tests, or a full history, and the longest names. Neither is saved. The status has the
-  same 60 seconds.
 - For a day, a retry under an idempotency key gets the plan that was saved, even if that has since
   been deleted or its matrix revised. It gets 409 `already_done` instead if the plan is over 1 MiB,
   or over 2,000 bytes when the server's memory was half full.
-- A matrix may have 1 MiB: 2 to 20 factors, 64 values in one and 300 in all, 500 forbidden
-  combinations, 200 groups, and 1 to 100 kinds of change with 50 rules each. A name may have 64
-  bytes, with none below a space, and hours go from 0 to 100,000.
-- A proposal may have 8 MiB: a title of 500 bytes, 1 to 50 changes and 10,000 results. One from
-  history may have no changes, and its `results` have to be absent or empty.
-- A member's saved plans may take 256 MiB. Past that, a new one gets 409.

@@ -1,25 +1,38 @@
 # Drive Qualification Test Matrix
 
-An HTTP service that decides what must be retested after a storage drive changes. Quality leads
-store a matrix of values, forbidden combinations and invalidation rules. An engineer submits a
-change and earlier results, and gets a compact set of tests, with bench hours and the pairs of
-values that justify each. Each matrix also keeps its results and adopted changes, and says whether
-the drive is qualified.
+This is an HTTP service that decides what must be retested after a storage drive changes, and says
+when the drive is qualified again.
 
-## Run it
+A drive is tested under several *factors*, such as its capacity, its firmware and the workload. Each
+factor has a few *values*, and a test runs one *configuration*, which is a value for every factor.
+There are too many configurations to run them all. But most faults come from one value, or from two
+that meet, so the service asks for every *pair* instead. A pair is a value of one factor with a
+value of another, such as 16TB with SAS. That saves tests because one test covers many pairs at
+once. Five factors of two values make 32 configurations and 40 pairs, but each test has ten of those
+pairs, so a handful of tests can cover them all.
+
+A quality lead stores a *matrix*, which has the factors, the combinations that are forbidden, and
+rules for which results each kind of change invalidates. An engineer asks for a *plan*, and gets the
+tests to run, their bench hours, and the pairs that justify each. The matrix's *history* keeps the
+results and the changes that were adopted, and its *status* says whether the drive is qualified.
+
+## Qualify a drive
+Build the server, and start it with its first admin:
 
     stet build
     ADMIN_NAME=ada ADMIN_PASSWORD='a long password' tmp/main
 
-It listens on `HOST`:`PORT` (127.0.0.1:8080) and keeps its data in `DATA` (data/). In another shell:
+It listens on `HOST`:`PORT` (127.0.0.1:8080) and keeps its data in `DATA` (data/). Run the rest in
+another shell, with curl and jq. The lines that begin with `#` show the answers.
+
+**1. Log in, and save a matrix.** The number beside each value is the hours that it adds to a test.
 
 ```sh
-field() { python3 -c "import json, sys; print(json.load(sys.stdin)['$1'])"; }
-api() { curl -s "127.0.0.1:8080$1" -H "Authorization: Bearer $token" --json "$2"; }
+token=$(curl -s 127.0.0.1:8080/login --json '{"name": "ada", "password": "a long password"}' | jq -r .token)
+get() { curl -s "127.0.0.1:8080$1" -H "Authorization: Bearer $token"; }
+post() { curl -s "127.0.0.1:8080$1" -H "Authorization: Bearer $token" --json "$2"; }
 
-token=$(curl -s 127.0.0.1:8080/login --json '{"name": "ada", "password": "a long password"}' | field token)
-
-matrix=$(api /matrices '{
+atlas=/matrices/$(post /matrices '{
   "name": "Atlas",
   "base_hours": 2,
   "factors": {
@@ -35,21 +48,65 @@ matrix=$(api /matrices '{
     "write_path": [{"when": {"workload": ["write"]}, "narrowed_by": ["firmware"]}],
     "new_heads": [{}]
   }
-}' | field id)
-
-api /matrices/$matrix/plans '{
-  "title": "Fix the write cache",
-  "changes": [{"kind": "write_path", "affects": {"firmware": ["2.0"]}}],
-  "results": [
-    {"id": "run-1", "outcome": "passed", "configuration":
-      {"capacity": "4TB", "firmware": "1.9", "adapter": "sata", "temperature": "25C", "workload": "write"}},
-    {"id": "run-2", "outcome": "passed", "configuration":
-      {"capacity": "16TB", "firmware": "2.0", "adapter": "sas", "temperature": "60C", "workload": "write"}}
-  ]
-}'
+}' | jq -r .id)
 ```
 
-Here run-1 still counts, run-2 is invalidated, and 16TB with sata is reported as unresolved.
+**2. Ask for a plan.** Six tests cover 39 of the 40 pairs. The other pair is the forbidden one, so
+it's reported as unresolved.
+
+```sh
+plan=$(post $atlas/plans '{"title": "First run", "from_history": true}')
+echo "$plan" | jq -c '.summary, .details.tests[].configuration, .details.unresolved'
+# {"tests":6,"bench_hours":55.5,"required_pairs":40,"covered_pairs":0,"planned_pairs":39,"unresolved_pairs":1}
+# {"capacity":"4TB","firmware":"1.9","adapter":"sata","temperature":"25C","workload":"read"}
+# {"capacity":"4TB","firmware":"2.0","adapter":"sas","temperature":"60C","workload":"write"}
+# {"capacity":"16TB","firmware":"1.9","adapter":"sas","temperature":"25C","workload":"write"}
+# {"capacity":"16TB","firmware":"2.0","adapter":"sas","temperature":"60C","workload":"read"}
+# {"capacity":"4TB","firmware":"1.9","adapter":"sata","temperature":"60C","workload":"write"}
+# {"capacity":"4TB","firmware":"2.0","adapter":"sata","temperature":"25C","workload":"read"}
+# [{"pair":{"capacity":"16TB","adapter":"sata"},"reason":"forbidden"}]
+```
+
+**3. Run the tests, and record their results.** Suppose that writing fails on firmware 2.0, and the
+rest pass. `after_change` is 0, since the drives have had no change yet. The drive isn't qualified,
+because some pairs lack a pass and the failure is open.
+
+```sh
+post $atlas/results "$(echo "$plan" | jq '{after_change: 0, results: [
+  .details.tests | map(.configuration) | to_entries[] | {
+    id: "run-\(.key + 1)",
+    configuration: .value,
+    outcome: (if .value.firmware == "2.0" and .value.workload == "write" then "failed" else "passed" end)
+  }]}')" | jq -c .
+# {"recorded":6}
+
+get $atlas/status | jq -c '{tests: .summary.tests, open_failures, qualified}'
+# {"tests":1,"open_failures":["run-2"],"qualified":false}
+```
+
+**4. Adopt the fix.** By the matrix's rule for `write_path`, it only reaches the results for writes
+on firmware 2.0. The others still count.
+
+```sh
+post $atlas/changes '{"title": "Fix the write cache", "kind": "write_path",
+  "affects": {"firmware": ["2.0"]}}' | jq -c '{number}'
+# {"number":1}
+```
+
+**5. Retest what failed, on drives that have change 1.** A pass of the same configuration closes the
+failure. No pair is then left to test, so the drive is qualified.
+
+```sh
+post $atlas/results "$(get $atlas/results | jq '{after_change: 1, results: [
+  .items[] | select(.outcome == "failed") | {id: "\(.id)-again", configuration, outcome: "passed"}
+]}')" | jq -c .
+# {"recorded":1}
+
+get $atlas/status | jq -c '{tests: .summary.tests, open_failures, qualified}'
+# {"tests":0,"open_failures":[],"qualified":true}
+```
+
+If a fix also invalidates passes, the status may still ask for tests. A new plan then lists them.
 
 ## A matrix
 - `factors` gives each value the hours that it adds to `base_hours`, to two decimal places.
@@ -61,12 +118,25 @@ Here run-1 still counts, run-2 is invalidated, and 16TB with sata is reported as
   invalidates nothing, and `[{}]` everything. If a change's `affects` names values for a factor in
   the rule's `narrowed_by`, the rule spares the results with that factor's other values.
 
-Matrices have no quota and are never deleted, so the server's memory is their limit. A thousand
-revisions of an ordinary one take about 22 MB. But the largest, at 1 MiB of JSON, takes about 15 MB
-for each revision, and a 1 GB server holds only about 43 of those. Saving more then gets 507 or 503,
-until you restart it with more memory, as in `STET_MEMORY=2G`.
-
 ## A plan
+The request for a plan is called a *proposal*. It can use the history, as above. Or it can bring its
+own `changes` and `results`, to ask what a change would cost without recording any of them:
+
+```sh
+post $atlas/plans '{
+  "title": "Another cache fix",
+  "changes": [{"kind": "write_path", "affects": {"firmware": ["2.0"]}}],
+  "results": [
+    {"id": "old", "outcome": "passed", "configuration":
+      {"capacity": "4TB", "firmware": "1.9", "adapter": "sata", "temperature": "25C", "workload": "write"}},
+    {"id": "new", "outcome": "passed", "configuration":
+      {"capacity": "16TB", "firmware": "2.0", "adapter": "sas", "temperature": "60C", "workload": "write"}}
+  ]
+}' | jq -c '.details.results[] | {id, verdict}'
+# {"id":"old","verdict":"valid"}
+# {"id":"new","verdict":"invalidated"}
+```
+
 Send each result with an `outcome` of `passed` or `failed`. The plan's `summary` has its
 `bench_hours` and its counts of tests and pairs, and its `details` list each required pair once:
 - `tests`: each `configuration` to run, its `hours`, and the `pairs` that it's the first to cover.
@@ -75,15 +145,16 @@ Send each result with an `outcome` of `passed` or `failed`. The plan's `summary`
   in `changes`), and `contradicted` by a failure of the same configuration.
 - `unresolved`: each remaining `pair` and its `reason`. It's itself `forbidden`, or `impossible` to
   complete without a forbidden combination, or has to wait for something that's `unavailable`, or
-  the search gave up at its `search_limit`. That takes a real puzzle: rules that only tie factors
-  into families, as when SAS drives need SAS adapters, or that retire a family, don't cause it.
+  the search gave up at its `search_limit`.
 
 ## Unavailable equipment
 When an adapter is out for repair or the hot chamber is booked, any proposal can say so:
 
 ```sh
-api /matrices/$matrix/plans '{"title": "This week", "from_history": true,
-  "unavailable": {"adapter": ["sata"], "temperature": ["60C"]}}'
+post $atlas/plans '{"title": "This week", "from_history": true, "changes": [{"kind": "new_heads"}],
+  "unavailable": {"temperature": ["60C"]}}' | jq -c '.summary.unresolved_pairs, .details.unresolved[0]'
+# 9
+# {"pair":{"capacity":"4TB","temperature":"60C"},"reason":"unavailable"}
 ```
 
 - No planned test uses any one of those values, even if the others take more hours. Earlier results
@@ -95,20 +166,6 @@ api /matrices/$matrix/plans '{"title": "This week", "from_history": true,
   history, its status or any other plan.
 
 ## A history
-To sign a fix off, a lead adopts it, and anyone records its retests:
-
-```sh
-api /matrices/$matrix/changes '{"title": "Fix the write cache", "kind": "write_path", "affects": {"firmware": ["2.0"]}}'
-
-api /matrices/$matrix/results '{"after_change": 1, "results": [
-  {"id": "run-3", "outcome": "passed", "configuration":
-    {"capacity": "16TB", "firmware": "2.0", "adapter": "sas", "temperature": "60C", "workload": "write"}}
-]}'
-
-api /matrices/$matrix/plans '{"title": "What is left", "from_history": true}'
-curl -s 127.0.0.1:8080/matrices/$matrix/status -H "Authorization: Bearer $token"
-```
-
 - **An adopted change** gets a `number`, from 1, and keeps the rules that its kind had then. It
   *reaches* the results that they invalidate. A condition on a factor that a result lacks, from
   `when` or `affects`, counts as met for a pass, and as not met for a failure.
@@ -129,19 +186,6 @@ curl -s 127.0.0.1:8080/matrices/$matrix/status -H "Authorization: Bearer $token"
 - **The status** has `revision`, `adopted_changes`, the `summary` of such a plan with no `changes`,
   and the ids of the `open_failures`. It's `qualified` when no test is needed, no pair has
   `search_limit`, no failure is open, and some result is valid.
-
-A matrix holds 10,000 results and 1,000 changes. That many results with 20 factors take 30 to 80 MB
-of memory. With its changes' lists at their longest too, the status takes under 3 seconds. Hundreds
-of long forbidden combinations add a few more, or far more if they make a puzzle.
-
-A history has three limits to plan for:
-- **A full history stays full.** Withdrawn results keep their places, so at 10,000 no retest can be
-  recorded. The way on is a new matrix.
-- **A renamed value is a new value,** so an adopted change doesn't follow it. If `write` becomes
-  `writes`, a fix for `write` doesn't reach a late result that's recorded as `writes`.
-- **A failure doesn't follow a revision either.** Once one of its names is gone, or a factor is
-  added, its configuration can't be retested, and a pass under other names or factors doesn't close
-  it. So close it before revising, or have a lead withdraw it, with a reason.
 
 ## Routes
 The roles are `engineer`, `lead` and `admin`, and each may do all that the ones before it may.
@@ -179,8 +223,64 @@ that an admin added stay when they leave, so look through `GET /members` then.
 be one that no member has, and that has never been `ADMIN_NAME`: a restart with the same one doesn't
 bring that admin back or promote them.
 
+## Limits
+**A plan or a status may say less than you expect.**
+- A failure that's refused, because the history is full or its names are old, leaves a qualified
+  drive qualified.
+- A change that reaches no recorded pass asks for no test, even if what it changed was never tested.
+- A plan may have no tests while a failure is open. Only the status shows that. A plan covers pairs,
+  so it needn't include the configuration that failed.
+- A plan needn't have the fewest hours or tests. Changing two values at once may make a test quicker.
+- The search gives up on a real puzzle, such as ten factors that all need different values when
+  there are only nine. A pair with `search_limit` may be testable, impossible or only waiting for
+  equipment, and while the status has one, the drive isn't qualified. *Family rules* don't cause
+  this. They only tie factors into families, as when SAS drives need SAS adapters, or retire a family.
+
+**A history doesn't follow a revision.**
+- A renamed value is a new value. If `write` becomes `writes`, a fix for `write` doesn't reach a late
+  result that's recorded as `writes`.
+- A failure can't be retested while one of its names is gone, or the matrix has a factor that it
+  lacks, and a pass under other names or factors doesn't close it. So close it before revising, or
+  have a lead withdraw it, with a reason.
+
+**Sizes and times are limited.**
+- A matrix may have 1 MiB of JSON. It has 2 to 20 factors, with up to 64 values in one and 300 in
+  all. It may have 500 forbidden combinations, 200 groups, and 1 to 100 kinds of change with 50 rules
+  each. A name may have 64 bytes, with none below a space, and hours go from 0 to 100,000.
+- A proposal may have 8 MiB, with a title of 500 bytes, 1 to 50 changes and 10,000 results. One from
+  history needs no changes. A request to adopt may have 1 MiB, and one to record 8 MiB.
+- A history holds 10,000 results and 1,000 changes, and then answers 409 `history_full`. Withdrawn
+  results keep their places, so a full history stays full. The way on is a new matrix.
+- A plan or a status gets 503 if it takes over 60 seconds. The status of the fullest history takes
+  under 3. Hundreds of long forbidden combinations add a few more, or far more if they make a puzzle.
+- A plan gets 413 if it's over about 40 MB, as it can be with the longest names and either thousands
+  of tests or a full history. A plan that gets 413 or 503 isn't saved.
+- A member's saved plans may take 256 MiB. Past that, a new one gets 409.
+- A page of a list has 50 items at most, unless you ask for a `limit`, from 1 to 200.
+- Matrices have no quota and are never deleted, so the server's memory is their limit. A full history
+  with 20 factors takes 30 to 80 MB, and a thousand revisions of an ordinary matrix take about 22 MB.
+  But the largest takes about 15 MB for each revision, and a 1 GB server holds only about 43 of
+  those. Saving more then gets 507 or 503, until you restart it with more, as in `STET_MEMORY=2G`.
+
 ## What's checked
-**Proved** of every plan (the claims are in src/promises.stet, in the words of src/terms.stet):
+The compiler proves these promises for every matrix and history:
+- **No pair goes missing.** Each required pair is covered by a valid earlier result, included in a
+  planned test or reported as unresolved.
+- **No planned test has a forbidden combination or an unavailable value.**
+- **A failed, invalidated or withdrawn result never counts as coverage.**
+- **A drive is qualified only if** every required pair that can be tested has a valid pass, and no
+  recorded failure is open.
+
+Those proofs begin after the input has been read, from JSON or the store, and end before the answer
+is saved or sent. Reading, saving and sending are only tested, and so is that plans are compact. The
+proofs say nothing about a request that panics, or runs out of time or memory.
+
+`stet prove` runs the proofs, and `stet test --scripts` runs the tests.
+
+### All that's proved
+The claims about plans and statuses are in src/promises.stet, in the words of src/terms.stet.
+
+**Proved** of every plan:
 - Each required pair is listed exactly once, under a result, under a test or as unresolved. No other
   pair is listed.
 - Every planned test has a value for each factor, and no forbidden combination.
@@ -234,19 +334,9 @@ write has found that its caller is an admin, and the member who is removed or gi
 the caller. That an admin is always left follows if the library makes writes one at a time, and edits
 only the member that it's given. That part is only tested, as is `ADMIN_NAME`.
 
-**Where the proofs stop.**
-- **A real puzzle may still reach `search_limit`,** such as ten factors that all need different
-  values when there are only nine. The pair may then be testable, impossible or only waiting for
-  equipment. While the status has such a pair, the drive isn't qualified. That family rules never
-  cause this is only tested.
-- A plan needn't have the fewest hours or tests. Changing two values at once may make a test quicker.
-- The proofs of a plan or a status begin after its input has been read, from JSON or the store, and
-  end before it's saved or sent. They say nothing about a request that panics, or runs out of time
-  or memory.
+**Checked on every write,** and not proved, is that a member's plans fit their quota.
 
-**Checked on every write:** that a member's plans fit their quota.
-
-**Only tested:**
+### What's only tested
 - Reading and writing JSON, and which changes, batches and withdrawals get 400, 404 or 409.
 - That a history is saved as it was sent, and read back whole and in order, with each change's rules.
 - That a plan or a status is made from the right revision and history, and a plan with its own

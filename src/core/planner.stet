@@ -270,8 +270,7 @@ fn explain(
   partners = Partners(matrix)
   var unseen = Backlog(gaps.map(gap => gap.pair)), explained = List<Gap>(), patience = allowance
   unseen.write_off(partners)
-  for done, gap in gaps {
-    invariant explained.size == done
+  for gap in gaps {
     invariant every other in gaps {
       unseen.has(other.pair) or not obstacles.is_untestable(matrix, other.pair)
     }

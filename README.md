@@ -166,6 +166,7 @@ post $atlas/plans '{"title": "This week", "from_history": true, "changes": [{"ki
   history, its status or any other plan.
 
 ## A history
+A matrix keeps the changes that leads adopt, the results that anyone records, and their withdrawals.
 - **An adopted change** gets a `number`, from 1, and keeps the rules that its kind had then. It
   *reaches* the results that they invalidate. A condition on a factor that a result lacks, from
   `when` or `affects`, counts as met for a pass, and as not met for a failure.
